@@ -1,0 +1,82 @@
+// Each village's latest safe departure, and the order that this puts the villages in.
+import ./clock { Minute, dawn }
+import ./district { Road, Shelter, Village }
+import ./routes { Closings, Route }
+
+pub data WayOut {
+  key village: Village,
+  // The last minute at which a bus can leave and reach a shelter. It's dawn if the way stays open
+  // all night, and -1 if there was never one.
+  latest: Minute,
+  // The road that makes it the last.
+  bottleneck: Road?,
+}
+
+pub fn WayOut.stays_open(self) -> Bool { @latest == dawn }
+
+spec fn is_escape(route: Route, village: Village, closings: Closings) -> Bool {
+  route.from == village.place
+    and routes.beats_closings(route, closings)
+    and any shelter in Shelter.all { route.to == shelter.place }
+}
+
+// The quickest safe route from a village to any shelter.
+pub fn escape(village: Village, departs: Minute, closings: Closings) -> Route? {
+  claim if result is some(route) {
+    route.departs == departs and is_escape(route, village, closings)
+  }
+
+  claim if result is none {
+    every route: Route {
+      not (route.departs >= departs and is_escape(route, village, closings))
+    }
+  }
+
+  found = routes.quickest(village.place, departs, closings)
+  Shelter.all.filter_map(shelter => found.get(shelter.place)).min_by(route => route.arrives)
+}
+
+pub fn way_out(village: Village, closings: Closings) -> WayOut {
+  claim result.village == village and -1 <= result.latest <= dawn
+
+  // A bus that leaves at that minute has a safe route, and one that leaves later has none.
+  claim result.latest == -1 or any route: Route {
+    route.departs == result.latest and is_escape(route, village, closings)
+  }
+
+  claim result.latest == dawn or every route: Route {
+    if is_escape(route, village, closings) { route.departs <= result.latest }
+  }
+
+  // Roads never reopen, so the minutes that work all come before those that don't.
+  var latest = -1, too_late = dawn + 1
+  var last_route: Route? = none
+  while latest + 1 < too_late {
+    invariant -1 <= latest < too_late <= dawn + 1
+    invariant latest == -1
+      or last_route is some(route)
+        and route.departs == latest
+        and is_escape(route, village, closings)
+    invariant too_late == dawn + 1 or every route: Route {
+      if is_escape(route, village, closings) { route.departs < too_late }
+    }
+
+    middle = (latest + too_late) / 2
+    if escape(village, middle, closings) is some(route) {
+      (latest, last_route) = (middle, route)
+    } else {
+      too_late = middle
+    }
+  }
+
+  tight_leg = last_route?.legs.first_where(leg => not closings.is_open(leg.road, leg.leaves + 1))
+  WayOut { village, latest, bottleneck: tight_leg?.road }
+}
+
+// Every village, beginning with the one whose last way out closes first.
+pub fn rank(closings: Closings) -> List<WayOut> {
+  claim is_permutation(result, Village.all.map(village => way_out(village, closings)))
+  claim every i in 1..result.size { result[i - 1].latest <= result[i].latest }
+
+  Village.all.map(village => way_out(village, closings)).sorted_by(way => way.latest)
+}
