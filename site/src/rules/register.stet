@@ -1,0 +1,204 @@
+// The register says where every household is, and which seats and shelter places it's promised.
+import ./census { Household }
+import ./clock { Minute }
+import ./district { Bus, Shelter, Village }
+
+// A household that's booked is still at home, but has a seat and a place waiting for it.
+pub type Standing =
+  | home
+  | booked(bus: Bus, shelter: Shelter)
+  | riding(bus: Bus, shelter: Shelter)
+  | sheltered(bus: Bus, shelter: Shelter, since: Minute)
+
+pub data Entry { household: Household, standing: Standing }
+
+// How many of this household's people are in a shelter or have been promised it.
+fn Entry.places(self, shelter: Shelter) -> Size {
+  match @standing {
+    :booked(_, to) | :riding(_, to) | :sheltered(_, to, _) if to == shelter => @household.people
+    else => 0
+  }
+}
+
+// How many of this household's people are on a bus or have been promised it.
+fn Entry.seats(self, bus: Bus) -> Size {
+  match @standing {
+    :booked(by, _) | :riding(by, _) if by == bus => @household.people
+    else => 0
+  }
+}
+
+pub type Register { pub readonly entries: List<Entry> }
+  // No shelter is promised more people than it holds, counting those who aren't there yet.
+  claim every shelter: Shelter {
+    @entries.sum(entry => entry.places(shelter)) <= shelter.capacity
+  }
+  claim every bus: Bus { @entries.sum(entry => entry.seats(bus)) <= bus.seats }
+  claim every method { follows((old self).entries, @entries) }
+
+// Nobody is added, lost or changed, and people only ever move on toward a shelter.
+spec fn follows(before: [Entry], after: [Entry]) -> Bool {
+  before.size == after.size and every i in 0..before.size {
+    before[i].household == after[i].household and may_become(before[i].standing, after[i].standing)
+  }
+}
+
+spec fn may_become(before: Standing, after: Standing) -> Bool {
+  match before {
+    :home => after is :home | :booked(_, _)
+    :booked(_, _) => after is not :sheltered(_, _, _)
+    :riding(_, _) => after is :riding(_, _) | :sheltered(_, _, _)
+    :sheltered(_, _, _) => after == before
+  }
+}
+
+pub fn Register.new(households: [Household]) -> Register {
+  claim result.entries == households.map(household => Entry { household, standing: :home })
+
+  Register { entries: households.map(household => Entry { household, standing: :home }) }
+}
+
+// The places in a shelter that haven't been promised to anyone.
+pub fn Register.room(self, shelter: Shelter) -> Size {
+  shelter.capacity - @entries.sum(entry => entry.places(shelter))
+}
+
+pub data Load { people: Int = 0, frail: Int = 0 }
+
+fn Load.add(edit self, household: Household) {
+  @people += household.people
+  @frail += household.frail
+}
+
+// Everyone who's on a bus, or booked on it.
+pub fn Register.load(self, bus: Bus) -> Load {
+  var load = Load {}
+  for entry in @entries {
+    if entry.seats(bus) > 0 { load.add(entry.household) }
+  }
+
+  load
+}
+
+fn Entry.can_book(self, village: Village, space: Int) -> Bool {
+  @standing == :home and @household.village == village and @household.people <= space
+}
+
+// Who'd be booked from a village, if there were space for this many.
+pub fn Register.next_load(self, village: Village, space: Int) -> Load {
+  var load = Load {}
+  for entry in @entries {
+    if entry.can_book(village, space - load.people) { load.add(entry.household) }
+  }
+
+  load
+}
+
+// Books as many whole households from a village as both the bus and the shelter have space for.
+pub fn Register.book(edit self, bus: Bus, village: Village, shelter: Shelter) {
+  var space = min(bus.seats - @entries.sum(entry => entry.seats(bus)), @room(shelter))
+  for edit entry in @entries {
+    invariant space >= 0
+    invariant every other: Shelter {
+      @entries.sum(it => it.places(other)) + (if other == shelter { space } else { 0 })
+        <= other.capacity
+    }
+
+    invariant every other: Bus {
+      @entries.sum(it => it.seats(other)) + (if other == bus { space } else { 0 }) <= other.seats
+    }
+
+    if entry.can_book(village, space) {
+      entry.standing = :booked(bus, shelter)
+      space -= entry.household.people
+    }
+  }
+}
+
+// Gives up the seats and the places of those who were waiting for a bus.
+pub fn Register.release(edit self, bus: Bus) {
+  for edit entry in @entries {
+    if entry.standing is :booked(by, _) and by == bus { entry.standing = :home }
+  }
+}
+
+pub fn Register.board(edit self, bus: Bus) {
+  for edit entry in @entries {
+    if entry.standing is :booked(by, shelter) and by == bus {
+      entry.standing = :riding(bus, shelter)
+    }
+  }
+}
+
+pub fn Register.unload(edit self, bus: Bus, now: Minute) {
+  for edit entry in @entries {
+    if entry.standing is :riding(by, shelter) and by == bus {
+      entry.standing = :sheltered(bus, shelter, now)
+    }
+  }
+}
+
+// How many of this household's people would need new places, if their bus went to this shelter.
+fn Entry.newcomers(self, bus: Bus, shelter: Shelter) -> Size {
+  if @standing is :riding(by, to) and by == bus and to != shelter { @household.people } else { 0 }
+}
+
+pub fn Register.can_divert(self, bus: Bus, shelter: Shelter) -> Bool {
+  @entries.sum(entry => entry.newcomers(bus, shelter)) <= @room(shelter)
+}
+
+// Moves the promises of all a bus's riders to another shelter.
+pub fn Register.divert(edit self, bus: Bus, shelter: Shelter) {
+  require @can_divert(bus, shelter)
+
+  for edit entry in @entries {
+    invariant every other: Shelter {
+      other == shelter or @entries.sum(it => it.places(other)) <= other.capacity
+    }
+
+    invariant @entries.sum(it => it.places(shelter))
+        + @entries.sum(it => it.newcomers(bus, shelter))
+      <= shelter.capacity
+
+    if entry.newcomers(bus, shelter) > 0 { entry.standing = :riding(bus, shelter) }
+  }
+}
+
+pub data Tally { at_home: Int = 0, traveling: Int = 0, sheltered: Int = 0 }
+
+pub fn Tally.total(self) -> Int { @at_home + @traveling + @sheltered }
+
+// Counts each resident exactly once.
+pub fn tally(entries: [Entry]) -> Tally {
+  claim result.at_home + result.traveling + result.sheltered
+    == entries.sum(it => Int(it.household.people))
+  claim result.traveling
+    == entries.sum(it => if it.standing is :riding(_, _) { Int(it.household.people) } else { 0 })
+  claim result.sheltered == entries.sum(it => if it.standing is :sheltered(_, _, _) {
+    Int(it.household.people)
+  } else {
+    0
+  })
+
+  var counted = Tally {}
+  for entry in entries {
+    match entry.standing {
+      :home | :booked(_, _) => counted.at_home += entry.household.people
+      :riding(_, _) => counted.traveling += entry.household.people
+      :sheltered(_, _, _) => counted.sheltered += entry.household.people
+    }
+  }
+
+  counted
+}
+
+pub fn Register.village_tally(self, village: Village) -> Tally {
+  tally(@entries.filter(entry => entry.household.village == village))
+}
+
+// Those whom a shelter has or expects. The ones at home are waiting for their bus.
+pub fn Register.shelter_tally(self, shelter: Shelter) -> Tally {
+  claim result.at_home + result.traveling + result.sheltered <= shelter.capacity
+
+  tally(@entries.filter(entry => entry.places(shelter) > 0))
+}
