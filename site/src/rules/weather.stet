@@ -1,0 +1,67 @@
+// What really falls during a night, and the part of it that the console is told.
+import ./clock { Minute }
+import ./district { Gauge }
+import ./ground { step_minutes }
+import ./nights { Script, Storm }
+import ./routes { Closings }
+
+pub type Weather {
+  pub readonly script: Script,
+  // Each gauge's rain for each step, in millimeters an hour.
+  rain: List<List<Int>>,
+  pub readonly closings: Closings,
+}
+
+// All that the console knows of the weather at some minute.
+pub data Reports {
+  now: Minute,
+  soaked: Int,
+  outlook: Int,
+  // Each gauge's rain, up to its latest report. One that comes back sends what it had missed.
+  rain: List<List<Int>>,
+  // The roads that have closed so far, which the police report at once.
+  closed: Closings,
+}
+
+pub fn Weather.new(script: Script) -> Weather {
+  rain = Gauge.all.map(gauge => List.filled_by(ground.steps, step => rain_at(script, gauge, step)))
+  closings = ground.closings(gauge => ground.levels(gauge.ground, script.soaked, rain[Int(gauge)]))
+  Weather { script, rain, closings }
+}
+
+fn rain_at(script: Script, gauge: Gauge, step: Int) -> Int {
+  script.steady + script.storms.sum(storm => storm_rain(storm, gauge, step * step_minutes))
+}
+
+fn storm_rain(storm: Storm, gauge: Gauge, minute: Minute) -> Int {
+  squared_reach = storm.reach.pow(2)
+  nearness = max(squared_reach - (gauge.x - storm.x).pow(2) - (gauge.y - storm.y).pow(2), 0)
+  strength = max(storm.fade - (minute - storm.peak).abs(), 0)
+  storm.rain * nearness * strength / (squared_reach * storm.fade)
+}
+
+pub fn Weather.levels(self, gauge: Gauge) -> List<F64> {
+  ground.levels(gauge.ground, @script.soaked, @rain[Int(gauge)])
+}
+
+pub fn Weather.reports(self, now: Minute) -> Reports {
+  // The console hears of every road that has closed, and of none that's yet to.
+  claim every road, closes in @closings.times {
+    result.closed.times.get(road) == (if closes <= now { some(closes) } else { none })
+  }
+
+  var closed = @closings
+  closed.times.retain((_, closes) => closes <= now)
+  rain = Gauge.all.map(gauge => @rain[Int(gauge)][..@steps_reported(gauge, now)].map(it => it))
+  Reports { now, soaked: @script.soaked, outlook: @script.outlook, rain, closed }
+}
+
+fn Weather.steps_reported(self, gauge: Gauge, now: Minute) -> Int {
+  var step = now / step_minutes
+  while step > 0 and @is_down(gauge, step * step_minutes) { step -= 1 }
+  step
+}
+
+fn Weather.is_down(self, gauge: Gauge, minute: Minute) -> Bool {
+  @script.outages.any(outage => outage.gauge == gauge and outage.from <= minute < outage.until)
+}
