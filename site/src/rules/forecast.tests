@@ -1,0 +1,48 @@
+import ./district { Road }
+import ./nights { Night, Seed }
+import ./weather { Weather }
+
+// It's an hour after dusk, and 30 mm an hour has fallen on every gauge but the west one.
+fn after_an_hour(west_rain: List<Int>, closed: Closings = Closings {}) -> Forecast {
+  rain = Gauge.all.map(gauge => if gauge == :west { west_rain } else { List.filled(6, 30) })
+  Forecast(Reports { now: 60, soaked: 100, outlook: 6, rain, closed })
+}
+
+test "recent rain goes on for an hour and a half, and then the outlook takes over" {
+  // The peak has 130 mm now and 175 mm at minute 150. From then it gains 1 mm each step.
+  times = after_an_hour(List.filled(6, 0)).closings.times
+  expect times.get(:ridge) == 100 and times.get(:bends) == 400 and not times.has(:quarry)
+}
+
+test "a lull isn't trusted to last" {
+  west = after_an_hour(List.filled(6, 0)).reading(:west)
+  expect not west.is_silent and west.level(60) == 100.0 and west.level(120) == 106.0
+}
+
+test "a silent gauge is given a quarter more than the worst rain elsewhere" {
+  west = after_an_hour([0, 0]).reading(:west)
+  expect west.is_silent and west.last_report == 20
+  expect west.rain[..7] == [0, 0, 37, 37, 37, 37, 37]
+}
+
+test "when every gauge is silent, the outlook stands in" {
+  rain = Gauge.all.map(_ => List<Int>())
+  found = Forecast(Reports { now: 30, soaked: 0, outlook: 12, rain, closed: Closings {} })
+  expect found.reading(:kalu).rate(30) == 15
+}
+
+test "a road that closes under a silent gauge brings its neighbors' times forward" {
+  closed = Closings { times: Map.of([55], minute => (Road.cutting, minute)) }
+  expect not after_an_hour([0, 0]).closings.times.has(:jak_grove)
+
+  // The slope must have had 190 mm by minute 60, and 30 more take 48 minutes at 37 an hour.
+  times = after_an_hour([0, 0], closed: closed).closings.times
+  expect times.get(:cutting) == 55 and times.get(:pilgrims) == 108
+}
+
+test "by dawn, the forecast agrees with what happened on every gauge that reports" (seed: Seed) {
+  real = Weather(Night.numbered(seed).script())
+  for reading in Forecast(real.reports(clock.dawn)).readings {
+    expect reading.is_silent or reading.levels == real.levels(reading.gauge)
+  }
+}
