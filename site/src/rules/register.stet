@@ -63,9 +63,11 @@ pub fn Register.room(self, shelter: Shelter) -> Size {
   shelter.capacity - @entries.sum(entry => entry.places(shelter))
 }
 
-pub data Load { people: Int = 0, frail: Int = 0 }
+// Households that travel together, each known by its position in the register.
+pub data Load { households: List<Int> = [], people: Int = 0, frail: Int = 0 }
 
-fn Load.add(edit self, household: Household) {
+fn Load.add(edit self, position: Int, household: Household) {
+  @households.push(position)
   @people += household.people
   @frail += household.frail
 }
@@ -73,8 +75,8 @@ fn Load.add(edit self, household: Household) {
 // Everyone who's on a bus, or booked on it.
 pub fn Register.load(self, bus: Bus) -> Load {
   var load = Load {}
-  for entry in @entries {
-    if entry.seats(bus) > 0 { load.add(entry.household) }
+  for position, entry in @entries {
+    if entry.seats(bus) > 0 { load.add(position, entry.household) }
   }
 
   load
@@ -84,20 +86,20 @@ fn Entry.can_book(self, village: Village, space: Int) -> Bool {
   @standing == :home and @household.village == village and @household.people <= space
 }
 
-// Who'd be booked from a village, if there were space for this many.
+// The next households to leave a village, if there's space for this many people.
 pub fn Register.next_load(self, village: Village, space: Int) -> Load {
   var load = Load {}
-  for entry in @entries {
-    if entry.can_book(village, space - load.people) { load.add(entry.household) }
+  for position, entry in @entries {
+    if entry.can_book(village, space - load.people) { load.add(position, entry.household) }
   }
 
   load
 }
 
-// Books as many whole households from a village as both the bus and the shelter have space for.
-pub fn Register.book(edit self, bus: Bus, village: Village, shelter: Shelter) {
+// Books these households from a village, leaving out any that the bus or the shelter can't take.
+pub fn Register.book(edit self, bus: Bus, village: Village, shelter: Shelter, households: [Int]) {
   var space = min(bus.seats - @entries.sum(entry => entry.seats(bus)), @room(shelter))
-  for edit entry in @entries {
+  for position, edit entry in @entries {
     invariant space >= 0
     invariant every other: Shelter {
       @entries.sum(it => it.places(other)) + (if other == shelter { space } else { 0 })
@@ -108,7 +110,7 @@ pub fn Register.book(edit self, bus: Bus, village: Village, shelter: Shelter) {
       @entries.sum(it => it.seats(other)) + (if other == bus { space } else { 0 }) <= other.seats
     }
 
-    if entry.can_book(village, space) {
+    if entry.can_book(village, space) and households.has(position) {
       entry.standing = :booked(bus, shelter)
       space -= entry.household.people
     }

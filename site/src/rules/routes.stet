@@ -106,6 +106,17 @@ pub fn quickest(from: Place, departs: Minute, closings: Closings) -> Map<Place, 
   search.best
 }
 
+pub fn between(from: Place, to: Place, departs: Minute, closings: Closings) -> Route? {
+  claim if result is some(route) {
+    route.from == from
+      and route.to == to
+      and route.departs == departs
+      and beats_closings(route, closings)
+  }
+
+  quickest(from, departs, closings).get(to)
+}
+
 type Search { from: Place, departs: Minute, closings: Closings, best: Map<Place, Route> }
   claim reaches(@best, @from, @departs)
   claim every place, route in @best {

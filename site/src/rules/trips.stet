@@ -1,0 +1,95 @@
+// A trip takes one load from a village to a shelter. Only this file can make one.
+import ./clock { Minute }
+import ./district { Bus, Place, Shelter, Village }
+import ./register { Load }
+import ./routes { Closings, Route }
+
+pub const unloading_minutes = 5
+
+// Each person takes half a minute to board, and each who has to be helped takes two more.
+pub fn boarding_minutes(load: Load) -> Int { load.people.ceil_div(2) + 2 * load.frail }
+
+// Where and when a bus can next begin something.
+pub data Start { bus: Bus, place: Place, minute: Minute }
+
+pub data Pickup { approach: Route, boards: Minute }
+
+pub type Trip {
+  pub readonly bus: Bus,
+  pub readonly village: Village,
+  pub readonly shelter: Shelter,
+  pub readonly load: Load,
+  // There's no pickup if the people are already aboard.
+  pub readonly pickup: Pickup?,
+  pub readonly delivery: Route,
+}
+  claim @delivery.to == @shelter.place
+  // The bus gets to the village before anyone boards, and stays until they all have.
+  claim if @pickup is some(pickup) {
+    pickup.approach.to == @village.place
+      and @delivery.from == @village.place
+      and pickup.approach.arrives <= pickup.boards
+      and 2 * (@delivery.departs - pickup.boards) >= @load.people + 4 * @load.frail
+  }
+
+// The bus uses each road only before it closes, both on the way there and on the way back.
+pub spec fn is_safe(trip: Trip, closings: Closings) -> Bool {
+  routes.beats_closings(trip.delivery, closings)
+    and if trip.pickup is some(pickup) { routes.beats_closings(pickup.approach, closings) }
+}
+
+pub spec fn begins_at(trip: Trip, start: Start) -> Bool {
+  first = if trip.pickup is some(pickup) { pickup.approach } else { trip.delivery }
+  trip.bus == start.bus and first.from == start.place and first.departs == start.minute
+}
+
+// `ready` is when the village will have gathered.
+pub data Errand { village: Village, ready: Minute, shelter: Shelter, load: Load }
+
+pub fn fetch(start: Start, errand: Errand, closings: Closings) -> Trip? {
+  claim if result is some(trip) {
+    is_safe(trip, closings)
+      and begins_at(trip, start)
+      and trip.shelter == errand.shelter
+      and trip.pickup is some(pickup)
+      and pickup.boards >= errand.ready
+  }
+
+  Errand { village, ready, shelter, load } = errand
+  approach = try routes.between(start.place, village.place, start.minute, closings)
+  boards = max(approach.arrives, ready)
+  delivery =
+    try routes.between(village.place, shelter.place, boards + boarding_minutes(load), closings)
+  Trip { bus: start.bus, village, shelter, load, pickup: Pickup { approach, boards }, delivery }
+}
+
+// A new way on for the people who are aboard.
+pub fn Trip.diverted(self, start: Start, shelter: Shelter, closings: Closings) -> Trip? {
+  claim if result is some(trip) {
+    is_safe(trip, closings) and begins_at(trip, start) and trip.shelter == shelter
+  }
+
+  delivery = try routes.between(start.place, shelter.place, start.minute, closings)
+  Trip { bus: start.bus, village: @village, shelter, load: @load, pickup: none, delivery }
+}
+
+pub fn Trip.legs(self) -> List<routes.Leg> {
+  if @pickup is some(pickup) { pickup.approach.legs + @delivery.legs } else { @delivery.legs }
+}
+
+// Where and when the bus will be free again.
+pub fn Trip.end(self) -> Start {
+  Start { bus: @bus, place: @shelter.place, minute: @delivery.arrives + unloading_minutes }
+}
+
+// The road that the bus gets off with the least time to spare, which may be none at all.
+pub data Margin { road: district.Road, minutes: Int }
+
+// This looks only at the roads that the bus has yet to enter.
+pub fn Trip.margin(self, now: Minute, closings: Closings) -> Margin? {
+  @legs()
+    .filter(leg => leg.enters >= now)
+    .filter_map(leg => closings.times.get(leg.road)
+      .map(closes => Margin { road: leg.road, minutes: closes - leg.leaves }))
+    .min_by(margin => margin.minutes)
+}
