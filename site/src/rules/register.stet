@@ -52,6 +52,10 @@ spec fn may_become(before: Standing, after: Standing) -> Bool {
   }
 }
 
+pub spec fn lists(entries: [Entry], households: [Household]) -> Bool {
+  entries.map(entry => entry.household) == households
+}
+
 pub fn Register.new(households: [Household]) -> Register {
   claim result.entries == households.map(household => Entry { household, standing: :home })
 

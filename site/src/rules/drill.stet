@@ -1,0 +1,205 @@
+// One night's drill. It changes only by a minute passing or by an order, so it can be replayed from
+// its night and its orders.
+import ./census
+import ./clock { Minute, dawn }
+import ./district { Bus, Road, Shelter, Village }
+import ./forecast { Forecast }
+import ./ground
+import ./journal { Journal }
+import ./nights { Night }
+import ./orders { Given, Order, Refusal }
+import ./register { Register, Tally }
+import ./trips { Errand, Trip }
+import ./vehicles { Report, Vehicle }
+import ./ways_out
+import ./weather { Weather }
+
+pub type Drill {
+  pub readonly night: Night,
+  // This is private, so that nothing outside can look ahead at it.
+  weather: Frozen<Weather>,
+  pub readonly now: Minute = 0,
+  pub readonly forecast: Frozen<Forecast>,
+  pub readonly register: Register,
+  pub readonly fleet: List<Vehicle>,
+  pub readonly warnings: Map<Village, Minute> = Map(),
+  pub readonly cut_off: Set<Village> = Set(),
+  pub readonly orders: List<Given> = [],
+  pub readonly journal: Journal = Journal {},
+}
+  // The register has each household of the census once, all night long.
+  claim register.lists(@register.entries, census.households)
+
+pub fn Drill.new(night: Night) -> Drill {
+  real = Weather(night.script())
+  Drill {
+    night,
+    forecast: Frozen.of(Forecast(real.reports(0))),
+    weather: Frozen.of(real),
+    register: Register(census.households),
+    fleet: Bus.all.map(bus => Vehicle(bus)),
+  }
+}
+
+// The drill as it stood at some minute, once that minute's orders had been given.
+pub fn replay(night: Night, given: [Given], until: Minute) -> Drill {
+  var drill = Drill(night)
+  for Given { minute, order } in given {
+    if minute > until { break }
+    drill.run_until(minute)
+    drill.give(order)
+  }
+
+  drill.run_until(until)
+  drill
+}
+
+pub fn Drill.is_over(self) -> Bool { @now >= dawn }
+pub fn Drill.vehicle(self, bus: Bus) -> read Vehicle { @fleet[Int(bus)] }
+
+// What really happened, which is known only afterward.
+pub fn Drill.hindsight(self) -> Frozen<Weather>? {
+  if @is_over() { @weather } else { none }
+}
+
+pub fn Drill.tally(self) -> Tally {
+  claim result.at_home + result.traveling + result.sheltered
+    == census.households.sum(it => Int(it.people))
+
+  register.tally(@register.entries)
+}
+
+// When a village will have gathered. One that hasn't been warned is taken to be warned now.
+pub fn Drill.ready_at(self, village: Village) -> Minute {
+  (@warnings.get(village) else @now) + village.gathering
+}
+
+// Carries out an order, or fails and changes nothing.
+pub fn Drill.give(edit self, order: Order) fails Refusal {
+  claim if fails { identical(self, old self) }
+
+  // No order puts a bus on a road that's forecast to close before it's through.
+  claim if succeeds and order is :fetch(bus, _, _, _) | :divert(bus, _) {
+    @vehicle(bus).trip() is some(trip) and trips.is_safe(trip, @forecast.closings)
+  }
+
+  if @is_over() { fail Refusal.night_over }
+  match order {
+    :warn(village) => {
+      if @warnings.has(village) { fail Refusal.already_warned }
+      @warn(village)
+    }
+    :fetch(bus, village, shelter, households) => @send(bus, village, shelter, households)
+    :divert(bus, shelter) => @divert(bus, shelter)
+    :call_off(bus) => @call_off(bus)
+  }
+
+  @orders.push(Given { minute: @now, order })
+}
+
+fn Drill.warn(edit self, village: Village) {
+  @warnings[village] = @now
+  @journal.note(@now, :warned(village))
+}
+
+// This replaces any trip that the bus was on, and warns the village if nobody has yet.
+fn Drill.send(edit self, bus: Bus, village: Village, shelter: Shelter, households: [Int]) {
+  if @vehicle(bus).riders() is not none { fail Refusal.has_riders }
+  var booked = @register
+  booked.release(bus)
+  booked.book(bus, village, shelter, households)
+  load = booked.load(bus)
+  if load.people == 0 or load.households != households { fail Refusal.not_bookable }
+  errand = Errand { village, ready: @ready_at(village), shelter, load }
+  trip = trips.fetch(@vehicle(bus).start(@now), errand, @forecast.closings)
+    else fail Refusal.no_safe_route
+
+  if not @warnings.has(village) { @warn(village) }
+  @register = booked
+  @journal.note(@now, :sent(bus, village, shelter, trip.load.people))
+  @fleet[Int(bus)].assign(trip)
+}
+
+// The trip that a loaded bus would be put on, if it were sent to this shelter.
+pub fn Drill.diversion(self, bus: Bus, shelter: Shelter) -> Trip {
+  claim if succeeds { trips.is_safe(result, @forecast.closings) }
+
+  vehicle = @vehicle(bus)
+  riders = vehicle.riders() else fail Refusal.no_riders
+  if not @register.can_divert(bus, shelter) { fail Refusal.no_room }
+  riders.diverted(vehicle.start(@now), shelter, @forecast.closings) else fail Refusal.no_safe_route
+}
+
+fn Drill.divert(edit self, bus: Bus, shelter: Shelter) {
+  trip = @diversion(bus, shelter)
+  @register.divert(bus, shelter)
+  @fleet[Int(bus)].assign(trip)
+  @journal.note(@now, :diverted(bus, shelter))
+}
+
+fn Drill.call_off(edit self, bus: Bus) {
+  if @vehicle(bus).duty is not :fetching(_) { fail Refusal.no_errand }
+  @register.release(bus)
+  @fleet[Int(bus)].stop()
+  @journal.note(@now, :called_off(bus))
+}
+
+pub fn Drill.run_until(edit self, minute: Minute) {
+  while @now < min(minute, dawn) { @tick() }
+}
+
+// Lets one minute pass.
+pub fn Drill.tick(edit self) {
+  if @is_over() { return }
+  for bus in Bus.all {
+    if @fleet[Int(bus)].set_off(@now, @forecast.closed) is some(report) { @hear(bus, report) }
+    @journal.track(bus, @vehicle(bus).activity(@now), @now)
+  }
+
+  @now += 1
+  @read_gauges()
+  for bus in Bus.all {
+    if @fleet[Int(bus)].catch_up(@now, @forecast.closed) is some(report) { @hear(bus, report) }
+  }
+}
+
+fn Drill.hear(edit self, bus: Bus, report: Report) {
+  match report {
+    :boarding => @register.board(bus)
+    :arrived(trip) => {
+      @register.unload(bus, @now)
+      @journal.note(@now, :delivered(bus, trip.village, trip.shelter, trip.load.people))
+    }
+    :blocked(road) => {
+      @register.release(bus)
+      @journal.note(@now, :blocked(bus, road))
+    }
+  }
+}
+
+// Makes a new forecast whenever there's news, which is a round of reports or a closed road.
+fn Drill.read_gauges(edit self) {
+  closures = Road.all.filter(road => @weather.closings.times.get(road) == @now)
+  if closures.is_empty() and @now % ground.step_minutes != 0 { return }
+
+  before = replace(edit @forecast, Frozen.of(Forecast(@weather.reports(@now))))
+  for road in closures { @journal.note(@now, :closed(road)) }
+  for reading in @forecast.readings {
+    if reading.is_silent == before.reading(reading.gauge).is_silent { continue }
+    @journal.note(
+      @now,
+      if reading.is_silent { :went_silent(reading.gauge) } else { :came_back(reading.gauge) },
+    )
+  }
+
+  if not closures.is_empty() { @note_cut_off() }
+}
+
+fn Drill.note_cut_off(edit self) {
+  for village in Village.all {
+    if ways_out.escape(village, @now, @forecast.closed) is none and not @cut_off.has(village) {
+      @cut_off.add(village)
+      @journal.note(@now, :cut_off(village, @register.village_tally(village).at_home))
+    }
+  }
+}

@@ -1,0 +1,75 @@
+import ./journal { Event }
+
+// Orders the next full load from a village.
+pub fn fetch_order(drill: Drill, bus: Bus, village: Village, shelter: Shelter) -> Order {
+  :fetch(bus, village, shelter, drill.register.next_load(village, bus.seats).households)
+}
+
+fn trip_of(drill: Drill, bus: Bus) -> Trip {
+  copy drill.vehicle(bus).trip() else panic("it has no trip")
+}
+
+test "a bus that's sent warns the village, waits for it to gather, and brings its load in" {
+  var drill = Drill(:long_rain)
+  drill.give(fetch_order(drill, :one, :dolatenna, :temple))
+  trip = trip_of(drill, :one)
+  people = trip.load.people
+  expect drill.warnings.get(:dolatenna) == 0 and trip.pickup?.boards == 35
+
+  drill.run_until(35)
+  expect drill.tally() == Tally { at_home: 378 }
+  drill.run_until(trip.delivery.arrives - 1)
+  expect drill.tally() == Tally { at_home: 378 - people, traveling: people }
+  drill.tick()
+  expect drill.tally() == Tally { at_home: 378 - people, sheltered: people }
+}
+
+test "an early warning saves the bus its wait" {
+  var drill = Drill(:long_rain)
+  drill.give(:warn(:dolatenna))
+  expect drill.give(:warn(:dolatenna)) fails Refusal.already_warned
+  drill.run_until(30)
+  drill.give(fetch_order(drill, :one, :dolatenna, :temple))
+  expect trip_of(drill, :one).pickup?.boards == 44 and drill.warnings.get(:dolatenna) == 0
+}
+
+test "two buses can't be sent for the same people, until the first is called off" {
+  var drill = Drill(:long_rain)
+  second = fetch_order(drill, :two, :dolatenna, :school)
+  drill.give(fetch_order(drill, :one, :dolatenna, :temple))
+  expect drill.give(second) fails Refusal.not_bookable
+  drill.give(:call_off(:one))
+  drill.give(second)
+  expect drill.register.room(:temple) == 90
+}
+
+test "a loaded bus can be diverted, but not called off or sent for others" {
+  var drill = Drill(:long_rain)
+  drill.give(fetch_order(drill, :one, :dolatenna, :temple))
+  expect drill.give(:divert(:one, :school)) fails Refusal.no_riders
+  drill.run_until(40)
+  expect drill.give(:call_off(:one)) fails Refusal.no_errand
+  expect drill.give(fetch_order(drill, :one, :mihingala, :temple)) fails Refusal.has_riders
+
+  leaves = trip_of(drill, :one).delivery.departs
+  drill.give(:divert(:one, :school))
+  expect trip_of(drill, :one).delivery.departs == leaves
+  drill.run_until(leaves + 23)
+  expect drill.register.shelter_tally(:school).sheltered > 0 and drill.register.room(:temple) == 90
+}
+
+test "a village that's cut off is noted once, and no bus can be sent there" {
+  var drill = Drill(:cloudburst)
+  drill.run_until(400)
+  expect drill.journal.notes.count(note => note.event == Event.cut_off(:mihingala, 48)) == 1
+  expect drill.give(fetch_order(drill, :two, :mihingala, :school)) fails Refusal.no_safe_route
+}
+
+test "the real weather is hidden until dawn, when the orders end" {
+  var drill = Drill(:long_rain)
+  drill.run_until(dawn - 1)
+  expect drill.hindsight() is none
+  drill.run_until(dawn + 50)
+  expect drill.now == dawn and drill.hindsight() is not none
+  expect drill.give(:warn(:dolatenna)) fails Refusal.night_over
+}

@@ -1,0 +1,50 @@
+// The record of a night: what happened, and what each bus spent its time on.
+import ./clock { Minute }
+import ./district { Bus, Gauge, Road, Shelter, Village }
+import ./vehicles { Activity }
+
+pub type Event =
+  | warned(Village)
+  | sent(Bus, Village, Shelter, people: Int)
+  | diverted(Bus, Shelter)
+  | called_off(Bus)
+  | delivered(Bus, Village, Shelter, people: Int)
+  | blocked(Bus, Road)
+  | closed(Road)
+  | cut_off(Village, people: Int)
+  | went_silent(Gauge)
+  | came_back(Gauge)
+
+pub data Note { minute: Minute, event: Event }
+pub data Stint { bus: Bus, activity: Activity, from: Minute, until: Minute }
+pub data Journal { notes: List<Note> = [], stints: List<Stint> = [] }
+
+pub fn Journal.note(edit self, minute: Minute, event: Event) { @notes.push(Note { minute, event }) }
+
+// Records what a bus does in the minute that's beginning.
+pub fn Journal.track(edit self, bus: Bus, activity: Activity, minute: Minute) {
+  if @stints.find_last_where(stint => stint.bus == bus) is some(last)
+      and @stints[last].activity == activity {
+    @stints[last].until = minute + 1
+  } else {
+    @stints.push(Stint { bus, activity, from: minute, until: minute + 1 })
+  }
+}
+
+pub fn Event.text(self) -> Text {
+  match self {
+    :warned(village) => "{village.title()} is warned to gather."
+    :sent(bus, village, shelter, people) =>
+      "{bus.title()} is sent to take {people} from {village.title()} to {shelter.title()}."
+    :diverted(bus, shelter) => "{bus.title()} is rerouted to {shelter.title()}."
+    :called_off(bus) => "{bus.title()} is called off."
+    :delivered(bus, village, shelter, people) =>
+      "{bus.title()} brings {people} from {village.title()} to {shelter.title()}."
+    :blocked(bus, road) => "{bus.title()} is stopped by the closure of {road.title}."
+    :closed(road) => "{road.title} has closed."
+    :cut_off(village, 0) => "{village.title()} is cut off, with nobody at home."
+    :cut_off(village, people) => "{village.title()} is cut off, with {people} at home."
+    :went_silent(gauge) => "The {gauge.title} gauge has stopped reporting."
+    :came_back(gauge) => "The {gauge.title} gauge is reporting again."
+  }
+}

@@ -1,0 +1,31 @@
+// What the coordinator can order, and why an order may be refused.
+import json { Json }
+import ./clock { Minute }
+import ./district { Bus, Shelter, Village }
+import ./trips { Trip }
+
+pub type Order =
+  | warn(village: Village)
+  | fetch(bus: Bus, village: Village, shelter: Shelter, households: List<Int>)
+  | divert(bus: Bus, shelter: Shelter)
+  | call_off(bus: Bus)
+
+pub data Given is Json { minute: Minute, order: Order }
+
+// The order that puts a bus on this trip.
+pub fn for_trip(trip: Trip) -> Order {
+  if trip.pickup is none { return :divert(trip.bus, trip.shelter) }
+  :fetch(trip.bus, trip.village, trip.shelter, trip.load.households)
+}
+
+pub table Refusal | reason: Str {
+  night_over      | "The night is over."
+  already_warned  | "That village has already been warned."
+  has_riders      | "That bus has people aboard."
+  no_riders       | "That bus has nobody aboard."
+  no_errand       | "That bus isn't on its way to a village."
+  nobody_waiting  | "Nobody there is still waiting for a bus."
+  not_bookable    | "Those people have another bus, or there's no space for them."
+  no_room         | "That shelter hasn't enough places left."
+  no_safe_route   | "No route gets through before the roads are forecast to close."
+}
