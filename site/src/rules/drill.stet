@@ -57,6 +57,11 @@ pub fn replay(night: Night, given: [Given], until: Minute) -> Drill {
 pub fn Drill.is_over(self) -> Bool { @now >= dawn }
 pub fn Drill.vehicle(self, bus: Bus) -> read Vehicle { @fleet[Int(bus)] }
 
+// Whether anything has happened this minute that could change the plan.
+pub fn Drill.has_news(self) -> Bool {
+  @now % ground.step_minutes == 0 or @journal.notes.last()?.minute == @now
+}
+
 // What really happened, which is known only afterward.
 pub fn Drill.hindsight(self) -> Frozen<Weather>? {
   if @is_over() { @weather } else { none }

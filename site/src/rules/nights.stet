@@ -47,7 +47,7 @@ const long_rain = Script {
   steady: 8,
   storms: [
     Storm { x: 880, y: 170, reach: 420, peak: 230, fade: 260, rain: 20 },
-    Storm { x: 350, y: 120, reach: 330, peak: 430, fade: 240, rain: 17 },
+    Storm { x: 380, y: 180, reach: 380, peak: 380, fade: 260, rain: 20 },
   ],
   outages: [Outage { gauge: :hulan, from: 130, until: 260 }],
 }
@@ -59,7 +59,7 @@ const silent_ridge = Script {
   outlook: 11,
   steady: 9,
   storms: [
-    Storm { x: 60, y: 260, reach: 400, peak: 230, fade: 170, rain: 40 },
+    Storm { x: 150, y: 300, reach: 330, peak: 260, fade: 170, rain: 50 },
     Storm { x: 700, y: 150, reach: 420, peak: 400, fade: 260, rain: 18 },
   ],
   outages: [Outage { gauge: :west, from: 80 }, Outage { gauge: :kalu, from: 150, until: 420 }],
@@ -72,8 +72,8 @@ const cloudburst = Script {
   outlook: 9,
   steady: 8,
   storms: [
-    Storm { x: 420, y: 150, reach: 380, peak: 170, fade: 130, rain: 46 },
-    Storm { x: 850, y: 260, reach: 380, peak: 300, fade: 150, rain: 44 },
+    Storm { x: 420, y: 200, reach: 380, peak: 190, fade: 140, rain: 50 },
+    Storm { x: 850, y: 260, reach: 380, peak: 250, fade: 140, rain: 50 },
   ],
   outages: [Outage { gauge: :estate, from: 190 }, Outage { gauge: :peak, from: 160, until: 300 }],
 }

@@ -12,6 +12,13 @@ pub type Order =
 
 pub data Given is Json { minute: Minute, order: Order }
 
+pub fn Order.bus(self) -> Bus? {
+  match self {
+    :warn(_) => none
+    :fetch(bus, _, _, _) | :divert(bus, _) | :call_off(bus) => bus
+  }
+}
+
 // The order that puts a bus on this trip.
 pub fn for_trip(trip: Trip) -> Order {
   if trip.pickup is none { return :divert(trip.bus, trip.shelter) }

@@ -1,0 +1,71 @@
+// The trips that one bus could make next, for the planner or the coordinator to choose from.
+import ./clock { Minute }
+import ./district { Bus, Shelter, Village }
+import ./drill { Drill }
+import ./orders { Refusal }
+import ./register { Load, Register }
+import ./trips { Errand, Start, Trip }
+
+// Takes as many people as there's space for. If they'd board too slowly to beat the closings, it
+// leaves households behind until the rest can make it. `register` is the drill's or a draft of it.
+pub fn largest_trip(
+  drill: Drill,
+  register: Register,
+  start: Start,
+  village: Village,
+  shelter: Shelter,
+) -> Trip {
+  claim if succeeds { trips.is_safe(result, drill.forecast.closings) }
+
+  closings = drill.forecast.closings
+  space = min(start.bus.seats, register.room(shelter))
+  var errand = Errand {
+    village,
+    ready: drill.ready_at(village),
+    shelter,
+    load: register.next_load(village, space),
+  }
+
+  if errand.load.people == 0 {
+    fail if register.next_load(village, start.bus.seats).people == 0 {
+      Refusal.nobody_waiting
+    } else {
+      Refusal.no_room
+    }
+  }
+
+  while errand.load.people > 0 {
+    if trips.fetch(start, errand, closings) is some(trip) { return trip }
+
+    // There's no use in trying smaller loads if an empty bus couldn't do it.
+    if trips.fetch(start, Errand { ..errand, load: Load {} }, closings) is none { break }
+    errand.load = register.next_load(village, errand.load.people - 1)
+  }
+
+  fail Refusal.no_safe_route
+}
+
+// What an order would come to right now, if the coordinator chose this village and this shelter.
+// A loaded bus has its people already, so for that one the village makes no difference.
+pub fn preview(drill: Drill, bus: Bus, village: Village, shelter: Shelter) -> Trip {
+  claim if succeeds { trips.is_safe(result, drill.forecast.closings) }
+
+  if drill.vehicle(bus).riders() is not none { return drill.diversion(bus, shelter) }
+  var register = drill.register
+  register.release(bus)
+  largest_trip(drill, register, drill.vehicle(bus).start(drill.now), village, shelter)
+}
+
+// Of the shelters, this prefers the one that lets the most people come, and then the nearest.
+pub fn best_shelter(trip_to: fn(Shelter) -> Trip fails Refusal) -> Trip? {
+  var best: Trip? = none
+  for shelter in Shelter.all {
+    trip = trip_to(shelter) catch _ { continue }
+    if best is some(known) and preference(known) <= preference(trip) { continue }
+    best = trip
+  }
+
+  best
+}
+
+fn preference(trip: Trip) -> (Int, Minute) { (-trip.load.people, trip.delivery.arrives) }

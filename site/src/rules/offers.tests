@@ -1,0 +1,30 @@
+test "a load is cut down to the places that a shelter has left" {
+  var running = Drill(:long_rain)
+  running.give(orders.for_trip(preview(running, :one, :kurinjimalai, :temple)))
+  running.give(orders.for_trip(preview(running, :two, :pinnagolla, :temple)))
+  running.give(orders.for_trip(preview(running, :three, :dolatenna, :temple)))
+  running.run_until(200)
+  room = running.register.room(:temple)
+  expect room < 10
+  last = preview(running, :two, :nellimada, :temple)
+  expect 0 < last.load.people <= room
+  running.give(orders.for_trip(last))
+  expect preview(running, :one, :nellimada, :temple) fails Refusal.no_room
+}
+
+test "the last bus out takes only those who can board in time" {
+  running = Drill(:long_rain)
+  latest = running.forecast.way_out(:mihingala).latest
+  start = Start { bus: :one, place: :mihingala, minute: latest - 10 }
+  trip = largest_trip(running, running.register, start, :mihingala, :school)
+  expect 0 < trip.load.people < 20 and trip.delivery.departs <= latest
+  too_late = Start { ..start, minute: latest }
+  expect largest_trip(
+    running, running.register, too_late, :mihingala, :school,
+  ) fails Refusal.no_safe_route
+}
+
+test "the nearest shelter is chosen if each has room" {
+  running = Drill(:long_rain)
+  expect best_shelter(shelter => preview(running, :one, :wetakeiya, shelter))?.shelter == :factory
+}

@@ -1,0 +1,178 @@
+// The console's plan for the rest of the night, and the orders that it advises now.
+import ./clock { Minute }
+import ./district { Bus, Village }
+import ./drill { Drill }
+import ./offers
+import ./orders { Order }
+import ./register { Register }
+import ./trips { Start, Trip }
+import ./vehicles { Vehicle }
+
+// A warning is advised this long before any more delay would keep a bus waiting.
+const warning_notice = 10
+
+pub data Plan {
+  // The trips that haven't been ordered yet. Each bus's are in the order that it would make them.
+  trips: List<Trip>,
+  // The register as it would stand after all of those.
+  outcome: Register,
+  advice: List<Order>,
+}
+
+type Draft {
+  drill: read Drill,
+  trips: List<Trip> = [],
+  register: Register,
+  starts: Map<Bus, Start> = Map(),
+}
+  claim every trip in @trips { trips.is_safe(trip, @drill.forecast.closings) }
+
+// Clears the villages in the order that their ways out close, giving each load to whichever bus
+// could begin boarding it first. A village whose way out stays open is left at home.
+pub fn Plan.new(drill: Drill) -> Plan {
+  claim every trip in result.trips { trips.is_safe(trip, drill.forecast.closings) }
+
+  var draft = Draft { drill, register: drill.register }
+  for vehicle in drill.fleet { draft.finish_present_trip(vehicle) }
+  for way in drill.forecast.ranking {
+    if way.stays_open() or way.latest < drill.ready_at(way.village) { continue }
+    while draft.next_trip(way.village) is some(trip) { draft.add(trip) }
+  }
+
+  Plan { advice: advise(drill, draft.trips), trips: draft.trips, outcome: draft.register }
+}
+
+// Whether a bus has been stopped, or the latest forecast closes a road that's ahead of it.
+pub fn is_in_trouble(drill: Drill, vehicle: Vehicle) -> Bool {
+  trip = vehicle.trip() else return vehicle.duty != :idle
+  trip.margin(drill.now, drill.forecast.closings) is some(margin) and margin.minutes <= 0
+}
+
+// A bus in trouble that has no other way is left out of the plan.
+fn Draft.finish_present_trip(edit self, vehicle: Vehicle) {
+  if is_in_trouble(@drill, vehicle) {
+    if @other_way(vehicle) is some(trip) { @add(trip) }
+  } else if vehicle.trip() is some(trip) {
+    @finish(trip)
+  } else {
+    @starts[vehicle.bus] = vehicle.start(@drill.now)
+  }
+}
+
+fn Draft.other_way(self, vehicle: Vehicle) -> Trip? {
+  claim if result is some(trip) { trips.is_safe(trip, @drill.forecast.closings) }
+
+  var freed = @register
+  freed.release(vehicle.bus)
+  start = vehicle.start(@drill.now)
+  offers.best_shelter(shelter => {
+    if vehicle.duty is :fetching(trip) {
+      return offers.largest_trip(@drill, freed, start, trip.village, shelter)
+    }
+
+    if not freed.can_divert(vehicle.bus, shelter) { fail orders.Refusal.no_room }
+    @drill.diversion(vehicle.bus, shelter)
+  })
+}
+
+fn Draft.next_trip(self, village: Village) -> Trip? {
+  claim if result is some(trip) { trips.is_safe(trip, @drill.forecast.closings) }
+
+  var best: Trip? = none
+  for _, start in @starts {
+    trip = offers.best_shelter(
+      shelter => offers.largest_trip(@drill, @register, start, village, shelter)
+    ) else continue
+    if best is some(known) and promptness(known) <= promptness(trip) { continue }
+    best = trip
+  }
+
+  best
+}
+
+// If two buses could board at the same minute, the one with the shorter drive gets the trip.
+fn promptness(trip: Trip) -> (Minute, Int) {
+  pickup = trip.pickup else return (0, 0)
+  (pickup.boards, pickup.approach.arrives - pickup.approach.departs)
+}
+
+fn Draft.add(edit self, take trip: Trip) {
+  proved require trips.is_safe(trip, @drill.forecast.closings)
+
+  if trip.pickup is none {
+    @register.divert(trip.bus, trip.shelter)
+  } else {
+    @register.release(trip.bus)
+    @register.book(trip.bus, trip.village, trip.shelter, trip.load.households)
+  }
+
+  @finish(trip)
+  @trips.push(trip)
+}
+
+fn Draft.finish(edit self, trip: Trip) {
+  @register.board(trip.bus)
+  @register.unload(trip.bus, trip.delivery.arrives)
+  @starts[trip.bus] = trip.end()
+}
+
+fn advise(drill: Drill, planned: [Trip]) -> List<Order> {
+  var advice = List<Order>()
+  for village in Village.all {
+    if is_warning_due(drill, planned, village) { advice.push(:warn(village)) }
+  }
+
+  for vehicle in drill.fleet {
+    if vehicle.duty != :idle and not is_in_trouble(drill, vehicle) { continue }
+    if planned.first_where(trip => trip.bus == vehicle.bus) is some(trip) {
+      advice.push(orders.for_trip(trip))
+    } else if vehicle.duty is :fetching(_) {
+      advice.push(:call_off(vehicle.bus))
+    }
+  }
+
+  // A trip may count on seats or places that another bus's reroute has yet to give up.
+  advice.filter(order => is_accepted(drill, order))
+}
+
+fn is_warning_due(drill: Drill, planned: [Trip], village: Village) -> Bool {
+  not drill.warnings.has(village)
+    and planned.any(
+      trip => trip.village == village
+        and trip.pickup is some(pickup)
+        and pickup.approach.arrives <= drill.ready_at(village) + warning_notice
+    )
+}
+
+fn is_accepted(drill: Drill, order: Order) -> Bool {
+  var trial = copy drill
+  trial.give(order) catch _ { return false }
+  true
+}
+
+pub fn Plan.advice_for(self, bus: Bus) -> read Order? {
+  @advice.first_where(order => order.bus() == bus)
+}
+
+pub fn Plan.next_trip(self, bus: Bus) -> read Trip? { @trips.first_where(trip => trip.bus == bus) }
+
+// Gives all the orders that are advised, and then any that those lead to.
+pub fn follow_advice(edit drill: Drill) {
+  loop {
+    advice = Plan(drill).advice
+    if advice.is_empty() { return }
+
+    // One that an earlier order has made impossible is planned again in the next round.
+    for order in advice {
+      drill.give(order) catch _ { break }
+    }
+  }
+}
+
+// Plays the rest of the night as the console would by itself.
+pub fn play_out(edit drill: Drill) {
+  while not drill.is_over() {
+    if drill.has_news() { follow_advice(edit drill) }
+    drill.tick()
+  }
+}

@@ -1,0 +1,130 @@
+import ./district { Shelter }
+import ./nights { Night, Seed }
+import ./register { Tally }
+
+test "at dusk, the buses are sent to the villages whose ways out close first" {
+  dusk = Drill(:long_rain)
+  plan = Plan(dusk)
+  threatened = dusk.forecast.ranking.filter(way => not way.stays_open()).map(way => way.village)
+  expect threatened == [Village.ihalakele, :mihingala, :kurinjimalai]
+  expect Bus.all.map(bus => plan.next_trip(bus)?.village)
+    == [some(Village.ihalakele), some(:ihalakele), some(:mihingala)]
+
+  // Those three have 44, 48 and 72 people, and nobody else is moved.
+  expect register.tally(plan.outcome.entries) == Tally { at_home: 214, sheltered: 164 }
+}
+
+test "a bus's next trip begins where and when its last one ends" {
+  plan = Plan(Drill(:long_rain))
+  expect plan.trips.size > Bus.all.size
+  for bus in Bus.all {
+    own = plan.trips.filter(trip => trip.bus == bus)
+    for i in 1..own.size {
+      approach = own[i].pickup?.approach else panic("it's a pickup")
+      expect (approach.from, approach.departs)
+        == (own[i - 1].shelter.place, own[i - 1].delivery.arrives + 5)
+    }
+  }
+}
+
+test "the proposed trips can be ordered in any order, and come out as they were shown" {
+  var running = Drill(:long_rain)
+  plan = Plan(running)
+  for bus in reverse Bus.all {
+    running.give(plan.advice_for(bus) else panic("each bus has a trip"))
+    expect running.vehicle(bus).trip() == plan.next_trip(bus)
+  }
+}
+
+test "the console alone gets everyone out in the long rain" {
+  var running = Drill(:long_rain)
+  play_out(edit running)
+  expect running.cut_off.size == 4
+  for village in running.cut_off { expect running.register.village_tally(village).at_home == 0 }
+  expect running.tally().traveling == 0
+}
+
+// What a coordinator might do, wisely or not.
+type Move = wait(u8) | send(Bus, Village, Shelter) | call_off(Bus) | warn(Village) | take_advice
+
+fn make(edit running: Drill, move: Move) {
+  order: Order = match move {
+    :wait(minutes) => return pass_time(edit running, minutes / 2)
+    :take_advice => {
+      // Everything that's advised together has to be accepted together.
+      for advised in Plan(running).advice { running.give(advised) }
+      return
+    }
+    :send(bus, village, shelter) => {
+      trip = offers.preview(running, bus, village, shelter) catch _ { return }
+      if running.is_over() { return }
+      running.give(orders.for_trip(trip))
+      expect running.vehicle(bus).trip() == trip
+      return
+    }
+    :call_off(bus) => :call_off(bus)
+    :warn(village) => :warn(village)
+  }
+
+  running.give(order) catch _ { return }
+}
+
+fn pass_time(edit running: Drill, minutes: Int) {
+  for _ in 0..minutes {
+    running.tick()
+    for vehicle in running.fleet { check_against_register(running, vehicle) }
+  }
+}
+
+// The register and the bus have to tell the same story.
+fn check_against_register(running: Drill, vehicle: Vehicle) {
+  trip = vehicle.riders() else vehicle.trip()
+  load = running.register.load(vehicle.bus)
+  expect load == (trip?.load else register.Load {})
+  for position in load.households {
+    shelter = trip?.shelter else panic("there's a trip")
+    expected: register.Standing = if vehicle.riders() is none {
+      :booked(vehicle.bus, shelter)
+    } else {
+      :riding(vehicle.bus, shelter)
+    }
+
+    expect running.register.entries[position].standing == expected
+  }
+
+  expect vehicle.motion is not :driving(leg)
+    or running.forecast.closed.is_open(leg.road, running.now)
+}
+
+test "whatever is ordered, the buses agree with the register and a replay agrees with the night" (
+  seed: Seed,
+  moves: List<Move>,
+) {
+  set_time_limit(120s)
+  var running = Drill(:numbered(seed))
+  for move in moves {
+    make(edit running, move)
+    pass_time(edit running, 7)
+  }
+
+  again = drill.replay(running.night, running.orders, running.now)
+  expect again.register == running.register
+    and again.fleet == running.fleet
+    and again.journal == running.journal
+}
+
+test "over whole nights, the advice is always accepted and the books always agree" {
+  set_time_limit(120s)
+  var diversions = 0
+  for seed in 1..=25 {
+    var running = Drill(:numbered(seed))
+    while not running.is_over() {
+      if running.has_news() { make(edit running, :take_advice) }
+      pass_time(edit running, 1)
+    }
+
+    diversions += running.orders.count(given => given.order is :divert(_, _))
+  }
+
+  expect diversions > 0
+}
