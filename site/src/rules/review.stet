@@ -1,0 +1,113 @@
+// The review at dawn, which judges each warning against the roads as they really closed.
+import ./census
+import ./clock { Minute }
+import ./district { Bus, Village }
+import ./drill { Drill }
+import ./register { Entry, Register, Tally }
+import ./trips
+import ./ways_out { WayOut }
+
+pub type Verdict =
+  // Its way out closed.
+  | cleared
+  | never_warned
+  | warned_late(minutes: Int)
+  | warned_in_time
+  // Its way out stayed open.
+  | not_needed
+  | left_alone
+
+pub data Finding {
+  key village: Village,
+  way_out: WayOut,
+  tally: Tally,
+  warned: Minute?,
+  // The last minute at which a warning would have let the village gather and fill a bus.
+  needed_by: Minute,
+  verdict: Verdict,
+}
+
+pub data Review { findings: List<Finding> }
+
+// There's no review until the night is over.
+pub fn review(drill: Drill) -> Review? {
+  real = try drill.hindsight()
+  Review { findings: ways_out.rank(real.closings).map(way => examine(drill, way)) }
+}
+
+fn examine(drill: Drill, way_out: WayOut) -> Finding {
+  village = way_out.village
+  first_load = Register(census.households).next_load(village, Bus.one.seats)
+  needed_by = way_out.latest - trips.boarding_minutes(first_load) - village.gathering
+  tally = drill.register.village_tally(village)
+  warned = drill.warnings.get(village)
+  Finding {
+    village,
+    way_out,
+    tally,
+    warned,
+    needed_by,
+    verdict: judge(way_out, tally, warned, needed_by),
+  }
+}
+
+fn judge(way_out: WayOut, tally: Tally, warned: Minute?, needed_by: Minute) -> Verdict {
+  // The review never reassures a team that left someone behind a closed road.
+  claim if way_out.latest < clock.dawn and (tally.at_home > 0 or tally.traveling > 0) {
+    result is :never_warned | :warned_late(_) | :warned_in_time
+  }
+
+  claim if result == :warned_in_time { warned is some(minute) and minute <= needed_by }
+
+  if way_out.stays_open() {
+    return if warned is none { :left_alone } else { :not_needed }
+  }
+
+  if tally.at_home == 0 and tally.traveling == 0 { return :cleared }
+  minute = warned else return :never_warned
+  if minute > needed_by { :warned_late(minute - needed_by) } else { :warned_in_time }
+}
+
+// What had become of someone by dawn.
+pub table Outcome | title: Str {
+  sheltered       | "Reached shelter"
+  on_a_bus        | "Still on a bus"
+  cut_off         | "Cut off at home"
+  safe_at_home    | "At home, road open"
+}
+
+pub fn Review.outcome(self, entry: Entry) -> Outcome {
+  match entry.standing {
+    :sheltered(_, _, _) => :sheltered
+    :riding(_, _) => :on_a_bus
+    :home | :booked(_, _) => {
+      is_open =
+        @findings.any(it => it.village == entry.household.village and it.way_out.stays_open())
+      if is_open { :safe_at_home } else { :cut_off }
+    }
+  }
+}
+
+pub fn Finding.people(self, outcome: Outcome) -> Int {
+  match outcome {
+    :sheltered => @tally.sheltered
+    :on_a_bus => @tally.traveling
+    :cut_off => if @way_out.stays_open() { 0 } else { @tally.at_home }
+    :safe_at_home => if @way_out.stays_open() { @tally.at_home } else { 0 }
+  }
+}
+
+pub fn Review.people(self, outcome: Outcome) -> Int {
+  @findings.sum(finding => finding.people(outcome))
+}
+
+// The people of the villages whose ways out closed, and how many of those reached shelter.
+pub data Score { endangered: Int, rescued: Int }
+
+pub fn Review.score(self) -> Score {
+  closed = @findings.filter(finding => not finding.way_out.stays_open())
+  Score {
+    endangered: closed.sum(it => it.tally.total()),
+    rescued: closed.sum(it => it.tally.sheltered),
+  }
+}

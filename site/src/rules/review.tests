@@ -1,0 +1,51 @@
+import ./offers
+import ./orders
+
+fn at_dawn(take running: Drill) -> Review {
+  running.run_until(clock.dawn)
+  review(running) else panic("the night is over")
+}
+
+fn finding_for(found: Review, village: Village) -> Finding {
+  found.findings.first_where(it => it.village == village) else panic("each village is reviewed")
+}
+
+fn warned_at(minute: Minute) -> Finding {
+  var running = Drill(:long_rain)
+  running.run_until(minute)
+  running.give(:warn(:wetakeiya))
+  finding_for(at_dawn(running), :wetakeiya)
+}
+
+test "there's no review before dawn" { expect review(Drill(:long_rain)) is none }
+
+test "a team that does nothing leaves four villages cut off in the long rain" {
+  found = at_dawn(Drill(:long_rain))
+  expect found.findings.map(it => it.verdict)
+    == List.filled(4, Verdict.never_warned) + List.filled(3, Verdict.left_alone)
+  expect found.score() == Score { endangered: 72 + 48 + 46 + 44, rescued: 0 }
+  expect Outcome.all.map(outcome => found.people(outcome)) == [0, 0, 210, 168]
+}
+
+test "a warning is too late from the minute that the village couldn't gather and fill a bus" {
+  load = Register(census.households).next_load(:wetakeiya, 32)
+  deadline = 500 - 35 - (load.people + 1) / 2 - 2 * load.frail
+  expect warned_at(deadline).way_out.latest == 500
+  expect warned_at(deadline).verdict == :warned_in_time
+  expect warned_at(deadline + 1).verdict == :warned_late(1)
+}
+
+test "people who were moved from a village that stayed open don't count as rescued" {
+  var running = Drill(:long_rain)
+  trip = offers.preview(running, :one, :dolatenna, :temple)
+  running.give(orders.for_trip(trip))
+  found = at_dawn(running)
+  expect finding_for(found, :dolatenna).verdict == :not_needed
+  expect found.score().rescued == 0 and found.people(:sheltered) == trip.load.people
+}
+
+test "a village is cleared only when nobody is left at home or on a bus" {
+  way = WayOut { village: :mihingala, latest: 300, bottleneck: :bends }
+  expect judge(way, Tally { sheltered: 48 }, 290, 200) == :cleared
+  expect judge(way, Tally { sheltered: 40, traveling: 8 }, 100, 200) == :warned_in_time
+}
