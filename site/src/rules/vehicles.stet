@@ -108,16 +108,13 @@ pub fn Vehicle.activity(self, now: Minute) -> Activity {
   }
 }
 
-// Its position on the map.
-pub fn Vehicle.position(self, now: Minute) -> (Int, Int) {
+// The road that it's on, and how many minutes' drive it is from that road's start.
+pub fn Vehicle.on_road(self, now: Minute) -> (Road, Int)? {
   (leg, driven) = match @motion {
-    :parked => return (@place.x, @place.y)
+    :parked => return none
     :driving(leg) => (leg, now - leg.enters)
     :backing(leg) => (leg, @free_at - now)
   }
 
-  (
-    leg.from.x + (leg.to.x - leg.from.x) * driven / leg.road.minutes,
-    leg.from.y + (leg.to.y - leg.from.y) * driven / leg.road.minutes,
-  )
+  (leg.road, if leg.from == leg.road.start { driven } else { leg.road.minutes - driven })
 }

@@ -1,0 +1,116 @@
+// The district's map.
+import extra/zoomable { Zoomable }
+import ../rules/clock { time_text }
+import ../rules/district { Place, Road, Shelter, Village }
+import ../rules/drill { Drill }
+import ../rules/risk { Risk }
+import ./geometry
+import ./land
+
+const junctions = [Place.bo_tree, :hairpin, :kovil, :mill, :bazaar]
+
+pub view DistrictMap(drill: Drill) {
+  <div class="map">
+    <Zoomable label="Map" most={4.0} fills>
+      <svg
+        viewBox="0 0 {geometry.width} {geometry.height}"
+        role="img"
+        aria-label="The district at {time_text(drill.now)}"
+      >
+        <land.Hills/>
+        for reading in drill.forecast.readings { <land.Wetness reading={reading} now={drill.now}/> }
+        for reading in drill.forecast.readings {
+          <land.Rain gauge={reading.gauge} rate={reading.rate(drill.now)}/>
+        }
+        for road in Road.all { <RoadLine drill={drill} road={road}/> }
+        for road in Road.all { <ClosingTime drill={drill} road={road}/> }
+        for reading in drill.forecast.readings {
+          <land.GaugeMark reading={reading} now={drill.now}/>
+        }
+        for place in junctions { <Junction place={place}/> }
+        for shelter in Shelter.all { <ShelterMark drill={drill} shelter={shelter}/> }
+        for village in Village.all { <VillageMark drill={drill} village={village}/> }
+      </svg>
+    </Zoomable>
+  </div>
+}
+
+fn road_tip(drill: Drill, road: Road) -> Text {
+  threat = road.threat else return "{road.title}, {road.minutes} min. It never closes."
+  state = match drill.forecast.closings.times.get(road) {
+    none => "Forecast to stay open"
+    some(minute) if risk.of_road(drill, road) == :gone => "Closed at {time_text(minute)}"
+    some(minute) => "Forecast to close at {time_text(minute)}"
+  }
+
+  "{road.title}, {road.minutes} min. {state}. Its limit is {threat.limit} {threat.gauge.ground.unit} at {threat.gauge.title}."
+}
+
+view RoadLine(drill: Drill, road: Road) {
+  <g
+    class="road risk-{risk.of_road(drill, road).name}"
+    class.valley={road.threat is none}
+    data-road={road.name}
+    data-tip={road_tip(drill, road)}
+  >
+    <path class="verge" d={geometry.path(road)}/>
+    <path class="tar" d={geometry.path(road)}/>
+  </g>
+}
+
+view ClosingTime(drill: Drill, road: Road) {
+  closes = drill.forecast.closings.times.get(road) else return
+  grade = risk.of_road(drill, road)
+
+  // The middle of the pluckers' track is too near the estate's gauge.
+  spot = geometry.along(road, if road == :pluckers { 0.64 } else { 0.5 })
+
+  <g class="closing risk-{grade.name}" data-road={road.name} transform="translate({spot.text()})">
+    if grade == :gone {
+      <circle r="10"/>
+      <path d="M -4 -4 L 4 4 M 4 -4 L -4 4"/>
+    } else {
+      <rect x="-23" y="-10" width="46" height="20" rx="10"/>
+      <text y="4.5">{time_text(closes)}</text>
+    }
+  </g>
+}
+
+view Junction(place: Place) {
+  <g class="junction" transform="translate({place.x} {place.y})">
+    <circle r="4.5"/>
+    <text x="11" y="-11">{place.title}</text>
+  </g>
+}
+
+view ShelterMark(drill: Drill, shelter: Shelter) {
+  inside = drill.register.shelter_tally(shelter).sheltered
+
+  <g class="shelter" transform="translate({shelter.place.x} {shelter.place.y})">
+    <path d="M -17 15 V -4 L 0 -19 L 17 -4 V 15 Z"/>
+    <text class="count" y="9">"{inside}"</text>
+    <text class="name" y="35">{shelter.title()}</text>
+  </g>
+}
+
+// The number is those at home, and the ring fills as the village reaches shelter.
+view VillageMark(drill: Drill, village: Village) {
+  tally = drill.register.village_tally(village)
+  grade: Risk = if tally.at_home == 0 { :clear } else { risk.of_village(drill, village) }
+
+  <g
+    class="village risk-{grade.name}"
+    data-village={village.name}
+    transform="translate({village.place.x} {village.place.y})"
+  >
+    <circle class="disc" r="21"/>
+    <circle
+      class="ring"
+      r="21"
+      pathLength={tally.total()}
+      stroke-dasharray="{tally.sheltered} {tally.total()}"
+    />
+    <text class="count" y="6">"{tally.at_home}"</text>
+    <text class="name" y="-31">{village.title()}</text>
+  </g>
+}
