@@ -32,3 +32,10 @@ html { color-scheme: dark; background: var(--background) }
 .bus-three { --bus: #ff9fd6 }
 
 .time { font-variant-numeric: tabular-nums }
+
+.app { display: grid; grid-template: auto minmax(0, 1fr) / minmax(0, 1fr); height: 100dvh }
+.app.running { --rain: running }
+
+.panel-title { display: flex; align-items: baseline; justify-content: space-between; padding: 12px 2px 8px }
+.panel-title h2 { margin: 0; font-size: 0.86rem; letter-spacing: 0.07em; text-transform: uppercase }
+.panel-title p { margin: 0; font-size: 0.86rem; color: var(--muted-foreground) }

@@ -1,12 +1,14 @@
+import widgets/toasts
 import widgets/tooltips
-import ./map/map
-import ./rules/drill { Drill }
-
-var drill = Drill(:long_rain)
+import ./console/desk { Desk }
+import ./console/top_bar { TopBar }
+import ./session
 
 view Page() {
-  <main class="dark" style.height="100dvh">
-    <map.DistrictMap drill={@drill}/>
+  <div class="app dark" class.running={session.is_running}>
+    <TopBar/>
+    <Desk/>
     <tooltips.Tooltips/>
-  </main>
+    <toasts.ToastList/>
+  </div>
 }

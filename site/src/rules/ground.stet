@@ -41,7 +41,10 @@ fn crossing(curve: [F64], limit: Int) -> Minute? {
   step = try curve.find_where(level => level >= F64(limit))
   if step == 0 { return 0 }
   share = (F64(limit) - curve[step - 1]) / (curve[step] - curve[step - 1])
-  (step - 1) * step_minutes + (share * F64(step_minutes)).floor().to_int_clamped(0, step_minutes)
+
+  // The small addition keeps a sum of sixths from falling just short of a whole minute.
+  minutes = (share * F64(step_minutes) + 0.000001).floor().to_int_clamped(0, step_minutes)
+  (step - 1) * step_minutes + minutes
 }
 
 // When each road closes, given each gauge's levels through the night.
@@ -67,3 +70,5 @@ test "a limit is reached partway through a step, at its start, or never" {
   expect [86, 84, 60, 93].map(limit => crossing(curve, limit))
     == [some(12), some(10), some(0), none]
 }
+
+expect crossing(levels(:slope, 90, List.filled(72, 11)), 200) == 600

@@ -1,0 +1,24 @@
+header {
+  display: flex;
+  flex-wrap: wrap;
+  align-items: center;
+  gap: 8px 24px;
+  padding: 8px 16px;
+  border-bottom: 1px solid var(--line);
+  background: var(--panel);
+}
+
+hgroup { display: grid; gap: 0; margin: 0; min-width: 296px }
+h1 { margin: 0; font: 600 1.3rem/1.2 Georgia, "Liberation Serif", serif }
+hgroup p { margin: 0; font-size: 0.86rem; color: var(--muted-foreground) }
+
+.controls { display: flex; flex: 1; align-items: center; gap: 8px }
+.clock { margin: 0 6px 0 0; font-size: 2.1rem; font-weight: 600; line-height: 1 }
+.run { min-width: 6.2em }
+
+.head-count { display: flex; gap: 20px; margin: 0 }
+.head-count div { display: flex; flex-direction: column-reverse; text-align: end }
+dt { font-size: 0.8rem; font-weight: 400; color: var(--muted-foreground) }
+dd { margin: 0; font-size: 1.45rem; font-weight: 600; line-height: 1.1 }
+.traveling dd { color: var(--moving) }
+.sheltered dd { color: var(--safe) }

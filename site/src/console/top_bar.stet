@@ -1,0 +1,48 @@
+// The bar along the top: the clock, its controls and the head count.
+import icons { Icon }
+import ../rules/clock { time_text }
+import ../rules/register { Tally }
+import ../session { Speed }
+
+pub view TopBar() {
+  <header>
+    <hgroup>
+      <h1>"Before the Roads Close"</h1>
+      <p>"Drill: {session.current.night.script().title}"</p>
+    </hgroup>
+    <ClockControls/>
+    <HeadCount tally={session.current.tally()}/>
+  </header>
+}
+
+view ClockControls() {
+  <div class="controls">
+    <p class="clock time" role="timer">{time_text(session.current.now)}</p>
+    <button class="run" on.click={session.toggle_clock()}>
+      if session.is_running {
+        <Icon name={icons.pause}/>"Pause"
+      } else {
+        <Icon name={icons.play}/>"Run"
+      }
+    </button>
+    <div class="segmented" role="group" aria-label="Speed">
+      for speed in Speed.all {
+        <button
+          aria-pressed={speed == session.speed}
+          data-tip="{speed.minutes_a_second} minutes a second"
+          on.click={session.set_speed(speed)}
+        >
+          {speed.title}
+        </button>
+      }
+    </div>
+  </div>
+}
+
+pub view HeadCount(tally: Tally) {
+  <dl class="head-count time">
+    <div><dt>"At home"</dt><dd>"{tally.at_home}"</dd></div>
+    <div class="traveling"><dt>"Traveling"</dt><dd>"{tally.traveling}"</dd></div>
+    <div class="sheltered"><dt>"Sheltered"</dt><dd>"{tally.sheltered}"</dd></div>
+  </dl>
+}
