@@ -6,9 +6,9 @@
 :root {
   --font-size: 14px;
   --radius: 8px;
-  --background: #0b1419;
+  --night: #0b1419;
   --panel: #111e25;
-  --card: #16262f;
+  --tile: #16262f;
   --line: #27404c;
   --clear: #b4c6c9;
   --later: #e9dc8e;
@@ -20,7 +20,18 @@
   --water: #4b9bd6;
 }
 
-html { color-scheme: dark; background: var(--background) }
+html { color-scheme: dark; background: var(--night) }
+
+/* The page is always dark, and the look's surfaces are tinted to match the map. */
+.dark {
+  --background: var(--night);
+  --card: var(--panel);
+  --popover: var(--tile);
+  --muted: #1a2c36;
+  --secondary: #223844;
+  --accent: #2c4756;
+  --border: var(--line);
+}
 
 .risk-clear { --risk: var(--clear) }
 .risk-later { --risk: var(--later) }

@@ -7,7 +7,7 @@ li {
   padding: 8px 10px;
   border-inline-start: 3px solid var(--risk);
   border-radius: 6px;
-  background: var(--card);
+  background: var(--tile);
 }
 
 .line { display: flex; align-items: center; justify-content: space-between; gap: 8px }

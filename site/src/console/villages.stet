@@ -74,7 +74,7 @@ view Prospect(way: WayOut) {
     if way.bottleneck is some(road) {
       <span class="bottleneck">"Last way: {road.title}"</span>
       if left == 0 {
-        <span class="coverage">"The plan gets all out"</span>
+        <span class="coverage">"The plan clears it"</span>
       } else {
         <span class="coverage short">"The plan leaves {left} behind"</span>
       }

@@ -5,7 +5,7 @@ import ../rules/district { Gauge }
 import ../rules/forecast { Reading }
 import ./geometry
 
-const river = "M -10 618 C 120 596 200 632 300 612 S 480 632 590 622 S 800 600 970 616"
+const river = "M -600 600 C -400 660 -200 630 -10 618 S 200 632 300 612 S 480 632 590 622 S 800 600 970 616 S 1300 660 1560 600"
 
 table course(gauge: Gauge) -> Str {
   :kalu => "M 292 128 C 280 180 322 220 312 268 S 292 310 300 345 S 296 400 284 437 S 262 490 270 522 S 290 580 280 615"

@@ -4,12 +4,14 @@ import ../rules/clock { time_text }
 import ../rules/district { Place, Road, Shelter, Village }
 import ../rules/drill { Drill }
 import ../rules/risk { Risk }
+import ../rules/trips { Trip }
 import ./geometry
 import ./land
+import ./traffic
 
 const junctions = [Place.bo_tree, :hairpin, :kovil, :mill, :bazaar]
 
-pub view DistrictMap(drill: Drill) {
+pub view DistrictMap(drill: Drill, proposed: [Trip] = []) {
   <div class="map">
     <Zoomable label="Map" most={4.0} fills>
       <svg
@@ -23,6 +25,12 @@ pub view DistrictMap(drill: Drill) {
           <land.Rain gauge={reading.gauge} rate={reading.rate(drill.now)}/>
         }
         for road in Road.all { <RoadLine drill={drill} road={road}/> }
+        for trip in proposed key trip.bus {
+          <traffic.RouteLine trip={trip} now={drill.now} is_proposed/>
+        }
+        for vehicle in drill.fleet key vehicle.bus {
+          if vehicle.trip() is some(trip) { <traffic.RouteLine trip={trip} now={drill.now}/> }
+        }
         for road in Road.all { <ClosingTime drill={drill} road={road}/> }
         for reading in drill.forecast.readings {
           <land.GaugeMark reading={reading} now={drill.now}/>
@@ -30,6 +38,9 @@ pub view DistrictMap(drill: Drill) {
         for place in junctions { <Junction place={place}/> }
         for shelter in Shelter.all { <ShelterMark drill={drill} shelter={shelter}/> }
         for village in Village.all { <VillageMark drill={drill} village={village}/> }
+        for vehicle in drill.fleet key vehicle.bus {
+          <traffic.BusMark vehicle={vehicle} now={drill.now}/>
+        }
       </svg>
     </Zoomable>
   </div>

@@ -156,6 +156,11 @@ pub fn Plan.advice_for(self, bus: Bus) -> read Order? {
 
 pub fn Plan.next_trip(self, bus: Bus) -> read Trip? { @trips.first_where(trip => trip.bus == bus) }
 
+// The trips that are advised right now.
+pub fn Plan.proposals(self) -> List<Trip> {
+  @trips.filter(trip => @advice.has(orders.for_trip(trip)))
+}
+
 // Gives all the orders that are advised, and then any that those lead to.
 pub fn follow_advice(edit drill: Drill) {
   loop {

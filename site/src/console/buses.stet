@@ -1,0 +1,91 @@
+// Each bus: what it's doing, and what the console proposes for it.
+import ../rules/clock { Minute, time_text }
+import ../rules/district { Bus }
+import ../rules/orders { Order }
+import ../rules/planner
+import ../rules/vehicles { Vehicle }
+import ../session
+import ./itinerary { Itinerary }
+
+pub view Buses() {
+  <section aria-labelledby="buses-title">
+    <header class="panel-title"><h2 id="buses-title">"Buses"</h2></header>
+    <ul>
+      for vehicle in session.current.fleet key vehicle.bus { <BusCard vehicle={vehicle}/> }
+    </ul>
+  </section>
+}
+
+view BusCard(vehicle: Vehicle) {
+  live bus = vehicle.bus
+  live is_in_trouble = planner.is_in_trouble(session.current, vehicle)
+
+  <li class="bus-{@bus.name}" class.trouble={@is_in_trouble} data-bus={@bus.name}>
+    <header>
+      <span class="plate" aria-hidden="true">"{@bus.number}"</span>
+      <div>
+        <h3>{@bus.title()}<small>" {@bus.seats} seats"</small></h3>
+        <p class="doing">{status_text(vehicle, session.current.now)}</p>
+      </div>
+    </header>
+    if vehicle.trip() is some(trip) { <Itinerary drill={session.current} trip={trip}/> }
+    if session.plan.advice_for(@bus) is some(order) {
+      <Proposal bus={@bus} order={order} is_reroute={@is_in_trouble}/>
+    } else if @is_in_trouble {
+      <p class="remark">{no_way_text(vehicle)}</p>
+    } else if vehicle.duty == :idle {
+      <p class="remark">"The plan has no trip for it just now."</p>
+    }
+  </li>
+}
+
+fn status_text(vehicle: Vehicle, now: Minute) -> Text {
+  if vehicle.motion is :backing(leg) { return "Backing out of {leg.road.title}" }
+  place = vehicle.place.title
+  match vehicle.activity(now) {
+    :idle => if vehicle.motion == :parked {
+      "Standing by at {place}"
+    } else {
+      "Pulling in at {place}"
+    }
+    :fetching => "Driving empty, " + position_text(vehicle)
+    :waiting => "Waiting for {place} to gather"
+    :boarding => "Boarding at {place} until {time_text(vehicle.free_at)}"
+    :carrying => "Driving loaded, " + position_text(vehicle)
+    :unloading => "Unloading at {place} until {time_text(vehicle.free_at)}"
+    :stuck => "Stopped at {place} with {vehicle.riders()?.load.people else 0} aboard"
+  }
+}
+
+fn position_text(vehicle: Vehicle) -> Text {
+  if vehicle.motion is :driving(leg) { "on {leg.road.title}" } else { "at {vehicle.place.title}" }
+}
+
+fn no_way_text(vehicle: Vehicle) -> Str {
+  if vehicle.duty is :stuck(_) {
+    "It can't safely reach a shelter that has room."
+  } else {
+    "There's no other route to propose. It will drive on until a road stops it."
+  }
+}
+
+view Proposal(bus: Bus, order: Order, is_reroute: Bool) {
+  <div class="proposal">
+    if order is not :call_off(_) and session.plan.next_trip(bus) is some(trip) {
+      verb = if is_reroute { "Reroute" } else { "Send" }
+      <Itinerary drill={session.current} trip={trip} shows_roads={is_reroute}/>
+      <button class="small accept" aria-label="{verb} {bus.title()}" on.click={session.give(order)}>
+        {verb}
+      </button>
+    } else {
+      <p class="remark">"It can no longer get in and out safely."</p>
+      <button
+        class="small accept"
+        aria-label="Call off {bus.title()}"
+        on.click={session.give(order)}
+      >
+        "Call off"
+      </button>
+    }
+  </div>
+}

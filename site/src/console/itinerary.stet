@@ -1,0 +1,48 @@
+// A trip in words: who goes where, when, and with how much time to spare.
+import ../rules/clock { Minute, span_text, time_text }
+import ../rules/drill { Drill }
+import ../rules/routes { Route }
+import ../rules/trips { Trip }
+
+pub view Itinerary(drill: Drill, trip: Trip, shows_roads: Bool = false) {
+  <div class="itinerary">
+    <p class="who">
+      <strong>"{trip.load.people}"</strong>" from {trip.village.title()} to {trip.shelter.title()}"
+    </p>
+    <p class="when time">{times_text(trip)}</p>
+    if shows_roads {
+      if trip.pickup is some(pickup) { <Roads label="In" route={pickup.approach}/> }
+      <Roads label="Out" route={trip.delivery}/>
+    }
+    <Spare drill={drill} trip={trip}/>
+  </div>
+}
+
+fn times_text(trip: Trip) -> Text {
+  arrives = time_text(trip.delivery.arrives)
+  pickup = trip.pickup else return "Arrives {arrives}"
+  "Boards {time_text(pickup.boards)}–{time_text(trip.delivery.departs)}, arrives {arrives}"
+}
+
+view Roads(label: Str, route: Route) {
+  if not route.legs.is_empty() {
+    <p class="roads">"{label} by {route.legs.map(leg => leg.road.title).join(", ")}"</p>
+  }
+}
+
+// With less time than this to spare, one heavier report could close the route.
+const tight_minutes = 30
+
+view Spare(drill: Drill, trip: Trip) {
+  margin = trip.margin(drill.now, drill.forecast.closings) else return
+
+  <p class="spare" class.tight={margin.minutes < tight_minutes} class.failing={margin.minutes <= 0}>
+    if margin.minutes > 0 {
+      "{span_text(margin.minutes)} to spare on {margin.road.title}"
+    } else if drill.forecast.closed.times.has(margin.road) {
+      "{margin.road.title} has closed"
+    } else {
+      "{margin.road.title} may close before it's through"
+    }
+  </p>
+}
