@@ -27,6 +27,7 @@ task run_clock {
 }
 
 pub fn toggle_clock() { @is_running = not @is_running and not @current.is_over() }
+pub fn pause() { @is_running = false }
 pub fn set_speed(chosen: Speed) { @speed = chosen }
 
 pub fn give(order: Order) {

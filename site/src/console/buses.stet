@@ -1,11 +1,13 @@
 // Each bus: what it's doing, and what the console proposes for it.
-import ../rules/clock { Minute, time_text }
+import icons { Icon }
 import ../rules/district { Bus }
 import ../rules/orders { Order }
 import ../rules/planner
 import ../rules/vehicles { Vehicle }
 import ../session
 import ./itinerary { Itinerary }
+import ./order_form
+import ./wording
 
 pub view Buses() {
   <section aria-labelledby="buses-title">
@@ -25,8 +27,16 @@ view BusCard(vehicle: Vehicle) {
       <span class="plate" aria-hidden="true">"{@bus.number}"</span>
       <div>
         <h3>{@bus.title()}<small>" {@bus.seats} seats"</small></h3>
-        <p class="doing">{status_text(vehicle, session.current.now)}</p>
+        <p class="doing">{wording.status_text(vehicle, session.current.now)}</p>
       </div>
+      <button
+        class="small icon"
+        data-tip="Give your own order"
+        aria-label="Give {@bus.title()} an order"
+        on.click={order_form.open_for_bus(@bus)}
+      >
+        <Icon name={icons.pencil}/>
+      </button>
     </header>
     if vehicle.trip() is some(trip) { <Itinerary drill={session.current} trip={trip}/> }
     if session.plan.advice_for(@bus) is some(order) {
@@ -37,28 +47,6 @@ view BusCard(vehicle: Vehicle) {
       <p class="remark">"The plan has no trip for it just now."</p>
     }
   </li>
-}
-
-fn status_text(vehicle: Vehicle, now: Minute) -> Text {
-  if vehicle.motion is :backing(leg) { return "Backing out of {leg.road.title}" }
-  place = vehicle.place.title
-  match vehicle.activity(now) {
-    :idle => if vehicle.motion == :parked {
-      "Standing by at {place}"
-    } else {
-      "Pulling in at {place}"
-    }
-    :fetching => "Driving empty, " + position_text(vehicle)
-    :waiting => "Waiting for {place} to gather"
-    :boarding => "Boarding at {place} until {time_text(vehicle.free_at)}"
-    :carrying => "Driving loaded, " + position_text(vehicle)
-    :unloading => "Unloading at {place} until {time_text(vehicle.free_at)}"
-    :stuck => "Stopped at {place} with {vehicle.riders()?.load.people else 0} aboard"
-  }
-}
-
-fn position_text(vehicle: Vehicle) -> Text {
-  if vehicle.motion is :driving(leg) { "on {leg.road.title}" } else { "at {vehicle.place.title}" }
 }
 
 fn no_way_text(vehicle: Vehicle) -> Str {

@@ -2,6 +2,7 @@
 import ../map/map { DistrictMap }
 import ../session
 import ./buses { Buses }
+import ./order_form
 import ./shelters { Shelters }
 import ./villages { Villages }
 
@@ -9,8 +10,13 @@ pub view Desk() {
   <main>
     <div class="side"><Villages/></div>
     <div class="middle" style.--minute="{1000 / session.speed.minutes_a_second}ms">
-      <DistrictMap drill={session.current} proposed={session.plan.proposals()}/>
+      <DistrictMap
+        drill={session.current}
+        proposed={session.plan.proposals()}
+        on.choose={order_form.open_for_village(value)}
+      />
     </div>
     <div class="side"><Buses/><Shelters/></div>
+    <order_form.OrderForm/>
   </main>
 }

@@ -5,7 +5,9 @@ import ../rules/district { Village }
 import ../rules/risk { Risk }
 import ../rules/ways_out { WayOut }
 import ../session
+import ./order_form
 import ./parts { PeopleBar }
+import ./wording
 
 pub view Villages() {
   <section class="villages" aria-labelledby="villages-title">
@@ -26,7 +28,7 @@ view VillageRow(way: WayOut) {
   <li class="risk-{@grade.name}" class.empty-village={@is_empty} data-village={way.village.name}>
     <div class="line">
       <h3>{way.village.title()}</h3>
-      <strong class="latest time">{departure_text(way, @grade)}</strong>
+      <strong class="latest time">{wording.departure_text(session.current, way)}</strong>
     </div>
     <div class="line detail">
       <span class="tally">
@@ -44,17 +46,17 @@ view VillageRow(way: WayOut) {
       <div class="line detail">
         <Prospect way={way}/>
         <Warning village={way.village}/>
+        <button
+          class="small icon"
+          aria-label="Send a bus to {way.village.title()}"
+          data-tip="Send a bus"
+          on.click={order_form.open_for_village(way.village)}
+        >
+          <Icon name={icons.bus}/>
+        </button>
       </div>
     }
   </li>
-}
-
-fn departure_text(way: WayOut, grade: Risk) -> Text {
-  match grade {
-    :clear => "Open"
-    :gone => "Cut off"
-    else => time_text(way.latest)
-  }
 }
 
 fn time_left_text(way: WayOut, grade: Risk) -> Text {
@@ -72,7 +74,7 @@ view Prospect(way: WayOut) {
 
   <p class="prospect">
     if way.bottleneck is some(road) {
-      <span class="bottleneck">"Last way: {road.title}"</span>
+      <span class="bottleneck">"Via {road.title}"</span>
       if left == 0 {
         <span class="coverage">"The plan clears it"</span>
       } else {

@@ -13,7 +13,7 @@ test "the villages are listed by their latest safe departures" {
   expect tab.texts(css(".latest"))[..4] == ["02:52", "03:48", "04:12", "Open"]
   expect tab.texts(css(".left"))[0] == "in 8 h 52 min"
   expect tab.texts(css(".bottleneck"))
-    == ["Last way: Ihalakele cutting", "Last way: Seven bends", "Last way: Line rooms road"]
+    == ["Via Ihalakele cutting", "Via Seven bends", "Via Line rooms road"]
 }
 
 test "a village that's warned takes its time to gather" {

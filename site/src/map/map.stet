@@ -11,7 +11,7 @@ import ./traffic
 
 const junctions = [Place.bo_tree, :hairpin, :kovil, :mill, :bazaar]
 
-pub view DistrictMap(drill: Drill, proposed: [Trip] = []) {
+pub view DistrictMap(drill: Drill, proposed: [Trip] = [], on.choose: Village) {
   <div class="map">
     <Zoomable label="Map" most={4.0} fills>
       <svg
@@ -37,7 +37,9 @@ pub view DistrictMap(drill: Drill, proposed: [Trip] = []) {
         }
         for place in junctions { <Junction place={place}/> }
         for shelter in Shelter.all { <ShelterMark drill={drill} shelter={shelter}/> }
-        for village in Village.all { <VillageMark drill={drill} village={village}/> }
+        for village in Village.all {
+          <VillageMark drill={drill} village={village} on.choose={on.choose(village)}/>
+        }
         for vehicle in drill.fleet key vehicle.bus {
           <traffic.BusMark vehicle={vehicle} now={drill.now}/>
         }
@@ -105,13 +107,14 @@ view ShelterMark(drill: Drill, shelter: Shelter) {
 }
 
 // The number is those at home, and the ring fills as the village reaches shelter.
-view VillageMark(drill: Drill, village: Village) {
+view VillageMark(drill: Drill, village: Village, on.choose) {
   tally = drill.register.village_tally(village)
   grade: Risk = if tally.at_home == 0 { :clear } else { risk.of_village(drill, village) }
 
   <g
     class="village risk-{grade.name}"
     data-village={village.name}
+    on.click={on.choose()}
     transform="translate({village.place.x} {village.place.y})"
   >
     <circle class="disc" r="21"/>

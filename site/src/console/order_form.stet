@@ -1,0 +1,175 @@
+// The form in which the coordinator gives a bus an order of their own.
+import widgets/dialog
+import ../rules/clock { time_text }
+import ../rules/district { Bus, Shelter, Village }
+import ../rules/offers
+import ../rules/orders { Order, Refusal }
+import ../rules/trips { Trip }
+import ../session
+import ./itinerary { Itinerary }
+import ./wording
+
+pub var is_open = false
+var bus = Bus.one
+var village = Village.ihalakele
+var shelter = Shelter.temple
+
+live vehicle = session.current.vehicle(@bus)
+live is_loaded = @vehicle.riders() is not none
+
+type Answer = possible(Trip) | refused(Refusal)
+
+fn answer_for(wanted: Shelter) -> Answer {
+  trip = offers.preview(session.current, @bus, @village, wanted) catch refusal {
+    return :refused(refusal)
+  }
+
+  :possible(trip)
+}
+
+// The form begins with the bus's present trip, or else its next, or else the most urgent village.
+pub fn open_for_bus(chosen: Bus) {
+  trip = session.current.vehicle(chosen).trip() else session.plan.next_trip(chosen)
+  waiting = session.current.forecast.ranking.first_where(
+    way => way.latest >= session.current.now
+      and session.current.register.village_tally(way.village).at_home > 0
+  )
+  open(chosen, trip?.village else waiting?.village else @village)
+}
+
+// The form begins with an empty bus, and with one that has nothing to do if there is one.
+pub fn open_for_village(chosen: Village) {
+  freest = session.current.fleet.min_by(it => (it.riders() is not none, it.duty != :idle))
+  open(freest?.bus else @bus, chosen)
+}
+
+// The clock stops, so that the trip doesn't change while it's being read.
+fn open(first_bus: Bus, first_village: Village) {
+  session.pause()
+  (@bus, @village, @is_open) = (first_bus, first_village, true)
+  suggest_shelter()
+}
+
+fn suggest_shelter() {
+  best = offers.best_shelter(it => offers.preview(session.current, @bus, @village, it))
+  @shelter = best?.shelter else @shelter
+}
+
+fn give(order: Order) {
+  session.give(order)
+  @is_open = false
+}
+
+pub view OrderForm() {
+  if @is_open {
+    answer = answer_for(@shelter)
+    <dialog.Dialog class="order-form" aria-label="Give an order" on.close={@is_open = false}>
+      <form on.submit={if answer is :possible(trip) { give(orders.for_trip(trip)) }}>
+        <h2>
+          if @is_loaded { "Reroute {@bus.title()}" } else { "Send {@bus.title()}" }
+        </h2>
+        <BusChoice/>
+        if not @is_loaded { <VillageChoice/> }
+        <ShelterChoice/>
+        <div class="answer" role="status">
+          match answer {
+            :possible(trip) => <Consequences trip={trip}/>
+            :refused(refusal) => <p class="refusal">{refusal.reason}</p>
+          }
+        </div>
+        <footer>
+          if @vehicle.duty is :fetching(_) {
+            <button type="button" class="call-off" on.click={give(:call_off(@bus))}>
+              "Call off its trip"
+            </button>
+          }
+          <button type="button" on.click={@is_open = false}>"Cancel"</button>
+          <button class="primary" disabled={answer is :refused(_)}>"Give the order"</button>
+        </footer>
+      </form>
+    </dialog.Dialog>
+  }
+}
+
+view Choice(group: Literal, title: Str, detail: Str, is_chosen: Bool, on.choose) {
+  <label class="choice">
+    <input
+      type="radio"
+      name={group}
+      aria-label={title}
+      checked={is_chosen}
+      autofocus={is_chosen and group == "bus"}
+      on.change={on.choose()}
+    />
+    <span><strong>{title}</strong><small>{detail}</small></span>
+  </label>
+}
+
+view BusChoice() {
+  <fieldset class="buses">
+    <legend>"Bus"</legend>
+    for it in session.current.fleet key it.bus {
+      <Choice
+        group="bus"
+        title={it.bus.title()}
+        detail={wording.status_text(it, session.current.now)}
+        is_chosen={it.bus == @bus}
+        on.choose={
+          @bus = it.bus
+          suggest_shelter()
+        }
+      />
+    }
+  </fieldset>
+}
+
+view VillageChoice() {
+  <fieldset class="villages">
+    <legend>"Village"</legend>
+    for way in session.current.forecast.ranking {
+      at_home = session.current.register.village_tally(way.village).at_home
+      <Choice
+        group="village"
+        title={way.village.title()}
+        detail="{at_home} at home · {wording.departure_text(session.current, way)}"
+        is_chosen={way.village == @village}
+        on.choose={
+          @village = way.village
+          suggest_shelter()
+        }
+      />
+    }
+  </fieldset>
+}
+
+view ShelterChoice() {
+  <fieldset class="shelters">
+    <legend>"Shelter"</legend>
+    for it in Shelter.all {
+      arrival = if answer_for(it) is :possible(trip) {
+        " · arrives {time_text(trip.delivery.arrives)}"
+      } else {
+        ""
+      }
+      <Choice
+        group="shelter"
+        title={it.title()}
+        detail="{session.current.register.room(it)} free{arrival}"
+        is_chosen={it == @shelter}
+        on.choose={@shelter = it}
+      />
+    }
+  </fieldset>
+}
+
+view Consequences(trip: Trip) {
+  <Itinerary drill={session.current} trip={trip} shows_roads/>
+  if not session.current.warnings.has(trip.village) {
+    <p class="note">
+      "This also warns {trip.village.title()}, which takes {trip.village.gathering} min to gather."
+    </p>
+  }
+  if @vehicle.duty is :fetching(present) {
+    <p class="note">"This replaces its trip to {present.village.title()}."</p>
+  }
+}

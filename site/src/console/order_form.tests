@@ -1,0 +1,72 @@
+import test_tabs { BrowserTab, css, role, wait }
+import ../driving { clock_text, open_console, run_for }
+
+with test_tabs
+
+fn answer(tab: BrowserTab) -> List<Text> { tab.texts(css(".answer p")) }
+
+test "a bus can be sent to a village that the plan leaves alone" {
+  tab = open_console()
+  tab.click("Send a bus to Nellimada")
+  tab.click(role(:radio, "Bus 2"))
+  expect tab.is_checked(role(:radio, "Central school"))
+  expect answer(tab)[2..] == [
+    "In by School hill",
+    "Out by School hill",
+    "This also warns Nellimada, which takes 30 min to gather.",
+  ]
+  tab.click(role(:radio, "Temple hall"))
+  expect answer(tab)[3] == "Out by School hill, High street, Valley road west"
+  shown = answer(tab)[..2].map(it => it)
+  tab.click("Give the order")
+  expect tab.texts(css("[data-bus=two] .itinerary p")) == shown and tab.count(css("dialog")) == 0
+  expect tab.texts(css(".gathering")) == ["Ready 18:30"]
+}
+
+test "the form stops the clock, and changes nothing if it's abandoned" {
+  tab = open_console()
+  tab.click("Run")
+  tab.click(css("g.village[data-village=wetakeiya] .count"))
+  expect tab.is_checked(role(:radio, "Wetakeiya"))
+  wait(2s)
+  tab.press("escape")
+  expect clock_text(tab) == "18:00" and tab.count(css("dialog")) == 0
+  expect tab.count(css(".gathering")) == 0 and tab.is_visible("Send Bus 1")
+}
+
+test "a trip can be replaced or called off, which frees its places" {
+  tab = open_console()
+  tab.click("Send Bus 1")
+  tab.click("Give Bus 1 an order")
+  tab.click(role(:radio, "Tea factory"))
+  expect answer(tab).last() == "This replaces its trip to Ihalakele."
+  tab.click("Give the order")
+  expect tab.texts(css(".room")) == ["90 of 90 free", "150 of 150 free", "81 of 110 free"]
+  tab.click("Give Bus 1 an order")
+  tab.click("Call off its trip")
+  expect tab.texts(css(".room"))[2] == "110 of 110 free" and tab.is_visible("Send Bus 1")
+}
+
+test "a loaded bus can only be rerouted, and its places go with it" {
+  tab = open_console()
+  tab.click("Send Bus 1")
+  run_for(tab, 60)
+  tab.click("Give Bus 1 an order")
+  expect tab.count(css("fieldset.villages")) == 0 and not tab.is_visible("Call off its trip")
+  tab.click(role(:radio, "Central school"))
+
+  // It leaves at 19:19 as before, and the way is 12, 9, 15 and 8 minutes.
+  expect answer(tab)[..2] == ["29 from Ihalakele to Central school", "Arrives 20:03"]
+  tab.click("Give the order")
+  expect tab.texts(css(".room"))[..2] == ["90 of 90 free", "121 of 150 free"]
+}
+
+test "an order that can't be carried out says why, and can't be given" {
+  tab = open_console()
+  tab.click("Send Bus 1")
+  tab.click("Send Bus 2")
+  tab.click("Send a bus to Ihalakele")
+  expect tab.is_checked(role(:radio, "Bus 3"))
+  expect answer(tab) == ["Nobody there is still waiting for a bus."]
+    and tab.is_disabled("Give the order")
+}

@@ -1,0 +1,36 @@
+// Phrases that more than one panel uses.
+import ../rules/clock { Minute, time_text }
+import ../rules/drill { Drill }
+import ../rules/risk
+import ../rules/vehicles { Vehicle }
+import ../rules/ways_out { WayOut }
+
+pub fn departure_text(drill: Drill, way: WayOut) -> Text {
+  match risk.of_village(drill, way.village) {
+    :clear => "Open"
+    :gone => "Cut off"
+    else => time_text(way.latest)
+  }
+}
+
+pub fn status_text(vehicle: Vehicle, now: Minute) -> Text {
+  if vehicle.motion is :backing(leg) { return "Backing out of {leg.road.title}" }
+  place = vehicle.place.title
+  match vehicle.activity(now) {
+    :idle => if vehicle.motion == :parked {
+      "Standing by at {place}"
+    } else {
+      "Pulling in at {place}"
+    }
+    :fetching => "Driving empty, " + position_text(vehicle)
+    :waiting => "Waiting for {place} to gather"
+    :boarding => "Boarding at {place} until {time_text(vehicle.free_at)}"
+    :carrying => "Driving loaded, " + position_text(vehicle)
+    :unloading => "Unloading at {place} until {time_text(vehicle.free_at)}"
+    :stuck => "Stopped at {place} with {vehicle.riders()?.load.people else 0} aboard"
+  }
+}
+
+fn position_text(vehicle: Vehicle) -> Text {
+  if vehicle.motion is :driving(leg) { "on {leg.road.title}" } else { "at {vehicle.place.title}" }
+}
