@@ -6,10 +6,22 @@ pub fn open_console() -> BrowserTab { open_tab("/") }
 pub fn clock_text(tab: BrowserTab) -> Text { tab.texts(css(".clock")).join("") }
 pub fn head_count(tab: BrowserTab) -> List<Text> { tab.texts(css(".head-count dd")) }
 
-// Runs the clock for this many minutes of the night.
+// Runs the clock for this many minutes of the night, whatever comes up.
 pub fn run_for(tab: BrowserTab, minutes: Int) {
+  if tab.is_checked("Stop for decisions") { tab.click("Stop for decisions") }
   tab.click("Fast")
   tab.click("Run")
   wait(50ms * minutes + 10ms)
   tab.click("Pause")
+}
+
+pub fn banner_text(tab: BrowserTab) -> Text { tab.texts(css(".banner p")).join("") }
+
+// Does just what the console advises, until the banner says this or the night is over.
+pub fn follow_until(tab: BrowserTab, words: Str) {
+  while tab.count(css(".banner")) > 0
+      and not banner_text(tab).contains(words)
+      and clock_text(tab) != "06:00" {
+    tab.click(if tab.is_visible("Follow the advice") { "Follow the advice" } else { "Skip ahead" })
+  }
 }

@@ -1,5 +1,6 @@
 // The drill that's on the screen, and the clock that drives it.
 import widgets/toasts
+import ./rules/concerns { Concern }
 import ./rules/drill { Drill }
 import ./rules/orders { Order }
 import ./rules/planner { Plan }
@@ -13,23 +14,64 @@ pub table Speed | title: Str | minutes_a_second: Int {
 pub var current = Drill(:long_rain)
 pub var is_running = false
 pub var speed = Speed.normal
+pub var stops_for_concerns = true
+
+// The concerns that the coordinator has had the chance to see, and those that last stopped the
+// clock.
+var seen: List<Concern> = []
+pub var stopped_for: List<Concern> = []
 
 pub live plan = Plan(@current)
+pub live open_concerns = concerns.concerns(@current, @plan)
 
 task run_clock {
   run while @is_running
 
   loop {
     await sleep(1s / @speed.minutes_a_second)
-    @current.tick()
-    if @current.is_over() { @is_running = false }
+    pass_minute(@stops_for_concerns)
+    if @current.is_over() or not @stopped_for.is_empty() { pause() }
   }
 }
 
-pub fn toggle_clock() { @is_running = not @is_running and not @current.is_over() }
+fn pass_minute(may_stop: Bool) {
+  @current.tick()
+  if not @current.has_news() { return }
+  if may_stop {
+    @stopped_for = @open_concerns.filter(concern => not @seen.has(concern))
+  }
+
+  @seen = @open_concerns
+}
+
+fn acknowledge() { (@seen, @stopped_for) = (@open_concerns, []) }
+
+pub fn toggle_clock() {
+  if @is_running or @current.is_over() { return pause() }
+  acknowledge()
+  @is_running = true
+}
+
 pub fn pause() { @is_running = false }
+
+// Jumps to the next new concern, or to dawn if there isn't one.
+pub fn skip_ahead() {
+  acknowledge()
+  while @stopped_for.is_empty() and not @current.is_over() { pass_minute(true) }
+  pause()
+}
+
 pub fn set_speed(chosen: Speed) { @speed = chosen }
+pub fn set_stopping(stops: Bool) { @stops_for_concerns = stops }
 
 pub fn give(order: Order) {
   @current.give(order) catch refusal { toasts.show(refusal.reason, kind: :warning) }
+
+  // A concern that this order has dealt with is news again if it comes back.
+  still_open = @open_concerns
+  @seen.retain(concern => still_open.has(concern))
+}
+
+pub fn follow_advice() {
+  for order in copy @plan.advice { give(order) }
 }

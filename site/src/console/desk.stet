@@ -1,6 +1,7 @@
 // The screen on which a night is played.
 import ../map/map { DistrictMap }
 import ../session
+import ./banner { Banner }
 import ./buses { Buses }
 import ./order_form
 import ./shelters { Shelters }
@@ -10,6 +11,7 @@ pub view Desk() {
   <main>
     <div class="side"><Villages/></div>
     <div class="middle" style.--minute="{1000 / session.speed.minutes_a_second}ms">
+      <Banner/>
       <DistrictMap
         drill={session.current}
         proposed={session.plan.proposals()}

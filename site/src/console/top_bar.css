@@ -22,3 +22,4 @@ dt { font-size: 0.8rem; font-weight: 400; color: var(--muted-foreground) }
 dd { margin: 0; font-size: 1.45rem; font-weight: 600; line-height: 1.1 }
 .traveling dd { color: var(--moving) }
 .sheltered dd { color: var(--safe) }
+.stopping { margin: 0 0 0 6px; font-size: 0.93rem; color: var(--muted-foreground); white-space: nowrap }

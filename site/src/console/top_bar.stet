@@ -25,6 +25,9 @@ view ClockControls() {
         <Icon name={icons.play}/>"Run"
       }
     </button>
+    <button data-tip="Jump to the next thing that needs you" on.click={session.skip_ahead()}>
+      <Icon name={icons.skip_forward}/>"Skip ahead"
+    </button>
     <div class="segmented" role="group" aria-label="Speed">
       for speed in Speed.all {
         <button
@@ -36,6 +39,15 @@ view ClockControls() {
         </button>
       }
     </div>
+    <label class="stopping">
+      <input
+        type="checkbox"
+        role="switch"
+        checked={session.stops_for_concerns}
+        on.change={session.set_stopping(checked)}
+      />
+      "Stop for decisions"
+    </label>
   </div>
 }
 

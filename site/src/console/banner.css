@@ -1,0 +1,16 @@
+.banner {
+  display: flex;
+  align-items: center;
+  gap: 12px;
+  min-height: 58px;
+  padding: 8px 14px;
+  border-bottom: 1px solid var(--line);
+  color: var(--muted-foreground);
+  transition: background-color 0.3s;
+}
+
+.banner > :global(svg) { flex: none }
+p { flex: 1; margin: 0; line-height: 1.35 }
+button { flex: none }
+.calling { background: #12323d; color: var(--foreground) }
+.grave { background: #4a2023 }

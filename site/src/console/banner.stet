@@ -1,0 +1,39 @@
+// The line above the map, which says what needs deciding, or else what happened last.
+import icons { Icon }
+import ../rules/clock { time_text }
+import ../rules/concerns
+import ../session
+
+pub view Banner() {
+  live pressing =
+    session.open_concerns.filter(it => it.is_about_orders() or session.stopped_for.has(it))
+  live advised = session.plan.advice.size
+
+  <div
+    class="banner"
+    class.calling={not @pressing.is_empty()}
+    class.grave={@pressing.any(it => it is :in_trouble(_) | :falling_short(_))}
+  >
+    <Icon name={if @pressing.is_empty() { icons.radio } else { icons.bell_ring }}/>
+    <p role="status">
+      if not @pressing.is_empty() {
+        {concerns.summary(@pressing)}
+      } else if session.current.journal.notes.last() is some(note) {
+        <span class="time">"{time_text(note.minute)} "</span>{note.event.text()}
+      } else {
+        "Nothing needs deciding yet."
+      }
+    </p>
+    if @advised > 0 {
+      <button
+        class="primary"
+        data-tip="Gives the {@advised.with_noun("order", "orders")} that the console proposes"
+        on.click={session.follow_advice()}
+      >
+        "Follow the advice"
+      </button>
+    } else if not session.is_running {
+      <button class="primary" on.click={session.toggle_clock()}>"Carry on"</button>
+    }
+  </div>
+}

@@ -1,0 +1,45 @@
+import test_tabs { css, wait }
+import ../driving { banner_text, clock_text, follow_until, head_count, open_console }
+
+with test_tabs
+
+test "following the advice gives every order that the banner speaks of" {
+  tab = open_console()
+  expect banner_text(tab)
+    == "Bus 1, Bus 2 and Bus 3 are free for a trip. It's time to warn Ihalakele and Mihingala."
+  tab.click("Follow the advice")
+  expect tab.texts(css(".gathering")) == ["Ready 18:50", "Ready 18:45"]
+  expect tab.texts(css(".room")) == ["46 of 90 free", "126 of 150 free", "110 of 110 free"]
+  expect banner_text(tab) == "18:00 Bus 3 is sent to take 24 from Mihingala to Central school."
+}
+
+test "the clock stops for a new concern, and not again for the same one" {
+  tab = open_console()
+  tab.click("Follow the advice")
+  tab.click("Carry on")
+  wait(1m)
+  expect clock_text(tab) == "19:30" and banner_text(tab) == "It's time to warn Kurinjimalai."
+  tab.click("Run")
+  wait(1m)
+  expect clock_text(tab) == "19:33" and banner_text(tab).starts_with("Bus 2 is free for a trip.")
+  expect head_count(tab) == ["310", "53", "15"]
+}
+
+test "skipping ahead stops where the clock would have" {
+  tab = open_console()
+  tab.click("Follow the advice")
+  tab.click("Skip ahead")
+  expect clock_text(tab) == "19:30"
+  follow_until(tab, "not reporting")
+  expect clock_text(tab) == "20:10" and banner_text(tab).contains("Hulan Oya is not reporting")
+  expect tab.count(css(".gauge.silent")) == 1
+}
+
+test "the clock can be told not to stop" {
+  tab = open_console()
+  tab.click("Follow the advice")
+  tab.click("Stop for decisions")
+  tab.click("Run")
+  wait(20s + 50ms)
+  expect clock_text(tab) == "20:00" and tab.is_visible("Pause")
+}

@@ -1,0 +1,86 @@
+// The things that call for the coordinator's attention. The clock stops when there's a new one.
+import ./district { Bus, Gauge, Village }
+import ./drill { Drill }
+import ./planner { Plan }
+
+pub type Concern =
+  | in_trouble(Bus)
+  | falling_short(Village)
+  | gauge_silent(Gauge)
+  | bus_free(Bus)
+  | warning_due(Village)
+
+// The gravest come first.
+pub fn concerns(drill: Drill, plan: Plan) -> List<Concern> {
+  var found = List<Concern>()
+  for vehicle in drill.fleet {
+    if planner.is_in_trouble(drill, vehicle) { found.push(:in_trouble(vehicle.bus)) }
+  }
+
+  for way in drill.forecast.ranking {
+    if way.stays_open() or drill.cut_off.has(way.village) { continue }
+    if plan.outcome.village_tally(way.village).at_home > 0 {
+      found.push(:falling_short(way.village))
+    }
+  }
+
+  for reading in drill.forecast.readings {
+    if reading.is_silent { found.push(:gauge_silent(reading.gauge)) }
+  }
+
+  for vehicle in drill.fleet {
+    if vehicle.duty == :idle and plan.advice_for(vehicle.bus) is not none {
+      found.push(:bus_free(vehicle.bus))
+    }
+  }
+
+  for order in plan.advice {
+    if order is :warn(village) { found.push(:warning_due(village)) }
+  }
+
+  found
+}
+
+// Whether the console has an order to propose for it, or at least a bus to point to.
+pub fn Concern.is_about_orders(self) -> Bool { self is not :falling_short(_) | :gauge_silent(_) }
+
+// Says the concerns in a few sentences, with those of one kind together.
+pub fn summary(pressing: [Concern]) -> Text {
+  var sentences = List<Text>()
+  for concern in pressing {
+    alike = pressing.filter(other => other.phrase("", 1) == concern.phrase("", 1))
+    if alike[0] != concern { continue }
+    sentences.push(concern.phrase(listed(alike.map(it => it.subject())), alike.size))
+  }
+
+  sentences.join(" ")
+}
+
+fn Concern.subject(self) -> Text {
+  match self {
+    :in_trouble(bus) | :bus_free(bus) => bus.title()
+    :falling_short(village) | :warning_due(village) => village.title()
+    :gauge_silent(gauge) => gauge.title
+  }
+}
+
+fn Concern.phrase(self, subjects: Str, count: Int) -> Text {
+  verb = if count == 1 { "is" } else { "are" }
+  match self {
+    :in_trouble(_) => "{subjects} {verb} no longer on a safe route."
+    :falling_short(_) => "The plan can't get everyone out of {subjects}."
+    :gauge_silent(_) => "{subjects} {verb} not reporting, so the times there are guesses."
+    :bus_free(_) => "{subjects} {verb} free for a trip."
+    :warning_due(_) => "It's time to warn {subjects}."
+  }
+}
+
+fn listed(names: [Text]) -> Text {
+  last = names.last() else return ""
+  if names.size == 1 { last } else { "{names[..names.size - 1].join(", ")} and {last}" }
+}
+
+test "concerns of one kind share a sentence" {
+  expect summary([:in_trouble(:two), :bus_free(:one), :bus_free(:three)])
+    == "Bus 2 is no longer on a safe route. Bus 1 and Bus 3 are free for a trip."
+}
