@@ -1,5 +1,5 @@
 // The screen on which a night is played.
-import ../map/map { DistrictMap }
+import ../charts/details { MapAndDetails }
 import ../session
 import ./banner { Banner }
 import ./buses { Buses }
@@ -12,7 +12,9 @@ pub view Desk() {
     <div class="side"><Villages/></div>
     <div class="middle" style.--minute="{1000 / session.speed.minutes_a_second}ms">
       <Banner/>
-      <DistrictMap
+      <MapAndDetails
+        ways={session.current.forecast.ranking}
+        planned={session.plan.trips}
         drill={session.current}
         proposed={session.plan.proposals()}
         on.choose={order_form.open_for_village(value)}

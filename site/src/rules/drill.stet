@@ -158,7 +158,7 @@ pub fn Drill.tick(edit self) {
   if @is_over() { return }
   for bus in Bus.all {
     if @fleet[Int(bus)].set_off(@now, @forecast.closed) is some(report) { @hear(bus, report) }
-    @journal.track(bus, @vehicle(bus).activity(@now), @now)
+    @journal.track(@vehicle(bus), @now)
   }
 
   @now += 1

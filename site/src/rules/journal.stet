@@ -1,7 +1,7 @@
 // The record of a night: what happened, and what each bus spent its time on.
 import ./clock { Minute }
 import ./district { Bus, Gauge, Road, Shelter, Village }
-import ./vehicles { Activity }
+import ./vehicles { Activity, Vehicle }
 
 pub type Event =
   | warned(Village)
@@ -16,18 +16,19 @@ pub type Event =
   | came_back(Gauge)
 
 pub data Note { minute: Minute, event: Event }
-pub data Stint { bus: Bus, activity: Activity, from: Minute, until: Minute }
+pub data Stint { bus: Bus, activity: Activity, village: Village?, from: Minute, until: Minute }
 pub data Journal { notes: List<Note> = [], stints: List<Stint> = [] }
 
 pub fn Journal.note(edit self, minute: Minute, event: Event) { @notes.push(Note { minute, event }) }
 
 // Records what a bus does in the minute that's beginning.
-pub fn Journal.track(edit self, bus: Bus, activity: Activity, minute: Minute) {
+pub fn Journal.track(edit self, vehicle: Vehicle, minute: Minute) {
+  (bus, activity, village) = (vehicle.bus, vehicle.activity(minute), vehicle.trip()?.village)
   if @stints.find_last_where(stint => stint.bus == bus) is some(last)
       and @stints[last].activity == activity {
     @stints[last].until = minute + 1
   } else {
-    @stints.push(Stint { bus, activity, from: minute, until: minute + 1 })
+    @stints.push(Stint { bus, activity, village, from: minute, until: minute + 1 })
   }
 }
 

@@ -1,0 +1,100 @@
+// The night from dusk to dawn: each bus's trips, against each village's last departure.
+import ../rules/clock { Minute, dawn, time_text }
+import ../rules/district { Bus }
+import ../rules/drill { Drill }
+import ../rules/journal { Stint }
+import ../rules/risk
+import ../rules/schedule
+import ../rules/trips { Trip }
+import ../rules/vehicles { Activity }
+import ../rules/ways_out { WayOut }
+
+// Villages whose times are close would overlap, so their names take turns on this many lines.
+const name_lines = 4
+
+table activity_title(activity: Activity) -> Str {
+  :idle      => "Standing by"
+  :fetching  => "Driving empty"
+  :waiting   => "Waiting"
+  :boarding  => "Boarding"
+  :carrying  => "Driving loaded"
+  :unloading => "Unloading"
+  :stuck     => "Stopped"
+}
+
+fn percent(minutes: Int) -> F64 { (F64(minutes) * 10000.0 / F64(dawn)).round() / 100.0 }
+
+pub view Timeline(drill: Drill, ways: [WayOut], planned: [Trip] = []) {
+  <div class="timeline">
+    <div class="field">
+      for hour in 0..=12 {
+        <span class="hour time" class.odd={hour % 2 == 1} style.left="{percent(hour * 60)}%">
+          {time_text(hour * 60)}
+        </span>
+      }
+      <div class="deadlines">
+        for i, way in ways key way.village {
+          if not way.stays_open() {
+            <Deadline drill={drill} way={way} line={i % name_lines}/>
+          }
+        }
+      </div>
+      for bus in Bus.all { <BusRow drill={drill} bus={bus} planned={planned}/> }
+      <span class="now" style.left="{percent(drill.now)}%"></span>
+    </div>
+    <Key has_plan={not planned.is_empty()}/>
+  </div>
+}
+
+view Deadline(drill: Drill, way: WayOut, line: Int) {
+  is_empty = drill.register.village_tally(way.village).at_home == 0
+
+  <span
+    class="deadline risk-{risk.by_time_left(way.latest - drill.now).name}"
+    class.met={is_empty}
+    class.late-in-night={way.latest > dawn * 3 / 4}
+    style.left="{percent(way.latest)}%"
+    style.top="{line * 14}px"
+  >
+    <span class="time">"{way.village.title()} {time_text(way.latest)}"</span>
+  </span>
+}
+
+view BusRow(drill: Drill, bus: Bus, planned: [Trip]) {
+  <div class="lane bus-{bus.name}" role="group" aria-label={bus.title()}>
+    <span class="lane-name" aria-hidden="true">{bus.title()}</span>
+    for i, stint in schedule.settled(drill, bus) key i { <Bar stint={stint}/> }
+    for i, stint in planned.filter(trip => trip.bus == bus).flat_map(schedule.stints_of) key i {
+      <Bar stint={stint} is_planned/>
+    }
+  </div>
+}
+
+view Bar(stint: Stint, is_planned: Bool = false) {
+  if stint.activity is :idle | :unloading { return }
+
+  words = "{activity_title(stint.activity)}, {time_text(stint.from)}–{time_text(stint.until)}"
+
+  <span
+    class="stint is-{stint.activity.name}"
+    class.planned={is_planned}
+    style.left="{percent(stint.from)}%"
+    style.width="{percent(stint.until - stint.from)}%"
+    data-tip={words}
+  >
+    if stint.activity == :boarding and stint.village is some(village) {
+      <span class="whence">{village.title()}</span>
+    }
+  </span>
+}
+
+view Key(has_plan: Bool) {
+  <ul class="key bus-one">
+    for activity in [Activity.fetching, :waiting, :boarding, :carrying, :stuck] {
+      <li><span class="stint is-{activity.name}"></span>{activity_title(activity)}</li>
+    }
+    if has_plan {
+      <li><span class="stint is-carrying planned"></span>"Only planned"</li>
+    }
+  </ul>
+}

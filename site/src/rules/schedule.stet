@@ -1,0 +1,59 @@
+// How each bus's night is spent: what it has done, what it's been ordered to do and what's planned.
+import ./clock { dawn }
+import ./district { Bus }
+import ./drill { Drill }
+import ./journal { Stint }
+import ./trips { Trip }
+
+// A trip's stints in order, up to dawn.
+pub fn stints_of(trip: Trip) -> List<Stint> {
+  leaves = trip.delivery.departs
+  carrying = Stint {
+    bus: trip.bus,
+    activity: :carrying,
+    village: trip.village,
+    from: leaves,
+    until: trip.delivery.arrives,
+  }
+
+  var stints = List<Stint>()
+  if trip.pickup is some(trips.Pickup { approach, boards }) {
+    stints.push(Stint {
+      ..carrying,
+      activity: :fetching,
+      from: approach.departs,
+      until: approach.arrives,
+    })
+
+    stints.push(Stint { ..carrying, activity: :waiting, from: approach.arrives, until: boards })
+    stints.push(Stint { ..carrying, activity: :boarding, from: boards, until: leaves })
+  }
+
+  stints.push(carrying)
+  stints
+    .map(stint => Stint { ..stint, until: min(stint.until, dawn) })
+    .filter(stint => stint.from < stint.until)
+}
+
+// What a bus has done so far, and then the rest of the trip that it's on.
+pub fn settled(drill: Drill, bus: Bus) -> List<Stint> {
+  var stints = drill.journal.stints.filter(stint => stint.bus == bus)
+  vehicle = drill.vehicle(bus)
+  trip = vehicle.trip() else return stints
+
+  // A trip that was ordered in the middle of a road, or of boarding, begins once that's over.
+  ahead = stints_of(trip).filter(stint => stint.until > drill.now)
+  if stints.last() is some(last) and ahead.first() is some(next) and next.from > drill.now {
+    stints[stints.size - 1] = Stint { ..last, until: next.from }
+  }
+
+  for stint in ahead {
+    if stints.last() is some(last) and last.activity == stint.activity {
+      stints[stints.size - 1].until = stint.until
+    } else {
+      stints.push(Stint { ..stint, from: max(stint.from, drill.now) })
+    }
+  }
+
+  stints
+}

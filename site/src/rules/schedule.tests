@@ -1,0 +1,35 @@
+import ./offers
+import ./orders
+import ./vehicles { Activity }
+
+fn spans(running: Drill) -> List<(Activity, Int, Int)> {
+  settled(running, :one).map(stint => (stint.activity, stint.from, stint.until))
+}
+
+const first_trip = [
+  (Activity.fetching, 0, 35),
+  (:waiting, 35, 50),
+  (:boarding, 50, 79),
+  (:carrying, 79, 114),
+]
+
+fn sent_at_dusk() -> Drill {
+  var running = Drill(:long_rain)
+  running.give(orders.for_trip(offers.preview(running, :one, :ihalakele, :temple)))
+  running
+}
+
+test "a trip looks the same before, during and after it's made" {
+  var running = sent_at_dusk()
+  for minute in 0..=114 {
+    running.run_until(minute)
+    expect spans(running) == first_trip
+  }
+}
+
+test "a reroute during boarding leaves no gap" {
+  var running = sent_at_dusk()
+  running.run_until(60)
+  running.give(:divert(:one, :school))
+  expect spans(running) == first_trip[..3] + [(Activity.carrying, 79, 123)]
+}
