@@ -8,10 +8,12 @@ import ../rules/drill { Drill }
 import ../rules/journal { Journal }
 import ../rules/trips { Trip }
 import ../rules/ways_out { WayOut }
+import ./gauges { Gauges }
 import ./timeline { Timeline }
 
 table Tab  | title: Str {
   timeline | "Timeline"
+  gauges   | "Gauges"
   log      | "Log"
 }
 
@@ -44,6 +46,7 @@ pub view MapAndDetails(
           <tabs.Panel id="details" class="sheet">
             match @shown {
               :timeline => <Timeline drill={drill} ways={ways} planned={planned}/>
+              :gauges => <Gauges drill={drill}/>
               :log => <EventLog journal={drill.journal}/>
             }
           </tabs.Panel>

@@ -62,7 +62,7 @@ pub view Rain(gauge: Gauge, rate: Int) {
 }
 
 pub fn level_text(reading: Reading, now: Minute) -> Text {
-  guess = if reading.is_silent { "~" } else { "" }
+  guess = if reading.is_silent { "≈" } else { "" }
   "{guess}{reading.level(now).to_fixed(0)} {reading.gauge.ground.unit}"
 }
 
