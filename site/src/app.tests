@@ -1,9 +1,10 @@
-import test_tabs { css, open_tab }
+import test_tabs { css }
+import ./driving { open_console }
 
 with test_tabs
 
 test "the map shows who's at home, and when each threatened road is forecast to close" {
-  tab = open_tab("/")
+  tab = open_console()
   expect tab.texts(css(".village .count")) == ["44", "56", "48", "60", "52", "72", "46"]
 
   // The slopes have 90 mm at dusk and the outlook is 11 an hour, so 150 takes 5 h 27 min.

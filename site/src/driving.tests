@@ -1,7 +1,12 @@
 // Steps that the page tests share.
-import test_tabs { BrowserTab, css, open_tab, wait }
+import test_tabs { BrowserTab, css, open_tab, role, wait }
 
-pub fn open_console() -> BrowserTab { open_tab("/") }
+pub fn open_console(night: Str = "The long rain") -> BrowserTab {
+  tab = open_tab("/")
+  tab.click(role(:radio, night))
+  tab.click("Begin the drill")
+  tab
+}
 
 pub fn clock_text(tab: BrowserTab) -> Text { tab.texts(css(".clock")).join("") }
 pub fn head_count(tab: BrowserTab) -> List<Text> { tab.texts(css(".head-count dd")) }

@@ -1,8 +1,12 @@
 // The drill that's on the screen, and the clock that drives it.
+import json { Json }
+import storage
 import widgets/toasts
+import ./rules/clock { Minute }
 import ./rules/concerns { Concern }
 import ./rules/drill { Drill }
-import ./rules/orders { Order }
+import ./rules/nights { Night }
+import ./rules/orders { Given, Order }
 import ./rules/planner { Plan }
 
 pub table Speed | title: Str | minutes_a_second: Int {
@@ -11,7 +15,14 @@ pub table Speed | title: Str | minutes_a_second: Int {
   fast          | "Fast"     | 20
 }
 
-pub var current = Drill(:long_rain)
+// A drill is saved as its night and its orders, and comes back by being replayed. So whatever is in
+// the browser's storage has to get past the same rules as a click.
+data Saved is Json { night: Night = :long_rain, now: Minute = 0, orders: List<Given> = [] }
+
+live slot = storage.slot("drill", Saved {})
+
+pub var current = restore(@slot.value)
+pub var is_briefing = @slot.found is none
 pub var is_running = false
 pub var speed = Speed.normal
 pub var stops_for_concerns = true
@@ -24,12 +35,35 @@ pub var stopped_for: List<Concern> = []
 pub live plan = Plan(@current)
 pub live open_concerns = concerns.concerns(@current, @plan)
 
+fn restore(saved: Saved) -> Drill {
+  drill.replay(saved.night, saved.orders, saved.now) catch _ { Drill(saved.night) }
+}
+
+fn save() {
+  @slot.set(Saved { night: @current.night, now: @current.now, orders: @current.orders })
+}
+
+pub fn begin(night: Night) { resume_from(Drill(night)) }
+
+pub fn resume_from(take start: Drill) {
+  (@current, @is_briefing, @stopped_for) = (start, false, [])
+  pause()
+}
+
+pub fn open_briefing() {
+  pause()
+  @is_briefing = true
+}
+
+pub fn close_briefing() { @is_briefing = false }
+
 task run_clock {
   run while @is_running
 
   loop {
     await sleep(1s / @speed.minutes_a_second)
     pass_minute(@stops_for_concerns)
+    if @current.has_news() { save() }
     if @current.is_over() or not @stopped_for.is_empty() { pause() }
   }
 }
@@ -52,7 +86,10 @@ pub fn toggle_clock() {
   @is_running = true
 }
 
-pub fn pause() { @is_running = false }
+pub fn pause() {
+  @is_running = false
+  save()
+}
 
 // Jumps to the next new concern, or to dawn if there isn't one.
 pub fn skip_ahead() {
@@ -66,6 +103,7 @@ pub fn set_stopping(stops: Bool) { @stops_for_concerns = stops }
 
 pub fn give(order: Order) {
   @current.give(order) catch refusal { toasts.show(refusal.reason, kind: :warning) }
+  save()
 
   // A concern that this order has dealt with is news again if it comes back.
   still_open = @open_concerns

@@ -12,6 +12,7 @@ pub view TopBar() {
     </hgroup>
     <ClockControls/>
     <HeadCount tally={session.current.tally()}/>
+    <button class="ghost" on.click={session.open_briefing()}>"New drill"</button>
   </header>
 }
 

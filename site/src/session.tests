@@ -1,0 +1,29 @@
+import test_tabs { css, open_blank_tab }
+import ./driving { clock_text, follow_until, head_count, open_console }
+
+with test_tabs
+
+test "a reload brings the drill back as it was" {
+  tab = open_console(night: "The silent ridge")
+  follow_until(tab, "safe route")
+  before = tab.texts(css(".side, .clock, .head-count"))
+  tab.reload()
+  expect tab.texts(css(".side, .clock, .head-count")) == before and tab.count(css("dialog")) == 0
+}
+
+test "saved orders that break the rules are dropped, and their night starts over" {
+  tab = open_console()
+  tab.click("Send Bus 1")
+  saved = tab.stored(:local, "drill") else panic("the order was saved")
+  expect saved.contains("[0,1,")
+  tab.store(:local, "drill", saved.replace("[0,1,", "[0,0,-5,900,"))
+  tab.reload()
+  expect tab.is_visible("Send Bus 1") and head_count(tab) == ["378", "0", "0"]
+}
+
+test "a save that can't be read gives a fresh briefing" {
+  tab = open_blank_tab()
+  tab.store(:local, "drill", "rain")
+  tab.visit("/")
+  expect tab.is_visible("Begin the drill") and clock_text(tab) == "18:00"
+}
