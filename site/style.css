@@ -50,3 +50,8 @@ html { color-scheme: dark; background: var(--night) }
 .panel-title { display: flex; align-items: baseline; justify-content: space-between; padding: 12px 2px 8px }
 .panel-title h2 { margin: 0; font-size: 0.86rem; letter-spacing: 0.07em; text-transform: uppercase }
 .panel-title p { margin: 0; font-size: 0.86rem; color: var(--muted-foreground) }
+
+.outcome-sheltered { --outcome: var(--safe) }
+.outcome-on_a_bus { --outcome: var(--moving) }
+.outcome-cut_off { --outcome: var(--urgent) }
+.outcome-safe_at_home { --outcome: #8aa0a5 }

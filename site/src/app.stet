@@ -3,12 +3,14 @@ import widgets/tooltips
 import ./console/briefing { Briefing }
 import ./console/desk { Desk }
 import ./console/top_bar { TopBar }
+import ./dawn/dawn { Dawn }
+import ./rules/review
 import ./session
 
 view Page() {
   <div class="app dark" class.running={session.is_running}>
     <TopBar/>
-    <Desk/>
+    if review.review(session.current) is some(found) { <Dawn found={found}/> } else { <Desk/> }
     if session.is_briefing { <Briefing/> }
     <tooltips.Tooltips/>
     <toasts.ToastList/>

@@ -1,0 +1,62 @@
+// The screen at dawn, on which the team reviews its night.
+import ../rules/drill { Drill }
+import ../rules/nights { Night }
+import ../rules/planner
+import ../rules/review { Outcome, Review, Score }
+import ../session
+import ./findings { Findings }
+
+// The score of a coordinator who does just what the console advises.
+fn console_score(night: Night) -> Score? {
+  var unaided = Drill(night)
+  planner.play_out(edit unaided)
+  review.review(unaided)?.score()
+}
+
+fn headline(score: Score) -> Text {
+  if score.endangered == 0 { return "Every village's way out held until dawn." }
+  if score.rescued == score.endangered {
+    return "All {score.endangered} people whose way out closed reached shelter."
+  }
+
+  "{score.rescued} of the {score.endangered} people whose way out closed reached shelter."
+}
+
+fn comparison(own: Score, advised: Score) -> Text {
+  gain = own.rescued - advised.rescued
+  if gain == 0 { return "That's the same as the console's advice alone gets." }
+  "That's {gain.abs()} {if gain > 0 { "more" } else { "fewer" }} than the console's advice alone gets."
+}
+
+pub view Dawn(found: Review) {
+  live advised = console_score(session.current.night)
+
+  <main class="dawn">
+    <header>
+      <div>
+        <p class="kicker">"The review at dawn"</p>
+        <h2 tabindex="-1" autofocus>{headline(found.score())}</h2>
+        if @advised is some(score) and score.endangered > 0 {
+          <p class="comparison">{comparison(found.score(), score)}</p>
+        }
+      </div>
+      <button class="primary" on.click={session.begin(session.current.night)}>
+        "Try this night again"
+      </button>
+    </header>
+    <dl class="outcomes time">
+      for outcome in Outcome.all {
+        <div class="outcome-{outcome.name}">
+          <dt>{outcome.title}</dt><dd>"{found.people(outcome)}"</dd>
+        </div>
+      }
+    </dl>
+    <section>
+      <h3>"Which warnings came too late"</h3>
+      <p>
+        "These times come from the roads as they really closed. A warning was needed early enough for the village to gather and fill a bus before its last departure."
+      </p>
+      <Findings found={found}/>
+    </section>
+  </main>
+}

@@ -1,0 +1,53 @@
+import test_tabs { BrowserTab, css, open_blank_tab, wait }
+import ../driving { clock_text, follow_until_dawn, open_console, skip_to_dawn }
+
+with test_tabs
+
+fn finding(tab: BrowserTab, village: Str) -> List<Text> {
+  tab.texts(css("tr:has([data-village={village}]) :is(.time, .muted, .badge)"))
+}
+
+test "a team that gives no orders is told whom it left" {
+  tab = open_console()
+  skip_to_dawn(tab)
+
+  // Kurinjimalai, Mihingala, Wetakeiya and Ihalakele have 72, 48, 46 and 44.
+  expect tab.texts(css(".dawn h2")) == ["0 of the 210 people whose way out closed reached shelter."]
+  expect tab.texts(css(".comparison")) == ["That's 210 fewer than the console's advice alone gets."]
+  expect tab.texts(css(".outcomes dd")) == ["0", "0", "210", "168"]
+  expect tab.texts(css(".findings .badge"))
+    == List.filled(4, Text("Never warned")) + List.filled(3, Text("The road held"))
+  expect tab.count(css(".dots .outcome-cut_off")) == 210 and tab.count(css(".dots i")) == 378
+}
+
+test "a team that follows the advice clears the long rain, and can try it again" {
+  tab = open_console()
+  follow_until_dawn(tab)
+  expect tab.texts(css(".dawn h2")) == ["All 210 people whose way out closed reached shelter."]
+  expect tab.texts(css(".comparison")) == ["That's the same as the console's advice alone gets."]
+
+  // Its first bus takes 29 minutes to board, after 50 to gather.
+  expect finding(tab, "ihalakele") == ["44 of 44", "18:00", "02:14", "03:33", "Cleared in time"]
+  tab.click("Try this night again")
+  expect clock_text(tab) == "18:00" and tab.is_visible("Send Bus 1")
+}
+
+test "the advice warns Dolatenna too late, behind its silent gauges" {
+  tab = open_console(night: "The silent ridge")
+  follow_until_dawn(tab)
+
+  // It takes 35 minutes to gather, and 22 to board 32 people of whom 3 are frail.
+  expect finding(tab, "dolatenna")
+    == ["0 of 56", "22:18", "21:38", "22:35", "Warned 40 min too late"]
+}
+
+test "the clock stops by itself at dawn, and a reload stays on the review" {
+  tab = open_blank_tab()
+  tab.store(:local, "drill", `{"now":715}`)
+  tab.visit("/")
+  tab.click("Run")
+  wait(2s)
+  expect clock_text(tab) == "06:00" and not tab.is_visible("Pause")
+  tab.reload()
+  expect tab.is_visible("Try this night again")
+}
