@@ -23,7 +23,7 @@
 html { color-scheme: dark; background: var(--night) }
 
 /* The page is always dark, and the look's surfaces are tinted to match the map. */
-.dark {
+:root:has(.dark), .dark {
   --background: var(--night);
   --card: var(--panel);
   --popover: var(--tile);

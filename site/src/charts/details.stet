@@ -7,7 +7,6 @@ import ../rules/district { Village }
 import ../rules/drill { Drill }
 import ../rules/journal { Journal }
 import ../rules/trips { Trip }
-import ../rules/ways_out { WayOut }
 import ./gauges { Gauges }
 import ./timeline { Timeline }
 
@@ -21,7 +20,6 @@ const layout = [Pane { label: "Map", least: 200 }, Pane { label: "Details", size
 
 pub view MapAndDetails(
   drill: Drill,
-  ways: [WayOut],
   planned: [Trip] = [],
   proposed: [Trip] = [],
   on.choose: Village,
@@ -45,7 +43,7 @@ pub view MapAndDetails(
           </tabs.Tabs>
           <tabs.Panel id="details" class="sheet">
             match @shown {
-              :timeline => <Timeline drill={drill} ways={ways} planned={planned}/>
+              :timeline => <Timeline drill={drill} planned={planned}/>
               :gauges => <Gauges drill={drill}/>
               :log => <EventLog journal={drill.journal}/>
             }

@@ -9,7 +9,7 @@ import ../rules/risk
 // The charts share one scale, on which a unit across is a minute and a unit up is a mm or a cm.
 const top_level = 320
 
-fn height_of(level: F64) -> Text { (F64(top_level) - min(level, F64(top_level))).to_fixed(0) }
+fn height_of(level: F64) -> Text { (F64(top_level) - level).to_fixed(0) }
 
 fn trace_between(levels: [F64], from: Minute, until: Minute) -> Text {
   var points = List<Text>()

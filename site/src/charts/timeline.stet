@@ -24,7 +24,7 @@ table activity_title(activity: Activity) -> Str {
 
 fn percent(minutes: Int) -> F64 { (F64(minutes) * 10000.0 / F64(dawn)).round() / 100.0 }
 
-pub view Timeline(drill: Drill, ways: [WayOut], planned: [Trip] = []) {
+pub view Timeline(drill: Drill, planned: [Trip] = []) {
   <div class="timeline">
     <div class="field">
       for hour in 0..=12 {
@@ -33,7 +33,7 @@ pub view Timeline(drill: Drill, ways: [WayOut], planned: [Trip] = []) {
         </span>
       }
       <div class="deadlines">
-        for i, way in ways key way.village {
+        for i, way in drill.forecast.ranking key way.village {
           if not way.stays_open() {
             <Deadline drill={drill} way={way} line={i % name_lines}/>
           }

@@ -13,7 +13,6 @@ pub view Desk() {
     <div class="middle" style.--minute="{1000 / session.speed.minutes_a_second}ms">
       <Banner/>
       <MapAndDetails
-        ways={session.current.forecast.ranking}
         planned={session.plan.trips}
         drill={session.current}
         proposed={session.plan.proposals()}

@@ -22,3 +22,4 @@ dd { margin: 0; font-size: 2.1rem; font-weight: 600; line-height: 1.2; color: va
 section { display: grid; grid-template-columns: minmax(0, 1fr); gap: 10px }
 h3 { margin: 0; font-size: 1.3rem }
 section > p { max-width: 52rem; margin: -4px 0 2px; color: var(--muted-foreground) }
+dd.aside { font-size: 0.93rem; font-weight: 400; color: var(--muted-foreground) }

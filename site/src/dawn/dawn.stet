@@ -5,6 +5,8 @@ import ../rules/planner
 import ../rules/review { Outcome, Review, Score }
 import ../session
 import ./findings { Findings }
+import ./households { Households }
+import ./look_back { LookBack }
 
 // The score of a coordinator who does just what the console advises.
 fn console_score(night: Night) -> Score? {
@@ -30,6 +32,7 @@ fn comparison(own: Score, advised: Score) -> Text {
 
 pub view Dawn(found: Review) {
   live advised = console_score(session.current.night)
+  live spared = found.people(:sheltered) - found.score().rescued
 
   <main class="dawn">
     <header>
@@ -48,6 +51,9 @@ pub view Dawn(found: Review) {
       for outcome in Outcome.all {
         <div class="outcome-{outcome.name}">
           <dt>{outcome.title}</dt><dd>"{found.people(outcome)}"</dd>
+          if outcome == :sheltered and @spared > 0 {
+            <dd class="aside">"including {@spared} whose road held"</dd>
+          }
         </div>
       }
     </dl>
@@ -57,6 +63,17 @@ pub view Dawn(found: Review) {
         "These times come from the roads as they really closed. A warning was needed early enough for the village to gather and fill a bus before its last departure."
       </p>
       <Findings found={found}/>
+    </section>
+    <section>
+      <h3>"What you knew, and when"</h3>
+      <p>
+        "Drag back through the night. Taking over drops the orders from that minute on, so that you can try others."
+      </p>
+      <LookBack finished={session.current}/>
+    </section>
+    <section>
+      <h3>"Who reached shelter"</h3>
+      <Households found={found} entries={session.current.register.entries}/>
     </section>
   </main>
 }

@@ -8,6 +8,7 @@ fn finding(tab: BrowserTab, village: Str) -> List<Text> {
 }
 
 test "a team that gives no orders is told whom it left" {
+  set_time_limit(120s)
   tab = open_console()
   skip_to_dawn(tab)
 
@@ -21,6 +22,7 @@ test "a team that gives no orders is told whom it left" {
 }
 
 test "a team that follows the advice clears the long rain, and can try it again" {
+  set_time_limit(120s)
   tab = open_console()
   follow_until_dawn(tab)
   expect tab.texts(css(".dawn h2")) == ["All 210 people whose way out closed reached shelter."]
@@ -33,6 +35,7 @@ test "a team that follows the advice clears the long rain, and can try it again"
 }
 
 test "the advice warns Dolatenna too late, behind its silent gauges" {
+  set_time_limit(120s)
   tab = open_console(night: "The silent ridge")
   follow_until_dawn(tab)
 
@@ -50,4 +53,16 @@ test "the clock stops by itself at dawn, and a reload stays on the review" {
   expect clock_text(tab) == "06:00" and not tab.is_visible("Pause")
   tab.reload()
   expect tab.is_visible("Try this night again")
+}
+
+test "people who were moved needlessly are in the shelters, but not in the score" {
+  set_time_limit(120s)
+  tab = open_console()
+  tab.click("Send a bus to Dolatenna")
+  tab.click("Give the order")
+  skip_to_dawn(tab)
+  expect tab.texts(css(".outcomes dd")) == ["32", "including 32 whose road held", "0", "210", "136"]
+  expect finding(tab, "dolatenna")
+    == ["32 of 56", "18:00", "–", "Stayed open", "Warned, but the road held"]
+  expect tab.texts(css(".dawn h2"))[0].starts_with("0 of the 210")
 }

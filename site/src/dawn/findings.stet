@@ -6,7 +6,7 @@ import ../rules/review { Finding, Outcome, Review, Verdict }
 
 data Line {
   village: Text,
-  sheltered: Int,
+  sheltered: Text,
   warned: Minute?,
   needed_by: Minute?,
   latest: Minute?,
@@ -19,7 +19,7 @@ fn line_for(finding: Finding) -> Line {
   has_closed = not finding.way_out.stays_open()
   Line {
     village: finding.village.title(),
-    sheltered: finding.tally.sheltered,
+    sheltered: "{finding.tally.sheltered} of {finding.tally.total()}",
     warned: finding.warned,
     needed_by: if has_closed { finding.needed_by } else { none },
     latest: if has_closed { finding.way_out.latest } else { none },
@@ -47,12 +47,12 @@ table tone(verdict: Verdict) -> Literal {
 
 pub view Findings(found: Review) {
   live columns = [
-    data_table.column("village", "Village"),
-    data_table.column("sheltered", "Reached shelter"),
-    data_table.column("warned", "Warned"),
-    data_table.column("needed_by", "Needed by"),
-    data_table.column("latest", "Last departure"),
-    data_table.column("verdict", "Verdict"),
+    data_table.column("village", "Village", width: 130),
+    data_table.column("sheltered", "Reached shelter", sortable: false, width: 320),
+    data_table.column("warned", "Warned", width: 100),
+    data_table.column("needed_by", "Needed by", width: 115),
+    data_table.column("latest", "Last departure", width: 140),
+    data_table.column("verdict", "Verdict", width: 240),
   ]
   live lines =
     data_table.table(found.findings.map(line_for), line => line.village, @columns, is_paged: false)
@@ -62,7 +62,7 @@ pub view Findings(found: Review) {
       finding = found.findings.first_where(it => it.village.title() == line.village) else return
       match field {
         "village" => <strong>{line.village}</strong>
-        "sheltered" => <Residents finding={finding}/>
+        "sheltered" => <Residents finding={finding} share={line.sheltered}/>
         "warned" => <Time minute={line.warned} otherwise="Never"/>
         "needed_by" => <Time minute={line.needed_by} otherwise="–"/>
         "latest" => <Time minute={line.latest} otherwise="Stayed open"/>
@@ -81,9 +81,9 @@ view Time(minute: Minute?, otherwise: Str) {
 }
 
 // There's a dot for each resident.
-view Residents(finding: Finding) {
+view Residents(finding: Finding, share: Str) {
   <span class="residents" data-village={finding.village.name}>
-    <span class="share time">"{finding.tally.sheltered} of {finding.tally.total()}"</span>
+    <span class="share time">{share}</span>
     <span class="dots" aria-hidden="true">
       for outcome in Outcome.all {
         for i in 0..finding.people(outcome) key i { <i class="outcome-{outcome.name}"></i> }

@@ -50,3 +50,7 @@ pub const households: List<Household> = Village.all.flat_map(invent)
 test "each village's households add up to its population" (village: Village) {
   expect households.filter(it => it.village == village).sum(it => it.people) == population(village)
 }
+
+test "no two households of a village have the same name" {
+  expect Set.of(households.map(it => (it.village, copy it.name))).size == households.size
+}
