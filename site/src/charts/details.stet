@@ -8,12 +8,14 @@ import ../rules/drill { Drill }
 import ../rules/journal { Journal }
 import ../rules/trips { Trip }
 import ./gauges { Gauges }
+import ./guide { Guide }
 import ./timeline { Timeline }
 
 table Tab  | title: Str {
   timeline | "Timeline"
   gauges   | "Gauges"
   log      | "Log"
+  guide    | "Guide"
 }
 
 const layout = [Pane { label: "Map", least: 200 }, Pane { label: "Details", size: 244, least: 44 }]
@@ -45,6 +47,7 @@ pub view MapAndDetails(
             match @shown {
               :timeline => <Timeline drill={drill} planned={planned}/>
               :gauges => <Gauges drill={drill}/>
+              :guide => <Guide outlook={drill.night.script().outlook}/>
               :log => <EventLog journal={drill.journal}/>
             }
           </tabs.Panel>

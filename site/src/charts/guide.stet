@@ -1,0 +1,38 @@
+// How to read the map, how the forecast is made, and the keys.
+import widgets/shortcuts
+import ../commands
+import ../rules/risk { Risk }
+
+table meaning(grade: Risk) -> Str {
+  :clear    => "Forecast to stay open"
+  :later    => "Closes in over 3 hours"
+  :soon     => "Closes within 3 hours"
+  :urgent   => "Closes within an hour"
+  :presumed => "Past its time, so not used"
+  :gone     => "Seen to be closed"
+}
+
+pub view Guide(outlook: Int) {
+  <div class="guide">
+    <section>
+      <h3>"Roads"</h3>
+      <ul>
+        for grade in Risk.all { <li class="risk-{grade.name}">{meaning(grade)}</li> }
+      </ul>
+    </section>
+    <section class="method">
+      <h3>"The forecast"</h3>
+      <p>
+        "The weather office expects {outlook} mm an hour. If the last half hour was heavier, that rain is expected for 90 minutes more."
+      </p>
+      <p>
+        "A silent gauge is given a quarter more than the worst rain elsewhere. It could still be getting more."
+      </p>
+      <p>"A village's circle counts those at home. Click it to send a bus."</p>
+    </section>
+    <section>
+      <h3>"Keys"</h3>
+      <shortcuts.Sheet commands={commands.all}/>
+    </section>
+  </div>
+}
