@@ -55,3 +55,7 @@ html { color-scheme: dark; background: var(--night) }
 .outcome-on_a_bus { --outcome: var(--moving) }
 .outcome-cut_off { --outcome: var(--urgent) }
 .outcome-safe_at_home { --outcome: #8aa0a5 }
+
+@media (max-width: 1040px) {
+  .app { height: auto; min-height: 100dvh }
+}

@@ -1,5 +1,5 @@
 import test_tabs { css }
-import ./driving { open_console }
+import ./driving { open_console, skip_to_dawn }
 
 with test_tabs
 
@@ -10,4 +10,14 @@ test "the map shows who's at home, and when each threatened road is forecast to 
   // The slopes have 90 mm at dusk and the outlook is 11 an hour, so 150 takes 5 h 27 min.
   expect tab.texts(css(".closing[data-road=ridge]")) == ["23:27"]
   expect tab.count(css(".closing[data-road=gorge]")) == 0
+}
+
+test "the console and the review fit a phone" {
+  set_time_limit(120s)
+  tab = open_console()
+  tab.resize(390, 800)
+  expect not tab.overflows_horizontally(css("html"))
+  skip_to_dawn(tab)
+  expect not tab.overflows_horizontally(css("html"))
+    and not tab.overflows_horizontally(css(".dawn"))
 }

@@ -1,4 +1,4 @@
-.timeline { display: grid; gap: 6px; min-width: 560px; padding: 4px 24px 6px 56px; font-size: 0.8rem }
+.timeline { display: grid; gap: 6px; min-width: 660px; padding: 4px 24px 6px 56px; font-size: 0.8rem }
 .field { position: relative; padding-top: 20px }
 
 .hour { position: absolute; top: 0; bottom: 0; translate: -50%; color: var(--muted-foreground) }

@@ -23,3 +23,20 @@ dd { margin: 0; font-size: 1.45rem; font-weight: 600; line-height: 1.1 }
 .traveling dd { color: var(--moving) }
 .sheltered dd { color: var(--safe) }
 .stopping { margin: 0 0 0 6px; font-size: 0.93rem; color: var(--muted-foreground); white-space: nowrap }
+
+@media (max-width: 1300px) {
+  header { column-gap: 14px }
+  hgroup { min-width: 0 }
+  .head-count { gap: 12px }
+}
+
+@media (max-width: 1160px) {
+  hgroup { flex: 1 }
+  .controls { flex-basis: 100%; flex-wrap: wrap; order: 1 }
+}
+
+@media (max-width: 660px) {
+  h1 { font-size: 1.15rem; white-space: nowrap }
+  .head-count { order: 2; width: 100%; justify-content: space-between }
+  .head-count div { flex-direction: row-reverse; align-items: baseline; gap: 5px }
+}

@@ -28,3 +28,7 @@
 .gauge text { font-size: 13px; text-anchor: middle; stroke: #0d1c20; stroke-width: 3; paint-order: stroke }
 .gauge.silent { fill: var(--soon) }
 .gauge.silent path { fill: #0d1c20; stroke: var(--soon); stroke-width: 1.6; stroke-dasharray: 3 2 }
+
+@container (max-height: 420px) or (max-width: 600px) {
+  .gauge text { font-size: 17px }
+}

@@ -1,4 +1,4 @@
-.map { position: relative; height: 100%; min-height: 0; overflow: hidden; background: #0d1c20 }
+.map { container-type: size; position: relative; height: 100%; min-height: 0; overflow: hidden; background: #0d1c20 }
 svg { display: block; width: 100%; height: 100%; overflow: visible; user-select: none }
 text { text-anchor: middle; fill: #eef5f4; font-variant-numeric: tabular-nums }
 
@@ -29,3 +29,11 @@ text { text-anchor: middle; fill: #eef5f4; font-variant-numeric: tabular-nums }
 .disc { fill: #0d1c20; stroke: var(--risk); stroke-width: 4; transition: stroke 0.6s }
 .ring { fill: none; stroke: var(--safe); stroke-width: 5; rotate: -90deg }
 .village.risk-gone .disc { fill: #5a1f1f }
+
+/* A small map has larger lettering, so that it can still be read. */
+@container (max-height: 420px) or (max-width: 600px) {
+  .name, .count { font-size: 23px }
+  .shelter .name { font-size: 20px }
+  .closing > * { scale: 1.35 }
+  .junction text { display: none }
+}
