@@ -25,7 +25,13 @@ pub fn banner_text(tab: BrowserTab) -> Text { tab.texts(css(".banner p")).join("
 // Does just what the console advises, until the banner says this or the night is over.
 pub fn follow_until(tab: BrowserTab, words: Str) {
   while tab.is_visible(role(:button, "Skip ahead")) and not banner_text(tab).contains(words) {
-    tab.click(if tab.is_visible(role(:button, "Follow the advice")) { "Follow the advice" } else { "Skip ahead" })
+    tab.click(
+      if tab.is_visible(role(:button, "Follow the advice")) {
+        "Follow the advice"
+      } else {
+        "Skip ahead"
+      }
+    )
   }
 }
 

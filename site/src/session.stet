@@ -103,13 +103,18 @@ pub fn set_stopping(stops: Bool) { @stops_for_concerns = stops }
 
 pub fn give(order: Order) {
   @current.give(order) catch refusal { toasts.show(refusal.reason, kind: :warning) }
-  save()
-
-  // A concern that this order has dealt with is news again if it comes back.
-  still_open = @open_concerns
-  @seen.retain(concern => still_open.has(concern))
+  note_orders()
 }
 
 pub fn follow_advice() {
-  for order in copy @plan.advice { give(order) }
+  planner.follow_advice(edit @current)
+  note_orders()
+}
+
+fn note_orders() {
+  save()
+
+  // A concern that an order has dealt with is news again if it comes back.
+  still_open = @open_concerns
+  @seen.retain(concern => still_open.has(concern))
 }

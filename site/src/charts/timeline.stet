@@ -61,10 +61,19 @@ view Deadline(drill: Drill, way: WayOut, line: Int) {
 }
 
 view BusRow(drill: Drill, bus: Bus, planned: [Trip]) {
+  settled = schedule.settled(drill, bus)
+
+  // A reroute that's only proposed would be drawn on top of the trip that it replaces.
+  busy_until = settled.last()?.until else 0
+  later = planned
+    .filter(trip => trip.bus == bus)
+    .map(schedule.stints_of)
+    .filter(stints => stints.all(it => it.from >= busy_until))
+
   <div class="lane bus-{bus.name}" role="group" aria-label={bus.title()}>
     <span class="lane-name" aria-hidden="true">{bus.title()}</span>
-    for i, stint in schedule.settled(drill, bus) key i { <Bar stint={stint}/> }
-    for i, stint in planned.filter(trip => trip.bus == bus).flat_map(schedule.stints_of) key i {
+    for i, stint in settled key i { <Bar stint={stint}/> }
+    for i, stint in later.flat_map(stints => stints) key i {
       <Bar stint={stint} is_planned/>
     }
   </div>

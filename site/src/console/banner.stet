@@ -7,7 +7,6 @@ import ../session
 pub view Banner() {
   live pressing =
     session.open_concerns.filter(it => it.is_about_orders() or session.stopped_for.has(it))
-  live advised = session.plan.advice.size
 
   <div
     class="banner"
@@ -24,10 +23,10 @@ pub view Banner() {
         "Nothing needs deciding yet."
       }
     </p>
-    if @advised > 0 {
+    if not session.plan.advice.is_empty() {
       <button
         class="primary"
-        data-tip="Gives the {@advised.with_noun("order", "orders")} that the console proposes"
+        data-tip="Gives every order that the console proposes"
         on.click={session.follow_advice()}
       >
         "Follow the advice"

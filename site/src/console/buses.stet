@@ -41,6 +41,9 @@ view BusCard(vehicle: Vehicle) {
     if vehicle.trip() is some(trip) { <Itinerary drill={session.current} trip={trip}/> }
     if session.plan.advice_for(@bus) is some(order) {
       <Proposal bus={@bus} order={order} is_reroute={@is_in_trouble}/>
+    } else if session.plan.next_trip(@bus) is not none
+        and (@is_in_trouble or vehicle.duty == :idle) {
+      <p class="remark">"Its next order depends on another bus's reroute, so settle that first."</p>
     } else if @is_in_trouble {
       <p class="remark">{no_way_text(vehicle)}</p>
     } else if vehicle.duty == :idle {

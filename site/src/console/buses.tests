@@ -1,5 +1,5 @@
 import test_tabs { BrowserTab, css }
-import ../driving { head_count, open_console, run_for }
+import ../driving { banner_text, follow_until, head_count, open_console, run_for }
 
 with test_tabs
 
@@ -51,4 +51,38 @@ test "a bus is drawn where it has got to" {
   // After 23 minutes it's passing the bo tree.
   run_for(tab, 23)
   expect (tab.attribute(css("g.bus.bus-one"), "style") else "").contains("205px 235px")
+}
+
+test "a bus's margin counts the road that it's on" {
+  tab = open_console()
+  tab.click("Send Bus 1")
+
+  // By then it's on the only road of its route that's forecast to close.
+  run_for(tab, 85)
+  expect first_bus(tab)[0] == "Loaded, on Ihalakele cutting"
+  expect first_bus(tab)[3].ends_with("to spare on Ihalakele cutting")
+}
+
+test "when a forecast overtakes two buses, each is rerouted in turn" {
+  tab = open_console(night: "The silent ridge")
+  follow_until(tab, "safe route")
+  expect banner_text(tab) == "Bus 1 and Bus 2 are no longer on a safe route."
+  expect tab.texts(css(".failing"))
+    == List.filled(2, Text("Pilgrims' road may close before it's through"))
+  expect tab.texts(css("[data-bus=two] .remark"))
+    == ["Its next order depends on another bus's reroute, so settle that first."]
+  tab.click("Reroute Bus 1")
+  tab.click("Reroute Bus 2")
+  expect tab.count(css(".failing, .trouble")) == 0
+}
+
+test "a loaded bus that's left on a failing route is stopped, and its riders still count as traveling" {
+  tab = open_console(night: "The silent ridge")
+  run_for(tab, 180)
+  tab.click("Send a bus to Ihalakele")
+  tab.click("Give the order")
+  run_for(tab, 100)
+  expect first_bus(tab)
+    == ["Stopped at Ihalakele with 29 aboard", "It can't safely reach a shelter that has room."]
+  expect head_count(tab) == ["349", "29", "0"] and tab.texts(css(".room"))[0] == "61 of 90 free"
 }

@@ -34,7 +34,9 @@ view Roads(label: Str, route: Route) {
 const tight_minutes = 30
 
 view Spare(drill: Drill, trip: Trip) {
-  margin = trip.margin(drill.now, drill.forecast.closings) else return
+  // The road that the bus is on counts too, though it's too late to choose another.
+  since = trip.legs().first_where(leg => leg.leaves > drill.now)?.enters else drill.now
+  margin = trip.margin(since, drill.forecast.closings) else return
 
   <p class="spare" class.tight={margin.minutes < tight_minutes} class.failing={margin.minutes <= 0}>
     if margin.minutes > 0 {

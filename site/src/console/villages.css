@@ -21,6 +21,7 @@ h3 { margin: 0; font-size: 1.07rem; line-height: 1.2 }
 .short { color: var(--urgent); font-weight: 600 }
 .due { border-color: var(--soon); color: var(--soon) }
 
-.empty-village { --risk: var(--safe); background: none }
+.empty-village { --risk: var(--moving); background: none }
+.cleared { --risk: var(--safe) }
 .empty-village .latest { font-size: 1rem; font-weight: 400; color: var(--muted-foreground) }
-.empty-village .tally { display: flex; align-items: center; gap: 4px; color: var(--safe) }
+.empty-village .tally { display: flex; align-items: center; gap: 4px; color: var(--risk) }

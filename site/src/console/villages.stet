@@ -24,15 +24,21 @@ view VillageRow(way: WayOut) {
   live tally = session.current.register.village_tally(way.village)
   live grade = risk.of_village(session.current, way.village)
   live is_empty = @tally.at_home == 0
+  live is_cleared = @tally.sheltered == @tally.total()
 
-  <li class="risk-{@grade.name}" class.empty-village={@is_empty} data-village={way.village.name}>
+  <li
+    class="risk-{@grade.name}"
+    class.empty-village={@is_empty}
+    class.cleared={@is_cleared}
+    data-village={way.village.name}
+  >
     <div class="line">
       <h3>{way.village.title()}</h3>
       <strong class="latest time">{wording.departure_text(session.current, way)}</strong>
     </div>
     <div class="line detail">
       <span class="tally">
-        if @is_empty { <Icon name={icons.check}/> }
+        if @is_cleared { <Icon name={icons.check}/> }
         "{@tally.at_home} at home"
         if @tally.traveling > 0 { ", {@tally.traveling} traveling" }
         if @tally.sheltered > 0 { ", {@tally.sheltered} sheltered" }
@@ -78,7 +84,7 @@ view Prospect(way: WayOut) {
       if left == 0 {
         <span class="coverage">"The plan clears it"</span>
       } else {
-        <span class="coverage short">"The plan leaves {left} behind"</span>
+        <span class="coverage short">"The plan leaves {left}"</span>
       }
     } else {
       "No bus is planned"

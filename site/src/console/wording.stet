@@ -22,10 +22,10 @@ pub fn status_text(vehicle: Vehicle, now: Minute) -> Text {
     } else {
       "Pulling in at {place}"
     }
-    :fetching => "Driving empty, " + position_text(vehicle)
+    :fetching => "Empty, " + position_text(vehicle)
     :waiting => "Waiting for {place} to gather"
     :boarding => "Boarding at {place} until {time_text(vehicle.free_at)}"
-    :carrying => "Driving loaded, " + position_text(vehicle)
+    :carrying => "Loaded, " + position_text(vehicle)
     :unloading => "Unloading at {place} until {time_text(vehicle.free_at)}"
     :stuck => "Stopped at {place} with {vehicle.riders()?.load.people else 0} aboard"
   }

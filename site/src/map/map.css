@@ -35,5 +35,5 @@ text { text-anchor: middle; fill: #eef5f4; font-variant-numeric: tabular-nums }
   .name, .count { font-size: 23px }
   .shelter .name { font-size: 20px }
   .closing > * { scale: 1.35 }
-  .junction text { display: none }
+  .junction text { opacity: 0 }
 }

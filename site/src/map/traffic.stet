@@ -25,7 +25,7 @@ fn roads_ahead(trip: Trip, now: Minute) -> List<Road> {
   Road.all.filter(road => trip.legs().any(leg => leg.road == road and leg.leaves > now))
 }
 
-// A bus that's at a place parks beside it, so that it hides neither the place nor another bus.
+// A bus that's at a place parks beside it, so as not to hide it.
 fn position(vehicle: Vehicle, now: Minute) -> Point {
   if vehicle.on_road(now) is some((road, driven)) {
     return geometry.along(road, F64(driven) / F64(road.minutes))
@@ -33,15 +33,12 @@ fn position(vehicle: Vehicle, now: Minute) -> Point {
 
   place = geometry.at(vehicle.place)
   if vehicle.activity(now) is :fetching | :carrying { return place }
-  match vehicle.bus {
-    :one => Point { x: place.x - 44.0, y: place.y - 4.0 }
-    :two => Point { x: place.x + 44.0, y: place.y - 8.0 }
-    :three => Point { x: place.x + 44.0, y: place.y + 13.0 }
-  }
+  Point { ..place, x: place.x + 48.0 }
 }
 
 pub view BusMark(vehicle: Vehicle, now: Minute) {
   spot = position(vehicle, now)
+  side = vehicle.bus.number - 2
 
   <g
     class="bus bus-{vehicle.bus.name}"
@@ -49,9 +46,12 @@ pub view BusMark(vehicle: Vehicle, now: Minute) {
     class.stuck={vehicle.duty is :stuck(_)}
     style.translate="{spot.x}px {spot.y}px"
   >
-    <circle cx="-9" cy="10" r="3.5"/>
-    <circle cx="9" cy="10" r="3.5"/>
-    <rect x="-17" y="-10" width="34" height="19" rx="5"/>
-    <text y="5">"{vehicle.bus.number}"</text>
+    // Each bus is drawn a little to one side, so that a convoy doesn't look like one bus.
+    <g transform="translate({side * 5} {side * 12})">
+      <circle cx="-9" cy="10" r="3.5"/>
+      <circle cx="9" cy="10" r="3.5"/>
+      <rect x="-17" y="-10" width="34" height="19" rx="5"/>
+      <text y="5">"{vehicle.bus.number}"</text>
+    </g>
   </g>
 }

@@ -85,10 +85,10 @@ pub fn Trip.end(self) -> Start {
 // The road that the bus gets off with the least time to spare, which may be none at all.
 pub data Margin { road: district.Road, minutes: Int }
 
-// This looks only at the roads that the bus has yet to enter.
-pub fn Trip.margin(self, now: Minute, closings: Closings) -> Margin? {
+// This looks only at the roads that the bus enters at `since` or later.
+pub fn Trip.margin(self, since: Minute, closings: Closings) -> Margin? {
   @legs()
-    .filter(leg => leg.enters >= now)
+    .filter(leg => leg.enters >= since)
     .filter_map(leg => closings.times.get(leg.road)
       .map(closes => Margin { road: leg.road, minutes: closes - leg.leaves }))
     .min_by(margin => margin.minutes)
