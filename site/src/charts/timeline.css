@@ -14,7 +14,8 @@
 
 .lane { position: relative; height: 31px }
 .lane-name { position: absolute; bottom: 1px; left: -44px; color: var(--bus); font-weight: 600 }
-.whence { position: absolute; bottom: 100%; left: 50%; translate: -50%; line-height: 1.35; white-space: nowrap }
+.whence { position: absolute; bottom: 14px; overflow: hidden; padding-right: 3px; line-height: 1.35; text-overflow: ellipsis; white-space: nowrap }
+.whence.planned { color: var(--muted-foreground) }
 
 .stint { position: absolute; bottom: 3px; height: 11px }
 .stint.planned { opacity: 0.42 }

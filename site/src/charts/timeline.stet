@@ -62,39 +62,47 @@ view Deadline(drill: Drill, way: WayOut, line: Int) {
 
 view BusRow(drill: Drill, bus: Bus, planned: [Trip]) {
   settled = schedule.settled(drill, bus)
-
-  // A reroute that's only proposed would be drawn on top of the trip that it replaces.
   busy_until = settled.last()?.until else 0
-  later = planned
-    .filter(trip => trip.bus == bus)
-    .map(schedule.stints_of)
-    .filter(stints => stints.all(it => it.from >= busy_until))
+  later = planned_after(planned, bus, busy_until)
+  boardings = (settled + later).filter(stint => stint.activity == :boarding)
 
   <div class="lane bus-{bus.name}" role="group" aria-label={bus.title()}>
     <span class="lane-name" aria-hidden="true">{bus.title()}</span>
     for i, stint in settled key i { <Bar stint={stint}/> }
-    for i, stint in later.flat_map(stints => stints) key i {
-      <Bar stint={stint} is_planned/>
+    for i, stint in later key i { <Bar stint={stint} is_planned/> }
+
+    // Each village's name has the room up to the next one.
+    for i, stint in boardings key i {
+      <span
+        class="whence"
+        class.planned={stint.from >= busy_until}
+        style.left="{percent(stint.from)}%"
+        style.width="{percent((boardings.get(i + 1)?.from else dawn) - stint.from)}%"
+      >
+        {stint.village?.place.title else ""}
+      </span>
     }
   </div>
 }
 
+// This leaves out a reroute that's only proposed, which would cover the trip that it replaces.
+fn planned_after(planned: [Trip], bus: Bus, minute: Minute) -> List<Stint> {
+  planned
+    .filter(trip => trip.bus == bus)
+    .map(schedule.stints_of)
+    .filter(stints => stints.all(stint => stint.from >= minute))
+    .flat_map(stints => stints)
+}
+
 view Bar(stint: Stint, is_planned: Bool = false) {
   if stint.activity is :idle | :unloading { return }
-
-  words = "{activity_title(stint.activity)}, {time_text(stint.from)}–{time_text(stint.until)}"
-
   <span
     class="stint is-{stint.activity.name}"
     class.planned={is_planned}
     style.left="{percent(stint.from)}%"
     style.width="{percent(stint.until - stint.from)}%"
-    data-tip={words}
-  >
-    if stint.activity == :boarding and stint.village is some(village) {
-      <span class="whence">{village.title()}</span>
-    }
-  </span>
+    data-tip="{activity_title(stint.activity)}, {time_text(stint.from)}–{time_text(stint.until)}"
+  ></span>
 }
 
 view Key(has_plan: Bool) {

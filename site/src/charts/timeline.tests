@@ -6,9 +6,9 @@ with test_tabs
 test "the timeline has each last departure, and tells ordered trips from planned ones" {
   tab = open_console()
   expect tab.texts(css(".deadline")) == ["Ihalakele 02:52", "Mihingala 03:48", "Kurinjimalai 04:12"]
-  expect tab.texts(css(".lane.bus-one .planned .whence")) == ["Ihalakele", "Kurinjimalai"]
+  expect tab.texts(css(".lane.bus-one .planned.whence")) == ["Ihalakele", "Kurinjimalai"]
   tab.click("Send Bus 1")
-  expect tab.texts(css(".lane.bus-one .planned .whence")) == ["Kurinjimalai"]
+  expect tab.texts(css(".lane.bus-one .planned.whence")) == ["Kurinjimalai"]
 
   // Minutes 79 to 114 are these shares of the night's 720.
   loaded = css(".lane.bus-one .is-carrying:not(.planned)")

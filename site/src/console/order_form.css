@@ -4,7 +4,7 @@ h2 { margin: 0 }
 
 fieldset {
   display: grid;
-  grid-template-columns: repeat(auto-fit, minmax(10.5rem, 1fr));
+  grid-template-columns: repeat(auto-fit, minmax(min(10.5rem, 48%), 1fr));
   gap: 6px;
   margin: 0;
   padding: 0;

@@ -82,6 +82,6 @@ pub view GaugeMark(reading: Reading, now: Minute) {
   >
     <path d="M 0 -11 C 4 -5 7 -2 7 2 A 7 7 0 0 1 -7 2 C -7 -2 -4 -5 0 -11"/>
     <text y="25">{level_text(reading, now)}</text>
-    if reading.is_silent { <text y="40">"silent"</text> }
+    if reading.is_silent { <text y="42">"silent"</text> }
   </g>
 }
