@@ -1,5 +1,5 @@
 import test_tabs { css }
-import ./driving { open_console, skip_to_dawn }
+import ./driving { head_count, open_console, skip_to_dawn }
 
 with test_tabs
 
@@ -20,4 +20,13 @@ test "the console and the review fit a phone" {
   skip_to_dawn(tab)
   expect not tab.overflows_horizontally(css("html"))
     and not tab.overflows_horizontally(css(".dawn"))
+}
+
+test "nothing that a person clicks or types makes the page fail, or loses a resident" {
+  set_time_limit(240s)
+  tab = open_console(night: "Cloudburst")
+  for _ in 0..6 {
+    tab.run_random_steps(20)
+    expect head_count(tab)[..3].sum(text => text.to_int() else 0) == 378
+  }
 }

@@ -9,7 +9,7 @@ import ../session
 import ./itinerary { Itinerary }
 import ./wording
 
-pub var is_open = false
+var is_open = false
 var bus = Bus.one
 var village = Village.ihalakele
 var shelter = Shelter.temple
@@ -39,8 +39,12 @@ pub fn open_for_bus(chosen: Bus) {
 
 // The form begins with an empty bus, and with one that has nothing to do if there is one.
 pub fn open_for_village(chosen: Village) {
-  freest = session.current.fleet.min_by(it => (it.riders() is not none, it.duty != :idle))
-  open(freest?.bus else @bus, chosen)
+  freest = Bus.all.min_by(it => {
+    candidate = session.current.vehicle(it)
+    (candidate.riders() is not none, candidate.duty != :idle)
+  })
+
+  open(freest else @bus, chosen)
 }
 
 // The clock stops, so that the trip doesn't change while it's being read.

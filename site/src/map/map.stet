@@ -106,7 +106,8 @@ view ShelterMark(drill: Drill, shelter: Shelter) {
   </g>
 }
 
-// The number is those at home, and the ring fills as the village reaches shelter.
+// The number is those at home, and the ring fills as the village reaches shelter. A click is only a
+// shortcut, since the list of villages has a button that does the same.
 view VillageMark(drill: Drill, village: Village, on.choose) {
   tally = drill.register.village_tally(village)
   grade: Risk = if tally.at_home == 0 { :clear } else { risk.of_village(drill, village) }
@@ -114,6 +115,7 @@ view VillageMark(drill: Drill, village: Village, on.choose) {
   <g
     class="village risk-{grade.name}"
     data-village={village.name}
+    role="presentation"
     on.click={on.choose()}
     transform="translate({village.place.x} {village.place.y})"
   >

@@ -52,6 +52,24 @@ spec fn may_become(before: Standing, after: Standing) -> Bool {
   }
 }
 
+// The harm that the rule is there to prevent, said without the code's own way of counting places.
+pub proof fn nobody_is_turned_away(register: Register, shelter: Shelter) {
+  claim register.entries.sum(entry => if is_bound_for(entry.standing, shelter) {
+    Int(entry.household.people)
+  } else {
+    0
+  }) <= shelter.capacity
+}
+
+spec fn is_bound_for(standing: Standing, shelter: Shelter) -> Bool {
+  match standing {
+    :home => false
+    :booked(_, to) => to == shelter
+    :riding(_, to) => to == shelter
+    :sheltered(_, to, _) => to == shelter
+  }
+}
+
 pub spec fn lists(entries: [Entry], households: [Household]) -> Bool {
   entries.map(entry => entry.household) == households
 }

@@ -114,6 +114,12 @@ pub fn between(from: Place, to: Place, departs: Minute, closings: Closings) -> R
       and beats_closings(route, closings)
   }
 
+  claim every other: Route {
+    if is_rival(other, from, departs, closings) and other.to == to {
+      result is some(route) and route.arrives <= other.arrives
+    }
+  }
+
   quickest(from, departs, closings).get(to)
 }
 
