@@ -122,7 +122,6 @@ pub fn Register.next_load(self, village: Village, space: Int) -> Load {
 pub fn Register.book(edit self, bus: Bus, village: Village, shelter: Shelter, households: [Int]) {
   var space = min(bus.seats - @entries.sum(entry => entry.seats(bus)), @room(shelter))
   for position, edit entry in @entries {
-    invariant space >= 0
     invariant every other: Shelter {
       @entries.sum(it => it.places(other)) + (if other == shelter { space } else { 0 })
         <= other.capacity

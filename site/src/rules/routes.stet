@@ -89,11 +89,7 @@ pub fn quickest(from: Place, departs: Minute, closings: Closings) -> Map<Place, 
     best: Map.of([from], _ => (from, Route.staying(from, departs))),
   }
 
-  while search.improve() {
-    invariant search.from == from
-      and search.departs == departs
-      and identical(search.closings, closings)
-  }
+  while search.improve() {}
 
   prove every other: Route {
     if is_rival(other, from, departs, closings) { reaches(search.best, other.to, other.arrives) }

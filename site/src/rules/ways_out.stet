@@ -53,10 +53,8 @@ pub fn way_out(village: Village, closings: Closings) -> WayOut {
   var last_route: Route? = none
   while latest + 1 < too_late {
     invariant -1 <= latest < too_late <= dawn + 1
-    invariant latest == -1
-      or last_route is some(route)
-        and route.departs == latest
-        and is_escape(route, village, closings)
+
+    // A minute that has no escape rules out every later one.
     invariant too_late == dawn + 1 or every route: Route {
       if is_escape(route, village, closings) { route.departs < too_late }
     }
