@@ -11,7 +11,7 @@ pub view Banner() {
   <div
     class="banner"
     class.calling={not @pressing.is_empty()}
-    class.grave={@pressing.any(it => it is :in_trouble(_) | :falling_short(_))}
+    class.grave={@pressing.any(it => it.is_grave())}
   >
     <Icon name={if @pressing.is_empty() { icons.radio } else { icons.bell_ring }}/>
     <p role="status">

@@ -5,6 +5,8 @@ import ./planner { Plan }
 
 pub type Concern =
   | in_trouble(Bus)
+  // A loaded bus that has no safe route at all. If it gets one again, that's a new concern.
+  | no_way_on(Bus)
   | falling_short(Village)
   | gauge_silent(Gauge)
   | bus_free(Bus)
@@ -14,7 +16,9 @@ pub type Concern =
 pub fn concerns(drill: Drill, plan: Plan) -> List<Concern> {
   var found = List<Concern>()
   for vehicle in drill.fleet {
-    if planner.is_in_trouble(drill, vehicle) { found.push(:in_trouble(vehicle.bus)) }
+    if not planner.is_in_trouble(drill, vehicle) { continue }
+    has_no_way = vehicle.riders() is not none and plan.next_trip(vehicle.bus) is none
+    found.push(if has_no_way { :no_way_on(vehicle.bus) } else { :in_trouble(vehicle.bus) })
   }
 
   for way in drill.forecast.ranking {
@@ -41,8 +45,12 @@ pub fn concerns(drill: Drill, plan: Plan) -> List<Concern> {
   found
 }
 
-// Whether the console has an order to propose for it, or at least a bus to point to.
-pub fn Concern.is_about_orders(self) -> Bool { self is not :falling_short(_) | :gauge_silent(_) }
+// Whether the console has an order to propose for it.
+pub fn Concern.is_about_orders(self) -> Bool {
+  self is :in_trouble(_) | :bus_free(_) | :warning_due(_)
+}
+
+pub fn Concern.is_grave(self) -> Bool { self is :in_trouble(_) | :no_way_on(_) | :falling_short(_) }
 
 // Says the concerns in a few sentences, with those of one kind together.
 pub fn summary(pressing: [Concern]) -> Text {
@@ -58,7 +66,7 @@ pub fn summary(pressing: [Concern]) -> Text {
 
 fn Concern.subject(self) -> Text {
   match self {
-    :in_trouble(bus) | :bus_free(bus) => bus.title()
+    :in_trouble(bus) | :no_way_on(bus) | :bus_free(bus) => bus.title()
     :falling_short(village) | :warning_due(village) => village.title()
     :gauge_silent(gauge) => gauge.title
   }
@@ -68,6 +76,7 @@ fn Concern.phrase(self, subjects: Str, count: Int) -> Text {
   verb = if count == 1 { "is" } else { "are" }
   match self {
     :in_trouble(_) => "{subjects} {verb} no longer on a safe route."
+    :no_way_on(_) => "There's no safe way to a shelter for the people on {subjects}."
     :falling_short(_) => "The plan can't get everyone out of {subjects}."
     :gauge_silent(_) => "{subjects} {verb} not reporting, so the times there are guesses."
     :bus_free(_) => "{subjects} {verb} free for a trip."
