@@ -42,7 +42,7 @@ These are proved:
   has every village, in that order.
 - A trip leaves time for everyone in its load to board, and an order that's refused changes nothing.
 - A forecast never reopens a road that's been reported closed, and the rain that's assumed at a silent gauge
-  is never less than at any other gauge.
+  is never less than another gauge reported for that time. Turning that rain into closing times is only tested.
 - A bus never turns onto a road that it has been told is closed. Telling it is only tested.
 
 These are only tested: the rain, the levels and the closing times that come of them; that the plan is a

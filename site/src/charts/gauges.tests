@@ -16,6 +16,9 @@ test "a gauge's chart rises from dusk's level at the outlook's rate" {
   forecast = points(tab, "[data-gauge=west] .forecast")
   expect forecast.first() == "0,230" and forecast.last() == "720,98"
   expect tab.count(css("[data-gauge=west] .limit")) == 3
+
+  // The cutting's limit is 190.
+  expect tab.attribute(css("[data-gauge=west] g:first-of-type .limit"), "d") == "M 0 130 H 720"
 }
 
 test "a silent gauge's chart tells what was reported from what's assumed" {

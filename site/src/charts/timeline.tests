@@ -14,6 +14,9 @@ test "the timeline has each last departure, and tells ordered trips from planned
   loaded = css(".lane.bus-one .is-carrying:not(.planned)")
   expect tab.attribute(loaded, "data-tip") == "Driving loaded, 19:19–19:54"
   expect tab.attribute(loaded, "style") == "left: 10.97%; width: 4.86%;"
+
+  // Ihalakele's last departure is minute 532.
+  expect tab.attribute(css(".deadline:first-child"), "style") == "left: 73.89%; top: 0px;"
 }
 
 test "the log has the latest event first" {

@@ -24,3 +24,31 @@ test "a village that's warned takes its time to gather" {
   wait(5100ms)
   expect tab.texts(css(".gathering")) == ["Gathered"]
 }
+
+test "a village says whether the plan clears it, and how many it would leave" {
+  tab = open_console(night: "Cloudburst")
+  expect tab.texts(css(".coverage")) == List.filled(3, Text("The plan clears it"))
+
+  // By 21:10 Mihingala has 6 minutes left, and hasn't even been warned.
+  tab.store(:local, "drill", `{"night":"cloudburst","now":190}`)
+  tab.reload()
+  expect tab.texts(css("li[data-village=mihingala] :is(.latest, .left, .coverage)"))
+    == ["21:16", "in 6 min", "The plan leaves 48"]
+  expect tab.count(css("li.risk-urgent[data-village=mihingala]")) == 1
+}
+
+test "the bars and the map's ring are in proportion to the people" {
+  tab = open_console()
+  tab.click("Follow the advice")
+  for _ in 0..2 { tab.click("Skip ahead") }
+
+  // Of Ihalakele's 44, 15 are in the temple hall, which holds 90, and 29 are on the way there.
+  widths = [
+    "li[data-village=ihalakele] .sheltered",
+    "li[data-village=ihalakele] .traveling",
+    ".shelters li:first-child .traveling",
+  ].map(bar => tab.attribute(css(bar), "style") else "")
+  expect widths == ["width: 34.1%;", "width: 65.9%;", "width: 32.2%;"]
+  expect tab.attribute(css("[data-village=ihalakele] .ring"), "stroke-dasharray") == "15 44"
+  expect tab.count(css(".cleared")) == 0
+}

@@ -24,6 +24,9 @@ pub fn of_village(drill: Drill, village: Village) -> Risk {
   if way.stays_open() { :clear } else { by_time_left(way.latest - drill.now) }
 }
 
+expect [-1, 0, 59, 60, 179, 180].map(by_time_left)
+  == [Risk.presumed, :urgent, :urgent, :soon, :soon, :later]
+
 test "a village runs through the grades as its last departure comes and goes" {
   var running = Drill(:long_rain)
   var grades = List<Risk>()
