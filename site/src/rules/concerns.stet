@@ -14,6 +14,13 @@ pub type Concern =
 
 // The gravest come first.
 pub fn concerns(drill: Drill, plan: Plan) -> List<Concern> {
+  // No bus heads for a closing road, or stands stopped, without the coordinator being told.
+  claim every vehicle in drill.fleet {
+    if planner.needs_new_route(drill, vehicle) {
+      result.has(:in_trouble(vehicle.bus)) or result.has(:no_way_on(vehicle.bus))
+    }
+  }
+
   var found = List<Concern>()
   for vehicle in drill.fleet {
     if not planner.is_in_trouble(drill, vehicle) { continue }

@@ -44,8 +44,20 @@ pub fn Plan.new(drill: Drill) -> Plan {
 
 // Whether a bus has been stopped, or the latest forecast closes a road that's ahead of it.
 pub fn is_in_trouble(drill: Drill, vehicle: Vehicle) -> Bool {
+  claim result == needs_new_route(drill, vehicle)
+
   trip = vehicle.trip() else return vehicle.duty != :idle
   trip.margin(drill.now, drill.forecast.closings) is some(margin) and margin.minutes <= 0
+}
+
+// A trip is held to the same rule after it's been ordered as when it was proposed.
+pub spec fn needs_new_route(drill: Drill, vehicle: Vehicle) -> Bool {
+  match vehicle.duty {
+    :idle => false
+    :stuck(_) => true
+    :fetching(trip) | :carrying(trip) =>
+      not trips.is_safe_from(trip, drill.now, drill.forecast.closings)
+  }
 }
 
 // A bus in trouble that has no other way is left out of the plan.

@@ -1,6 +1,7 @@
 import ./district { Shelter }
 import ./nights { Night, Seed }
 import ./register { Tally }
+import ./routes
 
 test "at dusk, the buses are sent to the villages whose ways out close first" {
   dusk = Drill(:long_rain)
@@ -42,6 +43,22 @@ test "the console alone gets everyone out in the long rain" {
   expect running.cut_off.size == 4
   for village in running.cut_off { expect running.register.village_tally(village).at_home == 0 }
   expect running.tally().traveling == 0
+}
+
+// A bus that would be off Ihalakele cutting this many minutes before it's forecast to close.
+fn bus_with_margin(dusk: Drill, minutes: Int) -> Vehicle {
+  closes = dusk.forecast.closings.times.get(:cutting) else panic("it's forecast to close")
+  start = Start { bus: :one, place: :ihalakele, minute: closes - 12 - minutes }
+  errand = trips.Errand { village: :ihalakele, ready: 0, shelter: :temple, load: register.Load {} }
+  var vehicle = Vehicle(:one)
+  vehicle.assign(trips.fetch(start, errand, routes.Closings {}) else panic("there's a way"))
+  vehicle
+}
+
+test "a bus is in trouble if it would get off a road in the very minute that it closes" {
+  dusk = Drill(:long_rain)
+  expect [1, 0, -1].map(minutes => is_in_trouble(dusk, bus_with_margin(dusk, minutes)))
+    == [false, true, true]
 }
 
 // What a coordinator might do, wisely or not.

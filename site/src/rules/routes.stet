@@ -50,9 +50,11 @@ pub fn Route.staying(place: Place, minute: Minute) -> Route {
 
 // The brief's rule: the bus is on and off each road again before that road closes.
 pub spec fn beats_closings(route: Route, closings: Closings) -> Bool {
-  every leg in route.legs {
-    if closings.times.get(leg.road) is some(closes) { leg.enters < closes and leg.leaves < closes }
-  }
+  every leg in route.legs { beats_closing(leg, closings) }
+}
+
+pub spec fn beats_closing(leg: Leg, closings: Closings) -> Bool {
+  if closings.times.get(leg.road) is some(closes) { leg.enters < closes and leg.leaves < closes }
 }
 
 pub fn Route.is_safe(self, closings: Closings) -> Bool {

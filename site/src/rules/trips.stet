@@ -38,6 +38,16 @@ pub spec fn is_safe(trip: Trip, closings: Closings) -> Bool {
     and if trip.pickup is some(pickup) { routes.beats_closings(pickup.approach, closings) }
 }
 
+// The same, for just the roads that the bus enters at `since` or later.
+pub spec fn is_safe_from(trip: Trip, since: Minute, closings: Closings) -> Bool {
+  beats_closings_from(trip.delivery, since, closings)
+    and if trip.pickup is some(pickup) { beats_closings_from(pickup.approach, since, closings) }
+}
+
+spec fn beats_closings_from(route: Route, since: Minute, closings: Closings) -> Bool {
+  every leg in route.legs { leg.enters < since or routes.beats_closing(leg, closings) }
+}
+
 pub spec fn begins_at(trip: Trip, start: Start) -> Bool {
   first = if trip.pickup is some(pickup) { pickup.approach } else { trip.delivery }
   trip.bus == start.bus and first.from == start.place and first.departs == start.minute
@@ -87,6 +97,8 @@ pub data Margin { road: district.Road, minutes: Int }
 
 // This looks only at the roads that the bus enters at `since` or later.
 pub fn Trip.margin(self, since: Minute, closings: Closings) -> Margin? {
+  claim is_safe_from(self, since, closings) == if result is some(margin) { margin.minutes > 0 }
+
   @legs()
     .filter(leg => leg.enters >= since)
     .filter_map(leg => closings.times.get(leg.road)
