@@ -29,6 +29,14 @@ pub type Drill {
 }
   // The register has each household of the census once, all night long.
   claim register.lists(@register.entries, census.households)
+  // The console and the drivers know of each road that has really closed, from that very minute.
+  claim every road: Road {
+    @forecast.closed.times.get(road) == weather.closed_by(@weather, road, @now)
+  }
+  // The forecast that routes are planned by has every one of those closures.
+  claim every road, closes in @forecast.closed.times {
+    @forecast.closings.times.get(road) == closes
+  }
 
 pub fn Drill.new(night: Night) -> Drill {
   real = Weather(night.script())
@@ -161,8 +169,7 @@ pub fn Drill.tick(edit self) {
     @journal.track(@vehicle(bus), @now)
   }
 
-  @now += 1
-  @read_gauges()
+  @advance_clock()
   for bus in Bus.all {
     if @fleet[Int(bus)].catch_up(@now, @forecast.closed) is some(report) { @hear(bus, report) }
   }
@@ -182,8 +189,9 @@ fn Drill.hear(edit self, bus: Bus, report: Report) {
   }
 }
 
-// Makes a new forecast whenever there's news, which is a round of reports or a closed road.
-fn Drill.read_gauges(edit self) {
+// Moves on a minute, and makes a new forecast if that brings a round of reports or a closed road.
+fn Drill.advance_clock(edit self) {
+  @now += 1
   closures = Road.all.filter(road => @weather.closings.times.get(road) == @now)
   if closures.is_empty() and @now % ground.step_minutes != 0 { return }
 

@@ -1,4 +1,5 @@
 import ./journal { Event }
+import ./routes
 
 // Orders the next full load from a village.
 pub fn fetch_order(drill: Drill, bus: Bus, village: Village, shelter: Shelter) -> Order {
@@ -72,4 +73,58 @@ test "the real weather is hidden until dawn, when the orders end" {
   drill.run_until(dawn + 50)
   expect drill.now == dawn and drill.hindsight() is not none
   expect drill.give(:warn(:dolatenna)) fails Refusal.night_over
+}
+
+test "two roads that close in the same minute are both reported in that minute" {
+  var drill = Drill(:numbered(54))
+  drill.run_until(232)
+  expect not [Road.cutting, :bends].any(road => drill.forecast.closed.times.has(road))
+  drill.tick()
+  expect clock.time_text(drill.now) == "21:53" and drill.has_news()
+  for road in [Road.cutting, :bends] {
+    expect drill.forecast.closed.times.get(road) == 233
+    expect drill.journal.notes.has(journal.Note { minute: 233, event: :closed(road) })
+  }
+}
+
+test "the forecast is as new as the reports, and each closure and cut-off is logged when it happens" (
+  seed: nights.Seed,
+) {
+  set_time_limit(120s)
+  var drill = Drill(:numbered(seed))
+  drill.run_until(dawn)
+  real = drill.weather.closings
+  for road in Road.all {
+    expect minutes_of(drill, event => event == :closed(road))
+      == [real.times.get(road)].filter_map(it => it)
+  }
+
+  for village in Village.all {
+    first = real.times.values().filter(minute => not is_joined(village, real, minute)).min()
+    expect minutes_of(drill, event => event is :cut_off(it, _) and it == village)
+      == [first].filter_map(it => it)
+    expect drill.cut_off.has(village) == (first is not none)
+  }
+
+  var again = Drill(:numbered(seed))
+  again.run_until(seed % dawn)
+  expect again.forecast.closings == Forecast(again.weather.reports(again.now)).closings
+}
+
+fn minutes_of(drill: Drill, is_wanted: fn(Event) -> Bool) -> List<Minute> {
+  drill.journal.notes.filter(note => is_wanted(note.event)).map(note => note.minute)
+}
+
+// Whether roads that are still open join a village to the valley, found without the route search.
+fn is_joined(village: Village, real: routes.Closings, minute: Minute) -> Bool {
+  var reached = Set.of([village.place])
+  for _ in Road.all {
+    for road in Road.all {
+      if real.times.get(road) is some(closes) and closes <= minute { continue }
+      if reached.has(road.start) { reached.add(road.end) }
+      if reached.has(road.end) { reached.add(road.start) }
+    }
+  }
+
+  Shelter.all.any(shelter => reached.has(shelter.place))
 }

@@ -30,6 +30,7 @@ pub data Forecast {
 pub fn Forecast.new(reports: Reports) -> Forecast {
   // No forecast ever reopens a road that has been reported closed.
   claim every road, closes in reports.closed.times { result.closings.times.get(road) == closes }
+  claim identical(result.closed, reports.closed)
   claim identical(result.ranking, ways_out.rank(result.closings))
 
   readings = Gauge.all.map(gauge => read_gauge(reports, gauge))

@@ -1,6 +1,6 @@
 // What really falls during a night, and the part of it that the console is told.
 import ./clock { Minute }
-import ./district { Gauge }
+import ./district { Gauge, Road }
 import ./ground { step_minutes }
 import ./nights { Script, Storm }
 import ./routes { Closings }
@@ -44,11 +44,14 @@ pub fn Weather.levels(self, gauge: Gauge) -> List<F64> {
   ground.levels(gauge.ground, @script.soaked, @rain[Int(gauge)])
 }
 
+// When a road really closed, if it has by now.
+pub spec fn closed_by(weather: Weather, road: Road, now: Minute) -> Minute? {
+  if weather.closings.times.get(road) is some(closes) and closes <= now { closes } else { none }
+}
+
 pub fn Weather.reports(self, now: Minute) -> Reports {
   // The console hears of every road that has closed, and of none that's yet to.
-  claim every road, closes in @closings.times {
-    result.closed.times.get(road) == (if closes <= now { some(closes) } else { none })
-  }
+  claim every road: Road { result.closed.times.get(road) == closed_by(self, road, now) }
 
   var closed = @closings
   closed.times.retain((_, closes) => closes <= now)
