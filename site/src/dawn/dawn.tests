@@ -44,6 +44,17 @@ test "the advice warns Dolatenna too late, behind its silent gauges" {
     == ["0 of 56", "22:18", "21:38", "22:35", "Warned 40 min too late"]
 }
 
+test "the headline leaves out those who end the night on a bus" {
+  set_time_limit(120s)
+  tab = open_blank_tab()
+  tab.store(:local, "drill", `{"night":{"numbered":4}}`)
+  tab.visit("/")
+  follow_until_dawn(tab)
+  expect tab.texts(css(".dawn h2"))
+    == ["210 of the 270 people whose way out closed reached shelter."]
+  expect tab.texts(css(".outcomes dd")) == ["210", "60", "0", "108"]
+}
+
 test "the clock stops by itself at dawn, and a reload stays on the review" {
   tab = open_blank_tab()
   tab.store(:local, "drill", `{"now":715}`)

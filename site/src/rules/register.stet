@@ -215,7 +215,23 @@ pub fn tally(entries: [Entry]) -> Tally {
   counted
 }
 
+pub spec fn is_village_tally(counted: Tally, entries: [Entry], village: Village) -> Bool {
+  counted.at_home == people_of(entries, village, it => it.standing is :home | :booked(_, _))
+    and counted.traveling == people_of(entries, village, it => it.standing is :riding(_, _))
+    and counted.sheltered == people_of(entries, village, it => it.standing is :sheltered(_, _, _))
+}
+
+pub spec fn people_of(entries: [Entry], village: Village, is_counted: fn(Entry) -> Bool) -> Int {
+  people_where(entries, entry => entry.household.village == village and is_counted(entry))
+}
+
+pub spec fn people_where(entries: [Entry], is_counted: fn(Entry) -> Bool) -> Int {
+  entries.sum(entry => if is_counted(entry) { Int(entry.household.people) } else { 0 })
+}
+
 pub fn Register.village_tally(self, village: Village) -> Tally {
+  claim is_village_tally(result, @entries, village)
+
   tally(@entries.filter(entry => entry.household.village == village))
 }
 

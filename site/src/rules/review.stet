@@ -31,11 +31,32 @@ pub data Review { findings: List<Finding> }
 
 // There's no review until the night is over.
 pub fn review(drill: Drill) -> Review? {
+  claim (result is none) == (drill.now < clock.dawn)
+  claim if result is some(found) {
+    covers(found, drill.register.entries)
+      and drill.hindsight() is some(real)
+      and found.findings.map(it => it.way_out) == ways_out.rank(real.closings)
+  }
+
   real = try drill.hindsight()
   Review { findings: ways_out.rank(real.closings).map(way => examine(drill, way)) }
 }
 
+// Each village has one finding, which counts its people as the register has them.
+spec fn covers(found: Review, entries: [Entry]) -> Bool {
+  (every village: Village { found.findings.count(it => it.village == village) == 1 })
+    and every it in found.findings {
+      it.way_out.village == it.village
+        and it.way_out.latest <= clock.dawn
+        and register.is_village_tally(it.tally, entries, it.village)
+    }
+}
+
 fn examine(drill: Drill, way_out: WayOut) -> Finding {
+  claim result.village == way_out.village and result.way_out == way_out
+  claim register.is_village_tally(result.tally, drill.register.entries, way_out.village)
+  claim result.warned == drill.warnings.get(way_out.village)
+
   village = way_out.village
   first_load = Register(census.households).next_load(village, Bus.one.seats)
   needed_by = way_out.latest - trips.boarding_minutes(first_load) - village.gathering
@@ -105,9 +126,79 @@ pub fn Review.people(self, outcome: Outcome) -> Int {
 pub data Score { endangered: Int, rescued: Int }
 
 pub fn Review.score(self) -> Score {
+  claim result.endangered == @findings.sum(endangered_in)
+  claim result.rescued == @findings.sum(rescued_in)
+
   closed = @findings.filter(finding => not finding.way_out.stays_open())
   Score {
     endangered: closed.sum(it => it.tally.total()),
     rescued: closed.sum(it => it.tally.sheltered),
+  }
+}
+
+spec fn endangered_in(finding: Finding) -> Int {
+  if finding.way_out.latest == clock.dawn { return 0 }
+  finding.tally.at_home + finding.tally.traveling + finding.tally.sheltered
+}
+
+spec fn rescued_in(finding: Finding) -> Int {
+  if finding.way_out.latest == clock.dawn { 0 } else { finding.tally.sheltered }
+}
+
+spec fn was_endangered(found: Review, entry: Entry) -> Bool {
+  any it in found.findings {
+    it.village == entry.household.village and it.way_out.latest < clock.dawn
+  }
+}
+
+// The headline, counted household by household. Nobody is rescued until they're in a shelter.
+pub proof fn score_counts_residents(found: Review, entries: [Entry]) {
+  require covers(found, entries)
+  claim found.score().endangered == register.people_where(entries, it => was_endangered(found, it))
+  claim found.score().rescued == register.people_where(
+    entries,
+    it => was_endangered(found, it) and it.standing is :sheltered(_, _, _),
+  )
+
+  sum_by_village(found.findings, entries, endangered_in, it => was_endangered(found, it))
+  sum_by_village(
+    found.findings,
+    entries,
+    rescued_in,
+    it => was_endangered(found, it) and it.standing is :sheltered(_, _, _),
+  )
+}
+
+// The totals at dawn are those of the list of households, which gives each of them one outcome.
+pub proof fn totals_count_residents(found: Review, entries: [Entry], outcome: Outcome) {
+  require covers(found, entries)
+  claim found.people(outcome) == register.people_where(entries, it => found.outcome(it) == outcome)
+
+  sum_by_village(
+    found.findings,
+    entries,
+    it => it.people(outcome),
+    it => found.outcome(it) == outcome,
+  )
+}
+
+proof fn sum_by_village(
+  findings: [Finding],
+  entries: [Entry],
+  share: fn(Finding) -> Int,
+  is_counted: fn(Entry) -> Bool,
+) {
+  require every village: Village { findings.count(it => it.village == village) <= 1 }
+  require every it in findings {
+    share(it) == register.people_of(entries, it.village, is_counted)
+  }
+
+  claim findings.sum(share) == register.people_where(
+    entries,
+    entry => is_counted(entry) and findings.count(it => it.village == entry.household.village) > 0,
+  )
+
+  if findings.size > 0 {
+    sum_by_village(findings[..findings.size - 1], entries, share, is_counted)
   }
 }

@@ -1,5 +1,6 @@
 import ./offers
 import ./orders
+import ./planner
 
 fn at_dawn(take running: Drill) -> Review {
   running.run_until(clock.dawn)
@@ -42,6 +43,17 @@ test "people who were moved from a village that stayed open don't count as rescu
   found = at_dawn(running)
   expect finding_for(found, :dolatenna).verdict == :not_needed
   expect found.score().rescued == 0 and found.people(:sheltered) == trip.load.people
+}
+
+test "people who are still on a bus at dawn don't count as rescued" {
+  var running = Drill(:numbered(4))
+  planner.play_out(edit running)
+  found = at_dawn(running)
+
+  // Five villages are cut off, and the buses are stopped with all 60 of Pinnagolla aboard.
+  expect finding_for(found, :pinnagolla).tally == Tally { traveling: 60 }
+  expect found.score() == Score { endangered: 48 + 44 + 72 + 46 + 60, rescued: 48 + 44 + 72 + 46 }
+  expect Outcome.all.map(outcome => found.people(outcome)) == [210, 60, 0, 56 + 52]
 }
 
 test "a village is cleared only when nobody is left at home or on a bus" {

@@ -74,6 +74,7 @@ pub fn way_out(village: Village, closings: Closings) -> WayOut {
 // Every village, beginning with the one whose last way out closes first.
 pub fn rank(closings: Closings) -> List<WayOut> {
   claim is_permutation(result, Village.all.map(village => way_out(village, closings)))
+  claim every village: Village { result.count(way => way.village == village) == 1 }
   claim every i in 1..result.size { result[i - 1].latest <= result[i].latest }
 
   Village.all.map(village => way_out(village, closings)).sorted_by(way => way.latest)
