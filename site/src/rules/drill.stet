@@ -29,6 +29,7 @@ pub type Drill {
 }
   // The register has each household of the census once, all night long.
   claim register.lists(@register.entries, census.households)
+  claim @fleet.size == Bus.all.size and every bus: Bus { @fleet[Int(bus)].bus == bus }
   // The console and the drivers know of each road that has really closed, from that very minute.
   claim every road: Road {
     @forecast.closed.times.get(road) == weather.closed_by(@weather, road, @now)
@@ -87,13 +88,20 @@ pub fn Drill.ready_at(self, village: Village) -> Minute {
   (@warnings.get(village) else @now) + village.gathering
 }
 
+// A trip is safe by the present forecast, and begins where and when this bus is next free.
+pub spec fn can_make(drill: Drill, bus: Bus, trip: Trip) -> Bool {
+  trips.is_safe(trip, drill.forecast.closings)
+    and vehicles.is_next_for(trip, drill.fleet[Int(bus)], drill.now)
+}
+
 // Carries out an order, or fails and changes nothing.
 pub fn Drill.give(edit self, order: Order) fails Refusal {
   claim if fails { identical(self, old self) }
 
-  // No order puts a bus on a road that's forecast to close before it's through.
+  // No order puts a bus on a road that's forecast to close before it's through, or counts on its
+  // being somewhere that it can't be.
   claim if succeeds and order is :fetch(bus, _, _, _) | :divert(bus, _) {
-    @vehicle(bus).trip() is some(trip) and trips.is_safe(trip, @forecast.closings)
+    @vehicle(bus).trip() is some(trip) and can_make(old self, bus, trip)
   }
 
   if @is_over() { fail Refusal.night_over }
@@ -135,7 +143,7 @@ fn Drill.send(edit self, bus: Bus, village: Village, shelter: Shelter, household
 
 // The trip that a loaded bus would be put on, if it were sent to this shelter.
 pub fn Drill.diversion(self, bus: Bus, shelter: Shelter) -> Trip {
-  claim if succeeds { trips.is_safe(result, @forecast.closings) }
+  claim if succeeds { can_make(self, bus, result) and result.shelter == shelter }
 
   vehicle = @vehicle(bus)
   riders = vehicle.riders() else fail Refusal.no_riders

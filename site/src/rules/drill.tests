@@ -128,3 +128,23 @@ fn is_joined(village: Village, real: routes.Closings, minute: Minute) -> Bool {
 
   Shelter.all.any(shelter => reached.has(shelter.place))
 }
+
+test "a loaded bus that's backing out begins its new route only once it has got back" {
+  var drill = Drill(:numbered(6))
+  drill.run_until(175)
+  drill.give(fetch_order(drill, :one, :dolatenna, :temple))
+
+  // The pilgrims' road closes 8 minutes after the bus has left Dolatenna by it.
+  drill.run_until(240)
+  expect drill.vehicle(:one).motion is :backing(leg) and leg.enters == 232
+  drill.run_until(243)
+  drill.give(:divert(:one, :temple))
+  route = trip_of(drill, :one).delivery
+  expect (route.from, route.departs) == (district.Place.dolatenna, 248)
+
+  // It's 15 minutes over the iron bridge, and 10 along the valley.
+  drill.run_until(272)
+  expect drill.tally().sheltered == 0
+  drill.tick()
+  expect drill.tally() == Tally { at_home: 378 - 32, sheltered: 32 }
+}

@@ -1,7 +1,7 @@
 // The trips that one bus could make next, for the planner or the coordinator to choose from.
 import ./clock { Minute }
 import ./district { Bus, Shelter, Village }
-import ./drill { Drill }
+import ./drill { Drill, can_make }
 import ./orders { Refusal }
 import ./register { Load, Register }
 import ./trips { Errand, Start, Trip }
@@ -16,6 +16,11 @@ pub fn largest_trip(
   shelter: Shelter,
 ) -> Trip {
   claim if succeeds { trips.is_safe(result, drill.forecast.closings) }
+  claim if succeeds {
+    trips.begins_at(result, start) and result.village == village and result.shelter == shelter
+  }
+
+  claim if succeeds { result.pickup is some(pickup) and pickup.boards >= drill.ready_at(village) }
 
   closings = drill.forecast.closings
   space = min(start.bus.seats, register.room(shelter))
@@ -48,7 +53,7 @@ pub fn largest_trip(
 // What an order would come to right now, if the coordinator chose this village and this shelter.
 // A loaded bus has its people already, so for that one the village makes no difference.
 pub fn preview(drill: Drill, bus: Bus, village: Village, shelter: Shelter) -> Trip {
-  claim if succeeds { trips.is_safe(result, drill.forecast.closings) }
+  claim if succeeds { can_make(drill, bus, result) and result.shelter == shelter }
 
   if drill.vehicle(bus).riders() is not none { return drill.diversion(bus, shelter) }
   var register = drill.register

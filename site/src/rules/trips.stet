@@ -60,7 +60,7 @@ pub fn fetch(start: Start, errand: Errand, closings: Closings) -> Trip? {
   claim if result is some(trip) {
     is_safe(trip, closings)
       and begins_at(trip, start)
-      and trip.shelter == errand.shelter
+      and (trip.village, trip.shelter, trip.load) == (errand.village, errand.shelter, errand.load)
       and trip.pickup is some(pickup)
       and pickup.boards >= errand.ready
   }
@@ -76,7 +76,10 @@ pub fn fetch(start: Start, errand: Errand, closings: Closings) -> Trip? {
 // A new way on for the people who are aboard.
 pub fn Trip.diverted(self, start: Start, shelter: Shelter, closings: Closings) -> Trip? {
   claim if result is some(trip) {
-    is_safe(trip, closings) and begins_at(trip, start) and trip.shelter == shelter
+    is_safe(trip, closings)
+      and begins_at(trip, start)
+      and (trip.village, trip.shelter, trip.load) == (@village, shelter, @load)
+      and trip.pickup is none
   }
 
   delivery = try routes.between(start.place, shelter.place, start.minute, closings)

@@ -22,6 +22,15 @@ pub type Vehicle {
   pub readonly motion: Motion = :parked,
   pub readonly duty: Duty = :idle,
 }
+  claim if @motion is :driving(leg) { @place == leg.to and @free_at == leg.leaves }
+  claim if @motion is :backing(leg) { @place == leg.from }
+  claim if @duty is :fetching(trip) { trip.pickup is not none }
+
+// A trip begins where the bus will next be free, and in the first minute that it is.
+pub spec fn is_next_for(trip: Trip, vehicle: Vehicle, now: Minute) -> Bool {
+  minute = if vehicle.free_at > now { vehicle.free_at } else { now }
+  trips.begins_at(trip, Start { bus: vehicle.bus, place: vehicle.place, minute })
+}
 
 pub fn Vehicle.new(bus: Bus) -> Vehicle { Vehicle { bus, place: bus.depot } }
 
@@ -57,12 +66,16 @@ pub fn Vehicle.stop(edit self) {
 // Begins whatever the trip has for this minute.
 pub fn Vehicle.set_off(edit self, now: Minute, closed: Closings) -> Report? {
   // Whatever was forecast or ordered, a driver never turns onto a road that has closed.
-  claim if @motion != old @motion { @motion is :driving(leg) and closed.is_open(leg.road, now) }
+  claim if @motion != old @motion and result != :boarding {
+    @motion is :driving(leg) and closed.is_open(leg.road, now)
+  }
+
+  claim if result == :boarding { @motion == :parked and @place == old @place }
 
   trip = copy try @trip()
   if now < @free_at { return none }
   if @duty is :fetching(_) and trip.pickup?.boards == now {
-    @free_at = trip.delivery.departs
+    (@motion, @free_at) = (:parked, trip.delivery.departs)
     @duty = :carrying(trip)
     return :boarding
   }
@@ -79,6 +92,11 @@ pub fn Vehicle.set_off(edit self, now: Minute, closed: Closings) -> Report? {
 
 // Ends whatever is over by this minute. A bus whose road closes under it goes back the way it came.
 pub fn Vehicle.catch_up(edit self, now: Minute, closed: Closings) -> Report? {
+  // Backing out takes as long as driving in did.
+  claim if old @motion is :driving(leg) and not closed.is_open(leg.road, now) {
+    @motion == :backing(leg) and @free_at - now == now - leg.enters and @trip() is none
+  }
+
   if @motion is :driving(leg) and not closed.is_open(leg.road, now) {
     (@motion, @place, @free_at) = (:backing(leg), leg.from, now + (now - leg.enters))
     @stop()
