@@ -10,7 +10,7 @@ import ./nights { Night }
 import ./orders { Given, Order, Refusal }
 import ./register { Register, Tally }
 import ./trips { Errand, Trip }
-import ./vehicles { Report, Vehicle }
+import ./vehicles { Duty, Report, Vehicle }
 import ./ways_out
 import ./weather { Weather }
 
@@ -30,6 +30,8 @@ pub type Drill {
   // The register has each household of the census once, all night long.
   claim register.lists(@register.entries, census.households)
   claim @fleet.size == Bus.all.size and every bus: Bus { @fleet[Int(bus)].bus == bus }
+  // The load and the shelter of each bus's trip are the ones in the register.
+  claim every bus: Bus { agrees(@register, bus, @fleet[Int(bus)].duty) }
   // The console and the drivers know of each road that has really closed, from that very minute.
   claim every road: Road {
     @forecast.closed.times.get(road) == weather.closed_by(@weather, road, @now)
@@ -38,6 +40,23 @@ pub type Drill {
   claim every road, closes in @forecast.closed.times {
     @forecast.closings.times.get(road) == closes
   }
+
+pub spec fn agrees(books: Register, bus: Bus, duty: Duty) -> Bool {
+  match duty {
+    :idle => every entry in books.entries { not register.is_on(entry.standing, bus) }
+    :fetching(trip) => has_true_load(trip)
+      and register.has_just(books.entries, bus, trip.load.households, :booked(bus, trip.shelter))
+    :carrying(trip) | :stuck(trip) => has_true_load(trip)
+      and register.has_just(books.entries, bus, trip.load.households, :riding(bus, trip.shelter))
+  }
+}
+
+// A trip's load is people of its own village, counted as the census has them.
+pub spec fn has_true_load(trip: Trip) -> Bool {
+  trip.load.people > 0
+    and register.adds_up(trip.load, census.households)
+    and every i in trip.load.households { census.households[i].village == trip.village }
+}
 
 pub fn Drill.new(night: Night) -> Drill {
   real = Weather(night.script())
@@ -104,6 +123,19 @@ pub fn Drill.give(edit self, order: Order) fails Refusal {
     @vehicle(bus).trip() is some(trip) and can_make(old self, bus, trip)
   }
 
+  // The trip is the one that was ordered, and nobody is to board before their village has gathered.
+  claim if succeeds and order is :fetch(bus, village, shelter, households) {
+    @fleet[Int(bus)].duty is :fetching(trip)
+      and (trip.village, trip.shelter, trip.load.households) == (village, shelter, households)
+      and @warnings.get(village) is some(warned)
+      and trip.pickup is some(pickup)
+      and pickup.boards >= warned + village.gathering
+  }
+
+  claim if succeeds and order is :divert(bus, shelter) {
+    @fleet[Int(bus)].duty is :carrying(trip) and trip.shelter == shelter
+  }
+
   if @is_over() { fail Refusal.night_over }
   match order {
     :warn(village) => {
@@ -135,6 +167,17 @@ fn Drill.send(edit self, bus: Bus, village: Village, shelter: Shelter, household
   trip = trips.fetch(@vehicle(bus).start(@now), errand, @forecast.closings)
     else fail Refusal.no_safe_route
 
+  prove booked.entries.map(it => it.household) == census.households
+  prove every i in trip.load.households {
+    booked.entries[i].standing == :booked(bus, shelter) and census.households[i].village == village
+  }
+
+  prove has_true_load(trip)
+  prove agrees(booked, bus, :fetching(trip))
+  prove every other: Bus {
+    other == bus or agrees(booked, other, @fleet[Int(other)].duty)
+  }
+
   if not @warnings.has(village) { @warn(village) }
   @register = booked
   @journal.note(@now, :sent(bus, village, shelter, trip.load.people))
@@ -144,6 +187,11 @@ fn Drill.send(edit self, bus: Bus, village: Village, shelter: Shelter, household
 // The trip that a loaded bus would be put on, if it were sent to this shelter.
 pub fn Drill.diversion(self, bus: Bus, shelter: Shelter) -> Trip {
   claim if succeeds { can_make(self, bus, result) and result.shelter == shelter }
+  claim if succeeds {
+    @fleet[Int(bus)].duty is :carrying(was) | :stuck(was)
+      and (result.village, result.load) == (was.village, was.load)
+      and result.pickup is none
+  }
 
   vehicle = @vehicle(bus)
   riders = vehicle.riders() else fail Refusal.no_riders
@@ -154,6 +202,11 @@ pub fn Drill.diversion(self, bus: Bus, shelter: Shelter) -> Trip {
 fn Drill.divert(edit self, bus: Bus, shelter: Shelter) {
   trip = @diversion(bus, shelter)
   @register.divert(bus, shelter)
+  prove agrees(@register, bus, :carrying(trip))
+  prove every other: Bus {
+    other == bus or agrees(@register, other, @fleet[Int(other)].duty)
+  }
+
   @fleet[Int(bus)].assign(trip)
   @journal.note(@now, :diverted(bus, shelter))
 }
@@ -172,27 +225,36 @@ pub fn Drill.run_until(edit self, minute: Minute) {
 // Lets one minute pass.
 pub fn Drill.tick(edit self) {
   if @is_over() { return }
-  for bus in Bus.all {
-    if @fleet[Int(bus)].set_off(@now, @forecast.closed) is some(report) { @hear(bus, report) }
-    @journal.track(@vehicle(bus), @now)
+  for bus in Bus.all { @set_off(bus) }
+  @advance_clock()
+  for bus in Bus.all { @catch_up(bus) }
+}
+
+fn Drill.set_off(edit self, bus: Bus) {
+  if @fleet[Int(bus)].set_off(@now, @forecast.closed) is some(report) {
+    hear(edit @register, edit @journal, bus, report, @now)
   }
 
-  @advance_clock()
-  for bus in Bus.all {
-    if @fleet[Int(bus)].catch_up(@now, @forecast.closed) is some(report) { @hear(bus, report) }
+  @journal.track(@vehicle(bus), @now)
+}
+
+fn Drill.catch_up(edit self, bus: Bus) {
+  if @fleet[Int(bus)].catch_up(@now, @forecast.closed) is some(report) {
+    hear(edit @register, edit @journal, bus, report, @now)
   }
 }
 
-fn Drill.hear(edit self, bus: Bus, report: Report) {
+// This can't take the whole drill, whose bus and register disagree until it's done.
+fn hear(edit books: Register, edit log: Journal, bus: Bus, report: Report, now: Minute) {
   match report {
-    :boarding => @register.board(bus)
+    :boarding => books.board(bus)
     :arrived(trip) => {
-      @register.unload(bus, @now)
-      @journal.note(@now, :delivered(bus, trip.village, trip.shelter, trip.load.people))
+      books.unload(bus, now)
+      log.note(now, :delivered(bus, trip.village, trip.shelter, trip.load.people))
     }
     :blocked(road) => {
-      @register.release(bus)
-      @journal.note(@now, :blocked(bus, road))
+      books.release(bus)
+      log.note(now, :blocked(bus, road))
     }
   }
 }

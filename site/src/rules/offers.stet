@@ -20,7 +20,9 @@ pub fn largest_trip(
     trips.begins_at(result, start) and result.village == village and result.shelter == shelter
   }
 
-  claim if succeeds { result.pickup is some(pickup) and pickup.boards >= drill.ready_at(village) }
+  claim if succeeds {
+    result.pickup is some(pickup) and pickup.boards >= drill.ready_at(village)
+  }
 
   closings = drill.forecast.closings
   space = min(start.bus.seats, register.room(shelter))

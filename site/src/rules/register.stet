@@ -86,7 +86,35 @@ pub fn Register.room(self, shelter: Shelter) -> Size {
 }
 
 // Households that travel together, each known by its position in the register.
-pub data Load { households: List<Int> = [], people: Int = 0, frail: Int = 0 }
+pub data Load { households: List<Int> = [], people: Size = 0, frail: Size = 0 }
+
+// A load names each of its households once, and its figures are theirs.
+pub spec fn adds_up(load: Load, households: [Household]) -> Bool {
+  are_positions(load.households, households.size)
+    and load.people == load.households.sum(i => Int(households[i].people))
+    and load.frail == load.households.sum(i => Int(households[i].frail))
+}
+
+spec fn are_positions(positions: [Int], size: Int) -> Bool {
+  (every i in positions { 0 <= i < size }) and every later in 0..positions.size {
+    every earlier in 0..later { positions[earlier] < positions[later] }
+  }
+}
+
+pub spec fn is_on(standing: Standing, bus: Bus) -> Bool {
+  standing is :booked(by, _) | :riding(by, _) and by == bus
+}
+
+// These households all stand like this, and nobody else is on the bus or booked on it.
+pub spec fn has_just(entries: [Entry], bus: Bus, households: [Int], standing: Standing) -> Bool {
+  every i in 0..entries.size {
+    if households.has(i) {
+      entries[i].standing == standing
+    } else {
+      not is_on(entries[i].standing, bus)
+    }
+  }
+}
 
 fn Load.add(edit self, position: Int, household: Household) {
   @households.push(position)
@@ -96,12 +124,23 @@ fn Load.add(edit self, position: Int, household: Household) {
 
 // Everyone who's on a bus, or booked on it.
 pub fn Register.load(self, bus: Bus) -> Load {
+  claim adds_up(result, @entries.map(entry => entry.household))
+  claim every i in 0..@entries.size { result.households.has(i) == is_on(@entries[i].standing, bus) }
+
   var load = Load {}
   for position, entry in @entries {
+    invariant adds_up(load, @entries.map(it => it.household))
+    invariant every i in load.households { i < position }
+    invariant every i in 0..position { load.households.has(i) == is_on(@entries[i].standing, bus) }
+
     if entry.seats(bus) > 0 { load.add(position, entry.household) }
   }
 
   load
+}
+
+pub spec fn is_waiting(entry: Entry, village: Village) -> Bool {
+  entry.standing == :home and entry.household.village == village
 }
 
 fn Entry.can_book(self, village: Village, space: Int) -> Bool {
@@ -120,6 +159,13 @@ pub fn Register.next_load(self, village: Village, space: Int) -> Load {
 
 // Books these households from a village, leaving out any that the bus or the shelter can't take.
 pub fn Register.book(edit self, bus: Bus, village: Village, shelter: Shelter, households: [Int]) {
+  claim every i, was in old @entries {
+    @entries[i] == was
+      or (households.has(i)
+        and is_waiting(was, village)
+        and @entries[i].standing == :booked(bus, shelter))
+  }
+
   var space = min(bus.seats - @entries.sum(entry => entry.seats(bus)), @room(shelter))
   for position, edit entry in @entries {
     invariant every other: Shelter {
@@ -140,12 +186,22 @@ pub fn Register.book(edit self, bus: Bus, village: Village, shelter: Shelter, ho
 
 // Gives up the seats and the places of those who were waiting for a bus.
 pub fn Register.release(edit self, bus: Bus) {
+  claim every i, was in old @entries {
+    @entries[i].standing
+      == if was.standing is :booked(by, _) and by == bus { :home } else { was.standing }
+  }
+
   for edit entry in @entries {
     if entry.standing is :booked(by, _) and by == bus { entry.standing = :home }
   }
 }
 
 pub fn Register.board(edit self, bus: Bus) {
+  claim every i, was in old @entries {
+    @entries[i].standing
+      == if was.standing is :booked(by, to) and by == bus { :riding(bus, to) } else { was.standing }
+  }
+
   for edit entry in @entries {
     if entry.standing is :booked(by, shelter) and by == bus {
       entry.standing = :riding(bus, shelter)
@@ -154,6 +210,15 @@ pub fn Register.board(edit self, bus: Bus) {
 }
 
 pub fn Register.unload(edit self, bus: Bus, now: Minute) {
+  claim every i, was in old @entries {
+    @entries[i].standing
+      == if was.standing is :riding(by, to) and by == bus {
+        :sheltered(bus, to, now)
+      } else {
+        was.standing
+      }
+  }
+
   for edit entry in @entries {
     if entry.standing is :riding(by, shelter) and by == bus {
       entry.standing = :sheltered(bus, shelter, now)
@@ -173,6 +238,14 @@ pub fn Register.can_divert(self, bus: Bus, shelter: Shelter) -> Bool {
 // Moves the promises of all a bus's riders to another shelter.
 pub fn Register.divert(edit self, bus: Bus, shelter: Shelter) {
   require @can_divert(bus, shelter)
+  claim every i, was in old @entries {
+    @entries[i].standing
+      == if was.standing is :riding(by, _) and by == bus {
+        :riding(bus, shelter)
+      } else {
+        was.standing
+      }
+  }
 
   for edit entry in @entries {
     invariant every other: Shelter {
