@@ -32,6 +32,8 @@ pub type Drill {
   claim @fleet.size == Bus.all.size and every bus: Bus { @fleet[Int(bus)].bus == bus }
   // The load and the shelter of each bus's trip are the ones in the register.
   claim every bus: Bus { agrees(@register, bus, @fleet[Int(bus)].duty) }
+  // Each bus can really be where its trip has it, at the times that were judged safe.
+  claim every bus: Bus { vehicles.is_on_course(@fleet[Int(bus)], @now) }
   // The console and the drivers know of each road that has really closed, from that very minute.
   claim every road: Road {
     @forecast.closed.times.get(road) == weather.closed_by(@weather, road, @now)
@@ -182,6 +184,10 @@ fn Drill.send(edit self, bus: Bus, village: Village, shelter: Shelter, household
   @register = booked
   @journal.note(@now, :sent(bus, village, shelter, trip.load.people))
   @fleet[Int(bus)].assign(trip)
+  prove agrees(@register, bus, @fleet[Int(bus)].duty)
+  prove every other: Bus {
+    other == bus or agrees(@register, other, @fleet[Int(other)].duty)
+  }
 }
 
 // The trip that a loaded bus would be put on, if it were sent to this shelter.
@@ -224,6 +230,15 @@ pub fn Drill.run_until(edit self, minute: Minute) {
 
 // Lets one minute pass.
 pub fn Drill.tick(edit self) {
+  // No bus is left driving on along a road that has really closed.
+  claim if old @now < dawn {
+    every bus: Bus {
+      if @fleet[Int(bus)].motion is :driving(leg) {
+        weather.closed_by(@weather, leg.road, @now) is none
+      }
+    }
+  }
+
   if @is_over() { return }
   for bus in Bus.all { @set_off(bus) }
   @advance_clock()
@@ -231,6 +246,9 @@ pub fn Drill.tick(edit self) {
 }
 
 fn Drill.set_off(edit self, bus: Bus) {
+  claim @now == old @now and vehicles.is_on_course(@fleet[Int(bus)], @now + 1)
+  claim every other: Bus { other == bus or @fleet[Int(other)] == old @fleet[Int(other)] }
+
   if @fleet[Int(bus)].set_off(@now, @forecast.closed) is some(report) {
     hear(edit @register, edit @journal, bus, report, @now)
   }
@@ -239,6 +257,10 @@ fn Drill.set_off(edit self, bus: Bus) {
 }
 
 fn Drill.catch_up(edit self, bus: Bus) {
+  claim @now == old @now and identical(@forecast, old @forecast)
+  claim if @fleet[Int(bus)].motion is :driving(leg) { @forecast.closed.is_open(leg.road, @now) }
+  claim every other: Bus { other == bus or @fleet[Int(other)] == old @fleet[Int(other)] }
+
   if @fleet[Int(bus)].catch_up(@now, @forecast.closed) is some(report) {
     hear(edit @register, edit @journal, bus, report, @now)
   }
@@ -261,6 +283,8 @@ fn hear(edit books: Register, edit log: Journal, bus: Bus, report: Report, now: 
 
 // Moves on a minute, and makes a new forecast if that brings a round of reports or a closed road.
 fn Drill.advance_clock(edit self) {
+  proved require every bus: Bus { vehicles.is_on_course(@fleet[Int(bus)], @now + 1) }
+
   @now += 1
   closures = Road.all.filter(road => @weather.closings.times.get(road) == @now)
   if closures.is_empty() and @now % ground.step_minutes != 0 { return }

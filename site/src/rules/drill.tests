@@ -148,3 +148,15 @@ test "a loaded bus that's backing out begins its new route only once it has got 
   drill.tick()
   expect drill.tally() == Tally { at_home: 378 - 32, sheltered: 32 }
 }
+
+test "a bus that's rerouted to the shelter that it's passing is free again when its trip says" {
+  var drill = Drill(:long_rain)
+  drill.give(fetch_order(drill, :two, :dolatenna, :factory))
+  passes = trip_of(drill, :two).delivery.legs.last()?.enters else panic("it has legs")
+  drill.run_until(passes)
+  drill.give(:divert(:two, :school))
+  trip = trip_of(drill, :two)
+  drill.tick()
+  expect trip.delivery.legs.is_empty() and drill.register.shelter_tally(:school).sheltered == 32
+  expect drill.vehicle(:two).start(drill.now) == trip.end()
+}

@@ -33,6 +33,10 @@ pub type Route {
   }
   claim (@to, @arrives) == stop(@from, @departs, @legs, @legs.size)
   claim @departs <= @arrives
+  claim every leg in @legs { @departs <= leg.enters and leg.leaves <= @arrives }
+  claim every later in 0..@legs.size {
+    every earlier in 0..later { @legs[earlier].leaves <= @legs[later].enters }
+  }
 
 // Where and when a route has got to, after its first `count` legs.
 spec fn stop(from: Place, departs: Minute, legs: [Leg], count: Int) -> (Place, Minute) {
@@ -40,6 +44,28 @@ spec fn stop(from: Place, departs: Minute, legs: [Leg], count: Int) -> (Place, M
     (legs[count - 1].to, legs[count - 1].leaves)
   } else {
     (from, departs)
+  }
+}
+
+// One of the route's legs begins at this place in this minute.
+pub spec fn sets_out(route: Route, place: Place, minute: Minute) -> Bool {
+  any leg in route.legs { leg.from == place and leg.enters == minute }
+}
+
+// Wherever a route begins or one of its legs ends, it either goes on from there or is over.
+pub proof fn goes_on(route: Route) {
+  claim sets_out(route, route.from, route.departs)
+    or (route.from, route.departs) == (route.to, route.arrives)
+  claim every leg in route.legs {
+    sets_out(route, leg.to, leg.leaves) or (leg.to, leg.leaves) == (route.to, route.arrives)
+  }
+
+  prove every i in 1..route.legs.size {
+    route.legs[i].from == route.legs[i - 1].to and route.legs[i].enters == route.legs[i - 1].leaves
+  }
+
+  prove every i in 0..route.legs.size - 1 {
+    route.legs[i + 1].from == route.legs[i].to and route.legs[i + 1].enters == route.legs[i].leaves
   }
 }
 

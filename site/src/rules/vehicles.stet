@@ -32,6 +32,22 @@ pub spec fn is_next_for(trip: Trip, vehicle: Vehicle, now: Minute) -> Bool {
   trips.begins_at(trip, Start { bus: vehicle.bus, place: vehicle.place, minute })
 }
 
+// When the bus is next free, it'll be just where its trip has it for that minute.
+pub spec fn is_on_course(vehicle: Vehicle, now: Minute) -> Bool {
+  minute = if vehicle.free_at > now { vehicle.free_at } else { now }
+  match vehicle.duty {
+    :idle | :stuck(_) => true
+    :fetching(trip) => trip.pickup is some(pickup)
+      and pickup.boards < trip.delivery.departs
+      and (routes.sets_out(pickup.approach, vehicle.place, minute)
+        or (vehicle.place == trip.village.place
+          and pickup.approach.arrives <= minute <= pickup.boards))
+    :carrying(trip) => (if trip.pickup is some(pickup) { pickup.boards < trip.delivery.departs })
+      and (routes.sets_out(trip.delivery, vehicle.place, minute)
+        or (vehicle.place == trip.shelter.place and trip.delivery.arrives <= minute))
+  }
+}
+
 pub fn Vehicle.new(bus: Bus) -> Vehicle { Vehicle { bus, place: bus.depot } }
 
 pub fn Vehicle.start(self, now: Minute) -> Start {
@@ -55,6 +71,15 @@ pub fn Vehicle.riders(self) -> read Trip? {
 }
 
 pub fn Vehicle.assign(edit self, take trip: Trip) {
+  claim @bus == old @bus
+  claim @duty == if (old trip).pickup is none { :carrying(old trip) } else { :fetching(old trip) }
+  claim every now: Minute {
+    if is_next_for(old trip, old self, now) and (old trip).load.people > 0 {
+      is_on_course(self, now)
+    }
+  }
+
+  proof routes.goes_on(if trip.pickup is some(pickup) { pickup.approach } else { trip.delivery })
   @duty = if trip.pickup is none { :carrying(trip) } else { :fetching(trip) }
 }
 
@@ -72,6 +97,15 @@ pub fn Vehicle.set_off(edit self, now: Minute, closed: Closings) -> Report? {
 
   claim if result == :boarding { @motion == :parked and @place == old @place }
 
+  // A bus turns only onto a road that begins where it is, and people board only at their village.
+  proved require is_on_course(self, now)
+  claim is_on_course(self, now) and is_on_course(self, now + 1)
+  claim if @motion != old @motion and @motion is :driving(leg) {
+    leg.from == old @place and leg.enters == now and old @free_at <= now
+  }
+
+  claim if result == :boarding { @duty is :carrying(trip) and @place == trip.village.place }
+
   trip = copy try @trip()
   if now < @free_at { return none }
   if @duty is :fetching(_) and trip.pickup?.boards == now {
@@ -81,6 +115,15 @@ pub fn Vehicle.set_off(edit self, now: Minute, closed: Closings) -> Report? {
   }
 
   leg = try trip.legs().first_where(it => it.enters == now)
+  prove leg.from == @place
+  proof routes.goes_on(trip.delivery)
+  prove if trip.pickup is some(pickup) and @duty is :fetching(_) {
+    routes.sets_out(pickup.approach, leg.to, leg.leaves)
+      or (leg.to, leg.leaves) == (pickup.approach.to, pickup.approach.arrives)
+  } by {
+    if trip.pickup is some(pickup) { routes.goes_on(pickup.approach) }
+  }
+
   if not closed.is_open(leg.road, now) {
     @stop()
     return :blocked(leg.road)
@@ -92,6 +135,17 @@ pub fn Vehicle.set_off(edit self, now: Minute, closed: Closings) -> Report? {
 
 // Ends whatever is over by this minute. A bus whose road closes under it goes back the way it came.
 pub fn Vehicle.catch_up(edit self, now: Minute, closed: Closings) -> Report? {
+  proved require is_on_course(self, now)
+  claim is_on_course(self, now)
+  claim if @motion is :driving(leg) { closed.is_open(leg.road, now) }
+
+  // Nobody is set down before the bus is at their shelter, and it's then free when its trip said.
+  claim if result is some(:arrived(trip)) {
+    trip.delivery.arrives <= now
+      and (@place, @free_at)
+        == (trip.shelter.place, trip.delivery.arrives + trips.unloading_minutes)
+  }
+
   // Backing out takes as long as driving in did.
   claim if old @motion is :driving(leg) and not closed.is_open(leg.road, now) {
     @motion == :backing(leg) and @free_at - now == now - leg.enters and @trip() is none
@@ -107,7 +161,7 @@ pub fn Vehicle.catch_up(edit self, now: Minute, closed: Closings) -> Report? {
   @motion = :parked
   :carrying(trip) = copy @duty else return none
   if now < trip.delivery.arrives { return none }
-  (@duty, @free_at) = (:idle, now + trips.unloading_minutes)
+  (@duty, @free_at) = (:idle, trip.end().minute)
   :arrived(trip)
 }
 
