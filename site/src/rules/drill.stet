@@ -30,6 +30,9 @@ pub type Drill {
   // The register has each household of the census once, all night long.
   claim register.lists(@register.entries, census.households)
   claim @fleet.size == Bus.all.size and every bus: Bus { @fleet[Int(bus)].bus == bus }
+  claim every bus: Bus {
+    if @fleet[Int(bus)].duty is :fetching(trip) | :carrying(trip) { trip.bus == bus }
+  }
   // The load and the shelter of each bus's trip are the ones in the register.
   claim every bus: Bus { agrees(@register, bus, @fleet[Int(bus)].duty) }
   // Each bus can really be where its trip has it, at the times that were judged safe.

@@ -7,6 +7,7 @@ import ./orders { Order }
 import ./register { Register }
 import ./trips { Start, Trip }
 import ./vehicles { Vehicle }
+import ./workable
 
 // A warning is advised this long before any more delay would keep a bus waiting.
 const warning_notice = 10
@@ -26,14 +27,26 @@ type Draft {
   starts: Map<Bus, Start> = Map(),
 }
   claim every trip in @trips { trips.is_safe(trip, @drill.forecast.closings) }
+  claim workable.follow_on(@drill, @trips)
+  claim every trip in @trips { @starts.has(trip.bus) }
+  claim every bus, start in @starts {
+    start.bus == bus and (start.place, start.minute) == workable.next_free(@drill, @trips, bus)
+  }
 
 // Clears the villages in the order that their ways out close, giving each load to whichever bus
 // could begin boarding it first. A village whose way out stays open is left at home.
 pub fn Plan.new(drill: Drill) -> Plan {
   claim every trip in result.trips { trips.is_safe(trip, drill.forecast.closings) }
+  claim workable.follow_on(drill, result.trips)
 
   var draft = Draft { drill, register: drill.register }
-  for vehicle in drill.fleet { draft.finish_present_trip(vehicle) }
+  for at, vehicle in drill.fleet {
+    invariant identical(draft.drill, drill)
+    invariant every bus: Bus { Int(bus) < at or not draft.starts.has(bus) }
+
+    draft.finish_present_trip(vehicle)
+  }
+
   for way in drill.forecast.ranking {
     if way.stays_open() or way.latest < drill.ready_at(way.village) { continue }
     while draft.next_trip(way.village) is some(trip) { draft.add(trip) }
@@ -62,17 +75,25 @@ pub spec fn needs_new_route(drill: Drill, vehicle: Vehicle) -> Bool {
 
 // A bus in trouble that has no other way is left out of the plan.
 fn Draft.finish_present_trip(edit self, vehicle: Vehicle) {
+  proved require identical(vehicle, @drill.fleet[Int(vehicle.bus)]) and not @starts.has(vehicle.bus)
+  claim identical(@drill, old @drill)
+  claim every bus: Bus {
+    bus == vehicle.bus or @starts.has(bus) == (old @starts).has(bus)
+  }
+
   if is_in_trouble(@drill, vehicle) {
     if @other_way(vehicle) is some(trip) { @add(trip) }
   } else if vehicle.trip() is some(trip) {
-    @finish(trip)
+    finish(edit @register, edit @starts, trip)
   } else {
     @starts[vehicle.bus] = vehicle.start(@drill.now)
   }
 }
 
 fn Draft.other_way(self, vehicle: Vehicle) -> Trip? {
-  claim if result is some(trip) { trips.is_safe(trip, @drill.forecast.closings) }
+  proved require identical(vehicle, @drill.fleet[Int(vehicle.bus)]) and not @starts.has(vehicle.bus)
+  proved require needs_new_route(@drill, vehicle)
+  claim if result is some(trip) { trip.bus == vehicle.bus and can_add(self, trip) }
 
   var freed = @register
   freed.release(vehicle.bus)
@@ -88,7 +109,7 @@ fn Draft.other_way(self, vehicle: Vehicle) -> Trip? {
 }
 
 fn Draft.next_trip(self, village: Village) -> Trip? {
-  claim if result is some(trip) { trips.is_safe(trip, @drill.forecast.closings) }
+  claim if result is some(trip) { can_add(self, trip) }
 
   var best: Trip? = none
   for _, start in @starts {
@@ -108,8 +129,17 @@ fn promptness(trip: Trip) -> (Minute, Int) {
   (pickup.boards, pickup.approach.arrives - pickup.approach.departs)
 }
 
+spec fn can_add(draft: Draft, trip: Trip) -> Bool {
+  trips.is_safe(trip, draft.drill.forecast.closings)
+    and workable.beginning(trip) == workable.next_free(draft.drill, draft.trips, trip.bus)
+}
+
 fn Draft.add(edit self, take trip: Trip) {
-  proved require trips.is_safe(trip, @drill.forecast.closings)
+  proved require can_add(self, trip)
+  claim identical(@drill, old @drill)
+  claim every bus: Bus {
+    bus == (old trip).bus or @starts.has(bus) == (old @starts).has(bus)
+  }
 
   if trip.pickup is none {
     @register.divert(trip.bus, trip.shelter)
@@ -118,14 +148,14 @@ fn Draft.add(edit self, take trip: Trip) {
     @register.book(trip.bus, trip.village, trip.shelter, trip.load.households)
   }
 
-  @finish(trip)
+  finish(edit @register, edit @starts, trip)
   @trips.push(trip)
 }
 
-fn Draft.finish(edit self, trip: Trip) {
-  @register.board(trip.bus)
-  @register.unload(trip.bus, trip.delivery.arrives)
-  @starts[trip.bus] = trip.end()
+fn finish(edit books: Register, edit starts: Map<Bus, Start>, trip: Trip) {
+  books.board(trip.bus)
+  books.unload(trip.bus, trip.delivery.arrives)
+  starts[trip.bus] = trip.end()
 }
 
 fn advise(drill: Drill, planned: [Trip]) -> List<Order> {
