@@ -24,6 +24,8 @@ pub fn largest_trip(
     result.pickup is some(pickup) and pickup.boards >= drill.ready_at(village)
   }
 
+  claim if succeeds { has_space_for(register, result) }
+
   closings = drill.forecast.closings
   space = min(start.bus.seats, register.room(shelter))
   var errand = Errand {
@@ -42,6 +44,10 @@ pub fn largest_trip(
   }
 
   while errand.load.people > 0 {
+    invariant (errand.village, errand.shelter, errand.ready)
+      == (village, shelter, drill.ready_at(village))
+    invariant is_waiting_load(register, errand.load, village) and errand.load.people <= space
+
     if trips.fetch(start, errand, closings) is some(trip) { return trip }
 
     // There's no use in trying smaller loads if an empty bus couldn't do it.
@@ -52,15 +58,30 @@ pub fn largest_trip(
   fail Refusal.no_safe_route
 }
 
+// The trip's people are all waiting in its village, and fit its bus and its shelter.
+pub spec fn has_space_for(books: Register, trip: Trip) -> Bool {
+  is_waiting_load(books, trip.load, trip.village)
+    and 0 < trip.load.people <= min(trip.bus.seats, books.room(trip.shelter))
+}
+
+spec fn is_waiting_load(books: Register, load: Load, village: Village) -> Bool {
+  register.adds_up(load, books.entries.map(it => it.household))
+    and every i in load.households { register.is_waiting(books.entries[i], village) }
+}
+
 // What an order would come to right now, if the coordinator chose this village and this shelter.
 // A loaded bus has its people already, so for that one the village makes no difference.
 pub fn preview(drill: Drill, bus: Bus, village: Village, shelter: Shelter) -> Trip {
   claim if succeeds { can_make(drill, bus, result) and result.shelter == shelter }
 
   if drill.vehicle(bus).riders() is not none { return drill.diversion(bus, shelter) }
-  var register = drill.register
-  register.release(bus)
-  largest_trip(drill, register, drill.vehicle(bus).start(drill.now), village, shelter)
+  largest_trip(
+    drill,
+    drill.register.released(bus),
+    drill.vehicle(bus).start(drill.now),
+    village,
+    shelter,
+  )
 }
 
 // Of the shelters, this prefers the one that lets the most people come, and then the nearest.

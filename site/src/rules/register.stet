@@ -149,12 +149,48 @@ fn Entry.can_book(self, village: Village, space: Int) -> Bool {
 
 // The next households to leave a village, if there's space for this many people.
 pub fn Register.next_load(self, village: Village, space: Int) -> Load {
+  claim adds_up(result, @entries.map(entry => entry.household)) and result.people <= max(space, 0)
+  claim every i in result.households { is_waiting(@entries[i], village) }
+
   var load = Load {}
   for position, entry in @entries {
+    invariant adds_up(load, @entries.map(it => it.household)) and load.people <= max(space, 0)
+    invariant every i in load.households { i < position and is_waiting(@entries[i], village) }
+
     if entry.can_book(village, space - load.people) { load.add(position, entry.household) }
   }
 
   load
+}
+
+// These households are all waiting in the village, and the empty bus and the shelter can take them.
+pub spec fn can_take(
+  register: Register,
+  bus: Bus,
+  village: Village,
+  shelter: Shelter,
+  households: [Int],
+) -> Bool {
+  entries = register.entries
+  (every entry in entries { not is_on(entry.standing, bus) })
+    and (every i in households { 0 <= i < entries.size and is_waiting(entries[i], village) })
+    and households.sum(i => Int(entries[i].household.people))
+      <= min(bus.seats, register.room(shelter))
+}
+
+pub spec fn people_inside(entries: [Entry], shelter: Shelter) -> Int {
+  people_where(entries, it => it.standing is :sheltered(_, at, _) and at == shelter)
+}
+
+// Those who are on a bus, or booked on it, for this shelter.
+pub spec fn people_coming(entries: [Entry], bus: Bus, shelter: Shelter) -> Int {
+  people_where(entries, it => is_on(it.standing, bus) and is_bound_for(it.standing, shelter))
+}
+
+pub spec fn has_same_inside(before: [Entry], after: [Entry]) -> Bool {
+  every shelter: Shelter {
+    people_inside(after, shelter) == people_inside(before, shelter)
+  }
 }
 
 // Books these households from a village, leaving out any that the bus or the shelter can't take.
@@ -166,8 +202,20 @@ pub fn Register.book(edit self, bus: Bus, village: Village, shelter: Shelter, ho
         and @entries[i].standing == :booked(bus, shelter))
   }
 
+  claim if can_take(old self, bus, village, shelter, households) {
+    has_just(@entries, bus, households, :booked(bus, shelter))
+  }
+
+  claim has_same_inside(old @entries, @entries)
+
   var space = min(bus.seats - @entries.sum(entry => entry.seats(bus)), @room(shelter))
   for position, edit entry in @entries {
+    invariant if can_take(old self, bus, village, shelter, households) {
+      space >= people_from(old @entries, households, position) and every i in households {
+        i >= position or @entries[i].standing == :booked(bus, shelter)
+      }
+    }
+
     invariant every other: Shelter {
       @entries.sum(it => it.places(other)) + (if other == shelter { space } else { 0 })
         <= other.capacity
@@ -177,6 +225,7 @@ pub fn Register.book(edit self, bus: Bus, village: Village, shelter: Shelter, ho
       @entries.sum(it => it.seats(other)) + (if other == bus { space } else { 0 }) <= other.seats
     }
 
+    proof take_first(old @entries, households, position)
     if entry.can_book(village, space) and households.has(position) {
       entry.standing = :booked(bus, shelter)
       space -= entry.household.people
@@ -184,8 +233,30 @@ pub fn Register.book(edit self, bus: Bus, village: Village, shelter: Shelter, ho
   }
 }
 
+// The people of those households that are at this position or later.
+spec fn people_from(entries: [Entry], households: [Int], position: Int) -> Int {
+  households.sum(i => if 0 <= i < entries.size and i >= position {
+    Int(entries[i].household.people)
+  } else {
+    0
+  })
+}
+
+proof fn take_first(entries: [Entry], households: [Int], position: Int) {
+  require 0 <= position < entries.size
+  claim people_from(entries, households, position + 1) >= 0
+  claim people_from(entries, households, position)
+    >= people_from(entries, households, position + 1)
+      + if households.has(position) { Int(entries[position].household.people) } else { 0 }
+
+  if households.size > 0 {
+    take_first(entries, households[..households.size - 1], position)
+  }
+}
+
 // Gives up the seats and the places of those who were waiting for a bus.
 pub fn Register.release(edit self, bus: Bus) {
+  claim has_same_inside(old @entries, @entries)
   claim every i, was in old @entries {
     @entries[i].standing
       == if was.standing is :booked(by, _) and by == bus { :home } else { was.standing }
@@ -196,7 +267,15 @@ pub fn Register.release(edit self, bus: Bus) {
   }
 }
 
+// The register as it would be if nobody were booked on this bus.
+pub fn Register.released(self, bus: Bus) -> Register {
+  var freed = self
+  freed.release(bus)
+  freed
+}
+
 pub fn Register.board(edit self, bus: Bus) {
+  claim has_same_inside(old @entries, @entries)
   claim every i, was in old @entries {
     @entries[i].standing
       == if was.standing is :booked(by, to) and by == bus { :riding(bus, to) } else { was.standing }
@@ -210,6 +289,12 @@ pub fn Register.board(edit self, bus: Bus) {
 }
 
 pub fn Register.unload(edit self, bus: Bus, now: Minute) {
+  claim every shelter: Shelter {
+    people_inside(@entries, shelter)
+      == people_inside(old @entries, shelter)
+        + people_where(old @entries, it => it.standing == :riding(bus, shelter))
+  }
+
   claim every i, was in old @entries {
     @entries[i].standing
       == if was.standing is :riding(by, to) and by == bus {
@@ -238,6 +323,7 @@ pub fn Register.can_divert(self, bus: Bus, shelter: Shelter) -> Bool {
 // Moves the promises of all a bus's riders to another shelter.
 pub fn Register.divert(edit self, bus: Bus, shelter: Shelter) {
   require @can_divert(bus, shelter)
+  claim has_same_inside(old @entries, @entries)
   claim every i, was in old @entries {
     @entries[i].standing
       == if was.standing is :riding(by, _) and by == bus {
@@ -313,4 +399,38 @@ pub fn Register.shelter_tally(self, shelter: Shelter) -> Tally {
   claim result.at_home + result.traveling + result.sheltered <= shelter.capacity
 
   tally(@entries.filter(entry => entry.places(shelter) > 0))
+}
+
+// If a bus has just the households of a load, the register has as many people on it as the load.
+pub proof fn counts_load(
+  entries: [Entry],
+  bus: Bus,
+  load: Load,
+  standing: Standing,
+  is_counted: fn(Standing) -> Bool,
+) {
+  require adds_up(load, entries.map(it => it.household))
+    and has_just(entries, bus, load.households, standing)
+  require every entry in entries {
+    if is_counted(entry.standing) { is_on(entry.standing, bus) }
+  }
+
+  claim people_where(entries, it => is_counted(it.standing))
+    == if is_counted(standing) { load.people } else { 0 }
+
+  if is_counted(standing) {
+    sum_at(entries, load.households, it => is_counted(it.standing))
+  }
+}
+
+proof fn sum_at(entries: [Entry], positions: [Int], is_counted: fn(Entry) -> Bool) {
+  require are_positions(positions, entries.size)
+  require every i in 0..entries.size { positions.has(i) == is_counted(entries[i]) }
+  claim people_where(entries, is_counted) == positions.sum(i => Int(entries[i].household.people))
+
+  if entries.size > 0 {
+    last = entries.size - 1
+    rest = if positions.has(last) { positions[..positions.size - 1] } else { positions }
+    sum_at(entries[..last], rest, is_counted)
+  }
 }
