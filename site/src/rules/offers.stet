@@ -1,7 +1,8 @@
 // The trips that one bus could make next, for the planner or the coordinator to choose from.
+import ./census
 import ./clock { Minute }
 import ./district { Bus, Shelter, Village }
-import ./drill { Drill, can_make }
+import ./drill { Drill, agrees, can_make, has_true_load }
 import ./orders { Refusal }
 import ./register { Load, Register }
 import ./trips { Errand, Start, Trip }
@@ -67,6 +68,14 @@ pub spec fn has_space_for(books: Register, trip: Trip) -> Bool {
 spec fn is_waiting_load(books: Register, load: Load, village: Village) -> Bool {
   register.adds_up(load, books.entries.map(it => it.household))
     and every i in load.households { register.is_waiting(books.entries[i], village) }
+}
+
+// An empty bus that's given such a trip gets its whole load booked.
+pub proof fn can_be_booked(books: Register, trip: Trip) {
+  require register.lists(books.entries, census.households) and has_space_for(books, trip)
+  require agrees(books, trip.bus, :idle)
+  claim has_true_load(trip)
+  claim register.can_take(books, trip.bus, trip.village, trip.shelter, trip.load.households)
 }
 
 // What an order would come to right now, if the coordinator chose this village and this shelter.

@@ -1,7 +1,8 @@
 // The console's plan for the rest of the night, and the orders that it advises now.
+import ./census
 import ./clock { Minute }
-import ./district { Bus, Village }
-import ./drill { Drill }
+import ./district { Bus, Shelter, Village }
+import ./drill { Drill, agrees, has_true_load }
 import ./offers
 import ./orders { Order }
 import ./register { Register }
@@ -32,12 +33,36 @@ type Draft {
   claim every bus, start in @starts {
     start.bus == bus and (start.place, start.minute) == workable.next_free(@drill, @trips, bus)
   }
+  claim register.lists(@register.entries, census.households)
+  // A bus that has a start has been emptied, and the others are as they are in the drill.
+  claim every bus: Bus {
+    agrees(@register, bus, if @starts.has(bus) { :idle } else { @drill.fleet[Int(bus)].duty })
+  }
+  claim every bus, _ in @starts {
+    not needs_new_route(@drill, @drill.fleet[Int(bus)]) or @trips.any(trip => trip.bus == bus)
+  }
+  claim every trip in @trips { workable.is_delivered(trip, @register.entries) }
+  claim workable.are_apart(@trips)
+  claim every shelter: Shelter {
+    register.people_inside(@register.entries, shelter)
+      == register.people_inside(@drill.register.entries, shelter)
+        + Bus.all.sum(bus => seen_through(@drill, @starts, bus, shelter))
+        + @trips.sum(trip => workable.people_for(trip, shelter))
+  }
+
+// Those whom a bus has brought to a shelter in the draft, by finishing the trip that it's on.
+spec fn seen_through(drill: Drill, starts: Map<Bus, Start>, bus: Bus, shelter: Shelter) -> Int {
+  if not starts.has(bus) or needs_new_route(drill, drill.fleet[Int(bus)]) { return 0 }
+  workable.already_coming(drill, bus, shelter)
+}
 
 // Clears the villages in the order that their ways out close, giving each load to whichever bus
 // could begin boarding it first. A village whose way out stays open is left at home.
 pub fn Plan.new(drill: Drill) -> Plan {
   claim every trip in result.trips { trips.is_safe(trip, drill.forecast.closings) }
-  claim workable.follow_on(drill, result.trips)
+  claim workable.follow_on(drill, result.trips) and workable.are_apart(result.trips)
+  claim every shelter: Shelter { workable.fit(drill, result.trips, shelter) }
+  claim every trip in result.trips { workable.is_delivered(trip, result.outcome.entries) }
 
   var draft = Draft { drill, register: drill.register }
   for at, vehicle in drill.fleet {
@@ -50,6 +75,10 @@ pub fn Plan.new(drill: Drill) -> Plan {
   for way in drill.forecast.ranking {
     if way.stays_open() or way.latest < drill.ready_at(way.village) { continue }
     while draft.next_trip(way.village) is some(trip) { draft.add(trip) }
+  }
+
+  prove every shelter: Shelter { workable.fit(drill, draft.trips, shelter) } by {
+    draft_fits(draft, shelter)
   }
 
   Plan { advice: advise(drill, draft.trips), trips: draft.trips, outcome: draft.register }
@@ -65,6 +94,7 @@ pub fn is_in_trouble(drill: Drill, vehicle: Vehicle) -> Bool {
 
 // A trip is held to the same rule after it's been ordered as when it was proposed.
 pub spec fn needs_new_route(drill: Drill, vehicle: Vehicle) -> Bool {
+  opaque
   match vehicle.duty {
     :idle => false
     :stuck(_) => true
@@ -85,6 +115,11 @@ fn Draft.finish_present_trip(edit self, vehicle: Vehicle) {
     if @other_way(vehicle) is some(trip) { @add(trip) }
   } else if vehicle.trip() is some(trip) {
     finish(edit @register, edit @starts, trip)
+    prove every shelter: Shelter {
+      Bus.all.sum(bus => seen_through(@drill, @starts, bus, shelter))
+        == Bus.all.sum(bus => seen_through(@drill, old @starts, bus, shelter))
+          + workable.people_for(trip, shelter)
+    }
   } else {
     @starts[vehicle.bus] = vehicle.start(@drill.now)
   }
@@ -95,16 +130,20 @@ fn Draft.other_way(self, vehicle: Vehicle) -> Trip? {
   proved require needs_new_route(@drill, vehicle)
   claim if result is some(trip) { trip.bus == vehicle.bus and can_add(self, trip) }
 
-  var freed = @register
-  freed.release(vehicle.bus)
+  freed = @register.released(vehicle.bus)
   start = vehicle.start(@drill.now)
   offers.best_shelter(shelter => {
     if vehicle.duty is :fetching(trip) {
-      return offers.largest_trip(@drill, freed, start, trip.village, shelter)
+      other = offers.largest_trip(@drill, freed, start, trip.village, shelter)
+      proof offers.can_be_booked(freed, other)
+      prove can_add(self, other)
+      return other
     }
 
-    if not freed.can_divert(vehicle.bus, shelter) { fail orders.Refusal.no_room }
-    @drill.diversion(vehicle.bus, shelter)
+    if not @register.can_divert(vehicle.bus, shelter) { fail orders.Refusal.no_room }
+    other = @drill.diversion(vehicle.bus, shelter)
+    prove can_add(self, other)
+    other
   })
 }
 
@@ -113,9 +152,15 @@ fn Draft.next_trip(self, village: Village) -> Trip? {
 
   var best: Trip? = none
   for _, start in @starts {
+    invariant if best is some(known) { can_add(self, known) }
+
     trip = offers.best_shelter(
       shelter => offers.largest_trip(@drill, @register, start, village, shelter)
     ) else continue
+    prove offers.has_space_for(@register, trip) and trip.bus == start.bus
+    proof offers.can_be_booked(@register, trip)
+    prove identical(@register.released(trip.bus), @register)
+    prove can_add(self, trip)
     if best is some(known) and promptness(known) <= promptness(trip) { continue }
     best = trip
   }
@@ -132,6 +177,23 @@ fn promptness(trip: Trip) -> (Minute, Int) {
 spec fn can_add(draft: Draft, trip: Trip) -> Bool {
   trips.is_safe(trip, draft.drill.forecast.closings)
     and workable.beginning(trip) == workable.next_free(draft.drill, draft.trips, trip.bus)
+    and (draft.starts.has(trip.bus)
+      or needs_new_route(draft.drill, draft.drill.fleet[Int(trip.bus)]))
+    and has_true_load(trip)
+    and if trip.pickup is none {
+      agrees(draft.register, trip.bus, draft.drill.fleet[Int(trip.bus)].duty)
+        and draft.drill.fleet[Int(trip.bus)].duty is :carrying(was) | :stuck(was)
+        and was.load == trip.load
+        and draft.register.can_divert(trip.bus, trip.shelter)
+    } else {
+      register.can_take(
+        draft.register.released(trip.bus),
+        trip.bus,
+        trip.village,
+        trip.shelter,
+        trip.load.households,
+      )
+    }
 }
 
 fn Draft.add(edit self, take trip: Trip) {
@@ -148,12 +210,85 @@ fn Draft.add(edit self, take trip: Trip) {
     @register.book(trip.bus, trip.village, trip.shelter, trip.load.households)
   }
 
+  prove every i in trip.load.households {
+    register.is_on(@register.entries[i].standing, trip.bus)
+      and (old @register).entries[i].standing is not :sheltered(_, _, _)
+  }
+
+  prove every earlier in @trips {
+    every i in trip.load.households { not earlier.load.households.has(i) }
+  }
+
+  prove every other: Bus {
+    other == trip.bus
+      or agrees(
+        @register,
+        other,
+        if @starts.has(other) { :idle } else { @drill.fleet[Int(other)].duty },
+      )
+  }
+
+  prove register.has_same_inside(old @register.entries, @register.entries)
   finish(edit @register, edit @starts, trip)
+  prove every bus: Bus {
+    every shelter: Shelter {
+      seen_through(@drill, @starts, bus, shelter) == seen_through(@drill, old @starts, bus, shelter)
+    }
+  }
+
+  prove every shelter: Shelter {
+    Bus.all.sum(bus => seen_through(@drill, @starts, bus, shelter))
+      == Bus.all.sum(bus => seen_through(@drill, old @starts, bus, shelter))
+  }
+
+  proof workable.adding(@drill, @trips, trip)
   @trips.push(trip)
 }
 
 fn finish(edit books: Register, edit starts: Map<Bus, Start>, trip: Trip) {
+  proved require register.lists(books.entries, census.households)
+  proved require agrees(books, trip.bus, :fetching(trip))
+    or agrees(books, trip.bus, :carrying(trip))
+  claim register.lists(books.entries, census.households)
+  claim every bus: Bus {
+    starts.get(bus) == if bus == trip.bus { trip.end() } else { (old starts).get(bus) }
+  }
+
+  claim agrees(books, trip.bus, :idle)
+  claim every other: Bus {
+    every duty: vehicles.Duty {
+      if other != trip.bus and agrees(old books, other, duty) { agrees(books, other, duty) }
+    }
+  }
+
+  claim every i, was in old books.entries {
+    books.entries[i].standing
+      == if trip.load.households.has(i) {
+        :sheltered(trip.bus, trip.shelter, trip.delivery.arrives)
+      } else {
+        was.standing
+      }
+  }
+
+  claim every shelter: Shelter {
+    register.people_inside(books.entries, shelter)
+      == register.people_inside(old books.entries, shelter) + workable.people_for(trip, shelter)
+  }
+
   books.board(trip.bus)
+  prove every shelter: Shelter {
+    register.people_where(books.entries, it => it.standing == :riding(trip.bus, shelter))
+      == workable.people_for(trip, shelter)
+  } by {
+    register.counts_load(
+      books.entries,
+      trip.bus,
+      trip.load,
+      :riding(trip.bus, trip.shelter),
+      it => it == :riding(trip.bus, shelter),
+    )
+  }
+
   books.unload(trip.bus, trip.delivery.arrives)
   starts[trip.bus] = trip.end()
 }
@@ -221,5 +356,48 @@ pub fn play_out(edit drill: Drill) {
   while not drill.is_over() {
     if drill.has_news() { follow_advice(edit drill) }
     drill.tick()
+  }
+}
+
+proof fn draft_fits(draft: Draft, shelter: Shelter) {
+  claim workable.fit(draft.drill, draft.trips, shelter)
+
+  spec entries = draft.register.entries
+  prove every bus: Bus {
+    register.people_coming(entries, bus, shelter)
+      == if draft.starts.has(bus) { 0 } else { workable.already_coming(draft.drill, bus, shelter) }
+  } by {
+    counts_duty(
+      draft.register,
+      bus,
+      if draft.starts.has(bus) { :idle } else { draft.drill.fleet[Int(bus)].duty },
+      shelter,
+    )
+  }
+
+  register.holds_all(draft.register, shelter)
+}
+
+proof fn counts_duty(books: Register, bus: Bus, duty: vehicles.Duty, shelter: Shelter) {
+  require register.lists(books.entries, census.households) and agrees(books, bus, duty)
+  claim register.people_coming(books.entries, bus, shelter) == match duty {
+    :idle => 0
+    :fetching(trip) | :carrying(trip) | :stuck(trip) => workable.people_for(trip, shelter)
+  }
+
+  if duty is :fetching(trip) | :carrying(trip) | :stuck(trip) {
+    standing: register.Standing = if duty is :fetching(_) {
+      :booked(bus, trip.shelter)
+    } else {
+      :riding(bus, trip.shelter)
+    }
+
+    register.counts_load(
+      books.entries,
+      bus,
+      trip.load,
+      standing,
+      it => register.is_on(it, bus) and register.is_bound_for(it, shelter),
+    )
   }
 }

@@ -68,8 +68,17 @@ fn make(edit running: Drill, move: Move) {
   order: Order = match move {
     :wait(minutes) => return pass_time(edit running, minutes / 2)
     :take_advice => {
-      // Everything that's advised together has to be accepted together.
-      for advised in Plan(running).advice { running.give(advised) }
+      plan = Plan(running)
+      check_plan(running, plan)
+
+      // Everything that's advised together has to be accepted together, and come out as shown.
+      for advised in plan.advice {
+        running.give(advised)
+        if advised is :fetch(bus, _, _, _) | :divert(bus, _) {
+          expect running.vehicle(bus).trip() == plan.next_trip(bus)
+        }
+      }
+
       return
     }
     :send(bus, village, shelter) => {
@@ -84,6 +93,24 @@ fn make(edit running: Drill, move: Move) {
   }
 
   running.give(order) catch _ { return }
+}
+
+// Adds up the plan's trips and those that it leaves the buses on, without the register's help.
+fn check_plan(running: Drill, plan: Plan) {
+  kept = running.fleet
+    .filter(it => not is_in_trouble(running, it) or plan.next_trip(it.bus) is none)
+    .filter_map(it => it.riders() else it.trip())
+  all = kept + plan.trips.map(it => it)
+  for shelter in Shelter.all {
+    promised = running.register.shelter_tally(shelter).sheltered
+      + all.filter(trip => trip.shelter == shelter).sum(trip => Int(trip.load.people))
+    expect promised <= shelter.capacity
+    expect plan.outcome.shelter_tally(shelter).total() == promised
+  }
+
+  moved = all.flat_map(trip => trip.load.households)
+  expect Set.of(moved).size == moved.size
+  expect moved.all(i => running.register.entries[i].standing is not :sheltered(_, _, _))
 }
 
 fn pass_time(edit running: Drill, minutes: Int) {
@@ -132,16 +159,21 @@ test "whatever is ordered, the buses agree with the register and a replay agrees
 
 test "over whole nights, the advice is always accepted and the books always agree" {
   set_time_limit(120s)
-  var diversions = 0
+  var diversions = 0, changes_of_shelter = 0
   for seed in 1..=25 {
     var running = Drill(:numbered(seed))
     while not running.is_over() {
+      before = running.fleet.map(vehicle => vehicle.riders()?.shelter)
       if running.has_news() { make(edit running, :take_advice) }
+      if before != running.fleet.map(vehicle => vehicle.riders()?.shelter) {
+        changes_of_shelter += 1
+      }
+
       pass_time(edit running, 1)
     }
 
     diversions += running.orders.count(given => given.order is :divert(_, _))
   }
 
-  expect diversions > 0
+  expect diversions > 0 and changes_of_shelter > 0
 }

@@ -61,7 +61,7 @@ pub proof fn nobody_is_turned_away(register: Register, shelter: Shelter) {
   }) <= shelter.capacity
 }
 
-spec fn is_bound_for(standing: Standing, shelter: Shelter) -> Bool {
+pub spec fn is_bound_for(standing: Standing, shelter: Shelter) -> Bool {
   match standing {
     :home => false
     :booked(_, to) => to == shelter
@@ -269,6 +269,9 @@ pub fn Register.release(edit self, bus: Bus) {
 
 // The register as it would be if nobody were booked on this bus.
 pub fn Register.released(self, bus: Bus) -> Register {
+  claim result.entries.map(it => it.household) == @entries.map(it => it.household)
+  claim if every entry in @entries { not is_on(entry.standing, bus) } { result.entries == @entries }
+
   var freed = self
   freed.release(bus)
   freed
@@ -433,4 +436,21 @@ proof fn sum_at(entries: [Entry], positions: [Int], is_counted: fn(Entry) -> Boo
     rest = if positions.has(last) { positions[..positions.size - 1] } else { positions }
     sum_at(entries[..last], rest, is_counted)
   }
+}
+
+pub proof fn holds_all(register: Register, shelter: Shelter) {
+  claim people_inside(register.entries, shelter)
+      + Bus.all.sum(bus => people_coming(register.entries, bus, shelter))
+    <= shelter.capacity
+
+  prove every entry in register.entries { entry.places(shelter) >= 0 }
+
+  splits_by_bus(register.entries, shelter)
+}
+
+proof fn splits_by_bus(entries: [Entry], shelter: Shelter) {
+  claim entries.sum(entry => entry.places(shelter))
+    == people_inside(entries, shelter) + Bus.all.sum(bus => people_coming(entries, bus, shelter))
+
+  if entries.size > 0 { splits_by_bus(entries[..entries.size - 1], shelter) }
 }
