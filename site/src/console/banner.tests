@@ -1,4 +1,4 @@
-import test_tabs { css, wait }
+import test_tabs { css, open_blank_tab, wait }
 import ../driving { banner_text, clock_text, follow_until, head_count, open_console }
 
 with test_tabs
@@ -33,6 +33,18 @@ test "skipping ahead stops where the clock would have" {
   follow_until(tab, "not reporting")
   expect clock_text(tab) == "20:10" and banner_text(tab).contains("Hulan Oya is not reporting")
   expect tab.count(css(".gauge.silent")) == 1
+}
+
+test "the clock stops as soon as a bus that finds its next road closed is free again" {
+  tab = open_blank_tab()
+  tab.store(:local, "drill", `{"night":"cloudburst","now":140}`)
+  tab.visit("/")
+  tab.click("Send a bus to Kurinjimalai")
+  tab.click("Give the order")
+  while clock_text(tab) < "20:53" { tab.click("Skip ahead") }
+  expect clock_text(tab) == "20:54" and banner_text(tab).contains("Bus 1, Bus 2 and Bus 3 are free")
+  tab.click("Log")
+  expect tab.texts(css(".log li"))[0] == "20:53 Bus 1 is stopped by the closure of Hulan causeway."
 }
 
 test "the clock can be told not to stop" {

@@ -92,7 +92,11 @@ pub fn Drill.vehicle(self, bus: Bus) -> read Vehicle { @fleet[Int(bus)] }
 
 // Whether anything has happened this minute that could change the plan.
 pub fn Drill.has_news(self) -> Bool {
-  @now % ground.step_minutes == 0 or @journal.notes.last()?.minute == @now
+  if @now % ground.step_minutes == 0 { return true }
+  last = @journal.notes.last() else return false
+
+  // A bus that finds its next road closed does so in the minute that has just gone by.
+  last.minute == @now or (last.event is :blocked(_, _) and last.minute + 1 == @now)
 }
 
 // What really happened, which is known only afterward.

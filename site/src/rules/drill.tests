@@ -160,3 +160,33 @@ test "a bus that's rerouted to the shelter that it's passing is free again when 
   expect trip.delivery.legs.is_empty() and drill.register.shelter_tally(:school).sheltered == 32
   expect drill.vehicle(:two).start(drill.now) == trip.end()
 }
+
+test "there's news in every minute that changes the forecast or ends a bus's trip" {
+  set_time_limit(120s)
+  var stopped_short = 0
+  for sent_at in 100..200 by 10 {
+    var drill = Drill(:cloudburst)
+    drill.run_until(sent_at)
+    for (bus, village) in [
+      (Bus.one, Village.kurinjimalai),
+      (:two, :mihingala),
+      (:three, :ihalakele),
+    ] {
+      drill.give(fetch_order(drill, bus, village, :school)) catch _ { continue }
+    }
+
+    while drill.now < 400 {
+      before = situation(drill)
+      drill.tick()
+      expect drill.has_news() or situation(drill) == before
+    }
+
+    stopped_short += drill.journal.notes.count(note => note.event is :blocked(_, _))
+  }
+
+  expect stopped_short > 0
+}
+
+fn situation(drill: Drill) -> (routes.Closings, List<Bool>) {
+  (drill.forecast.closings, drill.fleet.map(vehicle => vehicle.trip() is none))
+}
