@@ -1,7 +1,9 @@
 // The things that call for the coordinator's attention. The clock stops when there's a new one.
+import ./clock
 import ./district { Bus, Gauge, Village }
 import ./drill { Drill }
 import ./planner { Plan }
+import ./register
 
 pub type Concern =
   | in_trouble(Bus)
@@ -18,6 +20,19 @@ pub fn concerns(drill: Drill, plan: Plan) -> List<Concern> {
   claim every vehicle in drill.fleet {
     if planner.needs_new_route(drill, vehicle) {
       result.has(:in_trouble(vehicle.bus)) or result.has(:no_way_on(vehicle.bus))
+    }
+  }
+
+  // Nor does the plan leave even one person behind a closing road without saying so.
+  claim every way in drill.forecast.ranking {
+    if way.latest != clock.dawn
+        and not drill.cut_off.has(way.village)
+        and register.people_of(
+          plan.outcome.entries,
+          way.village,
+          it => it.standing is :home | :booked(_, _),
+        ) > 0 {
+      result.has(:falling_short(way.village))
     }
   }
 

@@ -107,6 +107,10 @@ pub fn Drill.hindsight(self) -> Frozen<Weather>? {
 pub fn Drill.tally(self) -> Tally {
   claim result.at_home + result.traveling + result.sheltered
     == census.households.sum(it => Int(it.people))
+  claim result.traveling
+    == register.people_where(@register.entries, it => it.standing is :riding(_, _))
+  claim result.sheltered
+    == register.people_where(@register.entries, it => it.standing is :sheltered(_, _, _))
 
   register.tally(@register.entries)
 }
@@ -125,6 +129,9 @@ pub spec fn can_make(drill: Drill, bus: Bus, trip: Trip) -> Bool {
 // Carries out an order, or fails and changes nothing.
 pub fn Drill.give(edit self, order: Order) fails Refusal {
   claim if fails { identical(self, old self) }
+  claim if succeeds {
+    @orders == old @orders + [Given { minute: @now, order }] and @now == old @now
+  }
 
   // No order puts a bus on a road that's forecast to close before it's through, or counts on its
   // being somewhere that it can't be.

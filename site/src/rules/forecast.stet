@@ -90,6 +90,8 @@ fn least_level(closed: Closings, gauge: Gauge, step: Int) -> F64 {
 pub fn Forecast.reading(self, gauge: Gauge) -> read Reading { @readings[Int(gauge)] }
 
 pub fn Forecast.way_out(self, village: Village) -> WayOut {
+  claim result.village == village and @ranking.has(result)
+
   @ranking.first_where(way => way.village == village) else panic("every village is ranked")
 }
 

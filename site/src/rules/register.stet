@@ -82,6 +82,9 @@ pub fn Register.new(households: [Household]) -> Register {
 
 // The places in a shelter that haven't been promised to anyone.
 pub fn Register.room(self, shelter: Shelter) -> Size {
+  claim result
+    == shelter.capacity - people_where(@entries, it => is_bound_for(it.standing, shelter))
+
   shelter.capacity - @entries.sum(entry => entry.places(shelter))
 }
 
@@ -320,7 +323,18 @@ fn Entry.newcomers(self, bus: Bus, shelter: Shelter) -> Size {
 }
 
 pub fn Register.can_divert(self, bus: Bus, shelter: Shelter) -> Bool {
+  // Riders are refused a shelter only if it would then be over its capacity.
+  claim result == (people_if_diverted(@entries, bus, shelter) <= shelter.capacity)
+
+  proof adds_newcomers(@entries, bus, shelter)
   @entries.sum(entry => entry.newcomers(bus, shelter)) <= @room(shelter)
+}
+
+spec fn people_if_diverted(entries: [Entry], bus: Bus, shelter: Shelter) -> Int {
+  people_where(
+    entries,
+    it => is_bound_for(it.standing, shelter) or (it.standing is :riding(by, _) and by == bus),
+  )
 }
 
 // Moves the promises of all a bus's riders to another shelter.
@@ -400,6 +414,9 @@ pub fn Register.village_tally(self, village: Village) -> Tally {
 // Those whom a shelter has or expects. The ones at home are waiting for their bus.
 pub fn Register.shelter_tally(self, shelter: Shelter) -> Tally {
   claim result.at_home + result.traveling + result.sheltered <= shelter.capacity
+  claim result.at_home + result.traveling + result.sheltered
+    == people_where(@entries, it => is_bound_for(it.standing, shelter))
+  claim result.sheltered == people_inside(@entries, shelter)
 
   tally(@entries.filter(entry => entry.places(shelter) > 0))
 }
@@ -453,4 +470,12 @@ proof fn splits_by_bus(entries: [Entry], shelter: Shelter) {
     == people_inside(entries, shelter) + Bus.all.sum(bus => people_coming(entries, bus, shelter))
 
   if entries.size > 0 { splits_by_bus(entries[..entries.size - 1], shelter) }
+}
+
+proof fn adds_newcomers(entries: [Entry], bus: Bus, shelter: Shelter) {
+  claim people_if_diverted(entries, bus, shelter)
+    == entries.sum(entry => entry.places(shelter))
+      + entries.sum(entry => entry.newcomers(bus, shelter))
+
+  if entries.size > 0 { adds_newcomers(entries[..entries.size - 1], bus, shelter) }
 }

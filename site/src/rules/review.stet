@@ -80,6 +80,14 @@ fn judge(way_out: WayOut, tally: Tally, warned: Minute?, needed_by: Minute) -> V
 
   claim if result == :warned_in_time { warned is some(minute) and minute <= needed_by }
 
+  // Nor does it blame a team for what it didn't do.
+  claim if result is :never_warned | :warned_late(_) | :warned_in_time {
+    way_out.latest != clock.dawn and (tally.at_home != 0 or tally.traveling != 0)
+  }
+
+  claim if result == :never_warned { warned is none }
+  claim if result is :warned_late(minutes) { minutes > 0 and warned == needed_by + minutes }
+
   if way_out.stays_open() {
     return if warned is none { :left_alone } else { :not_needed }
   }

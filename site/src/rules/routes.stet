@@ -187,7 +187,8 @@ fn Search.try_road(edit self, road: Road, from: Place, to: Place) -> Bool {
   true
 }
 
-spec fn is_rival(other: Route, from: Place, departs: Minute, closings: Closings) -> Bool {
+// A safe route from the same place, which sets out no earlier.
+pub spec fn is_rival(other: Route, from: Place, departs: Minute, closings: Closings) -> Bool {
   other.from == from and other.departs >= departs and beats_closings(other, closings)
 }
 

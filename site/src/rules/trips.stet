@@ -65,6 +65,18 @@ pub fn fetch(start: Start, errand: Errand, closings: Closings) -> Trip? {
       and pickup.boards >= errand.ready
   }
 
+  // No trip that would get the same people there safely is missed or beaten.
+  claim every other: Trip {
+    if is_safe(other, closings)
+        and begins_at(other, start)
+        and (other.village, other.shelter, other.load)
+          == (errand.village, errand.shelter, errand.load)
+        and other.pickup is some(pickup)
+        and pickup.boards >= errand.ready {
+      result is some(trip) and trip.delivery.arrives <= other.delivery.arrives
+    }
+  }
+
   Errand { village, ready, shelter, load } = errand
   approach = try routes.between(start.place, village.place, start.minute, closings)
   boards = max(approach.arrives, ready)
@@ -80,6 +92,13 @@ pub fn Trip.diverted(self, start: Start, shelter: Shelter, closings: Closings) -
       and begins_at(trip, start)
       and (trip.village, trip.shelter, trip.load) == (@village, shelter, @load)
       and trip.pickup is none
+  }
+
+  // People are never left on a bus that has a safe way to this shelter.
+  claim every other: Route {
+    if routes.is_rival(other, start.place, start.minute, closings) and other.to == shelter.place {
+      result is some(trip) and trip.delivery.arrives <= other.arrives
+    }
   }
 
   delivery = try routes.between(start.place, shelter.place, start.minute, closings)
@@ -101,6 +120,11 @@ pub data Margin { road: district.Road, minutes: Int }
 // This looks only at the roads that the bus enters at `since` or later.
 pub fn Trip.margin(self, since: Minute, closings: Closings) -> Margin? {
   claim is_safe_from(self, since, closings) == if result is some(margin) { margin.minutes > 0 }
+  claim every leg in @legs() {
+    if leg.enters >= since and closings.times.get(leg.road) is some(closes) {
+      result is some(margin) and margin.minutes <= closes - leg.leaves
+    }
+  }
 
   @legs()
     .filter(leg => leg.enters >= since)
