@@ -70,6 +70,7 @@ fn make(edit running: Drill, move: Move) {
     :take_advice => {
       plan = Plan(running)
       check_plan(running, plan)
+      check_effort(running, plan)
 
       // Everything that's advised together has to be accepted together, and come out as shown.
       for advised in plan.advice {
@@ -111,6 +112,48 @@ fn check_plan(running: Drill, plan: Plan) {
   moved = all.flat_map(trip => trip.load.households)
   expect Set.of(moved).size == moved.size
   expect moved.all(i => running.register.entries[i].standing is not :sheltered(_, _, _))
+}
+
+// A plan with no trips would keep every rule, so this looks for people whom it needn't have left.
+fn check_effort(running: Drill, plan: Plan) {
+  closing = running.forecast.ranking.filter(way => not way.stays_open()).map(way => way.village)
+  troubled = running.fleet.filter(it => is_in_trouble(running, it))
+
+  // The reroutes come first, and then the villages whose ways out close, in their order.
+  reroutes = troubled.count(it => plan.next_trip(it.bus) is not none)
+  places = plan.trips[reroutes..].map(trip => closing.find(trip.village) else panic("it's open"))
+  expect places == places.sorted()
+
+  for vehicle in running.fleet {
+    last = plan.trips.last_where(trip => trip.bus == vehicle.bus)
+    if last is none and is_in_trouble(running, vehicle) {
+      expect plan.advice.has(:call_off(vehicle.bus)) == (vehicle.riders() is none)
+      continue
+    }
+
+    start = last?.end() else vehicle.trip()?.end() else vehicle.start(running.now)
+    for village in closing {
+      for shelter in Shelter.all {
+        expect not could_take_one_more(running, plan.outcome, start, village, shelter)
+      }
+    }
+  }
+}
+
+// Whether a bus could still fetch the household that's next in line, once the plan is done.
+fn could_take_one_more(
+  running: Drill,
+  outcome: Register,
+  start: Start,
+  village: Village,
+  shelter: Shelter,
+) -> Bool {
+  next = outcome.entries.first_where(it => it.standing == :home and it.household.village == village)
+  household = next?.household else return false
+  load = register.Load { people: household.people, frail: household.frail }
+  errand = trips.Errand { village, ready: running.ready_at(village), shelter, load }
+  household.people <= outcome.room(shelter)
+    and trips.fetch(start, errand, running.forecast.closings) is not none
 }
 
 fn pass_time(edit running: Drill, minutes: Int) {
