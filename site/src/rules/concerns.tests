@@ -1,4 +1,6 @@
 import ./nights
+import ./offers
+import ./orders
 
 fn now_open(running: Drill) -> List<Concern> { concerns(running, Plan(running)) }
 
@@ -31,4 +33,27 @@ test "a village that the plan can't clear is a concern only until it's cut off" 
   expect now_open(running).has(:falling_short(:mihingala))
   running.run_until(300)
   expect running.cut_off.has(:mihingala) and not now_open(running).has(:falling_short(:mihingala))
+}
+
+test "an empty bus with no safe way in and out is called off, and isn't said to have people aboard" {
+  var running = Drill(:cloudburst)
+  running.run_until(150)
+  running.give(orders.for_trip(offers.preview(running, :one, :mihingala, :temple)))
+
+  // By then even a small load couldn't board before Mihingala's last departure.
+  running.run_until(190)
+  expect running.vehicle(:one).duty is :fetching(_)
+  expect Plan(running).advice_for(:one) == orders.Order.call_off(:one)
+  expect now_open(running)[0] == :in_trouble(:one)
+}
+
+test "a loaded bus that's stopped with no way on is the gravest concern" {
+  var running = Drill(:numbered(4))
+  while not now_open(running).any(it => it is :no_way_on(_)) and not running.is_over() {
+    planner.follow_advice(edit running)
+    running.run_until(running.now + 10)
+  }
+
+  expect summary(now_open(running)[..1])
+    == "There's no safe way to a shelter for the people on Bus 1."
 }

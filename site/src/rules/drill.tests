@@ -190,3 +190,43 @@ test "there's news in every minute that changes the forecast or ends a bus's tri
 fn situation(drill: Drill) -> (routes.Closings, List<Bool>) {
   (drill.forecast.closings, drill.fleet.map(vehicle => vehicle.trip() is none))
 }
+
+test "a replay that stops at a minute has that minute's orders, and no later ones" {
+  given = [
+    Given { minute: 10, order: :warn(:dolatenna) },
+    Given { minute: 11, order: :warn(:nellimada) },
+  ]
+  for (until, count) in [(9, 0), (10, 1), (11, 2), (40, 2)] {
+    again = replay(:long_rain, given, until)
+    expect again.now == until and again.orders == given[..count]
+  }
+}
+
+test "the log says what was ordered, which gauges fell silent, and who was cut off" {
+  var drill = Drill(:long_rain)
+  drill.give(fetch_order(drill, :one, :wetakeiya, :temple))
+  drill.give(:call_off(:one))
+  drill.give(fetch_order(drill, :three, :wetakeiya, :factory))
+  drill.run_until(40)
+  drill.give(:divert(:three, :school))
+  drill.run_until(dawn)
+  lines = drill.journal.notes
+    .filter(note => note.event is not :closed(_))
+    .map(note => "{clock.time_text(note.minute)} {note.event.text()}")
+
+  // Bus 3 takes 24 of Wetakeiya's 46, and the Hulan gauge is down from minute 130 to 260.
+  expect lines == [
+    "18:00 Wetakeiya is warned to gather.",
+    "18:00 Bus 1 is sent to take 31 from Wetakeiya to Temple hall.",
+    "18:00 Bus 1 is called off.",
+    "18:00 Bus 3 is sent to take 24 from Wetakeiya to Tea factory.",
+    "18:40 Bus 3 is rerouted to Central school.",
+    "19:26 Bus 3 brings 24 from Wetakeiya to Central school.",
+    "20:10 The Hulan Oya gauge has stopped reporting.",
+    "22:20 The Hulan Oya gauge is reporting again.",
+    "23:46 Kurinjimalai is cut off, with 72 at home.",
+    "01:05 Mihingala is cut off, with 48 at home.",
+    "02:32 Wetakeiya is cut off, with 22 at home.",
+    "03:46 Ihalakele is cut off, with 44 at home.",
+  ]
+}

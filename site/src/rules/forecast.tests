@@ -14,6 +14,13 @@ test "recent rain goes on for an hour and a half, and then the outlook takes ove
   expect times.get(:ridge) == 100 and times.get(:bends) == 400 and not times.has(:quarry)
 }
 
+test "the recent rain is the last three reports, or as many as there have been" {
+  expect after_an_hour([90, 90, 90, 10, 20, 60]).reading(:west).rain[6] == 30
+  rain = Gauge.all.map(_ => List.filled(1, 24))
+  early = Forecast(Reports { now: 10, soaked: 0, outlook: 6, rain, closed: Closings {} })
+  expect early.reading(:west).rain[..11] == List.filled(10, 24) + [6]
+}
+
 test "a lull isn't trusted to last" {
   west = after_an_hour(List.filled(6, 0)).reading(:west)
   expect not west.is_silent and west.level(60) == 100.0 and west.level(120) == 106.0

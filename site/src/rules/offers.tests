@@ -24,6 +24,19 @@ test "the last bus out takes only those who can board in time" {
   ) fails Refusal.no_safe_route
 }
 
+test "a load that's cut down to beat a closing leaves no more behind than it must" {
+  running = Drill(:long_rain)
+  spare = each(6..36)
+  latest = running.forecast.way_out(:mihingala).latest
+  start = Start { bus: :one, place: :mihingala, minute: latest - spare }
+  largest = List
+    .filled_by(33, space => running.register.next_load(:mihingala, space))
+    .filter(load => trips.boarding_minutes(load) <= spare)
+    .map(load => load.people)
+    .max()
+  expect largest_trip(running, running.register, start, :mihingala, :school).load.people == largest
+}
+
 test "the nearest shelter is chosen if each has room" {
   running = Drill(:long_rain)
   expect best_shelter(shelter => preview(running, :one, :wetakeiya, shelter))?.shelter == :factory

@@ -39,3 +39,19 @@ test "a village runs through the grades as its last departure comes and goes" {
   expect grades == [Risk.later, :soon, :urgent, :presumed, :gone]
   expect of_road(running, :line_rooms) == :gone and of_road(running, :high_street) == :clear
 }
+
+test "a road is presumed lost from the minute that it's forecast to close" {
+  var running = Drill(:silent_ridge)
+  var presumed = 0
+  while not running.is_over() {
+    for road, closes in running.forecast.closings.times {
+      if running.forecast.closed.times.has(road) { continue }
+      expect (of_road(running, road) == :presumed) == (closes <= running.now)
+      if closes == running.now { presumed += 1 }
+    }
+
+    running.tick()
+  }
+
+  expect presumed > 0
+}

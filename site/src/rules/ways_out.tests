@@ -12,6 +12,12 @@ test "a road far from the village can be what cuts it off" {
   expect way == WayOut { village: :kurinjimalai, latest: 173, bottleneck: :gorge }
 }
 
+test "the bottleneck is the road with no time to spare, even if another has very little" {
+  // The bus is off the line rooms road at 187, which leaves it a minute to spare.
+  shut = closing([(:pluckers, 0), (:causeway, 0), (:line_rooms, 189), (:gorge, 200)])
+  expect way_out(:kurinjimalai, shut).bottleneck == :gorge
+}
+
 test "a way out may stay open, or never have been" {
   expect way_out(:wetakeiya, closing([(:spur, 0)]))
     == WayOut { village: :wetakeiya, latest: dawn, bottleneck: none }
