@@ -1,4 +1,4 @@
-import test_tabs { css, open_blank_tab }
+import test_tabs { css, open_blank_tab, wait }
 import ./driving { clock_text, follow_until, head_count, open_console }
 
 with test_tabs
@@ -9,6 +9,17 @@ test "a reload brings the drill back as it was" {
   before = tab.texts(css(".side, .clock, .head-count"))
   tab.reload()
   expect tab.texts(css(".side, .clock, .head-count")) == before and tab.count(css("dialog")) == 0
+}
+
+test "a reload while the clock runs goes back only to the latest round of reports" {
+  tab = open_console()
+  tab.click("Stop for decisions")
+  tab.click("Fast")
+  tab.click("Run")
+  wait(50ms * 34 + 10ms)
+  expect clock_text(tab) == "18:34"
+  tab.reload()
+  expect clock_text(tab) == "18:30"
 }
 
 test "saved orders that break the rules are dropped, and their night starts over" {

@@ -1,4 +1,4 @@
-import test_tabs { BrowserTab, css }
+import test_tabs { BrowserTab, css, open_blank_tab }
 import ../driving { banner_text, follow_until, head_count, open_console, run_for }
 
 with test_tabs
@@ -74,6 +74,22 @@ test "when a forecast overtakes two buses, each is rerouted in turn" {
   tab.click("Reroute Bus 1")
   tab.click("Reroute Bus 2")
   expect tab.count(css(".failing, .trouble")) == 0
+}
+
+test "a bus with not one minute to spare is shown to be in trouble" {
+  tab = open_blank_tab()
+  tab.store(:local, "drill", `{"night":"cloudburst","now":131}`)
+  tab.visit("/")
+  tab.click("Send a bus to Mihingala")
+  tab.click("Give the order")
+  run_for(tab, 28)
+  expect tab.count(css(".failing, .trouble")) == 0
+
+  // The 20:40 forecast closes Cardamom lane in the minute that the bus would get off it.
+  run_for(tab, 1)
+  expect tab.texts(css(".failing")) == ["Cardamom lane may close before it's through"]
+  expect tab.count(css(".trouble[data-bus=one]")) == 1
+  expect banner_text(tab).starts_with("Bus 1 is no longer on a safe route.")
 }
 
 test "a loaded bus that's left on a failing route is stopped, and its riders still count as traveling" {

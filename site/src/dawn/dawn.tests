@@ -55,6 +55,12 @@ test "the headline leaves out those who end the night on a bus" {
   expect tab.texts(css(".outcomes dd")) == ["210", "60", "0", "108"]
 }
 
+test headline {
+  Score { endangered: 0, rescued: 0 }   => "Every village's way out held until dawn."
+  Score { endangered: 44, rescued: 44 } => "All 44 people whose way out closed reached shelter."
+  Score { endangered: 44, rescued: 43 } => "43 of the 44 people whose way out closed reached shelter."
+}
+
 test "the clock stops by itself at dawn, and a reload stays on the review" {
   tab = open_blank_tab()
   tab.store(:local, "drill", `{"now":715}`)
