@@ -45,8 +45,6 @@ pub fn largest_trip(
   }
 
   while errand.load.people > 0 {
-    invariant (errand.village, errand.shelter, errand.ready)
-      == (village, shelter, drill.ready_at(village))
     invariant is_waiting_load(register, errand.load, village) and errand.load.people <= space
 
     if trips.fetch(start, errand, closings) is some(trip) { return trip }

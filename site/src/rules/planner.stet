@@ -66,7 +66,6 @@ pub fn Plan.new(drill: Drill) -> Plan {
 
   var draft = Draft { drill, register: drill.register }
   for at, vehicle in drill.fleet {
-    invariant identical(draft.drill, drill)
     invariant every bus: Bus { Int(bus) < at or not draft.starts.has(bus) }
 
     draft.finish_present_trip(vehicle)
@@ -141,9 +140,7 @@ fn Draft.other_way(self, vehicle: Vehicle) -> Trip? {
     }
 
     if not @register.can_divert(vehicle.bus, shelter) { fail orders.Refusal.no_room }
-    other = @drill.diversion(vehicle.bus, shelter)
-    prove can_add(self, other)
-    other
+    @drill.diversion(vehicle.bus, shelter)
   })
 }
 

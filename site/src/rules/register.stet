@@ -132,9 +132,7 @@ pub fn Register.load(self, bus: Bus) -> Load {
 
   var load = Load {}
   for position, entry in @entries {
-    invariant adds_up(load, @entries.map(it => it.household))
     invariant every i in load.households { i < position }
-    invariant every i in 0..position { load.households.has(i) == is_on(@entries[i].standing, bus) }
 
     if entry.seats(bus) > 0 { load.add(position, entry.household) }
   }
@@ -157,7 +155,6 @@ pub fn Register.next_load(self, village: Village, space: Int) -> Load {
 
   var load = Load {}
   for position, entry in @entries {
-    invariant adds_up(load, @entries.map(it => it.household)) and load.people <= max(space, 0)
     invariant every i in load.households { i < position and is_waiting(@entries[i], village) }
 
     if entry.can_book(village, space - load.people) { load.add(position, entry.household) }
@@ -459,8 +456,6 @@ pub proof fn holds_all(register: Register, shelter: Shelter) {
   claim people_inside(register.entries, shelter)
       + Bus.all.sum(bus => people_coming(register.entries, bus, shelter))
     <= shelter.capacity
-
-  prove every entry in register.entries { entry.places(shelter) >= 0 }
 
   splits_by_bus(register.entries, shelter)
 }

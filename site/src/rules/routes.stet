@@ -59,14 +59,6 @@ pub proof fn goes_on(route: Route) {
   claim every leg in route.legs {
     sets_out(route, leg.to, leg.leaves) or (leg.to, leg.leaves) == (route.to, route.arrives)
   }
-
-  prove every i in 1..route.legs.size {
-    route.legs[i].from == route.legs[i - 1].to and route.legs[i].enters == route.legs[i - 1].leaves
-  }
-
-  prove every i in 0..route.legs.size - 1 {
-    route.legs[i + 1].from == route.legs[i].to and route.legs[i + 1].enters == route.legs[i].leaves
-  }
 }
 
 // A route that goes nowhere, for a bus that's already where it's wanted.

@@ -52,6 +52,7 @@ pub fn way_out(village: Village, closings: Closings) -> WayOut {
   var latest = -1, too_late = dawn + 1
   var last_route: Route? = none
   while latest + 1 < too_late {
+    // The answer is at least `latest`, and is before `too_late`.
     invariant -1 <= latest < too_late <= dawn + 1
 
     // A minute that has no escape rules out every later one.
