@@ -29,6 +29,7 @@ pub type Drill {
 }
   // The register has each household of the census once, all night long.
   claim register.lists(@register.entries, census.households)
+  // Each bus has its own place in the fleet, and follows only its own trips.
   claim @fleet.size == Bus.all.size and every bus: Bus { @fleet[Int(bus)].bus == bus }
   claim every bus: Bus {
     if @fleet[Int(bus)].duty is :fetching(trip) | :carrying(trip) { trip.bus == bus }
@@ -46,6 +47,7 @@ pub type Drill {
     @forecast.closings.times.get(road) == closes
   }
 
+// The register has just the trip's load booked on the bus or aboard it, for the trip's shelter.
 pub spec fn agrees(books: Register, bus: Bus, duty: Duty) -> Bool {
   match duty {
     :idle => every entry in books.entries { not register.is_on(entry.standing, bus) }

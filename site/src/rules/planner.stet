@@ -10,6 +10,8 @@ import ./trips { Start, Trip }
 import ./vehicles { Vehicle }
 import ./workable
 
+part lemmas/planner
+
 // A warning is advised this long before any more delay would keep a bus waiting.
 const warning_notice = 10
 
@@ -43,18 +45,13 @@ type Draft {
   }
   claim every trip in @trips { workable.is_delivered(trip, @register.entries) }
   claim workable.are_apart(@trips)
+  // Each shelter has gained just the loads of the trips that have been finished or planned.
   claim every shelter: Shelter {
     register.people_inside(@register.entries, shelter)
       == register.people_inside(@drill.register.entries, shelter)
         + Bus.all.sum(bus => seen_through(@drill, @starts, bus, shelter))
         + @trips.sum(trip => workable.people_for(trip, shelter))
   }
-
-// Those whom a bus has brought to a shelter in the draft, by finishing the trip that it's on.
-spec fn seen_through(drill: Drill, starts: Map<Bus, Start>, bus: Bus, shelter: Shelter) -> Int {
-  if not starts.has(bus) or needs_new_route(drill, drill.fleet[Int(bus)]) { return 0 }
-  workable.already_coming(drill, bus, shelter)
-}
 
 // Clears the villages in the order that their ways out close, giving each load to whichever bus
 // could begin boarding it first. A village whose way out stays open is left at home.
@@ -171,28 +168,6 @@ fn promptness(trip: Trip) -> (Minute, Int) {
   (pickup.boards, pickup.approach.arrives - pickup.approach.departs)
 }
 
-spec fn can_add(draft: Draft, trip: Trip) -> Bool {
-  trips.is_safe(trip, draft.drill.forecast.closings)
-    and workable.beginning(trip) == workable.next_free(draft.drill, draft.trips, trip.bus)
-    and (draft.starts.has(trip.bus)
-      or needs_new_route(draft.drill, draft.drill.fleet[Int(trip.bus)]))
-    and has_true_load(trip)
-    and if trip.pickup is none {
-      agrees(draft.register, trip.bus, draft.drill.fleet[Int(trip.bus)].duty)
-        and draft.drill.fleet[Int(trip.bus)].duty is :carrying(was) | :stuck(was)
-        and was.load == trip.load
-        and draft.register.can_divert(trip.bus, trip.shelter)
-    } else {
-      register.can_take(
-        draft.register.released(trip.bus),
-        trip.bus,
-        trip.village,
-        trip.shelter,
-        trip.load.households,
-      )
-    }
-}
-
 fn Draft.add(edit self, take trip: Trip) {
   proved require can_add(self, trip)
   claim identical(@drill, old @drill)
@@ -207,6 +182,7 @@ fn Draft.add(edit self, take trip: Trip) {
     @register.book(trip.bus, trip.village, trip.shelter, trip.load.households)
   }
 
+  // The trip's people were in no earlier trip, and the other buses have been left alone.
   prove every i in trip.load.households {
     register.is_on(@register.entries[i].standing, trip.bus)
       and (old @register).entries[i].standing is not :sheltered(_, _, _)
@@ -242,6 +218,7 @@ fn Draft.add(edit self, take trip: Trip) {
   @trips.push(trip)
 }
 
+// Carries out a trip whose people are already booked on its bus, or aboard.
 fn finish(edit books: Register, edit starts: Map<Bus, Start>, trip: Trip) {
   proved require register.lists(books.entries, census.households)
   proved require agrees(books, trip.bus, :fetching(trip))
@@ -353,48 +330,5 @@ pub fn play_out(edit drill: Drill) {
   while not drill.is_over() {
     if drill.has_news() { follow_advice(edit drill) }
     drill.tick()
-  }
-}
-
-proof fn draft_fits(draft: Draft, shelter: Shelter) {
-  claim workable.fit(draft.drill, draft.trips, shelter)
-
-  spec entries = draft.register.entries
-  prove every bus: Bus {
-    register.people_coming(entries, bus, shelter)
-      == if draft.starts.has(bus) { 0 } else { workable.already_coming(draft.drill, bus, shelter) }
-  } by {
-    counts_duty(
-      draft.register,
-      bus,
-      if draft.starts.has(bus) { :idle } else { draft.drill.fleet[Int(bus)].duty },
-      shelter,
-    )
-  }
-
-  register.holds_all(draft.register, shelter)
-}
-
-proof fn counts_duty(books: Register, bus: Bus, duty: vehicles.Duty, shelter: Shelter) {
-  require register.lists(books.entries, census.households) and agrees(books, bus, duty)
-  claim register.people_coming(books.entries, bus, shelter) == match duty {
-    :idle => 0
-    :fetching(trip) | :carrying(trip) | :stuck(trip) => workable.people_for(trip, shelter)
-  }
-
-  if duty is :fetching(trip) | :carrying(trip) | :stuck(trip) {
-    standing: register.Standing = if duty is :fetching(_) {
-      :booked(bus, trip.shelter)
-    } else {
-      :riding(bus, trip.shelter)
-    }
-
-    register.counts_load(
-      books.entries,
-      bus,
-      trip.load,
-      standing,
-      it => register.is_on(it, bus) and register.is_bound_for(it, shelter),
-    )
   }
 }

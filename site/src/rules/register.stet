@@ -3,6 +3,8 @@ import ./census { Household }
 import ./clock { Minute }
 import ./district { Bus, Shelter, Village }
 
+part lemmas/register
+
 // A household that's booked is still at home, but has a seat and a place waiting for it.
 pub type Standing =
   | home
@@ -233,27 +235,6 @@ pub fn Register.book(edit self, bus: Bus, village: Village, shelter: Shelter, ho
   }
 }
 
-// The people of those households that are at this position or later.
-spec fn people_from(entries: [Entry], households: [Int], position: Int) -> Int {
-  households.sum(i => if 0 <= i < entries.size and i >= position {
-    Int(entries[i].household.people)
-  } else {
-    0
-  })
-}
-
-proof fn take_first(entries: [Entry], households: [Int], position: Int) {
-  require 0 <= position < entries.size
-  claim people_from(entries, households, position + 1) >= 0
-  claim people_from(entries, households, position)
-    >= people_from(entries, households, position + 1)
-      + if households.has(position) { Int(entries[position].household.people) } else { 0 }
-
-  if households.size > 0 {
-    take_first(entries, households[..households.size - 1], position)
-  }
-}
-
 // Gives up the seats and the places of those who were waiting for a bus.
 pub fn Register.release(edit self, bus: Bus) {
   claim has_same_inside(old @entries, @entries)
@@ -416,61 +397,4 @@ pub fn Register.shelter_tally(self, shelter: Shelter) -> Tally {
   claim result.sheltered == people_inside(@entries, shelter)
 
   tally(@entries.filter(entry => entry.places(shelter) > 0))
-}
-
-// If a bus has just the households of a load, the register has as many people on it as the load.
-pub proof fn counts_load(
-  entries: [Entry],
-  bus: Bus,
-  load: Load,
-  standing: Standing,
-  is_counted: fn(Standing) -> Bool,
-) {
-  require adds_up(load, entries.map(it => it.household))
-    and has_just(entries, bus, load.households, standing)
-  require every entry in entries {
-    if is_counted(entry.standing) { is_on(entry.standing, bus) }
-  }
-
-  claim people_where(entries, it => is_counted(it.standing))
-    == if is_counted(standing) { load.people } else { 0 }
-
-  if is_counted(standing) {
-    sum_at(entries, load.households, it => is_counted(it.standing))
-  }
-}
-
-proof fn sum_at(entries: [Entry], positions: [Int], is_counted: fn(Entry) -> Bool) {
-  require are_positions(positions, entries.size)
-  require every i in 0..entries.size { positions.has(i) == is_counted(entries[i]) }
-  claim people_where(entries, is_counted) == positions.sum(i => Int(entries[i].household.people))
-
-  if entries.size > 0 {
-    last = entries.size - 1
-    rest = if positions.has(last) { positions[..positions.size - 1] } else { positions }
-    sum_at(entries[..last], rest, is_counted)
-  }
-}
-
-pub proof fn holds_all(register: Register, shelter: Shelter) {
-  claim people_inside(register.entries, shelter)
-      + Bus.all.sum(bus => people_coming(register.entries, bus, shelter))
-    <= shelter.capacity
-
-  splits_by_bus(register.entries, shelter)
-}
-
-proof fn splits_by_bus(entries: [Entry], shelter: Shelter) {
-  claim entries.sum(entry => entry.places(shelter))
-    == people_inside(entries, shelter) + Bus.all.sum(bus => people_coming(entries, bus, shelter))
-
-  if entries.size > 0 { splits_by_bus(entries[..entries.size - 1], shelter) }
-}
-
-proof fn adds_newcomers(entries: [Entry], bus: Bus, shelter: Shelter) {
-  claim people_if_diverted(entries, bus, shelter)
-    == entries.sum(entry => entry.places(shelter))
-      + entries.sum(entry => entry.newcomers(bus, shelter))
-
-  if entries.size > 0 { adds_newcomers(entries[..entries.size - 1], bus, shelter) }
 }

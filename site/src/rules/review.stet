@@ -190,6 +190,7 @@ pub proof fn totals_count_residents(found: Review, entries: [Entry], outcome: Ou
   )
 }
 
+// If no village has two findings, adding up by village counts no household twice.
 proof fn sum_by_village(
   findings: [Finding],
   entries: [Entry],
