@@ -135,6 +135,12 @@ pub fn Drill.give(edit self, order: Order) fails Refusal {
     @orders == old @orders + [Given { minute: @now, order }] and @now == old @now
   }
 
+  // No order changes the forecast, moves a bus or frees it any sooner.
+  claim identical(@forecast, old @forecast)
+  claim every i, was in old @fleet {
+    (@fleet[i].place, @fleet[i].free_at, @fleet[i].motion) == (was.place, was.free_at, was.motion)
+  }
+
   // No order puts a bus on a road that's forecast to close before it's through, or counts on its
   // being somewhere that it can't be.
   claim if succeeds and order is :fetch(bus, _, _, _) | :divert(bus, _) {
