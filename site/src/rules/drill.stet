@@ -128,18 +128,19 @@ pub spec fn can_make(drill: Drill, bus: Bus, trip: Trip) -> Bool {
     and vehicles.is_next_for(trip, drill.fleet[Int(bus)], drill.now)
 }
 
+// No order takes any time, changes the forecast, moves a bus or frees it any sooner.
+spec fn is_same_moment(before: Drill, after: Drill) -> Bool {
+  after.now == before.now and identical(after.forecast, before.forecast) and every bus: Bus {
+    (was, vehicle) = (before.fleet[Int(bus)], after.fleet[Int(bus)])
+    (vehicle.place, vehicle.free_at, vehicle.motion) == (was.place, was.free_at, was.motion)
+  }
+}
+
 // Carries out an order, or fails and changes nothing.
 pub fn Drill.give(edit self, order: Order) fails Refusal {
   claim if fails { identical(self, old self) }
-  claim if succeeds {
-    @orders == old @orders + [Given { minute: @now, order }] and @now == old @now
-  }
-
-  // No order changes the forecast, moves a bus or frees it any sooner.
-  claim identical(@forecast, old @forecast)
-  claim every i, was in old @fleet {
-    (@fleet[i].place, @fleet[i].free_at, @fleet[i].motion) == (was.place, was.free_at, was.motion)
-  }
+  claim if succeeds { @orders == old @orders + [Given { minute: @now, order }] }
+  claim is_same_moment(old self, self)
 
   // No order puts a bus on a road that's forecast to close before it's through, or counts on its
   // being somewhere that it can't be.
@@ -181,6 +182,17 @@ fn Drill.warn(edit self, village: Village) {
 
 // This replaces any trip that the bus was on, and warns the village if nobody has yet.
 fn Drill.send(edit self, bus: Bus, village: Village, shelter: Shelter, households: [Int]) {
+  claim if fails { identical(self, old self) }
+  claim is_same_moment(old self, self) and @orders == old @orders
+  claim if succeeds {
+    @fleet[Int(bus)].duty is :fetching(trip)
+      and can_make(old self, bus, trip)
+      and (trip.village, trip.shelter, trip.load.households) == (village, shelter, households)
+      and @warnings.get(village) is some(warned)
+      and trip.pickup is some(pickup)
+      and pickup.boards >= warned + village.gathering
+  }
+
   if @vehicle(bus).riders() is not none { fail Refusal.has_riders }
   var booked = @register
   booked.release(bus)
@@ -228,6 +240,14 @@ pub fn Drill.diversion(self, bus: Bus, shelter: Shelter) -> Trip {
 }
 
 fn Drill.divert(edit self, bus: Bus, shelter: Shelter) {
+  claim if fails { identical(self, old self) }
+  claim is_same_moment(old self, self) and @orders == old @orders
+  claim if succeeds {
+    @fleet[Int(bus)].duty is :carrying(trip)
+      and can_make(old self, bus, trip)
+      and trip.shelter == shelter
+  }
+
   trip = @diversion(bus, shelter)
   @register.divert(bus, shelter)
   prove agrees(@register, bus, :carrying(trip))

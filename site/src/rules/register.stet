@@ -317,7 +317,7 @@ spec fn people_if_diverted(entries: [Entry], bus: Bus, shelter: Shelter) -> Int 
 
 // Moves the promises of all a bus's riders to another shelter.
 pub fn Register.divert(edit self, bus: Bus, shelter: Shelter) {
-  require @can_divert(bus, shelter)
+  proved require @can_divert(bus, shelter)
   claim has_same_inside(old @entries, @entries)
   claim every i, was in old @entries {
     @entries[i].standing
