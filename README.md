@@ -28,26 +28,49 @@ The Guide tab has the map's colors and the keys.
 
 ## The rules that it keeps
 
-These are proved:
+These are proved, each up to the point that's named:
 
 - **A proposed route uses each road only before its forecast closing time.** The bus is off the road again
   by then, on the way to the village and on the way back. That covers every trip in the plan, every one that
   the order form offers, and every one that an order puts a bus on.
+  - Each of those trips begins where and when its bus is free: once it has finished its road, backed out,
+    boarded, or made the trip before. A bus then stays on its trip until it arrives, is stopped or has a new
+    order. People board only at their village, and are set down only at their shelter.
+  - A bus is flagged as in trouble just when it's stopped with people aboard, or a road that it has yet to
+    enter no longer meets this rule. The road that it's already on isn't judged again, since it can't choose
+    another. That the clock stops for it is only tested.
 - **No shelter is promised more people than it holds,** counting those who are inside, on a bus, or booked
   on one. Nor is a bus promised more people than it has seats.
+  - The load and the shelter of each bus's trip are the ones in the register, all night long.
+  - The plan's trips, taken together, fit the shelters, beside those who are inside and the trips that the
+    plan leaves the buses on. No household is in two of the plan's trips. That none is in one of those and in
+    a trip that's left to run is only tested.
 - **Every resident is counted once,** as at home, traveling or sheltered. The three always add up to the
   census.
-- The search for a route finds the quickest safe one whenever there is one. A village's latest safe departure
-  has a safe route to a shelter and no later minute has, unless the way stays open until dawn. The ranking
-  has every village, in that order.
-- A trip leaves time for everyone in its load to board, and an order that's refused changes nothing.
-- A forecast never reopens a road that's been reported closed, and the rain that's assumed at a silent gauge
-  is never less than another gauge reported for that time. Turning that rain into closing times is only tested.
-- A bus never turns onto a road that it has been told is closed. Telling it is only tested.
+  - The review's score and its four totals count the register's households, and nobody counts as rescued
+    unless they're in a shelter. Which villages were cut off is judged by the roads as they really closed.
+  - A village that was cut off with someone at home or on a bus is never called cleared, and a late warning's
+    minutes are exact. Working out when the warning was needed is only tested.
+- The search for a route finds the quickest safe one whenever there is one, and so does the search for a trip
+  with a given bus, load and shelter. Choosing those three is only tested.
+- A village's latest safe departure has a safe route to a shelter and no later minute has, unless the way
+  stays open until dawn. The ranking has every village, in that order. A village whose way is forecast to close
+  is flagged if the plan leaves anyone at home there, until it's cut off.
+- A trip leaves time for everyone in its load to board, and an ordered one waits for its village to gather.
+  An order that's refused changes nothing. That a fair order is accepted is only tested.
+- The console and the drivers know of each closure from the minute that it happens, and of none before then.
+  No forecast reopens that road, no bus turns onto it, and one that's on it backs out. The lines in the log,
+  and marking a village as cut off, are only tested.
+- The rain that's assumed at a silent gauge is never less than another gauge reported for that time. Turning
+  that rain into closing times is only tested.
 
-These are only tested: the rain, the levels and the closing times that come of them; that the plan is a
-good one, or has any trips at all; that the buses keep to their times and agree with the register; the
-review's times and totals; saving and replaying; and all that the page shows.
+These are only tested too: the rain, the levels and the closing times that come of them; that the forecast is
+made from the latest reports; that the plan has any trips at all, follows the ranking, and leaves no village
+whose next household a bus could still fetch; that the advice is the plan's trips; that a bus is unloaded as
+soon as it arrives; saving and replaying; and all that the page shows, including the headline's words.
+
+The proofs are about calls that return. Indexes and arithmetic are checked at run time wherever they aren't
+proved, and that planning always ends is only tested.
 
 A safe route is safe by the forecast, and the forecast can be wrong. That's what the drill is for.
 
@@ -65,7 +88,8 @@ A safe route is safe by the forecast, and the forecast can be wrong. That's what
 - **Warnings.** A village needs 30 to 55 minutes to gather, and sending a bus warns it too. A village that wasn't
   cleared was warned too late if it couldn't then gather and fill a bus before its real last departure.
 - **Buses.** One finishes the road that it's on before it takes a new order, and backs out if that road closes
-  under it. It isn't rerouted unless you say so. Its riders stay aboard if it's stopped.
+  under it. It isn't rerouted unless you say so. Its riders stay aboard if it's stopped. If it's rerouted to the
+  shelter where it's standing, they count as sheltered a minute later.
 - **The plan** clears the villages in the order of the ranking, and leaves alone those whose way is forecast to
   stay open. It isn't the best possible, so you can beat it.
 - **Saving.** The browser keeps one drill, as its night and its orders. Two tabs don't share a drill, and a
@@ -74,7 +98,8 @@ A safe route is safe by the forecast, and the forecast can be wrong. That's what
 ## The code
 
 All of it is in site/src. rules/ has the district, the weather, the forecast, the planner and the claims, with
-no views. session.stet has the state. console/, map/, charts/ and dawn/ have the views.
+no views. There, workable.stet says what the plan's trips have to do together, and lemmas/ has the longer
+proofs. session.stet has the state. console/, map/, charts/ and dawn/ have the views.
 
 Of Stet's parts it uses the look, icons, dialog, toasts, tabs, tooltips, shortcuts, data_table, panes and
 zoomable. It leaves out extra/undo, since going back is a replay of the saved orders. The ranking is a list of
