@@ -56,6 +56,7 @@ fn examine(drill: Drill, way_out: WayOut) -> Finding {
   claim result.village == way_out.village and result.way_out == way_out
   claim register.is_village_tally(result.tally, drill.register.entries, way_out.village)
   claim result.warned == drill.warnings.get(way_out.village)
+  claim result.verdict == judge(way_out, result.tally, result.warned, result.needed_by)
 
   village = way_out.village
   first_load = Register(census.households).next_load(village, Bus.one.seats)
