@@ -47,6 +47,19 @@ test "the clock stops as soon as a bus that finds its next road closed is free a
   expect tab.texts(css(".log li"))[0] == "20:53 Bus 1 is stopped by the closure of Hulan causeway."
 }
 
+test "the clock stops when a loaded bus is really stopped, though it was flagged before" {
+  tab = open_blank_tab()
+  tab.store(:local, "drill", `{"night":{"numbered":3},"now":140}`)
+  tab.visit("/")
+  tab.click("Send a bus to Mihingala")
+  tab.click("Give the order")
+
+  // The coordinator doubts the forecast, and lets the bus drive on until a road stops it.
+  while clock_text(tab) < "21:45" { tab.click("Skip ahead") }
+  expect clock_text(tab) == "21:45" and tab.is_visible("Reroute Bus 1")
+  expect tab.count(css(".bus-one.stuck")) == 1 and tab.count(css(".banner.grave")) == 1
+}
+
 test "the clock can be told not to stop" {
   tab = open_console()
   tab.click("Follow the advice")
