@@ -27,6 +27,42 @@ test "a stranded bus that gets a way on again is a new concern" {
   expect second_chances(150) > 0
 }
 
+test "a bus that comes to a halt with an order to be given is always a new concern" {
+  set_time_limit(120s)
+  var halted_with_riders = 0
+  for seed in 1..=15 {
+    var running = Drill(:numbered(seed)), before = List<Concern>(), moving = List<Bus>()
+
+    // A late start puts the buses on the roads as they begin to close.
+    running.run_until(180)
+    while not running.is_over() {
+      if running.has_news() {
+        plan = Plan(running)
+        for bus in moving {
+          vehicle = running.vehicle(bus)
+          if vehicle.trip() is not none or plan.advice_for(bus) is none { continue }
+          expect concerns(running, plan)
+            .any(it => it.subject() == bus.title() and not before.has(it))
+          if vehicle.riders() is not none { halted_with_riders += 1 }
+        }
+
+        // This coordinator never reroutes a bus that's still moving.
+        for order in plan.advice {
+          if order.bus() is some(bus) and running.vehicle(bus).trip() is not none { continue }
+          running.give(order) catch _ { continue }
+        }
+
+        before = now_open(running)
+        moving = Bus.all.filter(bus => running.vehicle(bus).trip() is not none)
+      }
+
+      running.tick()
+    }
+  }
+
+  expect halted_with_riders > 0
+}
+
 test "a village that the plan can't clear is a concern only until it's cut off" {
   var running = Drill(:cloudburst)
   running.run_until(190)
