@@ -58,6 +58,7 @@ test "the clock stops when a loaded bus is really stopped, though it was flagged
   while clock_text(tab) < "21:45" { tab.click("Skip ahead") }
   expect clock_text(tab) == "21:45" and tab.is_visible("Reroute Bus 1")
   expect tab.count(css(".bus-one.stuck")) == 1 and tab.count(css(".banner.grave")) == 1
+  expect banner_text(tab).starts_with("Bus 1 is stopped by a closed road, with people aboard.")
 }
 
 test "the clock can be told not to stop" {

@@ -4,9 +4,13 @@ import ./district { Bus, Gauge, Village }
 import ./drill { Drill }
 import ./planner { Plan }
 import ./register
+import ./vehicles { Vehicle }
 
 pub type Concern =
   | in_trouble(Bus)
+  // A loaded bus that a road has stopped, and that has another way. That's new even if the
+  // coordinator knew of its trouble, and chose to let it drive on.
+  | stopped(Bus)
   // A loaded bus that has no safe route at all. If it gets one again, that's a new concern.
   | no_way_on(Bus)
   | falling_short(Village)
@@ -19,7 +23,10 @@ pub fn concerns(drill: Drill, plan: Plan) -> List<Concern> {
   // No bus heads for a closing road, or stands stopped, without the coordinator being told.
   claim every vehicle in drill.fleet {
     if planner.needs_new_route(drill, vehicle) {
-      result.has(:in_trouble(vehicle.bus)) or result.has(:no_way_on(vehicle.bus))
+      result.has(:no_way_on(vehicle.bus))
+        or result.has(
+          if vehicle.duty is :stuck(_) { :stopped(vehicle.bus) } else { :in_trouble(vehicle.bus) }
+        )
     }
   }
 
@@ -38,9 +45,7 @@ pub fn concerns(drill: Drill, plan: Plan) -> List<Concern> {
 
   var found = List<Concern>()
   for vehicle in drill.fleet {
-    if not planner.is_in_trouble(drill, vehicle) { continue }
-    has_no_way = vehicle.riders() is not none and plan.next_trip(vehicle.bus) is none
-    found.push(if has_no_way { :no_way_on(vehicle.bus) } else { :in_trouble(vehicle.bus) })
+    if planner.is_in_trouble(drill, vehicle) { found.push(trouble_of(vehicle, plan)) }
   }
 
   for way in drill.forecast.ranking {
@@ -67,12 +72,20 @@ pub fn concerns(drill: Drill, plan: Plan) -> List<Concern> {
   found
 }
 
-// Whether the console has an order to propose for it.
-pub fn Concern.is_about_orders(self) -> Bool {
-  self is :in_trouble(_) | :bus_free(_) | :warning_due(_)
+fn trouble_of(vehicle: Vehicle, plan: Plan) -> Concern {
+  bus = vehicle.bus
+  if vehicle.riders() is not none and plan.next_trip(bus) is none { return :no_way_on(bus) }
+  if vehicle.duty is :stuck(_) { :stopped(bus) } else { :in_trouble(bus) }
 }
 
-pub fn Concern.is_grave(self) -> Bool { self is :in_trouble(_) | :no_way_on(_) | :falling_short(_) }
+// Whether the console has an order to propose for it.
+pub fn Concern.is_about_orders(self) -> Bool {
+  self is :in_trouble(_) | :stopped(_) | :bus_free(_) | :warning_due(_)
+}
+
+pub fn Concern.is_grave(self) -> Bool {
+  self is :in_trouble(_) | :stopped(_) | :no_way_on(_) | :falling_short(_)
+}
 
 // Says the concerns in a few sentences, with those of one kind together.
 pub fn summary(pressing: [Concern]) -> Text {
@@ -88,7 +101,7 @@ pub fn summary(pressing: [Concern]) -> Text {
 
 fn Concern.subject(self) -> Text {
   match self {
-    :in_trouble(bus) | :no_way_on(bus) | :bus_free(bus) => bus.title()
+    :in_trouble(bus) | :stopped(bus) | :no_way_on(bus) | :bus_free(bus) => bus.title()
     :falling_short(village) | :warning_due(village) => village.title()
     :gauge_silent(gauge) => gauge.title
   }
@@ -98,6 +111,7 @@ fn Concern.phrase(self, subjects: Str, count: Int) -> Text {
   verb = if count == 1 { "is" } else { "are" }
   match self {
     :in_trouble(_) => "{subjects} {verb} no longer on a safe route."
+    :stopped(_) => "{subjects} {verb} stopped by a closed road, with people aboard."
     :no_way_on(_) => "There's no safe way to a shelter for the people on {subjects}."
     :falling_short(_) => "The plan can't get everyone out of {subjects}."
     :gauge_silent(_) => "{subjects} {verb} not reporting, so the times there are guesses."

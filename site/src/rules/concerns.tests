@@ -10,7 +10,7 @@ fn second_chances(seed: nights.Seed) -> Int {
   while not running.is_over() {
     if running.has_news() {
       chances += now_open(running)
-        .count(it => it is :in_trouble(bus) and before.has(:no_way_on(bus)))
+        .count(it => it is :in_trouble(bus) | :stopped(bus) and before.has(:no_way_on(bus)))
       planner.follow_advice(edit running)
       before = now_open(running)
       expect not before.any(concern => concern.is_about_orders())
