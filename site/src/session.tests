@@ -1,4 +1,4 @@
-import test_tabs { css, open_blank_tab, wait }
+import test_tabs { css, open_blank_tab, open_tab, wait }
 import ./driving { clock_text, follow_until, head_count, open_console }
 
 with test_tabs
@@ -20,6 +20,18 @@ test "a reload while the clock runs goes back only to the latest round of report
   expect clock_text(tab) == "18:34"
   tab.reload()
   expect clock_text(tab) == "18:30"
+}
+
+test "a tab that was left open doesn't erase the drill that was played in another" {
+  left_open = open_console()
+  played = open_tab("/")
+  played.click("Follow the advice")
+  played.click("Skip ahead")
+  played.close()
+
+  left_open.click("New drill")
+  left_open.reload()
+  expect clock_text(left_open) == "19:30" and head_count(left_open) == ["310", "68", "0"]
 }
 
 test "saved orders that break the rules are dropped, and their night starts over" {
