@@ -1,4 +1,5 @@
-import test_tabs { css, open_blank_tab, open_tab, wait }
+import random
+import test_tabs { BrowserTab, css, open_blank_tab, open_tab, wait }
 import ./driving { clock_text, follow_until, head_count, open_console }
 
 with test_tabs
@@ -32,6 +33,38 @@ test "a tab that was left open doesn't erase the drill that was played in anothe
   left_open.click("New drill")
   left_open.reload()
   expect clock_text(left_open) == "19:30" and head_count(left_open) == ["310", "68", "0"]
+}
+
+// The last three only stop the clock, but that saves the drill too.
+type Step = follow_advice | skip_ahead | run_and_pause | open_form | open_briefing
+
+fn take_step(tab: BrowserTab, step: Step) {
+  match step {
+    :follow_advice => tab.press("a")
+    :skip_ahead => tab.press("s")
+    :run_and_pause => {
+      tab.press("p")
+      tab.press("p")
+    }
+    :open_form | :open_briefing => {
+      tab.click(if step == :open_form { "Give Bus 1 an order" } else { "New drill" })
+      tab.press("escape")
+    }
+  }
+}
+
+test "a drill that's played in two tabs by turns comes out as it does in one" {
+  set_time_limit(120s)
+  (first, second) = (open_console(), open_tab("/"))
+  alone = open_tab("/", browser: "another")
+  alone.click("Begin the drill")
+  var rng = random.new(1)
+  for _ in 0..40 {
+    step = Step.all[rng.below(Step.all.size)]
+    take_step(if rng.below(2) == 0 { first } else { second }, step)
+    take_step(alone, step)
+    expect first.stored(:local, "drill") == alone.stored(:local, "drill")
+  }
 }
 
 test "saved orders that break the rules are dropped, and their night starts over" {
