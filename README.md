@@ -92,8 +92,8 @@ A safe route is safe by the forecast, and the forecast can be wrong. That's what
   shelter where it's standing, they count as sheltered a minute later.
 - **The plan** clears the villages in the order of the ranking, and leaves alone those whose way is forecast to
   stay open. It isn't the best possible, so you can beat it.
-- **Saving.** The browser keeps one drill, as its night and its orders. Two tabs don't share a drill, and a
-  reload gets whichever saved last.
+- **Saving.** The browser keeps one drill, as its night and its orders. Every tab shows that drill, and its
+  clock runs in one tab at a time.
 
 ## The code
 

@@ -19,7 +19,7 @@ pub table Speed | title: Str | minutes_a_second: Int {
 // the browser's storage has to get past the same rules as a click.
 data Saved is Json { night: Night = :long_rain, now: Minute = 0, orders: List<Given> = [] }
 
-live slot = storage.slot("drill", Saved {})
+live slot = storage.slot("drill", Saved {}, on.outside_change: follow_other_tab())
 
 pub var current = restore(@slot.value)
 pub var is_briefing = @slot.found is none
@@ -37,6 +37,13 @@ pub live open_concerns = concerns.concerns(@current, @plan)
 
 fn restore(saved: Saved) -> Drill {
   drill.replay(saved.night, saved.orders, saved.now) catch _ { Drill(saved.night) }
+}
+
+// Every tab shows the one saved drill, so that none can save an older one over it. The clock is
+// left to the tab that saved.
+fn follow_other_tab() {
+  saved = @slot.found else return
+  (@current, @is_running, @stopped_for) = (restore(saved), false, [])
 }
 
 fn save() {

@@ -67,6 +67,35 @@ test "a drill that's played in two tabs by turns comes out as it does in one" {
   }
 }
 
+test "if the clock is started in two tabs, it runs in just one, and the orders of both are kept" {
+  (first, second) = (open_console(), open_tab("/"))
+  for tab in [first, second] { tab.click("Stop for decisions") }
+  first.click("Warn Nellimada")
+  second.click("Warn Dolatenna")
+  for tab in [first, second] { tab.click("Run") }
+  wait(5100ms)
+  expect [first, second].count(tab => tab.is_visible("Pause")) == 1
+  for tab in [first, second] {
+    expect clock_text(tab) == "18:30"
+      and tab.texts(css(".gathering")) == ["Ready 18:35", "Gathered"]
+  }
+}
+
+test "a form that was open when another tab reached dawn doesn't come back in the next drill" {
+  tab = open_console()
+  tab.click("Give Bus 1 an order")
+  tab.store(:local, "drill", `{"now":720}`)
+  tab.click("Try this night again")
+  expect clock_text(tab) == "18:00" and tab.count(css("dialog")) == 0
+}
+
+test "a drill stays on the screen if what's saved becomes unreadable" {
+  tab = open_console(night: "Cloudburst")
+  tab.click("Warn Nellimada")
+  tab.store(:local, "drill", "rain")
+  expect tab.is_visible("Drill: Cloudburst") and tab.texts(css(".gathering")) == ["Ready 18:30"]
+}
+
 test "saved orders that break the rules are dropped, and their night starts over" {
   tab = open_console()
   tab.click("Send Bus 1")

@@ -54,6 +54,13 @@ fn open(first_bus: Bus, first_village: Village) {
   suggest_shelter()
 }
 
+// Another tab can finish the night while the form is open here.
+task close_at_dawn {
+  run while session.current.is_over()
+
+  @is_open = false
+}
+
 fn suggest_shelter() {
   best = offers.best_shelter(it => offers.preview(session.current, @bus, @village, it))
   @shelter = best?.shelter else @shelter
