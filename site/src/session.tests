@@ -106,6 +106,23 @@ test "saved orders that break the rules are dropped, and their night starts over
   expect tab.is_visible("Send Bus 1") and head_count(tab) == ["378", "0", "0"]
 }
 
+const cut_short = "The saved drill couldn't be replayed past 19:30, so it goes on from there."
+
+test "a saved order that's refused costs only what came after it, and the team is told" {
+  tab = open_console()
+  for key in ["a", "s", "a", "s"] { tab.press(key) }
+  expect clock_text(tab) == "19:33"
+  tab.reload()
+  expect not tab.is_visible(cut_short)
+
+  // Kurinjimalai was warned at 19:30, by when Mihingala already had been.
+  saved = tab.stored(:local, "drill") else panic("the drill was saved")
+  tab.store(:local, "drill", saved.replace(`"warn":"kurinjimalai"`, `"warn":"mihingala"`))
+  tab.reload()
+  expect clock_text(tab) == "19:30" and head_count(tab) == ["310", "68", "0"]
+  expect tab.is_visible(cut_short)
+}
+
 test "a save that can't be read gives a fresh briefing" {
   tab = open_blank_tab()
   tab.store(:local, "drill", "rain")
