@@ -123,6 +123,19 @@ test "a saved order that's refused costs only what came after it, and the team i
   expect tab.is_visible(cut_short)
 }
 
+test "whichever saved order is refused, the drill comes back with all those before it" {
+  set_time_limit(120s)
+  var played = Drill(:cloudburst)
+  planner.play_out(edit played)
+  expect played.orders.size > 10
+  for i, given in played.orders {
+    var spoiled = played.orders
+    spoiled[i].order = :fetch(:one, :ihalakele, :temple, [])
+    restored = restore(Saved { night: played.night, now: played.now, orders: spoiled })
+    expect restored.orders == played.orders[..i] and restored.now == given.minute
+  }
+}
+
 test "a save that can't be read gives a fresh briefing" {
   tab = open_blank_tab()
   tab.store(:local, "drill", "rain")
