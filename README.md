@@ -93,7 +93,8 @@ A safe route is safe by the forecast, and the forecast can be wrong. That's what
 - **The plan** clears the villages in the order of the ranking, and leaves alone those whose way is forecast to
   stay open. It isn't the best possible, so you can beat it.
 - **Saving.** The browser keeps one drill, as its night and its orders. Every tab shows that drill, and its
-  clock runs in one tab at a time.
+  clock runs in one tab at a time. If a saved order is refused when it's replayed, the drill goes on from
+  just before that order, and says so.
 
 ## The code
 

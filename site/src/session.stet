@@ -2,7 +2,7 @@
 import json { Json }
 import storage
 import widgets/toasts
-import ./rules/clock { Minute }
+import ./rules/clock { Minute, time_text }
 import ./rules/concerns { Concern }
 import ./rules/drill { Drill }
 import ./rules/nights { Night }
@@ -35,15 +35,30 @@ pub var stopped_for: List<Concern> = []
 pub live plan = Plan(@current)
 pub live open_concerns = concerns.concerns(@current, @plan)
 
+// A saved order can be refused if the rules have changed since. The drill then goes on from there.
 fn restore(saved: Saved) -> Drill {
-  drill.replay(saved.night, saved.orders, saved.now) catch _ { Drill(saved.night) }
+  var restored = Drill(saved.night)
+  restored.repeat(saved.orders, saved.now) catch _ { return restored }
+  restored
 }
+
+fn tell_of_lost_orders() {
+  if @current.orders == @slot.value.orders { return }
+  toasts.show(
+    "The saved drill couldn't be replayed past {time_text(@current.now)}, so it goes on from there.",
+    kind: :warning,
+    duration: 0s,
+  )
+}
+
+task check_restored { tell_of_lost_orders() }
 
 // Every tab shows the one saved drill, so that none can save an older one over it. The clock is
 // left to the tab that saved.
 fn follow_other_tab() {
   saved = @slot.found else return
   (@current, @is_running, @stopped_for) = (restore(saved), false, [])
+  tell_of_lost_orders()
 }
 
 fn save() {

@@ -79,14 +79,19 @@ pub fn Drill.new(night: Night) -> Drill {
 // The drill as it stood at some minute, once that minute's orders had been given.
 pub fn replay(night: Night, given: [Given], until: Minute) -> Drill {
   var drill = Drill(night)
+  drill.repeat(given, until)
+  drill
+}
+
+// Gives each order in its minute. If one is refused, the drill is left as it stood just before it.
+pub fn Drill.repeat(edit self, given: [Given], until: Minute) {
   for Given { minute, order } in given {
     if minute > until { break }
-    drill.run_until(minute)
-    drill.give(order)
+    @run_until(minute)
+    @give(order)
   }
 
-  drill.run_until(until)
-  drill
+  @run_until(until)
 }
 
 pub fn Drill.is_over(self) -> Bool { @now >= dawn }
