@@ -33,3 +33,11 @@ test "a reroute during boarding leaves no gap" {
   running.give(:divert(:one, :school))
   expect spans(running) == first_trip[..3] + [(Activity.carrying, 79, 123)]
 }
+
+test "a bus that's sent out again as it arrives is shown unloading, and not still on the road" {
+  var running = sent_at_dusk()
+  running.run_until(114)
+  running.give(orders.for_trip(offers.preview(running, :one, :dolatenna, :temple)))
+  expect spans(running)[..6]
+    == first_trip[..] + [(Activity.unloading, 114, 119), (:fetching, 119, 133)]
+}
