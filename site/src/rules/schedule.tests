@@ -41,3 +41,19 @@ test "a bus that's sent out again as it arrives is shown unloading, and not stil
   expect spans(running)[..6]
     == first_trip[..] + [(Activity.unloading, 114, 119), (:fetching, 119, 133)]
 }
+
+test "whenever a bus is given an order, the timeline shows just what it then goes on to do" {
+  set_time_limit(120s)
+  var running = sent_at_dusk()
+  running.run_until(each(0..=120))
+  if each(false, true) and running.vehicle(:one).duty is :fetching(_) {
+    running.give(:call_off(:one))
+    running.tick()
+  }
+
+  trip = offers.preview(running, :one, :wetakeiya, :factory)
+  running.give(orders.for_trip(trip))
+  shown = spans(running)
+  running.run_until(trip.delivery.arrives)
+  expect shown == spans(running)
+}
