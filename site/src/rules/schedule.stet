@@ -41,17 +41,23 @@ pub fn settled(drill: Drill, bus: Bus) -> List<Stint> {
   vehicle = drill.vehicle(bus)
   trip = vehicle.trip() else return stints
 
-  // A trip that was ordered in the middle of a road, or of boarding, begins once that's over.
-  ahead = stints_of(trip).filter(stint => stint.until > drill.now)
-  if stints.last() is some(last) and ahead.first() is some(next) and next.from > drill.now {
-    stints[stints.size - 1] = Stint { ..last, until: next.from }
+  // It first finishes its road, its boarding or its unloading, even if the trip is newer than that.
+  free_at = min(vehicle.start(drill.now).minute, dawn)
+  present = Stint {
+    bus,
+    activity: vehicle.activity(drill.now),
+    village: trip.village,
+    from: drill.now,
+    until: free_at,
   }
 
-  for stint in ahead {
+  later = stints_of(trip).map(stint => Stint { ..stint, from: max(stint.from, free_at) })
+  for stint in [present] + later {
+    if stint.from >= stint.until { continue }
     if stints.last() is some(last) and last.activity == stint.activity {
       stints[stints.size - 1].until = stint.until
     } else {
-      stints.push(Stint { ..stint, from: max(stint.from, drill.now) })
+      stints.push(stint)
     }
   }
 
