@@ -52,3 +52,12 @@ test "the bars and the map's ring are in proportion to the people" {
   expect tab.attribute(css("[data-village=ihalakele] .ring"), "stroke-dasharray") == "15 44"
   expect tab.count(css(".cleared")) == 0
 }
+
+test "a village whose way stays open isn't said to have no bus once one has been sent" {
+  tab = open_console()
+  prospect = css("li[data-village=dolatenna] .prospect")
+  expect tab.texts(prospect) == ["No bus is planned"]
+  tab.click("Send a bus to Dolatenna")
+  tab.click("Give the order")
+  expect tab.texts(prospect) == ["32 booked on a bus"]
+}
