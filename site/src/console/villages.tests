@@ -1,5 +1,5 @@
-import test_tabs { css, wait }
-import ../driving { open_console }
+import test_tabs { css, role, wait }
+import ../driving { open_console, run_for }
 
 with test_tabs
 
@@ -60,4 +60,30 @@ test "a village whose way stays open isn't said to have no bus once one has been
   tab.click("Send a bus to Dolatenna")
   tab.click("Give the order")
   expect tab.texts(prospect) == ["32 booked on a bus"]
+}
+
+test "the open villages' cards have just the people whom the shelters have booked" {
+  set_time_limit(120s)
+  tab = open_console()
+  for (bus, village) in [("Bus 1", "Pinnagolla"), ("Bus 2", "Nellimada"), ("Bus 3", "Pinnagolla")] {
+    tab.click("Send a bus to {village}")
+    tab.click(role(:radio, bus))
+    tab.click("Give the order")
+  }
+
+  // Nellimada boards from 18:30, and Pinnagolla from 18:40.
+  for villages_waiting in [2, 1, 0] {
+    on_cards = booked_in(tab.texts(css(".prospect")))
+    expect on_cards.sum() == booked_in(tab.texts(css(".shelters li p"))).sum()
+    expect on_cards.size == villages_waiting
+    run_for(tab, 35)
+  }
+}
+
+// The number that comes before "booked", in each text that has one.
+fn booked_in(texts: [Text]) -> List<Int> {
+  texts.filter_map(text => {
+    words = text.words().list()
+    words[try words.find("booked") - 1].to_int()
+  })
 }
