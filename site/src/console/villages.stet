@@ -77,6 +77,7 @@ fn time_left_text(way: WayOut, grade: Risk) -> Text {
 // What will cut a village off, and whether the plan gets everyone out first.
 view Prospect(way: WayOut) {
   left = session.plan.outcome.village_tally(way.village).at_home
+  booked = session.current.register.people_booked(way.village)
 
   <p class="prospect">
     if way.bottleneck is some(road) {
@@ -86,6 +87,8 @@ view Prospect(way: WayOut) {
       } else {
         <span class="coverage short">"The plan leaves {left}"</span>
       }
+    } else if booked > 0 {
+      "{booked} booked on a bus"
     } else {
       "No bus is planned"
     }

@@ -389,6 +389,13 @@ pub fn Register.village_tally(self, village: Village) -> Tally {
   tally(@entries.filter(entry => entry.household.village == village))
 }
 
+// The people of a village who are still at home, but have a bus coming for them.
+pub fn Register.people_booked(self, village: Village) -> Int {
+  @entries
+    .filter(entry => entry.household.village == village and entry.standing is :booked(_, _))
+    .sum(entry => Int(entry.household.people))
+}
+
 // Those whom a shelter has or expects. The ones at home are waiting for their bus.
 pub fn Register.shelter_tally(self, shelter: Shelter) -> Tally {
   claim result.at_home + result.traveling + result.sheltered <= shelter.capacity
