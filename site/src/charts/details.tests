@@ -1,5 +1,6 @@
 import test_tabs { BrowserTab, css, role }
-import ../driving { open_console }
+import ../driving { open_console, run_for }
+import ../rules/district { Road }
 
 with test_tabs
 
@@ -24,4 +25,25 @@ test "the keyboard can find the times of a trip that's only planned" {
   expect tab.texts(role(:tooltip)) == ["Driving loaded, 19:19–19:54"]
   tab.press("tab")
   expect tab.count(css(".lane.bus-two .stint:focus")) == 1
+}
+
+test "each tooltip can have the focus, or says what a tab of the details does" {
+  tab = open_console(night: "Cloudburst")
+  run_for(tab, 200)
+  for name in Tab.all.map(it => it.title) {
+    tab.click(role(:tab, name))
+
+    // The map's gauges are in the Gauges tab. Its roads, and the charts' limits, are checked below.
+    expect tab.texts(css("[data-tip]:not(button, [tabindex], .gauge, .road, g:has(> .limit))"))
+      == []
+  }
+
+  tab.click(role(:tab, "Roads"))
+  for road in Road.all {
+    tip = tab.attribute(css(".road[data-road={road.name}]"), "data-tip") else panic("it has one")
+    cells = tab.texts(css("tr:has([data-road={road.name}]) td"))
+    for phrase in tip.replace(",", ".").replace("Its limit is ", "").split('.') {
+      expect phrase.is_blank() or cells.has(phrase.trim())
+    }
+  }
 }
