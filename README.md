@@ -24,7 +24,7 @@ tried only in Chromium.
 4. At dawn, review who reached shelter and which warnings came too late, and compare your night with the
    console's own. Drag back to any minute to see what you knew, and take over from there.
 
-The Guide tab has the map's colors and the keys.
+The Roads tab lists each road with its closing and its limit. The Guide tab has the map's colors and the keys.
 
 ## The rules that it keeps
 

@@ -1,4 +1,4 @@
-import test_tabs { css }
+import test_tabs { css, role }
 import ./driving { head_count, open_console, skip_to_dawn }
 
 with test_tabs
@@ -16,6 +16,8 @@ test "the console and the review fit a phone" {
   set_time_limit(120s)
   tab = open_console()
   tab.resize(390, 800)
+  expect not tab.overflows_horizontally(css("html"))
+  tab.click(role(:tab, "Roads"))
   expect not tab.overflows_horizontally(css("html"))
   skip_to_dawn(tab)
   expect not tab.overflows_horizontally(css("html"))

@@ -9,10 +9,12 @@ import ../rules/journal { Journal }
 import ../rules/trips { Trip }
 import ./gauges { Gauges }
 import ./guide { Guide }
+import ./roads { RoadTable }
 import ./timeline { Timeline }
 
 table Tab  | title: Str {
   timeline | "Timeline"
+  roads    | "Roads"
   gauges   | "Gauges"
   log      | "Log"
   guide    | "Guide"
@@ -46,6 +48,7 @@ pub view MapAndDetails(
           <tabs.Panel id="details" class="sheet">
             match @shown {
               :timeline => <Timeline drill={drill} planned={planned}/>
+              :roads => <RoadTable drill={drill}/>
               :gauges => <Gauges drill={drill}/>
               :guide => <Guide outlook={drill.night.script().outlook}/>
               :log => <EventLog journal={drill.journal}/>

@@ -29,6 +29,7 @@ pub view Guide(outlook: Int) {
         "A silent gauge is given a quarter more than the worst rain elsewhere. It could still be getting more."
       </p>
       <p>"A village's circle counts those at home. Click it to send a bus."</p>
+      <p>"On the timeline, Tab goes to each bus, and ← and → to its bars."</p>
     </section>
     <section>
       <h3>"Keys"</h3>

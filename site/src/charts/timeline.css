@@ -19,6 +19,7 @@
 
 .stint { position: absolute; bottom: 3px; height: 11px }
 .stint.planned { opacity: 0.42 }
+.stint:focus-visible { z-index: 2; outline: 2px solid var(--foreground); outline-offset: 1px }
 .is-fetching { background: linear-gradient(var(--bus) 0 0) center / 100% 2px no-repeat }
 .is-waiting { background: radial-gradient(var(--bus) 1px, transparent 1.4px) center / 5px 100% repeat-x }
 .is-boarding { background: repeating-linear-gradient(120deg, var(--bus) 0 2px, transparent 2px 4px) }

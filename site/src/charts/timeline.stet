@@ -1,4 +1,5 @@
 // The night from dusk to dawn: each bus's trips, against each village's last departure.
+import widgets/list_keys
 import ../rules/clock { Minute, dawn, time_text }
 import ../rules/district { Bus }
 import ../rules/drill { Drill }
@@ -64,12 +65,14 @@ view BusRow(drill: Drill, bus: Bus, planned: [Trip]) {
   settled = schedule.settled(drill, bus)
   busy_until = settled.last()?.until else 0
   later = planned_after(planned, bus, busy_until)
-  boardings = (settled + later).filter(stint => stint.activity == :boarding)
+  bars = (settled + later).filter(stint => stint.activity is not :idle | :unloading)
+  boardings = bars.filter(stint => stint.activity == :boarding)
 
   <div class="lane bus-{bus.name}" role="group" aria-label={bus.title()}>
     <span class="lane-name" aria-hidden="true">{bus.title()}</span>
-    for i, stint in settled key i { <Bar stint={stint}/> }
-    for i, stint in later key i { <Bar stint={stint} is_planned/> }
+    for i, stint in bars key i {
+      <Bar stint={stint} position={i} count={bars.size} is_planned={stint.from >= busy_until}/>
+    }
 
     // Each village's name has the room up to the next one.
     for i, stint in boardings key i {
@@ -94,14 +97,26 @@ fn planned_after(planned: [Trip], bus: Bus, minute: Minute) -> List<Stint> {
     .flat_map(stints => stints)
 }
 
-view Bar(stint: Stint, is_planned: Bool = false) {
-  if stint.activity is :idle | :unloading { return }
+// Tab stops at each bus's first bar, and the arrow keys lead to its others.
+view Bar(stint: Stint, position: Size, count: Size, is_planned: Bool) {
+  label = "{activity_title(stint.activity)}, {time_text(stint.from)}–{time_text(stint.until)}"
+
   <span
+    id="bar-{stint.bus.name}-{position}"
+    role="img"
+    aria-label={label}
+    tabindex={if position == 0 { 0 } else { -1 }}
+    on.keydown={
+      move = list_keys.move_for(event.key, :row) else return
+      next = list_keys.item_after(move, position, count, :stop, _ => true) else return
+      event.prevent_default()
+      Window.focus("bar-{stint.bus.name}-{next}")
+    }
     class="stint is-{stint.activity.name}"
     class.planned={is_planned}
     style.left="{percent(stint.from)}%"
     style.width="{percent(stint.until - stint.from)}%"
-    data-tip="{activity_title(stint.activity)}, {time_text(stint.from)}–{time_text(stint.until)}"
+    data-tip={label}
   ></span>
 }
 

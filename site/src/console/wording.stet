@@ -1,5 +1,6 @@
 // Phrases that more than one panel uses.
 import ../rules/clock { Minute, time_text }
+import ../rules/district { Road, Threat }
 import ../rules/drill { Drill }
 import ../rules/risk
 import ../rules/vehicles { Vehicle }
@@ -11,6 +12,19 @@ pub fn departure_text(drill: Drill, way: WayOut) -> Text {
     :gone => "Cut off"
     else => time_text(way.latest)
   }
+}
+
+pub fn closing_text(drill: Drill, road: Road) -> Text {
+  if road.threat is none { return "It never closes" }
+  match drill.forecast.closings.times.get(road) {
+    none => "Forecast to stay open"
+    some(minute) if risk.of_road(drill, road) == :gone => "Closed at {time_text(minute)}"
+    some(minute) => "Forecast to close at {time_text(minute)}"
+  }
+}
+
+pub fn limit_text(threat: Threat) -> Text {
+  "{threat.limit} {threat.gauge.ground.unit} at {threat.gauge.title}"
 }
 
 pub fn status_text(vehicle: Vehicle, now: Minute) -> Text {

@@ -1,5 +1,6 @@
 // The district's map.
 import extra/zoomable { Zoomable }
+import ../console/wording
 import ../rules/clock { time_text }
 import ../rules/district { Place, Road, Shelter, Village }
 import ../rules/drill { Drill }
@@ -49,14 +50,9 @@ pub view DistrictMap(drill: Drill, proposed: [Trip] = [], on.choose: Village) {
 }
 
 fn road_tip(drill: Drill, road: Road) -> Text {
-  threat = road.threat else return "{road.title}, {road.minutes} min. It never closes."
-  state = match drill.forecast.closings.times.get(road) {
-    none => "Forecast to stay open"
-    some(minute) if risk.of_road(drill, road) == :gone => "Closed at {time_text(minute)}"
-    some(minute) => "Forecast to close at {time_text(minute)}"
-  }
-
-  "{road.title}, {road.minutes} min. {state}. Its limit is {threat.limit} {threat.gauge.ground.unit} at {threat.gauge.title}."
+  tip = "{road.title}, {road.minutes} min. {wording.closing_text(drill, road)}."
+  threat = road.threat else return tip
+  "{tip} Its limit is {wording.limit_text(threat)}."
 }
 
 view RoadLine(drill: Drill, road: Road) {
