@@ -70,3 +70,12 @@ test "an order that can't be carried out says why, and can't be given" {
   expect answer(tab) == ["Nobody there is still waiting for a bus."]
     and tab.is_disabled("Give the order")
 }
+
+test "asking for a bus when all are loaded says so, and doesn't offer to reroute one" {
+  tab = open_console()
+  tab.click("Follow the advice")
+  tab.click("Skip ahead")
+  tab.click("Send a bus to Kurinjimalai")
+  expect tab.texts(css("dialog h2")) == []
+  expect tab.is_visible("Every bus has people aboard, so none can be sent to Kurinjimalai yet.")
+}
