@@ -79,3 +79,24 @@ test "asking for a bus when all are loaded says so, and doesn't offer to reroute
   expect tab.texts(css("dialog h2")) == []
   expect tab.is_visible("Every bus has people aboard, so none can be sent to Kurinjimalai yet.")
 }
+
+test "at each stop, a village's button opens a form for that village, or none if no bus is empty" {
+  set_time_limit(120s)
+  tab = open_console()
+  var forms = 0, refusals = 0
+  for _ in 0..12 {
+    for key in ["a", "s"] { tab.press(key) }
+    has_empty_bus = tab.count(css("g.bus.loaded")) < 3
+    tab.click(css("g.village[data-village=dolatenna] .count"))
+    expect tab.count(css("dialog")) == if has_empty_bus { 1 } else { 0 }
+    if has_empty_bus {
+      expect tab.is_checked(role(:radio, "Dolatenna"))
+      tab.click("Cancel")
+      forms += 1
+    } else {
+      refusals += 1
+    }
+  }
+
+  expect forms > 0 and refusals > 0
+}
