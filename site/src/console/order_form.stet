@@ -1,5 +1,6 @@
 // The form in which the coordinator gives a bus an order of their own.
 import widgets/dialog
+import widgets/toasts
 import ../rules/clock { time_text }
 import ../rules/district { Bus, Shelter, Village }
 import ../rules/offers
@@ -39,12 +40,16 @@ pub fn open_for_bus(chosen: Bus) {
 
 // The form begins with an empty bus, and with one that has nothing to do if there is one.
 pub fn open_for_village(chosen: Village) {
-  freest = Bus.all.min_by(it => {
-    candidate = session.current.vehicle(it)
-    (candidate.riders() is not none, candidate.duty != :idle)
-  })
+  empty = session.current.fleet.filter(it => it.riders() is none)
+  freest = empty.min_by(it => it.duty != :idle) else {
+    toasts.show(
+      "Every bus has people aboard, so none can be sent to {chosen.title()} yet.",
+      kind: :warning,
+    )
+    return
+  }
 
-  open(freest else @bus, chosen)
+  open(freest.bus, chosen)
 }
 
 // The clock stops, so that the trip doesn't change while it's being read.

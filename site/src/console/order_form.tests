@@ -84,8 +84,7 @@ test "at each stop, a village's button opens a form for that village, or none if
   set_time_limit(120s)
   tab = open_console()
   var forms = 0, refusals = 0
-  for _ in 0..12 {
-    for key in ["a", "s"] { tab.press(key) }
+  while tab.is_visible(role(:button, "Skip ahead")) {
     has_empty_bus = tab.count(css("g.bus.loaded")) < 3
     tab.click(css("g.village[data-village=dolatenna] .count"))
     expect tab.count(css("dialog")) == if has_empty_bus { 1 } else { 0 }
@@ -96,6 +95,8 @@ test "at each stop, a village's button opens a form for that village, or none if
     } else {
       refusals += 1
     }
+
+    for key in ["a", "s"] { tab.press(key) }
   }
 
   expect forms > 0 and refusals > 0
