@@ -61,6 +61,18 @@ test "the clock stops when a loaded bus is really stopped, though it was flagged
   expect banner_text(tab).starts_with("Bus 1 is stopped by a closed road, with people aboard.")
 }
 
+test "a bus that's rerouted while the clock runs stops it again if the new route fails too" {
+  tab = open_blank_tab()
+  tab.store(:local, "drill", `{"night":{"numbered":14}}`)
+  tab.visit("/")
+  follow_until(tab, "safe route")
+  expect clock_text(tab) == "21:50"
+  tab.click("Run")
+  tab.click("Follow the advice")
+  wait(1m)
+  expect clock_text(tab) == "22:00" and banner_text(tab) == "Bus 1 is no longer on a safe route."
+}
+
 test "the clock can be told not to stop" {
   tab = open_console()
   tab.click("Follow the advice")
