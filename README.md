@@ -15,6 +15,31 @@ tried only in Chromium.
     stet prove          # proves the claims
     stet release        # writes the site to site/dist
 
+## Open questions for the owner
+
+The brief doesn't settle these, and each could teach a team the wrong lesson. The counts are from playing the
+set nights and nights 1 to 500 by the console's advice.
+
+1. **May a gauge's silence make the forecast milder?** Today it can, since the rain that's assumed there comes
+   only from the other gauges. On night 69 the Tea estate reports 47 mm an hour and falls silent. By 22:30 it's
+   given 26, and Wetakeiya's last departure has moved from 23:08 to 23:45. The real one is 22:53. The
+   alternative is to assume at least the gauge's own recent rain.
+2. **Should a bus be able to turn back in the middle of a road?** Today it can't, so a forecast that closes the
+   road under it doesn't flag it or stop the clock, and the plan counts its riders as arriving. Only its card
+   warns. That happens to a loaded bus on 72 of the 503 nights, and on 27 the road really does close under it
+   (night 4, 23:50). The alternative is an order to turn back, and a stop for it.
+3. **Should boarding be cut short when the way out is closing?** Today it never is. On night 8, Bus 1 boards at
+   Wetakeiya until 21:45, though from 21:30 the console knows that the last departure is 21:42. That strands a
+   bus on 12 nights. The alternative is an order to leave at once with those who are aboard.
+4. **Should a bus that's cut off keep its shelter places?** Today its riders count as on the way until dawn. On
+   night 225 that holds 28 places while the shelters fill. The alternative is to free them once no road is left.
+5. **Should a trip that ends after dawn count?** Today the plan says that it clears the village, and the review
+   doesn't count its riders as rescued. With no orders on night 19, the plan at 04:20 has such a trip from
+   Kurinjimalai. Nothing is forecast past dawn, so its roads aren't judged then either. The alternatives are to
+   let the buses finish before the review, or to plan no such trip.
+6. **Should the page ask before it replaces a finished night?** Today "Try this night again", "Take over from
+   here" and a new drill each replace it at once, with its review.
+
 ## How to use it
 
 1. Choose one of three set nights, or a numbered one, which is the same for any team that enters that number.
@@ -61,8 +86,8 @@ These are proved, each up to the point that's named:
 - The console and the drivers know of each closure from the minute that it happens, and of none before then.
   No forecast reopens that road, no bus turns onto it, and one that's on it backs out. The lines in the log,
   and marking a village as cut off, are only tested.
-- The rain that's assumed at a silent gauge is never less than another gauge reported for that time. Turning
-  that rain into closing times is only tested.
+- The rain that's assumed at a silent gauge is never less than another gauge reported for that time, though
+  it can be less than its own last report. Turning that rain into closing times is only tested.
 
 These are only tested too: the rain, the levels and the closing times that come of them; that the forecast is
 made from the latest reports; that the plan has any trips at all, follows the ranking, and leaves no village
@@ -77,8 +102,9 @@ A safe route is safe by the forecast, and the forecast can be wrong. That's what
 ## What it decides, where the brief is silent
 
 - **Roads.** One closes when its gauge reaches its limit, and stays closed. The closure is reported at once.
-  A road that's past its forecast time isn't used, even if nobody has seen it close. The valley roads between
-  the shelters never close, so a latest safe departure is to any shelter, whether or not that one has room.
+  No new route uses a road that's past its forecast time, even if nobody has seen it close, but a bus that isn't
+  rerouted still tries it. The valley roads between the shelters never close, so a latest safe departure is to
+  any shelter, whether or not that one has room.
 - **The forecast** uses only what has been reported. It expects the last half hour's rain for 90 minutes more,
   if that's above the outlook, and then the outlook. A silent gauge is given a quarter more than the worst rain
   elsewhere, and its level is raised when one of its roads closes. It sends what it missed when it's back.
@@ -87,9 +113,10 @@ A safe route is safe by the forecast, and the forecast can be wrong. That's what
   the bus arrives. There are 28 fewer places than people.
 - **Warnings.** A village needs 30 to 55 minutes to gather, and sending a bus warns it too. A village that wasn't
   cleared was warned too late if it couldn't then gather and fill a bus before its real last departure.
-- **Buses.** One finishes the road that it's on before it takes a new order, and backs out if that road closes
-  under it. It isn't rerouted unless you say so. Its riders stay aboard if it's stopped. If it's rerouted to the
-  shelter where it's standing, they count as sheltered a minute later.
+- **Buses.** One finishes its road or its boarding before it takes a new order, and backs out if the road closes
+  under it. It isn't rerouted unless you say so. Its riders stay aboard if it's stopped, and the clock stops if
+  it then has another way. If it's rerouted to the shelter where it's standing, they count as sheltered a minute
+  later. A loaded bus can't be given its next trip until it has arrived.
 - **The plan** clears the villages in the order of the ranking, and leaves alone those whose way is forecast to
   stay open. It isn't the best possible, so you can beat it.
 - **Saving.** The browser keeps one drill, as its night and its orders. Every tab shows that drill, and its
@@ -102,6 +129,6 @@ All of it is in site/src. rules/ has the district, the weather, the forecast, th
 no views. There, workable.stet says what the plan's trips have to do together, and lemmas/ has the longer
 proofs. session.stet has the state. console/, map/, charts/ and dawn/ have the views.
 
-Of Stet's parts it uses the look, icons, dialog, toasts, tabs, tooltips, shortcuts, data_table, panes and
-zoomable. It leaves out extra/undo, since going back is a replay of the saved orders. The ranking is a list of
-cards and not a data_table, since its order is the point and mustn't be sorted away.
+Of Stet's parts it uses the look, icons, dialog, toasts, tabs, tooltips, shortcuts, list_keys, data_table, panes
+and zoomable. It leaves out extra/undo, since going back is a replay of the saved orders. The ranking is a list
+of cards and not a data_table, since its order is the point and mustn't be sorted away.

@@ -65,7 +65,8 @@ fn expected_rain(reports: Reports, gauge: Gauge) -> List<Int> {
 
 // The rain that's assumed at a silent gauge: a quarter more than the worst that's known anywhere.
 fn assumed_rain(reports: Reports, step: Int) -> Int {
-  // Silence is never taken for good news.
+  // It's no less than the outlook or any other gauge's, but can be less than this one last
+  // reported.
   claim result >= reports.outlook
   claim every rain in reports.rain {
     if rain.get(step) is some(rate) { result >= rate }
