@@ -29,7 +29,7 @@ set nights and nights 1 to 500 by the console's advice.
    warns. That happens to a loaded bus on 72 of the 503 nights, and on 27 the road really does close under it
    (night 4, 23:50). The alternative is an order to turn back, and a stop for it.
 3. **Should boarding be cut short when the way out is closing?** Today it never is. On night 8, Bus 1 boards at
-   Wetakeiya until 21:45, though from 21:30 the console knows that the last departure is 21:42. That strands a
+   Wetakeiya until 21:45, though from 21:30 the console forecasts a last departure of 21:42. That strands a
    bus on 12 nights. The alternative is an order to leave at once with those who are aboard.
 4. **Should a bus that's cut off keep its shelter places?** Today its riders count as on the way until dawn. On
    night 225 that holds 28 places while the shelters fill. The alternative is to free them once no road is left.
