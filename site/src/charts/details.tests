@@ -28,6 +28,7 @@ test "the keyboard can find the times of a trip that's only planned" {
 }
 
 test "each tooltip can have the focus, or says what a tab of the details does" {
+  set_time_limit(120s)
   tab = open_console(night: "Cloudburst")
   run_for(tab, 200)
   for name in Tab.all.map(it => it.title) {

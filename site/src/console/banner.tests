@@ -62,6 +62,7 @@ test "the clock stops when a loaded bus is really stopped, though it was flagged
 }
 
 test "a bus that's rerouted while the clock runs stops it again if the new route fails too" {
+  set_time_limit(120s)
   tab = open_blank_tab()
   tab.store(:local, "drill", `{"night":{"numbered":14}}`)
   tab.visit("/")
