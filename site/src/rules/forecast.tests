@@ -1,3 +1,4 @@
+import ./clock { time_text }
 import ./district { Road }
 import ./nights { Night, Seed }
 import ./weather { Weather }
@@ -52,4 +53,26 @@ test "by dawn, the forecast agrees with what happened on every gauge that report
   for reading in Forecast(real.reports(clock.dawn)).readings {
     expect reading.is_silent or reading.levels == real.levels(reading.gauge)
   }
+}
+
+test "Low bridge is still forecast to close once Hulan Oya has fallen silent on night 242" {
+  real = Weather(Night.numbered(242).script())
+
+  // These are the rounds of reports from 21:50 to 22:30.
+  for now in 230..=270 by 10 {
+    found = Forecast(real.reports(now))
+    expect found.reading(:hulan).is_silent == (now > 230)
+    expect found.closings.times.get(:low_bridge).map(time_text) == "22:43"
+  }
+
+  expect real.closings.times.get(:low_bridge).map(time_text) == "22:34"
+}
+
+test "Wetakeiya's last departure isn't put off by the Tea estate's silence on night 69" {
+  real = Weather(Night.numbered(69).script())
+
+  // These are the rounds of reports from 22:00 to 22:30.
+  expect [240, 250, 260, 270].map(
+    now => time_text(Forecast(real.reports(now)).way_out(:wetakeiya).latest)
+  ) == ["23:08", "23:08", "23:08", "23:05"]
 }
