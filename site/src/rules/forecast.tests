@@ -76,3 +76,25 @@ test "Wetakeiya's last departure isn't put off by the Tea estate's silence on ni
     now => time_text(Forecast(real.reports(now)).way_out(:wetakeiya).latest)
   ) == ["23:08", "23:08", "23:08", "23:05"]
 }
+
+test "while a gauge is silent, none of its roads is forecast to close later than at its last report" (
+  seed: Seed,
+) {
+  set_time_limit(120s)
+  real = Weather(Night.numbered(seed).script())
+
+  // The drill makes a forecast at each round of reports, and at each closure.
+  minutes =
+    List.filled_by(ground.steps + 1, step => step * step_minutes) + real.closings.times.values()
+  forecasts = Map.of(minutes, now => (now, Forecast(real.reports(now))))
+  for _, found in forecasts {
+    for reading in found.readings {
+      if not reading.is_silent { continue }
+      for (road, _) in reading.gauge.limits() {
+        was = forecasts[reading.last_report].closings.times.get(road) else continue
+        expect found.closed.times.has(road)
+          or (found.closings.times.get(road) is some(closes) and closes <= was)
+      }
+    }
+  }
+}
