@@ -20,24 +20,20 @@ tried only in Chromium.
 The brief doesn't settle these, and each could teach a team the wrong lesson. The counts are from playing the
 set nights and nights 1 to 500 by the console's advice.
 
-1. **May a gauge's silence make the forecast milder?** Today it can, since the rain that's assumed there comes
-   only from the other gauges. On night 69 the Tea estate reports 47 mm an hour and falls silent. By 22:30 it's
-   given 26, and Wetakeiya's last departure has moved from 23:08 to 23:45. The real one is 22:53. The
-   alternative is to assume at least the gauge's own recent rain.
-2. **Should a bus be able to turn back in the middle of a road?** Today it can't, so a forecast that closes the
+1. **Should a bus be able to turn back in the middle of a road?** Today it can't, so a forecast that closes the
    road under it doesn't flag it or stop the clock, and the plan counts its riders as arriving. Only its card
    warns. That happens to a loaded bus on 72 of the 503 nights, and on 27 the road really does close under it
    (night 4, 23:50). The alternative is an order to turn back, and a stop for it.
-3. **Should boarding be cut short when the way out is closing?** Today it never is. On night 8, Bus 1 boards at
+2. **Should boarding be cut short when the way out is closing?** Today it never is. On night 8, Bus 1 boards at
    Wetakeiya until 21:45, though from 21:30 the console forecasts a last departure of 21:42. That strands a
    bus on 12 nights. The alternative is an order to leave at once with those who are aboard.
-4. **Should a bus that's cut off keep its shelter places?** Today its riders count as on the way until dawn. On
+3. **Should a bus that's cut off keep its shelter places?** Today its riders count as on the way until dawn. On
    night 225 that holds 28 places while the shelters fill. The alternative is to free them once no road is left.
-5. **Should a trip that ends after dawn count?** Today the plan says that it clears the village, and the review
+4. **Should a trip that ends after dawn count?** Today the plan says that it clears the village, and the review
    doesn't count its riders as rescued. With no orders on night 19, the plan at 04:20 has such a trip from
    Kurinjimalai. Nothing is forecast past dawn, so its roads aren't judged then either. The alternatives are to
    let the buses finish before the review, or to plan no such trip.
-6. **Should the page ask before it replaces a finished night?** Today "Try this night again", "Take over from
+5. **Should the page ask before it replaces a finished night?** Today "Try this night again", "Take over from
    here" and a new drill each replace it at once, with its review.
 
 ## How to use it
@@ -86,8 +82,9 @@ These are proved, each up to the point that's named:
 - The console and the drivers know of each closure from the minute that it happens, and of none before then.
   No forecast reopens that road, no bus turns onto it, and one that's on it backs out. The lines in the log,
   and marking a village as cut off, are only tested.
-- The rain that's assumed at a silent gauge is never less than another gauge reported for that time, though
-  it can be less than its own last report. Turning that rain into closing times is only tested.
+- The rain that's expected at a silent gauge is never less than was forecast at its last report. So while it's
+  silent, none of its open roads is forecast to close later than it was then, but that step from rain to closing
+  times is only tested. Nor is the rain that's assumed there less than another gauge reported for that time.
 
 These are only tested too: the rain, the levels and the closing times that come of them; that the forecast is
 made from the latest reports; that the plan has any trips at all, follows the ranking, and leaves no village
@@ -107,7 +104,9 @@ A safe route is safe by the forecast, and the forecast can be wrong. That's what
   any shelter, whether or not that one has room.
 - **The forecast** uses only what has been reported. It expects the last half hour's rain for 90 minutes more,
   if that's above the outlook, and then the outlook. A silent gauge is given a quarter more than the worst rain
-  elsewhere, and its level is raised when one of its roads closes. It sends what it missed when it's back.
+  elsewhere, and is forecast from that. For each ten minutes, past or to come, it then gets the greater of that
+  and what was forecast at its last report. Its level is raised when one of its roads closes. It sends what it
+  missed when it's back.
 - **People.** A household travels together, and those with someone frail go first. Boarding takes half a minute
   each, and two more for each who's frail. They count as at home until boarding begins, and as traveling until
   the bus arrives. There are 28 fewer places than people.

@@ -26,7 +26,7 @@ pub view Guide(outlook: Int) {
         "The weather office expects {outlook} mm an hour. If the last half hour was heavier, that rain is expected for 90 minutes more."
       </p>
       <p>
-        "A silent gauge is given a quarter more than the worst rain elsewhere. It could still be getting more."
+        "A silent gauge is given a quarter more than the worst rain elsewhere, or what was forecast at its last report if that's more. It could still be getting more."
       </p>
       <p>"A village's circle counts those at home. Click it to send a bus."</p>
       <p>"On the timeline, Tab goes to each bus, and ← and → to its bars."</p>

@@ -53,20 +53,32 @@ fn read_gauge(reports: Reports, gauge: Gauge) -> Reading {
 }
 
 fn expected_rain(reports: Reports, gauge: Gauge) -> List<Int> {
-  var rain = reports.rain[Int(gauge)]
-  for step in rain.size..reports.now / step_minutes { rain.push(assumed_rain(reports, step)) }
+  // Silence is no news, so it takes away none of the rain that was forecast at the last report.
+  claim every step, rate in until_dawn(reports.rain[Int(gauge)], reports.outlook) {
+    result[step] >= rate
+  }
 
-  recent = rain[max(rain.size - recent_steps, 0)..]
-  lasting = max(recent.sum() / max(recent.size, 1), reports.outlook)
+  reported = reports.rain[Int(gauge)]
+  var so_far = reported
+  for step in reported.size..reports.now / step_minutes { so_far.push(assumed_rain(reports, step)) }
+
+  guessed = until_dawn(so_far, reports.outlook)
+  at_last_report = until_dawn(reported, reports.outlook)
+  List.filled_by(at_last_report.size, step => max(guessed[step], at_last_report[step]))
+}
+
+// The rain so far, and then what's forecast from it for the rest of the night.
+fn until_dawn(so_far: List<Int>, outlook: Int) -> List<Int> {
+  recent = so_far[max(so_far.size - recent_steps, 0)..]
+  lasting = max(recent.sum() / max(recent.size, 1), outlook)
+  var rain = so_far
   rain.grow_by(min(lasting_steps, ground.steps - rain.size), lasting)
-  rain.grow_by(ground.steps - rain.size, reports.outlook)
+  rain.grow_by(ground.steps - rain.size, outlook)
   rain
 }
 
 // The rain that's assumed at a silent gauge: a quarter more than the worst that's known anywhere.
 fn assumed_rain(reports: Reports, step: Int) -> Int {
-  // It's no less than the outlook or any other gauge's, but can be less than this one last
-  // reported.
   claim result >= reports.outlook
   claim every rain in reports.rain {
     if rain.get(step) is some(rate) { result >= rate }

@@ -33,6 +33,12 @@ test "a silent gauge is given a quarter more than the worst rain elsewhere" {
   expect west.rain[..7] == [0, 0, 37, 37, 37, 37, 37]
 }
 
+test "a silent gauge keeps the rain that was forecast at its last report, wherever that's more" {
+  // That was 60 for nine steps. The guess is 37 for the four that it has missed, and nine more.
+  expect after_an_hour([60, 60]).reading(:west).rain[..16]
+    == List.filled(11, 60) + List.filled(4, 37) + [6]
+}
+
 test "when every gauge is silent, the outlook stands in" {
   rain = Gauge.all.map(_ => List<Int>())
   found = Forecast(Reports { now: 30, soaked: 0, outlook: 12, rain, closed: Closings {} })
