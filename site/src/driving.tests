@@ -1,10 +1,18 @@
 // Steps that the page tests share.
-import test_tabs { BrowserTab, css, open_tab, role, wait }
+import test_tabs { BrowserTab, css, open_blank_tab, open_tab, role, wait }
 
 pub fn open_console(night: Str = "The long rain") -> BrowserTab {
   tab = open_tab("/")
   tab.click(role(:radio, night))
   tab.click("Begin the drill")
+  tab
+}
+
+// Opens the console on a saved drill, which is given as JSON.
+pub fn open_saved(saved: Str) -> BrowserTab {
+  tab = open_blank_tab()
+  tab.store(:local, "drill", saved)
+  tab.visit("/")
   tab
 }
 

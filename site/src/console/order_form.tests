@@ -1,5 +1,5 @@
 import test_tabs { BrowserTab, css, role, wait }
-import ../driving { clock_text, open_console, run_for }
+import ../driving { clock_text, open_console, open_saved, run_for, skip_to_dawn }
 
 with test_tabs
 
@@ -100,4 +100,27 @@ test "at each stop, a village's button opens a form for that village, or none if
   }
 
   expect forms > 0 and refusals > 0
+}
+
+fn ask_for_nellimada(minute: Int) -> BrowserTab {
+  tab = open_saved("\{\"now\":{minute}}")
+  tab.click("Send a bus to Nellimada")
+  for choice in ["Bus 2", "Central school"] { tab.click(role(:radio, choice)) }
+  tab
+}
+
+test "at 05:00 a bus is offered only those whom it can bring in by dawn" {
+  set_time_limit(120s)
+  tab = ask_for_nellimada(660)
+  expect answer(tab)[..2]
+    == ["27 from Nellimada to Central school", "Boards 05:30–05:50, arrives 06:00"]
+  tab.click("Give the order")
+  skip_to_dawn(tab)
+  expect tab.texts(css(".outcomes dd"))[..3] == ["27", "including 27 whose road held", "0"]
+}
+
+test "at 05:20 the same trip is refused because of dawn" {
+  tab = ask_for_nellimada(680)
+  expect answer(tab) == ["That trip wouldn't reach the shelter by dawn, at 06:00."]
+    and tab.is_disabled("Give the order")
 }

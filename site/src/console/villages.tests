@@ -1,5 +1,5 @@
 import test_tabs { css, role, wait }
-import ../driving { open_console, run_for }
+import ../driving { open_console, open_saved, run_for }
 
 with test_tabs
 
@@ -35,6 +35,13 @@ test "a village says whether the plan clears it, and how many it would leave" {
   expect tab.texts(css("li[data-village=mihingala] :is(.latest, .left, .coverage)"))
     == ["21:16", "in 6 min", "The plan leaves 48"]
   expect tab.count(css("li.risk-urgent[data-village=mihingala]")) == 1
+}
+
+test "a village isn't said to be cleared by trips that would end after dawn" {
+  // It's 04:20, and nobody has been warned.
+  tab = open_saved(`{"night":{"numbered":19},"now":620}`)
+  card = tab.texts(css("li[data-village=kurinjimalai] :is(.latest, .coverage)"))
+  expect card[0] == "05:45" and card[1].starts_with("The plan leaves")
 }
 
 test "the bars and the map's ring are in proportion to the people" {

@@ -45,6 +45,11 @@ test "the console alone gets everyone out in the long rain" {
   expect running.tally().traveling == 0
 }
 
+test "at 04:20 on night 19, the plan has only trips that end by dawn" {
+  plan = Plan(drill.replay(:numbered(19), [], 620))
+  expect not plan.trips.is_empty() and plan.trips.all(trip => trip.delivery.arrives <= clock.dawn)
+}
+
 // A bus that would be off Ihalakele cutting this many minutes before it's forecast to close.
 fn bus_with_margin(dusk: Drill, minutes: Int) -> Vehicle {
   closes = dusk.forecast.closings.times.get(:cutting) else panic("it's forecast to close")
