@@ -1,5 +1,5 @@
 // A trip takes one load from a village to a shelter. Only this file can make one.
-import ./clock { Minute }
+import ./clock { Minute, dawn }
 import ./district { Bus, Place, Shelter, Village }
 import ./register { Load }
 import ./routes { Closings, Route }
@@ -31,6 +31,8 @@ pub type Trip {
       and pickup.approach.arrives <= pickup.boards
       and 2 * (@delivery.departs - pickup.boards) >= @load.people + 4 * @load.frail
   }
+  // No bus is sent for people whom it wouldn't bring to shelter in time for the review.
+  claim @pickup is none or @delivery.arrives <= dawn
 
 // The bus uses each road only before it closes, both on the way there and on the way back.
 pub spec fn is_safe(trip: Trip, closings: Closings) -> Bool {
