@@ -29,11 +29,7 @@ set nights and nights 1 to 500 by the console's advice.
    bus on 12 nights. The alternative is an order to leave at once with those who are aboard.
 3. **Should a bus that's cut off keep its shelter places?** Today its riders count as on the way until dawn. On
    night 225 that holds 28 places while the shelters fill. The alternative is to free them once no road is left.
-4. **Should a trip that ends after dawn count?** Today the plan says that it clears the village, and the review
-   doesn't count its riders as rescued. With no orders on night 19, the plan at 04:20 has such a trip from
-   Kurinjimalai. Nothing is forecast past dawn, so its roads aren't judged then either. The alternatives are to
-   let the buses finish before the review, or to plan no such trip.
-5. **Should the page ask before it replaces a finished night?** Today "Try this night again", "Take over from
+4. **Should the page ask before it replaces a finished night?** Today "Try this night again", "Take over from
    here" and a new drill each replace it at once, with its review.
 
 ## How to use it
@@ -72,8 +68,11 @@ These are proved, each up to the point that's named:
     unless they're in a shelter. Which villages were cut off is judged by the roads as they really closed.
   - A village that was cut off with someone at home or on a bus is never called cleared, and a late warning's
     minutes are exact. Working out when the warning was needed is only tested.
+- **No bus is sent for people whom its trip wouldn't bring to shelter by 06:00.** That covers the plan, the order
+  form and every order. That a load is cut down no more than it must be, and the reason for a refusal, are only
+  tested.
 - The search for a route finds the quickest safe one whenever there is one, and so does the search for a trip
-  with a given bus, load and shelter. Choosing those three is only tested.
+  by dawn with a given bus, load and shelter. Choosing those three is only tested.
 - A village's latest safe departure has a safe route to a shelter and no later minute has, unless the way
   stays open until dawn. The ranking has every village, in that order. A village whose way is forecast to close
   is flagged if the plan leaves anyone at home there, until it's cut off.
@@ -116,6 +115,9 @@ A safe route is safe by the forecast, and the forecast can be wrong. That's what
   under it. It isn't rerouted unless you say so. Its riders stay aboard if it's stopped, and the clock stops if
   it then has another way. If it's rerouted to the shelter where it's standing, they count as sheltered a minute
   later. A loaded bus can't be given its next trip until it has arrived.
+- **Dawn.** A trip to fetch people leaves households behind until it can arrive by 06:00, as it does for a closing
+  road. The refusal names dawn if some load has a safe route, but none arrives in time. A loaded bus may be
+  rerouted however late it would arrive, and a latest safe departure takes no account of dawn.
 - **The plan** clears the villages in the order of the ranking, and leaves alone those whose way is forecast to
   stay open. It isn't the best possible, so you can beat it.
 - **Saving.** The browser keeps one drill, as its night and its orders. Every tab shows that drill, and its

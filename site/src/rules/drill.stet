@@ -206,7 +206,6 @@ fn Drill.send(edit self, bus: Bus, village: Village, shelter: Shelter, household
   if load.people == 0 or load.households != households { fail Refusal.not_bookable }
   errand = Errand { village, ready: @ready_at(village), shelter, load }
   trip = trips.fetch(@vehicle(bus).start(@now), errand, @forecast.closings)
-    else fail Refusal.no_safe_route
 
   prove booked.entries.map(it => it.household) == census.households
   prove every i in trip.load.households {

@@ -66,6 +66,16 @@ test "a village that's cut off is noted once, and no bus can be sent there" {
   expect drill.give(fetch_order(drill, :two, :mihingala, :school)) fails Refusal.no_safe_route
 }
 
+test "no bus is sent on a trip that ends after dawn, but a loaded one can be rerouted that late" {
+  var drill = Drill(:long_rain)
+  drill.run_until(660)
+  expect drill.give(fetch_order(drill, :two, :nellimada, :school)) fails Refusal.after_dawn
+  drill.give(:fetch(:two, :nellimada, :school, drill.register.next_load(:nellimada, 27).households))
+  drill.run_until(700)
+  drill.give(:divert(:two, :temple))
+  expect clock.time_text(trip_of(drill, :two).delivery.arrives) == "06:18"
+}
+
 test "the real weather is hidden until dawn, when the orders end" {
   var drill = Drill(:long_rain)
   drill.run_until(dawn - 1)

@@ -7,8 +7,9 @@ import ./orders { Refusal }
 import ./register { Load, Register }
 import ./trips { Errand, Start, Trip }
 
-// Takes as many people as there's space for. If they'd board too slowly to beat the closings, it
-// leaves households behind until the rest can make it. `register` is the drill's or a draft of it.
+// Takes as many people as there's space for. If they'd board too slowly to beat the closings or
+// dawn, it leaves households behind until the rest can make it. `register` is the drill's or a
+// draft of it.
 pub fn largest_trip(
   drill: Drill,
   register: Register,
@@ -44,17 +45,25 @@ pub fn largest_trip(
     }
   }
 
+  // Dawn is the reason only if some load has a safe route.
+  var reason = Refusal.no_safe_route
   while errand.load.people > 0 {
     invariant is_waiting_load(register, errand.load, village) and errand.load.people <= space
 
-    if trips.fetch(start, errand, closings) is some(trip) { return trip }
+    return trips.fetch(start, errand, closings) catch refusal {
+      if refusal == :after_dawn { reason = refusal }
 
-    // There's no use in trying smaller loads if an empty bus couldn't do it.
-    if trips.fetch(start, Errand { ..errand, load: Load {} }, closings) is none { break }
-    errand.load = register.next_load(village, errand.load.people - 1)
+      // There's no use in trying smaller loads if an empty bus would be refused for that reason.
+      _ = trips.fetch(start, Errand { ..errand, load: Load {} }, closings) catch even_empty {
+        if even_empty == reason { break }
+      }
+
+      errand.load = register.next_load(village, errand.load.people - 1)
+      continue
+    }
   }
 
-  fail Refusal.no_safe_route
+  fail reason
 }
 
 // The trip's people are all waiting in its village, and fit its bus and its shelter.

@@ -1,3 +1,5 @@
+import ./routes
+
 test "a load is cut down to the places that a shelter has left" {
   var running = Drill(:long_rain)
   running.give(orders.for_trip(preview(running, :one, :kurinjimalai, :temple)))
@@ -35,6 +37,34 @@ test "a load that's cut down to beat a closing leaves no more behind than it mus
     .map(load => load.people)
     .max()
   expect largest_trip(running, running.register, start, :mihingala, :school).load.people == largest
+}
+
+// When a load would get from Kurinjimalai to the factory, if dawn didn't matter.
+fn arrival(running: Drill, start: Start, load: Load) -> Minute? {
+  leaves = start.minute + trips.boarding_minutes(load)
+  routes.between(:kurinjimalai, :factory, leaves, running.forecast.closings)?.arrives
+}
+
+test "a load is cut down for dawn no more than it must be, and dawn is blamed only if a route is safe" {
+  // At 04:20 its last departure is 05:45, which is too late to be in by dawn.
+  var running = Drill(:numbered(19))
+  running.give(:warn(:kurinjimalai))
+  running.run_until(620)
+  start = Start { bus: :one, place: :kurinjimalai, minute: each(650..=720) }
+  safe = List
+    .filled_by(33, space => running.register.next_load(:kurinjimalai, space))
+    .filter(load => load.people > 0 and arrival(running, start, load) is not none)
+  most = safe
+    .filter(load => arrival(running, start, load) is some(minute) and minute <= 720)
+    .map(load => load.people)
+    .max()
+
+  trip = largest_trip(running, running.register, start, :kurinjimalai, :factory) catch refusal {
+    expect most is none and refusal == if safe.is_empty() { :no_safe_route } else { :after_dawn }
+    return
+  }
+
+  expect trip.load.people == most
 }
 
 test "the nearest shelter is chosen if each has room" {

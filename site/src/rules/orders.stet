@@ -35,4 +35,5 @@ pub table Refusal | reason: Str {
   not_bookable    | "Those people have another bus, or there's no space for them."
   no_room         | "That shelter hasn't enough places left."
   no_safe_route   | "No route gets through before the roads are forecast to close."
+  after_dawn      | "That trip wouldn't reach the shelter by dawn, at 06:00."
 }

@@ -56,7 +56,7 @@ fn bus_with_margin(dusk: Drill, minutes: Int) -> Vehicle {
   start = Start { bus: :one, place: :ihalakele, minute: closes - 12 - minutes }
   errand = trips.Errand { village: :ihalakele, ready: 0, shelter: :temple, load: register.Load {} }
   var vehicle = Vehicle(:one)
-  vehicle.assign(trips.fetch(start, errand, routes.Closings {}) else panic("there's a way"))
+  vehicle.assign(trips.fetch(start, errand, routes.Closings {}))
   vehicle
 }
 
@@ -157,8 +157,8 @@ fn could_take_one_more(
   household = next?.household else return false
   load = register.Load { people: household.people, frail: household.frail }
   errand = trips.Errand { village, ready: running.ready_at(village), shelter, load }
+  _ = trips.fetch(start, errand, running.forecast.closings) catch _ { return false }
   household.people <= outcome.room(shelter)
-    and trips.fetch(start, errand, running.forecast.closings) is not none
 }
 
 fn pass_time(edit running: Drill, minutes: Int) {

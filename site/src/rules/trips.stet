@@ -1,6 +1,7 @@
 // A trip takes one load from a village to a shelter. Only this file can make one.
 import ./clock { Minute, dawn }
 import ./district { Bus, Place, Shelter, Village }
+import ./orders { Refusal }
 import ./register { Load }
 import ./routes { Closings, Route }
 
@@ -58,16 +59,17 @@ pub spec fn begins_at(trip: Trip, start: Start) -> Bool {
 // `ready` is when the village will have gathered.
 pub data Errand { village: Village, ready: Minute, shelter: Shelter, load: Load }
 
-pub fn fetch(start: Start, errand: Errand, closings: Closings) -> Trip? {
-  claim if result is some(trip) {
-    is_safe(trip, closings)
-      and begins_at(trip, start)
-      and (trip.village, trip.shelter, trip.load) == (errand.village, errand.shelter, errand.load)
-      and trip.pickup is some(pickup)
+pub fn fetch(start: Start, errand: Errand, closings: Closings) -> Trip fails Refusal {
+  claim if succeeds {
+    is_safe(result, closings)
+      and begins_at(result, start)
+      and (result.village, result.shelter, result.load)
+        == (errand.village, errand.shelter, errand.load)
+      and result.pickup is some(pickup)
       and pickup.boards >= errand.ready
   }
 
-  // No trip that would get the same people there safely is missed or beaten.
+  // No trip that would get the same people there safely by dawn is missed or beaten.
   claim every other: Trip {
     if is_safe(other, closings)
         and begins_at(other, start)
@@ -75,15 +77,17 @@ pub fn fetch(start: Start, errand: Errand, closings: Closings) -> Trip? {
           == (errand.village, errand.shelter, errand.load)
         and other.pickup is some(pickup)
         and pickup.boards >= errand.ready {
-      result is some(trip) and trip.delivery.arrives <= other.delivery.arrives
+      succeeds and result.delivery.arrives <= other.delivery.arrives
     }
   }
 
   Errand { village, ready, shelter, load } = errand
-  approach = try routes.between(start.place, village.place, start.minute, closings)
+  approach = routes.between(start.place, village.place, start.minute, closings)
+    else fail Refusal.no_safe_route
   boards = max(approach.arrives, ready)
-  delivery =
-    try routes.between(village.place, shelter.place, boards + boarding_minutes(load), closings)
+  delivery = routes.between(village.place, shelter.place, boards + boarding_minutes(load), closings)
+    else fail Refusal.no_safe_route
+  if delivery.arrives > dawn { fail Refusal.after_dawn }
   Trip { bus: start.bus, village, shelter, load, pickup: Pickup { approach, boards }, delivery }
 }
 

@@ -11,9 +11,7 @@ const errand = Errand {
 
 fn closing(times: [(Road, Minute)]) -> Closings { Closings { times: Map.of(times, pair => pair) } }
 
-fn fetched(wanted: Errand, closings: Closings) -> Trip {
-  fetch(at_temple, wanted, closings) else panic("there's a way")
-}
+fn fetched(wanted: Errand, closings: Closings) -> Trip { fetch(at_temple, wanted, closings) }
 
 test "a trip allows for the drive there, slow boarding, the drive back and unloading" {
   // It's 14 minutes each way, and boarding takes 11 and 6.
@@ -34,7 +32,16 @@ test "the way back avoids a road that closes during boarding" {
 
 test "there's no trip if the bus could get in but not out again" {
   shut = closing([(:pilgrims, 140), (:iron_bridge, 140), (:jak_grove, 140)])
-  expect fetch(at_temple, errand, shut) is none
+  expect fetch(at_temple, errand, shut) fails Refusal.no_safe_route
+}
+
+test "a trip may end at dawn, but not a minute later" {
+  expect fetched(Errand { ..errand, ready: dawn - 31 }, Closings {}).delivery.arrives == dawn
+  expect fetch(
+    at_temple,
+    Errand { ..errand, ready: dawn - 30 },
+    Closings {},
+  ) fails Refusal.after_dawn
 }
 
 test "the margin is the tightest of the roads that are still ahead" {

@@ -6,7 +6,7 @@ import ./trips { Errand }
 fn drive(until: Minute, road_closes: Minute = 999) -> (Vehicle, List<(Minute, Report)>) {
   var vehicle = Vehicle(:one), reports = List<(Minute, Report)>()
   errand = Errand { village: :dolatenna, ready: 20, shelter: :temple, load: Load { people: 20 } }
-  vehicle.assign(trips.fetch(vehicle.start(0), errand, Closings {}) else panic("there's a way"))
+  vehicle.assign(trips.fetch(vehicle.start(0), errand, Closings {}))
   closed = Closings { times: Map.of([road_closes], minute => (Road.pilgrims, minute)) }
   for now in 0..until {
     if vehicle.set_off(now, closed) is some(report) { reports.push((now, report)) }
