@@ -31,6 +31,8 @@ pub table Refusal | reason: Str {
   has_riders      | "That bus has people aboard."
   no_riders       | "That bus has nobody aboard."
   no_errand       | "That bus isn't on its way to a village."
+  not_boarding    | "That bus isn't boarding."
+  cannot_keep     | "It can leave with some of its households, but has to keep all who are aboard."
   nobody_waiting  | "Nobody there is still waiting for a bus."
   not_bookable    | "Those people have another bus, or there's no space for them."
   no_room         | "That shelter hasn't enough places left."

@@ -127,6 +127,13 @@ fn Load.add(edit self, position: Int, household: Household) {
   @frail += household.frail
 }
 
+// The first few of its households, with their figures as the census has them.
+pub fn Load.first(self, count: Int) -> Load {
+  var load = Load {}
+  for position in @households[..count] { load.add(position, census.households[position]) }
+  load
+}
+
 // Everyone who's on a bus, or booked on it.
 pub fn Register.load(self, bus: Bus) -> Load {
   claim adds_up(result, @entries.map(entry => entry.household))

@@ -21,6 +21,8 @@ pub type Vehicle {
   pub readonly free_at: Minute = 0,
   pub readonly motion: Motion = :parked,
   pub readonly duty: Duty = :idle,
+  // When its latest load began to board. A reroute's trip doesn't say.
+  pub readonly boarding_began: Minute = 0,
 }
   claim if @motion is :driving(leg) { @place == leg.to and @free_at == leg.leaves }
   claim if @motion is :backing(leg) { @place == leg.from }
@@ -109,7 +111,7 @@ pub fn Vehicle.set_off(edit self, now: Minute, closed: Closings) -> Report? {
   trip = copy try @trip()
   if now < @free_at { return none }
   if @duty is :fetching(_) and trip.pickup?.boards == now {
-    (@motion, @free_at) = (:parked, trip.delivery.departs)
+    (@motion, @boarding_began, @free_at) = (:parked, now, trip.delivery.departs)
     @duty = :carrying(trip)
     return :boarding
   }
