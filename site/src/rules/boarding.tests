@@ -1,7 +1,12 @@
 import ./census
+import ./clock { time_text }
 import ./district { Bus, Village }
 import ./drill { Drill }
+import ./nights { Night }
 import ./offers
+import ./planner
+import ./register { Tally }
+import ./schedule
 
 // A bus that has been sent at dusk, in the minute that its boarding is to begin.
 pub fn about_to_board(bus: Bus, village: Village) -> Drill {
@@ -46,5 +51,105 @@ test "at each minute, the choices are those that following the queue by half min
     expect choices(running, bus) == steps[max(aboard, 1) - 1..steps.size - 1].map(
       ((kept, minute)) => (kept, max(minute, running.now))
     )
+  }
+}
+
+// The drill at this minute, if the console's advice has been followed until then.
+pub fn advised_until(night: Night, minute: Minute) -> Drill {
+  var running = Drill(night)
+  while running.now < minute {
+    if running.has_news() { planner.follow_advice(edit running) }
+    running.tick()
+  }
+
+  running
+}
+
+fn times_of(running: Drill, bus: Bus) -> List<Text> {
+  route = running.vehicle(bus).trip()?.delivery else panic("it has a trip")
+  [time_text(route.departs), time_text(route.arrives)]
+}
+
+test "on night 191 at 22:30, Bus 2 has to keep five households, and can't wait for eight" {
+  var running = advised_until(:numbered(191), 270)
+  expect time_text(running.vehicle(:two).boarding_began) == "22:13"
+  expect running.tally() == Tally { at_home: 129, traveling: 73, sheltered: 176 }
+  expect running.give(:leave_early(:two, :school, 4)) fails Refusal.cannot_keep
+  expect choices(running, :two)[3] == (29, 274)
+  expect running.give(:leave_early(:two, :school, 8)) fails Refusal.no_safe_route
+
+  var at_once = copy running
+  at_once.give(:leave_early(:two, :school, 5))
+  expect at_once.register.load(:two).people == 19 and times_of(at_once, :two) == ["22:30", "22:51"]
+
+  running.give(:leave_early(:two, :school, 7))
+  expect running.tally() == Tally { at_home: 135, traveling: 67, sheltered: 176 }
+  expect running.register.room(:school) == 34 and times_of(running, :two) == ["22:32", "22:53"]
+  expect running.journal.notes.last()?.event.text()
+    == "Bus 2 is to leave early with 26 for Central school, leaving 6 at Pinnagolla."
+}
+
+test "a bus has to keep somebody and leave somebody, and has to be boarding" {
+  var running = about_to_board(:one, :ihalakele)
+  for bus in Bus.all {
+    expect running.give(:leave_early(bus, :temple, 1)) fails Refusal.not_boarding
+  }
+
+  running.tick()
+  all = running.register.load(:one).households.size
+  for kept in [Int.min_value(), -1, 0, all, all + 1, Int.max_value()] {
+    expect running.give(:leave_early(:one, :temple, kept)) fails Refusal.cannot_keep
+  }
+}
+
+test "a bus that has been rerouted or cut short can leave earlier still, by the same times" {
+  var running = about_to_board(:one, :ihalakele)
+  running.tick()
+  at_first = choices(running, :one)
+  running.give(:divert(:one, :school))
+  expect choices(running, :one) == at_first
+  running.give(:leave_early(:one, :factory, 4))
+  expect choices(running, :one) == at_first[..3]
+  running.give(:leave_early(:one, :temple, 2))
+
+  (people, leaves) = at_first[1]
+  running.run_until(leaves + 35)
+  expect running.tally() == Tally { at_home: 378 - people, sheltered: people }
+  expect schedule.settled(running, :one)[2..].map(it => (it.activity, it.from, it.until))
+    == [(vehicles.Activity.boarding, 50, leaves), (:carrying, leaves, leaves + 35)]
+}
+
+test "those who are left can be fetched by another bus, with no new warning to wait for" {
+  var running = about_to_board(:one, :dolatenna)
+  running.tick()
+  load = running.register.load(:one)
+  running.give(:leave_early(:one, :temple, 1))
+  trip = offers.preview(running, :two, :dolatenna, :school)
+  running.give(orders.for_trip(trip))
+  expect trip.load.households[0] == load.households[1]
+  expect trip.pickup is some(pickup) and pickup.boards == pickup.approach.arrives
+}
+
+test "a shelter needs room only for those who are kept" {
+  var running = Drill(:long_rain)
+  for (bus, village) in [(Bus.one, Village.dolatenna), (:two, :pinnagolla)] {
+    running.give(orders.for_trip(offers.preview(running, bus, village, :temple)))
+  }
+
+  running.run_until(100)
+  running.give(orders.for_trip(offers.preview(running, :three, :pinnagolla, :temple)))
+  running.give(orders.for_trip(offers.preview(running, :two, :nellimada, :school)))
+  running.run_until(131)
+  room = running.register.room(:temple)
+  offered = early_departures(running.vehicle(:two), running.now).map(it => it.load)
+  expect offered.any(load => load.people <= room) and offered.any(load => load.people > room)
+  for load in offered {
+    var trial = copy running
+    trial.give(:leave_early(:two, :temple, load.households.size)) catch refusal {
+      expect refusal == :no_room and load.people > room
+      continue
+    }
+
+    expect trial.register.room(:temple) == room - load.people
   }
 }

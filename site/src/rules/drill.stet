@@ -1,5 +1,6 @@
 // One night's drill. It changes only by a minute passing or by an order, so it can be replayed from
 // its night and its orders.
+import ./boarding
 import ./census
 import ./clock { Minute, dawn }
 import ./district { Bus, Road, Shelter, Village }
@@ -9,7 +10,7 @@ import ./journal { Journal }
 import ./nights { Night }
 import ./orders { Given, Order, Refusal }
 import ./register { Register, Tally }
-import ./trips { Errand, Trip }
+import ./trips { Errand, Start, Trip }
 import ./vehicles { Duty, Report, Vehicle }
 import ./ways_out
 import ./weather { Weather }
@@ -175,6 +176,7 @@ pub fn Drill.give(edit self, order: Order) fails Refusal {
     :fetch(bus, village, shelter, households) => @send(bus, village, shelter, households)
     :divert(bus, shelter) => @divert(bus, shelter)
     :call_off(bus) => @call_off(bus)
+    :leave_early(bus, shelter, kept) => @leave_early(bus, shelter, kept)
   }
 
   @orders.push(Given { minute: @now, order })
@@ -240,7 +242,8 @@ pub fn Drill.diversion(self, bus: Bus, shelter: Shelter) -> Trip {
   vehicle = @vehicle(bus)
   riders = vehicle.riders() else fail Refusal.no_riders
   if not @register.can_divert(bus, shelter) { fail Refusal.no_room }
-  riders.diverted(vehicle.start(@now), shelter, @forecast.closings) else fail Refusal.no_safe_route
+  riders.diverted(riders.load, vehicle.start(@now), shelter, @forecast.closings)
+    else fail Refusal.no_safe_route
 }
 
 fn Drill.divert(edit self, bus: Bus, shelter: Shelter) {
@@ -261,6 +264,27 @@ fn Drill.divert(edit self, bus: Bus, shelter: Shelter) {
 
   @fleet[Int(bus)].assign(trip)
   @journal.note(@now, :diverted(bus, shelter))
+}
+
+// The trip that a boarding bus would be put on, if it kept only its first `kept` households.
+pub fn Drill.early_trip(self, bus: Bus, shelter: Shelter, kept: Int) -> Trip {
+  vehicle = @vehicle(bus)
+  riders = vehicle.riders() else fail Refusal.not_boarding
+  boarding.Departure { load, leaves } = boarding.cut_short(vehicle, @now, kept)
+  var lightened = copy @register
+  lightened.leave_behind(bus, load.households)
+  if not lightened.can_divert(bus, shelter) { fail Refusal.no_room }
+  start = Start { bus, place: vehicle.place, minute: leaves }
+  riders.diverted(load, start, shelter, @forecast.closings) else fail Refusal.no_safe_route
+}
+
+fn Drill.leave_early(edit self, bus: Bus, shelter: Shelter, kept: Int) {
+  trip = @early_trip(bus, shelter, kept)
+  left = @register.load(bus).people - trip.load.people
+  @register.leave_behind(bus, trip.load.households)
+  @register.divert(bus, shelter)
+  @journal.note(@now, :cut_short(bus, trip.village, shelter, trip.load.people, left))
+  @fleet[Int(bus)].leave_early(trip)
 }
 
 fn Drill.call_off(edit self, bus: Bus) {

@@ -8,6 +8,7 @@ pub type Event =
   | sent(Bus, Village, Shelter, people: Int)
   | diverted(Bus, Shelter)
   | called_off(Bus)
+  | cut_short(Bus, Village, Shelter, people: Int, left: Int)
   | delivered(Bus, Village, Shelter, people: Int)
   | blocked(Bus, Road)
   | closed(Road)
@@ -39,6 +40,7 @@ pub fn Event.text(self) -> Text {
       "{bus.title()} is sent to take {people} from {village.title()} to {shelter.title()}."
     :diverted(bus, shelter) => "{bus.title()} is rerouted to {shelter.title()}."
     :called_off(bus) => "{bus.title()} is called off."
+    :cut_short(bus, village, shelter, people, left) => "{bus.title()} is to leave early with {people} for {shelter.title()}, leaving {left} at {village.title()}."
     :delivered(bus, village, shelter, people) =>
       "{bus.title()} brings {people} from {village.title()} to {shelter.title()}."
     :blocked(bus, road) => "{bus.title()} is stopped by the closure of {road.title}."

@@ -9,13 +9,15 @@ pub type Order =
   | fetch(bus: Bus, village: Village, shelter: Shelter, households: List<Int>)
   | divert(bus: Bus, shelter: Shelter)
   | call_off(bus: Bus)
+  // A bus that's boarding keeps only the first `kept` households of its load.
+  | leave_early(bus: Bus, shelter: Shelter, kept: Int)
 
 pub data Given is Json { minute: Minute, order: Order }
 
 pub fn Order.bus(self) -> Bus? {
   match self {
     :warn(_) => none
-    :fetch(bus, _, _, _) | :divert(bus, _) | :call_off(bus) => bus
+    :fetch(bus, _, _, _) | :divert(bus, _) | :call_off(bus) | :leave_early(bus, _, _) => bus
   }
 }
 

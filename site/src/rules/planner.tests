@@ -67,7 +67,13 @@ test "a bus is in trouble if it would get off a road in the very minute that it 
 }
 
 // What a coordinator might do, wisely or not.
-type Move = wait(u8) | send(Bus, Village, Shelter) | call_off(Bus) | warn(Village) | take_advice
+type Move =
+  | wait(u8)
+  | send(Bus, Village, Shelter)
+  | call_off(Bus)
+  | warn(Village)
+  | leave_early(Shelter, choice: u8)
+  | take_advice
 
 fn make(edit running: Drill, move: Move) {
   order: Order = match move {
@@ -93,6 +99,17 @@ fn make(edit running: Drill, move: Move) {
       running.give(orders.for_trip(trip))
       expect running.vehicle(bus).trip() == trip
       return
+    }
+    :leave_early(shelter, choice) => {
+      // This waits for some bus to be boarding, which would seldom be so by chance.
+      while running.fleet.any(it => it.duty is :fetching(_))
+          and not running.fleet.any(it => it.activity(running.now) == :boarding)
+          and not running.is_over() {
+        pass_time(edit running, 1)
+      }
+
+      vehicle = running.fleet.first_where(it => it.activity(running.now) == :boarding) else return
+      :leave_early(vehicle.bus, shelter, choice % 8)
     }
     :call_off(bus) => :call_off(bus)
     :warn(village) => :warn(village)

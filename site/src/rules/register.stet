@@ -36,7 +36,7 @@ pub type Register { pub readonly entries: List<Entry> }
     @entries.sum(entry => entry.places(shelter)) <= shelter.capacity
   }
   claim every bus: Bus { @entries.sum(entry => entry.seats(bus)) <= bus.seats }
-  claim every method { follows((old self).entries, @entries) }
+  claim every method except [leave_behind] { follows((old self).entries, @entries) }
 
 // Nobody is added, lost or changed, and people only ever move on toward a shelter.
 spec fn follows(before: [Entry], after: [Entry]) -> Bool {
@@ -275,6 +275,25 @@ pub fn Register.board(edit self, bus: Bus) {
   for edit entry in @entries {
     if entry.standing is :booked(by, shelter) and by == bus {
       entry.standing = :riding(bus, shelter)
+    }
+  }
+}
+
+// Sends home those whom a bus isn't keeping. This is the only step back from traveling.
+pub fn Register.leave_behind(edit self, bus: Bus, kept: [Int]) {
+  claim @entries.map(it => it.household) == (old @entries).map(it => it.household)
+  claim every i, was in old @entries {
+    @entries[i].standing
+      == if was.standing is :riding(by, _) and by == bus and not kept.has(i) {
+        :home
+      } else {
+        was.standing
+      }
+  }
+
+  for position, edit entry in @entries {
+    if entry.standing is :riding(by, _) and by == bus and not kept.has(position) {
+      entry.standing = :home
     }
   }
 }

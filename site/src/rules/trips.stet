@@ -91,12 +91,18 @@ pub fn fetch(start: Start, errand: Errand, closings: Closings) -> Trip fails Ref
   Trip { bus: start.bus, village, shelter, load, pickup: Pickup { approach, boards }, delivery }
 }
 
-// A new way on for the people who are aboard.
-pub fn Trip.diverted(self, start: Start, shelter: Shelter, closings: Closings) -> Trip? {
+// A new way on for the people who are aboard, who are the trip's load or the first part of it.
+pub fn Trip.diverted(
+  self,
+  load: Load,
+  start: Start,
+  shelter: Shelter,
+  closings: Closings,
+) -> Trip? {
   claim if result is some(trip) {
     is_safe(trip, closings)
       and begins_at(trip, start)
-      and (trip.village, trip.shelter, trip.load) == (@village, shelter, @load)
+      and (trip.village, trip.shelter, trip.load) == (@village, shelter, load)
       and trip.pickup is none
   }
 
@@ -108,7 +114,7 @@ pub fn Trip.diverted(self, start: Start, shelter: Shelter, closings: Closings) -
   }
 
   delivery = try routes.between(start.place, shelter.place, start.minute, closings)
-  Trip { bus: start.bus, village: @village, shelter, load: @load, pickup: none, delivery }
+  Trip { bus: start.bus, village: @village, shelter, load, pickup: none, delivery }
 }
 
 pub fn Trip.legs(self) -> List<routes.Leg> {

@@ -16,7 +16,7 @@ pub type Report = boarding | arrived(Trip) | blocked(Road)
 pub type Vehicle {
   pub readonly bus: Bus,
   // A bus finishes the road that it's on, or the boarding that it has begun, before it does
-  // anything else. These say where and when that will be.
+  // anything else. These say where and when that will be. Only boarding can be cut short.
   pub readonly place: Place,
   pub readonly free_at: Minute = 0,
   pub readonly motion: Motion = :parked,
@@ -83,6 +83,14 @@ pub fn Vehicle.assign(edit self, take trip: Trip) {
 
   proof routes.goes_on(if trip.pickup is some(pickup) { pickup.approach } else { trip.delivery })
   @duty = if trip.pickup is none { :carrying(trip) } else { :fetching(trip) }
+}
+
+// Ends its boarding in the minute that this trip sets out.
+pub fn Vehicle.leave_early(edit self, take trip: Trip) {
+  proved require @motion == :parked
+
+  @free_at = trip.delivery.departs
+  @assign(trip)
 }
 
 // Gives up the trip. Anyone who's aboard stays aboard.
