@@ -43,6 +43,14 @@ pub fn follow_until(tab: BrowserTab, words: Str) {
   }
 }
 
+// The same, until the clock stops at this time.
+pub fn follow_to(tab: BrowserTab, time: Str) {
+  while clock_text(tab) != time {
+    expect tab.is_visible(role(:button, "Skip ahead"))
+    for key in ["a", "s"] { tab.press(key) }
+  }
+}
+
 pub fn follow_until_dawn(tab: BrowserTab) { follow_until(tab, "words that never come") }
 
 pub fn skip_to_dawn(tab: BrowserTab) {

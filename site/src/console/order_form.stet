@@ -1,6 +1,7 @@
 // The form in which the coordinator gives a bus an order of their own.
 import widgets/dialog
 import widgets/toasts
+import ../rules/boarding
 import ../rules/clock { time_text }
 import ../rules/district { Bus, Shelter, Village }
 import ../rules/offers
@@ -15,17 +16,31 @@ var bus = Bus.one
 var village = Village.ihalakele
 var shelter = Shelter.temple
 
+// How many households a boarding bus is to keep, if it isn't to wait for them all.
+var kept: Int? = none
+
 live vehicle = session.current.vehicle(@bus)
 live is_loaded = @vehicle.riders() is not none
+live departures = boarding.early_departures(@vehicle, session.current.now)
+
+// This lapses if another tab runs the clock on until the choice is gone.
+live early = @departures.first_where(it => it.load.households.size == @kept)
 
 type Answer = possible(Trip) | refused(Refusal)
 
-fn answer_for(wanted: Shelter) -> Answer {
-  trip = offers.preview(session.current, @bus, @village, wanted) catch refusal {
-    return :refused(refusal)
-  }
+fn trip_to(wanted: Shelter) -> Trip fails Refusal {
+  departure = @early else return offers.preview(session.current, @bus, @village, wanted)
+  session.current.early_trip(@bus, wanted, departure.load.households.size)
+}
 
+fn answer_for(wanted: Shelter) -> Answer {
+  trip = trip_to(wanted) catch refusal { return :refused(refusal) }
   :possible(trip)
+}
+
+fn order_for(trip: Trip) -> Order {
+  if @early is none { return orders.for_trip(trip) }
+  :leave_early(trip.bus, trip.shelter, trip.load.households.size)
 }
 
 // The form begins with the bus's present trip, or else its next, or else the most urgent village.
@@ -55,7 +70,7 @@ pub fn open_for_village(chosen: Village) {
 // The clock stops, so that the trip doesn't change while it's being read.
 fn open(first_bus: Bus, first_village: Village) {
   session.pause()
-  (@bus, @village, @is_open) = (first_bus, first_village, true)
+  (@bus, @village, @kept, @is_open) = (first_bus, first_village, none, true)
   suggest_shelter()
 }
 
@@ -67,8 +82,8 @@ task close_at_dawn {
 }
 
 fn suggest_shelter() {
-  best = offers.best_shelter(it => offers.preview(session.current, @bus, @village, it))
-  @shelter = best?.shelter else @shelter
+  best = offers.best_shelter(it => trip_to(it))
+  @shelter = best?.shelter else @vehicle.riders()?.shelter else @shelter
 }
 
 fn give(order: Order) {
@@ -80,12 +95,13 @@ pub view OrderForm() {
   if @is_open {
     answer = answer_for(@shelter)
     <dialog.Dialog class="order-form" aria-label="Give an order" on.close={@is_open = false}>
-      <form on.submit={if answer is :possible(trip) { give(orders.for_trip(trip)) }}>
+      <form on.submit={if answer is :possible(trip) { give(order_for(trip)) }}>
         <h2>
           if @is_loaded { "Reroute {@bus.title()}" } else { "Send {@bus.title()}" }
         </h2>
         <BusChoice/>
         if not @is_loaded { <VillageChoice/> }
+        if not @departures.is_empty() { <KeptChoice/> }
         <ShelterChoice/>
         <div class="answer" role="status">
           match answer {
@@ -131,7 +147,7 @@ view BusChoice() {
         detail={wording.status_text(it, session.current.now)}
         is_chosen={it.bus == @bus}
         on.choose={
-          @bus = it.bus
+          (@bus, @kept) = (it.bus, none)
           suggest_shelter()
         }
       />
@@ -155,6 +171,31 @@ view VillageChoice() {
         }
       />
     }
+  </fieldset>
+}
+
+view KeptChoice() {
+  riders = @vehicle.riders() else return
+
+  <fieldset class="kept">
+    <legend>"Who goes"</legend>
+    for it in @departures key it.load.households.size {
+      count = it.load.households.size
+      <Choice
+        group="kept"
+        title={it.load.people.with_noun("person", "people")}
+        detail="{count.with_noun("household", "households")} · leaves {time_text(it.leaves)}"
+        is_chosen={it == @early}
+        on.choose={@kept = count}
+      />
+    }
+    <Choice
+      group="kept"
+      title="All {riders.load.people}"
+      detail="leaves {time_text(@vehicle.free_at)}"
+      is_chosen={@early is none}
+      on.choose={@kept = none}
+    />
   </fieldset>
 }
 
@@ -183,6 +224,12 @@ view Consequences(trip: Trip) {
   if not session.current.warnings.has(trip.village) {
     <p class="note">
       "This also warns {trip.village.title()}, which takes {trip.village.gathering} min to gather."
+    </p>
+  }
+  if @early is some(departure) and @vehicle.riders() is some(riders) {
+    left = riders.load.people - trip.load.people
+    <p class="note">
+      "It leaves early, at {time_text(departure.leaves)}, with {left} left at {trip.village.title()}."
     </p>
   }
   if @vehicle.duty is :fetching(present) {

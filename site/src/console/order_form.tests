@@ -1,5 +1,7 @@
 import test_tabs { BrowserTab, css, role, wait }
-import ../driving { clock_text, open_console, open_saved, run_for, skip_to_dawn }
+import ../driving {
+  clock_text, follow_to, head_count, open_console, open_saved, run_for, skip_to_dawn,
+}
 
 with test_tabs
 
@@ -123,4 +125,86 @@ test "at 05:20 the same trip is refused because of dawn" {
   tab = ask_for_nellimada(680)
   expect answer(tab) == ["That trip wouldn't reach the shelter by dawn, at 06:00."]
     and tab.is_disabled("Give the order")
+}
+
+fn kept_choices(tab: BrowserTab) -> List<Text> { tab.texts(css(".kept :is(strong, small)")) }
+
+test "on Cloudburst at 22:10, Bus 1 can be told to leave with eight of its ten" {
+  set_time_limit(120s)
+  tab = open_console(night: "Cloudburst")
+  follow_to(tab, "22:10")
+  expect head_count(tab) == ["192", "34", "152"]
+  tab.click("Give Bus 1 an order")
+  expect kept_choices(tab) == [
+    "3 people",
+    "1 household · leaves 22:12",
+    "8 people",
+    "2 households · leaves 22:16",
+    "All 10",
+    "leaves 22:19",
+  ]
+  expect tab.is_checked(role(:radio, "All 10")) and tab.is_disabled("Give the order")
+
+  for choice in ["Tea factory", "8 people"] { tab.click(role(:radio, choice)) }
+  expect answer(tab)[..2] == ["8 from Wetakeiya to Tea factory", "Arrives 22:34"]
+  expect answer(tab).last() == "It leaves early, at 22:16, with 2 left at Wetakeiya."
+  tab.click("Give the order")
+  expect head_count(tab) == ["194", "32", "152"] and tab.texts(css(".room"))[2] == "42 of 110 free"
+  expect tab.texts(css("[data-bus=one] :is(.doing, .when)"))
+    == ["Boarding at Wetakeiya until 22:16", "Arrives 22:34"]
+  expect tab.count(css(".lane.bus-one .is-boarding[data-tip$='22:16']")) == 1
+  tab.click("Log")
+  expect tab.texts(css(".log li"))[0]
+    == "22:10 Bus 1 is to leave early with 8 for Tea factory, leaving 2 at Wetakeiya."
+}
+
+test "on night 191, an early departure is kept by a reload and by looking back" {
+  set_time_limit(120s)
+  tab = open_saved(`{"night":{"numbered":191}}`)
+  follow_to(tab, "22:30")
+  tab.click("Give Bus 2 an order")
+  expect kept_choices(tab)[..2] == ["19 people", "5 households · leaves 22:30"]
+  tab.click(role(:radio, "19 people"))
+  expect answer(tab)[..2] == ["19 from Pinnagolla to Central school", "Arrives 22:51"]
+  tab.click(role(:radio, "29 people"))
+  expect answer(tab) == [Refusal.no_safe_route.reason] and tab.is_disabled("Give the order")
+  tab.click(role(:radio, "26 people"))
+  tab.click("Give the order")
+
+  run_for(tab, 1)
+  tab.reload()
+  expect clock_text(tab) == "22:31" and head_count(tab) == ["135", "67", "176"]
+  expect tab.texts(css(".room"))[1] == "34 of 150 free"
+  expect tab.texts(css("[data-bus=two] :is(.doing, .when)"))
+    == ["Boarding at Pinnagolla until 22:32", "Arrives 22:53"]
+
+  skip_to_dawn(tab)
+  tab.type("Time of night", "271")
+  expect tab.texts(css(".scrubber dd")) == ["135", "67", "176"]
+  expect tab.count(css(".lane.bus-two [data-tip='Boarding, 22:13–22:32']")) == 1
+}
+
+test "a choice of households isn't carried over to another bus, or to the next form" {
+  tab = open_console()
+  tab.click("Follow the advice")
+  run_for(tab, 51)
+  tab.click("Give Bus 1 an order")
+  tab.click(css(".kept label:first-of-type input"))
+  tab.click(role(:radio, "Bus 2"))
+  expect tab.is_checked(role(:radio, "All 15"))
+  tab.click(css(".kept label:first-of-type input"))
+  tab.click("Cancel")
+  tab.click("Give Bus 1 an order")
+  expect tab.is_checked(role(:radio, "All 29"))
+}
+
+test "a choice of households lapses if another tab runs the clock past it" {
+  tab = open_console()
+  tab.click("Send Bus 1")
+  run_for(tab, 51)
+  tab.click("Give Bus 1 an order")
+  tab.click(css(".kept label:first-of-type input"))
+  run_for(test_tabs.open_tab("/"), 20)
+  expect tab.is_checked(role(:radio, "All 29"))
+    and answer(tab)[0] == "29 from Ihalakele to Temple hall"
 }
