@@ -20,23 +20,15 @@ tried only in Chromium.
 The brief doesn't settle these, and each could teach a team the wrong lesson. The counts are from playing the
 set nights and nights 1 to 500 by the console's advice.
 
-1. **Should a bus be able to turn back in the middle of a road?** Today it can't, so a forecast that closes the
-   road under it doesn't flag it or stop the clock, and the plan counts its riders as arriving. Only its card
-   warns. That happens to a loaded bus on 72 of the 503 nights, and on 27 the road really does close under it
-   (night 4, 23:50). The alternative is an order to turn back, and a stop for it.
-2. **Should boarding be cut short when the way out is closing?** Today it never is. On night 8, Bus 1 boards at
-   Wetakeiya until 21:45, though from 21:30 the console forecasts a last departure of 21:42. That strands a
-   bus on 12 nights. The alternative is an order to leave at once with those who are aboard.
-3. **Should a bus that's cut off keep its shelter places?** Today its riders count as on the way until dawn. On
-   night 225 that holds 28 places while the shelters fill. The alternative is to free them once no road is left.
-4. **Should the page ask before it replaces a finished night?** Today "Try this night again", "Take over from
+1. **Should the page ask before it replaces a finished night?** Today "Try this night again", "Take over from
    here" and a new drill each replace it at once, with its review.
 
 ## How to use it
 
 1. Choose one of three set nights, or a numbered one, which is the same for any team that enters that number.
 2. **Warn** a village, so that it starts to gather. **Send** or **Reroute** a bus as the console proposes,
-   or give your own order from a village's bus button or a bus's pencil.
+   or give your own order from a village's bus button or a bus's pencil. The pencil of a bus that's boarding
+   also lets it **leave early**, with only its first few households.
 3. **Run** the clock or **Skip ahead**. It stops when something new needs you.
 4. At dawn, review who reached shelter and which warnings came too late, and compare your night with the
    console's own. Drag back to any minute to see what you knew, and take over from there.
@@ -111,10 +103,19 @@ A safe route is safe by the forecast, and the forecast can be wrong. That's what
   the bus arrives. There are 28 fewer places than people.
 - **Warnings.** A village needs 30 to 55 minutes to gather, and sending a bus warns it too. A village that wasn't
   cleared was warned too late if it couldn't then gather and fill a bus before its real last departure.
-- **Buses.** One finishes its road or its boarding before it takes a new order, and backs out if the road closes
-  under it. It isn't rerouted unless you say so. Its riders stay aboard if it's stopped, and the clock stops if
-  it then has another way. If it's rerouted to the shelter where it's standing, they count as sheltered a minute
-  later. A loaded bus can't be given its next trip until it has arrived.
+- **Buses.** One finishes its road before it takes a new order, and its boarding too unless it's told to leave
+  early. It doesn't turn back in mid-road, but backs out if the road closes under it. It isn't rerouted unless you
+  say so. Its riders stay aboard if it's stopped, and keep their shelter places even if it's cut off. The clock
+  stops if it then has another way. If it's rerouted to the shelter where it's standing, they count as sheltered a
+  minute later. A loaded bus can't be given its next trip until it has arrived.
+- **Leaving early.** Households board in the load's order, and the first few take as long as a load of just those
+  would. Any bus that's boarding can be told to keep only those, for any shelter that has room for them, however
+  late it would arrive. It keeps at least one household, and each that's fully aboard. It leaves once they're all
+  aboard, or at once if they are, by the quickest safe route. The others are at home again, with their places
+  freed, and need no new warning.
+  - If only that gives a bus a safe way, the clock stops, and the banner and its card give the most people that it
+    could take and when it would leave. It stops again if either of those has changed by the next news. The advice
+    never orders it, since leaving people behind is your decision.
 - **Dawn.** A trip to fetch people leaves households behind until it can arrive by 06:00, as it does for a closing
   road. The refusal names dawn if some load has a safe route, but none arrives in time. A loaded bus may be
   rerouted however late it would arrive, and a latest safe departure takes no account of dawn.

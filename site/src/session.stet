@@ -92,7 +92,7 @@ task run_clock {
 
 fn pass_minute(may_stop: Bool) {
   @current.tick()
-  if not @current.has_news() { return }
+  if not concerns.are_due(@current) { return }
   if may_stop {
     @stopped_for = @open_concerns.filter(concern => not @seen.has(concern))
   }

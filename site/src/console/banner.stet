@@ -5,8 +5,9 @@ import ../rules/concerns
 import ../session
 
 pub view Banner() {
-  live pressing =
-    session.open_concerns.filter(it => it.is_about_orders() or session.stopped_for.has(it))
+  live pressing = session.open_concerns.filter(
+    it => it.is_about_orders() or it is :can_leave_early(_, _, _) or session.stopped_for.has(it)
+  )
 
   <div
     class="banner"

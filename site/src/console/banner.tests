@@ -1,5 +1,7 @@
-import test_tabs { css, open_blank_tab, wait }
-import ../driving { banner_text, clock_text, follow_until, head_count, open_console }
+import test_tabs { css, open_blank_tab, role, wait }
+import ../driving {
+  banner_text, clock_text, follow_to, follow_until, head_count, open_console, open_saved,
+}
 
 with test_tabs
 
@@ -72,6 +74,51 @@ test "a bus that's rerouted while the clock runs stops it again if the new route
   tab.click("Follow the advice")
   wait(1m)
   expect clock_text(tab) == "22:00" and banner_text(tab) == "Bus 1 is no longer on a safe route."
+}
+
+const early_way =
+  "Bus 1 can leave early, with 8 people at 22:16, but can't safely wait for everyone."
+
+test "the clock stops for a bus whose only safe way is to leave early, which the advice doesn't order" {
+  set_time_limit(120s)
+  tab = open_console(night: "Cloudburst")
+  follow_until(tab, "leave early")
+  expect clock_text(tab) == "22:10" and tab.count(css(".banner.grave")) == 1
+  expect banner_text(tab).starts_with(early_way) and not banner_text(tab).contains("no safe way")
+  expect tab.texts(css("[data-bus=one] .remark")) == [early_way]
+
+  tab.press("a")
+  tab.reload()
+  expect banner_text(tab) == early_way and head_count(tab) == ["192", "34", "152"]
+
+  for target in ["Choose who goes on Bus 1", "8 people", "Give the order"] { tab.click(target) }
+  expect not banner_text(tab).contains(early_way) and tab.count(css(".trouble")) == 0
+}
+
+test "the clock stops as soon as a bus that was left on a failing trip begins to board" {
+  tab = open_saved(`{"night":{"numbered":5},"now":220}`)
+  tab.click("Send a bus to Kurinjimalai")
+  for choice in ["Temple hall", "Give the order"] { tab.click(choice) }
+  while clock_text(tab) < "22:45" { tab.click("Skip ahead") }
+  expect clock_text(tab) == "22:45"
+    and banner_text(tab).starts_with("Bus 1 can leave early, with 9 people at 22:55")
+}
+
+test "a boarding bus whose village's last departure has passed still has no safe way" {
+  set_time_limit(120s)
+  tab = open_saved(`{"night":{"numbered":1}}`)
+  follow_to(tab, "01:50")
+  expect tab.texts(css("li[data-village=nellimada] .latest")) == ["01:47"]
+  expect banner_text(tab).contains("There's no safe way to a shelter for the people on Bus 3.")
+  tab.click("Give Bus 3 an order")
+  households = tab.texts(css(".kept strong"))
+  expect households.size > 1
+  for kept in households {
+    for shelter in ["Temple hall", "Central school", "Tea factory"] {
+      for choice in [kept[..], shelter] { tab.click(role(:radio, choice)) }
+      expect tab.is_disabled("Give the order")
+    }
+  }
 }
 
 test "the clock can be told not to stop" {

@@ -1,5 +1,6 @@
 // Each bus: what it's doing, and what the console proposes for it.
 import icons { Icon }
+import ../rules/concerns
 import ../rules/district { Bus }
 import ../rules/orders { Order }
 import ../rules/planner
@@ -44,6 +45,17 @@ view BusCard(vehicle: Vehicle) {
     } else if session.plan.next_trip(@bus) is not none
         and (@is_in_trouble or vehicle.duty == :idle) {
       <p class="remark">"Its next order depends on another bus's reroute, so settle that first."</p>
+    } else if session.open_concerns.first_where(it => it.is_early_way_for(@bus)) is some(concern) {
+      <div class="proposal">
+        <p class="remark">{concerns.summary([concern])}</p>
+        <button
+          class="small accept"
+          aria-label="Choose who goes on {@bus.title()}"
+          on.click={order_form.open_for_bus(@bus)}
+        >
+          "Choose who goes"
+        </button>
+      </div>
     } else if @is_in_trouble {
       <p class="remark">{no_way_text(vehicle)}</p>
     } else if vehicle.duty == :idle {

@@ -1,7 +1,8 @@
 // The things that call for the coordinator's attention. The clock stops when there's a new one.
-import ./clock
+import ./clock { Minute, time_text }
 import ./district { Bus, Gauge, Village }
 import ./drill { Drill }
+import ./offers
 import ./planner { Plan }
 import ./register
 import ./vehicles { Vehicle }
@@ -11,6 +12,8 @@ pub type Concern =
   // A loaded bus that a road has stopped, and that has another way. That's new even if the
   // coordinator knew of its trouble, and chose to let it drive on.
   | stopped(Bus)
+  // A boarding bus whose only safe way is to leave early, with the most people that it could take.
+  | can_leave_early(Bus, people: Int, leaves: Minute)
   // A loaded bus that has no safe route at all. If it gets one again, that's a new concern.
   | no_way_on(Bus)
   | falling_short(Village)
@@ -24,6 +27,7 @@ pub fn concerns(drill: Drill, plan: Plan) -> List<Concern> {
   claim every vehicle in drill.fleet {
     if planner.needs_new_route(drill, vehicle) {
       result.has(:no_way_on(vehicle.bus))
+        or result.any(it => it.is_early_way_for(vehicle.bus))
         or result.has(
           if vehicle.duty is :stuck(_) { :stopped(vehicle.bus) } else { :in_trouble(vehicle.bus) }
         )
@@ -45,7 +49,7 @@ pub fn concerns(drill: Drill, plan: Plan) -> List<Concern> {
 
   var found = List<Concern>()
   for vehicle in drill.fleet {
-    if planner.is_in_trouble(drill, vehicle) { found.push(trouble_of(vehicle, plan)) }
+    if planner.is_in_trouble(drill, vehicle) { found.push(trouble_of(drill, vehicle, plan)) }
   }
 
   for way in drill.forecast.ranking {
@@ -72,10 +76,29 @@ pub fn concerns(drill: Drill, plan: Plan) -> List<Concern> {
   found
 }
 
-fn trouble_of(vehicle: Vehicle, plan: Plan) -> Concern {
+fn trouble_of(drill: Drill, vehicle: Vehicle, plan: Plan) -> Concern {
   bus = vehicle.bus
-  if vehicle.riders() is not none and plan.next_trip(bus) is none { return :no_way_on(bus) }
+  if vehicle.riders() is not none and plan.next_trip(bus) is none {
+    early = offers.largest_early_trip(drill, bus) else return :no_way_on(bus)
+    return :can_leave_early(bus, early.load.people, early.delivery.departs)
+  }
+
   if vehicle.duty is :stuck(_) { :stopped(bus) } else { :in_trouble(bus) }
+}
+
+// Whether to look for new concerns this minute. That a bus has begun to board is no news, unless it
+// now has to leave early, which can't wait for the next round of reports.
+pub fn are_due(drill: Drill) -> Bool {
+  drill.has_news()
+    or drill.fleet.any(
+      vehicle => vehicle.boarding_began + 1 == drill.now
+        and planner.is_in_trouble(drill, vehicle)
+        and trouble_of(drill, vehicle, Plan(drill)).is_early_way_for(vehicle.bus)
+    )
+}
+
+pub fn Concern.is_early_way_for(self, bus: Bus) -> Bool {
+  self is :can_leave_early(boarding, _, _) and boarding == bus
 }
 
 // Whether the console has an order to propose for it.
@@ -84,7 +107,11 @@ pub fn Concern.is_about_orders(self) -> Bool {
 }
 
 pub fn Concern.is_grave(self) -> Bool {
-  self is :in_trouble(_) | :stopped(_) | :no_way_on(_) | :falling_short(_)
+  self is :in_trouble(_)
+    | :stopped(_)
+    | :can_leave_early(_, _, _)
+    | :no_way_on(_)
+    | :falling_short(_)
 }
 
 // Says the concerns in a few sentences, with those of one kind together.
@@ -102,6 +129,7 @@ pub fn summary(pressing: [Concern]) -> Text {
 fn Concern.subject(self) -> Text {
   match self {
     :in_trouble(bus) | :stopped(bus) | :no_way_on(bus) | :bus_free(bus) => bus.title()
+    :can_leave_early(bus, _, _) => bus.title()
     :falling_short(village) | :warning_due(village) => village.title()
     :gauge_silent(gauge) => gauge.title
   }
@@ -112,6 +140,10 @@ fn Concern.phrase(self, subjects: Str, count: Int) -> Text {
   match self {
     :in_trouble(_) => "{subjects} {verb} no longer on a safe route."
     :stopped(_) => "{subjects} {verb} stopped by a closed road, with people aboard."
+    :can_leave_early(_, people, leaves) => {
+      load = people.with_noun("person", "people")
+      "{subjects} can leave early, with {load} at {time_text(leaves)}, but can't safely wait for everyone."
+    }
     :no_way_on(_) => "There's no safe way to a shelter for the people on {subjects}."
     :falling_short(_) => "The plan can't get everyone out of {subjects}."
     :gauge_silent(_) => "{subjects} {verb} not reporting, so the times there are guesses."

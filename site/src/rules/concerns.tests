@@ -1,3 +1,4 @@
+import ./district { Shelter }
 import ./nights
 import ./offers
 import ./orders
@@ -92,4 +93,60 @@ test "a loaded bus that's stopped with no way on is the gravest concern" {
 
   expect summary(now_open(running)[..1])
     == "There's no safe way to a shelter for the people on Bus 1."
+}
+
+// The people and the departure of the trip that an order puts its bus on, if it's accepted.
+fn outcome_of(running: Drill, bus: Bus, order: orders.Order) -> (Int, Minute)? {
+  var trial = copy running
+  trial.give(order) catch _ { return none }
+  trial.vehicle(bus).trip().map(trip => (Int(trip.load.people), trip.delivery.departs))
+}
+
+// The most that a bus can take by leaving early, if nothing else helps. This tries every order.
+fn only_way(running: Drill, bus: Bus) -> (Int, Minute)? {
+  if not planner.is_in_trouble(running, running.vehicle(bus)) { return none }
+  var ways = List<(Int, Minute)>()
+  for shelter in Shelter.all {
+    if outcome_of(running, bus, :divert(bus, shelter)) is not none { return none }
+    for kept in 0..=bus.seats {
+      if outcome_of(running, bus, :leave_early(bus, shelter, kept)) is some(way) { ways.push(way) }
+    }
+  }
+
+  ways.max()
+}
+
+test "a bus is said to have to leave early just when it does, and from the first minute" {
+  set_time_limit(120s)
+  var at_reports = 0, between_reports = 0
+  for seed in 1..=30 {
+    // This coordinator starts late, and then never changes a trip.
+    var running = drill.replay(:numbered(seed), [], 160 + seed % 4 * 20)
+    for bus in Bus.all {
+      village = Village.all[(seed + 2 * Int(bus)) % Village.all.size]
+      trip = offers.preview(running, bus, village, :school) catch _ { continue }
+      running.give(orders.for_trip(trip))
+    }
+
+    var before = List<Bus>()
+    while running.now < 320 {
+      running.tick()
+      ways = Bus.all.filter_map(bus => only_way(running, bus).map(way => (bus, way)))
+      said = now_open(running).filter_map(it => match it {
+        :can_leave_early(bus, people, leaves) => some((bus, (people, leaves)))
+        else => none
+      })
+
+      expect said == ways
+
+      if ways.any(((bus, _)) => not before.has(bus)) {
+        expect are_due(running)
+        if running.has_news() { at_reports += 1 } else { between_reports += 1 }
+      }
+
+      before = ways.map(((bus, _)) => bus)
+    }
+  }
+
+  expect at_reports > 0 and between_reports > 0
 }

@@ -1,4 +1,5 @@
 // The trips that one bus could make next, for the planner or the coordinator to choose from.
+import ./boarding
 import ./census
 import ./clock { Minute }
 import ./district { Bus, Shelter, Village }
@@ -98,6 +99,16 @@ pub fn preview(drill: Drill, bus: Bus, village: Village, shelter: Shelter) -> Tr
     village,
     shelter,
   )
+}
+
+// The most people that a boarding bus could take to a shelter by leaving early.
+pub fn largest_early_trip(drill: Drill, bus: Bus) -> Trip? {
+  for departure in reverse boarding.early_departures(drill.vehicle(bus), drill.now) {
+    kept = departure.load.households.size
+    if best_shelter(shelter => drill.early_trip(bus, shelter, kept)) is some(trip) { return trip }
+  }
+
+  none
 }
 
 // Of the shelters, this prefers the one that lets the most people come, and then the nearest.

@@ -61,6 +61,9 @@ pub fn Plan.new(drill: Drill) -> Plan {
   claim every shelter: Shelter { workable.fit(drill, result.trips, shelter) }
   claim every trip in result.trips { workable.is_delivered(trip, result.outcome.entries) }
 
+  // Leaving people behind is the coordinator's decision.
+  claim every order in result.advice { order is not :leave_early(_, _, _) }
+
   var draft = Draft { drill, register: drill.register }
   for at, vehicle in drill.fleet {
     invariant every bus: Bus { Int(bus) < at or not draft.starts.has(bus) }

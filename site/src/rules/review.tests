@@ -1,3 +1,4 @@
+import ./nights
 import ./offers
 import ./orders
 import ./planner
@@ -54,6 +55,16 @@ test "people who are still on a bus at dawn don't count as rescued" {
   expect finding_for(found, :pinnagolla).tally == Tally { traveling: 60 }
   expect found.score() == Score { endangered: 48 + 44 + 72 + 46 + 60, rescued: 48 + 44 + 72 + 46 }
   expect Outcome.all.map(outcome => found.people(outcome)) == [210, 60, 0, 56 + 52]
+}
+
+test "the advice alone rescues 210, 270 and 241 on the set nights" {
+  rescued = nights.set_nights.map(night => {
+    var running = Drill(night)
+    planner.play_out(edit running)
+    at_dawn(running).score().rescued
+  })
+
+  expect rescued == [210, 270, 241]
 }
 
 test "a village is cleared only when nobody is left at home or on a bus" {
