@@ -15,14 +15,6 @@ tried only in Chromium.
     stet prove          # proves the claims
     stet release        # writes the site to site/dist
 
-## Open questions for the owner
-
-The brief doesn't settle these, and each could teach a team the wrong lesson. The counts are from playing the
-set nights and nights 1 to 500 by the console's advice.
-
-1. **Should the page ask before it replaces a finished night?** Today "Try this night again", "Take over from
-   here" and a new drill each replace it at once, with its review.
-
 ## How to use it
 
 1. Choose one of three set nights, or a numbered one, which is the same for any team that enters that number.
@@ -31,7 +23,8 @@ set nights and nights 1 to 500 by the console's advice.
    also lets it **leave early**, with only its first few households.
 3. **Run** the clock or **Skip ahead**. It stops when something new needs you.
 4. At dawn, review who reached shelter and which warnings came too late, and compare your night with the
-   console's own. Drag back to any minute to see what you knew, and take over from there.
+   console's own. Drag back to any minute to see what you knew, and take over from there. Taking over and trying
+   the night again both ask first, since the review is then lost, and the briefing says so of a new drill.
 
 The Roads tab lists each road with its closing and its limit. The Guide tab has the map's colors and the keys.
 

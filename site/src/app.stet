@@ -1,3 +1,4 @@
+import widgets/dialog
 import widgets/toasts
 import widgets/tooltips
 import ./commands
@@ -13,6 +14,7 @@ view Page() {
     <TopBar/>
     if review.review(session.current) is some(found) { <Dawn found={found}/> } else { <Desk/> }
     if session.is_briefing { <Briefing/> }
+    <dialog.ConfirmDialog/>
     <tooltips.Tooltips/>
     <toasts.ToastList/>
   </div>

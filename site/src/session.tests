@@ -85,7 +85,7 @@ test "a form that was open when another tab reached dawn doesn't come back in th
   tab = open_console()
   tab.click("Give Bus 1 an order")
   tab.store(:local, "drill", `{"now":720}`)
-  tab.click("Try this night again")
+  for button in ["Try this night again", "Try again"] { tab.click(button) }
   expect clock_text(tab) == "18:00" and tab.count(css("dialog")) == 0
 }
 

@@ -68,6 +68,8 @@ pub view Briefing() {
             "Choose a number from 1 to 9999."
           } else if @is_under_way {
             "This ends the drill that's under way."
+          } else if session.current.is_over() {
+            "This replaces the finished night, and its review is lost."
           }
         </p>
         if @is_under_way or session.current.is_over() {

@@ -1,5 +1,5 @@
 import test_tabs { css, open_tab, role }
-import ../driving { clock_text, open_console, run_for }
+import ../driving { clock_text, open_console, open_saved, run_for }
 
 with test_tabs
 
@@ -38,4 +38,13 @@ test "a new drill says that it ends the present one, which goes on if that's can
   tab.click("New drill")
   tab.click("Begin the drill")
   expect clock_text(tab) == "18:00" and tab.is_visible("Send Bus 1")
+}
+
+test "a new drill says that it replaces a finished night, which stays if that's canceled" {
+  tab = open_saved(`{"now":720}`)
+  tab.click("New drill")
+  expect tab.texts(css("dialog .remark"))
+    == ["This replaces the finished night, and its review is lost."]
+  tab.click("Cancel")
+  expect clock_text(tab) == "06:00" and tab.is_visible("The review at dawn")
 }

@@ -4,6 +4,7 @@ import ../rules/nights { Night }
 import ../rules/planner
 import ../rules/review { Outcome, Review, Score }
 import ../session
+import ./asking { AskingButton }
 import ./findings { Findings }
 import ./households { Households }
 import ./look_back { LookBack }
@@ -43,9 +44,14 @@ pub view Dawn(found: Review) {
           <p class="comparison">{comparison(found.score(), score)}</p>
         }
       </div>
-      <button class="primary" on.click={session.begin(session.current.night)}>
+      <AskingButton
+        class="primary"
+        question="Try this night again?"
+        accept="Try again"
+        on.confirm={session.begin(session.current.night)}
+      >
         "Try this night again"
-      </button>
+      </AskingButton>
     </header>
     <dl class="outcomes time">
       for outcome in Outcome.all {

@@ -1,5 +1,5 @@
-import test_tabs { BrowserTab, css, open_blank_tab, wait }
-import ../driving { clock_text, follow_until_dawn, open_console, skip_to_dawn }
+import test_tabs { BrowserTab, css, open_blank_tab, open_tab, wait }
+import ../driving { clock_text, follow_until_dawn, open_console, open_saved, skip_to_dawn }
 
 with test_tabs
 
@@ -30,7 +30,7 @@ test "a team that follows the advice clears the long rain, and can try it again"
 
   // Its first bus takes 29 minutes to board, after 50 to gather.
   expect finding(tab, "ihalakele") == ["44 of 44", "18:00", "02:14", "03:33", "Cleared in time"]
-  tab.click("Try this night again")
+  for button in ["Try this night again", "Try again"] { tab.click(button) }
   expect clock_text(tab) == "18:00" and tab.is_visible("Send Bus 1")
 }
 
@@ -82,4 +82,39 @@ test "people who were moved needlessly are in the shelters, but not in the score
   expect finding(tab, "dolatenna")
     == ["32 of 56", "18:00", "–", "Stayed open", "Warned, but the road held"]
   expect tab.texts(css(".dawn h2"))[0].starts_with("0 of the 210")
+}
+
+test "canceling a second try or a takeover leaves the review as it was" {
+  set_time_limit(120s)
+  tab = open_console()
+  tab.click("Send Bus 1")
+  skip_to_dawn(tab)
+  review_parts = css(".clock, .dawn h2, .outcomes, .findings")
+  (shown, saved) = (tab.texts(review_parts), tab.stored(:local, "drill"))
+
+  tab.click("Try this night again")
+  expect tab.has_text(css("dialog"), "its review is lost")
+  tab.click("Cancel")
+  tab.type("Time of night", "180")
+  tab.click("Take over from here")
+  expect tab.has_text(css("dialog"), "Take over from 21:00?")
+  tab.click("Cancel")
+  expect tab.texts(review_parts) == shown and tab.stored(:local, "drill") == saved
+
+  // It asks again each time, and Escape cancels too.
+  tab.click("Try this night again")
+  expect tab.count(css("dialog")) == 1
+  tab.press("escape")
+  tab.reload()
+  expect tab.texts(review_parts) == shown
+}
+
+test "a question about the review goes if another tab begins a new drill" {
+  set_time_limit(120s)
+  tab = open_saved(`{"now":720}`)
+  tab.type("Time of night", "180")
+  tab.click(each("Try this night again", "Take over from here"))
+  other = open_tab("/")
+  for button in ["New drill", "Begin the drill"] { other.click(button) }
+  expect clock_text(tab) == "18:00" and tab.count(css("dialog")) == 0
 }

@@ -4,6 +4,7 @@ import ../console/top_bar { HeadCount }
 import ../rules/clock { Minute, dawn, time_text }
 import ../rules/drill { Drill }
 import ../session
+import ./asking { AskingButton }
 
 // This leaves out the minute's own orders, so that they can be decided again.
 fn as_it_was(finished: Drill, minute: Minute) -> Drill {
@@ -29,9 +30,14 @@ pub view LookBack(finished: Drill) {
         value={edit @minute}
       />
       <HeadCount tally={@then.tally()}/>
-      <button disabled={@then.is_over()} on.click={session.resume_from(@then)}>
+      <AskingButton
+        disabled={@then.is_over()}
+        question="Take over from {time_text(@minute)}?"
+        accept="Take over"
+        on.confirm={session.resume_from(@then)}
+      >
         "Take over from here"
-      </button>
+      </AskingButton>
     </div>
     <div class="stage"><MapAndDetails drill={@then}/></div>
   </div>

@@ -12,7 +12,7 @@ test "the review goes back to any minute, and the drill can be taken up from the
   // That's when Bus 2 brought in the first 15, and was sent out again.
   tab.type("Time of night", "93")
   expect tab.texts(css(".scrubber :is(.moment, dd)")) == ["19:33", "310", "53", "15"]
-  tab.click("Take over from here")
+  for button in ["Take over from here", "Take over"] { tab.click(button) }
   expect clock_text(tab) == "19:33" and head_count(tab) == ["310", "53", "15"]
   expect tab.is_visible("Send Bus 2")
   tab.reload()
