@@ -36,8 +36,8 @@ These are proved, each up to the point that's named:
   by then, on the way to the village and on the way back. That covers every trip in the plan, every one that
   the order form offers, and every one that an order puts a bus on.
   - Each of those trips begins where and when its bus is free: once it has finished its road, backed out,
-    boarded, or made the trip before. A bus then stays on its trip until it arrives, is stopped or has a new
-    order. People board only at their village, and are set down only at their shelter.
+    boarded those whom it's taking, or made the trip before. A bus then stays on its trip until it arrives, is
+    stopped or has a new order. People board only at their village, and are set down only at their shelter.
   - A bus is flagged as in trouble just when it's stopped with people aboard, or a road that it has yet to
     enter no longer meets this rule. The road that it's already on isn't judged again, since it can't choose
     another. That the clock stops for it is only tested.
@@ -56,6 +56,12 @@ These are proved, each up to the point that's named:
 - **No bus is sent for people whom its trip wouldn't bring to shelter by 06:00.** That covers the plan, the order
   form and every order. That a load is cut down no more than it must be, and the reason for a refusal, are only
   tested.
+- **Leaving early never puts off anyone who's aboard,** and no other order takes anyone off a bus. The first three
+  rules above cover it too.
+  - Only a bus that's boarding leaves early. It keeps just the households that were ordered, at least one, and
+    leaves in the first minute from then on that they're all aboard. The advice never orders it.
+  - Which choices the form has, that those who are left can be fetched again, and finding the most that a bus
+    could take are only tested.
 - The search for a route finds the quickest safe one whenever there is one, and so does the search for a trip
   by dawn with a given bus, load and shelter. Choosing those three is only tested.
 - A village's latest safe departure has a safe route to a shelter and no later minute has, unless the way

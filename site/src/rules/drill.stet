@@ -134,11 +134,38 @@ pub spec fn can_make(drill: Drill, bus: Bus, trip: Trip) -> Bool {
     and vehicles.is_next_for(trip, drill.fleet[Int(bus)], drill.now)
 }
 
-// No order takes any time, changes the forecast, moves a bus or frees it any sooner.
-spec fn is_same_moment(before: Drill, after: Drill) -> Bool {
+// No order takes any time, changes the forecast or moves a bus. Nor is any bus free at another
+// time, unless it's the one that's leaving early.
+spec fn is_same_moment(before: Drill, after: Drill, leaving: Bus?) -> Bool {
   after.now == before.now and identical(after.forecast, before.forecast) and every bus: Bus {
     (was, vehicle) = (before.fleet[Int(bus)], after.fleet[Int(bus)])
-    (vehicle.place, vehicle.free_at, vehicle.motion) == (was.place, was.free_at, was.motion)
+    (vehicle.place, vehicle.motion) == (was.place, was.motion)
+      and (vehicle.free_at == was.free_at or leaving == bus)
+  }
+}
+
+// A trip is safe by the present forecast, and takes the first `kept` households from where the bus
+// is boarding, as soon as they're aboard.
+spec fn is_early_trip(drill: Drill, bus: Bus, kept: Int, trip: Trip) -> Bool {
+  vehicle = drill.fleet[Int(bus)]
+  trips.is_safe(trip, drill.forecast.closings)
+    and (trip.bus, trip.delivery.from) == (bus, vehicle.place)
+    and trip.pickup is none
+    and boarding.is_fair_cut(vehicle, drill.now, kept, trip.load, trip.delivery.departs)
+}
+
+// Everyone who was on a bus is still on it, but for those who had yet to board the one that's
+// leaving early.
+spec fn puts_nobody_off(before: Drill, after: Drill, leaving: Bus?) -> Bool {
+  every bus: Bus {
+    vehicle = before.fleet[Int(bus)]
+    if vehicle.duty is :carrying(was) | :stuck(was) {
+      every position, i in was.load.households {
+        (after.register.entries[i].standing is :riding(by, _) and by == bus)
+          or (leaving == bus
+            and not boarding.are_aboard(vehicle, was.load, position + 1, before.now))
+      }
+    }
   }
 }
 
@@ -146,7 +173,10 @@ spec fn is_same_moment(before: Drill, after: Drill) -> Bool {
 pub fn Drill.give(edit self, order: Order) fails Refusal {
   claim if fails { identical(self, old self) }
   claim if succeeds { @orders == old @orders + [Given { minute: @now, order }] }
-  claim is_same_moment(old self, self)
+
+  spec leaving = if order is :leave_early(bus, _, _) { some(bus) } else { none }
+  claim is_same_moment(old self, self, leaving)
+  claim puts_nobody_off(old self, self, leaving)
 
   // No order puts a bus on a road that's forecast to close before it's through, or counts on its
   // being somewhere that it can't be.
@@ -165,6 +195,12 @@ pub fn Drill.give(edit self, order: Order) fails Refusal {
 
   claim if succeeds and order is :divert(bus, shelter) {
     @fleet[Int(bus)].duty is :carrying(trip) and trip.shelter == shelter
+  }
+
+  claim if succeeds and order is :leave_early(bus, shelter, kept) {
+    @fleet[Int(bus)].duty is :carrying(trip)
+      and is_early_trip(old self, bus, kept, trip)
+      and trip.shelter == shelter
   }
 
   if @is_over() { fail Refusal.night_over }
@@ -190,7 +226,8 @@ fn Drill.warn(edit self, village: Village) {
 // This replaces any trip that the bus was on, and warns the village if nobody has yet.
 fn Drill.send(edit self, bus: Bus, village: Village, shelter: Shelter, households: [Int]) {
   claim if fails { identical(self, old self) }
-  claim is_same_moment(old self, self) and @orders == old @orders
+  claim is_same_moment(old self, self, none) and @orders == old @orders
+  claim puts_nobody_off(old self, self, none)
   claim if succeeds {
     @fleet[Int(bus)].duty is :fetching(trip)
       and can_make(old self, bus, trip)
@@ -221,6 +258,7 @@ fn Drill.send(edit self, bus: Bus, village: Village, shelter: Shelter, household
   }
 
   if not @warnings.has(village) { @warn(village) }
+  prove @warnings.get(village) is some(warned) and errand.ready == warned + village.gathering
   @register = booked
   @journal.note(@now, :sent(bus, village, shelter, trip.load.people))
   @fleet[Int(bus)].assign(trip)
@@ -248,7 +286,8 @@ pub fn Drill.diversion(self, bus: Bus, shelter: Shelter) -> Trip {
 
 fn Drill.divert(edit self, bus: Bus, shelter: Shelter) {
   claim if fails { identical(self, old self) }
-  claim is_same_moment(old self, self) and @orders == old @orders
+  claim is_same_moment(old self, self, none) and @orders == old @orders
+  claim puts_nobody_off(old self, self, none)
   claim if succeeds {
     @fleet[Int(bus)].duty is :carrying(trip)
       and can_make(old self, bus, trip)
@@ -268,6 +307,12 @@ fn Drill.divert(edit self, bus: Bus, shelter: Shelter) {
 
 // The trip that a boarding bus would be put on, if it kept only its first `kept` households.
 pub fn Drill.early_trip(self, bus: Bus, shelter: Shelter, kept: Int) -> Trip {
+  claim if succeeds {
+    is_early_trip(self, bus, kept, result) and result.shelter == shelter
+  }
+
+  claim if succeeds { has_true_load(result) }
+
   vehicle = @vehicle(bus)
   riders = vehicle.riders() else fail Refusal.not_boarding
   boarding.Departure { load, leaves } = boarding.cut_short(vehicle, @now, kept)
@@ -279,15 +324,35 @@ pub fn Drill.early_trip(self, bus: Bus, shelter: Shelter, kept: Int) -> Trip {
 }
 
 fn Drill.leave_early(edit self, bus: Bus, shelter: Shelter, kept: Int) {
+  claim if fails { identical(self, old self) }
+  claim is_same_moment(old self, self, bus) and @orders == old @orders
+  claim puts_nobody_off(old self, self, bus)
+  claim if succeeds {
+    @fleet[Int(bus)].duty is :carrying(trip)
+      and is_early_trip(old self, bus, kept, trip)
+      and trip.shelter == shelter
+  }
+
   trip = @early_trip(bus, shelter, kept)
   left = @register.load(bus).people - trip.load.people
   @register.leave_behind(bus, trip.load.households)
+  prove every i in trip.load.households {
+    (old @register).entries[i].standing is :riding(by, _) and by == bus
+  }
+
   @register.divert(bus, shelter)
+  prove agrees(@register, bus, :carrying(trip))
+  prove every other: Bus {
+    other == bus or agrees(@register, other, @fleet[Int(other)].duty)
+  }
+
   @journal.note(@now, :cut_short(bus, trip.village, shelter, trip.load.people, left))
   @fleet[Int(bus)].leave_early(trip)
 }
 
 fn Drill.call_off(edit self, bus: Bus) {
+  claim puts_nobody_off(old self, self, none)
+
   if @vehicle(bus).duty is not :fetching(_) { fail Refusal.no_errand }
   @register.release(bus)
   @fleet[Int(bus)].stop()

@@ -58,6 +58,10 @@ fn expected_rain(reports: Reports, gauge: Gauge) -> List<Int> {
     result[step] >= rate
   }
 
+  claim if reports.rain[Int(gauge)].size == reports.now / step_minutes {
+    result == until_dawn(reports.rain[Int(gauge)], reports.outlook)
+  }
+
   reported = reports.rain[Int(gauge)]
   var so_far = reported
   for step in reported.size..reports.now / step_minutes { so_far.push(assumed_rain(reports, step)) }

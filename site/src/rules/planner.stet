@@ -271,12 +271,18 @@ fn finish(edit books: Register, edit starts: Map<Bus, Start>, trip: Trip) {
 }
 
 fn advise(drill: Drill, planned: [Trip]) -> List<Order> {
+  claim every order in result { order is not :leave_early(_, _, _) }
+
   var advice = List<Order>()
   for village in Village.all {
+    invariant every order in advice { order is not :leave_early(_, _, _) }
+
     if is_warning_due(drill, planned, village) { advice.push(:warn(village)) }
   }
 
   for vehicle in drill.fleet {
+    invariant every order in advice { order is not :leave_early(_, _, _) }
+
     if vehicle.duty != :idle and not is_in_trouble(drill, vehicle) { continue }
     if planned.first_where(trip => trip.bus == vehicle.bus) is some(trip) {
       advice.push(orders.for_trip(trip))

@@ -129,6 +129,9 @@ fn Load.add(edit self, position: Int, household: Household) {
 
 // The first few of its households, with their figures as the census has them.
 pub fn Load.first(self, count: Int) -> Load {
+  claim result.households == @households[..count]
+  claim if adds_up(self, census.households) { adds_up(result, census.households) }
+
   var load = Load {}
   for position in @households[..count] { load.add(position, census.households[position]) }
   load

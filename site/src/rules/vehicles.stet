@@ -27,6 +27,7 @@ pub type Vehicle {
   claim if @motion is :driving(leg) { @place == leg.to and @free_at == leg.leaves }
   claim if @motion is :backing(leg) { @place == leg.from }
   claim if @duty is :fetching(trip) { trip.pickup is not none }
+  claim every method except [set_off] { @boarding_began == old @boarding_began }
 
 // A trip begins where the bus will next be free, and in the first minute that it is.
 pub spec fn is_next_for(trip: Trip, vehicle: Vehicle, now: Minute) -> Bool {
@@ -87,8 +88,14 @@ pub fn Vehicle.assign(edit self, take trip: Trip) {
 
 // Ends its boarding in the minute that this trip sets out.
 pub fn Vehicle.leave_early(edit self, take trip: Trip) {
-  proved require @motion == :parked
+  proved require @motion == :parked and trip.pickup is none
+  claim (@bus, @place, @motion) == old (@bus, @place, @motion)
+  claim @duty == :carrying(old trip) and @free_at == (old trip).delivery.departs
+  claim every now: Minute {
+    if (old trip).delivery.from == @place and now <= @free_at { is_on_course(self, now) }
+  }
 
+  proof routes.goes_on(trip.delivery)
   @free_at = trip.delivery.departs
   @assign(trip)
 }
@@ -106,6 +113,7 @@ pub fn Vehicle.set_off(edit self, now: Minute, closed: Closings) -> Report? {
   }
 
   claim if result == :boarding { @motion == :parked and @place == old @place }
+  claim @boarding_began == if result == :boarding { now } else { old @boarding_began }
 
   // A bus turns only onto a road that begins where it is, and people board only at their village.
   proved require is_on_course(self, now)
