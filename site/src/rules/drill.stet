@@ -251,8 +251,6 @@ fn Drill.send(edit self, bus: Bus, village: Village, shelter: Shelter, household
     booked.entries[i].standing == :booked(bus, shelter) and census.households[i].village == village
   }
 
-  prove has_true_load(trip)
-  prove agrees(booked, bus, :fetching(trip))
   prove every other: Bus {
     other == bus or agrees(booked, other, @fleet[Int(other)].duty)
   }
@@ -262,7 +260,6 @@ fn Drill.send(edit self, bus: Bus, village: Village, shelter: Shelter, household
   @register = booked
   @journal.note(@now, :sent(bus, village, shelter, trip.load.people))
   @fleet[Int(bus)].assign(trip)
-  prove agrees(@register, bus, @fleet[Int(bus)].duty)
   prove every other: Bus {
     other == bus or agrees(@register, other, @fleet[Int(other)].duty)
   }

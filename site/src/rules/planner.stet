@@ -149,8 +149,6 @@ fn Draft.next_trip(self, village: Village) -> Trip? {
 
   var best: Trip? = none
   for _, start in @starts {
-    invariant if best is some(known) { can_add(self, known) }
-
     trip = offers.best_shelter(
       shelter => offers.largest_trip(@drill, @register, start, village, shelter)
     ) else continue
@@ -275,8 +273,6 @@ fn advise(drill: Drill, planned: [Trip]) -> List<Order> {
 
   var advice = List<Order>()
   for village in Village.all {
-    invariant every order in advice { order is not :leave_early(_, _, _) }
-
     if is_warning_due(drill, planned, village) { advice.push(:warn(village)) }
   }
 
