@@ -118,6 +118,27 @@ A safe route is safe by the forecast, and the forecast can be wrong. That's what
 - **Dawn.** A trip to fetch people leaves households behind until it can arrive by 06:00, as it does for a closing
   road. The refusal names dawn if some load has a safe route, but none arrives in time. A loaded bus may be
   rerouted however late it would arrive, and a latest safe departure takes no account of dawn.
+- **The patrol** is one jeep, at Central school at dusk. Its crew aren't residents, and it carries none and takes no
+  shelter places. It keeps a bus's road rules. The posts are Bo tree for West ridge, Hairpin for High peak,
+  Nellimada for Lower slopes, Wetakeiya for Tea estate, Dolatenna for Kalu Dola and Kovil for Hulan Oya.
+  - *Readings.* At each round of reports, 06:00's too, it reads the gauge whose post it's standing at, even one that's
+    working or that it wasn't sent to. Driving through reads nothing, and it's still driving through in the minute
+    that it finds its next road closed. A reading is the gauge's report, with all that it missed. A round comes
+    before that minute's orders, so an order's first reading is never in the minute that it's given.
+  - *Orders.* It's sent by the quickest safe route, and stays until its next order. That's refused for the first of
+    these that applies: no safe route there, none from the post to a shelter at the first reading, or a first
+    reading that isn't before 06:00. Calling it back takes it to the shelter that it can safely reach soonest,
+    however late, and is refused if there's none. Only you can send it out.
+  - *Trouble.* The clock stops when a closed road stops it, when a road that it has yet to enter is no longer safe,
+    or when its post's latest safe departure is before its next reading, and again if that road or those times
+    change. The advice is then to call it back, unless it's standing at a shelter. One that's only driving through
+    a shelter, or backing out toward one, is still called back.
+  - If it has no safe way, the banner and its card say that instead, and the clock stops at the next news. It stops
+    again in the minute that the patrol gets one, even if that ends its trouble. Driving on along a road that's
+    forecast to close doesn't count as getting one. The clock also stops when the gauge that it was sent to reports
+    by itself again, unless it has had another order since.
+  - The review gives its readings and where it was at dawn, and says beside the headline if the roads as they
+    really closed left it no way to a shelter. The score counts only residents.
 - **The plan** clears the villages in the order of the ranking, and leaves alone those whose way is forecast to
   stay open. It isn't the best possible, so you can beat it.
 - **Saving.** The browser keeps one drill, as its night and its orders. Every tab shows that drill, and its
