@@ -54,13 +54,14 @@ pub table Ground | unit: Str {
   stream         | "cm"
 }
 
-pub table Gauge | title: Str     | ground: Ground | x: Int | y: Int {
-  west          | "West ridge"   | :slope         | 70     | 250
-  peak          | "High peak"    | :slope         | 405    | 170
-  lower         | "Lower slopes" | :slope         | 480    | 400
-  estate        | "Tea estate"   | :slope         | 905    | 195
-  kalu          | "Kalu Dola"    | :stream        | 300    | 345
-  hulan         | "Hulan Oya"    | :stream        | 668    | 325
+// A gauge's post is where the patrol has to stand to read it.
+pub table Gauge | title: Str     | ground: Ground | post: Place | x: Int | y: Int {
+  west          | "West ridge"   | :slope         | :bo_tree    | 70     | 250
+  peak          | "High peak"    | :slope         | :hairpin    | 405    | 170
+  lower         | "Lower slopes" | :slope         | :nellimada  | 480    | 400
+  estate        | "Tea estate"   | :slope         | :wetakeiya  | 905    | 195
+  kalu          | "Kalu Dola"    | :stream        | :dolatenna  | 300    | 345
+  hulan         | "Hulan Oya"    | :stream        | :kovil      | 668    | 325
 }
 
 // A road closes for the rest of the night when its gauge's level reaches the limit.

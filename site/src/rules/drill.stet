@@ -436,7 +436,7 @@ fn Drill.advance_clock(edit self) {
 
 fn Drill.note_cut_off(edit self) {
   for village in Village.all {
-    if ways_out.escape(village, @now, @forecast.closed) is none and not @cut_off.has(village) {
+    if ways_out.escape(village.place, @now, @forecast.closed) is none and not @cut_off.has(village) {
       @cut_off.add(village)
       @journal.note(@now, :cut_off(village, @register.village_tally(village).at_home))
     }

@@ -1,6 +1,6 @@
 // Each village's latest safe departure, and the order that this puts the villages in.
 import ./clock { Minute, dawn }
-import ./district { Road, Shelter, Village }
+import ./district { Place, Road, Shelter, Village }
 import ./routes { Closings, Route }
 
 pub data WayOut {
@@ -14,39 +14,41 @@ pub data WayOut {
 
 pub fn WayOut.stays_open(self) -> Bool { @latest == dawn }
 
-spec fn is_escape(route: Route, village: Village, closings: Closings) -> Bool {
-  route.from == village.place
+pub spec fn is_escape(route: Route, from: Place, closings: Closings) -> Bool {
+  route.from == from
     and routes.beats_closings(route, closings)
     and any shelter in Shelter.all { route.to == shelter.place }
 }
 
-// The quickest safe route from a village to any shelter.
-pub fn escape(village: Village, departs: Minute, closings: Closings) -> Route? {
+// The quickest safe route from a place to any shelter.
+pub fn escape(from: Place, departs: Minute, closings: Closings) -> Route? {
   claim if result is some(route) {
-    route.departs == departs and is_escape(route, village, closings)
+    route.departs == departs and is_escape(route, from, closings)
   }
 
   claim if result is none {
     every route: Route {
-      not (route.departs >= departs and is_escape(route, village, closings))
+      not (route.departs >= departs and is_escape(route, from, closings))
     }
   }
 
-  found = routes.quickest(village.place, departs, closings)
+  found = routes.quickest(from, departs, closings)
   Shelter.all.filter_map(shelter => found.get(shelter.place)).min_by(route => route.arrives)
 }
 
-pub fn way_out(village: Village, closings: Closings) -> WayOut {
-  claim result.village == village and -1 <= result.latest <= dawn
+// A bus that leaves at that minute has a safe route, and one that leaves later has none.
+pub spec fn is_latest_departure(latest: Minute, from: Place, closings: Closings) -> Bool {
+  -1 <= latest <= dawn
+    and (latest == -1
+      or any route: Route { route.departs == latest and is_escape(route, from, closings) })
+    and (latest == dawn or every route: Route {
+      if is_escape(route, from, closings) { route.departs <= latest }
+    })
+}
 
-  // A bus that leaves at that minute has a safe route, and one that leaves later has none.
-  claim result.latest == -1 or any route: Route {
-    route.departs == result.latest and is_escape(route, village, closings)
-  }
-
-  claim result.latest == dawn or every route: Route {
-    if is_escape(route, village, closings) { route.departs <= result.latest }
-  }
+// The latest safe departure from a village or a post, and the road that makes it the last.
+pub fn last_departure(from: Place, closings: Closings) -> (Minute, Road?) {
+  claim is_latest_departure(result.0, from, closings)
 
   // Roads never reopen, so the minutes that work all come before those that don't.
   var latest = -1, too_late = dawn + 1
@@ -57,11 +59,11 @@ pub fn way_out(village: Village, closings: Closings) -> WayOut {
 
     // A minute that has no escape rules out every later one.
     invariant too_late == dawn + 1 or every route: Route {
-      if is_escape(route, village, closings) { route.departs < too_late }
+      if is_escape(route, from, closings) { route.departs < too_late }
     }
 
     middle = (latest + too_late) / 2
-    if escape(village, middle, closings) is some(route) {
+    if escape(from, middle, closings) is some(route) {
       (latest, last_route) = (middle, route)
     } else {
       too_late = middle
@@ -69,7 +71,14 @@ pub fn way_out(village: Village, closings: Closings) -> WayOut {
   }
 
   tight_leg = last_route?.legs.first_where(leg => not closings.is_open(leg.road, leg.leaves + 1))
-  WayOut { village, latest, bottleneck: tight_leg?.road }
+  (latest, tight_leg?.road)
+}
+
+pub fn way_out(village: Village, closings: Closings) -> WayOut {
+  claim result.village == village and is_latest_departure(result.latest, village.place, closings)
+
+  (latest, bottleneck) = last_departure(village.place, closings)
+  WayOut { village, latest, bottleneck }
 }
 
 // Every village, beginning with the one whose last way out closes first.

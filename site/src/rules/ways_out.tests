@@ -1,3 +1,5 @@
+import ./district { Gauge }
+
 fn closing(times: [(Road, Minute)]) -> Closings { Closings { times: Map.of(times, pair => pair) } }
 
 test "a village's last way out is the better of its roads" {
@@ -22,6 +24,13 @@ test "a way out may stay open, or never have been" {
   expect way_out(:wetakeiya, closing([(:spur, 0)]))
     == WayOut { village: :wetakeiya, latest: dawn, bottleneck: none }
   expect way_out(:wetakeiya, closing([(:spur, 0), (:pluckers, 18)])).latest == -1
+}
+
+test "a post's latest safe departure is worked out as a village's is" {
+  // From the kovil it's 12 minutes down the gorge, and the causeway leads nowhere.
+  shut = closing([(:line_rooms, 0), (:causeway, 0), (:gorge, 200)])
+  expect last_departure(Gauge.hulan.post, shut) == (187, some(Road.gorge))
+  expect last_departure(Gauge.west.post, shut) == (dawn, none)
 }
 
 test "villages that tie keep the district's order" {
