@@ -3,12 +3,13 @@
 import ./boarding
 import ./census
 import ./clock { Minute, dawn }
-import ./district { Bus, Road, Shelter, Village }
+import ./district { Bus, Gauge, Road, Shelter, Village }
 import ./forecast { Forecast }
 import ./ground
 import ./journal { Journal }
 import ./nights { Night }
 import ./orders { Given, Order, Refusal }
+import ./patrol { Patrol }
 import ./register { Register, Tally }
 import ./trips { Errand, Start, Trip }
 import ./vehicles { Duty, Report, Vehicle }
@@ -23,6 +24,7 @@ pub type Drill {
   pub readonly forecast: Frozen<Forecast>,
   pub readonly register: Register,
   pub readonly fleet: List<Vehicle>,
+  pub readonly patrol: Patrol = Patrol(),
   pub readonly warnings: Map<Village, Minute> = Map(),
   pub readonly cut_off: Set<Village> = Set(),
   pub readonly orders: List<Given> = [],
@@ -39,6 +41,7 @@ pub type Drill {
   claim every bus: Bus { agrees(@register, bus, @fleet[Int(bus)].duty) }
   // Each bus can really be where its trip has it, at the times that were judged safe.
   claim every bus: Bus { vehicles.is_on_course(@fleet[Int(bus)], @now) }
+  claim patrol.is_on_course(@patrol, @now)
   // The console and the drivers know of each road that has really closed, from that very minute.
   claim every road: Road {
     @forecast.closed.times.get(road) == weather.closed_by(@weather, road, @now)
@@ -103,8 +106,8 @@ pub fn Drill.has_news(self) -> Bool {
   if @now % ground.step_minutes == 0 { return true }
   last = @journal.notes.last() else return false
 
-  // A bus that finds its next road closed does so in the minute that has just gone by.
-  last.minute == @now or (last.event is :blocked(_, _) and last.minute + 1 == @now)
+  // A driver who finds the next road closed does so in the minute that has just gone by.
+  last.minute == @now or (last.event is :blocked(_, _) | :patrol_blocked(_) and last.minute + 1 == @now)
 }
 
 // What really happened, which is known only afterward.
@@ -213,6 +216,8 @@ pub fn Drill.give(edit self, order: Order) fails Refusal {
     :divert(bus, shelter) => @divert(bus, shelter)
     :call_off(bus) => @call_off(bus)
     :leave_early(bus, shelter, kept) => @leave_early(bus, shelter, kept)
+    :send_patrol(gauge) => @send_patrol(gauge)
+    :call_back_patrol => @call_back_patrol()
   }
 
   @orders.push(Given { minute: @now, order })
@@ -356,6 +361,18 @@ fn Drill.call_off(edit self, bus: Bus) {
   @journal.note(@now, :called_off(bus))
 }
 
+fn Drill.send_patrol(edit self, gauge: Gauge) {
+  route = @patrol.posting(gauge, @now, @forecast.closings)
+  @patrol.assign(route, gauge, @now)
+  @journal.note(@now, :patrol_sent(gauge))
+}
+
+fn Drill.call_back_patrol(edit self) {
+  route = @patrol.way_back(@now, @forecast.closings) else fail Refusal.patrol_stranded
+  @patrol.assign(route, none, @now)
+  @journal.note(@now, :patrol_called_back(route.to))
+}
+
 pub fn Drill.run_until(edit self, minute: Minute) {
   while @now < min(minute, dawn) { @tick() }
 }
@@ -373,6 +390,7 @@ pub fn Drill.tick(edit self) {
 
   if @is_over() { return }
   for bus in Bus.all { @set_off(bus) }
+  if @patrol.set_off(@now, @forecast.closed) is some(event) { @journal.note(@now, event) }
   @advance_clock()
   for bus in Bus.all { @catch_up(bus) }
 }
@@ -416,13 +434,15 @@ fn hear(edit books: Register, edit log: Journal, bus: Bus, report: Report, now: 
 // Moves on a minute, and makes a new forecast if that brings a round of reports or a closed road.
 fn Drill.advance_clock(edit self) {
   proved require every bus: Bus { vehicles.is_on_course(@fleet[Int(bus)], @now + 1) }
+  proved require patrol.is_on_course(@patrol, @now + 1)
 
   @now += 1
   closures = Road.all.filter(road => @weather.closings.times.get(road) == @now)
+  for road in closures { @journal.note(@now, :closed(road)) }
+  if @patrol.catch_up(@now, @weather.closings) is some(event) { @journal.note(@now, event) }
   if closures.is_empty() and @now % ground.step_minutes != 0 { return }
 
   before = replace(edit @forecast, Frozen.of(Forecast(@weather.reports(@now))))
-  for road in closures { @journal.note(@now, :closed(road)) }
   for reading in @forecast.readings {
     if reading.is_silent == before.reading(reading.gauge).is_silent { continue }
     @journal.note(

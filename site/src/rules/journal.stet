@@ -1,6 +1,6 @@
 // The record of a night: what happened, and what each bus spent its time on.
 import ./clock { Minute }
-import ./district { Bus, Gauge, Road, Shelter, Village }
+import ./district { Bus, Gauge, Place, Road, Shelter, Village }
 import ./vehicles { Activity, Vehicle }
 
 pub type Event =
@@ -15,6 +15,10 @@ pub type Event =
   | cut_off(Village, people: Int)
   | went_silent(Gauge)
   | came_back(Gauge)
+  | patrol_sent(Gauge)
+  | patrol_called_back(to: Place)
+  | patrol_arrived(Place)
+  | patrol_blocked(Road)
 
 pub data Note { minute: Minute, event: Event }
 pub data Stint { bus: Bus, activity: Activity, village: Village?, from: Minute, until: Minute }
@@ -49,5 +53,9 @@ pub fn Event.text(self) -> Text {
     :cut_off(village, people) => "{village.title()} is cut off, with {people} at home."
     :went_silent(gauge) => "The {gauge.title} gauge has stopped reporting."
     :came_back(gauge) => "The {gauge.title} gauge is reporting again."
+    :patrol_sent(gauge) => "The patrol is sent to {gauge.post.title}, to read the {gauge.title} gauge."
+    :patrol_called_back(place) => "The patrol is called back to {place.title}."
+    :patrol_arrived(place) => "The patrol reaches {place.title}."
+    :patrol_blocked(road) => "The patrol is stopped by the closure of {road.title}."
   }
 }

@@ -1,7 +1,7 @@
 // What the coordinator can order, and why an order may be refused.
 import json { Json }
 import ./clock { Minute }
-import ./district { Bus, Shelter, Village }
+import ./district { Bus, Gauge, Shelter, Village }
 import ./trips { Trip }
 
 pub type Order =
@@ -11,12 +11,14 @@ pub type Order =
   | call_off(bus: Bus)
   // A bus that's boarding keeps only the first `kept` households of its load.
   | leave_early(bus: Bus, shelter: Shelter, kept: Int)
+  | send_patrol(gauge: Gauge)
+  | call_back_patrol
 
 pub data Given is Json { minute: Minute, order: Order }
 
 pub fn Order.bus(self) -> Bus? {
   match self {
-    :warn(_) => none
+    :warn(_) | :send_patrol(_) | :call_back_patrol => none
     :fetch(bus, _, _, _) | :divert(bus, _) | :call_off(bus) | :leave_early(bus, _, _) => bus
   }
 }
@@ -40,4 +42,8 @@ pub table Refusal | reason: Str {
   no_room         | "That shelter hasn't enough places left."
   no_safe_route   | "No route gets through before the roads are forecast to close."
   after_dawn      | "That trip wouldn't reach the shelter by dawn, at 06:00."
+  no_way_there | "There's no safe route to that post."
+  no_way_back | "There would be no safe way from that post to a shelter at the first reading."
+  reads_after_dawn | "The first reading wouldn't be before dawn, at 06:00."
+  patrol_stranded | "The patrol has no safe way to a shelter."
 }

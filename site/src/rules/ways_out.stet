@@ -20,6 +20,10 @@ pub spec fn is_escape(route: Route, from: Place, closings: Closings) -> Bool {
     and any shelter in Shelter.all { route.to == shelter.place }
 }
 
+pub spec fn has_escape(from: Place, departs: Minute, closings: Closings) -> Bool {
+  any route: Route { route.departs == departs and is_escape(route, from, closings) }
+}
+
 // The quickest safe route from a place to any shelter.
 pub fn escape(from: Place, departs: Minute, closings: Closings) -> Route? {
   claim if result is some(route) {
@@ -39,8 +43,7 @@ pub fn escape(from: Place, departs: Minute, closings: Closings) -> Route? {
 // A bus that leaves at that minute has a safe route, and one that leaves later has none.
 pub spec fn is_latest_departure(latest: Minute, from: Place, closings: Closings) -> Bool {
   -1 <= latest <= dawn
-    and (latest == -1
-      or any route: Route { route.departs == latest and is_escape(route, from, closings) })
+    and (latest == -1 or has_escape(from, latest, closings))
     and (latest == dawn or every route: Route {
       if is_escape(route, from, closings) { route.departs <= latest }
     })

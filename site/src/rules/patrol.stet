@@ -1,0 +1,145 @@
+// The patrol: one jeep, which can be sent to stand at a gauge's post. It keeps a bus's road rules.
+import ./clock { Minute, dawn }
+import ./district { Gauge, Place, Road }
+import ./ground { step_minutes }
+import ./journal { Event }
+import ./orders { Refusal }
+import ./routes { Closings, Route }
+import ./vehicles { Motion }
+import ./ways_out
+
+pub type Duty = idle | following(Route) | stopped(Road)
+
+pub type Patrol {
+  // It finishes the road that it's on before it does anything else. These say where and when.
+  pub readonly place: Place = :school,
+  pub readonly free_at: Minute = 0,
+  pub readonly motion: Motion = :parked,
+  pub readonly duty: Duty = :idle,
+  // The gauge of its latest order, unless that was to come back.
+  pub readonly sent_to: Gauge? = none,
+}
+  claim if @motion is :driving(leg) { @place == leg.to and @free_at == leg.leaves }
+  claim if @motion is :backing(leg) { @place == leg.from }
+
+// A route begins where the patrol will next be free, and in the first minute that it is.
+pub spec fn is_next_for(route: Route, patrol: Patrol, now: Minute) -> Bool {
+  route.from == patrol.place
+    and route.departs == if patrol.free_at > now { patrol.free_at } else { now }
+}
+
+// When the patrol is next free, it'll be just where its route has it for that minute.
+pub spec fn is_on_course(patrol: Patrol, now: Minute) -> Bool {
+  minute = if patrol.free_at > now { patrol.free_at } else { now }
+  if patrol.duty is :following(route) {
+    routes.sets_out(route, patrol.place, minute)
+      or (patrol.place == route.to and route.arrives <= minute)
+  }
+}
+
+// The route leads safely to the post. There's a round of reports before dawn at which the patrol
+// will be there, and from which it has a safe way to a shelter. No earlier round finds it there.
+pub spec fn is_safe_posting(route: Route, gauge: Gauge, now: Minute, closings: Closings) -> Bool {
+  reads = first_round(now, route.arrives)
+  route.to == gauge.post
+    and routes.beats_closings(route, closings)
+    and reads < dawn
+    and ways_out.has_escape(gauge.post, reads, closings)
+}
+
+// The first round of reports for a patrol that's at its post from `arrives`. This minute's own
+// round is already over.
+pub fn first_round(now: Minute, arrives: Minute) -> Minute {
+  claim result % 10 == 0 and result > now and result >= arrives
+  claim result - 10 <= now or result - 10 < arrives
+
+  max(arrives, now + 1).ceil_div(step_minutes) * step_minutes
+}
+
+pub fn Patrol.new() -> Patrol { Patrol {} }
+
+// The quickest safe route to a gauge's post, whether or not there's a way back.
+pub fn Patrol.way_to(self, gauge: Gauge, now: Minute, closings: Closings) -> Route? {
+  routes.between(@place, gauge.post, max(@free_at, now), closings)
+}
+
+// The route that it would be put on, if it were sent to this gauge.
+pub fn Patrol.posting(self, gauge: Gauge, now: Minute, closings: Closings) -> Route fails Refusal {
+  claim if succeeds {
+    is_next_for(result, self, now) and is_safe_posting(result, gauge, now, closings)
+  }
+
+  route = @way_to(gauge, now, closings) else fail Refusal.no_way_there
+  reads = first_round(now, route.arrives)
+  if ways_out.escape(gauge.post, reads, closings) is none { fail Refusal.no_way_back }
+  if reads >= dawn { fail Refusal.reads_after_dawn }
+  route
+}
+
+// The route that it would be put on, if it were called back.
+pub fn Patrol.way_back(self, now: Minute, closings: Closings) -> Route? {
+  claim if result is some(route) {
+    is_next_for(route, self, now) and ways_out.is_escape(route, @place, closings)
+  }
+
+  ways_out.escape(@place, max(@free_at, now), closings)
+}
+
+pub fn Patrol.assign(edit self, route: Route, gauge: Gauge?, now: Minute) {
+  proved require is_next_for(route, self, now)
+  claim is_on_course(self, now)
+
+  proof routes.goes_on(route)
+  @sent_to = gauge
+  @duty = if route.arrives > now { :following(route) } else { :idle }
+}
+
+// Turns onto the road that its route has for this minute.
+pub fn Patrol.set_off(edit self, now: Minute, closed: Closings) -> Event? {
+  proved require is_on_course(self, now)
+  claim is_on_course(self, now) and is_on_course(self, now + 1)
+
+  // It turns only onto a road that's open, and that begins where it is.
+  claim if @motion != old @motion {
+    @motion is :driving(leg)
+      and closed.is_open(leg.road, now)
+      and (leg.from, leg.enters) == (old @place, now)
+      and old @free_at <= now
+  }
+
+  :following(route) = copy @duty else return none
+  if now < @free_at { return none }
+  leg = try route.legs.first_where(it => it.enters == now)
+  proof routes.goes_on(route)
+  if not closed.is_open(leg.road, now) {
+    @duty = :stopped(leg.road)
+    return :patrol_blocked(leg.road)
+  }
+
+  (@motion, @place, @free_at) = (:driving(leg), leg.to, leg.leaves)
+  none
+}
+
+// Ends whatever is over by this minute. If its road closes under it, it goes back the way it came.
+pub fn Patrol.catch_up(edit self, now: Minute, closed: Closings) -> Event? {
+  proved require is_on_course(self, now)
+  claim is_on_course(self, now)
+  claim if @motion is :driving(leg) { closed.is_open(leg.road, now) }
+
+  // Backing out takes as long as driving in did.
+  claim if old @motion is :driving(leg) and not closed.is_open(leg.road, now) {
+    @motion == :backing(leg) and @free_at - now == now - leg.enters and @duty == :stopped(leg.road)
+  }
+
+  if @motion is :driving(leg) and not closed.is_open(leg.road, now) {
+    (@motion, @place, @free_at) = (:backing(leg), leg.from, now + (now - leg.enters))
+    @duty = :stopped(leg.road)
+    return :patrol_blocked(leg.road)
+  }
+
+  if now < @free_at { return none }
+  @motion = :parked
+  if not (@duty is :following(route) and route.arrives <= now) { return none }
+  @duty = :idle
+  :patrol_arrived(@place)
+}
