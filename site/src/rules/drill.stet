@@ -4,9 +4,9 @@ import ./boarding
 import ./census
 import ./clock { Minute, dawn }
 import ./district { Bus, Gauge, Road, Shelter, Village }
-import ./forecast { Forecast }
+import ./forecast { Forecast, Reading }
 import ./ground
-import ./journal { Journal }
+import ./journal { Event, Journal }
 import ./nights { Night }
 import ./orders { Given, Order, Refusal }
 import ./patrol { Patrol }
@@ -107,7 +107,8 @@ pub fn Drill.has_news(self) -> Bool {
   last = @journal.notes.last() else return false
 
   // A driver who finds the next road closed does so in the minute that has just gone by.
-  last.minute == @now or (last.event is :blocked(_, _) | :patrol_blocked(_) and last.minute + 1 == @now)
+  last.minute == @now
+    or (last.event is :blocked(_, _) | :patrol_blocked(_) and last.minute + 1 == @now)
 }
 
 // What really happened, which is known only afterward.
@@ -439,24 +440,37 @@ fn Drill.advance_clock(edit self) {
   @now += 1
   closures = Road.all.filter(road => @weather.closings.times.get(road) == @now)
   for road in closures { @journal.note(@now, :closed(road)) }
+
+  // The patrol comes before the forecast, since it reads a gauge even in the minute that it
+  // arrives.
   if @patrol.catch_up(@now, @weather.closings) is some(event) { @journal.note(@now, event) }
+  if @patrol.read_gauge(@now) is some(event) { @journal.note(@now, event) }
   if closures.is_empty() and @now % ground.step_minutes != 0 { return }
 
-  before = replace(edit @forecast, Frozen.of(Forecast(@weather.reports(@now))))
+  before =
+    replace(edit @forecast, Frozen.of(Forecast(@weather.reports(@now, visits: @patrol.visits))))
   for reading in @forecast.readings {
-    if reading.is_silent == before.reading(reading.gauge).is_silent { continue }
-    @journal.note(
-      @now,
-      if reading.is_silent { :went_silent(reading.gauge) } else { :came_back(reading.gauge) },
-    )
+    if change_in(before.reading(reading.gauge), reading) is some(event) {
+      @journal.note(@now, event)
+    }
   }
 
   if not closures.is_empty() { @note_cut_off() }
 }
 
+fn change_in(was: Reading, reading: Reading) -> Event? {
+  gauge = reading.gauge
+  if reading.is_down() != was.is_down() {
+    return if reading.is_down() { :went_silent(gauge) } else { :came_back(gauge) }
+  }
+
+  if reading.is_silent and was.is_by_patrol { :silent_again(gauge) } else { none }
+}
+
 fn Drill.note_cut_off(edit self) {
   for village in Village.all {
-    if ways_out.escape(village.place, @now, @forecast.closed) is none and not @cut_off.has(village) {
+    if ways_out.escape(village.place, @now, @forecast.closed) is none
+        and not @cut_off.has(village) {
       @cut_off.add(village)
       @journal.note(@now, :cut_off(village, @register.village_tally(village).at_home))
     }

@@ -1,4 +1,3 @@
-import ./journal { Event }
 import ./routes
 
 // Orders the next full load from a village.

@@ -17,6 +17,8 @@ pub data Reading {
   levels: List<F64>,
   last_report: Minute,
   is_silent: Bool,
+  // It's down, and would be silent without the patrol.
+  is_by_patrol: Bool,
 }
 
 pub data Forecast {
@@ -49,7 +51,8 @@ fn read_gauge(reports: Reports, gauge: Gauge) -> Reading {
   }
 
   is_silent = reported < reports.now / step_minutes
-  Reading { gauge, rain, levels, last_report: reported * step_minutes, is_silent }
+  is_by_patrol = reports.by_patrol == gauge
+  Reading { gauge, rain, levels, last_report: reported * step_minutes, is_silent, is_by_patrol }
 }
 
 fn expected_rain(reports: Reports, gauge: Gauge) -> List<Int> {
@@ -111,6 +114,8 @@ pub fn Forecast.way_out(self, village: Village) -> WayOut {
 
   @ranking.first_where(way => way.village == village) else panic("every village is ranked")
 }
+
+pub fn Reading.is_down(self) -> Bool { @is_silent or @is_by_patrol }
 
 // The level and the rain as of the latest round of reports.
 pub fn Reading.level(self, now: Minute) -> F64 { @levels[now / step_minutes] }

@@ -15,9 +15,11 @@ pub type Event =
   | cut_off(Village, people: Int)
   | went_silent(Gauge)
   | came_back(Gauge)
+  | silent_again(Gauge)
   | patrol_sent(Gauge)
   | patrol_called_back(to: Place)
   | patrol_arrived(Place)
+  | patrol_reads(Gauge)
   | patrol_blocked(Road)
 
 pub data Note { minute: Minute, event: Event }
@@ -53,9 +55,11 @@ pub fn Event.text(self) -> Text {
     :cut_off(village, people) => "{village.title()} is cut off, with {people} at home."
     :went_silent(gauge) => "The {gauge.title} gauge has stopped reporting."
     :came_back(gauge) => "The {gauge.title} gauge is reporting again."
+    :silent_again(gauge) => "The {gauge.title} gauge is silent again, with nobody there to read it."
     :patrol_sent(gauge) => "The patrol is sent to {gauge.post.title}, to read the {gauge.title} gauge."
     :patrol_called_back(place) => "The patrol is called back to {place.title}."
     :patrol_arrived(place) => "The patrol reaches {place.title}."
+    :patrol_reads(gauge) => "The patrol begins to read the {gauge.title} gauge."
     :patrol_blocked(road) => "The patrol is stopped by the closure of {road.title}."
   }
 }

@@ -7,6 +7,7 @@ import ./orders { Refusal }
 import ./routes { Closings, Route }
 import ./vehicles { Motion }
 import ./ways_out
+import ./weather { Visit }
 
 pub type Duty = idle | following(Route) | stopped(Road)
 
@@ -18,6 +19,7 @@ pub type Patrol {
   pub readonly duty: Duty = :idle,
   // The gauge of its latest order, unless that was to come back.
   pub readonly sent_to: Gauge? = none,
+  pub readonly visits: List<Visit> = [],
 }
   claim if @motion is :driving(leg) { @place == leg.to and @free_at == leg.leaves }
   claim if @motion is :backing(leg) { @place == leg.from }
@@ -57,6 +59,16 @@ pub fn first_round(now: Minute, arrives: Minute) -> Minute {
 }
 
 pub fn Patrol.new() -> Patrol { Patrol {} }
+
+// Where it's standing, if it isn't on a road or driving through.
+pub fn Patrol.standing_at(self) -> Place? {
+  if @motion == :parked and @duty is not :following(_) { @place } else { none }
+}
+
+// The gauge whose post it's standing at, which needn't be the one that it was sent to.
+pub fn Patrol.gauge_at_hand(self) -> Gauge? {
+  Gauge.all.first_where(gauge => @standing_at() == gauge.post)
+}
 
 // The quickest safe route to a gauge's post, whether or not there's a way back.
 pub fn Patrol.way_to(self, gauge: Gauge, now: Minute, closings: Closings) -> Route? {
@@ -142,4 +154,13 @@ pub fn Patrol.catch_up(edit self, now: Minute, closed: Closings) -> Event? {
   if not (@duty is :following(route) and route.arrives <= now) { return none }
   @duty = :idle
   :patrol_arrived(@place)
+}
+
+// Takes a reading, if this minute has a round of reports. Only the first of a stay is an event.
+pub fn Patrol.read_gauge(edit self, now: Minute) -> Event? {
+  if now % step_minutes != 0 { return none }
+  gauge = try @gauge_at_hand()
+  is_first = @visits.last() != Visit { gauge, minute: now - step_minutes }
+  @visits.push(Visit { gauge, minute: now })
+  if is_first { :patrol_reads(gauge) } else { none }
 }

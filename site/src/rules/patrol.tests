@@ -1,6 +1,9 @@
+import random
 import ./clock { time_text }
 import ./drill { Drill }
-import ./nights { Night }
+import ./nights { Night, Seed }
+import ./offers
+import ./weather { Weather }
 
 // The minute of the night for a time of day.
 pub fn at(hour: Int, minute: Int) -> Minute { (hour - 18).floor_mod(24) * 60 + minute }
@@ -25,6 +28,7 @@ test "the patrol drives to its post, stays there, and comes back to the nearest 
   expect patrol_log(running) == [
     "19:20 The patrol is sent to Bo tree, to read the West ridge gauge.",
     "19:52 The patrol reaches Bo tree.",
+    "20:00 The patrol begins to read the West ridge gauge.",
     "22:20 The patrol is called back to Temple hall.",
     "22:43 The patrol reaches Temple hall.",
   ]
@@ -84,4 +88,105 @@ test first_round {
   80, 120  => 120
   119, 119 => 120
   120, 120 => 130
+}
+
+fn latest(running: Drill, village: district.Village) -> Text {
+  time_text(running.forecast.way_out(village).latest)
+}
+
+fn silent_since(running: Drill, gauge: Gauge) -> Text? {
+  reading = running.forecast.reading(gauge)
+  if reading.is_silent { time_text(reading.last_report) } else { none }
+}
+
+test "a reading brings all that the gauge missed, and the gauge is silent again once it's left" {
+  var running = sent(:silent_ridge, :west, at(19, 20))
+  running.run_until(at(19, 59))
+  expect silent_since(running, :west) == "19:10"
+  running.tick()
+  west = copy running.forecast.reading(:west)
+  expect west.is_by_patrol and not west.is_silent and west.level(running.now).to_fixed(0) == "114"
+
+  running.run_until(at(21, 10))
+  expect latest(running, :dolatenna) == "01:19"
+  expect drill.replay(:silent_ridge, [], at(21, 10)).forecast.way_out(:dolatenna).stays_open()
+
+  running.run_until(at(22, 20))
+  expect latest(running, :dolatenna) == "22:36"
+  running.give(:call_back_patrol)
+  running.run_until(at(22, 30))
+  expect silent_since(running, :west) == "22:20"
+  expect running.journal.notes.filter(it => it.event.text().starts_with("The West ridge")) == [
+    journal.Note { minute: at(19, 20), event: :went_silent(:west) },
+    journal.Note { minute: at(22, 30), event: :silent_again(:west) },
+  ]
+}
+
+fn visits_until(minute: Minute, take running: Drill) -> List<Text> {
+  running.run_until(minute)
+  running.patrol.visits.map(visit => "{visit.gauge.title} {time_text(visit.minute)}")
+}
+
+test "the patrol reads in the minute that it arrives, and reads nothing as it drives through" {
+  expect visits_until(at(21, 20), sent(:silent_ridge, :west, at(20, 38)))
+    == ["West ridge 21:10", "West ridge 21:20"]
+  expect visits_until(at(21, 20), sent(:silent_ridge, :west, at(20, 39))) == ["West ridge 21:20"]
+
+  var running = sent(:silent_ridge, :west, at(20, 37))
+  running.run_until(at(21, 0))
+  expect (running.patrol.place, running.patrol.motion) == (Gauge.kalu.post, Motion.parked)
+  expect silent_since(running, :kalu) == "20:20"
+
+  // That round is over, so being told to stop there doesn't bring it back.
+  running.give(:send_patrol(:kalu))
+  expect silent_since(running, :kalu) == "20:20"
+  expect visits_until(at(21, 10), running) == ["Kalu Dola 21:10"]
+}
+
+test "on night 109, the patrol's readings let a bus be sent to Pinnagolla" {
+  blind = drill.replay(:numbered(109), [], at(21, 10))
+  expect latest(blind, :pinnagolla) == "21:09"
+  expect offers.preview(blind, :two, :pinnagolla, :school) fails Refusal.no_safe_route
+
+  var running = sent(:numbered(109), :lower, at(19, 20))
+  running.run_until(at(21, 10))
+  expect running.patrol.visits[0].minute == at(19, 30) and latest(running, :pinnagolla) == "23:04"
+  trip = offers.preview(running, :two, :pinnagolla, :school)
+  expect trip.load.people == 32 and trip.pickup?.boards == at(21, 50)
+  expect (trip.delivery.departs, trip.delivery.arrives) == (at(22, 12), at(22, 33))
+}
+
+// Now and then, this sends the patrol somewhere or calls it back, whether or not that's wise.
+pub fn order_at_random(edit running: Drill, edit rng: random.Rng) {
+  if rng.below(25) != 0 { return }
+  gauge = Gauge.all.get(rng.below(Gauge.all.size + 1))
+  order: orders.Order = if gauge is some(it) { :send_patrol(it) } else { :call_back_patrol }
+  running.give(order) catch _ { return }
+}
+
+test "the console knows a gauge's rain just up to its last report or reading" (seed: Seed) {
+  set_time_limit(120s)
+  var running = Drill(:numbered(seed)), rng = random.new(seed)
+  var last_heard = Map.of(Gauge.all, gauge => (gauge, 0))
+  script = running.night.script()
+  real = Weather(script)
+  while not running.is_over() {
+    order_at_random(edit running, edit rng)
+    running.tick()
+    (now, jeep) = (running.now, copy running.patrol)
+    if now % 10 != 0 { continue }
+    for gauge in Gauge.all {
+      is_down = script.outages.any(it => it.gauge == gauge and it.from <= now < it.until)
+      is_there = jeep.place == gauge.post and jeep.free_at <= now and jeep.duty is not :following(_)
+      if is_there or not is_down { last_heard[gauge] = now }
+      reading = running.forecast.reading(gauge)
+      expect reading.last_report == last_heard[gauge]
+      expect (reading.is_silent, reading.is_by_patrol)
+        == (is_down and not is_there, is_down and is_there)
+      expect reading.levels[..=last_heard[gauge] / 10]
+        == real.levels(gauge)[..=last_heard[gauge] / 10]
+    }
+  }
+
+  expect drill.replay(running.night, running.orders, dawn).patrol == running.patrol
 }

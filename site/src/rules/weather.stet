@@ -12,15 +12,20 @@ pub type Weather {
   pub readonly closings: Closings,
 }
 
+// A round of reports at which the patrol read a gauge.
+pub data Visit { gauge: Gauge, minute: Minute }
+
 // All that the console knows of the weather at some minute.
 pub data Reports {
   now: Minute,
   soaked: Int,
   outlook: Int,
-  // Each gauge's rain, up to its latest report. One that comes back sends what it had missed.
+  // Each gauge's rain, up to its latest report or reading, which brings all that it had missed.
   rain: List<List<Int>>,
   // The roads that have closed so far, which the police report at once.
   closed: Closings,
+  // The gauge, if any, that's down but was read by the patrol at the latest round.
+  by_patrol: Gauge? = none,
 }
 
 pub fn Weather.new(script: Script) -> Weather {
@@ -49,20 +54,27 @@ pub spec fn closed_by(weather: Weather, road: Road, now: Minute) -> Minute? {
   if weather.closings.times.get(road) is some(closes) and closes <= now { closes } else { none }
 }
 
-pub fn Weather.reports(self, now: Minute) -> Reports {
+pub fn Weather.reports(self, now: Minute, visits: [Visit] = []) -> Reports {
   // The console hears of every road that has closed, and of none that's yet to.
   claim every road: Road { result.closed.times.get(road) == closed_by(self, road, now) }
 
   var closed = @closings
   closed.times.retain((_, closes) => closes <= now)
-  rain = Gauge.all.map(gauge => @rain[Int(gauge)][..@steps_reported(gauge, now)].map(it => it))
-  Reports { now, soaked: @script.soaked, outlook: @script.outlook, rain, closed }
+  rain =
+    Gauge.all.map(gauge => @rain[Int(gauge)][..@steps_reported(gauge, now, visits)].map(it => it))
+  round = now - now % step_minutes
+  by_patrol = visits.first_where(it => it.minute == round and @is_down(it.gauge, round))?.gauge
+  Reports { now, soaked: @script.soaked, outlook: @script.outlook, rain, closed, by_patrol }
 }
 
-fn Weather.steps_reported(self, gauge: Gauge, now: Minute) -> Int {
+fn Weather.steps_reported(self, gauge: Gauge, now: Minute, visits: [Visit]) -> Int {
   var step = now / step_minutes
-  while step > 0 and @is_down(gauge, step * step_minutes) { step -= 1 }
+  while step > 0 and not @is_heard(gauge, step * step_minutes, visits) { step -= 1 }
   step
+}
+
+fn Weather.is_heard(self, gauge: Gauge, minute: Minute, visits: [Visit]) -> Bool {
+  not @is_down(gauge, minute) or visits.has(Visit { gauge, minute })
 }
 
 fn Weather.is_down(self, gauge: Gauge, minute: Minute) -> Bool {
