@@ -2,7 +2,9 @@
 import ./clock { Minute, time_text }
 import ./district { Bus, Gauge, Village }
 import ./drill { Drill }
+import ./journal { Event }
 import ./offers
+import ./patrol { Trouble }
 import ./planner { Plan }
 import ./register
 import ./vehicles { Vehicle }
@@ -16,6 +18,11 @@ pub type Concern =
   | can_leave_early(Bus, people: Int, leaves: Minute)
   // A loaded bus that has no safe route at all. If it gets one again, that's a new concern.
   | no_way_on(Bus)
+  | patrol_in_trouble(Trouble)
+  // This and the next are open only in the minute that they happen.
+  | patrol_has_way(Minute)
+  // The gauge that the patrol was sent to no longer needs it.
+  | gauge_back(Gauge)
   | falling_short(Village)
   | gauge_silent(Gauge)
   | bus_free(Bus)
@@ -52,6 +59,7 @@ pub fn concerns(drill: Drill, plan: Plan) -> List<Concern> {
     if planner.is_in_trouble(drill, vehicle) { found.push(trouble_of(drill, vehicle, plan)) }
   }
 
+  found.append(of_patrol(drill))
   for way in drill.forecast.ranking {
     if way.stays_open() or drill.cut_off.has(way.village) { continue }
     if plan.outcome.village_tally(way.village).at_home > 0 {
@@ -71,6 +79,17 @@ pub fn concerns(drill: Drill, plan: Plan) -> List<Concern> {
 
   for order in plan.advice {
     if order is :warn(village) { found.push(:warning_due(village)) }
+  }
+
+  found
+}
+
+pub fn of_patrol(drill: Drill) -> List<Concern> {
+  var found = List<Concern>()
+  if drill.journal.has(drill.now, :patrol_has_way) { found.push(:patrol_has_way(drill.now)) }
+  if drill.patrol_trouble() is some(trouble) { found.push(:patrol_in_trouble(trouble)) }
+  if drill.patrol.sent_to is some(gauge) and drill.journal.has(drill.now, :came_back(gauge)) {
+    found.push(:gauge_back(gauge))
   }
 
   found
@@ -111,6 +130,7 @@ pub fn Concern.is_grave(self) -> Bool {
     | :stopped(_)
     | :can_leave_early(_, _, _)
     | :no_way_on(_)
+    | :patrol_in_trouble(_)
     | :falling_short(_)
 }
 
@@ -131,7 +151,8 @@ fn Concern.subject(self) -> Text {
     :in_trouble(bus) | :stopped(bus) | :no_way_on(bus) | :bus_free(bus) => bus.title()
     :can_leave_early(bus, _, _) => bus.title()
     :falling_short(village) | :warning_due(village) => village.title()
-    :gauge_silent(gauge) => gauge.title
+    :gauge_silent(gauge) | :gauge_back(gauge) => gauge.title
+    :patrol_in_trouble(_) | :patrol_has_way(_) => "The patrol"
   }
 }
 
@@ -145,6 +166,9 @@ fn Concern.phrase(self, subjects: Str, count: Int) -> Text {
       "{subjects} can leave early, with {load} at {time_text(leaves)}, but can't safely wait for everyone."
     }
     :no_way_on(_) => "There's no safe way to a shelter for the people on {subjects}."
+    :patrol_in_trouble(trouble) => trouble.text()
+    :patrol_has_way(_) => Event.patrol_has_way.text()
+    :gauge_back(_) => "{subjects} {verb} reporting again, without the patrol."
     :falling_short(_) => "The plan can't get everyone out of {subjects}."
     :gauge_silent(_) => "{subjects} {verb} not reporting, so the times there are guesses."
     :bus_free(_) => "{subjects} {verb} free for a trip."

@@ -1,7 +1,10 @@
+import random
 import ./district { Shelter }
 import ./nights
 import ./offers
 import ./orders
+import ./patrol { at, order_at_random, sent }
+import ./ways_out
 
 fn now_open(running: Drill) -> List<Concern> { concerns(running, Plan(running)) }
 
@@ -149,4 +152,116 @@ test "a bus is said to have to leave early just when it does, and from the first
   }
 
   expect at_reports > 0 and between_reports > 0
+}
+
+// Each new concern about the patrol until this minute, and whether the advice is then to call it
+// back.
+fn patrol_stops(edit running: Drill, until: Minute) -> List<Text> {
+  var stops = List<Text>(), before = of_patrol(running)
+  while running.now < until {
+    running.tick()
+    if not are_due(running) { continue }
+    fresh = of_patrol(running).filter(it => not before.has(it))
+    before = of_patrol(running)
+    if fresh.is_empty() { continue }
+    advice = if Plan(running).advice.has(:call_back_patrol) { " Call it back." } else { "" }
+    stops.push("{time_text(running.now)} {summary(fresh)}{advice}")
+  }
+
+  stops
+}
+
+test "a patrol that's left at its post is told of its last chance, and then of having no way" {
+  var running = sent(:silent_ridge, :west, at(19, 20))
+  expect patrol_stops(edit running, clock.dawn) == [
+    "22:20 The patrol's latest safe departure from Bo tree is 22:27, before its next reading at 22:30. Call it back.",
+    "22:30 The patrol has no safe way to a shelter.",
+  ]
+}
+
+test "a latest safe departure in the very minute of the next reading is no trouble" {
+  running = sent(:cloudburst, :estate, at(21, 40))
+  expect running.patrol.next_reading(running.now) == at(22, 20) and of_patrol(running) == []
+}
+
+test "a patrol that's left on a failing route is a new concern when the road stops it" {
+  var running = sent(:silent_ridge, :west, at(22, 16))
+  expect patrol_stops(edit running, at(23, 0)) == [
+    "22:18 The patrol's route is no longer safe on Iron bridge. Call it back.",
+    "22:25 The patrol is stopped by the closure of Iron bridge. Call it back.",
+  ]
+}
+
+test "a patrol that a road has stopped isn't called back once it's at a shelter" {
+  // It backs out of the pilgrims' road for 9 minutes, to the temple.
+  var running = sent(:silent_ridge, :kalu, at(22, 23))
+  expect patrol_stops(edit running, at(22, 59))
+    == ["22:50 The patrol is stopped by the closure of Pilgrims' road. Call it back."]
+  expect running.patrol.standing_at() == :temple and not Plan(running).advice.has(:call_back_patrol)
+}
+
+test "a patrol that gets a safe way again is a new concern, even if that ends its trouble" {
+  var running = sent(:numbered(4), :hulan, at(19, 0))
+  expect patrol_stops(edit running, at(1, 30))[1..] == [
+    "00:20 The patrol has no safe way to a shelter.",
+    "01:30 The patrol has a safe way to a shelter again.",
+  ]
+  expect running.patrol_trouble() is none
+}
+
+test "a gauge that reports again is a concern only if the patrol's latest order was to read it" {
+  var posted = sent(:long_rain, :hulan, at(20, 10))
+  var recalled = copy posted, elsewhere = sent(:long_rain, :lower, at(20, 10))
+  expect patrol_stops(edit posted, at(23, 0))
+    == ["22:20 Hulan Oya is reporting again, without the patrol."]
+  recalled.run_until(at(22, 19))
+  recalled.give(:call_back_patrol)
+  expect patrol_stops(edit recalled, at(23, 0)) + patrol_stops(edit elsewhere, at(23, 0)) == []
+
+  // It's as much news while the patrol is still on its way.
+  var driving = sent(:long_rain, :hulan, at(22, 10))
+  expect patrol_stops(edit driving, at(23, 0)).size == 1
+}
+
+// The ticket's three kinds of trouble, found from the post's latest departure as the form shows it.
+fn should_be_flagged(running: Drill) -> Bool {
+  (jeep, closings) = (copy running.patrol, copy running.forecast.closings)
+  if jeep.duty is :stopped(_) { return true }
+  var reads = running.now + 1
+  if jeep.duty is :following(route) {
+    for leg in route.legs {
+      closes = closings.times.get(leg.road) else continue
+      if leg.enters >= running.now and closes <= leg.leaves { return true }
+    }
+
+    reads = max(reads, route.arrives)
+  }
+
+  while reads % 10 != 0 { reads += 1 }
+  gauge = jeep.sent_to else return false
+  (latest, _) = ways_out.last_departure(gauge.post, closings)
+  latest < min(reads, clock.dawn)
+}
+
+test "whatever the patrol is told, its trouble is flagged as it begins, and a call back ends it" (
+  seed: nights.Seed,
+) {
+  set_time_limit(120s)
+  var running = drill.replay(:numbered(seed), [], 150), rng = random.new(seed)
+  while running.now < 480 {
+    order_at_random(edit running, edit rng)
+    was_flagged = running.patrol_trouble() is not none
+    running.tick()
+    trouble = running.patrol_trouble()
+    expect (trouble is not none) == should_be_flagged(running)
+    if trouble is not none and not was_flagged { expect are_due(running) }
+
+    var recalled = copy running
+    recalled.give(:call_back_patrol) catch _ {
+      expect trouble is some(:no_way(_))
+      continue
+    }
+
+    expect trouble is not some(:no_way(_)) and recalled.patrol_trouble() is none
+  }
 }

@@ -9,7 +9,7 @@ import ./ground
 import ./journal { Event, Journal }
 import ./nights { Night }
 import ./orders { Given, Order, Refusal }
-import ./patrol { Patrol }
+import ./patrol { Patrol, Trouble }
 import ./register { Register, Tally }
 import ./trips { Errand, Start, Trip }
 import ./vehicles { Duty, Report, Vehicle }
@@ -100,6 +100,8 @@ pub fn Drill.repeat(edit self, given: [Given], until: Minute) {
 
 pub fn Drill.is_over(self) -> Bool { @now >= dawn }
 pub fn Drill.vehicle(self, bus: Bus) -> read Vehicle { @fleet[Int(bus)] }
+
+pub fn Drill.patrol_trouble(self) -> Trouble? { @patrol.trouble(@now, @forecast.closings) }
 
 // Whether anything has happened this minute that could change the plan.
 pub fn Drill.has_news(self) -> Bool {
@@ -394,6 +396,7 @@ pub fn Drill.tick(edit self) {
   if @patrol.set_off(@now, @forecast.closed) is some(event) { @journal.note(@now, event) }
   @advance_clock()
   for bus in Bus.all { @catch_up(bus) }
+  if @patrol.look_for_way(@now, @forecast.closings) is some(event) { @journal.note(@now, event) }
 }
 
 fn Drill.set_off(edit self, bus: Bus) {

@@ -21,12 +21,17 @@ pub type Event =
   | patrol_arrived(Place)
   | patrol_reads(Gauge)
   | patrol_blocked(Road)
+  | patrol_has_way
 
 pub data Note { minute: Minute, event: Event }
 pub data Stint { bus: Bus, activity: Activity, village: Village?, from: Minute, until: Minute }
 pub data Journal { notes: List<Note> = [], stints: List<Stint> = [] }
 
 pub fn Journal.note(edit self, minute: Minute, event: Event) { @notes.push(Note { minute, event }) }
+
+pub fn Journal.has(self, minute: Minute, event: Event) -> Bool {
+  @notes.has(Note { minute, event })
+}
 
 // Records what a bus does in the minute that's beginning.
 pub fn Journal.track(edit self, vehicle: Vehicle, minute: Minute) {
@@ -56,10 +61,12 @@ pub fn Event.text(self) -> Text {
     :went_silent(gauge) => "The {gauge.title} gauge has stopped reporting."
     :came_back(gauge) => "The {gauge.title} gauge is reporting again."
     :silent_again(gauge) => "The {gauge.title} gauge is silent again, with nobody there to read it."
-    :patrol_sent(gauge) => "The patrol is sent to {gauge.post.title}, to read the {gauge.title} gauge."
+    :patrol_sent(gauge) =>
+      "The patrol is sent to {gauge.post.title}, to read the {gauge.title} gauge."
     :patrol_called_back(place) => "The patrol is called back to {place.title}."
     :patrol_arrived(place) => "The patrol reaches {place.title}."
     :patrol_reads(gauge) => "The patrol begins to read the {gauge.title} gauge."
     :patrol_blocked(road) => "The patrol is stopped by the closure of {road.title}."
+    :patrol_has_way => "The patrol has a safe way to a shelter again."
   }
 }

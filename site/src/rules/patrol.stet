@@ -1,6 +1,6 @@
 // The patrol: one jeep, which can be sent to stand at a gauge's post. It keeps a bus's road rules.
-import ./clock { Minute, dawn }
-import ./district { Gauge, Place, Road }
+import ./clock { Minute, dawn, time_text }
+import ./district { Gauge, Place, Road, Shelter }
 import ./ground { step_minutes }
 import ./journal { Event }
 import ./orders { Refusal }
@@ -11,6 +11,13 @@ import ./weather { Visit }
 
 pub type Duty = idle | following(Route) | stopped(Road)
 
+pub type Trouble =
+  | stopped(Road)
+  | road_ahead(Road)
+  | post_closing(Gauge, latest: Minute, reads: Minute)
+  // This is said in place of the others. Being stopped is still news, so it's told apart.
+  | no_way(is_stopped: Bool)
+
 pub type Patrol {
   // It finishes the road that it's on before it does anything else. These say where and when.
   pub readonly place: Place = :school,
@@ -20,6 +27,8 @@ pub type Patrol {
   // The gauge of its latest order, unless that was to come back.
   pub readonly sent_to: Gauge? = none,
   pub readonly visits: List<Visit> = [],
+  // It has been without a safe way, and the coordinator is yet to be told that it has one.
+  was_stranded: Bool = false,
 }
   claim if @motion is :driving(leg) { @place == leg.to and @free_at == leg.leaves }
   claim if @motion is :backing(leg) { @place == leg.from }
@@ -68,6 +77,13 @@ pub fn Patrol.standing_at(self) -> Place? {
 // The gauge whose post it's standing at, which needn't be the one that it was sent to.
 pub fn Patrol.gauge_at_hand(self) -> Gauge? {
   Gauge.all.first_where(gauge => @standing_at() == gauge.post)
+}
+
+pub fn Patrol.is_at_shelter(self) -> Bool { Shelter.all.any(it => @standing_at() == it.place) }
+
+// When it will next read the gauge that it was sent to, if no road stops it.
+pub fn Patrol.next_reading(self, now: Minute) -> Minute {
+  first_round(now, if @duty is :following(route) { route.arrives } else { now })
 }
 
 // The quickest safe route to a gauge's post, whether or not there's a way back.
@@ -163,4 +179,56 @@ pub fn Patrol.read_gauge(edit self, now: Minute) -> Event? {
   is_first = @visits.last() != Visit { gauge, minute: now - step_minutes }
   @visits.push(Visit { gauge, minute: now })
   if is_first { :patrol_reads(gauge) } else { none }
+}
+
+// The road that it's on, if that's forecast to close before it's through.
+pub fn Patrol.failing_road(self, closings: Closings) -> Road? {
+  :driving(leg) = @motion else return none
+  if closings.is_open(leg.road, leg.leaves) { none } else { leg.road }
+}
+
+pub fn Patrol.trouble(self, now: Minute, closings: Closings) -> Trouble? {
+  found = try @setback(now, closings)
+  if @way_back(now, closings) is none { :no_way(found is :stopped(_)) } else { found }
+}
+
+// As with a bus, the road that it's already on isn't judged again.
+fn Patrol.setback(self, now: Minute, closings: Closings) -> Trouble? {
+  if @duty is :stopped(road) { return :stopped(road) }
+  if @duty is :following(route) {
+    for leg in route.legs {
+      if leg.enters >= now and not closings.is_open(leg.road, leg.leaves) {
+        return :road_ahead(leg.road)
+      }
+    }
+  }
+
+  gauge = try @sent_to
+  reads = @next_reading(now)
+  if ways_out.escape(gauge.post, reads, closings) is not none { return none }
+  :post_closing(gauge, ways_out.last_departure(gauge.post, closings).0, reads)
+}
+
+// Notices when it gets a safe way after having none. Driving on along a failing road isn't one.
+pub fn Patrol.look_for_way(edit self, now: Minute, closings: Closings) -> Event? {
+  if @is_at_shelter() {
+    @was_stranded = false
+  } else if @way_back(now, closings) is none {
+    @was_stranded = true
+  } else if @was_stranded and @failing_road(closings) is none {
+    @was_stranded = false
+    return :patrol_has_way
+  }
+
+  none
+}
+
+pub fn Trouble.text(self) -> Text {
+  match self {
+    :stopped(road) => "The patrol is stopped by the closure of {road.title}."
+    :road_ahead(road) => "The patrol's route is no longer safe on {road.title}."
+    :post_closing(gauge, latest, reads) => "The patrol's latest safe departure from {gauge.post.title} is {time_text(latest)}, before its next reading at {time_text(reads)}."
+    :no_way(false) => "The patrol has no safe way to a shelter."
+    :no_way(true) => "The patrol has no safe way to a shelter, and a closed road has stopped it."
+  }
 }

@@ -61,8 +61,8 @@ pub fn Plan.new(drill: Drill) -> Plan {
   claim every shelter: Shelter { workable.fit(drill, result.trips, shelter) }
   claim every trip in result.trips { workable.is_delivered(trip, result.outcome.entries) }
 
-  // Leaving people behind is the coordinator's decision.
-  claim every order in result.advice { order is not :leave_early(_, _, _) }
+  // Leaving people behind and risking a crew are the coordinator's decisions.
+  claim every order in result.advice { order is not :leave_early(_, _, _) | :send_patrol(_) }
 
   var draft = Draft { drill, register: drill.register }
   for at, vehicle in drill.fleet {
@@ -269,7 +269,7 @@ fn finish(edit books: Register, edit starts: Map<Bus, Start>, trip: Trip) {
 }
 
 fn advise(drill: Drill, planned: [Trip]) -> List<Order> {
-  claim every order in result { order is not :leave_early(_, _, _) }
+  claim every order in result { order is not :leave_early(_, _, _) | :send_patrol(_) }
 
   var advice = List<Order>()
   for village in Village.all {
@@ -277,7 +277,7 @@ fn advise(drill: Drill, planned: [Trip]) -> List<Order> {
   }
 
   for vehicle in drill.fleet {
-    invariant every order in advice { order is not :leave_early(_, _, _) }
+    invariant every order in advice { order is not :leave_early(_, _, _) | :send_patrol(_) }
 
     if vehicle.duty != :idle and not is_in_trouble(drill, vehicle) { continue }
     if planned.first_where(trip => trip.bus == vehicle.bus) is some(trip) {
@@ -285,6 +285,12 @@ fn advise(drill: Drill, planned: [Trip]) -> List<Order> {
     } else if vehicle.duty is :fetching(_) {
       advice.push(:call_off(vehicle.bus))
     }
+  }
+
+  if drill.patrol_trouble() is some(trouble)
+      and trouble is not :no_way(_)
+      and not drill.patrol.is_at_shelter() {
+    advice.push(:call_back_patrol)
   }
 
   // A trip may count on seats or places that another bus's reroute has yet to give up.

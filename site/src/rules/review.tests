@@ -61,6 +61,7 @@ test "the advice alone rescues 210, 270 and 241 on the set nights" {
   rescued = nights.set_nights.map(night => {
     var running = Drill(night)
     planner.play_out(edit running)
+    expect running.orders.all(given => given.order is not :send_patrol(_) | :call_back_patrol)
     at_dawn(running).score().rescued
   })
 

@@ -21,7 +21,9 @@ pub spec fn is_escape(route: Route, from: Place, closings: Closings) -> Bool {
 }
 
 pub spec fn has_escape(from: Place, departs: Minute, closings: Closings) -> Bool {
-  any route: Route { route.departs == departs and is_escape(route, from, closings) }
+  any route: Route {
+    route.departs == departs and is_escape(route, from, closings)
+  }
 }
 
 // The quickest safe route from a place to any shelter.
