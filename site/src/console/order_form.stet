@@ -1,5 +1,4 @@
 // The form in which the coordinator gives a bus an order of their own.
-import widgets/dialog
 import widgets/toasts
 import ../rules/boarding
 import ../rules/clock { time_text }
@@ -8,6 +7,7 @@ import ../rules/offers
 import ../rules/orders { Order, Refusal }
 import ../rules/trips { Trip }
 import ../session
+import ./form_parts { Choice, OrderDialog }
 import ./itinerary { Itinerary }
 import ./wording
 
@@ -94,47 +94,35 @@ fn give(order: Order) {
 pub view OrderForm() {
   if @is_open {
     answer = answer_for(@shelter)
-    <dialog.Dialog class="order-form" aria-label="Give an order" on.close={@is_open = false}>
-      <form on.submit={if answer is :possible(trip) { give(order_for(trip)) }}>
-        <h2>
-          if @is_loaded { "Reroute {@bus.title()}" } else { "Send {@bus.title()}" }
-        </h2>
-        <BusChoice/>
-        if not @is_loaded { <VillageChoice/> }
-        if not @departures.is_empty() { <KeptChoice/> }
-        <ShelterChoice/>
-        <div class="answer" role="status">
-          match answer {
-            :possible(trip) => <Consequences trip={trip}/>
-            :refused(refusal) => <p class="refusal">{refusal.reason}</p>
-          }
-        </div>
-        <footer>
-          if @vehicle.duty is :fetching(_) {
-            <button type="button" class="call-off" on.click={give(:call_off(@bus))}>
-              "Call off its trip"
-            </button>
-          }
-          <button type="button" on.click={@is_open = false}>"Cancel"</button>
-          <button class="primary" disabled={answer is :refused(_)}>"Give the order"</button>
-        </footer>
-      </form>
-    </dialog.Dialog>
+    <OrderDialog
+      label="Give an order"
+      on.submit={if answer is :possible(trip) { give(order_for(trip)) }}
+      on.close={@is_open = false}
+    >
+      <h2>
+        if @is_loaded { "Reroute {@bus.title()}" } else { "Send {@bus.title()}" }
+      </h2>
+      <BusChoice/>
+      if not @is_loaded { <VillageChoice/> }
+      if not @departures.is_empty() { <KeptChoice/> }
+      <ShelterChoice/>
+      <div class="answer" role="status">
+        match answer {
+          :possible(trip) => <Consequences trip={trip}/>
+          :refused(refusal) => <p class="refusal">{refusal.reason}</p>
+        }
+      </div>
+      <footer>
+        if @vehicle.duty is :fetching(_) {
+          <button type="button" class="call-off" on.click={give(:call_off(@bus))}>
+            "Call off its trip"
+          </button>
+        }
+        <button type="button" on.click={@is_open = false}>"Cancel"</button>
+        <button class="primary" disabled={answer is :refused(_)}>"Give the order"</button>
+      </footer>
+    </OrderDialog>
   }
-}
-
-view Choice(group: Literal, title: Str, detail: Str, is_chosen: Bool, on.choose) {
-  <label class="choice">
-    <input
-      type="radio"
-      name={group}
-      aria-label={title}
-      checked={is_chosen}
-      autofocus={is_chosen and group == "bus"}
-      on.change={on.choose()}
-    />
-    <span><strong>{title}</strong><small>{detail}</small></span>
-  </label>
 }
 
 view BusChoice() {
@@ -144,7 +132,7 @@ view BusChoice() {
       <Choice
         group="bus"
         title={it.bus.title()}
-        detail={wording.status_text(it, session.current.now)}
+        details={[wording.status_text(it, session.current.now)]}
         is_chosen={it.bus == @bus}
         on.choose={
           (@bus, @kept) = (it.bus, none)
@@ -163,7 +151,7 @@ view VillageChoice() {
       <Choice
         group="village"
         title={way.village.title()}
-        detail="{at_home} at home · {wording.departure_text(session.current, way)}"
+        details={["{at_home} at home · {wording.departure_text(session.current, way)}"]}
         is_chosen={way.village == @village}
         on.choose={
           @village = way.village
@@ -184,7 +172,7 @@ view KeptChoice() {
       <Choice
         group="kept"
         title={it.load.people.with_noun("person", "people")}
-        detail="{count.with_noun("household", "households")} · leaves {time_text(it.leaves)}"
+        details={["{count.with_noun("household", "households")} · leaves {time_text(it.leaves)}"]}
         is_chosen={it == @early}
         on.choose={@kept = count}
       />
@@ -192,7 +180,7 @@ view KeptChoice() {
     <Choice
       group="kept"
       title="All {riders.load.people}"
-      detail="leaves {time_text(@vehicle.free_at)}"
+      details={["leaves {time_text(@vehicle.free_at)}"]}
       is_chosen={@early is none}
       on.choose={@kept = none}
     />
@@ -211,7 +199,7 @@ view ShelterChoice() {
       <Choice
         group="shelter"
         title={it.title()}
-        detail="{session.current.register.room(it)} free{arrival}"
+        details={["{session.current.register.room(it)} free{arrival}"]}
         is_chosen={it == @shelter}
         on.choose={@shelter = it}
       />
