@@ -1,7 +1,9 @@
 .banner {
   display: flex;
+  flex-wrap: wrap;
+  justify-content: end;
   align-items: center;
-  gap: 12px;
+  gap: 6px 12px;
   min-height: 58px;
   padding: 8px 14px;
   border-bottom: 1px solid var(--line);
@@ -10,7 +12,7 @@
 }
 
 .banner > :global(svg) { flex: none }
-p { flex: 1; margin: 0; line-height: 1.35 }
+p { flex: 1 1 10rem; margin: 0; line-height: 1.35 }
 button { flex: none }
 .calling { background: #12323d; color: var(--foreground) }
 .grave { background: #4a2023 }

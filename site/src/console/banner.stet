@@ -1,8 +1,10 @@
 // The line above the map, which says what needs deciding, or else what happened last.
 import icons { Icon }
 import ../rules/clock { time_text }
-import ../rules/concerns
+import ../rules/concerns { Concern }
+import ../rules/district { Gauge }
 import ../session
+import ./patrol_form
 
 pub view Banner() {
   live pressing = session.open_concerns.filter(
@@ -24,6 +26,9 @@ pub view Banner() {
         "Nothing needs deciding yet."
       }
     </p>
+    if silent_gauge(@pressing) is some(gauge) {
+      <button on.click={patrol_form.open(gauge)}>"Send the patrol"</button>
+    }
     if not session.plan.advice.is_empty() {
       <button
         class="primary"
@@ -36,4 +41,15 @@ pub view Banner() {
       <button class="primary" on.click={session.toggle_clock()}>"Carry on"</button>
     }
   </div>
+}
+
+// The first silent gauge that the banner speaks of, whether as a concern or as the latest event.
+fn silent_gauge(pressing: [Concern]) -> Gauge? {
+  for concern in pressing {
+    if concern is :gauge_silent(gauge) { return gauge }
+  }
+
+  if not pressing.is_empty() { return none }
+  last = try session.current.journal.notes.last()
+  if last.event is :went_silent(gauge) | :silent_again(gauge) and session.current.forecast.reading(gauge).is_silent { gauge } else { none }
 }

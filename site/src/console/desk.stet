@@ -4,6 +4,7 @@ import ../session
 import ./banner { Banner }
 import ./buses { Buses }
 import ./order_form
+import ./patrol_form
 import ./shelters { Shelters }
 import ./villages { Villages }
 
@@ -21,5 +22,6 @@ pub view Desk() {
     </div>
     <div class="side"><Buses/><Shelters/></div>
     <order_form.OrderForm/>
+    <patrol_form.PatrolForm/>
   </main>
 }

@@ -1,6 +1,8 @@
 // A trip in words: who goes where, when, and with how much time to spare.
 import ../rules/clock { Minute, span_text, time_text }
+import ../rules/district { Gauge }
 import ../rules/drill { Drill }
+import ../rules/patrol
 import ../rules/routes { Route }
 import ../rules/trips { Trip }
 
@@ -22,6 +24,20 @@ fn times_text(trip: Trip) -> Text {
   arrives = time_text(trip.delivery.arrives)
   pickup = trip.pickup else return "Arrives {arrives}"
   "Boards {time_text(pickup.boards)}–{time_text(trip.delivery.departs)}, arrives {arrives}"
+}
+
+// The patrol's route, which is to a gauge's post, or else back to a shelter.
+pub view Journey(route: Route, gauge: Gauge?, now: Minute) {
+  <div class="itinerary">
+    if gauge is some(it) {
+      <p class="who">"To {route.to.title}, to read {it.title}"</p>
+      <p class="when time">"Arrives {time_text(route.arrives)}, first reading {time_text(patrol.first_round(now, route.arrives))}"</p>
+    } else {
+      <p class="who">"Back to {route.to.title}"</p>
+      <p class="when time">"Arrives {time_text(route.arrives)}"</p>
+    }
+    <Roads label="Goes" route={route}/>
+  </div>
 }
 
 view Roads(label: Str, route: Route) {

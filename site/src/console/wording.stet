@@ -1,6 +1,6 @@
 // Phrases that more than one panel uses.
-import ../rules/clock { Minute, time_text }
-import ../rules/district { Road, Threat }
+import ../rules/clock { Minute, dawn, time_text }
+import ../rules/district { Gauge, Road, Threat }
 import ../rules/drill { Drill }
 import ../rules/risk
 import ../rules/vehicles { Vehicle }
@@ -12,6 +12,13 @@ pub fn departure_text(drill: Drill, way: WayOut) -> Text {
     :gone => "Cut off"
     else => time_text(way.latest)
   }
+}
+
+// A post's latest safe departure.
+pub fn way_back_text(drill: Drill, gauge: Gauge) -> Text {
+  if ways_out.escape(gauge.post, drill.now, drill.forecast.closed) is none { return "{gauge.post.title} is cut off" }
+  (latest, _) = ways_out.last_departure(gauge.post, drill.forecast.closings)
+  if latest == dawn { "The way back stays open" } else { "Latest safe departure {time_text(latest)}" }
 }
 
 pub fn closing_text(drill: Drill, road: Road) -> Text {

@@ -1,0 +1,59 @@
+import test_tabs { BrowserTab, css, role }
+import ../driving { banner_text, clock_text, open_console, open_saved }
+
+with test_tabs
+
+fn shown_for(tab: BrowserTab, title: Str) -> List<Text> {
+  tab.texts(css(".choice:has([aria-label='{title}']) small"))
+}
+
+test "the banner for a silent gauge offers the form, which gives each gauge's times" {
+  tab = open_console(night: "The silent ridge")
+  expect not tab.is_visible("Send the patrol")
+  tab.click("Skip ahead")
+  expect clock_text(tab) == "19:20"
+  tab.click("Send the patrol")
+  expect tab.is_checked(role(:radio, "West ridge")) and tab.count(css(".posts .choice")) == 6
+  expect shown_for(tab, "West ridge") == [
+    "Silent since 19:10",
+    "Reaches Bo tree 19:52",
+    "First reading 20:00",
+    "The way back stays open",
+  ]
+
+  // School hill takes 10 minutes.
+  expect shown_for(tab, "Lower slopes")[..3]
+    == ["Reporting", "Reaches Nellimada 19:30", "First reading 19:30"]
+  expect tab.texts(css(".answer p")) == [
+    "To Bo tree, to read West ridge",
+    "Arrives 19:52, first reading 20:00",
+    "Goes by High street, Iron bridge, Jak grove road",
+  ]
+  for target in ["Give the order", "Log"] { tab.click(target) }
+  expect tab.texts(css(".log li"))[0]
+    == "19:20 The patrol is sent to Bo tree, to read the West ridge gauge."
+}
+
+test "the banner's form begins with the gauge that has just fallen silent" {
+  tab = open_saved(`{"night":"silent_ridge","now":149}`)
+  tab.click("Skip ahead")
+  expect banner_text(tab).contains("Kalu Dola is not reporting")
+  tab.click("Send the patrol")
+  expect tab.is_checked(role(:radio, "Kalu Dola"))
+}
+
+test "the banner still offers the form when a reload has made the silence just the latest event" {
+  tab = open_console(night: "The silent ridge")
+  for button in ["Follow the advice", "Skip ahead"] { tab.click(button) }
+  tab.reload()
+  expect banner_text(tab) == "19:20 The West ridge gauge has stopped reporting."
+  expect tab.is_visible("Send the patrol")
+}
+
+test "a patrol's form that was open when another tab reached dawn doesn't come back" {
+  tab = open_saved(`{"night":"silent_ridge","now":79}`)
+  for button in ["Skip ahead", "Send the patrol"] { tab.click(button) }
+  tab.store(:local, "drill", `{"now":720}`)
+  for button in ["Try this night again", "Try again"] { tab.click(button) }
+  expect clock_text(tab) == "18:00" and tab.count(css("dialog")) == 0
+}
