@@ -56,3 +56,18 @@ pub fn follow_until_dawn(tab: BrowserTab) { follow_until(tab, "words that never 
 pub fn skip_to_dawn(tab: BrowserTab) {
   while tab.is_visible(role(:button, "Skip ahead")) { tab.click("Skip ahead") }
 }
+
+// Opens the console at this minute, on a night whose one order was to send the patrol.
+pub fn open_patrolled(night: Str, gauge: Str, sent: Int, now: Int) -> BrowserTab {
+  order = "\{\"minute\":{sent},\"order\":\{\"send_patrol\":\"{gauge}\"}}"
+  open_saved("\{\"night\":{night},\"now\":{now},\"orders\":[{order}]}")
+}
+
+// Opens The silent ridge at this minute, with the patrol sent to West ridge at 19:20.
+pub fn open_ridge_patrolled(now: Int) -> BrowserTab { open_patrolled(`"silent_ridge"`, "west", 80, now) }
+
+pub fn skip_to(tab: BrowserTab, time: Str) {
+  while clock_text(tab) != time { tab.click("Skip ahead") }
+}
+
+pub fn patrol_card(tab: BrowserTab) -> List<Text> { tab.texts(css("[data-patrol] p")) }

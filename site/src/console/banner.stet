@@ -8,7 +8,10 @@ import ./patrol_form
 
 pub view Banner() {
   live pressing = session.open_concerns.filter(
-    it => it.is_about_orders() or it is :can_leave_early(_, _, _) or session.stopped_for.has(it)
+    it => it.is_about_orders()
+      or it is :can_leave_early(_, _, _)
+      or (it is :patrol_in_trouble(_) and session.current.is_patrol_at_risk())
+      or session.stopped_for.has(it)
   )
 
   <div
@@ -51,5 +54,10 @@ fn silent_gauge(pressing: [Concern]) -> Gauge? {
 
   if not pressing.is_empty() { return none }
   last = try session.current.journal.notes.last()
-  if last.event is :went_silent(gauge) | :silent_again(gauge) and session.current.forecast.reading(gauge).is_silent { gauge } else { none }
+  if last.event is :went_silent(gauge) | :silent_again(gauge)
+      and session.current.forecast.reading(gauge).is_silent {
+    gauge
+  } else {
+    none
+  }
 }

@@ -30,3 +30,7 @@ h3 small { font-size: 0.86rem; font-weight: 400; color: var(--muted-foreground) 
 
 .accept { min-width: 6em; border-color: var(--bus); background: color-mix(in srgb, var(--bus) 18%, transparent); color: var(--bus) }
 .accept:hover { background: color-mix(in srgb, var(--bus) 30%, transparent) }
+
+.patrol { gap: 4px }
+.news { color: var(--foreground) }
+.recall { justify-self: start; margin-top: 4px }

@@ -1,13 +1,16 @@
-// Each bus: what it's doing, and what the console proposes for it.
+// Each bus, and the patrol: what it's doing, and what the console proposes for it.
 import icons { Icon }
+import ../rules/clock { time_text }
 import ../rules/concerns
 import ../rules/district { Bus }
 import ../rules/orders { Order }
+import ../rules/patrol { Patrol }
 import ../rules/planner
 import ../rules/vehicles { Vehicle }
 import ../session
-import ./itinerary { Itinerary }
+import ./itinerary { Itinerary, Journey }
 import ./order_form
+import ./patrol_form
 import ./wording
 
 pub view Buses() {
@@ -91,4 +94,77 @@ view Proposal(bus: Bus, order: Order, is_reroute: Bool) {
       </button>
     }
   </div>
+}
+
+pub view PatrolCard() {
+  live jeep = session.current.patrol
+  live is_advised_back = session.plan.advice.has(:call_back_patrol)
+  live is_at_risk = session.current.is_patrol_at_risk()
+  live news = concerns.of_patrol(session.current)
+
+  <section aria-labelledby="patrol-title">
+    <header class="panel-title"><h2 id="patrol-title">"Patrol"</h2></header>
+    <ul>
+      <li class="patrol" class.trouble={@is_at_risk} data-patrol>
+        <header>
+          <span class="plate" aria-hidden="true">"P"</span>
+          <div>
+            <h3>"Jeep"<small>" reads a gauge"</small></h3>
+            <p class="doing">{patrol_status(@jeep)}</p>
+          </div>
+          <button
+            class="small icon"
+            data-tip="Send it to a gauge"
+            aria-label="Give the patrol an order"
+            on.click={patrol_form.open_for_patrol()}
+          >
+            <Icon name={icons.pencil}/>
+          </button>
+        </header>
+        <PatrolTimes jeep={@jeep}/>
+        if not @news.is_empty() { <p class="remark news">{concerns.summary(@news)}</p> }
+        if @is_at_risk or (@jeep.sent_to is not none and not @jeep.is_at_shelter()) {
+          <button
+            class="small recall"
+            class.accept={@is_advised_back}
+            aria-label="Call back the patrol"
+            on.click={session.give(:call_back_patrol)}
+          >
+            "Call back"
+          </button>
+        }
+      </li>
+    </ul>
+  </section>
+}
+
+view PatrolTimes(jeep: Patrol) {
+  now = session.current.now
+
+  if jeep.duty is :following(route) {
+    <Journey route={route} gauge={jeep.sent_to} now={now}/>
+  }
+  if jeep.gauge_at_hand() is some(gauge) {
+    <p class="remark time">"Reads {gauge.title} next at {time_text(jeep.next_reading(now))}"</p>
+  }
+  if (jeep.gauge_at_hand() else if jeep.duty is :following(_) { jeep.sent_to } else { none })
+      is some(gauge) {
+    <p class="remark time">{wording.way_back_text(session.current, gauge)}</p>
+  }
+  if jeep.failing_road(session.current.forecast.closings) is some(road) {
+    <p class="remark news">"{road.title} may close before it's through"</p>
+  }
+}
+
+fn patrol_status(jeep: Patrol) -> Text {
+  place = jeep.place.title
+  match jeep.motion {
+    :backing(leg) => "Backing out of {leg.road.title}"
+    :driving(leg) => "On {leg.road.title}"
+    :parked => match jeep.duty {
+      :following(_) => "Leaving {place}"
+      :stopped(_) => "Stopped at {place}"
+      :idle => if jeep.sent_to is none { "Standing by at {place}" } else { "Posted at {place}" }
+    }
+  }
 }

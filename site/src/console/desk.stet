@@ -2,7 +2,7 @@
 import ../charts/details { MapAndDetails }
 import ../session
 import ./banner { Banner }
-import ./buses { Buses }
+import ./buses { Buses, PatrolCard }
 import ./order_form
 import ./patrol_form
 import ./shelters { Shelters }
@@ -20,7 +20,7 @@ pub view Desk() {
         on.choose={order_form.open_for_village(value)}
       />
     </div>
-    <div class="side"><Buses/><Shelters/></div>
+    <div class="side"><Buses/><PatrolCard/><Shelters/></div>
     <order_form.OrderForm/>
     <patrol_form.PatrolForm/>
   </main>

@@ -31,6 +31,12 @@ pub fn open(first: Gauge) {
   (@gauge, @is_open) = (first, true)
 }
 
+// The form begins with a gauge that's silent, or else the one that the patrol was sent to.
+pub fn open_for_patrol() {
+  silent = Gauge.all.first_where(it => session.current.forecast.reading(it).is_silent)
+  open(silent else session.current.patrol.sent_to else @gauge)
+}
+
 // Another tab can finish the night while the form is open here.
 task close_at_dawn {
   run while session.current.is_over()

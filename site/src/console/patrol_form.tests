@@ -1,5 +1,5 @@
 import test_tabs { BrowserTab, css, role }
-import ../driving { banner_text, clock_text, open_console, open_saved }
+import ../driving { banner_text, clock_text, open_console, open_saved, patrol_card }
 
 with test_tabs
 
@@ -56,4 +56,28 @@ test "a patrol's form that was open when another tab reached dawn doesn't come b
   tab.store(:local, "drill", `{"now":720}`)
   for button in ["Try this night again", "Try again"] { tab.click(button) }
   expect clock_text(tab) == "18:00" and tab.count(css("dialog")) == 0
+}
+
+fn ask_for(title: Str, night: Str, minute: Int) -> BrowserTab {
+  tab = open_saved("\{\"night\":\"{night}\",\"now\":{minute}}")
+  tab.click("Give the patrol an order")
+  tab.click(role(:radio, title))
+  tab
+}
+
+test "the patrol can be sent if its first reading is in the last minute that it could leave" {
+  tab = ask_for("Tea estate", "cloudburst", 220)
+  expect shown_for(tab, "Tea estate")[2..] == ["First reading 22:20", "Latest safe departure 22:20"]
+  tab.click("Give the order")
+  expect patrol_card(tab)[1] == "To Wetakeiya, to read Tea estate"
+}
+
+test "the form says why the patrol can't be sent" {
+  (title, night, minute, reason) = each(
+    ("Tea estate", "cloudburst", 230, Refusal.no_way_back),
+    ("Tea estate", "cloudburst", 240, Refusal.no_way_there),
+    ("Lower slopes", "long_rain", 701, Refusal.reads_after_dawn),
+  )
+  tab = ask_for(title, night, minute)
+  expect tab.texts(css(".answer p")) == [reason.reason] and tab.is_disabled("Give the order")
 }

@@ -103,6 +103,11 @@ pub fn Drill.vehicle(self, bus: Bus) -> read Vehicle { @fleet[Int(bus)] }
 
 pub fn Drill.patrol_trouble(self) -> Trouble? { @patrol.trouble(@now, @forecast.closings) }
 
+// A patrol that a road has stopped at a shelter is in no danger, and needs no order.
+pub fn Drill.is_patrol_at_risk(self) -> Bool {
+  not @patrol.is_at_shelter() and @patrol_trouble() is not none
+}
+
 // Whether anything has happened this minute that could change the plan.
 pub fn Drill.has_news(self) -> Bool {
   if @now % ground.step_minutes == 0 { return true }

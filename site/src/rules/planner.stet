@@ -287,13 +287,10 @@ fn advise(drill: Drill, planned: [Trip]) -> List<Order> {
     }
   }
 
-  if drill.patrol_trouble() is some(trouble)
-      and trouble is not :no_way(_)
-      and not drill.patrol.is_at_shelter() {
-    advice.push(:call_back_patrol)
-  }
+  if drill.is_patrol_at_risk() { advice.push(:call_back_patrol) }
 
-  // A trip may count on seats or places that another bus's reroute has yet to give up.
+  // A trip may count on seats or places that another bus's reroute has yet to give up, and the
+  // patrol may have no safe way back.
   advice.filter(order => is_accepted(drill, order))
 }
 
