@@ -36,6 +36,8 @@ view GaugeChart(drill: Drill, reading: Reading) {
       <span class="rate time">
         if reading.is_silent {
           "silent since {time_text(reading.last_report)}"
+        } else if reading.is_by_patrol {
+          "read by the patrol, rain {reading.rate(drill.now)} mm/h"
         } else {
           "rain {reading.rate(drill.now)} mm/h"
         }

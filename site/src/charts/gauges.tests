@@ -1,5 +1,5 @@
 import test_tabs { BrowserTab, css }
-import ../driving { open_console, run_for }
+import ../driving { open_console, open_ridge_patrolled, run_for }
 
 with test_tabs
 
@@ -32,4 +32,20 @@ test "a silent gauge's chart tells what was reported from what's assumed" {
 
   // No storm reaches the west ridge yet, so it has had 8 mm an hour.
   expect tab.texts(css("[data-gauge=west] figcaption span")) == ["110 mm", "rain 8 mm/h"]
+}
+
+test "a gauge that's down isn't a guess while the patrol reads it, and is again once it has left" {
+  tab = open_ridge_patrolled(110)
+  tab.click("Gauges")
+  caption = css("[data-gauge=west] figcaption span")
+  expect tab.texts(caption)[0].starts_with("≈") and tab.texts(caption)[1] == "silent since 19:10"
+  run_for(tab, 10)
+  expect tab.texts(caption)[0] == "114 mm"
+    and tab.texts(caption)[1].starts_with("read by the patrol")
+  expect tab.texts(css(".gauge:has(.by-patrol) text")) == ["114 mm", "read by the patrol"]
+  expect tab.count(css(".silent")) == 0 and points(tab, "[data-gauge=west] .reported").size == 13
+
+  tab.click("Call back the patrol")
+  run_for(tab, 10)
+  expect tab.texts(caption)[1] == "silent since 20:00" and tab.count(css(".by-patrol")) == 0
 }

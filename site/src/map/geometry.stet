@@ -1,5 +1,5 @@
 // The shapes of the map's hills and roads.
-import ../rules/district { Place, Road }
+import ../rules/district { Place, Road, Village }
 
 pub const width = 960
 pub const height = 640
@@ -11,6 +11,12 @@ pub data Point { x: F64, y: F64 }
 pub fn Point.text(self) -> Text { "{@x.to_fixed(1)} {@y.to_fixed(1)}" }
 
 pub fn at(place: Place) -> Point { Point { x: F64(place.x), y: F64(place.y) } }
+
+// The foot of a post's flag, which stands clear of a village's circle.
+pub fn flag(post: Place) -> Point {
+  is_village = Village.all.any(village => village.place == post)
+  Point { x: F64(post.x) - if is_village { 31.0 } else { 13.0 }, y: F64(post.y) + 4.0 }
+}
 
 pub fn line_through(points: [Point]) -> Text {
   "M " + points.map(point => point.text()).join(" L ")

@@ -28,6 +28,11 @@
 .gauge text { font-size: 13px; text-anchor: middle; stroke: #0d1c20; stroke-width: 3; paint-order: stroke }
 .gauge.silent { fill: var(--soon) }
 .gauge.silent path { fill: #0d1c20; stroke: var(--soon); stroke-width: 1.6; stroke-dasharray: 3 2 }
+.gauge .by-patrol { fill: #f2f7f7 }
+
+.post { stroke: #8fd3f4; stroke-linecap: round; stroke-linejoin: round; pointer-events: none }
+.tie { stroke-width: 1.2; stroke-dasharray: 1 5; opacity: 0.7 }
+.flag { fill: #8fd3f4; stroke-width: 2 }
 
 @container (max-height: 420px) or (max-width: 600px) {
   .gauge text { font-size: 17px }

@@ -70,6 +70,8 @@ pub view GaugeMark(reading: Reading, now: Minute) {
   gauge = reading.gauge
   state = if reading.is_silent {
     "silent since {time_text(reading.last_report)}"
+  } else if reading.is_by_patrol {
+    "read by the patrol, {reading.rate(now)} mm of rain an hour"
   } else {
     "{reading.rate(now)} mm of rain an hour"
   }
@@ -83,5 +85,16 @@ pub view GaugeMark(reading: Reading, now: Minute) {
     <path d="M 0 -11 C 4 -5 7 -2 7 2 A 7 7 0 0 1 -7 2 C -7 -2 -4 -5 0 -11"/>
     <text y="25">{level_text(reading, now)}</text>
     if reading.is_silent { <text y="42">"silent"</text> }
+    if reading.is_by_patrol {
+      <text class="by-patrol" y="-34">"read by "<tspan x="0" y="-17">"the patrol"</tspan></text>
+    }
+  </g>
+}
+
+// A flag at the post, with a line to the gauge that's read from there.
+pub view PostMark(gauge: Gauge) {
+  <g class="post" data-post={gauge.name}>
+    <path class="tie" d="M {gauge.x} {gauge.y} L {geometry.at(gauge.post).text()}"/>
+    <path class="flag" d="M {geometry.flag(gauge.post).text()} v -20 l -13 5 l 13 5"/>
   </g>
 }

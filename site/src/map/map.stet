@@ -2,7 +2,7 @@
 import extra/zoomable { Zoomable }
 import ../console/wording
 import ../rules/clock { time_text }
-import ../rules/district { Place, Road, Shelter, Village }
+import ../rules/district { Gauge, Place, Road, Shelter, Village }
 import ../rules/drill { Drill }
 import ../rules/risk { Risk }
 import ../rules/trips { Trip }
@@ -32,6 +32,10 @@ pub view DistrictMap(drill: Drill, proposed: [Trip] = [], on.choose: Village) {
         for vehicle in drill.fleet key vehicle.bus {
           if vehicle.trip() is some(trip) { <traffic.RouteLine trip={trip} now={drill.now}/> }
         }
+        if drill.patrol.duty is :following(route) {
+          <traffic.PatrolRoute route={route} now={drill.now}/>
+        }
+        for gauge in Gauge.all { <land.PostMark gauge={gauge}/> }
         for road in Road.all { <ClosingTime drill={drill} road={road}/> }
         for reading in drill.forecast.readings {
           <land.GaugeMark reading={reading} now={drill.now}/>
@@ -44,6 +48,7 @@ pub view DistrictMap(drill: Drill, proposed: [Trip] = [], on.choose: Village) {
         for vehicle in drill.fleet key vehicle.bus {
           <traffic.BusMark vehicle={vehicle} now={drill.now}/>
         }
+        <traffic.JeepMark patrol={drill.patrol} now={drill.now}/>
       </svg>
     </Zoomable>
   </div>

@@ -1,6 +1,8 @@
-// The buses on the map, and the routes that they're taking or might take.
+// The buses and the patrol on the map, and the routes that they're taking or might take.
 import ../rules/clock { Minute }
-import ../rules/district { Bus, Road }
+import ../rules/district { Bus, Place, Road }
+import ../rules/patrol { Patrol }
+import ../rules/routes { Leg, Route }
 import ../rules/trips { Trip }
 import ../rules/vehicles { Vehicle }
 import ./geometry { Point }
@@ -17,27 +19,32 @@ pub view RouteLine(trip: Trip, now: Minute, is_proposed: Bool = false) {
   (x, y) = lane(trip.bus)
 
   <g class="route bus-{trip.bus.name}" class.proposed={is_proposed} transform="translate({x} {y})">
-    for road in roads_ahead(trip, now) { <path data-road={road.name} d={geometry.path(road)}/> }
+    for road in roads_ahead(trip.legs(), now) { <path data-road={road.name} d={geometry.path(road)}/> }
   </g>
 }
 
-fn roads_ahead(trip: Trip, now: Minute) -> List<Road> {
-  Road.all.filter(road => trip.legs().any(leg => leg.road == road and leg.leaves > now))
+pub view PatrolRoute(route: Route, now: Minute) {
+  <g class="route patrol" transform="translate(-12 -11)">
+    for road in roads_ahead(route.legs, now) { <path data-road={road.name} d={geometry.path(road)}/> }
+  </g>
 }
 
-// A bus that's at a place parks beside it, so as not to hide it.
-fn position(vehicle: Vehicle, now: Minute) -> Point {
-  if vehicle.on_road(now) is some((road, driven)) {
+fn roads_ahead(legs: [Leg], now: Minute) -> List<Road> {
+  Road.all.filter(road => legs.any(leg => leg.road == road and leg.leaves > now))
+}
+
+// One that's at a place parks beside it, unless it's only driving through.
+fn position(on_road: (Road, Int)?, place: Place, is_passing: Bool) -> Point {
+  if on_road is some((road, driven)) {
     return geometry.along(road, F64(driven) / F64(road.minutes))
   }
 
-  place = geometry.at(vehicle.place)
-  if vehicle.activity(now) is :fetching | :carrying { return place }
-  Point { ..place, x: place.x + 48.0 }
+  spot = geometry.at(place)
+  if is_passing { spot } else { Point { ..spot, x: spot.x + 48.0 } }
 }
 
 pub view BusMark(vehicle: Vehicle, now: Minute) {
-  spot = position(vehicle, now)
+  spot = position(vehicle.on_road(now), vehicle.place, vehicle.activity(now) is :fetching | :carrying)
   side = vehicle.bus.number - 2
 
   <g
@@ -53,5 +60,20 @@ pub view BusMark(vehicle: Vehicle, now: Minute) {
       <rect x="-17" y="-10" width="34" height="19" rx="5"/>
       <text y="5">"{vehicle.bus.number}"</text>
     </g>
+  </g>
+}
+
+pub view JeepMark(patrol: Patrol, now: Minute) {
+  spot = position(patrol.on_road(now), patrol.place, patrol.standing_at() is none)
+
+  <g
+    class="jeep patrol"
+    class.stuck={patrol.duty is :stopped(_)}
+    style.translate="{spot.x}px {spot.y}px"
+  >
+    <circle cx="-9" cy="10" r="3.5"/>
+    <circle cx="9" cy="10" r="3.5"/>
+    <path d="M -16 9 V -10 H 5 L 9 -2 H 17 V 9 Z"/>
+    <text x="-5" y="5">"P"</text>
   </g>
 }

@@ -79,6 +79,8 @@ pub fn Patrol.gauge_at_hand(self) -> Gauge? {
   Gauge.all.first_where(gauge => @standing_at() == gauge.post)
 }
 
+pub fn Patrol.on_road(self, now: Minute) -> (Road, Int)? { @motion.on_road(@free_at, now) }
+
 pub fn Patrol.is_at_shelter(self) -> Bool { Shelter.all.any(it => @standing_at() == it.place) }
 
 // When it will next read the gauge that it was sent to, if no road stops it.

@@ -198,13 +198,15 @@ pub fn Vehicle.activity(self, now: Minute) -> Activity {
   }
 }
 
-// The road that it's on, and how many minutes' drive it is from that road's start.
-pub fn Vehicle.on_road(self, now: Minute) -> (Road, Int)? {
-  (leg, driven) = match @motion {
+// The road that a bus or the patrol is on, and how many minutes' drive it is from that road's start.
+pub fn Motion.on_road(self, free_at: Minute, now: Minute) -> (Road, Int)? {
+  (leg, driven) = match self {
     :parked => return none
     :driving(leg) => (leg, now - leg.enters)
-    :backing(leg) => (leg, @free_at - now)
+    :backing(leg) => (leg, free_at - now)
   }
 
   (leg.road, if leg.from == leg.road.start { driven } else { leg.road.minutes - driven })
 }
+
+pub fn Vehicle.on_road(self, now: Minute) -> (Road, Int)? { @motion.on_road(@free_at, now) }
