@@ -10,6 +10,8 @@ pub data Point { x: F64, y: F64 }
 
 pub fn Point.text(self) -> Text { "{@x.to_fixed(1)} {@y.to_fixed(1)}" }
 
+pub fn Point.moved(self, across: F64, down: F64) -> Point { Point { x: @x + across, y: @y + down } }
+
 pub fn at(place: Place) -> Point { Point { x: F64(place.x), y: F64(place.y) } }
 
 // The foot of a post's flag, which stands clear of a village's circle.
@@ -31,6 +33,9 @@ pub fn along(road: Road, share: F64) -> Point {
   sway = 9.0 * (turn * share / 2.0).sin() * (turn * bends * share + F64(Int(road))).sin() / length
   Point { x: start.x + across * share - down * sway, y: start.y + down * share + across * sway }
 }
+
+// Where a road's closing time goes. The middle of the pluckers' track is too near the estate's gauge.
+pub fn closing_spot(road: Road) -> Point { along(road, if road == :pluckers { 0.64 } else { 0.5 }) }
 
 const road_paths: List<Text> =
   Road.all.map(road => line_through(List.filled_by(41, i => along(road, F64(i) / 40.0))))

@@ -36,6 +36,9 @@ pub view DistrictMap(drill: Drill, proposed: [Trip] = [], on.choose: Village) {
           <traffic.PatrolRoute route={route} now={drill.now}/>
         }
         for gauge in Gauge.all { <land.PostMark gauge={gauge}/> }
+
+        // They keep clear of the lettering, and go under it as they slide from minute to minute.
+        <traffic.Vehicles drill={drill}/>
         for road in Road.all { <ClosingTime drill={drill} road={road}/> }
         for reading in drill.forecast.readings {
           <land.GaugeMark reading={reading} now={drill.now}/>
@@ -45,10 +48,6 @@ pub view DistrictMap(drill: Drill, proposed: [Trip] = [], on.choose: Village) {
         for village in Village.all {
           <VillageMark drill={drill} village={village} on.choose={on.choose(village)}/>
         }
-        for vehicle in drill.fleet key vehicle.bus {
-          <traffic.BusMark vehicle={vehicle} now={drill.now}/>
-        }
-        <traffic.JeepMark patrol={drill.patrol} now={drill.now}/>
       </svg>
     </Zoomable>
   </div>
@@ -75,9 +74,7 @@ view RoadLine(drill: Drill, road: Road) {
 view ClosingTime(drill: Drill, road: Road) {
   closes = drill.forecast.closings.times.get(road) else return
   grade = risk.of_road(drill, road)
-
-  // The middle of the pluckers' track is too near the estate's gauge.
-  spot = geometry.along(road, if road == :pluckers { 0.64 } else { 0.5 })
+  spot = geometry.closing_spot(road)
 
   <g class="closing risk-{grade.name}" data-road={road.name} transform="translate({spot.text()})">
     if grade == :gone {

@@ -1,5 +1,7 @@
+import json
 import test_tabs { css }
-import ../driving { open_ridge_patrolled, run_for }
+import ../driving { open_ridge_patrolled, open_saved, run_for }
+import ../rules/planner
 
 with test_tabs
 
@@ -12,4 +14,37 @@ test "the map has the posts, the jeep, and the roads that it has yet to drive" {
   expect (tab.attribute(css(".jeep"), "style") else "").contains("175px 365px")
   run_for(tab, 9)
   expect tab.count(css(".route.patrol")) == 0
+}
+
+test "no bus or jeep covers a name or a figure as the browser draws them, on a desk or a phone" {
+  set_time_limit(240s)
+  var played = Drill(:silent_ridge)
+  played.give(:send_patrol(:west))
+  planner.play_out(edit played)
+  tab = open_saved(
+    "\{\"night\":\"silent_ridge\",\"now\":720,\"orders\":{json.encode(played.orders)}}"
+  )
+  for (width, height) in [(1440, 1000), (390, 800)] {
+    tab.resize(width, height)
+
+    // The vehicles leave their depots, pass junctions and villages, board and come back.
+    for minute in [0, 1, 8, 10, 14, 20, 23, 25, 32, 35, 42, 55, 79, 80, 93, 114, 150, 190] {
+      tab.type("Time of night", "{minute}")
+      boxes = tab.bounding_boxes(css(".map text:not(.nudge text)"))
+      marks = tab.bounding_boxes(css(".map .nudge"))
+      expect boxes.size >= 2 * (7 + 3) + 6 and marks.size == 4
+      for mark in marks {
+        expect not boxes.any(
+          it => it.x < mark.x + mark.width
+            and mark.x < it.x + it.width
+            and it.y < mark.y + mark.height
+            and mark.y < it.y + it.height
+        )
+      }
+    }
+  }
+
+  // Whatever the fonts, all the lettering is drawn after the vehicles, and so over them.
+  expect tab.count(css(".jeep ~ :is(.village, .shelter, .junction, .gauge)")) == 7 + 3 + 5 + 6
+  expect tab.count(css(".jeep ~ .bus")) == 0
 }

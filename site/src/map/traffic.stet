@@ -1,11 +1,13 @@
 // The buses and the patrol on the map, and the routes that they're taking or might take.
 import ../rules/clock { Minute }
 import ../rules/district { Bus, Place, Road }
+import ../rules/drill { Drill }
 import ../rules/patrol { Patrol }
 import ../rules/routes { Leg, Route }
 import ../rules/trips { Trip }
 import ../rules/vehicles { Vehicle }
 import ./geometry { Point }
+import ./spacing
 
 // Each bus has a lane beside the road, so that routes on the same road can all be seen.
 table lane(bus: Bus) -> (Int, Int) {
@@ -40,21 +42,29 @@ fn position(on_road: (Road, Int)?, place: Place, is_passing: Bool) -> Point {
   }
 
   spot = geometry.at(place)
-  if is_passing { spot } else { Point { ..spot, x: spot.x + 48.0 } }
+  if is_passing { spot } else { spot.moved(48.0, 0.0) }
 }
 
-pub view BusMark(vehicle: Vehicle, now: Minute) {
-  spot = position(vehicle.on_road(now), vehicle.place, vehicle.activity(now) is :fetching | :carrying)
-  side = vehicle.bus.number - 2
+pub view Vehicles(drill: Drill) {
+  (jeep, now) = (drill.patrol, drill.now)
+  buses = drill.fleet.map(it => position(it.on_road(now), it.place, it.activity(now) is :fetching | :carrying))
+  jeep_spot = position(jeep.on_road(now), jeep.place, jeep.standing_at() is none)
+  nudges = spacing.nudges_for(buses + [jeep_spot], drill.forecast.closings.times.keys())
 
+  for i, vehicle in drill.fleet key vehicle.bus {
+    <BusMark vehicle={vehicle} spot={buses[i]} nudge={nudges[i]}/>
+  }
+  <JeepMark patrol={jeep} spot={jeep_spot} nudge={nudges[buses.size]}/>
+}
+
+view BusMark(vehicle: Vehicle, spot: Point, nudge: Point) {
   <g
     class="bus bus-{vehicle.bus.name}"
     class.loaded={vehicle.riders() is not none}
     class.stuck={vehicle.duty is :stuck(_)}
     style.translate="{spot.x}px {spot.y}px"
   >
-    // Each bus is drawn a little to one side, so that a convoy doesn't look like one bus.
-    <g transform="translate({side * 5} {side * 12})">
+    <g class="nudge" style.translate="{nudge.x}px {nudge.y}px">
       <circle cx="-9" cy="10" r="3.5"/>
       <circle cx="9" cy="10" r="3.5"/>
       <rect x="-17" y="-10" width="34" height="19" rx="5"/>
@@ -63,17 +73,17 @@ pub view BusMark(vehicle: Vehicle, now: Minute) {
   </g>
 }
 
-pub view JeepMark(patrol: Patrol, now: Minute) {
-  spot = position(patrol.on_road(now), patrol.place, patrol.standing_at() is none)
-
+view JeepMark(patrol: Patrol, spot: Point, nudge: Point) {
   <g
     class="jeep patrol"
     class.stuck={patrol.duty is :stopped(_)}
     style.translate="{spot.x}px {spot.y}px"
   >
-    <circle cx="-9" cy="10" r="3.5"/>
-    <circle cx="9" cy="10" r="3.5"/>
-    <path d="M -16 9 V -10 H 5 L 9 -2 H 17 V 9 Z"/>
-    <text x="-5" y="5">"P"</text>
+    <g class="nudge" style.translate="{nudge.x}px {nudge.y}px">
+      <circle cx="-9" cy="10" r="3.5"/>
+      <circle cx="9" cy="10" r="3.5"/>
+      <path d="M -16 9 V -10 H 5 L 9 -2 H 17 V 9 Z"/>
+      <text x="-5" y="5">"P"</text>
+    </g>
   </g>
 }
