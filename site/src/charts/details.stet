@@ -20,7 +20,7 @@ table Tab  | title: Str {
   guide    | "Guide"
 }
 
-const layout = [Pane { label: "Map", least: 200 }, Pane { label: "Details", size: 244, least: 44 }]
+const layout = [Pane { label: "Map", least: 200 }, Pane { label: "Details", size: 275, least: 44 }]
 
 pub view MapAndDetails(
   drill: Drill,
@@ -66,7 +66,16 @@ view EventLog(journal: Journal) {
   }
   <ol class="log">
     for i, note in reverse journal.notes key i {
-      <li class.bad={note.event is :blocked(_, _) | :closed(_) | :cut_off(_, _) | :went_silent(_)}>
+      <li
+        class.bad={
+          note.event is :blocked(_, _)
+            | :patrol_blocked(_)
+            | :closed(_)
+            | :cut_off(_, _)
+            | :went_silent(_)
+            | :silent_again(_)
+        }
+      >
         <span class="time">"{time_text(note.minute)} "</span>{note.event.text()}
       </li>
     }

@@ -1,6 +1,7 @@
-// How to read the map, how the forecast is made, and the keys.
+// How to read the map, how the forecast is made, what the patrol does, and the keys.
 import widgets/shortcuts
 import ../commands
+import ../rules/district { Gauge }
 import ../rules/risk { Risk }
 
 table meaning(grade: Risk) -> Str {
@@ -29,7 +30,13 @@ pub view Guide(outlook: Int) {
         "A silent gauge is given a quarter more than the worst rain elsewhere, or what was forecast at its last report if that's more. It could still be getting more."
       </p>
       <p>"A village's circle counts those at home. Click it to send a bus."</p>
-      <p>"On the timeline, Tab goes to each bus, and ← and → to its bars."</p>
+      <p>"On the timeline, Tab goes to each lane, and ← and → to its bars."</p>
+    </section>
+    <section class="method">
+      <h3>"The patrol"</h3>
+      <p>"The jeep, marked P, carries no residents. Standing at a post, it reads that gauge every ten minutes, with all that the gauge has missed."</p>
+      <p>"It's sent only where the forecast gives it a safe way there and back, and stays until its next order. The advice may call it back, but never sends it out."</p>
+      <p>"The posts are flagged on the map: {Gauge.all.map(it => "{it.post.title} for {it.title}").join(", ")}."</p>
     </section>
     <section>
       <h3>"Keys"</h3>

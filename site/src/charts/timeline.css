@@ -24,6 +24,7 @@
 .is-waiting { background: radial-gradient(var(--bus) 1px, transparent 1.4px) center / 5px 100% repeat-x }
 .is-boarding { background: repeating-linear-gradient(120deg, var(--bus) 0 2px, transparent 2px 4px) }
 .is-carrying { border-radius: 0 3px 3px 0; background: var(--bus) }
+.is-reading { box-sizing: border-box; border: 1.5px solid var(--bus); border-radius: 3px }
 .is-stuck { background: var(--urgent) }
 
 .key { display: flex; flex-wrap: wrap; gap: 0 14px; margin: 0; padding: 0; list-style: none; color: var(--muted-foreground) }

@@ -1,9 +1,11 @@
-// The night from dusk to dawn: each bus's trips, against each village's last departure.
+// The night from dusk to dawn: the buses' and the patrol's trips, against each village's last
+// departure.
 import widgets/list_keys
 import ../rules/clock { Minute, dawn, time_text }
 import ../rules/district { Bus }
 import ../rules/drill { Drill }
 import ../rules/journal { Stint }
+import ../rules/patrol
 import ../rules/risk
 import ../rules/schedule
 import ../rules/trips { Trip }
@@ -41,6 +43,7 @@ pub view Timeline(drill: Drill, planned: [Trip] = []) {
         }
       </div>
       for bus in Bus.all { <BusRow drill={drill} bus={bus} planned={planned}/> }
+      <PatrolRow drill={drill}/>
       <span class="now" style.left="{percent(drill.now)}%"></span>
     </div>
     <Key has_plan={not planned.is_empty()}/>
@@ -71,7 +74,16 @@ view BusRow(drill: Drill, bus: Bus, planned: [Trip]) {
   <div class="lane bus-{bus.name}" role="group" aria-label={bus.title()}>
     <span class="lane-name" aria-hidden="true">{bus.title()}</span>
     for i, stint in bars key i {
-      <Bar stint={stint} position={i} count={bars.size} is_planned={stint.from >= busy_until}/>
+      <Bar
+        lane={bus.name}
+        title={activity_title(stint.activity)}
+        from={stint.from}
+        until={stint.until}
+        position={i}
+        count={bars.size}
+        class="stint is-{stint.activity.name}"
+        class.planned={stint.from >= busy_until}
+      />
     }
 
     // Each village's name has the room up to the next one.
@@ -97,12 +109,58 @@ fn planned_after(planned: [Trip], bus: Bus, minute: Minute) -> List<Stint> {
     .flat_map(stints => stints)
 }
 
-// Tab stops at each bus's first bar, and the arrow keys lead to its others.
-view Bar(stint: Stint, position: Size, count: Size, is_planned: Bool) {
-  label = "{activity_title(stint.activity)}, {time_text(stint.from)}–{time_text(stint.until)}"
+view PatrolRow(drill: Drill) {
+  bars = schedule.of_patrol(drill).filter(stint => stint.activity != :idle)
+  stays = bars.filter(stint => stint.activity is :reading(_))
+
+  <div class="lane patrol" role="group" aria-label="Patrol">
+    <span class="lane-name" aria-hidden="true">"Patrol"</span>
+    for i, stint in bars key i {
+      <Bar
+        lane="patrol"
+        title={patrol_title(stint.activity)}
+        from={stint.from}
+        until={stint.until}
+        position={i}
+        count={bars.size}
+        class="stint {patrol_look(stint.activity)}"
+      />
+    }
+    for i, stint in stays key i {
+      :reading(gauge) = stint.activity else continue
+      <span
+        class="whence"
+        style.left="{percent(stint.from)}%"
+        style.width="{percent((stays.get(i + 1)?.from else dawn) - stint.from)}%"
+      >
+        {gauge.title}
+      </span>
+    }
+  </div>
+}
+
+fn patrol_title(activity: patrol.Activity) -> Text {
+  match activity {
+    :idle => "Standing by"
+    :driving => "Driving"
+    :reading(gauge) => "At the post for {gauge.title}"
+    :stopped => "Stopped"
+  }
+}
+
+table patrol_look(activity: patrol.Activity) -> Literal {
+  :idle       => "is-idle"
+  :driving    => "is-fetching"
+  :reading(_) => "is-reading"
+  :stopped    => "is-stuck"
+}
+
+// Tab stops at each lane's first bar, and the arrow keys lead to its others.
+view Bar(lane: Str, title: Str, from: Minute, until: Minute, position: Size, count: Size, ...span) {
+  label = "{title}, {time_text(from)}–{time_text(until)}"
 
   <span
-    id="bar-{stint.bus.name}-{position}"
+    id="bar-{lane}-{position}"
     role="img"
     aria-label={label}
     tabindex={if position == 0 { 0 } else { -1 }}
@@ -110,13 +168,12 @@ view Bar(stint: Stint, position: Size, count: Size, is_planned: Bool) {
       move = list_keys.move_for(event.key, :row) else return
       next = list_keys.item_after(move, position, count, :stop, _ => true) else return
       event.prevent_default()
-      Window.focus("bar-{stint.bus.name}-{next}")
+      Window.focus("bar-{lane}-{next}")
     }
-    class="stint is-{stint.activity.name}"
-    class.planned={is_planned}
-    style.left="{percent(stint.from)}%"
-    style.width="{percent(stint.until - stint.from)}%"
+    style.left="{percent(from)}%"
+    style.width="{percent(until - from)}%"
     data-tip={label}
+    ...
   ></span>
 }
 
@@ -125,6 +182,7 @@ view Key(has_plan: Bool) {
     for activity in [Activity.fetching, :waiting, :boarding, :carrying, :stuck] {
       <li><span class="stint is-{activity.name}"></span>{activity_title(activity)}</li>
     }
+    <li><span class="stint is-reading"></span>"At a post"</li>
     if has_plan {
       <li><span class="stint is-carrying planned"></span>"Only planned"</li>
     }

@@ -1,5 +1,5 @@
-import test_tabs { css }
-import ../driving { open_console, run_for }
+import test_tabs { BrowserTab, css }
+import ../driving { open_console, open_patrolled, open_ridge_patrolled, run_for }
 
 with test_tabs
 
@@ -30,4 +30,34 @@ test "the log has the latest event first" {
     "18:00 Bus 1 is sent to take 29 from Ihalakele to Temple hall.",
     "18:00 Ihalakele is warned to gather.",
   ]
+}
+
+fn patrol_bars(tab: BrowserTab) -> List<Text> {
+  List.filled_by(
+    tab.count(css(".lane.patrol .stint")),
+    i => tab.attribute(css("#bar-patrol-{i}"), "aria-label") else "",
+  )
+}
+
+test "the patrol's lane has its drives, and its stay until it's called back" {
+  tab = open_ridge_patrolled(80)
+  expect patrol_bars(tab) == ["Driving, 19:20–19:52", "At the post for West ridge, 19:52–06:00"]
+  expect tab.texts(css(".lane.patrol .whence")) == ["West ridge"]
+  run_for(tab, 180)
+  tab.click("Call back the patrol")
+  expect patrol_bars(tab)[1..]
+    == ["At the post for West ridge, 19:52–22:20", "Driving, 22:20–22:43"]
+}
+
+test "the patrol's lane and the log show where a road stopped it" {
+  tab = open_patrolled(`"silent_ridge"`, "west", 240, 270)
+  expect patrol_bars(tab) == ["Driving, 22:00–22:18", "Stopped, 22:18–22:30"]
+  tab.click("Log")
+  expect tab.texts(css(".log .bad"))
+    .has("22:18 The patrol is stopped by the closure of Iron bridge.")
+  tab.click("Guide")
+  expect tab.has_text(
+    css(".guide"),
+    "Bo tree for West ridge, Hairpin for High peak, Nellimada for Lower slopes",
+  )
 }

@@ -147,8 +147,7 @@ view PatrolTimes(jeep: Patrol) {
   if jeep.gauge_at_hand() is some(gauge) {
     <p class="remark time">"Reads {gauge.title} next at {time_text(jeep.next_reading(now))}"</p>
   }
-  if (jeep.gauge_at_hand() else if jeep.duty is :following(_) { jeep.sent_to } else { none })
-      is some(gauge) {
+  if jeep.post_gauge() is some(gauge) {
     <p class="remark time">{wording.way_back_text(session.current, gauge)}</p>
   }
   if jeep.failing_road(session.current.forecast.closings) is some(road) {

@@ -399,6 +399,7 @@ pub fn Drill.tick(edit self) {
   if @is_over() { return }
   for bus in Bus.all { @set_off(bus) }
   if @patrol.set_off(@now, @forecast.closed) is some(event) { @journal.note(@now, event) }
+  @journal.track_patrol(@patrol.activity(), @now + 1)
   @advance_clock()
   for bus in Bus.all { @catch_up(bus) }
   if @patrol.look_for_way(@now, @forecast.closings) is some(event) { @journal.note(@now, event) }

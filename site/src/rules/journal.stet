@@ -1,6 +1,7 @@
-// The record of a night: what happened, and what each bus spent its time on.
+// The record of a night: what happened, and what each bus and the patrol spent their time on.
 import ./clock { Minute }
 import ./district { Bus, Gauge, Place, Road, Shelter, Village }
+import ./patrol
 import ./vehicles { Activity, Vehicle }
 
 pub type Event =
@@ -25,7 +26,8 @@ pub type Event =
 
 pub data Note { minute: Minute, event: Event }
 pub data Stint { bus: Bus, activity: Activity, village: Village?, from: Minute, until: Minute }
-pub data Journal { notes: List<Note> = [], stints: List<Stint> = [] }
+pub data PatrolStint { activity: patrol.Activity, from: Minute, until: Minute }
+pub data Journal { notes: List<Note> = [], stints: List<Stint> = [], patrol_stints: List<PatrolStint> = [] }
 
 pub fn Journal.note(edit self, minute: Minute, event: Event) { @notes.push(Note { minute, event }) }
 
@@ -41,6 +43,18 @@ pub fn Journal.track(edit self, vehicle: Vehicle, minute: Minute) {
     @stints[last].until = minute + 1
   } else {
     @stints.push(Stint { bus, activity, village, from: minute, until: minute + 1 })
+  }
+}
+
+// Records what the patrol does from the end of its last stint until this minute.
+pub fn Journal.track_patrol(edit self, activity: patrol.Activity, until: Minute) {
+  last = @patrol_stints.last()
+  from = last?.until else 0
+  if until <= from { return }
+  if last?.activity == activity {
+    @patrol_stints[@patrol_stints.size - 1].until = until
+  } else {
+    @patrol_stints.push(PatrolStint { activity, from, until })
   }
 }
 

@@ -11,6 +11,8 @@ import ./weather { Visit }
 
 pub type Duty = idle | following(Route) | stopped(Road)
 
+pub type Activity = idle | driving | reading(Gauge) | stopped
+
 pub type Trouble =
   | stopped(Road)
   | road_ahead(Road)
@@ -79,9 +81,20 @@ pub fn Patrol.gauge_at_hand(self) -> Gauge? {
   Gauge.all.first_where(gauge => @standing_at() == gauge.post)
 }
 
+// The gauge whose post it's standing at, or on its way to.
+pub fn Patrol.post_gauge(self) -> Gauge? {
+  if @duty is :following(_) { @sent_to } else { @gauge_at_hand() }
+}
+
 pub fn Patrol.on_road(self, now: Minute) -> (Road, Int)? { @motion.on_road(@free_at, now) }
 
 pub fn Patrol.is_at_shelter(self) -> Bool { Shelter.all.any(it => @standing_at() == it.place) }
+
+pub fn Patrol.activity(self) -> Activity {
+  if @duty is :following(_) { return :driving }
+  if @gauge_at_hand() is some(gauge) { return :reading(gauge) }
+  if @duty == :idle or @is_at_shelter() { :idle } else { :stopped }
+}
 
 // When it will next read the gauge that it was sent to, if no road stops it.
 pub fn Patrol.next_reading(self, now: Minute) -> Minute {

@@ -1,8 +1,8 @@
-// How each bus's night is spent: what it has done, what it's been ordered to do and what's planned.
+// How the vehicles' night is spent: what's done, what's been ordered and what's planned.
 import ./clock { dawn }
 import ./district { Bus }
 import ./drill { Drill }
-import ./journal { Stint }
+import ./journal { Journal, PatrolStint, Stint }
 import ./trips { Trip }
 
 // A trip's stints in order, up to dawn.
@@ -62,4 +62,12 @@ pub fn settled(drill: Drill, bus: Bus) -> List<Stint> {
   }
 
   stints
+}
+
+// What the patrol has done so far, and then its drive and its stay, which lasts until a new order.
+pub fn of_patrol(drill: Drill) -> List<PatrolStint> {
+  var record = Journal { patrol_stints: drill.journal.patrol_stints }
+  if drill.patrol.duty is :following(route) { record.track_patrol(:driving, min(route.arrives, dawn)) }
+  if drill.patrol.post_gauge() is some(gauge) { record.track_patrol(:reading(gauge), dawn) }
+  record.patrol_stints
 }
