@@ -12,7 +12,8 @@
 header { display: flex; flex-wrap: wrap; align-items: end; justify-content: space-between; gap: 16px }
 .kicker { margin: 0 0 6px; font-size: 0.86rem; letter-spacing: 0.08em; text-transform: uppercase; color: #f3cfae }
 h2 { margin: 0; font: 600 clamp(1.6rem, 3vw, 2.4rem)/1.15 Georgia, "Liberation Serif", serif; outline: none }
-.comparison { margin: 8px 0 0; font-size: 1.14rem }
+.comparison, .stranded { margin: 8px 0 0; font-size: 1.14rem }
+.stranded { font-weight: 600; color: var(--urgent) }
 
 .outcomes { display: grid; grid-template-columns: repeat(auto-fit, minmax(10rem, 1fr)); gap: 10px; margin: 0 }
 .outcomes div { padding: 12px 16px; border-top: 3px solid var(--outcome); border-radius: 6px; background: var(--tile) }

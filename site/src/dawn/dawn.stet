@@ -1,8 +1,10 @@
 // The screen at dawn, on which the team reviews its night.
+import ../rules/clock { time_text }
 import ../rules/drill { Drill }
 import ../rules/nights { Night }
+import ../rules/patrol { Patrol }
 import ../rules/planner
-import ../rules/review { Outcome, Review, Score }
+import ../rules/review { Outcome, Review, Score, Watch }
 import ../session
 import ./asking { AskingButton }
 import ./findings { Findings }
@@ -31,15 +33,40 @@ fn comparison(own: Score, advised: Score) -> Text {
   "That's {gain.abs()} {if gain > 0 { "more" } else { "fewer" }} than the console's advice alone gets."
 }
 
+fn readings_text(watches: [Watch]) -> Text {
+  if watches.is_empty() { return "It read no gauge." }
+  phrases = watches.map(it => if it.first == it.last {
+    "{it.gauge.title} at {time_text(it.first)}"
+  } else {
+    "{it.gauge.title} from {time_text(it.first)} to {time_text(it.last)}"
+  })
+
+  "It read {phrases.join(", then ")}."
+}
+
+fn whereabouts(patrol: Patrol) -> Text {
+  match patrol.motion {
+    :parked => "at {patrol.place.title}"
+    :driving(leg) | :backing(leg) => "on {leg.road.title}, heading for {patrol.place.title}"
+  }
+}
+
 pub view Dawn(found: Review) {
   live advised = console_score(session.current.night)
   live spared = found.people(:sheltered) - found.score().rescued
+  live is_patrol_cut_off = review.is_patrol_cut_off(session.current)
+  live patrol = session.current.patrol
 
   <main class="dawn">
     <header>
       <div>
         <p class="kicker">"The review at dawn"</p>
         <h2 tabindex="-1" autofocus>{headline(found.score())}</h2>
+        if @is_patrol_cut_off {
+          <p class="stranded">
+            "The patrol was cut off {whereabouts(@patrol)}, with no way to a shelter."
+          </p>
+        }
         if @advised is some(score) and score.endangered > 0 {
           <p class="comparison">{comparison(found.score(), score)}</p>
         }
@@ -69,6 +96,13 @@ pub view Dawn(found: Review) {
         "These times come from the roads as they really closed. A warning was needed early enough for the village to gather and fill a bus before its last departure."
       </p>
       <Findings found={found}/>
+    </section>
+    <section class="patrol-night">
+      <h3>"The patrol"</h3>
+      <p>{readings_text(review.watches(@patrol.visits))}</p>
+      <p>
+        "At dawn it was {if @is_patrol_cut_off { "cut off " } else { "" }}{whereabouts(@patrol)}."
+      </p>
     </section>
     <section>
       <h3>"What you knew, and when"</h3>

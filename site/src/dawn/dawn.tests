@@ -1,5 +1,8 @@
 import test_tabs { BrowserTab, css, open_blank_tab, open_tab, wait }
-import ../driving { clock_text, follow_until_dawn, open_console, open_saved, skip_to_dawn }
+import ../driving {
+  banner_text, clock_text, follow_until_dawn, open_console, open_patrolled, open_ridge_patrolled,
+  open_saved, skip_to, skip_to_dawn,
+}
 
 with test_tabs
 
@@ -117,4 +120,56 @@ test "a question about the review goes if another tab begins a new drill" {
   other = open_tab("/")
   for button in ["New drill", "Begin the drill"] { other.click(button) }
   expect clock_text(tab) == "18:00" and tab.count(css("dialog")) == 0
+}
+
+fn patrol_night(tab: BrowserTab) -> List<Text> { tab.texts(css(".stranded, .patrol-night p")) }
+
+test "the review follows the patrol, which a takeover can leave cut off at its post" {
+  set_time_limit(240s)
+  tab = open_ridge_patrolled(260)
+  tab.click("Call back the patrol")
+  skip_to_dawn(tab)
+  expect patrol_night(tab)
+    == ["It read West ridge from 20:00 to 22:20.", "At dawn it was at Temple hall."]
+  headline_before = tab.texts(css(".dawn h2, .outcomes dd"))
+
+  tab.type("Time of night", "190")
+  expect tab.texts(css(".deadline")).has("Dolatenna 01:19")
+  tab.type("Time of night", "250")
+  for button in ["Take over from here", "Take over"] { tab.click(button) }
+  skip_to(tab, "22:30")
+  no_way = "The patrol has no safe way to a shelter."
+  for _ in 0..2 {
+    expect banner_text(tab).starts_with(no_way)
+    tab.click("Call back the patrol")
+    expect tab.has_text(css(".toast"), no_way) and tab.is_visible("Posted at Bo tree")
+    expect tab.texts(css(".gauge:has(.by-patrol) text")) == ["203 mm", "read by the patrol"]
+    tab.reload()
+  }
+
+  skip_to_dawn(tab)
+  expect patrol_night(tab) == [
+    "The patrol was cut off at Bo tree, with no way to a shelter.",
+    "It read West ridge from 20:00 to 06:00.",
+    "At dawn it was cut off at Bo tree.",
+  ]
+  expect tab.texts(css(".dawn h2, .outcomes dd")) == headline_before
+}
+
+test "a patrol that's still driving at dawn isn't cut off" {
+  tab = open_patrolled(`"long_rain"`, "lower", 700, 715)
+  tab.click("Call back the patrol")
+  skip_to_dawn(tab)
+  expect patrol_night(tab) == [
+    "It read Lower slopes at 05:50.",
+    "At dawn it was on School hill, heading for Central school.",
+  ]
+}
+
+test "a save from before the patrol opens as it did, with the patrol at Central school" {
+  tab = open_saved(
+    `{"night":"long_rain","now":720,"orders":[{"minute":30,"order":{"warn":"mihingala"}}]}`
+  )
+  expect finding(tab, "mihingala")[..2] == ["0 of 48", "18:30"]
+  expect patrol_night(tab) == ["It read no gauge.", "At dawn it was at Central school."]
 }

@@ -1,11 +1,13 @@
 // The review at dawn, which judges each warning against the roads as they really closed.
 import ./census
 import ./clock { Minute }
-import ./district { Bus, Village }
+import ./district { Bus, Gauge, Village }
 import ./drill { Drill }
+import ./ground
 import ./register { Entry, Register, Tally }
 import ./trips
 import ./ways_out { WayOut }
+import ./weather { Visit }
 
 pub type Verdict =
   // Its way out closed.
@@ -96,6 +98,29 @@ fn judge(way_out: WayOut, tally: Tally, warned: Minute?, needed_by: Minute) -> V
   if tally.at_home == 0 and tally.traveling == 0 { return :cleared }
   minute = warned else return :never_warned
   if minute > needed_by { :warned_late(minute - needed_by) } else { :warned_in_time }
+}
+
+// Whether the roads as they really closed leave the patrol no way to a shelter at dawn.
+pub fn is_patrol_cut_off(drill: Drill) -> Bool {
+  real = drill.hindsight() else return false
+  drill.patrol.way_back(drill.now, real.closings) is none
+}
+
+// An unbroken run of the patrol's readings of one gauge.
+pub data Watch { gauge: Gauge, first: Minute, last: Minute }
+
+pub fn watches(visits: [Visit]) -> List<Watch> {
+  var found = List<Watch>()
+  for Visit { gauge, minute } in visits {
+    if found.last() is some(watch)
+        and (watch.gauge, watch.last + ground.step_minutes) == (gauge, minute) {
+      found[found.size - 1].last = minute
+    } else {
+      found.push(Watch { gauge, first: minute, last: minute })
+    }
+  }
+
+  found
 }
 
 // What had become of someone by dawn.

@@ -73,3 +73,14 @@ test "a village is cleared only when nobody is left at home or on a bus" {
   expect judge(way, Tally { sheltered: 48 }, 290, 200) == :cleared
   expect judge(way, Tally { sheltered: 40, traveling: 8 }, 100, 200) == :warned_in_time
 }
+
+test "a run of readings ends at a missed round, or at another gauge" {
+  visits = [(Gauge.west, 120), (:west, 130), (:kalu, 140), (:kalu, 170)].map(
+    ((gauge, minute)) => Visit { gauge, minute }
+  )
+  expect watches(visits) == [
+    Watch { gauge: :west, first: 120, last: 130 },
+    Watch { gauge: :kalu, first: 140, last: 140 },
+    Watch { gauge: :kalu, first: 170, last: 170 },
+  ]
+}
