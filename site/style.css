@@ -41,7 +41,7 @@ html { color-scheme: dark; background: var(--night) }
 .bus-one { --bus: #5ee0f0 }
 .bus-two { --bus: #b9a2ff }
 .bus-three { --bus: #ff9fd6 }
-.patrol { --bus: #f2f7f7 }
+.patrol { --bus: #a4e86a }
 
 .time { font-variant-numeric: tabular-nums }
 

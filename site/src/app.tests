@@ -1,5 +1,5 @@
 import test_tabs { css, role }
-import ./driving { head_count, open_console, skip_to_dawn }
+import ./driving { head_count, open_console, open_ridge_patrolled, skip_to_dawn }
 
 with test_tabs
 
@@ -22,6 +22,16 @@ test "the console and the review fit a phone" {
   skip_to_dawn(tab)
   expect not tab.overflows_horizontally(css("html"))
     and not tab.overflows_horizontally(css(".dawn"))
+}
+
+test "the patrol's card, form and lane fit a phone" {
+  set_time_limit(120s)
+  tab = open_ridge_patrolled(260)
+  tab.resize(390, 800)
+  expect tab.is_visible("Call back the patrol") and tab.is_visible(css(".lane.patrol"))
+  expect not tab.overflows_horizontally(css("html, .banner, [data-patrol]"))
+  tab.click("Give the patrol an order")
+  expect not tab.overflows_horizontally(css("dialog, .choice"))
 }
 
 test "nothing that a person clicks or types makes the page fail, or loses a resident" {

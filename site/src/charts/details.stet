@@ -20,7 +20,7 @@ table Tab  | title: Str {
   guide    | "Guide"
 }
 
-const layout = [Pane { label: "Map", least: 200 }, Pane { label: "Details", size: 275, least: 44 }]
+const layout = [Pane { label: "Map", least: 200 }, Pane { label: "Details", size: 255, least: 44 }]
 
 pub view MapAndDetails(
   drill: Drill,

@@ -37,7 +37,7 @@ view GaugeChart(drill: Drill, reading: Reading) {
         if reading.is_silent {
           "silent since {time_text(reading.last_report)}"
         } else if reading.is_by_patrol {
-          "read by the patrol, rain {reading.rate(drill.now)} mm/h"
+          "read by the patrol"
         } else {
           "rain {reading.rate(drill.now)} mm/h"
         }

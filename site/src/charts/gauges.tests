@@ -40,8 +40,7 @@ test "a gauge that's down isn't a guess while the patrol reads it, and is again 
   caption = css("[data-gauge=west] figcaption span")
   expect tab.texts(caption)[0].starts_with("≈") and tab.texts(caption)[1] == "silent since 19:10"
   run_for(tab, 10)
-  expect tab.texts(caption)[0] == "114 mm"
-    and tab.texts(caption)[1].starts_with("read by the patrol")
+  expect tab.texts(caption) == ["114 mm", "read by the patrol"]
   expect tab.texts(css(".gauge:has(.by-patrol) text")) == ["114 mm", "read by the patrol"]
   expect tab.count(css(".silent")) == 0 and points(tab, "[data-gauge=west] .reported").size == 13
 

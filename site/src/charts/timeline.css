@@ -12,12 +12,12 @@
 .deadline.late-in-night > span { right: 1px; left: auto }
 .deadline.met { --risk: #4f9c80 }
 
-.lane { position: relative; height: 31px }
-.lane-name { position: absolute; bottom: 1px; left: -44px; color: var(--bus); font-weight: 600 }
-.whence { position: absolute; bottom: 14px; overflow: hidden; padding-right: 3px; line-height: 1.35; text-overflow: ellipsis; white-space: nowrap }
+.lane { position: relative; height: 26px }
+.lane-name { position: absolute; bottom: -1px; left: -44px; color: var(--bus); font-weight: 600 }
+.whence { position: absolute; bottom: 12px; overflow: hidden; padding-right: 3px; line-height: 1.35; text-overflow: ellipsis; white-space: nowrap }
 .whence.planned { color: var(--muted-foreground) }
 
-.stint { position: absolute; bottom: 3px; height: 11px }
+.stint { position: absolute; bottom: 1px; height: 11px }
 .stint.planned { opacity: 0.42 }
 .stint:focus-visible { z-index: 2; outline: 2px solid var(--foreground); outline-offset: 1px }
 .is-fetching { background: linear-gradient(var(--bus) 0 0) center / 100% 2px no-repeat }
@@ -27,6 +27,6 @@
 .is-reading { box-sizing: border-box; border: 1.5px solid var(--bus); border-radius: 3px }
 .is-stuck { background: var(--urgent) }
 
-.key { display: flex; flex-wrap: wrap; gap: 0 14px; margin: 0; padding: 0; list-style: none; color: var(--muted-foreground) }
+.key { display: flex; flex-wrap: wrap; gap: 0 10px; margin: 0 0 0 -44px; padding: 0; list-style: none; color: var(--muted-foreground) }
 .key li { display: flex; align-items: center; gap: 5px; margin: 0 }
 .key .stint { position: static; width: 18px; --bus: var(--clear) }

@@ -13,6 +13,6 @@
 
 .banner > :global(svg) { flex: none }
 p { flex: 1 1 10rem; margin: 0; line-height: 1.35 }
-button { flex: none }
+.actions { display: flex; gap: 8px }
 .calling { background: #12323d; color: var(--foreground) }
 .grave { background: #4a2023 }

@@ -23,26 +23,29 @@ pub view Banner() {
     <p role="status">
       if not @pressing.is_empty() {
         {concerns.summary(@pressing)}
+        if session.plan.advice.has(:call_back_patrol) { " The advice is to call the patrol back." }
       } else if session.current.journal.notes.last() is some(note) {
         <span class="time">"{time_text(note.minute)} "</span>{note.event.text()}
       } else {
         "Nothing needs deciding yet."
       }
     </p>
-    if silent_gauge(@pressing) is some(gauge) {
-      <button on.click={patrol_form.open(gauge)}>"Send the patrol"</button>
-    }
-    if not session.plan.advice.is_empty() {
-      <button
-        class="primary"
-        data-tip="Gives every order that the console proposes"
-        on.click={session.follow_advice()}
-      >
-        "Follow the advice"
-      </button>
-    } else if not session.is_running {
-      <button class="primary" on.click={session.toggle_clock()}>"Carry on"</button>
-    }
+    <div class="actions">
+      if silent_gauge(@pressing) is some(gauge) {
+        <button on.click={patrol_form.open(gauge)}>"Send the patrol"</button>
+      }
+      if not session.plan.advice.is_empty() {
+        <button
+          class="primary"
+          data-tip="Gives every order that the console proposes"
+          on.click={session.follow_advice()}
+        >
+          "Follow the advice"
+        </button>
+      } else if not session.is_running {
+        <button class="primary" on.click={session.toggle_clock()}>"Carry on"</button>
+      }
+    </div>
   </div>
 }
 

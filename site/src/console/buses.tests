@@ -143,6 +143,7 @@ test "the clock stops when Iron bridge closes under the patrol, and the advice c
   why = "The patrol is stopped by the closure of Iron bridge."
   expect banner_text(tab).starts_with(why)
     and patrol_card(tab) == ["Backing out of Iron bridge", why]
+  expect banner_text(tab).ends_with("The advice is to call the patrol back.")
   tab.click("Follow the advice")
   expect patrol_card(tab)[1..] == ["Back to Central school", "Arrives 22:36", "Goes by High street"]
 }

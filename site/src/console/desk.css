@@ -15,7 +15,7 @@ main { display: grid; grid-template-columns: 320px minmax(0, 1fr) 330px; min-hei
   .middle {
     grid-column: 1 / -1;
     order: -1;
-    height: calc(min(67vw, 520px) + 401px);
+    height: calc(min(67vw, 520px) + 381px);
     border: 0;
     border-bottom: 1px solid var(--line);
   }

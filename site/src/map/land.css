@@ -28,7 +28,7 @@
 .gauge text { font-size: 13px; text-anchor: middle; stroke: #0d1c20; stroke-width: 3; paint-order: stroke }
 .gauge.silent { fill: var(--soon) }
 .gauge.silent path { fill: #0d1c20; stroke: var(--soon); stroke-width: 1.6; stroke-dasharray: 3 2 }
-.gauge .by-patrol { fill: #f2f7f7 }
+.gauge .by-patrol { fill: #a4e86a }
 
 .post { stroke: #8fd3f4; stroke-linecap: round; stroke-linejoin: round; pointer-events: none }
 .tie { stroke-width: 1.2; stroke-dasharray: 1 5; opacity: 0.7 }

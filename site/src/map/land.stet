@@ -71,7 +71,7 @@ pub view GaugeMark(reading: Reading, now: Minute) {
   state = if reading.is_silent {
     "silent since {time_text(reading.last_report)}"
   } else if reading.is_by_patrol {
-    "read by the patrol, {reading.rate(now)} mm of rain an hour"
+    "read by the patrol"
   } else {
     "{reading.rate(now)} mm of rain an hour"
   }
