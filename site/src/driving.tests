@@ -64,7 +64,9 @@ pub fn open_patrolled(night: Str, gauge: Str, sent: Int, now: Int) -> BrowserTab
 }
 
 // Opens The silent ridge at this minute, with the patrol sent to West ridge at 19:20.
-pub fn open_ridge_patrolled(now: Int) -> BrowserTab { open_patrolled(`"silent_ridge"`, "west", 80, now) }
+pub fn open_ridge_patrolled(now: Int) -> BrowserTab {
+  open_patrolled(`"silent_ridge"`, "west", 80, now)
+}
 
 pub fn skip_to(tab: BrowserTab, time: Str) {
   while clock_text(tab) != time { tab.click("Skip ahead") }

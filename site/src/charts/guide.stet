@@ -34,9 +34,15 @@ pub view Guide(outlook: Int) {
     </section>
     <section class="method">
       <h3>"The patrol"</h3>
-      <p>"The jeep, marked P, carries no residents. Standing at a post, it reads that gauge every ten minutes, with all that the gauge has missed."</p>
-      <p>"It's sent only where the forecast gives it a safe way there and back, and stays until its next order. The advice may call it back, but never sends it out."</p>
-      <p>"The posts are flagged on the map: {Gauge.all.map(it => "{it.post.title} for {it.title}").join(", ")}."</p>
+      <p>
+        "The jeep, marked P, carries no residents. Standing at a post, it reads that gauge every ten minutes, with all that the gauge has missed."
+      </p>
+      <p>
+        "It's sent only where the forecast gives it a safe way there and back, and stays until its next order. The advice may call it back, but never sends it out."
+      </p>
+      <p>
+        "The posts are flagged on the map: {Gauge.all.map(it => "{it.post.title} for {it.title}").join(", ")}."
+      </p>
     </section>
     <section>
       <h3>"Keys"</h3>

@@ -31,7 +31,9 @@ pub view Journey(route: Route, gauge: Gauge?, now: Minute) {
   <div class="itinerary">
     if gauge is some(it) {
       <p class="who">"To {route.to.title}, to read {it.title}"</p>
-      <p class="when time">"Arrives {time_text(route.arrives)}, first reading {time_text(patrol.first_round(now, route.arrives))}"</p>
+      <p class="when time">
+        "Arrives {time_text(route.arrives)}, first reading {time_text(patrol.first_round(now, route.arrives))}"
+      </p>
     } else {
       <p class="who">"Back to {route.to.title}"</p>
       <p class="when time">"Arrives {time_text(route.arrives)}"</p>

@@ -16,9 +16,16 @@ pub fn departure_text(drill: Drill, way: WayOut) -> Text {
 
 // A post's latest safe departure.
 pub fn way_back_text(drill: Drill, gauge: Gauge) -> Text {
-  if ways_out.escape(gauge.post, drill.now, drill.forecast.closed) is none { return "{gauge.post.title} is cut off" }
+  if ways_out.escape(gauge.post, drill.now, drill.forecast.closed) is none {
+    return "{gauge.post.title} is cut off"
+  }
+
   (latest, _) = ways_out.last_departure(gauge.post, drill.forecast.closings)
-  if latest == dawn { "The way back stays open" } else { "Latest safe departure {time_text(latest)}" }
+  if latest == dawn {
+    "The way back stays open"
+  } else {
+    "Latest safe departure {time_text(latest)}"
+  }
 }
 
 pub fn closing_text(drill: Drill, road: Road) -> Text {

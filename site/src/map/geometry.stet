@@ -34,8 +34,11 @@ pub fn along(road: Road, share: F64) -> Point {
   Point { x: start.x + across * share - down * sway, y: start.y + down * share + across * sway }
 }
 
-// Where a road's closing time goes. The middle of the pluckers' track is too near the estate's gauge.
-pub fn closing_spot(road: Road) -> Point { along(road, if road == :pluckers { 0.64 } else { 0.5 }) }
+// Where a road's closing time goes. The middle of the pluckers' track is too near the estate's
+// gauge.
+pub fn closing_spot(road: Road) -> Point {
+  along(road, if road == :pluckers { 0.64 } else { 0.5 })
+}
 
 const road_paths: List<Text> =
   Road.all.map(road => line_through(List.filled_by(41, i => along(road, F64(i) / 40.0))))

@@ -21,13 +21,17 @@ pub view RouteLine(trip: Trip, now: Minute, is_proposed: Bool = false) {
   (x, y) = lane(trip.bus)
 
   <g class="route bus-{trip.bus.name}" class.proposed={is_proposed} transform="translate({x} {y})">
-    for road in roads_ahead(trip.legs(), now) { <path data-road={road.name} d={geometry.path(road)}/> }
+    for road in roads_ahead(trip.legs(), now) {
+      <path data-road={road.name} d={geometry.path(road)}/>
+    }
   </g>
 }
 
 pub view PatrolRoute(route: Route, now: Minute) {
   <g class="route patrol" transform="translate(-12 -11)">
-    for road in roads_ahead(route.legs, now) { <path data-road={road.name} d={geometry.path(road)}/> }
+    for road in roads_ahead(route.legs, now) {
+      <path data-road={road.name} d={geometry.path(road)}/>
+    }
   </g>
 }
 
@@ -47,7 +51,9 @@ fn position(on_road: (Road, Int)?, place: Place, is_passing: Bool) -> Point {
 
 pub view Vehicles(drill: Drill) {
   (jeep, now) = (drill.patrol, drill.now)
-  buses = drill.fleet.map(it => position(it.on_road(now), it.place, it.activity(now) is :fetching | :carrying))
+  buses = drill.fleet.map(
+    it => position(it.on_road(now), it.place, it.activity(now) is :fetching | :carrying)
+  )
   jeep_spot = position(jeep.on_road(now), jeep.place, jeep.standing_at() is none)
   nudges = spacing.nudges_for(buses + [jeep_spot], drill.forecast.closings.times.keys())
 

@@ -41,6 +41,8 @@ pub fn concerns(drill: Drill, plan: Plan) -> List<Concern> {
     }
   }
 
+  claim if drill.patrol_trouble() is some(trouble) { result.has(:patrol_in_trouble(trouble)) }
+
   // Nor does the plan leave even one person behind a closing road without saying so.
   claim every way in drill.forecast.ranking {
     if way.latest != clock.dawn

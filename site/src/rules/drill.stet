@@ -42,6 +42,11 @@ pub type Drill {
   // Each bus can really be where its trip has it, at the times that were judged safe.
   claim every bus: Bus { vehicles.is_on_course(@fleet[Int(bus)], @now) }
   claim patrol.is_on_course(@patrol, @now)
+  // The forecast has each gauge's rain only up to a report, or a reading by the patrol.
+  claim every reading in @forecast.readings {
+    reading.last_report <= @now
+      and weather.was_heard(@weather, reading.gauge, reading.last_report, @patrol.visits)
+  }
   // The console and the drivers know of each road that has really closed, from that very minute.
   claim every road: Road {
     @forecast.closed.times.get(road) == weather.closed_by(@weather, road, @now)
@@ -145,14 +150,18 @@ pub spec fn can_make(drill: Drill, bus: Bus, trip: Trip) -> Bool {
     and vehicles.is_next_for(trip, drill.fleet[Int(bus)], drill.now)
 }
 
-// No order takes any time, changes the forecast or moves a bus. Nor is any bus free at another
+// No order takes any time, changes the forecast or moves a vehicle. Nor is any bus free at another
 // time, unless it's the one that's leaving early.
 spec fn is_same_moment(before: Drill, after: Drill, leaving: Bus?) -> Bool {
-  after.now == before.now and identical(after.forecast, before.forecast) and every bus: Bus {
-    (was, vehicle) = (before.fleet[Int(bus)], after.fleet[Int(bus)])
-    (vehicle.place, vehicle.motion) == (was.place, was.motion)
-      and (vehicle.free_at == was.free_at or leaving == bus)
-  }
+  after.now == before.now
+    and identical(after.forecast, before.forecast)
+    and (after.patrol.place, after.patrol.free_at, after.patrol.motion)
+      == (before.patrol.place, before.patrol.free_at, before.patrol.motion)
+    and every bus: Bus {
+      (was, vehicle) = (before.fleet[Int(bus)], after.fleet[Int(bus)])
+      (vehicle.place, vehicle.motion) == (was.place, was.motion)
+        and (vehicle.free_at == was.free_at or leaving == bus)
+    }
 }
 
 // A trip is safe by the present forecast, and takes the first `kept` households from where the bus
@@ -212,6 +221,22 @@ pub fn Drill.give(edit self, order: Order) fails Refusal {
     @fleet[Int(bus)].duty is :carrying(trip)
       and is_early_trip(old self, bus, kept, trip)
       and trip.shelter == shelter
+  }
+
+  // The patrol is sent only where the forecast gives it a safe way there and back.
+  claim if succeeds and order is :send_patrol(gauge) {
+    patrol.is_safely_sent(@patrol, gauge, @now, @forecast.closings)
+  }
+
+  claim if succeeds and order is :call_back_patrol {
+    patrol.is_safely_called_back(@patrol, @now, @forecast.closings)
+  }
+
+  // Its orders move no resident and take no place in a shelter, and no other order is for it.
+  claim if order is :send_patrol(_) | :call_back_patrol {
+    identical(@register, old @register) and identical(@fleet, old @fleet)
+  } else {
+    identical(@patrol, old @patrol)
   }
 
   if @is_over() { fail Refusal.night_over }
@@ -370,12 +395,20 @@ fn Drill.call_off(edit self, bus: Bus) {
 }
 
 fn Drill.send_patrol(edit self, gauge: Gauge) {
+  claim if succeeds {
+    patrol.is_safely_sent(@patrol, gauge, @now, @forecast.closings)
+  }
+
   route = @patrol.posting(gauge, @now, @forecast.closings)
   @patrol.assign(route, gauge, @now)
   @journal.note(@now, :patrol_sent(gauge))
 }
 
 fn Drill.call_back_patrol(edit self) {
+  claim if succeeds {
+    patrol.is_safely_called_back(@patrol, @now, @forecast.closings)
+  }
+
   route = @patrol.way_back(@now, @forecast.closings) else fail Refusal.patrol_stranded
   @patrol.assign(route, none, @now)
   @journal.note(@now, :patrol_called_back(route.to))
@@ -394,6 +427,11 @@ pub fn Drill.tick(edit self) {
         weather.closed_by(@weather, leg.road, @now) is none
       }
     }
+  }
+
+  // Nor is the patrol.
+  claim if old @now < dawn and @patrol.motion is :driving(leg) {
+    weather.closed_by(@weather, leg.road, @now) is none
   }
 
   if @is_over() { return }

@@ -33,6 +33,10 @@ pub fn Forecast.new(reports: Reports) -> Forecast {
   // No forecast ever reopens a road that has been reported closed.
   claim every road, closes in reports.closed.times { result.closings.times.get(road) == closes }
   claim identical(result.closed, reports.closed)
+  claim every reading in result.readings {
+    reading.last_report == reports.rain[Int(reading.gauge)].size * step_minutes
+  }
+
   claim identical(result.ranking, ways_out.rank(result.closings))
 
   readings = Gauge.all.map(gauge => read_gauge(reports, gauge))

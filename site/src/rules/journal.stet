@@ -27,7 +27,12 @@ pub type Event =
 pub data Note { minute: Minute, event: Event }
 pub data Stint { bus: Bus, activity: Activity, village: Village?, from: Minute, until: Minute }
 pub data PatrolStint { activity: patrol.Activity, from: Minute, until: Minute }
-pub data Journal { notes: List<Note> = [], stints: List<Stint> = [], patrol_stints: List<PatrolStint> = [] }
+
+pub data Journal {
+  notes: List<Note> = [],
+  stints: List<Stint> = [],
+  patrol_stints: List<PatrolStint> = [],
+}
 
 pub fn Journal.note(edit self, minute: Minute, event: Event) { @notes.push(Note { minute, event }) }
 

@@ -34,6 +34,7 @@ pub type Patrol {
 }
   claim if @motion is :driving(leg) { @place == leg.to and @free_at == leg.leaves }
   claim if @motion is :backing(leg) { @place == leg.from }
+  claim every method except [read_gauge] { @visits == old @visits }
 
 // A route begins where the patrol will next be free, and in the first minute that it is.
 pub spec fn is_next_for(route: Route, patrol: Patrol, now: Minute) -> Bool {
@@ -50,14 +51,44 @@ pub spec fn is_on_course(patrol: Patrol, now: Minute) -> Bool {
   }
 }
 
-// The route leads safely to the post. There's a round of reports before dawn at which the patrol
-// will be there, and from which it has a safe way to a shelter. No earlier round finds it there.
+// The route leads safely to the post. The first reading there is before dawn, and the patrol could
+// then still leave for a shelter.
 pub spec fn is_safe_posting(route: Route, gauge: Gauge, now: Minute, closings: Closings) -> Bool {
   reads = first_round(now, route.arrives)
   route.to == gauge.post
     and routes.beats_closings(route, closings)
     and reads < dawn
     and ways_out.has_escape(gauge.post, reads, closings)
+}
+
+// The route is the patrol's from now on, unless it's over before it has begun.
+pub spec fn is_put_on(route: Route, patrol: Patrol, now: Minute) -> Bool {
+  is_next_for(route, patrol, now)
+    and if route.arrives > now { patrol.duty == :following(route) } else { patrol.duty == :idle }
+}
+
+pub spec fn is_safely_sent(patrol: Patrol, gauge: Gauge, now: Minute, closings: Closings) -> Bool {
+  patrol.sent_to == gauge and any route: Route {
+    is_put_on(route, patrol, now) and is_safe_posting(route, gauge, now, closings)
+  }
+}
+
+pub spec fn is_safely_called_back(patrol: Patrol, now: Minute, closings: Closings) -> Bool {
+  patrol.sent_to is none and any route: Route {
+    is_put_on(route, patrol, now) and ways_out.is_escape(route, patrol.place, closings)
+  }
+}
+
+// No road has stopped it, the roads ahead are safe, and it could leave its post after the next
+// reading.
+pub spec fn is_untroubled(patrol: Patrol, now: Minute, closings: Closings) -> Bool {
+  patrol.duty is not :stopped(_)
+    and (if patrol.duty is :following(route) {
+      every leg in route.legs { leg.enters < now or routes.beats_closing(leg, closings) }
+    })
+    and if patrol.sent_to is some(gauge) {
+      ways_out.has_escape(gauge.post, patrol.next_reading(now), closings)
+    }
 }
 
 // The first round of reports for a patrol that's at its post from `arrives`. This minute's own
@@ -130,7 +161,8 @@ pub fn Patrol.way_back(self, now: Minute, closings: Closings) -> Route? {
 
 pub fn Patrol.assign(edit self, route: Route, gauge: Gauge?, now: Minute) {
   proved require is_next_for(route, self, now)
-  claim is_on_course(self, now)
+  claim is_on_course(self, now) and is_put_on(route, self, now) and @sent_to == gauge
+  claim (@place, @free_at, @motion) == old (@place, @free_at, @motion)
 
   proof routes.goes_on(route)
   @sent_to = gauge
@@ -189,6 +221,18 @@ pub fn Patrol.catch_up(edit self, now: Minute, closed: Closings) -> Event? {
 
 // Takes a reading, if this minute has a round of reports. Only the first of a stay is an event.
 pub fn Patrol.read_gauge(edit self, now: Minute) -> Event? {
+  claim identical(self, Patrol { ..old self, visits: @visits })
+
+  // It reads a gauge just when it's standing at that gauge's post for a round.
+  spec is_reading = now % 10 == 0 and old (@motion == :parked and @duty is not :following(_))
+  claim every gauge: Gauge {
+    if is_reading and gauge.post == @place {
+      @visits == old @visits + [Visit { gauge, minute: now }]
+    }
+  }
+
+  claim (is_reading and any gauge: Gauge { gauge.post == @place }) or @visits == old @visits
+
   if now % step_minutes != 0 { return none }
   gauge = try @gauge_at_hand()
   is_first = @visits.last() != Visit { gauge, minute: now - step_minutes }
@@ -203,6 +247,11 @@ pub fn Patrol.failing_road(self, closings: Closings) -> Road? {
 }
 
 pub fn Patrol.trouble(self, now: Minute, closings: Closings) -> Trouble? {
+  claim (result is none) == is_untroubled(self, now, closings)
+  claim if result is some(trouble) {
+    (trouble is :no_way(_)) == not ways_out.has_escape(@place, max(@free_at, now), closings)
+  }
+
   found = try @setback(now, closings)
   if @way_back(now, closings) is none { :no_way(found is :stopped(_)) } else { found }
 }

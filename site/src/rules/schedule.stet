@@ -67,7 +67,10 @@ pub fn settled(drill: Drill, bus: Bus) -> List<Stint> {
 // What the patrol has done so far, and then its drive and its stay, which lasts until a new order.
 pub fn of_patrol(drill: Drill) -> List<PatrolStint> {
   var record = Journal { patrol_stints: drill.journal.patrol_stints }
-  if drill.patrol.duty is :following(route) { record.track_patrol(:driving, min(route.arrives, dawn)) }
+  if drill.patrol.duty is :following(route) {
+    record.track_patrol(:driving, min(route.arrives, dawn))
+  }
+
   if drill.patrol.post_gauge() is some(gauge) { record.track_patrol(:reading(gauge), dawn) }
   record.patrol_stints
 }

@@ -198,7 +198,8 @@ pub fn Vehicle.activity(self, now: Minute) -> Activity {
   }
 }
 
-// The road that a bus or the patrol is on, and how many minutes' drive it is from that road's start.
+// The road that a bus or the patrol is on, and how many minutes' drive it is from that road's
+// start.
 pub fn Motion.on_road(self, free_at: Minute, now: Minute) -> (Road, Int)? {
   (leg, driven) = match self {
     :parked => return none

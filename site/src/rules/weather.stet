@@ -54,9 +54,24 @@ pub spec fn closed_by(weather: Weather, road: Road, now: Minute) -> Minute? {
   if weather.closings.times.get(road) is some(closes) and closes <= now { closes } else { none }
 }
 
+// The gauge reported in this minute, or the patrol read it then. Every level is known at dusk.
+pub spec fn was_heard(weather: Weather, gauge: Gauge, minute: Minute, visits: [Visit]) -> Bool {
+  minute == 0 or visits.has(Visit { gauge, minute }) or not any outage in weather.script.outages {
+    outage.gauge == gauge and outage.from <= minute < outage.until
+  }
+}
+
 pub fn Weather.reports(self, now: Minute, visits: [Visit] = []) -> Reports {
+  require now >= 0
+
   // The console hears of every road that has closed, and of none that's yet to.
   claim every road: Road { result.closed.times.get(road) == closed_by(self, road, now) }
+
+  // It has each gauge's rain only up to a round at which that gauge reported or was read.
+  claim every gauge: Gauge {
+    until = result.rain[Int(gauge)].size * step_minutes
+    until <= now and was_heard(self, gauge, until, visits)
+  }
 
   var closed = @closings
   closed.times.retain((_, closes) => closes <= now)
@@ -68,6 +83,9 @@ pub fn Weather.reports(self, now: Minute, visits: [Visit] = []) -> Reports {
 }
 
 fn Weather.steps_reported(self, gauge: Gauge, now: Minute, visits: [Visit]) -> Int {
+  require now >= 0
+  claim 0 <= result * step_minutes <= now and was_heard(self, gauge, result * step_minutes, visits)
+
   var step = now / step_minutes
   while step > 0 and not @is_heard(gauge, step * step_minutes, visits) { step -= 1 }
   step
