@@ -456,6 +456,7 @@ fn Drill.set_off(edit self, bus: Bus) {
 
 fn Drill.catch_up(edit self, bus: Bus) {
   claim @now == old @now and identical(@forecast, old @forecast)
+  claim identical(@patrol, old @patrol) and identical(@weather, old @weather)
   claim if @fleet[Int(bus)].motion is :driving(leg) { @forecast.closed.is_open(leg.road, @now) }
   claim every other: Bus { other == bus or @fleet[Int(other)] == old @fleet[Int(other)] }
 
@@ -483,6 +484,7 @@ fn hear(edit books: Register, edit log: Journal, bus: Bus, report: Report, now: 
 fn Drill.advance_clock(edit self) {
   proved require every bus: Bus { vehicles.is_on_course(@fleet[Int(bus)], @now + 1) }
   proved require patrol.is_on_course(@patrol, @now + 1)
+  claim if @patrol.motion is :driving(leg) { weather.closed_by(@weather, leg.road, @now) is none }
 
   @now += 1
   closures = Road.all.filter(road => @weather.closings.times.get(road) == @now)

@@ -164,7 +164,6 @@ pub fn Patrol.assign(edit self, route: Route, gauge: Gauge?, now: Minute) {
   claim is_on_course(self, now) and is_put_on(route, self, now) and @sent_to == gauge
   claim (@place, @free_at, @motion) == old (@place, @free_at, @motion)
 
-  proof routes.goes_on(route)
   @sent_to = gauge
   @duty = if route.arrives > now { :following(route) } else { :idle }
 }
