@@ -2,7 +2,8 @@
 
 An evacuation drill for a monsoon night in Sri Lanka's hill country. Rain soaks the slopes and raises
 the streams until roads close, and some gauges stop reporting. The console orders seven villages by
-when their last way out may close, and plans trips for three buses. You're the coordinator.
+when their last way out may close, and plans trips for three buses. A patrol can go and read a silent
+gauge. You're the coordinator.
 
 **It's only practice.** The villages, the people, the limits and the model of the ground are invented,
 and none of it is fit for a real evacuation.
@@ -22,11 +23,14 @@ tried only in Chromium.
    or give your own order from a village's bus button or a bus's pencil. The pencil of a bus that's boarding
    also lets it **leave early**, with only its first few households.
 3. **Run** the clock or **Skip ahead**. It stops when something new needs you.
-4. At dawn, review who reached shelter and which warnings came too late, and compare your night with the
+4. When a gauge falls silent, you can **send the patrol** to read it, from the banner or the patrol's pencil.
+   **Call it back** from its card before its own way out closes.
+5. At dawn, review who reached shelter and which warnings came too late, and compare your night with the
    console's own. Drag back to any minute to see what you knew, and take over from there. Taking over and trying
    the night again both ask first, since the review is then lost, and the briefing says so of a new drill.
 
-The Roads tab lists each road with its closing and its limit. The Guide tab has the map's colors and the keys.
+The Roads tab lists each road with its closing and its limit. The Guide tab has the map's colors, the posts
+and the keys.
 
 ## The rules that it keeps
 
@@ -62,9 +66,20 @@ These are proved, each up to the point that's named:
     leaves in the first minute from then on that they're all aboard. The advice never orders it.
   - Which choices the form has, that those who are left can be fetched again, and finding the most that a bus
     could take are only tested.
+- **The patrol is sent only where the forecast gives it a safe way there, and a safe way back after its first
+  reading,** which is before 06:00. It's called back only by a safe route to a shelter. That those routes are the
+  quickest, that a fair order is accepted, and the reason for a refusal are only tested.
+  - Its route begins where and when it's free. It never turns onto a closed road, and backs out of one that closes.
+  - Its orders change no bus, resident or shelter place, and the advice never sends it out.
+  - It's flagged as in trouble just when a road has stopped it, a road that it has yet to enter is no longer safe,
+    or there's no safe way from its post at its next reading. It's then said to have no safe way just when it has
+    none. That the clock stops for it, and the advice to call it back, are only tested.
+- **While a gauge is down, the console has its rain only up to its last report or the patrol's last reading of
+  it.** A reading is taken only at a round of reports, with the patrol standing at that gauge's post. That the
+  console gets every reading, with all that the gauge missed, is only tested.
 - The search for a route finds the quickest safe one whenever there is one, and so does the search for a trip
   by dawn with a given bus, load and shelter. Choosing those three is only tested.
-- A village's latest safe departure has a safe route to a shelter and no later minute has, unless the way
+- A village's or a post's latest safe departure has a safe route to a shelter and no later minute has, unless the way
   stays open until dawn. The ranking has every village, in that order. A village whose way is forecast to close
   is flagged if the plan leaves anyone at home there, until it's cut off.
 - A trip leaves time for everyone in its load to board, and an ordered one waits for its village to gather.
@@ -79,7 +94,8 @@ These are proved, each up to the point that's named:
 These are only tested too: the rain, the levels and the closing times that come of them; that the forecast is
 made from the latest reports; that the plan has any trips at all, follows the ranking, and leaves no village
 whose next household a bus could still fetch; that the advice is the plan's trips; that a bus is unloaded as
-soon as it arrives; saving and replaying; and all that the page shows, including the headline's words.
+soon as it arrives; what the review says of the patrol; saving and replaying; and all that the page shows,
+including the headline's words.
 
 The proofs are about calls that return. Indexes and arithmetic are checked at run time wherever they aren't
 proved, and that planning always ends is only tested.
@@ -139,6 +155,7 @@ A safe route is safe by the forecast, and the forecast can be wrong. That's what
     by itself again, unless it has had another order since.
   - The review gives its readings and where it was at dawn, and says beside the headline if the roads as they
     really closed left it no way to a shelter. The score counts only residents.
+- **The map** draws a bus or the jeep a little off its road wherever it would hide a name, a figure or another one.
 - **The plan** clears the villages in the order of the ranking, and leaves alone those whose way is forecast to
   stay open. It isn't the best possible, so you can beat it.
 - **Saving.** The browser keeps one drill, as its night and its orders. Every tab shows that drill, and its
@@ -147,10 +164,11 @@ A safe route is safe by the forecast, and the forecast can be wrong. That's what
 
 ## The code
 
-All of it is in site/src. rules/ has the district, the weather, the forecast, the planner and the claims, with
-no views. There, workable.stet says what the plan's trips have to do together, and lemmas/ has the longer
+All of it is in site/src. rules/ has the district, the weather, the forecast, the planner, the patrol and the
+claims, with no views. There, workable.stet says what the plan's trips have to do together, and lemmas/ has the longer
 proofs. session.stet has the state. console/, map/, charts/ and dawn/ have the views.
 
 Of Stet's parts it uses the look, icons, dialog, toasts, tabs, tooltips, shortcuts, list_keys, data_table, panes
 and zoomable. It leaves out extra/undo, since going back is a replay of the saved orders. The ranking is a list
-of cards and not a data_table, since its order is the point and mustn't be sorted away.
+of cards and not a data_table, since its order is the point and mustn't be sorted away. Nor are the patrol
+form's gauges one, since they're radio buttons, like the choices in a bus's form.
