@@ -91,3 +91,9 @@ test "there's room for all four vehicles close to every minute of every road" {
     expect lengths[0] <= 66.0 and lengths[3] <= 100.0
   }
 }
+
+test "there's room for all four vehicles to park close to every place" {
+  spot = geometry.at(each(Place.all)).moved(48.0, 0.0)
+  moves = nudges_for(List.filled(4, spot), Road.all.filter(it => it.threat is not none))
+  expect moves.all(it => (it.x * it.x + it.y * it.y).sqrt() <= 100.0)
+}

@@ -440,6 +440,10 @@ pub fn Drill.tick(edit self) {
   @journal.track_patrol(@patrol.activity(), @now + 1)
   @advance_clock()
   for bus in Bus.all { @catch_up(bus) }
+  prove every bus: Bus {
+    if @fleet[Int(bus)].motion is :driving(leg) { @forecast.closed.is_open(leg.road, @now) }
+  }
+
   if @patrol.look_for_way(@now, @forecast.closings) is some(event) { @journal.note(@now, event) }
 }
 
