@@ -21,7 +21,8 @@ tried only in Chromium.
 1. Choose one of three set nights, or a numbered one, which is the same for any team that enters that number.
 2. **Warn** a village, so that it starts to gather. **Send** or **Reroute** a bus as the console proposes,
    or give your own order from a village's bus button or a bus's pencil. The pencil of a bus that's boarding
-   also lets it **leave early**, with only its first few households.
+   also lets it **leave early**, with only its first few households. **Fill up** a bus from its card, if it
+   could take more from its village.
 3. **Run** the clock or **Skip ahead**. It stops when something new needs you.
 4. When a gauge falls silent, you can **send the patrol** to read it, from the banner or the patrol's pencil.
    **Call it back** from its card before its own way out closes.
@@ -131,6 +132,16 @@ A safe route is safe by the forecast, and the forecast can be wrong. That's what
   - If only that gives a bus a safe way, the clock stops, and the banner and its card give the most people that it
     could take and when it would leave. It stops again if either of those has changed by the next news. The advice
     never orders it, since leaving people behind is your decision.
+- **Filling up.** A bus that has been sent to a village can be filled up until its boarding is over, even if it was
+  rerouted or told to leave early. It keeps its load and its shelter, and takes more of that village's households
+  who have no bus. They're chosen as for any load, within its seats, its shelter's room, the closings and dawn, and
+  that's repeated until it adds nobody. With nobody to add, there's no button. The advice never orders it.
+  - The new households board after the others, so they're the first to be left if it then leaves early. Boarding
+    lasts as long as if all had been booked from the start. If it has begun, they count as traveling at once.
+  - As after any order, the bus takes the quickest safe routes in and out. Its card says how many more it would take,
+    and when it would leave and arrive. It also gives the time to spare, and the roads if those would change.
+  - The clock stops in the minute that a bus is to begin boarding, if it could be filled up and the plan leaves
+    anyone in that village. That includes a village that the plan leaves alone because its way stays open.
 - **Dawn.** A trip to fetch people leaves households behind until it can arrive by 06:00, as it does for a closing
   road. The refusal names dawn if some load has a safe route, but none arrives in time. A loaded bus may be
   rerouted however late it would arrive, and a latest safe departure takes no account of dawn.
@@ -156,6 +167,7 @@ A safe route is safe by the forecast, and the forecast can be wrong. That's what
   - The review gives its readings and where it was at dawn, and says beside the headline if the roads as they
     really closed left it no way to a shelter. The score counts only residents.
 - **The map** draws a bus or the jeep a little off its road wherever it would hide a name, a figure or another one.
+  One that's parked is drawn clear of every road that can close. The zoom buttons have a strip of their own.
 - **The plan** clears the villages in the order of the ranking, and leaves alone those whose way is forecast to
   stay open. It isn't the best possible, so you can beat it.
 - **Saving.** The browser keeps one drill, as its night and its orders. Every tab shows that drill, and its
