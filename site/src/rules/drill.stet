@@ -4,6 +4,7 @@ import ./boarding
 import ./census
 import ./clock { Minute, dawn }
 import ./district { Bus, Gauge, Road, Shelter, Village }
+import ./filling { Filling }
 import ./forecast { Forecast, Reading }
 import ./ground
 import ./journal { Event, Journal }
@@ -249,6 +250,7 @@ pub fn Drill.give(edit self, order: Order) fails Refusal {
     :divert(bus, shelter) => @divert(bus, shelter)
     :call_off(bus) => @call_off(bus)
     :leave_early(bus, shelter, kept) => @leave_early(bus, shelter, kept)
+    :fill_up(bus) => @fill_up(bus)
     :send_patrol(gauge) => @send_patrol(gauge)
     :call_back_patrol => @call_back_patrol()
   }
@@ -383,6 +385,18 @@ fn Drill.leave_early(edit self, bus: Bus, shelter: Shelter, kept: Int) {
 
   @journal.note(@now, :cut_short(bus, trip.village, shelter, trip.load.people, left))
   @fleet[Int(bus)].leave_early(trip)
+}
+
+fn Drill.fill_up(edit self, bus: Bus) {
+  Filling { trip, more } = filling.offer(self, bus) else fail Refusal.nobody_to_add
+  @register.book(bus, trip.village, trip.shelter, trip.load.households)
+  @journal.note(@now, :filled_up(bus, trip.village, trip.shelter, trip.load.people, more))
+  if @vehicle(bus).duty is :fetching(_) {
+    @fleet[Int(bus)].assign(trip)
+  } else {
+    @register.board(bus)
+    @fleet[Int(bus)].board_more(trip)
+  }
 }
 
 fn Drill.call_off(edit self, bus: Bus) {

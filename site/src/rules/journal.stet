@@ -10,6 +10,7 @@ pub type Event =
   | diverted(Bus, Shelter)
   | called_off(Bus)
   | cut_short(Bus, Village, Shelter, people: Int, left: Int)
+  | filled_up(Bus, Village, Shelter, people: Int, more: Int)
   | delivered(Bus, Village, Shelter, people: Int)
   | blocked(Bus, Road)
   | closed(Road)
@@ -71,6 +72,7 @@ pub fn Event.text(self) -> Text {
     :diverted(bus, shelter) => "{bus.title()} is rerouted to {shelter.title()}."
     :called_off(bus) => "{bus.title()} is called off."
     :cut_short(bus, village, shelter, people, left) => "{bus.title()} is to leave early with {people} for {shelter.title()}, leaving {left} at {village.title()}."
+    :filled_up(bus, village, shelter, people, more) => "{bus.title()} is filled up with {more} more, to take {people} from {village.title()} to {shelter.title()}."
     :delivered(bus, village, shelter, people) =>
       "{bus.title()} brings {people} from {village.title()} to {shelter.title()}."
     :blocked(bus, road) => "{bus.title()} is stopped by the closure of {road.title}."

@@ -6,6 +6,7 @@ import ./district { Bus, Shelter, Village }
 import ./drill { Drill, agrees, can_make, has_true_load }
 import ./orders { Refusal }
 import ./register { Load, Register }
+import ./routes { Closings }
 import ./trips { Errand, Start, Trip }
 
 // Takes as many people as there's space for. If they'd board too slowly to beat the closings or
@@ -29,16 +30,8 @@ pub fn largest_trip(
 
   claim if succeeds { has_space_for(register, result) }
 
-  closings = drill.forecast.closings
   space = min(start.bus.seats, register.room(shelter))
-  var errand = Errand {
-    village,
-    ready: drill.ready_at(village),
-    shelter,
-    load: register.next_load(village, space),
-  }
-
-  if errand.load.people == 0 {
+  if register.next_load(village, space).people == 0 {
     fail if register.next_load(village, start.bus.seats).people == 0 {
       Refusal.nobody_waiting
     } else {
@@ -46,20 +39,36 @@ pub fn largest_trip(
     }
   }
 
+  errand = Errand { village, ready: drill.ready_at(village), shelter, load: Load {} }
+  with_more(register, start, errand, space, drill.forecast.closings)
+}
+
+// Adds the village's next households to the errand's load, up to `space` people in all, and then
+// fewer and fewer of them until the trip can be made.
+pub fn with_more(
+  books: Register,
+  start: Start,
+  errand: Errand,
+  space: Int,
+  closings: Closings,
+) -> Trip {
+  var fuller = Errand {
+    ..errand,
+    load: books.next_load(errand.village, space, behind: errand.load),
+  }
+
   // Dawn is the reason only if some load has a safe route.
   var reason = Refusal.no_safe_route
-  while errand.load.people > 0 {
-    invariant is_waiting_load(register, errand.load, village) and errand.load.people <= space
-
-    return trips.fetch(start, errand, closings) catch refusal {
+  while fuller.load.people > errand.load.people {
+    return trips.fetch(start, fuller, closings) catch refusal {
       if refusal == :after_dawn { reason = refusal }
 
-      // There's no use in trying smaller loads if an empty bus would be refused for that reason.
-      _ = trips.fetch(start, Errand { ..errand, load: Load {} }, closings) catch even_empty {
-        if even_empty == reason { break }
+      // There's no use in trying fewer if adding nobody would be refused for that reason.
+      _ = trips.fetch(start, errand, closings) catch even_so {
+        if even_so == reason { break }
       }
 
-      errand.load = register.next_load(village, errand.load.people - 1)
+      fuller.load = books.next_load(errand.village, fuller.load.people - 1, behind: errand.load)
       continue
     }
   }

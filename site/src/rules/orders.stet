@@ -13,6 +13,7 @@ pub type Order =
   | leave_early(bus: Bus, shelter: Shelter, kept: Int)
   | send_patrol(gauge: Gauge)
   | call_back_patrol
+  | fill_up(bus: Bus)
 
 pub data Given is Json { minute: Minute, order: Order }
 
@@ -20,6 +21,7 @@ pub fn Order.bus(self) -> Bus? {
   match self {
     :warn(_) | :send_patrol(_) | :call_back_patrol => none
     :fetch(bus, _, _, _) | :divert(bus, _) | :call_off(bus) | :leave_early(bus, _, _) => bus
+    :fill_up(bus) => bus
   }
 }
 
@@ -38,6 +40,7 @@ pub table Refusal  | reason: Str {
   not_boarding     | "That bus isn't boarding."
   cannot_keep      | "It can leave with some of its households, but has to keep all who are aboard."
   nobody_waiting   | "Nobody there is still waiting for a bus."
+  nobody_to_add    | "That bus can't take any more people."
   not_bookable     | "Those people have another bus, or there's no space for them."
   no_room          | "That shelter hasn't enough places left."
   no_safe_route    | "No route gets through before the roads are forecast to close."

@@ -73,6 +73,7 @@ type Move =
   | call_off(Bus)
   | warn(Village)
   | leave_early(Shelter, choice: u8)
+  | fill_up(Bus)
   | take_advice
 
 fn make(edit running: Drill, move: Move) {
@@ -111,6 +112,7 @@ fn make(edit running: Drill, move: Move) {
       vehicle = running.fleet.first_where(it => it.activity(running.now) == :boarding) else return
       :leave_early(vehicle.bus, shelter, choice % 8)
     }
+    :fill_up(bus) => :fill_up(bus)
     :call_off(bus) => :call_off(bus)
     :warn(village) => :warn(village)
   }
@@ -189,7 +191,10 @@ fn pass_time(edit running: Drill, minutes: Int) {
 fn check_against_register(running: Drill, vehicle: Vehicle) {
   trip = vehicle.riders() else vehicle.trip()
   load = running.register.load(vehicle.bus)
-  expect load == (trip?.load else register.Load {})
+  carried = trip?.load else register.Load {}
+
+  // The register doesn't know the order of boarding, which filling up can change.
+  expect load == register.Load { ..carried, households: carried.households.sorted() }
   for position in load.households {
     shelter = trip?.shelter else panic("there's a trip")
     expected: register.Standing = if vehicle.riders() is none {

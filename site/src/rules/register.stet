@@ -90,7 +90,13 @@ pub fn Register.room(self, shelter: Shelter) -> Size {
   shelter.capacity - @entries.sum(entry => entry.places(shelter))
 }
 
-// Households that travel together, each known by its position in the register.
+// The seats of a bus that haven't been promised to anyone.
+pub fn Register.empty_seats(self, bus: Bus) -> Size {
+  bus.seats - @entries.sum(entry => entry.seats(bus))
+}
+
+// Households that travel together, each known by its position in the register. They board in this
+// order, which is the register's unless their bus has been filled up.
 pub data Load { households: List<Int> = [], people: Size = 0, frail: Size = 0 }
 
 // A load names each of its households once, and its figures are theirs.
@@ -102,7 +108,7 @@ pub spec fn adds_up(load: Load, households: [Household]) -> Bool {
 
 spec fn are_positions(positions: [Int], size: Int) -> Bool {
   (every i in positions { 0 <= i < size }) and every later in 0..positions.size {
-    every earlier in 0..later { positions[earlier] < positions[later] }
+    every earlier in 0..later { positions[earlier] != positions[later] }
   }
 }
 
@@ -160,19 +166,30 @@ fn Entry.can_book(self, village: Village, space: Int) -> Bool {
   @standing == :home and @household.village == village and @household.people <= space
 }
 
-// The next households to leave a village, if there's space for this many people.
-pub fn Register.next_load(self, village: Village, space: Int) -> Load {
-  claim adds_up(result, @entries.map(entry => entry.household)) and result.people <= max(space, 0)
-  claim every i in result.households { is_waiting(@entries[i], village) }
+// The next households to leave a village, if there's space for this many people in all. They go
+// behind any that the load has already.
+pub fn Register.next_load(self, village: Village, space: Int, behind: Load = Load {}) -> Load {
+  claim extends(result, behind, @entries, village) and result.people <= max(space, behind.people)
 
-  var load = Load {}
+  var load = behind
   for position, entry in @entries {
-    invariant every i in load.households { i < position and is_waiting(@entries[i], village) }
-
-    if entry.can_book(village, space - load.people) { load.add(position, entry.household) }
+    if entry.can_book(village, space - load.people) and not load.households.has(position) {
+      load.add(position, entry.household)
+    }
   }
 
   load
+}
+
+// A load begins with all of another, in its order, and the rest are waiting in the village.
+pub spec fn extends(load: Load, first: Load, entries: [Entry], village: Village) -> Bool {
+  count = first.households.size
+  count <= load.households.size
+    and load.households[..count] == first.households
+    and (every i in load.households[count..] { is_waiting(entries[i], village) })
+    and if adds_up(first, entries.map(it => it.household)) {
+      adds_up(load, entries.map(it => it.household))
+    }
 }
 
 // These households are all waiting in the village, and the empty bus and the shelter can take them.
@@ -220,7 +237,7 @@ pub fn Register.book(edit self, bus: Bus, village: Village, shelter: Shelter, ho
 
   claim has_same_inside(old @entries, @entries)
 
-  var space = min(bus.seats - @entries.sum(entry => entry.seats(bus)), @room(shelter))
+  var space = min(@empty_seats(bus), @room(shelter))
   for position, edit entry in @entries {
     invariant if can_take(old self, bus, village, shelter, households) {
       space >= people_from(old @entries, households, position) and every i in households {

@@ -16,7 +16,8 @@ pub type Report = boarding | arrived(Trip) | blocked(Road)
 pub type Vehicle {
   pub readonly bus: Bus,
   // A bus finishes the road that it's on, or the boarding that it has begun, before it does
-  // anything else. These say where and when that will be. Only boarding can be cut short.
+  // anything else. These say where and when that will be. Only boarding can be cut short, or
+  // made longer.
   pub readonly place: Place,
   pub readonly free_at: Minute = 0,
   pub readonly motion: Motion = :parked,
@@ -55,6 +56,14 @@ pub fn Vehicle.new(bus: Bus) -> Vehicle { Vehicle { bus, place: bus.depot } }
 
 pub fn Vehicle.start(self, now: Minute) -> Start {
   Start { bus: @bus, place: @place, minute: max(@free_at, now) }
+}
+
+// Where and when its trip would begin if it were filled up. One that's boarding is timed as if all
+// had been booked from the start.
+pub fn Vehicle.filling_start(self, now: Minute) -> Start? {
+  if @duty is :fetching(_) { return @start(now) }
+  if @activity(now) != :boarding { return none }
+  Start { bus: @bus, place: @place, minute: @boarding_began }
 }
 
 // The trip that it's still following.
@@ -98,6 +107,13 @@ pub fn Vehicle.leave_early(edit self, take trip: Trip) {
   proof routes.goes_on(trip.delivery)
   @free_at = trip.delivery.departs
   @assign(trip)
+}
+
+// Goes on boarding until this trip sets out.
+pub fn Vehicle.board_more(edit self, take trip: Trip) {
+  proved require @motion == :parked
+
+  (@free_at, @duty) = (trip.delivery.departs, :carrying(trip))
 }
 
 // Gives up the trip. Anyone who's aboard stays aboard.
