@@ -1,5 +1,7 @@
 // Steps that the page tests share.
+import json
 import test_tabs { BrowserTab, css, open_blank_tab, open_tab, role, wait }
+import ./rules/drill { Drill }
 
 pub fn open_console(night: Str = "The long rain") -> BrowserTab {
   tab = open_tab("/")
@@ -14,6 +16,12 @@ pub fn open_saved(saved: Str) -> BrowserTab {
   tab.store(:local, "drill", saved)
   tab.visit("/")
   tab
+}
+
+// Opens the console on a drill that has been played this far.
+pub fn open_played(played: Drill) -> BrowserTab {
+  (night, orders) = (json.encode(played.night), json.encode(played.orders))
+  open_saved("\{\"night\":{night},\"now\":{played.now},\"orders\":{orders}}")
 }
 
 pub fn clock_text(tab: BrowserTab) -> Text { tab.texts(css(".clock")).join("") }

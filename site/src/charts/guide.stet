@@ -1,4 +1,4 @@
-// How to read the map, how the forecast is made, what the patrol does, and the keys.
+// How to read the map, how the forecast is made, what filling up and the patrol do, and the keys.
 import widgets/shortcuts
 import ../commands
 import ../rules/district { Gauge }
@@ -31,6 +31,15 @@ pub view Guide(outlook: Int) {
       </p>
       <p>"A village's circle counts those at home. Click it to send a bus."</p>
       <p>"On the timeline, Tab goes to each lane, and ← and → to its bars."</p>
+    </section>
+    <section class="method">
+      <h3>"Filling up"</h3>
+      <p>
+        "Until its boarding is over, Fill up on a bus's card gives its empty seats to the village's waiting households, as far as its shelter, the roads and dawn allow."
+      </p>
+      <p>
+        "They board after the others, and the card says when the bus would then leave and arrive. The advice never fills up a bus."
+      </p>
     </section>
     <section class="method">
       <h3>"The patrol"</h3>

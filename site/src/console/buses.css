@@ -28,6 +28,10 @@ h3 small { font-size: 0.86rem; font-weight: 400; color: var(--muted-foreground) 
   border-radius: 6px;
 }
 
+/* This isn't advice, so it doesn't look like a proposal. */
+.filling { display: flex; align-items: center; justify-content: space-between; gap: 8px; padding-top: 8px; border-top: 1px solid var(--line) }
+.filling button { flex: none }
+
 .accept { min-width: 6em; border-color: var(--bus); background: color-mix(in srgb, var(--bus) 18%, transparent); color: var(--bus) }
 .accept:hover { background: color-mix(in srgb, var(--bus) 30%, transparent) }
 

@@ -3,12 +3,13 @@ import icons { Icon }
 import ../rules/clock { time_text }
 import ../rules/concerns
 import ../rules/district { Bus }
+import ../rules/filling
 import ../rules/orders { Order }
 import ../rules/patrol { Patrol }
 import ../rules/planner
 import ../rules/vehicles { Vehicle }
 import ../session
-import ./itinerary { Itinerary, Journey }
+import ./itinerary { FillingTerms, Itinerary, Journey }
 import ./order_form
 import ./patrol_form
 import ./wording
@@ -64,7 +65,19 @@ view BusCard(vehicle: Vehicle) {
     } else if vehicle.duty == :idle {
       <p class="remark">"The plan has no trip for it just now."</p>
     }
+    <FillUp bus={@bus}/>
   </li>
+}
+
+view FillUp(bus: Bus) {
+  offer = filling.offer(session.current, bus) else return
+
+  <div class="filling">
+    <FillingTerms drill={session.current} offer={offer}/>
+    <button class="small" aria-label="Fill up {bus.title()}" on.click={session.give(:fill_up(bus))}>
+      "Fill up"
+    </button>
+  </div>
 }
 
 fn no_way_text(vehicle: Vehicle) -> Str {

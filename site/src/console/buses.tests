@@ -1,8 +1,10 @@
 import test_tabs { BrowserTab, css, open_blank_tab }
 import ../driving {
-  banner_text, clock_text, follow_until, head_count, open_console, open_patrolled,
+  banner_text, clock_text, follow_until, head_count, open_console, open_patrolled, open_played,
   open_ridge_patrolled, patrol_card, run_for, skip_to,
 }
+import ../rules/boarding { advised_until }
+import ../rules/filling { night_119, one_called_off }
 
 with test_tabs
 
@@ -104,6 +106,77 @@ test "a loaded bus that's left on a failing route is stopped, and its riders sti
   expect first_bus(tab)
     == ["Stopped at Ihalakele with 29 aboard", "It can't safely reach a shelter that has room."]
   expect head_count(tab) == ["349", "29", "0"] and tab.texts(css(".room"))[0] == "61 of 90 free"
+}
+
+fn offer_on(tab: BrowserTab, bus: Str) -> List<Text> {
+  tab.texts(css("[data-bus={bus}] .filling p"))
+}
+
+const full_load: List<Text> = [
+  "32 from Dolatenna to Temple hall",
+  "Boards 23:36–23:58, arrives 00:12",
+]
+
+test "a bus's card says what filling it up would do, and the button does that" {
+  tab = open_played(night_119(36))
+  expect offer_on(tab, "one")
+    == ["Could take 26 more", "Would leave 23:58, arrive 00:12", "4 min to spare on Pilgrims' road"]
+  expect tab.texts(css(".room"))[0] == "40 of 90 free" and head_count(tab) == ["102", "52", "224"]
+
+  tab.click("Fill up Bus 1")
+  expect first_bus(tab)[1..3] == full_load and not tab.is_visible("Fill up Bus 1")
+  expect tab.texts(css(".room"))[0] == "14 of 90 free" and head_count(tab) == ["102", "52", "224"]
+  tab.click("Log")
+  expect tab.texts(css(".log li"))[0]
+    == "23:36 Bus 1 is filled up with 26 more, to take 32 from Dolatenna to Temple hall."
+  tab.click("Guide")
+  expect tab.has_text(css(".guide"), "The advice never fills up a bus.")
+}
+
+test "a boarding bus can be filled up, told to leave early and filled up again, and a reload keeps it" {
+  tab = open_played(night_119(40))
+  expect head_count(tab) == ["96", "34", "248"]
+  tab.click("Fill up Bus 1")
+  expect first_bus(tab)[0] == "Boarding at Dolatenna until 23:58"
+    and first_bus(tab)[1..3] == full_load
+  expect head_count(tab) == ["70", "60", "248"]
+  filled = tab.texts(css(".side, .clock, .head-count"))
+  tab.reload()
+  expect tab.texts(css(".side, .clock, .head-count")) == filled
+
+  for target in ["Give Bus 1 an order", "8 people", "Temple hall", "Give the order"] {
+    tab.click(target)
+  }
+
+  expect first_bus(tab)[0] == "Boarding at Dolatenna until 23:46"
+  expect head_count(tab) == ["94", "36", "248"] and offer_on(tab, "one")[0] == "Could take 24 more"
+  tab.click("Fill up Bus 1")
+  expect tab.texts(css(".side, .clock, .head-count")) == filled
+}
+
+test "the offer lasts until the boarding is over" {
+  tab = open_played(night_119(42))
+  expect offer_on(tab, "one")[0] == "Could take 26 more" and tab.is_visible("Fill up Bus 1")
+  run_for(tab, 1)
+  expect offer_on(tab, "one") == [] and not tab.is_visible("Fill up Bus 1")
+}
+
+test "a bus that has yet to set out is offered those whom another has given up" {
+  tab = open_played(one_called_off())
+  expect offer_on(tab, "two")[..2] == ["Could take 16 more", "Would leave 19:14, arrive 19:49"]
+  tab.click("Fill up Bus 2")
+  expect tab.texts(css("[data-bus=two] :is(.who, .when)"))
+    == ["31 from Ihalakele to Temple hall", "Boards 18:50–19:14, arrives 19:49"]
+  expect tab.count(css(".filling")) == 0 and first_bus(tab)[1] == "13 from Ihalakele to Temple hall"
+}
+
+test "the offer gives its roads if they aren't the ones that the bus is to take now" {
+  // The low bridge wasn't safe when Bus 1 was sent, and is the quicker way in now that it is.
+  tab = open_played(advised_until(:numbered(1), 230))
+  expect tab.texts(css("[data-bus=one] .filling .roads"))
+    == ["In by Mill lane, Low bridge", "Out by School hill"]
+  tab.click("Fill up Bus 1")
+  expect tab.count(css(".route.bus-one [data-road=low_bridge]")) == 1
 }
 
 test "the patrol's card follows it to its post, and back when the console advises that" {

@@ -2,6 +2,7 @@
 import ../rules/clock { Minute, span_text, time_text }
 import ../rules/district { Gauge }
 import ../rules/drill { Drill }
+import ../rules/filling { Filling }
 import ../rules/patrol
 import ../rules/routes { Route }
 import ../rules/trips { Trip }
@@ -12,10 +13,7 @@ pub view Itinerary(drill: Drill, trip: Trip, shows_roads: Bool = false) {
       <strong>"{trip.load.people}"</strong>" from {trip.village.title()} to {trip.shelter.title()}"
     </p>
     <p class="when time">{times_text(trip)}</p>
-    if shows_roads {
-      if trip.pickup is some(pickup) { <Roads label="In" route={pickup.approach}/> }
-      <Roads label="Out" route={trip.delivery}/>
-    }
+    if shows_roads { <TripRoads trip={trip}/> }
     <Spare drill={drill} trip={trip}/>
   </div>
 }
@@ -24,6 +22,21 @@ fn times_text(trip: Trip) -> Text {
   arrives = time_text(trip.delivery.arrives)
   pickup = trip.pickup else return "Arrives {arrives}"
   "Boards {time_text(pickup.boards)}–{time_text(trip.delivery.departs)}, arrives {arrives}"
+}
+
+// What filling up a bus would come to. Its roads are given only if they'd change.
+pub view FillingTerms(drill: Drill, offer: Filling) {
+  trip = offer.trip
+  present = drill.vehicle(trip.bus).trip() else return
+  ahead = present.legs().filter(leg => leg.enters >= drill.now)
+  (leaves, arrives) = (time_text(trip.delivery.departs), time_text(trip.delivery.arrives))
+
+  <div class="itinerary">
+    <p class="who">"Could take "<strong>"{offer.more}"</strong>" more"</p>
+    <p class="when time">"Would leave {leaves}, arrive {arrives}"</p>
+    if trip.legs().map(leg => leg.road) != ahead.map(leg => leg.road) { <TripRoads trip={trip}/> }
+    <Spare drill={drill} trip={trip}/>
+  </div>
 }
 
 // The patrol's route, which is to a gauge's post, or else back to a shelter.
@@ -40,6 +53,11 @@ pub view Journey(route: Route, gauge: Gauge?, now: Minute) {
     }
     <Roads label="Goes" route={route}/>
   </div>
+}
+
+view TripRoads(trip: Trip) {
+  if trip.pickup is some(pickup) { <Roads label="In" route={pickup.approach}/> }
+  <Roads label="Out" route={trip.delivery}/>
 }
 
 view Roads(label: Str, route: Route) {

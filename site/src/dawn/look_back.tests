@@ -1,5 +1,8 @@
 import test_tabs { css }
-import ../driving { clock_text, follow_until_dawn, head_count, open_console }
+import ../driving {
+  clock_text, follow_until_dawn, head_count, open_console, open_played, skip_to_dawn,
+}
+import ../rules/filling { night_119 }
 
 with test_tabs
 
@@ -17,4 +20,20 @@ test "the review goes back to any minute, and the drill can be taken up from the
   expect tab.is_visible("Send Bus 2")
   tab.reload()
   expect clock_text(tab) == "19:33" and tab.is_visible("Send Bus 2")
+}
+
+test "looking back keeps a bus that was filled up, and taking over from before it offers that again" {
+  set_time_limit(120s)
+  tab = open_played(night_119(40))
+  tab.click("Fill up Bus 1")
+  skip_to_dawn(tab)
+  expect tab.texts(css(".dawn h2"))[0].starts_with("256 of the 280")
+  expect tab.texts(css("tr:has([data-village=dolatenna]) .time"))[0] == "32 of 56"
+
+  tab.type("Time of night", "350")
+  expect tab.texts(css(".scrubber :is(.moment, dd)")) == ["23:50", "70", "32", "276"]
+  tab.type("Time of night", "339")
+  for button in ["Take over from here", "Take over"] { tab.click(button) }
+  expect tab.texts(css("[data-bus=one] .who"))
+    == ["6 from Dolatenna to Temple hall", "Could take 26 more"]
 }
