@@ -176,7 +176,7 @@ test "on night 191, an early departure is kept by a reload and by looking back" 
   expect clock_text(tab) == "22:31" and head_count(tab) == ["135", "67", "176"]
   expect tab.texts(css(".room"))[1] == "34 of 150 free"
   expect tab.texts(css("[data-bus=two] :is(.doing, .when)"))
-    == ["Boarding at Pinnagolla until 22:32", "Arrives 22:53"]
+    == ["Boarding at Pinnagolla until 22:32", "Arrives 22:53", "Would leave 22:33, arrive 22:54"]
 
   skip_to_dawn(tab)
   tab.type("Time of night", "271")
