@@ -139,4 +139,10 @@ fn note_orders() {
   // A concern that an order has dealt with is news again if it comes back.
   still_open = @open_concerns
   @seen.retain(concern => still_open.has(concern))
+
+  // An order can leave seats to fill on a bus that boards in this very minute, and by the next the
+  // concern would be gone.
+  if not (@is_running and @stops_for_concerns) { return }
+  @stopped_for = still_open.filter(it => it is :can_fill_up(_, _, _) and not @seen.has(it))
+  if not @stopped_for.is_empty() { pause() }
 }

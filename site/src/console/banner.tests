@@ -1,7 +1,10 @@
 import test_tabs { css, open_blank_tab, role, wait }
 import ../driving {
-  banner_text, clock_text, follow_to, follow_until, head_count, open_console, open_saved,
+  banner_text, clock_text, follow_to, follow_until, head_count, open_console, open_played,
+  open_saved, skip_to_dawn,
 }
+import ../rules/boarding { advised_until }
+import ../rules/filling { night_119, one_called_off }
 
 with test_tabs
 
@@ -119,6 +122,52 @@ test "a boarding bus whose village's last departure has passed still has no safe
       expect tab.is_disabled("Give the order")
     }
   }
+}
+
+const empty_seats = "Bus 1 could take 26 more from Dolatenna."
+
+test "the clock stops as a bus with seats to fill is to board, and the advice doesn't fill it" {
+  set_time_limit(120s)
+  tab = open_saved(`{"night":{"numbered":119}}`)
+  follow_until(tab, "26 more")
+  expect clock_text(tab) == "23:36" and banner_text(tab) == empty_seats
+  tab.press("a")
+  tab.reload()
+  expect banner_text(tab) == empty_seats and tab.is_visible("Fill up Bus 1")
+  skip_to_dawn(tab)
+  expect tab.texts(css(".dawn h2"))[0].starts_with("230 of the 280")
+}
+
+test "the running clock stops for it too, and the banner lets it go once the bus is full" {
+  tab = open_played(night_119(33))
+  tab.click("Run")
+  wait(1m)
+  expect clock_text(tab) == "23:36" and banner_text(tab) == empty_seats
+  tab.click("Fill up Bus 1")
+  expect banner_text(tab).starts_with("23:36 Bus 1 is filled up")
+}
+
+test "the clock doesn't stop for a bus with seats to fill if the plan clears its village" {
+  var played = one_called_off()
+  played.run_until(45)
+  tab = open_played(played)
+  tab.click("Run")
+  wait(1s + 50ms)
+  expect clock_text(tab) == "18:51" and tab.is_visible("Pause") and tab.is_visible("Fill up Bus 2")
+}
+
+test "the clock stops if an order that's given as it runs frees people for a bus that's about to board" {
+  tab = open_played(advised_until(:numbered(44), 410))
+  expect not banner_text(tab).contains("could take")
+
+  // Bus 1's new route leaves it time for fewer of Nellimada's households.
+  for button in ["Run", "Reroute Bus 1"] { tab.click(button) }
+  wait(1m)
+  expect clock_text(tab) == "00:50"
+    and banner_text(tab).ends_with("Bus 3 could take 11 more from Nellimada.")
+  tab.click("Run")
+  wait(200ms)
+  expect clock_text(tab) == "00:51"
 }
 
 test "the clock can be told not to stop" {

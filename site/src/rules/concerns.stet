@@ -2,6 +2,7 @@
 import ./clock { Minute, time_text }
 import ./district { Bus, Gauge, Village }
 import ./drill { Drill }
+import ./filling
 import ./journal { Event }
 import ./offers
 import ./patrol { Trouble }
@@ -24,6 +25,9 @@ pub type Concern =
   // The gauge that the patrol was sent to no longer needs it.
   | gauge_back(Gauge)
   | falling_short(Village)
+  // A bus could take more from a village where the plan leaves people. This is open only in the
+  // minute that it's to begin boarding.
+  | can_fill_up(Bus, Village, more: Int)
   | gauge_silent(Gauge)
   | bus_free(Bus)
   | warning_due(Village)
@@ -69,6 +73,7 @@ pub fn concerns(drill: Drill, plan: Plan) -> List<Concern> {
     }
   }
 
+  found.append(drill.fleet.filter_map(vehicle => seats_to_fill(drill, vehicle, plan)))
   for reading in drill.forecast.readings {
     if reading.is_silent { found.push(:gauge_silent(reading.gauge)) }
   }
@@ -107,10 +112,21 @@ fn trouble_of(drill: Drill, vehicle: Vehicle, plan: Plan) -> Concern {
   if vehicle.duty is :stuck(_) { :stopped(bus) } else { :in_trouble(bus) }
 }
 
-// Whether to look for new concerns this minute. That a bus has begun to board is no news, unless it
-// now has to leave early, which can't wait for the next round of reports.
+fn seats_to_fill(drill: Drill, vehicle: Vehicle, plan: Plan) -> Concern? {
+  if not vehicle.is_about_to_board(drill.now) { return none }
+  filling.Filling { trip, more } = try filling.offer(drill, vehicle.bus)
+  if plan.outcome.village_tally(trip.village).at_home == 0 { return none }
+  :can_fill_up(vehicle.bus, trip.village, more)
+}
+
+// Whether to look for new concerns this minute. A bus's boarding is no news, unless it could be
+// filled up first or now has to leave early, which can't wait for the next round of reports.
 pub fn are_due(drill: Drill) -> Bool {
   drill.has_news()
+    or drill.fleet.any(
+      vehicle => vehicle.is_about_to_board(drill.now)
+        and seats_to_fill(drill, vehicle, Plan(drill)) is not none
+    )
     or drill.fleet.any(
       vehicle => vehicle.boarding_began + 1 == drill.now
         and planner.is_in_trouble(drill, vehicle)
@@ -151,7 +167,7 @@ pub fn summary(pressing: [Concern]) -> Text {
 fn Concern.subject(self) -> Text {
   match self {
     :in_trouble(bus) | :stopped(bus) | :no_way_on(bus) | :bus_free(bus) => bus.title()
-    :can_leave_early(bus, _, _) => bus.title()
+    :can_leave_early(bus, _, _) | :can_fill_up(bus, _, _) => bus.title()
     :falling_short(village) | :warning_due(village) => village.title()
     :gauge_silent(gauge) | :gauge_back(gauge) => gauge.title
     :patrol_in_trouble(_) | :patrol_has_way(_) => "The patrol"
@@ -172,6 +188,10 @@ fn Concern.phrase(self, subjects: Str, count: Int) -> Text {
     :patrol_has_way(_) => Event.patrol_has_way.text()
     :gauge_back(_) => "{subjects} {verb} reporting again, without the patrol."
     :falling_short(_) => "The plan can't get everyone out of {subjects}."
+    :can_fill_up(_, village, more) => {
+      take_more = if count == 1 { "take" } else { "each take" }
+      "{subjects} could {take_more} {more} more from {village.title()}."
+    }
     :gauge_silent(_) => "{subjects} {verb} not reporting, so the times there are guesses."
     :bus_free(_) => "{subjects} {verb} free for a trip."
     :warning_due(_) => "It's time to warn {subjects}."
@@ -186,4 +206,6 @@ fn listed(names: [Text]) -> Text {
 test "concerns of one kind share a sentence" {
   expect summary([:in_trouble(:two), :bus_free(:one), :bus_free(:three)])
     == "Bus 2 is no longer on a safe route. Bus 1 and Bus 3 are free for a trip."
+  expect summary([:can_fill_up(:one, :nellimada, 4), :can_fill_up(:two, :nellimada, 4)])
+    == "Bus 1 and Bus 2 could each take 4 more from Nellimada."
 }

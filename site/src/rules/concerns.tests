@@ -1,5 +1,6 @@
 import random
 import ./district { Shelter }
+import ./filling { leave_seats_empty, one_called_off }
 import ./nights
 import ./offers
 import ./orders
@@ -152,6 +153,45 @@ test "a bus is said to have to leave early just when it does, and from the first
   }
 
   expect at_reports > 0 and between_reports > 0
+}
+
+test "a bus that could be filled up is no concern if the plan clears its village" {
+  var running = one_called_off()
+  running.run_until(50)
+  expect filling.offer(running, :two)?.more == 16 and running.vehicle(:two).is_about_to_board(50)
+  expect not now_open(running).any(it => it is :can_fill_up(_, _, _))
+}
+
+test "a bus is said to have seats to fill just as it's to board where the plan leaves anyone" {
+  set_time_limit(120s)
+  var between_reports = 0, way_open = 0, cleared = 0
+  for seed in 1..=6 {
+    var running = drill.replay(:numbered(seed), [], 100 + seed * 30), rng = random.new(seed)
+    while running.now < 400 {
+      leave_seats_empty(edit running, edit rng)
+      var next = copy running, expected = List<Concern>()
+      next.tick()
+      plan = Plan(running)
+      for bus in Bus.all {
+        if next.vehicle(bus).boarding_began != running.now { continue }
+        filling.Filling { trip, more } = filling.offer(running, bus) else continue
+        if plan.outcome.next_load(trip.village, 99).people == 0 {
+          cleared += 1
+          continue
+        }
+
+        expected.push(:can_fill_up(bus, trip.village, more))
+        expect are_due(running)
+        if not running.has_news() { between_reports += 1 }
+        if running.forecast.way_out(trip.village).stays_open() { way_open += 1 }
+      }
+
+      expect concerns(running, plan).filter(it => it is :can_fill_up(_, _, _)) == expected
+      running = next
+    }
+  }
+
+  expect between_reports > 0 and way_open > 0 and cleared > 0
 }
 
 // Each new concern about the patrol until this minute, and whether the advice is then to call it

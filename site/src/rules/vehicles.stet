@@ -58,6 +58,10 @@ pub fn Vehicle.start(self, now: Minute) -> Start {
   Start { bus: @bus, place: @place, minute: max(@free_at, now) }
 }
 
+pub fn Vehicle.is_about_to_board(self, now: Minute) -> Bool {
+  @duty is :fetching(trip) and trip.pickup?.boards == now
+}
+
 // Where and when its trip would begin if it were filled up. One that's boarding is timed as if all
 // had been booked from the start.
 pub fn Vehicle.filling_start(self, now: Minute) -> Start? {
