@@ -37,3 +37,11 @@ text { text-anchor: middle; fill: #eef5f4; font-variant-numeric: tabular-nums }
   .closing > * { scale: 1.35 }
   .junction text { opacity: 0 }
 }
+
+/* The zoom buttons have a strip to themselves, on whichever side the map has more room to spare. */
+svg { box-sizing: border-box; padding-bottom: 40px }
+
+@container (min-aspect-ratio: 3 / 2) {
+  svg { padding: 0 40px 0 0 }
+  .map :global(.zoomable-buttons) { flex-direction: column }
+}

@@ -48,3 +48,17 @@ test "no bus or jeep covers a name or a figure as the browser draws them, on a d
   expect tab.count(css(".jeep ~ :is(.village, .shelter, .junction, .gauge)")) == 7 + 3 + 5 + 6
   expect tab.count(css(".jeep ~ .bus")) == 0
 }
+
+test "the zoom buttons cover nothing on the map, whatever the window" {
+  set_time_limit(120s)
+  tab = open_ridge_patrolled(each(80, 260))
+  for (width, height) in [
+    (1280, 800), (390, 800), (320, 640), (768, 1024), (1100, 1100), (1920, 1080),
+  ] {
+    tab.resize(width, height)
+    (frame, district) = (tab.bounding_box(css(".map")), tab.bounding_box(css(".map rect.valley")))
+    buttons = tab.bounding_boxes(css(".map button"))
+    expect buttons.size == 3 and district.width > 200.0
+    expect buttons.all(it => it.overlaps(frame) and not it.overlaps(district))
+  }
+}
