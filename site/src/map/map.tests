@@ -62,3 +62,15 @@ test "the zoom buttons cover nothing on the map, whatever the window" {
     expect buttons.all(it => it.overlaps(frame) and not it.overlaps(district))
   }
 }
+
+test "a jeep that's posted at Bo tree is drawn beside it, and off Kalu ford" {
+  set_time_limit(120s)
+  tab = open_ridge_patrolled(260)
+  for (width, height) in [(1280, 800), (390, 800)] {
+    tab.resize(width, height)
+    jeep = tab.bounding_box(css(".jeep .nudge"))
+    expect not jeep.overlaps(tab.bounding_box(css(".road[data-road=ford] .tar")))
+    flag = tab.bounding_box(css("[data-post=west] .flag"))
+    expect (jeep.x - flag.x).abs() + (jeep.y - flag.y).abs() < 2.0 * jeep.width
+  }
+}

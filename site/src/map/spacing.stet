@@ -47,6 +47,21 @@ fn areas_for(gauge: Gauge) -> List<Area> {
 
 const fixed_areas: List<Area> = Place.all.flat_map(areas_of) + Gauge.all.flat_map(areas_for)
 
+// A parked vehicle keeps off the roads that can close, where it would look stuck once one had.
+const road_areas: List<Area> = Road.all
+  .filter(road => road.threat is not none)
+  .flat_map(
+    road => List.filled_by(41, i => around(geometry.along(road, F64(i) / 40.0), 6.0, 6.0, 6.0))
+  )
+
+// Where a vehicle would be drawn if nothing were in the way.
+pub data Position { spot: Point, is_parked: Bool = false }
+
+// It's then nudged to the nearest room beside the place, which is on the right if that's as near.
+pub fn parked_at(place: Place) -> Position {
+  Position { spot: geometry.at(place).moved(12.0, 0.0), is_parked: true }
+}
+
 fn vehicle_at(spot: Point) -> Area { around(spot, 20.0, 13.0, 14.0) }
 
 // The moves that a vehicle can be given, shortest first.
@@ -57,12 +72,15 @@ const nudges: List<Point> = List
 
 // The shortest move that takes each vehicle in turn into the clear. `timed` are the roads that have
 // a closing time on them.
-pub fn nudges_for(spots: [Point], timed: [Road]) -> List<Point> {
+pub fn nudges_for(positions: [Position], timed: [Road]) -> List<Point> {
   var taken = fixed_areas + timed.map(road => around(geometry.closing_spot(road), 32.0, 15.0, 15.0))
   var found = List<Point>()
-  for spot in spots {
-    nudge = nudges.first_where(it => is_clear(vehicle_at(spot.moved(it.x, it.y)), taken))
-      else panic("there's room near every road")
+  for Position { spot, is_parked } in positions {
+    nudge = nudges.first_where(it => {
+      area = vehicle_at(spot.moved(it.x, it.y))
+      is_clear(area, taken) and (not is_parked or is_clear(area, road_areas))
+    }) else panic("there's room near every road")
+
     taken.push(vehicle_at(spot.moved(nudge.x, nudge.y)))
     found.push(nudge)
   }
@@ -78,7 +96,8 @@ fn is_clear(area: Area, taken: [Area]) -> Bool {
 }
 
 test "a vehicle on an open stretch of road stays where it is" {
-  expect nudges_for([geometry.along(:valley_west, 0.5)], []) == [Point { x: 0.0, y: 0.0 }]
+  expect nudges_for([Position { spot: geometry.along(:valley_west, 0.5) }], [])
+    == [Point { x: 0.0, y: 0.0 }]
 }
 
 test "there's room for all four vehicles close to every minute of every road" {
@@ -86,14 +105,31 @@ test "there's room for all four vehicles close to every minute of every road" {
   road = each(Road.all)
   for minute in 0..=road.minutes {
     spot = geometry.along(road, F64(minute) / F64(road.minutes))
-    lengths = nudges_for(List.filled(4, spot), Road.all.filter(it => it.threat is not none))
-      .map(it => (it.x * it.x + it.y * it.y).sqrt())
+    lengths = nudges_for(
+      List.filled(4, Position { spot }),
+      Road.all.filter(it => it.threat is not none),
+    ).map(it => (it.x * it.x + it.y * it.y).sqrt())
     expect lengths[0] <= 66.0 and lengths[3] <= 100.0
   }
 }
 
 test "there's room for all four vehicles to park close to every place" {
-  spot = geometry.at(each(Place.all)).moved(48.0, 0.0)
-  moves = nudges_for(List.filled(4, spot), Road.all.filter(it => it.threat is not none))
+  position = parked_at(each(Place.all))
+  moves = nudges_for(List.filled(4, position), Road.all.filter(it => it.threat is not none))
   expect moves.all(it => (it.x * it.x + it.y * it.y).sqrt() <= 100.0)
+}
+
+test "no parked vehicle touches a road that can close, and the first is right beside its place" {
+  place = each(Place.all)
+  threatened = Road.all.filter(it => it.threat is not none)
+  position = parked_at(place)
+  drawn = nudges_for(List.filled(4, position), each(threatened, []))
+    .map(it => position.spot.moved(it.x, it.y))
+  expect vehicle_at(drawn[0]).overlaps(around(geometry.at(place), 45.0, 45.0, 45.0))
+  for road in threatened {
+    for i in 0..=200 {
+      tar = around(geometry.along(road, F64(i) / 200.0), 2.0, 2.0, 2.0)
+      expect not drawn.any(it => vehicle_at(it).overlaps(tar))
+    }
+  }
 }

@@ -7,7 +7,7 @@ import ../rules/routes { Leg, Route }
 import ../rules/trips { Trip }
 import ../rules/vehicles { Vehicle }
 import ./geometry { Point }
-import ./spacing
+import ./spacing { Position }
 
 // Each bus has a lane beside the road, so that routes on the same road can all be seen.
 table lane(bus: Bus) -> (Int, Int) {
@@ -40,13 +40,12 @@ fn roads_ahead(legs: [Leg], now: Minute) -> List<Road> {
 }
 
 // One that's at a place parks beside it, unless it's only driving through.
-fn position(on_road: (Road, Int)?, place: Place, is_passing: Bool) -> Point {
+fn position(on_road: (Road, Int)?, place: Place, is_passing: Bool) -> Position {
   if on_road is some((road, driven)) {
-    return geometry.along(road, F64(driven) / F64(road.minutes))
+    return Position { spot: geometry.along(road, F64(driven) / F64(road.minutes)) }
   }
 
-  spot = geometry.at(place)
-  if is_passing { spot } else { spot.moved(48.0, 0.0) }
+  if is_passing { Position { spot: geometry.at(place) } } else { spacing.parked_at(place) }
 }
 
 pub view Vehicles(drill: Drill) {
@@ -54,13 +53,13 @@ pub view Vehicles(drill: Drill) {
   buses = drill.fleet.map(
     it => position(it.on_road(now), it.place, it.activity(now) is :fetching | :carrying)
   )
-  jeep_spot = position(jeep.on_road(now), jeep.place, jeep.standing_at() is none)
-  nudges = spacing.nudges_for(buses + [jeep_spot], drill.forecast.closings.times.keys())
+  jeep_position = position(jeep.on_road(now), jeep.place, jeep.standing_at() is none)
+  nudges = spacing.nudges_for(buses + [jeep_position], drill.forecast.closings.times.keys())
 
   for i, vehicle in drill.fleet key vehicle.bus {
-    <BusMark vehicle={vehicle} spot={buses[i]} nudge={nudges[i]}/>
+    <BusMark vehicle={vehicle} spot={buses[i].spot} nudge={nudges[i]}/>
   }
-  <JeepMark patrol={jeep} spot={jeep_spot} nudge={nudges[buses.size]}/>
+  <JeepMark patrol={jeep} spot={jeep_position.spot} nudge={nudges[buses.size]}/>
 }
 
 view BusMark(vehicle: Vehicle, spot: Point, nudge: Point) {
