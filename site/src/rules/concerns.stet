@@ -73,7 +73,10 @@ pub fn concerns(drill: Drill, plan: Plan) -> List<Concern> {
     }
   }
 
-  found.append(drill.fleet.filter_map(vehicle => seats_to_fill(drill, vehicle, plan)))
+  for vehicle in drill.fleet {
+    if seats_to_fill(drill, vehicle, plan) is some(concern) { found.push(concern) }
+  }
+
   for reading in drill.forecast.readings {
     if reading.is_silent { found.push(:gauge_silent(reading.gauge)) }
   }
@@ -113,6 +116,8 @@ fn trouble_of(drill: Drill, vehicle: Vehicle, plan: Plan) -> Concern {
 }
 
 fn seats_to_fill(drill: Drill, vehicle: Vehicle, plan: Plan) -> Concern? {
+  claim if result is some(concern) { concern is :can_fill_up(bus, _, _) and bus == vehicle.bus }
+
   if not vehicle.is_about_to_board(drill.now) { return none }
   filling.Filling { trip, more } = try filling.offer(drill, vehicle.bus)
   if plan.outcome.village_tally(trip.village).at_home == 0 { return none }

@@ -42,6 +42,7 @@ pub type Drill {
   claim every bus: Bus { agrees(@register, bus, @fleet[Int(bus)].duty) }
   // Each bus can really be where its trip has it, at the times that were judged safe.
   claim every bus: Bus { vehicles.is_on_course(@fleet[Int(bus)], @now) }
+  claim every bus: Bus { vehicles.is_held_to_board(@fleet[Int(bus)], @now) }
   claim patrol.is_on_course(@patrol, @now)
   // The forecast has each gauge's rain only up to a report, or a reading by the patrol.
   claim every reading in @forecast.readings {
@@ -152,8 +153,8 @@ pub spec fn can_make(drill: Drill, bus: Bus, trip: Trip) -> Bool {
 }
 
 // No order takes any time, changes the forecast or moves a vehicle. Nor is any bus free at another
-// time, unless it's the one that's leaving early.
-spec fn is_same_moment(before: Drill, after: Drill, leaving: Bus?) -> Bool {
+// time, unless it's the one that's leaving early or being filled up.
+spec fn is_same_moment(before: Drill, after: Drill, retimed: Bus?) -> Bool {
   after.now == before.now
     and identical(after.forecast, before.forecast)
     and (after.patrol.place, after.patrol.free_at, after.patrol.motion)
@@ -161,7 +162,7 @@ spec fn is_same_moment(before: Drill, after: Drill, leaving: Bus?) -> Bool {
     and every bus: Bus {
       (was, vehicle) = (before.fleet[Int(bus)], after.fleet[Int(bus)])
       (vehicle.place, vehicle.motion) == (was.place, was.motion)
-        and (vehicle.free_at == was.free_at or leaving == bus)
+        and (vehicle.free_at == was.free_at or retimed == bus)
     }
 }
 
@@ -190,13 +191,39 @@ spec fn puts_nobody_off(before: Drill, after: Drill, leaving: Bus?) -> Bool {
   }
 }
 
+// The bus is on just the trip that its card offered, and has no other bus's people.
+spec fn is_filled_up(before: Drill, after: Drill, bus: Bus) -> Bool {
+  filling.offer(before, bus) is some(offered)
+    and filling.is_fair(before, bus, offered.trip)
+    and after.fleet[Int(bus)].duty
+      == (if before.fleet[Int(bus)].duty is :fetching(_) {
+        Duty.fetching(offered.trip)
+      } else {
+        Duty.carrying(offered.trip)
+      })
+    and every other: Bus {
+      other == bus or after.fleet[Int(other)] == before.fleet[Int(other)]
+    }
+}
+
+// Whoever had a seat or a place still has it.
+spec fn keeps_every_promise(before: Register, after: Register) -> Bool {
+  every i, was in before.entries {
+    was.standing == :home or after.entries[i].standing == was.standing
+  }
+}
+
 // Carries out an order, or fails and changes nothing.
 pub fn Drill.give(edit self, order: Order) fails Refusal {
   claim if fails { identical(self, old self) }
   claim if succeeds { @orders == old @orders + [Given { minute: @now, order }] }
 
   spec leaving = if order is :leave_early(bus, _, _) { some(bus) } else { none }
-  claim is_same_moment(old self, self, leaving)
+  claim is_same_moment(
+    old self,
+    self,
+    if order is :fill_up(filled) { some(filled) } else { leaving },
+  )
   claim puts_nobody_off(old self, self, leaving)
 
   // No order puts a bus on a road that's forecast to close before it's through, or counts on its
@@ -222,6 +249,10 @@ pub fn Drill.give(edit self, order: Order) fails Refusal {
     @fleet[Int(bus)].duty is :carrying(trip)
       and is_early_trip(old self, bus, kept, trip)
       and trip.shelter == shelter
+  }
+
+  claim if succeeds and order is :fill_up(bus) {
+    is_filled_up(old self, self, bus) and keeps_every_promise(old @register, @register)
   }
 
   // The patrol is sent only where the forecast gives it a safe way there and back.
@@ -388,14 +419,25 @@ fn Drill.leave_early(edit self, bus: Bus, shelter: Shelter, kept: Int) {
 }
 
 fn Drill.fill_up(edit self, bus: Bus) {
+  claim if fails { identical(self, old self) }
+  claim is_same_moment(old self, self, bus) and @orders == old @orders
+  claim puts_nobody_off(old self, self, none) and keeps_every_promise(old @register, @register)
+  claim if succeeds { is_filled_up(old self, self, bus) }
+
   Filling { trip, more } = filling.offer(self, bus) else fail Refusal.nobody_to_add
+  proof filling.can_be_booked(self, bus, trip)
   @register.book(bus, trip.village, trip.shelter, trip.load.households)
   @journal.note(@now, :filled_up(bus, trip.village, trip.shelter, trip.load.people, more))
-  if @vehicle(bus).duty is :fetching(_) {
+  if @fleet[Int(bus)].duty is :fetching(_) {
     @fleet[Int(bus)].assign(trip)
   } else {
     @register.board(bus)
     @fleet[Int(bus)].board_more(trip)
+  }
+
+  prove agrees(@register, bus, @fleet[Int(bus)].duty)
+  prove every other: Bus {
+    other == bus or agrees(@register, other, @fleet[Int(other)].duty)
   }
 }
 

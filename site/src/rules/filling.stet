@@ -1,14 +1,69 @@
 // What it comes to if a bus gives its empty seats to more of its village's households.
 import ./district { Bus }
-import ./drill { Drill }
+import ./drill { Drill, has_true_load }
 import ./offers
 import ./trips { Errand, Trip }
+import ./register
+import ./vehicles
+import ./census
 
 // The trip that a bus would be put on if it were filled up, and how many people that would add.
 pub data Filling { trip: Trip, more: Int }
 
+// A safe trip to the same shelter, whose load is the bus's present one and then some who are
+// waiting. If boarding has begun, it goes on from when it did.
+pub spec fn is_fair(drill: Drill, bus: Bus, trip: Trip) -> Bool {
+  vehicle = drill.fleet[Int(bus)]
+  vehicle.duty is :fetching(was) | :carrying(was)
+    and (trip.bus, trip.village, trip.shelter) == (bus, was.village, was.shelter)
+    and register.extends(trip.load, was.load, drill.register.entries, was.village)
+    and 0
+      < trip.load.people - was.load.people
+      <= min(drill.register.empty_seats(bus), drill.register.room(was.shelter))
+    and trips.is_safe(trip, drill.forecast.closings)
+    and trip.pickup is some(pickup)
+    and if vehicle.duty is :fetching(_) {
+      vehicles.is_next_for(trip, vehicle, drill.now)
+        and pickup.boards >= drill.ready_at(was.village)
+    } else {
+      vehicle.motion == :parked
+        and drill.now < vehicle.free_at <= trip.delivery.departs
+        and (trip.delivery.from, pickup.boards) == (vehicle.place, vehicle.boarding_began)
+    }
+}
+
+// There are seats and places for all of those who are added.
+pub proof fn can_be_booked(drill: Drill, bus: Bus, trip: Trip) {
+  require is_fair(drill, bus, trip)
+
+  spec books = drill.register
+  claim has_true_load(trip)
+  claim register.people_from(books.entries, trip.load.households, trip.village, 0)
+    <= min(books.empty_seats(bus), books.room(trip.shelter))
+  claim drill.fleet[Int(bus)].duty is :fetching(was) | :carrying(was)
+    and every i in 0..books.entries.size {
+      trip.load.households.has(i)
+        == (was.load.households.has(i)
+          or (trip.load.households.has(i) and register.is_waiting(books.entries[i], trip.village)))
+    }
+
+  if drill.fleet[Int(bus)].duty is :fetching(was) | :carrying(was) {
+    spec added = trip.load.households[was.load.households.size..]
+    prove trip.load.households == was.load.households + added
+    prove register.people_from(books.entries, was.load.households, trip.village, 0) == 0
+    prove register.people_from(books.entries, added, trip.village, 0)
+      == added.sum(i => Int(census.households[i].people))
+  }
+}
+
 // There's none if it could take nobody more.
 pub fn offer(drill: Drill, bus: Bus) -> Filling? {
+  claim if result is some(found) {
+    is_fair(drill, bus, found.trip)
+      and drill.fleet[Int(bus)].duty is :fetching(was) | :carrying(was)
+      and found.more == found.trip.load.people - was.load.people
+  }
+
   vehicle = drill.vehicle(bus)
   was = try vehicle.trip()
   start = try vehicle.filling_start(drill.now)
@@ -21,6 +76,13 @@ pub fn offer(drill: Drill, bus: Bus) -> Filling? {
   // A load that was cut down to beat a closing may leave time for another household or two.
   var found: Filling? = none
   loop {
+    invariant (errand.village, errand.ready, errand.shelter) == (was.village, ready, was.shelter)
+    invariant register.extends(errand.load, was.load, drill.register.entries, was.village)
+      and errand.load.people >= was.load.people
+    invariant if found is some(it) {
+      is_fair(drill, bus, it.trip) and it.more == it.trip.load.people - was.load.people
+    }
+
     trip = offers.with_more(drill.register, start, errand, space, drill.forecast.closings) catch _ {
       return found
     }

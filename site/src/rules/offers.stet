@@ -52,6 +52,10 @@ pub fn with_more(
   space: Int,
   closings: Closings,
 ) -> Trip {
+  claim if succeeds {
+    is_with_more(result, books, start, errand, closings) and result.load.people <= space
+  }
+
   var fuller = Errand {
     ..errand,
     load: books.next_load(errand.village, space, behind: errand.load),
@@ -60,6 +64,11 @@ pub fn with_more(
   // Dawn is the reason only if some load has a safe route.
   var reason = Refusal.no_safe_route
   while fuller.load.people > errand.load.people {
+    invariant (fuller.village, fuller.ready, fuller.shelter)
+      == (errand.village, errand.ready, errand.shelter)
+    invariant register.extends(fuller.load, errand.load, books.entries, errand.village)
+      and fuller.load.people <= max(space, errand.load.people)
+
     return trips.fetch(start, fuller, closings) catch refusal {
       if refusal == :after_dawn { reason = refusal }
 
@@ -74,6 +83,26 @@ pub fn with_more(
   }
 
   fail reason
+}
+
+// A safe trip for the errand, with some waiting households behind its load.
+pub spec fn is_with_more(
+  trip: Trip,
+  books: Register,
+  start: Start,
+  errand: Errand,
+  closings: Closings,
+) -> Bool {
+  trips.is_safe(trip, closings)
+    and trips.begins_at(trip, start)
+    and (trip.village, trip.shelter) == (errand.village, errand.shelter)
+    and register.extends(trip.load, errand.load, books.entries, errand.village)
+    and trip.load.people > errand.load.people
+    and trip.pickup is some(pickup)
+    and pickup.boards >= errand.ready
+    and if start.place == errand.village.place and errand.ready <= start.minute {
+      pickup.boards == start.minute
+    }
 }
 
 // The trip's people are all waiting in its village, and fit its bus and its shelter.

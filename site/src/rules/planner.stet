@@ -61,8 +61,7 @@ pub fn Plan.new(drill: Drill) -> Plan {
   claim every shelter: Shelter { workable.fit(drill, result.trips, shelter) }
   claim every trip in result.trips { workable.is_delivered(trip, result.outcome.entries) }
 
-  // Leaving people behind and risking a crew are the coordinator's decisions.
-  claim every order in result.advice { order is not :leave_early(_, _, _) | :send_patrol(_) }
+  claim every order in result.advice { not is_for_coordinator(order) }
 
   var draft = Draft { drill, register: drill.register }
   for at, vehicle in drill.fleet {
@@ -81,6 +80,11 @@ pub fn Plan.new(drill: Drill) -> Plan {
   }
 
   Plan { advice: advise(drill, draft.trips), trips: draft.trips, outcome: draft.register }
+}
+
+// Leaving people behind, staying for more and risking a crew are the coordinator's decisions.
+spec fn is_for_coordinator(order: Order) -> Bool {
+  order is :leave_early(_, _, _) | :fill_up(_) | :send_patrol(_)
 }
 
 // Whether a bus has been stopped, or the latest forecast closes a road that's ahead of it.
@@ -269,7 +273,7 @@ fn finish(edit books: Register, edit starts: Map<Bus, Start>, trip: Trip) {
 }
 
 fn advise(drill: Drill, planned: [Trip]) -> List<Order> {
-  claim every order in result { order is not :leave_early(_, _, _) | :send_patrol(_) }
+  claim every order in result { not is_for_coordinator(order) }
 
   var advice = List<Order>()
   for village in Village.all {
@@ -277,7 +281,7 @@ fn advise(drill: Drill, planned: [Trip]) -> List<Order> {
   }
 
   for vehicle in drill.fleet {
-    invariant every order in advice { order is not :leave_early(_, _, _) | :send_patrol(_) }
+    invariant every order in advice { not is_for_coordinator(order) }
 
     if vehicle.duty != :idle and not is_in_trouble(drill, vehicle) { continue }
     if planned.first_where(trip => trip.bus == vehicle.bus) is some(trip) {

@@ -173,6 +173,8 @@ pub fn Register.next_load(self, village: Village, space: Int, behind: Load = Loa
 
   var load = behind
   for position, entry in @entries {
+    invariant extends(load, behind, @entries, village)
+
     if entry.can_book(village, space - load.people) and not load.households.has(position) {
       load.add(position, entry.household)
     }
@@ -186,7 +188,10 @@ pub spec fn extends(load: Load, first: Load, entries: [Entry], village: Village)
   count = first.households.size
   count <= load.households.size
     and load.households[..count] == first.households
-    and (every i in load.households[count..] { is_waiting(entries[i], village) })
+    and (every i in load.households[count..] {
+      0 <= i < entries.size and is_waiting(entries[i], village)
+    })
+    and load.frail >= first.frail
     and if adds_up(first, entries.map(it => it.household)) {
       adds_up(load, entries.map(it => it.household))
     }
@@ -235,13 +240,26 @@ pub fn Register.book(edit self, bus: Bus, village: Village, shelter: Shelter, ho
     has_just(@entries, bus, households, :booked(bus, shelter))
   }
 
+  // None is left out if there are seats and places for all those who are waiting.
+  spec all_fit = people_from(old @entries, households, village, 0)
+    <= min(old @empty_seats(bus), old @room(shelter))
+  claim if all_fit {
+    every i, was in old @entries {
+      if households.has(i) and is_waiting(was, village) {
+        @entries[i].standing == :booked(bus, shelter)
+      }
+    }
+  }
+
   claim has_same_inside(old @entries, @entries)
 
   var space = min(@empty_seats(bus), @room(shelter))
   for position, edit entry in @entries {
-    invariant if can_take(old self, bus, village, shelter, households) {
-      space >= people_from(old @entries, households, position) and every i in households {
-        i >= position or @entries[i].standing == :booked(bus, shelter)
+    invariant if all_fit {
+      space >= people_from(old @entries, households, village, position) and every i in households {
+        if 0 <= i < position and is_waiting((old @entries)[i], village) {
+          @entries[i].standing == :booked(bus, shelter)
+        }
       }
     }
 
@@ -254,7 +272,7 @@ pub fn Register.book(edit self, bus: Bus, village: Village, shelter: Shelter, ho
       @entries.sum(it => it.seats(other)) + (if other == bus { space } else { 0 }) <= other.seats
     }
 
-    proof take_first(old @entries, households, position)
+    proof take_first(old @entries, households, village, position)
     if entry.can_book(village, space) and households.has(position) {
       entry.standing = :booked(bus, shelter)
       space -= entry.household.people

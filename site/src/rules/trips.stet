@@ -25,12 +25,12 @@ pub type Trip {
   pub readonly delivery: Route,
 }
   claim @delivery.to == @shelter.place
-  // The bus gets to the village before anyone boards, and stays until they all have.
+  // The bus gets to the village before anyone boards, and leaves as soon as they all have.
   claim if @pickup is some(pickup) {
     pickup.approach.to == @village.place
       and @delivery.from == @village.place
       and pickup.approach.arrives <= pickup.boards
-      and 2 * (@delivery.departs - pickup.boards) >= @load.people + 4 * @load.frail
+      and 0 <= 2 * (@delivery.departs - pickup.boards) - (@load.people + 4 * @load.frail) <= 1
   }
   // No bus is sent for people whom it wouldn't bring to shelter in time for the review.
   claim @pickup is none or @delivery.arrives <= dawn
@@ -67,6 +67,11 @@ pub fn fetch(start: Start, errand: Errand, closings: Closings) -> Trip fails Ref
         == (errand.village, errand.shelter, errand.load)
       and result.pickup is some(pickup)
       and pickup.boards >= errand.ready
+  }
+
+  // A bus that's already at a village that has gathered boards at once.
+  claim if succeeds and start.place == errand.village.place and errand.ready <= start.minute {
+    result.pickup is some(pickup) and pickup.boards == start.minute
   }
 
   // No trip that would get the same people there safely by dawn is missed or beaten.

@@ -52,6 +52,18 @@ pub spec fn is_on_course(vehicle: Vehicle, now: Minute) -> Bool {
   }
 }
 
+// A loaded bus is kept standing only to board. That's at its load's village, and for no longer than
+// that load takes.
+pub spec fn is_held_to_board(vehicle: Vehicle, now: Minute) -> Bool {
+  if vehicle.duty is :carrying(trip) | :stuck(trip)
+      and vehicle.motion == :parked
+      and now < vehicle.free_at {
+    vehicle.place == trip.village.place
+      and 2 * (vehicle.free_at - vehicle.boarding_began)
+        <= trip.load.people + 4 * trip.load.frail + 1
+  }
+}
+
 pub fn Vehicle.new(bus: Bus) -> Vehicle { Vehicle { bus, place: bus.depot } }
 
 pub fn Vehicle.start(self, now: Minute) -> Start {
@@ -116,7 +128,15 @@ pub fn Vehicle.leave_early(edit self, take trip: Trip) {
 // Goes on boarding until this trip sets out.
 pub fn Vehicle.board_more(edit self, take trip: Trip) {
   proved require @motion == :parked
+  claim (@bus, @place, @motion) == old (@bus, @place, @motion)
+  claim @duty == :carrying(old trip) and @free_at == (old trip).delivery.departs
+  claim every now: Minute {
+    if (old trip).delivery.from == @place and now <= @free_at and (old trip).load.people > 0 {
+      is_on_course(self, now)
+    }
+  }
 
+  proof routes.goes_on(trip.delivery)
   (@free_at, @duty) = (trip.delivery.departs, :carrying(trip))
 }
 

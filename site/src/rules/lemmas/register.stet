@@ -1,25 +1,36 @@
 // Lemmas about the register's sums.
 part of register
 
-// The people of those households that are at this position or later.
-spec fn people_from(entries: [Entry], households: [Int], position: Int) -> Int {
-  households.sum(i => if 0 <= i < entries.size and i >= position {
-    Int(entries[i].household.people)
-  } else {
-    0
-  })
+// The people of those households that are waiting in the village, at this position or later.
+pub spec fn people_from(
+  entries: [Entry],
+  households: [Int],
+  village: Village,
+  position: Int,
+) -> Int {
+  households.sum(
+    i => if 0 <= i < entries.size and i >= position and is_waiting(entries[i], village) {
+      Int(entries[i].household.people)
+    } else {
+      0
+    }
+  )
 }
 
 // Booking the household at one position leaves space for those after it.
-proof fn take_first(entries: [Entry], households: [Int], position: Int) {
+proof fn take_first(entries: [Entry], households: [Int], village: Village, position: Int) {
   require 0 <= position < entries.size
-  claim people_from(entries, households, position + 1) >= 0
-  claim people_from(entries, households, position)
-    >= people_from(entries, households, position + 1)
-      + if households.has(position) { Int(entries[position].household.people) } else { 0 }
+  claim people_from(entries, households, village, position + 1) >= 0
+  claim people_from(entries, households, village, position)
+    >= people_from(entries, households, village, position + 1)
+      + if households.has(position) and is_waiting(entries[position], village) {
+        Int(entries[position].household.people)
+      } else {
+        0
+      }
 
   if households.size > 0 {
-    take_first(entries, households[..households.size - 1], position)
+    take_first(entries, households[..households.size - 1], village, position)
   }
 }
 
@@ -53,8 +64,12 @@ proof fn sum_at(entries: [Entry], positions: [Int], is_counted: fn(Entry) -> Boo
 
   if entries.size > 0 {
     last = entries.size - 1
-    rest = if positions.has(last) { positions[..positions.size - 1] } else { positions }
-    sum_at(entries[..last], rest, is_counted)
+    if positions.find(last) is some(at) {
+      sum_without(positions, at, i => Int(entries[i].household.people))
+      sum_at(entries[..last], positions.without(at), is_counted)
+    } else {
+      sum_at(entries[..last], positions, is_counted)
+    }
   }
 }
 
