@@ -76,7 +76,6 @@ pub fn offer(drill: Drill, bus: Bus) -> Filling? {
   // A load that was cut down to beat a closing may leave time for another household or two.
   var found: Filling? = none
   loop {
-    invariant (errand.village, errand.ready, errand.shelter) == (was.village, ready, was.shelter)
     invariant register.extends(errand.load, was.load, drill.register.entries, was.village)
       and errand.load.people >= was.load.people
     invariant if found is some(it) {

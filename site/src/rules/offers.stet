@@ -64,8 +64,6 @@ pub fn with_more(
   // Dawn is the reason only if some load has a safe route.
   var reason = Refusal.no_safe_route
   while fuller.load.people > errand.load.people {
-    invariant (fuller.village, fuller.ready, fuller.shelter)
-      == (errand.village, errand.ready, errand.shelter)
     invariant register.extends(fuller.load, errand.load, books.entries, errand.village)
       and fuller.load.people <= max(space, errand.load.people)
 

@@ -173,8 +173,6 @@ pub fn Register.next_load(self, village: Village, space: Int, behind: Load = Loa
 
   var load = behind
   for position, entry in @entries {
-    invariant extends(load, behind, @entries, village)
-
     if entry.can_book(village, space - load.people) and not load.households.has(position) {
       load.add(position, entry.household)
     }

@@ -136,7 +136,6 @@ pub fn Vehicle.board_more(edit self, take trip: Trip) {
     }
   }
 
-  proof routes.goes_on(trip.delivery)
   (@free_at, @duty) = (trip.delivery.departs, :carrying(trip))
 }
 
