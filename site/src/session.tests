@@ -1,6 +1,6 @@
 import random
 import test_tabs { BrowserTab, css, open_blank_tab, open_tab, wait }
-import ./driving { clock_text, follow_until, head_count, open_console }
+import ./driving { clock_text, follow_until, head_count, open_console, open_saved }
 
 with test_tabs
 
@@ -134,6 +134,17 @@ test "whichever saved order is refused, the drill comes back with all those befo
     restored = restore(Saved { night: played.night, now: played.now, orders: spoiled })
     expect restored.orders == played.orders[..i] and restored.now == given.minute
   }
+}
+
+// The release before buses could be filled up wrote this, and showed the figures below.
+const older_save = `{"night":"long_rain","now":57,"orders":[{"minute":0,"order":{"warn":"ihalakele"}},{"minute":0,"order":{"warn":"mihingala"}},{"minute":0,"order":{"fetch":["one","ihalakele","temple",[0,1,2,3,4,5,6,7]]}},{"minute":0,"order":{"fetch":["two","ihalakele","temple",[8,9,10]]}},{"minute":0,"order":{"fetch":["three","mihingala","school",[25,26,27,28,29,33]]}},{"minute":0,"order":{"send_patrol":"west"}},{"minute":55,"order":{"leave_early":["one","school",3]}},{"minute":55,"order":{"divert":["two","factory"]}}]}`
+
+test "a save from before buses could be filled up opens as it did" {
+  tab = open_saved(older_save)
+  expect clock_text(tab) == "18:57" and head_count(tab) == ["327", "51", "0"]
+  expect tab.texts(css(".room")) == ["90 of 90 free", "114 of 150 free", "95 of 110 free"]
+  expect tab.texts(css("[data-bus] > .itinerary .when"))
+    == ["Arrives 19:46", "Arrives 19:55", "Boards 18:45–19:05, arrives 19:41"]
 }
 
 test "a save that can't be read gives a fresh briefing" {

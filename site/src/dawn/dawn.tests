@@ -37,6 +37,14 @@ test "a team that follows the advice clears the long rain, and can try it again"
   expect clock_text(tab) == "18:00" and tab.is_visible("Send Bus 1")
 }
 
+test "following the advice at every stop of the clock gets what the console gets alone" {
+  set_time_limit(120s)
+  (night, rescued) = each(("The silent ridge", 270), ("Cloudburst", 241))
+  tab = open_console(night: night)
+  follow_until_dawn(tab)
+  expect tab.texts(css(".dawn h2"))[0].starts_with("{rescued} of the")
+}
+
 test "the advice warns Dolatenna too late, behind its silent gauges" {
   set_time_limit(120s)
   tab = open_console(night: "The silent ridge")
