@@ -30,8 +30,8 @@ tried only in Chromium.
    console's own. Drag back to any minute to see what you knew, and take over from there. Taking over and trying
    the night again both ask first, since the review is then lost, and the briefing says so of a new drill.
 
-The Roads tab lists each road with its closing and its limit. The Guide tab has the map's colors, the posts
-and the keys.
+The Roads tab lists each road with its closing and its limit. The Guide tab has the map's colors, filling up,
+the posts and the keys.
 
 ## The rules that it keeps
 
@@ -67,6 +67,13 @@ These are proved, each up to the point that's named:
     leaves in the first minute from then on that they're all aboard. The advice never orders it.
   - Which choices the form has, that those who are left can be fetched again, and finding the most that a bus
     could take are only tested.
+- **Filling up never takes anyone off a bus, or out of its load,** and puts the bus on just the trip that was offered.
+  The first four rules above cover it too.
+  - The bus keeps its village and its shelter. Its load is the one that it had, in the same order, and then as many
+    people as were offered, all of whom were waiting in that village. No other bus changes. Boarding lasts just as
+    long as that whole load takes, counted from when it began if it has. The advice never orders it.
+  - Who is chosen, that there's an offer whenever someone could be added and none afterward, the card's words, and
+    that the clock stops for it are only tested.
 - **The patrol is sent only where the forecast gives it a safe way there, and a safe way back after its first
   reading,** which is before 06:00. It's called back only by a safe route to a shelter. That those routes are the
   quickest, that a fair order is accepted, and the reason for a refusal are only tested.
@@ -167,7 +174,8 @@ A safe route is safe by the forecast, and the forecast can be wrong. That's what
   - The review gives its readings and where it was at dawn, and says beside the headline if the roads as they
     really closed left it no way to a shelter. The score counts only residents.
 - **The map** draws a bus or the jeep a little off its road wherever it would hide a name, a figure or another one.
-  One that's parked is drawn clear of every road that can close. The zoom buttons have a strip of their own.
+  One that's parked is drawn beside its place, clear of every road that can close. The zoom buttons have a strip
+  of their own, so they cover nothing unless you zoom in.
 - **The plan** clears the villages in the order of the ranking, and leaves alone those whose way is forecast to
   stay open. It isn't the best possible, so you can beat it.
 - **Saving.** The browser keeps one drill, as its night and its orders. Every tab shows that drill, and its
