@@ -35,80 +35,90 @@ the posts and the keys.
 
 ## The rules that it keeps
 
-These are proved, each up to the point that's named:
+Each rule here is proved, apart from what's said to be only tested. A *safe* route is one that the bus or the patrol
+can drive before each of its roads is forecast to close. The forecast can be wrong, which is what the drill is for.
 
-- **A proposed route uses each road only before its forecast closing time.** The bus is off the road again
-  by then, on the way to the village and on the way back. That covers every trip in the plan, every one that
-  the order form offers, and every one that an order puts a bus on.
-  - Each of those trips begins where and when its bus is free: once it has finished its road, backed out,
-    boarded those whom it's taking, or made the trip before. A bus then stays on its trip until it arrives, is
-    stopped or has a new order. People board only at their village, and are set down only at their shelter.
-  - A bus is flagged as in trouble just when it's stopped with people aboard, or a road that it has yet to
-    enter no longer meets this rule. The road that it's already on isn't judged again, since it can't choose
-    another. That the clock stops for it is only tested.
-- **No shelter is promised more people than it holds,** counting those who are inside, on a bus, or booked
-  on one. Nor is a bus promised more people than it has seats.
-  - The load and the shelter of each bus's trip are the ones in the register, all night long.
-  - The plan's trips, taken together, fit the shelters, beside those who are inside and the trips that the
-    plan leaves the buses on. No household is in two of the plan's trips. That none is in one of those and in
-    a trip that's left to run is only tested.
-- **Every resident is counted once,** as at home, traveling or sheltered. The three always add up to the
-  census.
-  - The review's score and its four totals count the register's households, and nobody counts as rescued
-    unless they're in a shelter. Which villages were cut off is judged by the roads as they really closed.
-  - A village that was cut off with someone at home or on a bus is never called cleared, and a late warning's
-    minutes are exact. Working out when the warning was needed is only tested.
-- **No bus is sent for people whom its trip wouldn't bring to shelter by 06:00.** That covers the plan, the order
-  form and every order. That a load is cut down no more than it must be, and the reason for a refusal, are only
-  tested.
-- **Leaving early never puts off anyone who's aboard,** and no other order takes anyone off a bus. The first three
-  rules above cover it too.
-  - Only a bus that's boarding leaves early. It keeps just the households that were ordered, at least one, and
-    leaves in the first minute from then on that they're all aboard. The advice never orders it.
-  - Which choices the form has, that those who are left can be fetched again, and finding the most that a bus
-    could take are only tested.
+Three limits apply to all of the rules:
+
+- The road that a vehicle is already on isn't judged again. A new route begins at the end of that road, and counts as
+  safe even if that road is now forecast to close first.
+- The proofs cover what an order does if it's accepted, and that a refused one changes nothing. That a fair order is
+  accepted, and the reason for a refusal, are only tested.
+- All that the page shows is only tested, and so is stopping the clock. That includes the cards, the time to spare,
+  the banner, the log and the headline.
+
+**The brief's three rules**
+
+- **A proposed route uses each road only before its forecast closing time.** The bus is off the road again by then,
+  both going and coming back. That covers every trip that's planned, offered or ordered.
+  - A trip begins where and when its bus is next free. The bus stays on it until it arrives, is stopped or has a new
+    order. People board only at their village, and are set down only at their shelter.
+  - A bus is flagged as in trouble exactly when it's stopped with people aboard, or a road ahead is no longer safe.
+- **No shelter is promised more people than it holds,** counting those who are inside, on a bus, or booked on one.
+  Nor is a bus promised more people than it has seats.
+  - The seats and places that are held for a bus are always those of its trip's load.
+  - The plan's trips fit the shelters too, beside everyone who's inside or still to come. No household is in two
+    planned trips. That none is in both a planned trip and one that's under way is only tested.
+- **Every resident is counted once,** as at home, traveling or sheltered. The three always add up to the census.
+
+**Buses**
+
+- **No bus is sent to fetch people whom its trip wouldn't bring to shelter by 06:00.** A bus that's already loaded
+  may be rerouted, or leave early, and arrive later. How a load is cut down to fit the time is only tested.
+- A trip leaves time for its whole load to board, and an ordered one waits for its village to gather.
+- **Leaving early never puts off a household that has finished boarding,** and no other order takes anyone off a bus.
+  - Only a bus that's boarding can leave early. It keeps just the households that it's told to, at least one, and
+    leaves as soon as they're all aboard. The advice never orders it.
+  - The form's choices, finding the most that a bus could take, and fetching the others later are only tested.
 - **Filling up never takes anyone off a bus, or out of its load,** and puts the bus on just the trip that was offered.
-  The first four rules above cover it too.
-  - The bus keeps its village and its shelter. Its load is the one that it had, in the same order, and then as many
-    people as were offered, all of whom were waiting in that village. No other bus changes. Boarding lasts just as
-    long as that whole load takes, counted from when it began if it has. The advice never orders it.
-  - Who is chosen, that there's an offer whenever someone could be added and none afterward, the card's words, and
-    that the clock stops for it are only tested.
-- **The patrol is sent only where the forecast gives it a safe way there, and a safe way back after its first
-  reading,** which is before 06:00. It's called back only by a safe route to a shelter. That those routes are the
-  quickest, that a fair order is accepted, and the reason for a refusal are only tested.
-  - Its route begins where and when it's free. It never turns onto a closed road, and backs out of one that closes.
-  - Its orders change no bus, resident or shelter place, and the advice never sends it out.
-  - It's flagged as in trouble just when a road has stopped it, a road that it has yet to enter is no longer safe,
-    or there's no safe way from its post at its next reading. It's then said to have no safe way just when it has
-    none. That the clock stops for it, and the advice to call it back, are only tested.
-- **While a gauge is down, the console has its rain only up to its last report or the patrol's last reading of
-  it.** A reading is taken only at a round of reports, with the patrol standing at that gauge's post. That the
-  console gets every reading, with all that the gauge missed, is only tested.
-- The search for a route finds the quickest safe one whenever there is one, and so does the search for a trip
-  by dawn with a given bus, load and shelter. Choosing those three is only tested.
-- A village's or a post's latest safe departure has a safe route to a shelter and no later minute has, unless the way
-  stays open until dawn. The ranking has every village, in that order. A village whose way is forecast to close
-  is flagged if the plan leaves anyone at home there, until it's cut off.
-- A trip leaves time for everyone in its load to board, and an ordered one waits for its village to gather.
-  An order that's refused changes nothing. That a fair order is accepted is only tested.
-- The console and the drivers know of each closure from the minute that it happens, and of none before then.
-  No forecast reopens that road, no bus turns onto it, and one that's on it backs out. The lines in the log,
-  and marking a village as cut off, are only tested.
-- The rain that's expected at a silent gauge is never less than was forecast at its last report. So while it's
-  silent, none of its open roads is forecast to close later than it was then, but that step from rain to closing
-  times is only tested. Nor is the rain that's assumed there less than another gauge reported for that time.
+  - The bus keeps its village, its shelter and its load. As many people as were offered board after that load, and all
+    of them were waiting in that village. No other bus changes. The advice never orders it.
+  - Boarding lasts as long as the whole load takes, counted from its start if it has begun.
+  - Who is chosen, and when there's an offer, are only tested. A household that would fit can be missed, if one with
+    someone frail is ahead of it and would board too slowly.
 
-These are only tested too: the rain, the levels and the closing times that come of them; that the forecast is
-made from the latest reports; that the plan has any trips at all, follows the ranking, and leaves no village
-whose next household a bus could still fetch; that the advice is the plan's trips; that a bus is unloaded as
-soon as it arrives; what the review says of the patrol; saving and replaying; and all that the page shows,
-including the headline's words.
+**The patrol**
 
-The proofs are about calls that return. Indexes and arithmetic are checked at run time wherever they aren't
-proved, and that planning always ends is only tested.
+- **It's sent only where it has a safe way there, and a safe way back after its first reading,** which is before
+  06:00. It's called back only by a safe route to a shelter. That these routes are the quickest is only tested.
+- Its route begins where and when it's next free. Its orders change no bus, resident or shelter place, and the advice
+  never sends it out.
+- It's flagged as in trouble exactly when a road has stopped it, a road ahead is no longer safe, or it would have no
+  safe way from the post that it was sent to at its next reading. It's then said to have no safe way exactly when
+  it has none. The advice to call it back is only tested.
 
-A safe route is safe by the forecast, and the forecast can be wrong. That's what the drill is for.
+**Roads and gauges**
+
+- A closure is known from the minute that it happens, and never before. No forecast reopens that road, no bus or
+  patrol turns onto it, and one that's on it backs out.
+- The search for a route finds the quickest safe one whenever there is one. So does the search for a trip that ends by
+  dawn, for a given bus, load and shelter. Choosing those three is only tested.
+- A village's or a post's latest safe departure is the last minute that has a safe route to a shelter, unless the way
+  stays open until dawn. The ranking has every village, in that order.
+- A village whose way is forecast to close is flagged if the plan leaves anyone at home there, until it's cut off.
+  Marking it as cut off is only tested.
+- **While a gauge is down, the console has its rain only up to its last report or the patrol's last reading of it.**
+  The patrol reads only at a round of reports, and only while it's standing at that gauge's post. That each reading
+  brings all that the gauge missed is only tested.
+- The rain that's expected at a silent gauge is never less than was forecast at its last report. That its roads are
+  then forecast to close no later is only tested. So is the forecast's giving it at least the worst rain elsewhere.
+
+**The review**
+
+- Its score and its four totals count each resident once, and nobody counts as rescued unless they're in a shelter.
+  Which villages were cut off is judged by the roads as they really closed.
+- A village that was cut off is never called cleared if any of its people are at home or on a bus at dawn.
+- A late warning's minutes are counted exactly from when it was needed. Working out that time is only tested.
+
+**These are only tested too:**
+
+- The rain, the levels and the closing times that come of them, and that the forecast uses the latest reports.
+- That the plan has any trips at all, follows the ranking, and leaves no village whose next household a bus could
+  still fetch. Also that planning always ends, and that the advice is the plan's trips.
+- That a bus is unloaded as soon as it arrives, what the review says of the patrol, and saving and replaying.
+
+The proofs don't rule out an error that ends a step early. Indexes and arithmetic are checked at run time wherever
+they aren't proved.
 
 ## What it decides, where the brief is silent
 
