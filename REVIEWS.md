@@ -49,3 +49,61 @@
    closed reached shelter", and Pinnagolla's verdict is "Warned, but the road held". Its 17 show only in the figures below.
 4. **Should the clock stop when the road that a bus is on is forecast to close under it?** It doesn't, as README.md
    says, and the console goes on proposing trips that begin at that road's far end, as in bug 1.
+
+## 2027-01-09, at c5c820c
+
+The code is as it was for the review above, so its bugs and questions still stand. This one looked elsewhere.
+
+### What was tried
+
+- **On the page, in Chromium:** the order forms, the keys (with modifiers, and after their button has gone), a double
+  click on the advice, sorting the review's tables, and a phone on its side. Also a night of patrol orders, in which
+  looking back gave the map's figures as they had been at each of its 20 stops.
+- **What the cards and the banner say, against what the rules then do,** in a native build that isn't committed. On all
+  10,002 nights, it followed the advice, and also passed over each stop for a bus in trouble. Each case below was then
+  seen on the page.
+- **Random orders, a third of them for the patrol,** on 3,000 nights in that build. Each proposal and each form gave
+  just the trip that it showed. The timeline's bars and the patrol's first readings came true unless a road closed,
+  and each gauge that was heard showed its real level. The clock stopped whenever a road stopped the patrol, or a
+  loaded bus that had another way.
+
+### Bugs
+
+1. **The console says that it can't clear a village, while its own advice in that minute clears it.**
+   - *Input:* night 177. Follow the advice at each stop, until the clock stops at 23:50. Buses 1 and 3 are to be called
+     off, and Dolatenna has 5 h 9 min left.
+   - *Right answer:* the plan clears Dolatenna, as it does once those two are called off. A coordinator who believes
+     the warning would give up the village, or take a bus from another for it.
+   - *What it did:* the banner said "The plan can't get everyone out of Dolatenna", and the village's card said "The plan
+     leaves 56", which is everyone. One press of Follow the advice, still at 23:50, sent those same two buses there,
+     and the card said "The plan clears it". All 56 reached shelter.
+   - Night 179 does it at 00:20, with all 46 of Wetakeiya. Following the advice, a shortfall vanishes like this on 457 nights.
+2. **The clock runs past a bus's new trouble, if that bus was in other trouble at the last round of reports.**
+   - *Input:* night 3268. Follow the advice at each stop, until the clock stops at 21:50 for Buses 2 and 3 and Iron bridge.
+     Let them drive on, and press Run. By 21:53 both are on the bridge, and neither is flagged any longer.
+   - *Right answer:* the clock stops at 22:00. The new forecast then closes their way out, Pilgrims' road, so both are
+     flagged again and have new reroutes. README.md says that it stops when something new needs you.
+   - *What it did:* the banner said "Bus 2 and Bus 3 are no longer on a safe route", but the clock ran on, and so does
+     Skip ahead. It next stopped at 22:07, when Bus 3 was boarding and its reroute was gone. Following the advice from
+     there rescues 299, and from 22:00 it rescues 305.
+   - On night 8574, Skip ahead goes from the stop at 23:30 straight to dawn, past Bus 2's new trouble at 23:40.
+     It's rare: passing over one stop led to it on 5 nights.
+3. **A card says that a bus can't get in and out safely, when it can.**
+   - *Input:* night 177 again, following the advice until the clock stops at 23:20. Read Bus 3's card, and press its pencil.
+   - *Right answer:* the card offers the trip that the form does, or gives the real reason for calling the bus off.
+   - *What it did:* the card said "It can no longer get in and out safely", and offered only Call off. The form offered
+     that bus a safe trip to the same village, Pinnagolla, for 4 people with 1 min to spare, and the order was accepted.
+   - Night 997 does it at 23:30, with Bus 2. Following the advice, it comes up on 31 nights.
+
+### For the owner to decide
+
+1. **Should a village be given up on a guess, while buses stand in it and its road is open?** On night 91, following the
+   advice, Nellimada's 52 have gathered by 01:00, and two empty buses are standing there. A silent gauge has School hill
+   closing at 00:32, so at 01:30 a trip is refused, and so is sending the patrol to read that gauge. The real last departure
+   is 03:19. Nobody gets out, and the review says "Warned in time, but not cleared". This is question 2 above, for a whole
+   village. On 995 nights, people are cut off in a village whose forecast time passed 100 minutes or more before its real one.
+2. **Should the clock stop when a shortfall gets much worse?** On night 85, following the advice, it stops at 21:50, when the
+   plan leaves 2 in Dolatenna. At 22:00 the plan leaves all 56, and the clock doesn't stop or the banner say so.
+3. **Should it stop when a road ends an empty bus's trip?** It does only if that leads to some other new concern. On night
+   2432, following the advice, Terrace road stops Bus 2 at 22:26, and the 32 who were booked on it lose their seats.
+   The next stop is at 22:45.
