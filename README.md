@@ -152,7 +152,9 @@ they aren't proved.
 - **Filling up.** A bus that has been sent to a village can be filled up until its boarding is over, even if it was
   rerouted or told to leave early. It keeps its load and its shelter, and takes more of that village's households
   who have no bus. They're chosen as for any load, within its seats, its shelter's room, the closings and dawn, and
-  that's repeated until it adds nobody. With nobody to add, there's no button. The advice never orders it.
+  that's repeated until it adds nobody. Then each remaining household is tried in the usual order, and taken if it
+  still fits. So there's a button whenever one more would fit, and none straight after filling up. The advice never
+  orders it.
   - The new households board after the others, so they're the first to be left if it then leaves early. Boarding
     lasts as long as if all had been booked from the start. If it has begun, they count as traveling at once.
   - As after any order, the bus takes the quickest safe routes in and out. Its card says how many more it would take,
@@ -190,7 +192,18 @@ they aren't proved.
   stay open. It isn't the best possible, so you can beat it.
 - **Saving.** The browser keeps one drill, as its night and its orders. Every tab shows that drill, and its
   clock runs in one tab at a time. If a saved order is refused when it's replayed, the drill goes on from
-  just before that order, and says so.
+  just before that order, and says so. A saved Fill up is replayed by today's rule, so it may take more than it did.
+
+## Its limits
+
+- **A guessed closing can't be overruled,** even for a bus that's stopped with people aboard, or one that's standing
+  in the village. The remedy is to send the patrol to the silent gauge in time.
+- **The headline counts only the villages whose way out closed.** People from any other who are still on a bus at
+  dawn show only in the figures below it.
+- **The clock doesn't stop for every change for the worse.** It runs on when the road that a bus is already on is
+  forecast to close under it, when a village's shortfall grows, and when a road ends an empty bus's trip, unless
+  that brings some other new concern.
+- **A gauge's figure is as of the last round of reports.** So it can be under the limit of a road that has closed since.
 
 ## The code
 
