@@ -1,5 +1,5 @@
-import test_tabs { css, role, wait }
-import ../driving { open_console, open_saved, run_for }
+import test_tabs { BrowserTab, css, role, wait }
+import ../driving { banner_text, follow_to, follow_until_dawn, open_console, open_saved, run_for }
 
 with test_tabs
 
@@ -93,4 +93,31 @@ fn booked_in(texts: [Text]) -> List<Int> {
     words = text.words().list()
     words[try words.find("booked") - 1].to_int()
   })
+}
+
+fn coverage(tab: BrowserTab, village: Str) -> List<Text> {
+  tab.texts(css("li[data-village={village}] .coverage"))
+}
+
+test "a village isn't given up if the buses that are to be called off can clear it" {
+  set_time_limit(120s)
+  tab = open_saved(`{"night":{"numbered":179}}`)
+  follow_to(tab, "00:20")
+  expect ["Call off Bus 1", "Call off Bus 2", "Call off Bus 3"].all(it => tab.is_visible(it))
+  expect coverage(tab, "wetakeiya") == ["The plan clears it"]
+  expect coverage(tab, "nellimada") == ["The plan leaves 52"]
+  expect not banner_text(tab).contains("Wetakeiya")
+
+  tab.click("Follow the advice")
+  for (bus, who, arrives) in [
+    ("one", "31 from Wetakeiya to Tea factory", "01:43"),
+    ("two", "15 from Wetakeiya to Central school", "01:40"),
+  ] {
+    lines = tab.texts(css("[data-bus={bus}] > .itinerary p"))
+    expect lines[0] == who and lines[1].ends_with("arrives {arrives}")
+  }
+
+  follow_until_dawn(tab)
+  expect tab.texts(css(".dawn h2"))[0].starts_with("214 of the 262")
+  expect tab.texts(css(".residents[data-village=wetakeiya] .share")) == ["46 of 46"]
 }
