@@ -61,6 +61,9 @@ pub fn Plan.new(drill: Drill) -> Plan {
   claim every shelter: Shelter { workable.fit(drill, result.trips, shelter) }
   claim every trip in result.trips { workable.is_delivered(trip, result.outcome.entries) }
 
+  // Nobody is left waiting for a bus that isn't coming, with a place that another could have had.
+  claim every entry in result.outcome.entries { entry.standing is not :booked(_, _) }
+
   claim every order in result.advice { not is_for_coordinator(order) }
 
   var draft = Draft { drill, register: drill.register }

@@ -83,6 +83,7 @@ fn make(edit running: Drill, move: Move) {
       plan = Plan(running)
       check_plan(running, plan)
       check_effort(running, plan)
+      check_foresight(running, plan)
 
       // Everything that's advised together has to be accepted together, and come out as shown.
       for advised in plan.advice {
@@ -120,10 +121,15 @@ fn make(edit running: Drill, move: Move) {
   running.give(order) catch _ { return }
 }
 
+// Whether a bus in trouble has people aboard, and the plan no way on for them.
+fn is_stranded(plan: Plan, vehicle: Vehicle) -> Bool {
+  vehicle.riders() is not none and plan.next_trip(vehicle.bus) is none
+}
+
 // Adds up the plan's trips and those that it leaves the buses on, without the register's help.
 fn check_plan(running: Drill, plan: Plan) {
   kept = running.fleet
-    .filter(it => not is_in_trouble(running, it) or plan.next_trip(it.bus) is none)
+    .filter(it => not is_in_trouble(running, it) or is_stranded(plan, it))
     .filter_map(it => it.riders() else it.trip())
   all = kept + plan.trips.map(it => it)
   for shelter in Shelter.all {
@@ -144,18 +150,20 @@ fn check_effort(running: Drill, plan: Plan) {
   troubled = running.fleet.filter(it => is_in_trouble(running, it))
 
   // The reroutes come first, and then the villages whose ways out close, in their order.
-  reroutes = troubled.count(it => plan.next_trip(it.bus) is not none)
+  reroutes =
+    troubled.count(it => not is_stranded(plan, it) and not plan.advice.has(:call_off(it.bus)))
   places = plan.trips[reroutes..].map(trip => closing.find(trip.village) else panic("it's open"))
   expect places == places.sorted()
 
   for vehicle in running.fleet {
     last = plan.trips.last_where(trip => trip.bus == vehicle.bus)
+    var start = last?.end() else vehicle.trip()?.end() else vehicle.start(running.now)
     if last is none and is_in_trouble(running, vehicle) {
       expect plan.advice.has(:call_off(vehicle.bus)) == (vehicle.riders() is none)
-      continue
+      if is_stranded(plan, vehicle) { continue }
+      start = vehicle.start(running.now)
     }
 
-    start = last?.end() else vehicle.trip()?.end() else vehicle.start(running.now)
     for village in closing {
       for shelter in Shelter.all {
         expect not could_take_one_more(running, plan.outcome, start, village, shelter)
@@ -178,6 +186,22 @@ fn could_take_one_more(
   errand = trips.Errand { village, ready: running.ready_at(village), shelter, load }
   _ = trips.fetch(start, errand, running.forecast.closings) catch _ { return false }
   household.people <= outcome.room(shelter)
+}
+
+// The plan counts on its own orders for the buses in trouble, so giving them changes nobody's fate.
+fn check_foresight(running: Drill, plan: Plan) {
+  troubled = running.fleet.filter(it => is_in_trouble(running, it)).map(it => it.bus)
+  if troubled.is_empty() or running.is_over() { return }
+  var settled = copy running
+  for bus in troubled {
+    if plan.advice.has(:call_off(bus)) {
+      settled.give(:call_off(bus))
+    } else if plan.next_trip(bus) is some(trip) {
+      settled.give(orders.for_trip(trip))
+    }
+  }
+
+  expect Plan(settled).outcome == plan.outcome
 }
 
 fn pass_time(edit running: Drill, minutes: Int) {
@@ -229,7 +253,7 @@ test "whatever is ordered, the buses agree with the register and a replay agrees
 
 test "over whole nights, the advice is always accepted and the books always agree" {
   set_time_limit(120s)
-  var diversions = 0, changes_of_shelter = 0
+  var diversions = 0, call_offs = 0, changes_of_shelter = 0
   for seed in 1..=25 {
     var running = Drill(:numbered(seed))
     while not running.is_over() {
@@ -243,7 +267,8 @@ test "over whole nights, the advice is always accepted and the books always agre
     }
 
     diversions += running.orders.count(given => given.order is :divert(_, _))
+    call_offs += running.orders.count(given => given.order is :call_off(_))
   }
 
-  expect diversions > 0 and changes_of_shelter > 0
+  expect diversions > 0 and call_offs > 0 and changes_of_shelter > 0
 }
