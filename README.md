@@ -57,8 +57,9 @@ Three limits apply to all of the rules:
 - **No shelter is promised more people than it holds,** counting those who are inside, on a bus, or booked on one.
   Nor is a bus promised more people than it has seats.
   - The seats and places that are held for a bus are always those of its trip's load.
-  - The plan's trips fit the shelters too, beside everyone who's inside or still to come. No household is in two
-    planned trips. That none is in both a planned trip and one that's under way is only tested.
+  - The plan's trips fit the shelters too, beside everyone who's inside or still to come. It leaves nobody booked on
+    a bus that's to be called off. No household is in two planned trips. That none is in both a planned trip and one
+    that's under way is only tested.
 - **Every resident is counted once,** as at home, traveling or sheltered. The three always add up to the census.
 
 **Buses**
@@ -114,7 +115,8 @@ Three limits apply to all of the rules:
 
 - The rain, the levels and the closing times that come of them, and that the forecast uses the latest reports.
 - That the plan has any trips at all, follows the ranking, and leaves no village whose next household a bus could
-  still fetch. Also that planning always ends, and that the advice is the plan's trips.
+  still fetch, even one that's to be called off. Also that planning always ends, that the advice is the plan's trips
+  and call-offs, and that the plan stays the same once the buses in trouble have their orders.
 - That a bus is unloaded as soon as it arrives, what the review says of the patrol, and saving and replaying.
 
 The proofs don't rule out an error that ends a step early. Indexes and arithmetic are checked at run time wherever
@@ -189,7 +191,8 @@ they aren't proved.
   One that's parked is drawn beside its place, clear of every road that can close. The zoom buttons have a strip
   of their own, so they cover nothing unless you zoom in.
 - **The plan** clears the villages in the order of the ranking, and leaves alone those whose way is forecast to
-  stay open. It isn't the best possible, so you can beat it.
+  stay open. It counts on a bus that's to be called off, from where and when it's next free, with its bookings
+  released. It isn't the best possible, so you can beat it.
 - **Saving.** The browser keeps one drill, as its night and its orders. Every tab shows that drill, and its
   clock runs in one tab at a time. If a saved order is refused when it's replayed, the drill goes on from
   just before that order, and says so. A saved Fill up is replayed by today's rule, so it may take more than it did.

@@ -48,7 +48,7 @@ view BusCard(vehicle: Vehicle) {
       <Proposal bus={@bus} order={order} is_reroute={@is_in_trouble}/>
     } else if session.plan.next_trip(@bus) is not none
         and (@is_in_trouble or vehicle.duty == :idle) {
-      <p class="remark">"Its next order depends on another bus's reroute, so settle that first."</p>
+      <p class="remark">{awaiting_text(session.plan.advice)}</p>
     } else if session.open_concerns.first_where(it => it.is_early_way_for(@bus)) is some(concern) {
       <div class="proposal">
         <p class="remark">{concerns.summary([concern])}</p>
@@ -78,6 +78,14 @@ view FillUp(bus: Bus) {
       "Fill up"
     </button>
   </div>
+}
+
+fn awaiting_text(advice: [Order]) -> Str {
+  if advice.any(order => order is :call_off(_)) {
+    "Its next order depends on what another bus gives up, so settle that first."
+  } else {
+    "Its next order depends on another bus's reroute, so settle that first."
+  }
 }
 
 fn no_way_text(vehicle: Vehicle) -> Str {

@@ -81,6 +81,14 @@ test "when a forecast overtakes two buses, each is rerouted in turn" {
   expect tab.count(css(".failing, .trouble")) == 0
 }
 
+test "a bus whose next trip needs what another gives up waits for that one to be called off" {
+  tab = open_played(advised_until(:numbered(474), 290))
+  expect tab.texts(css("[data-bus=one] .remark"))
+    == ["Its next order depends on what another bus gives up, so settle that first."]
+  tab.click(css("[aria-label^='Call off']"))
+  expect tab.is_visible("Send Bus 1")
+}
+
 test "a bus with not one minute to spare is shown to be in trouble" {
   tab = open_blank_tab()
   tab.store(:local, "drill", `{"night":"cloudburst","now":131}`)

@@ -106,7 +106,8 @@ test "a village isn't given up if the buses that are to be called off can clear 
   expect ["Call off Bus 1", "Call off Bus 2", "Call off Bus 3"].all(it => tab.is_visible(it))
   expect coverage(tab, "wetakeiya") == ["The plan clears it"]
   expect coverage(tab, "nellimada") == ["The plan leaves 52"]
-  expect not banner_text(tab).contains("Wetakeiya")
+  expect banner_text(tab)
+    == "Bus 1, Bus 2 and Bus 3 are no longer on a safe route. It's time to warn Wetakeiya."
 
   tab.click("Follow the advice")
   for (bus, who, arrives) in [

@@ -41,7 +41,7 @@ type Draft {
     agrees(@register, bus, if @starts.has(bus) { :idle } else { @drill.fleet[Int(bus)].duty })
   }
   claim every bus, _ in @starts {
-    not needs_new_route(@drill, @drill.fleet[Int(bus)]) or @trips.any(trip => trip.bus == bus)
+    not needs_new_route(@drill, @drill.fleet[Int(bus)]) or workable.is_given_up(@drill, @trips, bus)
   }
   claim every trip in @trips { workable.is_delivered(trip, @register.entries) }
   claim workable.are_apart(@trips)
@@ -69,11 +69,27 @@ pub fn Plan.new(drill: Drill) -> Plan {
   var draft = Draft { drill, register: drill.register }
   for at, vehicle in drill.fleet {
     invariant every bus: Bus { Int(bus) < at or not draft.starts.has(bus) }
+    invariant every bus: Bus {
+      Int(bus) >= at or draft.starts.has(bus) or needs_new_route(drill, drill.fleet[Int(bus)])
+    }
 
     draft.finish_present_trip(vehicle)
   }
 
+  // An empty bus that has no other way is called off. That comes after all the reroutes, so that
+  // none of them has to wait for it.
+  var called_off = List<Bus>()
+  for at, bus in Bus.all {
+    invariant every other: Bus { Int(other) >= at or is_settled(draft, other) }
+
+    if draft.starts.has(bus) or drill.vehicle(bus).duty is not :fetching(_) { continue }
+    draft.call_off(bus)
+    called_off.push(bus)
+  }
+
   for way in drill.forecast.ranking {
+    invariant every bus: Bus { is_settled(draft, bus) }
+
     if way.stays_open() or way.latest < drill.ready_at(way.village) { continue }
     while draft.next_trip(way.village) is some(trip) { draft.add(trip) }
   }
@@ -82,7 +98,11 @@ pub fn Plan.new(drill: Drill) -> Plan {
     draft_fits(draft, shelter)
   }
 
-  Plan { advice: advise(drill, draft.trips), trips: draft.trips, outcome: draft.register }
+  Plan {
+    advice: advise(drill, draft.trips, called_off),
+    trips: draft.trips,
+    outcome: draft.register,
+  }
 }
 
 // Leaving people behind, staying for more and risking a crew are the coordinator's decisions.
@@ -109,13 +129,15 @@ pub spec fn needs_new_route(drill: Drill, vehicle: Vehicle) -> Bool {
   }
 }
 
-// A bus in trouble that has no other way is left out of the plan.
+// A bus in trouble that has no other way is left as it is, with no start.
 fn Draft.finish_present_trip(edit self, vehicle: Vehicle) {
   proved require identical(vehicle, @drill.fleet[Int(vehicle.bus)]) and not @starts.has(vehicle.bus)
   claim identical(@drill, old @drill)
   claim every bus: Bus {
     bus == vehicle.bus or @starts.has(bus) == (old @starts).has(bus)
   }
+
+  claim @starts.has(vehicle.bus) or needs_new_route(@drill, vehicle)
 
   if is_in_trouble(@drill, vehicle) {
     if @other_way(vehicle) is some(trip) { @add(trip) }
@@ -151,11 +173,25 @@ fn Draft.other_way(self, vehicle: Vehicle) -> Trip? {
   })
 }
 
+// Releases the bus's bookings, and has it start from where and when it's next free.
+fn Draft.call_off(edit self, bus: Bus) {
+  proved require needs_new_route(@drill, @drill.fleet[Int(bus)]) and not @starts.has(bus)
+  proved require @drill.fleet[Int(bus)].duty is :fetching(_)
+  claim identical(@drill, old @drill)
+  claim every other: Bus {
+    @starts.has(other) == (other == bus or (old @starts).has(other))
+  }
+
+  @register.release(bus)
+  @starts[bus] = @drill.vehicle(bus).start(@drill.now)
+}
+
 fn Draft.next_trip(self, village: Village) -> Trip? {
   claim if result is some(trip) { can_add(self, trip) }
 
   var best: Trip? = none
-  for _, start in @starts {
+  for bus in Bus.all {
+    start = @starts.get(bus) else continue
     trip = offers.best_shelter(
       shelter => offers.largest_trip(@drill, @register, start, village, shelter)
     ) else continue
@@ -180,7 +216,7 @@ fn Draft.add(edit self, take trip: Trip) {
   proved require can_add(self, trip)
   claim identical(@drill, old @drill)
   claim every bus: Bus {
-    bus == (old trip).bus or @starts.has(bus) == (old @starts).has(bus)
+    @starts.has(bus) == (bus == (old trip).bus or (old @starts).has(bus))
   }
 
   if trip.pickup is none {
@@ -275,7 +311,7 @@ fn finish(edit books: Register, edit starts: Map<Bus, Start>, trip: Trip) {
   starts[trip.bus] = trip.end()
 }
 
-fn advise(drill: Drill, planned: [Trip]) -> List<Order> {
+fn advise(drill: Drill, planned: [Trip], called_off: [Bus]) -> List<Order> {
   claim every order in result { not is_for_coordinator(order) }
 
   var advice = List<Order>()
@@ -287,17 +323,17 @@ fn advise(drill: Drill, planned: [Trip]) -> List<Order> {
     invariant every order in advice { not is_for_coordinator(order) }
 
     if vehicle.duty != :idle and not is_in_trouble(drill, vehicle) { continue }
-    if planned.first_where(trip => trip.bus == vehicle.bus) is some(trip) {
-      advice.push(orders.for_trip(trip))
-    } else if vehicle.duty is :fetching(_) {
+    if called_off.has(vehicle.bus) {
       advice.push(:call_off(vehicle.bus))
+    } else if planned.first_where(trip => trip.bus == vehicle.bus) is some(trip) {
+      advice.push(orders.for_trip(trip))
     }
   }
 
   if drill.is_patrol_at_risk() { advice.push(:call_back_patrol) }
 
-  // A trip may count on seats or places that another bus's reroute has yet to give up, and the
-  // patrol may have no safe way back.
+  // A trip may count on people or places that another bus has yet to give up, and the patrol may
+  // have no safe way back.
   advice.filter(order => is_accepted(drill, order))
 }
 

@@ -34,7 +34,7 @@ pub spec fn ending(trip: Trip) -> (Place, Int) {
 // bring.
 pub spec fn fit(drill: Drill, planned: [Trip], shelter: Shelter) -> Bool {
   register.people_inside(drill.register.entries, shelter)
-      + Bus.all.sum(bus => if is_rerouted(drill, planned, bus) {
+      + Bus.all.sum(bus => if is_given_up(drill, planned, bus) {
         0
       } else {
         already_coming(drill, bus, shelter)
@@ -43,9 +43,12 @@ pub spec fn fit(drill: Drill, planned: [Trip], shelter: Shelter) -> Bool {
     <= shelter.capacity
 }
 
-// A bus in trouble keeps its places until the plan has another trip for it.
-pub spec fn is_rerouted(drill: Drill, planned: [Trip], bus: Bus) -> Bool {
-  needs_new_route(drill, drill.fleet[Int(bus)]) and planned.any(trip => trip.bus == bus)
+// Whether the plan ends a bus's present trip, and so frees its places. An empty bus in trouble is
+// rerouted or called off, but a loaded one keeps them until the plan has another trip for it.
+pub spec fn is_given_up(drill: Drill, planned: [Trip], bus: Bus) -> Bool {
+  vehicle = drill.fleet[Int(bus)]
+  needs_new_route(drill, vehicle)
+    and (vehicle.duty is :fetching(_) or planned.any(trip => trip.bus == bus))
 }
 
 pub spec fn already_coming(drill: Drill, bus: Bus, shelter: Shelter) -> Int {

@@ -7,6 +7,11 @@ spec fn seen_through(drill: Drill, starts: Map<Bus, Start>, bus: Bus, shelter: S
   workable.already_coming(drill, bus, shelter)
 }
 
+// The draft has seen the bus's trip through or ended it, unless the bus has people aboard.
+spec fn is_settled(draft: Draft, bus: Bus) -> Bool {
+  draft.starts.has(bus) or draft.drill.fleet[Int(bus)].duty is not :fetching(_)
+}
+
 // A trip is safe, is its bus's next, and either has the bus's riders or can be booked whole.
 spec fn can_add(draft: Draft, trip: Trip) -> Bool {
   trips.is_safe(trip, draft.drill.forecast.closings)
