@@ -68,6 +68,42 @@ test "a bus's margin counts the road that it's on" {
   expect first_bus(tab)[3].ends_with("to spare on Ihalakele cutting")
 }
 
+// What a bus's card says of the roads, leaving out any proposal or offer.
+fn spare_on(tab: BrowserTab, bus: Str) -> List<Text> {
+  tab.texts(css("[data-bus={bus}] > .spare, [data-bus={bus}] > .itinerary .spare"))
+}
+
+const low_bridge = "Low bridge may close before it's through"
+
+test "a bus that's filled up or called off is still said to be on a road that may close" {
+  tab = open_played(advised_until(:numbered(826), 170))
+  expect clock_text(tab) == "20:50" and spare_on(tab, "one") == [low_bridge]
+  expect offer_on(tab, "one")
+    == ["Could take 4 more", "Would leave 21:42, arrive 22:15", low_bridge]
+  tab.click("Give Bus 1 an order")
+  expect tab.texts(css(".answer .spare")) == [low_bridge]
+
+  if each(true, false) {
+    for button in ["Cancel", "Fill up Bus 1"] { tab.click(button) }
+    expect first_bus(tab)[1].starts_with("32 from")
+  } else {
+    tab.click("Call off its trip")
+  }
+
+  expect spare_on(tab, "one") == [low_bridge] and tab.count(css(".trouble[data-bus=one]")) == 0
+}
+
+test "a bus that's rerouted is still said to be on a road that may close, until it's off it" {
+  tab = open_played(advised_until(:numbered(558), 160))
+  tab.click("Reroute Bus 3")
+  expect clock_text(tab) == "20:40"
+    and tab.texts(css("[data-bus=three] .when")) == ["Arrives 21:12"]
+  expect spare_on(tab, "three") == ["Seven bends may close before it's through"]
+  run_for(tab, 1)
+  expect tab.texts(css("[data-bus=three] .doing")) == ["Loaded, at Hairpin"]
+  expect spare_on(tab, "three") == ["29 min to spare on Quarry road"]
+}
+
 test "when a forecast overtakes two buses, each is rerouted in turn" {
   tab = open_console(night: "The silent ridge")
   follow_until(tab, "safe route")
