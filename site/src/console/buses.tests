@@ -4,7 +4,10 @@ import ../driving {
   open_ridge_patrolled, patrol_card, run_for, skip_to,
 }
 import ../rules/boarding { advised_until }
+import ../rules/district { Village }
+import ../rules/drill { Drill }
 import ../rules/filling { night_119, one_called_off }
+import ../rules/offers
 
 with test_tabs
 
@@ -102,6 +105,46 @@ test "a bus that's rerouted is still said to be on a road that may close, until 
   run_for(tab, 1)
   expect tab.texts(css("[data-bus=three] .doing")) == ["Loaded, at Hairpin"]
   expect spare_on(tab, "three") == ["29 min to spare on Quarry road"]
+}
+
+// Each order that a bus would accept, from its card or its form.
+fn orders_for(played: Drill, bus: Bus) -> List<Order> {
+  var found: List<Order> = [:call_off(bus), :fill_up(bus)]
+  for village in Village.all {
+    trip = offers.best_shelter(it => offers.preview(played, bus, village, it)) else continue
+    if not found.has(orders.for_trip(trip)) { found.push(orders.for_trip(trip)) }
+  }
+
+  found.filter(order => {
+    var trial = copy played
+    trial.give(order) catch _ { return false }
+    true
+  })
+}
+
+test "whatever a bus on a failing road is told, its card warns of that road and gives no time to spare" {
+  set_time_limit(120s)
+
+  // On all but the first of these nights, a road that's ahead of the bus is in a worse way still.
+  (seed, minute, bus) = each((826, 170, Bus.one), (558, 160, Bus.three), (457, 170, Bus.two))
+  played = advised_until(:numbered(seed), minute)
+  :driving(leg) = played.vehicle(bus).motion else panic("it's on a road")
+  var outcomes: List<Drill> = [played]
+  for order in orders_for(played, bus) {
+    var told = copy played
+    told.give(order)
+    outcomes.push(told)
+  }
+
+  expect outcomes.size > 1
+  for told in outcomes {
+    tab = open_played(told)
+    expect spare_on(tab, bus.name)
+        .count(it => it == "{leg.road.title} may close before it's through")
+      == 1
+    expect not tab.has_text(css("li[data-bus={bus.name}]"), "to spare")
+    tab.close()
+  }
 }
 
 test "when a forecast overtakes two buses, each is rerouted in turn" {

@@ -1,6 +1,6 @@
 // A trip in words: who goes where, when, and with how much time to spare.
 import ../rules/clock { Minute, span_text, time_text }
-import ../rules/district { Gauge }
+import ../rules/district { Bus, Gauge }
 import ../rules/drill { Drill }
 import ../rules/filling { Filling }
 import ../rules/patrol
@@ -14,7 +14,7 @@ pub view Itinerary(drill: Drill, trip: Trip, shows_roads: Bool = false) {
     </p>
     <p class="when time">{times_text(trip)}</p>
     if shows_roads { <TripRoads trip={trip}/> }
-    <Spare drill={drill} trip={trip}/>
+    <Spare drill={drill} bus={trip.bus} trip={trip}/>
   </div>
 }
 
@@ -35,7 +35,7 @@ pub view FillingTerms(drill: Drill, offer: Filling) {
     <p class="who">"Could take "<strong>"{offer.more}"</strong>" more"</p>
     <p class="when time">"Would leave {leaves}, arrive {arrives}"</p>
     if trip.legs().map(leg => leg.road) != ahead.map(leg => leg.road) { <TripRoads trip={trip}/> }
-    <Spare drill={drill} trip={trip}/>
+    <Spare drill={drill} bus={trip.bus} trip={trip}/>
   </div>
 }
 
@@ -69,18 +69,16 @@ view Roads(label: Str, route: Route) {
 // With less time than this to spare, one heavier report could close the route.
 const tight_minutes = 30
 
-view Spare(drill: Drill, trip: Trip) {
-  // The road that the bus is on counts too, though it's too late to choose another.
-  since = trip.legs().first_where(leg => leg.leaves > drill.now)?.enters else drill.now
-  margin = trip.margin(since, drill.forecast.closings) else return
-
-  <p class="spare" class.tight={margin.minutes < tight_minutes} class.failing={margin.minutes <= 0}>
-    if margin.minutes > 0 {
-      "{span_text(margin.minutes)} to spare on {margin.road.title}"
-    } else if drill.forecast.closed.times.has(margin.road) {
-      "{margin.road.title} has closed"
-    } else {
-      "{margin.road.title} may close before it's through"
-    }
-  </p>
+view Spare(drill: Drill, bus: Bus, trip: Trip?) {
+  for margin in drill.vehicle(bus).margins(trip, drill.now, drill.forecast.closings) key margin.road {
+    <p class="spare" class.tight={margin.minutes < tight_minutes} class.failing={margin.minutes <= 0}>
+      if margin.minutes > 0 {
+        "{span_text(margin.minutes)} to spare on {margin.road.title}"
+      } else if drill.forecast.closed.times.has(margin.road) {
+        "{margin.road.title} has closed"
+      } else {
+        "{margin.road.title} may close before it's through"
+      }
+    </p>
+  }
 }

@@ -2,7 +2,7 @@
 import ./clock { Minute }
 import ./district { Bus, Place, Road }
 import ./routes { Closings, Leg }
-import ./trips { Start, Trip }
+import ./trips { Margin, Start, Trip }
 
 // A bus is stuck when a closed road has stopped it with people aboard.
 pub type Duty = idle | fetching(Trip) | carrying(Trip) | stuck(Trip)
@@ -96,6 +96,34 @@ pub fn Vehicle.riders(self) -> read Trip? {
     :carrying(trip) | :stuck(trip) => trip
     :idle | :fetching(_) => none
   }
+}
+
+// What's to be said of its time to spare, on this trip or with none.
+pub fn Vehicle.margins(self, trip: Trip?, now: Minute, closings: Closings) -> List<Margin> {
+  // Whatever the trip, the road that it's driving on is named if that may close under it.
+  claim if @motion is :driving(leg) and not routes.beats_closing(leg, closings) {
+    result.any(it => it.road == leg.road and it.minutes <= 0)
+  }
+
+  // It's never given more time than it has, on that road or on any that's ahead.
+  claim every said in result {
+    if said.minutes > 0 and @motion is :driving(leg) { has_to_spare(leg, said.minutes, closings) }
+  }
+
+  claim every said in result {
+    if said.minutes > 0 and trip is some(it) {
+      every leg in it.legs() { leg.enters < now or has_to_spare(leg, said.minutes, closings) }
+    }
+  }
+
+  shown = trip else return []
+  since = shown.legs().first_where(leg => leg.leaves > now)?.enters else now
+  margin = shown.margin(since, closings) else return []
+  [margin]
+}
+
+spec fn has_to_spare(leg: Leg, minutes: Int, closings: Closings) -> Bool {
+  if closings.times.get(leg.road) is some(closes) { leg.leaves + minutes <= closes }
 }
 
 pub fn Vehicle.assign(edit self, take trip: Trip) {
