@@ -40,12 +40,12 @@ can drive before each of its roads is forecast to close. The forecast can be wro
 
 Three limits apply to all of the rules:
 
-- The road that a vehicle is already on isn't judged again. A new route begins at the end of that road, and counts as
-  safe even if that road is now forecast to close first.
+- The road that a vehicle is already on doesn't flag it, or bar an order. A new route begins at the end of that road,
+  and counts as safe even if that road is now forecast to close first.
 - The proofs cover what an order does if it's accepted, and that a refused one changes nothing. That a fair order is
   accepted, and the reason for a refusal, are only tested.
-- All that the page shows is only tested, and so is stopping the clock. That includes the cards, the time to spare,
-  the banner, the log and the headline.
+- All that the page shows is only tested, and so is stopping the clock. That includes the cards, the banner,
+  the log and the headline.
 
 **The brief's three rules**
 
@@ -66,6 +66,9 @@ Three limits apply to all of the rules:
 
 - **No bus is sent to fetch people whom its trip wouldn't bring to shelter by 06:00.** A bus that's already loaded
   may be rerouted, or leave early, and arrive later. How a load is cut down to fit the time is only tested.
+- **A bus is warned of the road that it's driving on whenever that's forecast to close before it's through,** whatever
+  it has been ordered. Its time to spare is never more than it has on that road, or on any that's ahead. That its card,
+  its offers and its form show these is only tested, and so is giving a time to spare at all.
 - A trip leaves time for its whole load to board, and an ordered one waits for its village to gather.
 - **Leaving early never puts off a household that has finished boarding,** and no other order takes anyone off a bus.
   - Only a bus that's boarding can leave early. It keeps just the households that it's told to, at least one, and

@@ -9,7 +9,7 @@ import ../rules/patrol { Patrol }
 import ../rules/planner
 import ../rules/vehicles { Vehicle }
 import ../session
-import ./itinerary { FillingTerms, Itinerary, Journey }
+import ./itinerary { FillingTerms, Itinerary, Journey, Spare }
 import ./order_form
 import ./patrol_form
 import ./wording
@@ -43,7 +43,11 @@ view BusCard(vehicle: Vehicle) {
         <Icon name={icons.pencil}/>
       </button>
     </header>
-    if vehicle.trip() is some(trip) { <Itinerary drill={session.current} trip={trip}/> }
+    if vehicle.trip() is some(trip) {
+      <Itinerary drill={session.current} trip={trip}/>
+    } else {
+      <Spare drill={session.current} bus={@bus} trip={none}/>
+    }
     if session.plan.advice_for(@bus) is some(order) {
       <Proposal bus={@bus} order={order} is_reroute={@is_in_trouble}/>
     } else if session.plan.next_trip(@bus) is not none

@@ -98,6 +98,8 @@ test "a bus that's filled up or called off is still said to be on a road that ma
 
 test "a bus that's rerouted is still said to be on a road that may close, until it's off it" {
   tab = open_played(advised_until(:numbered(558), 160))
+  expect spare_on(tab, "three")
+    == ["Seven bends may close before it's through", "Cardamom lane may close before it's through"]
   tab.click("Reroute Bus 3")
   expect clock_text(tab) == "20:40"
     and tab.texts(css("[data-bus=three] .when")) == ["Arrives 21:12"]

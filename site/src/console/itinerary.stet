@@ -69,9 +69,14 @@ view Roads(label: Str, route: Route) {
 // With less time than this to spare, one heavier report could close the route.
 const tight_minutes = 30
 
-view Spare(drill: Drill, bus: Bus, trip: Trip?) {
-  for margin in drill.vehicle(bus).margins(trip, drill.now, drill.forecast.closings) key margin.road {
-    <p class="spare" class.tight={margin.minutes < tight_minutes} class.failing={margin.minutes <= 0}>
+pub view Spare(drill: Drill, bus: Bus, trip: read Trip?) {
+  for margin in drill.vehicle(bus).margins(trip, drill.now, drill.forecast.closings)
+      key margin.road {
+    <p
+      class="spare"
+      class.tight={margin.minutes < tight_minutes}
+      class.failing={margin.minutes <= 0}
+    >
       if margin.minutes > 0 {
         "{span_text(margin.minutes)} to spare on {margin.road.title}"
       } else if drill.forecast.closed.times.has(margin.road) {

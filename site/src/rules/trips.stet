@@ -134,6 +134,11 @@ pub fn Trip.end(self) -> Start {
 // The road that the bus gets off with the least time to spare, which may be none at all.
 pub data Margin { road: district.Road, minutes: Int }
 
+pub fn margin_on(leg: routes.Leg, closings: Closings) -> Margin? {
+  closings.times.get(leg.road)
+    .map(closes => Margin { road: leg.road, minutes: closes - leg.leaves })
+}
+
 // This looks only at the roads that the bus enters at `since` or later.
 pub fn Trip.margin(self, since: Minute, closings: Closings) -> Margin? {
   claim is_safe_from(self, since, closings) == if result is some(margin) { margin.minutes > 0 }
@@ -145,7 +150,6 @@ pub fn Trip.margin(self, since: Minute, closings: Closings) -> Margin? {
 
   @legs()
     .filter(leg => leg.enters >= since)
-    .filter_map(leg => closings.times.get(leg.road)
-      .map(closes => Margin { road: leg.road, minutes: closes - leg.leaves }))
+    .filter_map(leg => margin_on(leg, closings))
     .min_by(margin => margin.minutes)
 }

@@ -98,8 +98,9 @@ pub fn Vehicle.riders(self) -> read Trip? {
   }
 }
 
-// What's to be said of its time to spare, on this trip or with none.
-pub fn Vehicle.margins(self, trip: Trip?, now: Minute, closings: Closings) -> List<Margin> {
+// The tightest of this trip's roads and the one that the bus has to finish first. If that one may
+// close under it, it's given in any case, though it's too late to choose another.
+pub fn Vehicle.margins(self, trip: read Trip?, now: Minute, closings: Closings) -> List<Margin> {
   // Whatever the trip, the road that it's driving on is named if that may close under it.
   claim if @motion is :driving(leg) and not routes.beats_closing(leg, closings) {
     result.any(it => it.road == leg.road and it.minutes <= 0)
@@ -112,14 +113,24 @@ pub fn Vehicle.margins(self, trip: Trip?, now: Minute, closings: Closings) -> Li
 
   claim every said in result {
     if said.minutes > 0 and trip is some(it) {
-      every leg in it.legs() { leg.enters < now or has_to_spare(leg, said.minutes, closings) }
+      every leg in it.legs() {
+        leg.enters < now or has_to_spare(leg, said.minutes, closings)
+      }
     }
   }
 
-  shown = trip else return []
-  since = shown.legs().first_where(leg => leg.leaves > now)?.enters else now
-  margin = shown.margin(since, closings) else return []
-  [margin]
+  here = if @motion is :driving(leg) { trips.margin_on(leg, closings) } else { none }
+  var found = List<Margin>()
+  if trip is some(shown) {
+    both = [here, shown.margin(now, closings)].filter_map(it => it)
+    if both.min_by(it => it.minutes) is some(tightest) { found.push(tightest) }
+  }
+
+  if here is some(own) and own.minutes <= 0 and found.first()?.road != own.road {
+    found.insert(0, own)
+  }
+
+  found
 }
 
 spec fn has_to_spare(leg: Leg, minutes: Int, closings: Closings) -> Bool {
