@@ -1,7 +1,7 @@
 import test_tabs { css, open_blank_tab, role, wait }
 import ../driving {
-  banner_text, clock_text, follow_to, follow_until, head_count, open_console, open_played,
-  open_saved, skip_to_dawn,
+  banner_text, clock_text, follow_to, follow_until, follow_until_dawn, head_count, open_console,
+  open_played, open_saved, skip_to_dawn,
 }
 import ../rules/boarding { advised_until }
 import ../rules/filling { night_119, one_called_off }
@@ -77,6 +77,25 @@ test "a bus that's rerouted while the clock runs stops it again if the new route
   tab.click("Follow the advice")
   wait(1m)
   expect clock_text(tab) == "22:00" and banner_text(tab) == "Bus 1 is no longer on a safe route."
+}
+
+test "the clock stops for buses that are flagged again, after driving on out of their last trouble" {
+  set_time_limit(120s)
+  tab = open_played(advised_until(:numbered(3268), 230))
+  expect clock_text(tab) == "21:50" and tab.count(css(".trouble")) == 2
+  tab.click(each("Run", "Skip ahead"))
+  wait(1m)
+  expect clock_text(tab) == "22:00"
+  expect banner_text(tab).starts_with("Bus 2 and Bus 3 are no longer on a safe route.")
+  follow_until_dawn(tab)
+  expect tab.texts(css(".dawn h2"))[0].starts_with("305 of the 322")
+}
+
+test "skipping ahead doesn't run to dawn past a bus that's flagged again" {
+  tab = open_played(advised_until(:numbered(8574), 330))
+  expect clock_text(tab) == "23:30"
+  tab.click("Skip ahead")
+  expect clock_text(tab) == "23:40"
 }
 
 const early_way =
