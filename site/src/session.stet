@@ -91,13 +91,8 @@ task run_clock {
 }
 
 fn pass_minute(may_stop: Bool) {
-  @current.tick()
-  if not concerns.are_due(@current) { return }
-  if may_stop {
-    @stopped_for = @open_concerns.filter(concern => not @seen.has(concern))
-  }
-
-  @seen = @open_concerns
+  fresh = concerns.pass_minute(edit @current, edit @seen)
+  if may_stop { @stopped_for = fresh }
 }
 
 fn acknowledge() { (@seen, @stopped_for) = (@open_concerns, []) }

@@ -139,6 +139,32 @@ pub fn are_due(drill: Drill) -> Bool {
     )
 }
 
+// Lets a minute pass, and returns the new concerns, for which the clock stops. `seen` has those
+// that the coordinator has had the chance to see.
+pub fn pass_minute(edit drill: Drill, edit seen: List<Concern>) -> List<Concern> {
+  // Whatever was seen before, there's one for each bus that's flagged and wasn't a minute ago.
+  claim every bus: Bus {
+    if planner.needs_new_route(drill, drill.fleet[Int(bus)])
+        and not planner.needs_new_route(old drill, (old drill).fleet[Int(bus)]) {
+      result.any(it => it.troubled_bus() == bus)
+    }
+  }
+
+  drill.tick()
+  if not are_due(drill) { return [] }
+  open = concerns(drill, Plan(drill))
+  fresh = open.filter(concern => not seen.has(concern))
+  seen = open
+  fresh
+}
+
+fn Concern.troubled_bus(self) -> Bus? {
+  match self {
+    :in_trouble(bus) | :stopped(bus) | :can_leave_early(bus, _, _) | :no_way_on(bus) => bus
+    else => none
+  }
+}
+
 pub fn Concern.is_early_way_for(self, bus: Bus) -> Bool {
   self is :can_leave_early(boarding, _, _) and boarding == bus
 }
