@@ -44,8 +44,8 @@ Three limits apply to all of the rules:
   and counts as safe even if that road is now forecast to close first.
 - The proofs cover what an order does if it's accepted, and that a refused one changes nothing. That a fair order is
   accepted, and the reason for a refusal, are only tested.
-- All that the page shows is only tested, and so is stopping the clock. That includes the cards, the banner,
-  the log and the headline.
+- All that the page shows is only tested. That includes the cards, the banner, the log and the headline. So is
+  stopping the clock, except as said below.
 
 **The brief's three rules**
 
@@ -69,6 +69,8 @@ Three limits apply to all of the rules:
 - **A bus is warned of the road that it's driving on whenever that's forecast to close before it's through,** whatever
   it has been ordered. Its time to spare is never more than it has on that road, or on any that's ahead. That its card,
   its offers and its form show these is only tested, and so is giving a time to spare at all.
+- **Whenever a bus is flagged that wasn't a minute before, there's a new concern about it.** That the clock stops for
+  a new concern, with Stop for decisions on or when skipping ahead, is only tested.
 - A trip leaves time for its whole load to board, and an ordered one waits for its village to gather.
 - **Leaving early never puts off a household that has finished boarding,** and no other order takes anyone off a bus.
   - Only a bus that's boarding can leave early. It keeps just the households that it's told to, at least one, and

@@ -45,6 +45,10 @@ pub fn concerns(drill: Drill, plan: Plan) -> List<Concern> {
     }
   }
 
+  claim every bus: Bus {
+    if planner.needs_new_route(drill, drill.fleet[Int(bus)]) { has_trouble_of(result, bus) }
+  }
+
   claim if drill.patrol_trouble() is some(trouble) { result.has(:patrol_in_trouble(trouble)) }
 
   // Nor does the plan leave even one person behind a closing road without saying so.
@@ -150,13 +154,47 @@ pub fn pass_minute(edit drill: Drill, edit seen: List<Concern>) -> List<Concern>
     }
   }
 
+  forget_ended(drill, edit seen)
   drill.tick()
-  if not are_due(drill) { return [] }
+  take_note(drill, edit seen)
+}
+
+// A trouble can end between rounds, as a bus or the patrol turns onto the road that had it flagged.
+// It's news again if it comes back.
+fn forget_ended(drill: Drill, edit seen: List<Concern>) {
+  claim every bus: Bus {
+    planner.needs_new_route(drill, drill.fleet[Int(bus)]) or not has_trouble_of(seen, bus)
+  }
+
+  if drill.patrol_trouble() is none { seen.retain(it => it is not :patrol_in_trouble(_)) }
+  seen.retain(it => match it.troubled_bus() {
+    some(bus) => planner.is_in_trouble(drill, drill.vehicle(bus))
+    none => true
+  })
+}
+
+// Returns the concerns that haven't been seen, if it's time to look for any.
+fn take_note(drill: Drill, edit seen: List<Concern>) -> List<Concern> {
+  claim every bus: Bus {
+    if planner.needs_new_route(drill, drill.fleet[Int(bus)]) and not has_trouble_of(old seen, bus) {
+      has_trouble_of(result, bus)
+    }
+  }
+
+  is_newly_flagged =
+    drill.fleet.any(it => planner.is_in_trouble(drill, it) and not has_trouble_of(seen, it.bus))
+  if not (is_newly_flagged or are_due(drill)) { return [] }
   open = concerns(drill, Plan(drill))
   fresh = open.filter(concern => not seen.has(concern))
+  prove every bus: Bus {
+    if has_trouble_of(open, bus) and not has_trouble_of(seen, bus) { has_trouble_of(fresh, bus) }
+  }
+
   seen = open
   fresh
 }
+
+fn has_trouble_of(among: [Concern], bus: Bus) -> Bool { among.any(it => it.troubled_bus() == bus) }
 
 fn Concern.troubled_bus(self) -> Bus? {
   match self {

@@ -305,3 +305,15 @@ test "whatever the patrol is told, its trouble is flagged as it begins, and a ca
     expect trouble is not some(:no_way(_)) and recalled.patrol_trouble() is none
   }
 }
+
+test "the patrol's trouble stops the clock if it had ended, but not while it goes on" {
+  // It's flagged at 22:18, and is still in that trouble at the next round.
+  var running = sent(:silent_ridge, :west, at(22, 16))
+  trouble = Concern.patrol_in_trouble(:road_ahead(:iron_bridge))
+  var seen: List<Concern> = [trouble], stops = List<Text>()
+  while running.now < at(22, 24) {
+    if pass_minute(edit running, edit seen).has(trouble) { stops.push(time_text(running.now)) }
+  }
+
+  expect stops == ["22:18"]
+}
