@@ -1,5 +1,5 @@
 import test_tabs { BrowserTab, css, role }
-import ../driving { open_console, run_for }
+import ../driving { open_console, open_saved, run_for }
 import ../rules/district { Road }
 
 with test_tabs
@@ -14,6 +14,12 @@ test "the keyboard can find where a road is, and what closes it" {
   expect road_row(tab, "Ihalakele cutting") == [
     "Ihalakele cutting Ihalakele to Bo tree 12 min Forecast to close at 03:05 190 mm at West ridge",
   ]
+}
+
+test "a limit that's to be reached at exactly 06:00 is forecast to close its road then" {
+  tab = open_saved(`{"night":{"numbered":96}}`)
+  tab.click(role(:tab, "Roads"))
+  expect tab.texts(css(".roads-table [data-road=bends]")) == ["Forecast to close at 06:00"]
 }
 
 test "the keyboard can find the times of a trip that's only planned" {

@@ -181,3 +181,16 @@ test "a save from before the patrol opens as it did, with the patrol at Central 
   expect finding(tab, "mihingala")[..2] == ["0 of 48", "18:30"]
   expect patrol_night(tab) == ["It read no gauge.", "At dawn it was at Central school."]
 }
+
+test "a way out that closes at exactly 06:00 isn't said to have stayed open" {
+  set_time_limit(120s)
+  advised = open_saved(`{"night":{"numbered":82}}`)
+  follow_until_dawn(advised)
+  expect advised.texts(css(".dawn h2"))[0].starts_with("224 of the 280")
+  expect finding(advised, "kurinjimalai")[2..] == ["04:26", "05:45", "Cleared in time"]
+  advised.close()
+
+  idle = open_saved(`{"night":{"numbered":82},"now":720}`)
+  expect idle.texts(css(".dawn h2"))[0].starts_with("0 of the 280")
+  expect finding(idle, "kurinjimalai").last() == "Never warned"
+}
