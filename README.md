@@ -129,10 +129,10 @@ they aren't proved.
 
 ## What it decides, where the brief is silent
 
-- **Roads.** One closes when its gauge reaches its limit, and stays closed. The closure is reported at once.
-  No new route uses a road that's past its forecast time, even if nobody has seen it close, but a bus that isn't
-  rerouted still tries it. The valley roads between the shelters never close, so a latest safe departure is to
-  any shelter, whether or not that one has room.
+- **Roads.** One closes when its gauge reaches its limit, even at exactly 06:00, and stays closed. The closure is
+  reported at once. No new route uses a road that's past its forecast time, even if nobody has seen it close, but a
+  bus that isn't rerouted still tries it. The valley roads between the shelters never close, so a latest safe
+  departure is to any shelter, whether or not that one has room.
 - **The forecast** uses only what has been reported. It expects the last half hour's rain for 90 minutes more,
   if that's above the outlook, and then the outlook. A silent gauge is given a quarter more than the worst rain
   elsewhere, and is forecast from that. For each ten minutes, past or to come, it then gets the greater of that

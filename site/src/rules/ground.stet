@@ -38,11 +38,12 @@ pub fn levels(ground: Ground, soaked: Int, rain: [Int]) -> List<F64> {
 // The minute during which the level first reaches a limit. It's rounded down, to be on the safe
 // side.
 fn crossing(curve: [F64], limit: Int) -> Minute? {
-  step = try curve.find_where(level => level >= F64(limit))
+  // A sum of sixths can fall just short of the whole number that it should come to.
+  step = try curve.find_where(level => level + 0.000000001 >= F64(limit))
   if step == 0 { return 0 }
   share = (F64(limit) - curve[step - 1]) / (curve[step] - curve[step - 1])
 
-  // The small addition keeps a sum of sixths from falling just short of a whole minute.
+  // Nor must it fall just short of a whole minute.
   minutes = (share * F64(step_minutes) + 0.000001).floor().to_int_clamped(0, step_minutes)
   (step - 1) * step_minutes + minutes
 }
