@@ -170,6 +170,24 @@ test "a bus whose next trip needs what another gives up waits for that one to be
   expect tab.is_visible("Send Bus 1")
 }
 
+fn remark_on(tab: BrowserTab, bus: Str) -> List<Text> { tab.texts(css("[data-bus={bus}] .remark")) }
+
+const no_way_in = "It can no longer get in and out safely."
+
+fn could_fetch(people: Int) -> Text {
+  "The plan has no trip for it there just now, but it could fetch {people}."
+}
+
+test "a bus that's to be called off isn't said to have no way in and out if its form has one" {
+  tab = open_played(advised_until(:numbered(1064), 310))
+  expect clock_text(tab) == "23:10"
+  expect tab.is_visible("Call off Bus 1") and tab.is_visible("Call off Bus 3")
+  expect remark_on(tab, "one") == [no_way_in] and remark_on(tab, "three") == [could_fetch(2)]
+  tab.click("Give Bus 3 an order")
+  expect tab.texts(css(".answer p"))[..2]
+    == ["2 from Pinnagolla to Central school", "Boards 23:40–23:41, arrives 00:02"]
+}
+
 test "a bus with not one minute to spare is shown to be in trouble" {
   tab = open_blank_tab()
   tab.store(:local, "drill", `{"night":"cloudburst","now":131}`)
