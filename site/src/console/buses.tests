@@ -1,10 +1,10 @@
-import test_tabs { BrowserTab, css, open_blank_tab }
+import test_tabs { BrowserTab, css, open_blank_tab, role }
 import ../driving {
   banner_text, clock_text, follow_until, head_count, open_console, open_patrolled, open_played,
   open_ridge_patrolled, patrol_card, run_for, skip_to,
 }
 import ../rules/boarding { advised_until }
-import ../rules/district { Village }
+import ../rules/district { Shelter, Village }
 import ../rules/drill { Drill }
 import ../rules/filling { night_119, one_called_off }
 import ../rules/offers
@@ -186,6 +186,42 @@ test "a bus that's to be called off isn't said to have no way in and out if its 
   tab.click("Give Bus 3 an order")
   expect tab.texts(css(".answer p"))[..2]
     == ["2 from Pinnagolla to Central school", "Boards 23:40–23:41, arrives 00:02"]
+}
+
+// The most people that a bus's form offers to fetch from its village, for any shelter.
+fn most_in_form(tab: BrowserTab, bus: Bus) -> Int? {
+  tab.click("Give {bus.title()} an order")
+  var offered = List<Int>()
+  for shelter in Shelter.all {
+    tab.click(role(:radio, shelter.title()))
+    offered.extend(tab.texts(css(".answer .who strong")).filter_map(it => it.to_int()))
+  }
+
+  tab.click("Cancel")
+  offered.max()
+}
+
+test "each time that a bus is to be called off, its card says just what its form can do" {
+  set_time_limit(120s)
+  var played = Drill(:numbered(each(293, 997, 1483))), said = List<Text>()
+  while not played.is_over() {
+    if played.has_news() {
+      for order in planner.Plan(played).advice {
+        :call_off(bus) = order else continue
+        tab = open_played(played)
+        remark = most_in_form(tab, bus).map(could_fetch) else no_way_in
+        expect remark_on(tab, bus.name) == [remark]
+        said.push(remark)
+        tab.close()
+      }
+
+      planner.follow_advice(edit played)
+    }
+
+    played.tick()
+  }
+
+  expect said.has(no_way_in) and said.any(it => it != no_way_in)
 }
 
 test "a bus with not one minute to spare is shown to be in trouble" {
