@@ -148,6 +148,8 @@ they aren't proved.
   say so. Its riders stay aboard if it's stopped, and keep their shelter places even if it's cut off. The clock
   stops if it then has another way. If it's rerouted to the shelter where it's standing, they count as sheltered a
   minute later. A loaded bus can't be given its next trip until it has arrived.
+  - An empty bus in trouble is to be called off if the plan has no reroute for it. Its card says that it can't get in
+    and out only if its form has no trip to that village, and otherwise gives the most people that the form offers.
 - **Leaving early.** Households board in the load's order, and the first few take as long as a load of just those
   would. Any bus that's boarding can be told to keep only those, for any shelter that has room for them, however
   late it would arrive. It keeps at least one household, and each that's fully aboard. It leaves once they're all

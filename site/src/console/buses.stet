@@ -3,7 +3,9 @@ import icons { Icon }
 import ../rules/clock { time_text }
 import ../rules/concerns
 import ../rules/district { Bus }
+import ../rules/drill { Drill }
 import ../rules/filling
+import ../rules/offers
 import ../rules/orders { Order }
 import ../rules/patrol { Patrol }
 import ../rules/planner
@@ -100,6 +102,14 @@ fn no_way_text(vehicle: Vehicle) -> Str {
   }
 }
 
+// The plan may have given another bus the only households that this one could still fetch in time.
+fn call_off_text(drill: Drill, bus: Bus) -> Text {
+  village = drill.vehicle(bus).trip()?.village else panic("only a trip can be called off")
+  most = offers.best_shelter(shelter => offers.preview(drill, bus, village, shelter))
+    else return "It can no longer get in and out safely."
+  "The plan has no trip for it there just now, but it could fetch {most.load.people}."
+}
+
 view Proposal(bus: Bus, order: Order, is_reroute: Bool) {
   <div class="proposal">
     if order is not :call_off(_) and session.plan.next_trip(bus) is some(trip) {
@@ -109,7 +119,7 @@ view Proposal(bus: Bus, order: Order, is_reroute: Bool) {
         {verb}
       </button>
     } else {
-      <p class="remark">"It can no longer get in and out safely."</p>
+      <p class="remark">{call_off_text(session.current, bus)}</p>
       <button
         class="small accept"
         aria-label="Call off {bus.title()}"

@@ -7,6 +7,7 @@ import ../rules/boarding { advised_until }
 import ../rules/district { Shelter, Village }
 import ../rules/drill { Drill }
 import ../rules/filling { night_119, one_called_off }
+import ../rules/nights
 import ../rules/offers
 
 with test_tabs
@@ -201,24 +202,33 @@ fn most_in_form(tab: BrowserTab, bus: Bus) -> Int? {
   offered.max()
 }
 
-test "each time that a bus is to be called off, its card says just what its form can do" {
-  set_time_limit(120s)
-  var played = Drill(:numbered(each(293, 997, 1483))), said = List<Text>()
+// Each bus that the advice calls off in a night, and the drill as it then stood.
+fn call_offs(seed: nights.Seed) -> List<(Bus, Drill)> {
+  var played = Drill(:numbered(seed)), found = List<(Bus, Drill)>()
   while not played.is_over() {
     if played.has_news() {
       for order in planner.Plan(played).advice {
-        :call_off(bus) = order else continue
-        tab = open_played(played)
-        remark = most_in_form(tab, bus).map(could_fetch) else no_way_in
-        expect remark_on(tab, bus.name) == [remark]
-        said.push(remark)
-        tab.close()
+        if order is :call_off(bus) { found.push((bus, played)) }
       }
 
       planner.follow_advice(edit played)
     }
 
     played.tick()
+  }
+
+  found
+}
+
+test "each time that a bus is to be called off, its card says just what its form can do" {
+  set_time_limit(120s)
+  var said = List<Text>()
+  for (bus, played) in call_offs(293) + call_offs(997) + call_offs(1483) {
+    tab = open_played(played)
+    remark = most_in_form(tab, bus).map(could_fetch) else no_way_in
+    expect remark_on(tab, bus.name) == [remark]
+    said.push(remark)
+    tab.close()
   }
 
   expect said.has(no_way_in) and said.any(it => it != no_way_in)
