@@ -6,7 +6,7 @@ import ../driving {
 import ../rules/boarding { advised_until }
 import ../rules/district { Shelter, Village }
 import ../rules/drill { Drill }
-import ../rules/filling { night_119, one_called_off }
+import ../rules/filling { night_119, one_called_off, ridge_cut_close }
 import ../rules/nights
 import ../rules/offers
 
@@ -305,6 +305,28 @@ test "a boarding bus can be filled up, told to leave early and filled up again, 
   expect head_count(tab) == ["94", "36", "248"] and offer_on(tab, "one")[0] == "Could take 24 more"
   tab.click("Fill up Bus 1")
   expect tab.texts(css(".side, .clock, .head-count")) == filled
+}
+
+test "there's an offer if one more household would fit, and none once a bus has taken it" {
+  tab = open_played(ridge_cut_close())
+  left = css("li[data-village=dolatenna] .coverage")
+  expect clock_text(tab) == "22:30" and tab.texts(left) == ["The plan leaves 48"]
+  for bus in ["one", "two"] {
+    expect tab.texts(css("[data-bus={bus}] .who"))[0].starts_with("4 from Dolatenna")
+    expect offer_on(tab, bus) == [
+      "Could take 2 more",
+      "Would leave 23:08, arrive 23:22",
+      "1 min to spare on Pilgrims' road",
+    ]
+  }
+
+  tab.click("Fill up Bus 1")
+  for _ in 0..2 {
+    expect first_bus(tab)[1].starts_with("6 from Dolatenna")
+      and tab.texts(left) == ["The plan leaves 46"]
+    expect not tab.is_visible("Fill up Bus 1") and not tab.is_visible("Fill up Bus 2")
+    tab.reload()
+  }
 }
 
 test "the offer lasts until the boarding is over" {

@@ -61,10 +61,23 @@ pub fn offer(drill: Drill, bus: Bus) -> Filling? {
     }
 
     trip = offers.with_more(drill.register, start, errand, space, drill.forecast.closings) catch _ {
-      return found
+      break
     }
 
     errand.load = trip.load
     found = Filling { more: trip.load.people - was.load.people, trip }
   }
+
+  // There may still be time for a household that's behind one that would board too slowly.
+  for position in 0..drill.register.entries.size {
+    load = drill.register.one_more(errand.load, position, was.village, space) else continue
+    trip = trips.fetch(start, Errand { ..errand, load }, drill.forecast.closings) catch _ {
+      continue
+    }
+
+    errand.load = trip.load
+    found = Filling { more: trip.load.people - was.load.people, trip }
+  }
+
+  found
 }

@@ -149,17 +149,37 @@ fn modeled(running: Drill, bus: Bus) -> Outcome? {
       if not queue.has(i) and people_in(queue + [i]) <= limit { queue.push(i) }
     }
 
-    frail = queue.sum(i => Int(census.households[i].frail))
-    leaves = boards + (people_in(queue) + 4 * frail + 1) / 2
-    arrives = routes.between(was.village.place, was.shelter.place, leaves, closings)?.arrives
-    if queue != kept and arrives is some(minute) and minute <= dawn {
-      (best, limit) = (Outcome { households: queue, leaves, arrives: minute }, most)
+    if queue != kept and in_time(was, queue, boards, closings) is some(outcome) {
+      (best, limit) = (outcome, most)
     } else {
       limit -= 1
     }
   }
 
+  for i, entry in running.register.entries {
+    kept = copy (best?.households else was.load.households)
+    if entry.standing != :home or entry.household.village != was.village or kept.has(i) { continue }
+    if people_in(kept + [i]) <= most
+        and in_time(was, kept + [i], boards, closings) is some(outcome) {
+      best = outcome
+    }
+  }
+
   best
+}
+
+// What it comes to if these households begin to board then, unless the closings or dawn forbid it.
+fn in_time(
+  was: Trip,
+  households: List<Int>,
+  boards: Minute,
+  closings: routes.Closings,
+) -> Outcome? {
+  frail = households.sum(i => Int(census.households[i].frail))
+  leaves = boards + (people_in(households) + 4 * frail + 1) / 2
+  route = try routes.between(was.village.place, was.shelter.place, leaves, closings)
+  if route.arrives > dawn { return none }
+  Outcome { households, leaves, arrives: route.arrives }
 }
 
 fn people_in(households: [Int]) -> Int { households.sum(i => Int(census.households[i].people)) }
@@ -217,4 +237,49 @@ test "filling up does what the model and the offer say, and leaves nobody to add
   }
 
   expect boarding > 0 and short_of_time > 0 and out_of_order > 0
+}
+
+test "under the advice, whose loads are cut close, filling up also does what the model says" {
+  set_time_limit(120s)
+  var passed_over = 0
+  for seed in 1..=24 {
+    var running = Drill(:numbered(seed))
+    while not running.is_over() {
+      planner.follow_advice(edit running)
+      for bus in Bus.all {
+        found = offer(running, bus)
+        expect modeled(running, bus)?.households == found?.trip.load.households
+        trip = found?.trip else continue
+        var filled = copy running
+        filled.give(:fill_up(bus))
+        expect offer(filled, bus) is none
+
+        // The last household to be taken came after one that's left, though that's no larger.
+        last = trip.load.households.last() else panic("it has a load")
+        size = census.households[last].people
+        if filled.register.next_load(trip.village, size).households.any(i => i < last) {
+          passed_over += 1
+        }
+      }
+
+      running.run_until(running.now + 10)
+    }
+  }
+
+  expect passed_over > 0
+}
+
+// The silent ridge at 22:30, once that minute's advice has been followed.
+pub fn ridge_cut_close() -> Drill {
+  var running = advised_until(:silent_ridge, 270)
+  planner.follow_advice(edit running)
+  running
+}
+
+test "a household that boards quickly is taken, when there's no time for a frail one ahead of it" {
+  var running = ridge_cut_close()
+  running.give(:fill_up(:one))
+  load = trip_of(running, :one).load
+  expect load.people == 6
+    and load.households.last().map(i => census.households[i].name) == "D. Weerasinghe"
 }

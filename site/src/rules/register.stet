@@ -181,6 +181,19 @@ pub fn Register.next_load(self, village: Village, space: Int, behind: Load = Loa
   load
 }
 
+// A load with one more household behind it, if that one is waiting in the village and there's space
+// for this many people in all.
+pub fn Register.one_more(self, load: Load, position: Int, village: Village, space: Int) -> Load? {
+  entry = @entries[position]
+  if not entry.can_book(village, space - load.people) or load.households.has(position) {
+    return none
+  }
+
+  var fuller = load
+  fuller.add(position, entry.household)
+  fuller
+}
+
 // A load begins with all of another, in its order, and the rest are waiting in the village.
 pub spec fn extends(load: Load, first: Load, entries: [Entry], village: Village) -> Bool {
   count = first.households.size
