@@ -80,8 +80,8 @@ Three limits apply to all of the rules:
   - The bus keeps its village, its shelter and its load. As many people as were offered board after that load, and all
     of them were waiting in that village. No other bus changes. The advice never orders it.
   - Boarding lasts as long as the whole load takes, counted from its start if it has begun.
-  - Who is chosen, and when there's an offer, are only tested. A household that would fit can be missed, if one with
-    someone frail is ahead of it and would board too slowly.
+  - There's an offer whenever one more waiting household would fit the seats, the shelter, the closings and dawn. Who
+    is chosen, and that there's no offer straight after filling up, are only tested.
 
 **The patrol**
 

@@ -4,7 +4,7 @@ import ./district { Bus }
 import ./drill { Drill, has_true_load }
 import ./offers
 import ./register
-import ./trips { Errand, Trip }
+import ./trips { Errand, Start, Trip }
 import ./vehicles
 
 part lemmas/filling
@@ -34,12 +34,28 @@ pub spec fn is_fair(drill: Drill, bus: Bus, trip: Trip) -> Bool {
     }
 }
 
+// A fair trip that adds just one household. If boarding has begun, it's timed from there and then.
+spec fn adds_one(drill: Drill, bus: Bus, trip: Trip) -> Bool {
+  vehicle = drill.fleet[Int(bus)]
+  is_fair(drill, bus, trip)
+    and vehicle.duty is :fetching(was) | :carrying(was)
+    and trip.load.households.size == was.load.households.size + 1
+    and if vehicle.duty is :carrying(_) {
+      trips.begins_at(trip, Start { bus, place: vehicle.place, minute: vehicle.boarding_began })
+    }
+}
+
 // There's none if it could take nobody more.
 pub fn offer(drill: Drill, bus: Bus) -> Filling? {
   claim if result is some(found) {
     is_fair(drill, bus, found.trip)
       and drill.fleet[Int(bus)].duty is :fetching(was) | :carrying(was)
       and found.more == found.trip.load.people - was.load.people
+  }
+
+  // Nobody is left behind for want of an offer, if there's a seat, a place and time for them.
+  claim every other: Trip {
+    if adds_one(drill, bus, other) { result is not none }
   }
 
   vehicle = drill.vehicle(bus)
@@ -60,6 +76,8 @@ pub fn offer(drill: Drill, bus: Bus) -> Filling? {
       is_fair(drill, bus, it.trip) and it.more == it.trip.load.people - was.load.people
     }
 
+    invariant found is not none or errand.load == was.load
+
     trip = offers.with_more(drill.register, start, errand, space, drill.forecast.closings) catch _ {
       break
     }
@@ -70,6 +88,20 @@ pub fn offer(drill: Drill, bus: Bus) -> Filling? {
 
   // There may still be time for a household that's behind one that would board too slowly.
   for position in 0..drill.register.entries.size {
+    invariant register.extends(errand.load, was.load, drill.register.entries, was.village)
+      and errand.load.people >= was.load.people
+    invariant if found is some(it) {
+      is_fair(drill, bus, it.trip) and it.more == it.trip.load.people - was.load.people
+    }
+
+    invariant if found is none {
+      errand.load == was.load and every other: Trip {
+        if adds_one(drill, bus, other) {
+          other.load.households[was.load.households.size] >= position
+        }
+      }
+    }
+
     load = drill.register.one_more(errand.load, position, was.village, space) else continue
     trip = trips.fetch(start, Errand { ..errand, load }, drill.forecast.closings) catch _ {
       continue

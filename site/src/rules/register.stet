@@ -184,6 +184,20 @@ pub fn Register.next_load(self, village: Village, space: Int, behind: Load = Loa
 // A load with one more household behind it, if that one is waiting in the village and there's space
 // for this many people in all.
 pub fn Register.one_more(self, load: Load, position: Int, village: Village, space: Int) -> Load? {
+  require 0 <= position < @entries.size
+
+  spec household = @entries[position].household
+  claim (result is not none)
+    == (is_waiting(@entries[position], village)
+      and not load.households.has(position)
+      and load.people + household.people <= space)
+  claim if result is some(found) {
+    extends(found, load, @entries, village)
+      and found.households == load.households + [position]
+      and (found.people, found.frail)
+        == (load.people + household.people, load.frail + household.frail)
+  }
+
   entry = @entries[position]
   if not entry.can_book(village, space - load.people) or load.households.has(position) {
     return none
