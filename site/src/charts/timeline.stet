@@ -100,7 +100,8 @@ view BusRow(drill: Drill, bus: Bus, planned: [Trip]) {
   </div>
 }
 
-// This leaves out a reroute that's only proposed, which would cover the trip that it replaces.
+// This leaves out a reroute that's only proposed, or a trip that's to follow a call-off, which
+// would cover the trip that it replaces.
 fn planned_after(planned: [Trip], bus: Bus, minute: Minute) -> List<Stint> {
   planned
     .filter(trip => trip.bus == bus)

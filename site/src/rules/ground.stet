@@ -43,7 +43,7 @@ fn crossing(curve: [F64], limit: Int) -> Minute? {
   if step == 0 { return 0 }
   share = (F64(limit) - curve[step - 1]) / (curve[step] - curve[step - 1])
 
-  // Nor must it fall just short of a whole minute.
+  // The small addition keeps such a sum from falling just short of a whole minute.
   minutes = (share * F64(step_minutes) + 0.000001).floor().to_int_clamped(0, step_minutes)
   (step - 1) * step_minutes + minutes
 }
