@@ -150,8 +150,11 @@ test "on Cloudburst at 22:10, Bus 1 can be told to leave with eight of its ten" 
   expect answer(tab).last() == "It leaves early, at 22:16, with 2 left at Wetakeiya."
   tab.click("Give the order")
   expect head_count(tab) == ["194", "32", "152"] and tab.texts(css(".room"))[2] == "42 of 110 free"
+
+  // There's no time for the frail couple who were left, but it could be filled up with three
+  // others.
   expect tab.texts(css("[data-bus=one] :is(.doing, .when)"))
-    == ["Boarding at Wetakeiya until 22:16", "Arrives 22:34"]
+    == ["Boarding at Wetakeiya until 22:16", "Arrives 22:34", "Would leave 22:18, arrive 22:36"]
   expect tab.count(css(".lane.bus-one .is-boarding[data-tip$='22:16']")) == 1
   tab.click("Log")
   expect tab.texts(css(".log li"))[0]
