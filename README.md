@@ -214,6 +214,9 @@ they aren't proved.
   forecast to close under it, when a village's shortfall grows, and when a road ends an empty bus's trip, unless
   that brings some other new concern.
 - **A gauge's figure is as of the last round of reports.** So it can be under the limit of a road that has closed since.
+- **In the minute that a bus is to begin boarding,** its card still says that it's waiting for the village to gather.
+- **The timeline doesn't draw the trip that follows a call-off** until the bus is called off.
+- **Following the advice can move "The plan leaves" by a few people,** as loads are packed again.
 
 ## The code
 
