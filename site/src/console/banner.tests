@@ -3,8 +3,7 @@ import ../driving {
   banner_text, clock_text, follow_to, follow_until, follow_until_dawn, head_count, open_console,
   open_played, open_saved, skip_to_dawn,
 }
-import ../rules/boarding { advised_until }
-import ../rules/filling { night_119, one_called_off }
+import ../rules/playing { advised_until, at, one_called_off }
 
 with test_tabs
 
@@ -158,7 +157,7 @@ test "the clock stops as a bus with seats to fill is to board, and the advice do
 }
 
 test "the running clock stops for it too, and the banner lets it go once the bus is full" {
-  tab = open_played(night_119(33))
+  tab = open_played(advised_until(:numbered(119), at(23, 33)))
   tab.click("Run")
   wait(1m)
   expect clock_text(tab) == "23:36" and banner_text(tab) == empty_seats

@@ -3,12 +3,11 @@ import ../driving {
   banner_text, clock_text, follow_until, head_count, open_console, open_patrolled, open_played,
   open_ridge_patrolled, patrol_card, run_for, skip_to,
 }
-import ../rules/boarding { advised_until }
 import ../rules/district { Shelter, Village }
 import ../rules/drill { Drill }
-import ../rules/filling { night_119, one_called_off, ridge_cut_close }
 import ../rules/nights
 import ../rules/offers
+import ../rules/playing { advised_through, advised_until, at, one_called_off }
 
 with test_tabs
 
@@ -271,7 +270,7 @@ const full_load: List<Text> = [
 ]
 
 test "a bus's card says what filling it up would do, and the button does that" {
-  tab = open_played(night_119(36))
+  tab = open_played(advised_until(:numbered(119), at(23, 36)))
   expect offer_on(tab, "one")
     == ["Could take 26 more", "Would leave 23:58, arrive 00:12", "4 min to spare on Pilgrims' road"]
   expect tab.texts(css(".room"))[0] == "40 of 90 free" and head_count(tab) == ["102", "52", "224"]
@@ -287,7 +286,7 @@ test "a bus's card says what filling it up would do, and the button does that" {
 }
 
 test "a boarding bus can be filled up, told to leave early and filled up again, and a reload keeps it" {
-  tab = open_played(night_119(40))
+  tab = open_played(advised_until(:numbered(119), at(23, 40)))
   expect head_count(tab) == ["96", "34", "248"]
   tab.click("Fill up Bus 1")
   expect first_bus(tab)[0] == "Boarding at Dolatenna until 23:58"
@@ -308,7 +307,7 @@ test "a boarding bus can be filled up, told to leave early and filled up again, 
 }
 
 test "there's an offer if one more household would fit, and none once a bus has taken it" {
-  tab = open_played(ridge_cut_close())
+  tab = open_played(advised_through(:silent_ridge, at(22, 30)))
   left = css("li[data-village=dolatenna] .coverage")
   expect clock_text(tab) == "22:30" and tab.texts(left) == ["The plan leaves 48"]
   for bus in ["one", "two"] {
@@ -330,7 +329,7 @@ test "there's an offer if one more household would fit, and none once a bus has 
 }
 
 test "the offer lasts until the boarding is over" {
-  tab = open_played(night_119(42))
+  tab = open_played(advised_until(:numbered(119), at(23, 42)))
   expect offer_on(tab, "one")[0] == "Could take 26 more" and tab.is_visible("Fill up Bus 1")
   run_for(tab, 1)
   expect offer_on(tab, "one") == [] and not tab.is_visible("Fill up Bus 1")

@@ -2,7 +2,7 @@ import test_tabs { css }
 import ../driving {
   clock_text, follow_until_dawn, head_count, open_console, open_played, skip_to_dawn,
 }
-import ../rules/filling { night_119 }
+import ../rules/playing { advised_until, at }
 
 with test_tabs
 
@@ -24,7 +24,7 @@ test "the review goes back to any minute, and the drill can be taken up from the
 
 test "looking back keeps a bus that was filled up, and taking over from before it offers that again" {
   set_time_limit(120s)
-  tab = open_played(night_119(40))
+  tab = open_played(advised_until(:numbered(119), at(23, 40)))
   tab.click("Fill up Bus 1")
   skip_to_dawn(tab)
   expect tab.texts(css(".dawn h2"))[0].starts_with("256 of the 280")

@@ -2,24 +2,17 @@ import ./census
 import ./clock { time_text }
 import ./district { Bus, Village }
 import ./drill { Drill }
-import ./nights { Night }
-import ./offers
-import ./planner
+import ./playing { advised_until, early_choices, send, trip_of }
 import ./register { Tally }
 import ./schedule
 
 // A bus that has been sent at dusk, in the minute that its boarding is to begin.
-pub fn about_to_board(bus: Bus, village: Village) -> Drill {
+fn about_to_board(bus: Bus, village: Village) -> Drill {
   var running = Drill(:long_rain)
-  trip = offers.preview(running, bus, village, :temple)
-  running.give(orders.for_trip(trip))
+  send(edit running, bus, village, :temple)
+  trip = trip_of(running, bus)
   running.run_until(trip.pickup?.boards else panic("it's a pickup"))
   running
-}
-
-// The people and the minute of each choice.
-pub fn choices(running: Drill, bus: Bus) -> List<(Int, Minute)> {
-  early_departures(running.vehicle(bus), running.now).map(it => (Int(it.load.people), it.leaves))
 }
 
 test "a bus can leave early only while it's boarding" {
@@ -27,7 +20,7 @@ test "a bus can leave early only while it's boarding" {
   var running = about_to_board(:one, :ihalakele)
   for (minute, is_boarding) in [(50, false), (51, true), (78, true), (79, false), (115, false)] {
     running.run_until(minute)
-    expect choices(running, :one).is_empty() != is_boarding
+    expect early_choices(running, :one).is_empty() != is_boarding
   }
 }
 
@@ -48,25 +41,14 @@ test "at each minute, the choices are those that following the queue by half min
   while running.now < steps[steps.size - 1].1 {
     running.tick()
     aboard = steps.count(((_, minute)) => minute <= running.now)
-    expect choices(running, bus) == steps[max(aboard, 1) - 1..steps.size - 1].map(
+    expect early_choices(running, bus) == steps[max(aboard, 1) - 1..steps.size - 1].map(
       ((kept, minute)) => (kept, max(minute, running.now))
     )
   }
 }
 
-// The drill at this minute, if the console's advice has been followed until then.
-pub fn advised_until(night: Night, minute: Minute) -> Drill {
-  var running = Drill(night)
-  while running.now < minute {
-    if running.has_news() { planner.follow_advice(edit running) }
-    running.tick()
-  }
-
-  running
-}
-
 fn times_of(running: Drill, bus: Bus) -> List<Text> {
-  route = running.vehicle(bus).trip()?.delivery else panic("it has a trip")
+  route = trip_of(running, bus).delivery
   [time_text(route.departs), time_text(route.arrives)]
 }
 
@@ -75,7 +57,7 @@ test "on night 191 at 22:30, Bus 2 has to keep five households, and can't wait f
   expect time_text(running.vehicle(:two).boarding_began) == "22:13"
   expect running.tally() == Tally { at_home: 129, traveling: 73, sheltered: 176 }
   expect running.give(:leave_early(:two, :school, 4)) fails Refusal.cannot_keep
-  expect choices(running, :two)[3] == (29, 274)
+  expect early_choices(running, :two)[3] == (29, 274)
   expect running.give(:leave_early(:two, :school, 8)) fails Refusal.no_safe_route
 
   var at_once = copy running
@@ -105,11 +87,11 @@ test "a bus has to keep somebody and leave somebody, and has to be boarding" {
 test "a bus that has been rerouted or cut short can leave earlier still, by the same times" {
   var running = about_to_board(:one, :ihalakele)
   running.tick()
-  at_first = choices(running, :one)
+  at_first = early_choices(running, :one)
   running.give(:divert(:one, :school))
-  expect choices(running, :one) == at_first
+  expect early_choices(running, :one) == at_first
   running.give(:leave_early(:one, :factory, 4))
-  expect choices(running, :one) == at_first[..3]
+  expect early_choices(running, :one) == at_first[..3]
   running.give(:leave_early(:one, :temple, 2))
 
   (people, leaves) = at_first[1]
@@ -124,8 +106,8 @@ test "those who are left can be fetched by another bus, with no new warning to w
   running.tick()
   load = running.register.load(:one)
   running.give(:leave_early(:one, :temple, 1))
-  trip = offers.preview(running, :two, :dolatenna, :school)
-  running.give(orders.for_trip(trip))
+  send(edit running, :two, :dolatenna, :school)
+  trip = trip_of(running, :two)
   expect trip.load.households[0] == load.households[1]
   expect trip.pickup is some(pickup) and pickup.boards == pickup.approach.arrives
 }
@@ -133,12 +115,12 @@ test "those who are left can be fetched by another bus, with no new warning to w
 test "a shelter needs room only for those who are kept" {
   var running = Drill(:long_rain)
   for (bus, village) in [(Bus.one, Village.dolatenna), (:two, :pinnagolla)] {
-    running.give(orders.for_trip(offers.preview(running, bus, village, :temple)))
+    send(edit running, bus, village, :temple)
   }
 
   running.run_until(100)
-  running.give(orders.for_trip(offers.preview(running, :three, :pinnagolla, :temple)))
-  running.give(orders.for_trip(offers.preview(running, :two, :nellimada, :school)))
+  send(edit running, :three, :pinnagolla, :temple)
+  send(edit running, :two, :nellimada, :school)
   running.run_until(131)
   room = running.register.room(:temple)
   offered = early_departures(running.vehicle(:two), running.now).map(it => it.load)

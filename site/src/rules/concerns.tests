@@ -1,10 +1,11 @@
 import random
 import ./district { Shelter }
-import ./filling { leave_seats_empty, one_called_off }
 import ./nights
 import ./offers
 import ./orders
-import ./patrol { at, order_at_random, sent }
+import ./playing {
+  at, leave_seats_empty, one_called_off, order_patrol_at_random, patrol_sent, send,
+}
 import ./ways_out
 
 fn now_open(running: Drill) -> List<Concern> { concerns(running, Plan(running)) }
@@ -79,7 +80,7 @@ test "a village that the plan can't clear is a concern only until it's cut off" 
 test "an empty bus with no safe way in and out is called off, and isn't said to have people aboard" {
   var running = Drill(:cloudburst)
   running.run_until(150)
-  running.give(orders.for_trip(offers.preview(running, :one, :mihingala, :temple)))
+  send(edit running, :one, :mihingala, :temple)
 
   // By then even a small load couldn't board before Mihingala's last departure.
   running.run_until(190)
@@ -128,8 +129,8 @@ test "a bus is said to have to leave early just when it does, and from the first
     var running = drill.replay(:numbered(seed), [], 160 + seed % 4 * 20)
     for bus in Bus.all {
       village = Village.all[(seed + 2 * Int(bus)) % Village.all.size]
-      trip = offers.preview(running, bus, village, :school) catch _ { continue }
-      running.give(orders.for_trip(trip))
+      _ = offers.preview(running, bus, village, :school) catch _ { continue }
+      send(edit running, bus, village, :school)
     }
 
     var before = List<Bus>()
@@ -212,7 +213,7 @@ fn patrol_stops(edit running: Drill, until: Minute) -> List<Text> {
 }
 
 test "a patrol that's left at its post is told of its last chance, and then of having no way" {
-  var running = sent(:silent_ridge, :west, at(19, 20))
+  var running = patrol_sent(:silent_ridge, :west, at(19, 20))
   expect patrol_stops(edit running, clock.dawn) == [
     "22:20 The patrol's latest safe departure from Bo tree is 22:27, before its next reading at 22:30. Call it back.",
     "22:30 The patrol has no safe way to a shelter.",
@@ -220,12 +221,12 @@ test "a patrol that's left at its post is told of its last chance, and then of h
 }
 
 test "a latest safe departure in the very minute of the next reading is no trouble" {
-  running = sent(:cloudburst, :estate, at(21, 40))
+  running = patrol_sent(:cloudburst, :estate, at(21, 40))
   expect running.patrol.next_reading(running.now) == at(22, 20) and of_patrol(running) == []
 }
 
 test "a patrol that's left on a failing route is a new concern when the road stops it" {
-  var running = sent(:silent_ridge, :west, at(22, 16))
+  var running = patrol_sent(:silent_ridge, :west, at(22, 16))
   expect patrol_stops(edit running, at(23, 0)) == [
     "22:18 The patrol's route is no longer safe on Iron bridge. Call it back.",
     "22:25 The patrol is stopped by the closure of Iron bridge. Call it back.",
@@ -234,14 +235,14 @@ test "a patrol that's left on a failing route is a new concern when the road sto
 
 test "a patrol that a road has stopped isn't called back once it's at a shelter" {
   // It backs out of the pilgrims' road for 9 minutes, to the temple.
-  var running = sent(:silent_ridge, :kalu, at(22, 23))
+  var running = patrol_sent(:silent_ridge, :kalu, at(22, 23))
   expect patrol_stops(edit running, at(22, 59))
     == ["22:50 The patrol is stopped by the closure of Pilgrims' road. Call it back."]
   expect running.patrol.standing_at() == :temple and not Plan(running).advice.has(:call_back_patrol)
 }
 
 test "a patrol that gets a safe way again is a new concern, even if that ends its trouble" {
-  var running = sent(:numbered(4), :hulan, at(19, 0))
+  var running = patrol_sent(:numbered(4), :hulan, at(19, 0))
   expect patrol_stops(edit running, at(1, 30))[1..] == [
     "00:20 The patrol has no safe way to a shelter.",
     "01:30 The patrol has a safe way to a shelter again.",
@@ -250,8 +251,8 @@ test "a patrol that gets a safe way again is a new concern, even if that ends it
 }
 
 test "a gauge that reports again is a concern only if the patrol's latest order was to read it" {
-  var posted = sent(:long_rain, :hulan, at(20, 10))
-  var recalled = copy posted, elsewhere = sent(:long_rain, :lower, at(20, 10))
+  var posted = patrol_sent(:long_rain, :hulan, at(20, 10))
+  var recalled = copy posted, elsewhere = patrol_sent(:long_rain, :lower, at(20, 10))
   expect patrol_stops(edit posted, at(23, 0))
     == ["22:20 Hulan Oya is reporting again, without the patrol."]
   recalled.run_until(at(22, 19))
@@ -259,11 +260,11 @@ test "a gauge that reports again is a concern only if the patrol's latest order 
   expect patrol_stops(edit recalled, at(23, 0)) + patrol_stops(edit elsewhere, at(23, 0)) == []
 
   // It's as much news while the patrol is still on its way.
-  var driving = sent(:long_rain, :hulan, at(22, 10))
+  var driving = patrol_sent(:long_rain, :hulan, at(22, 10))
   expect patrol_stops(edit driving, at(23, 0)).size == 1
 }
 
-// The ticket's three kinds of trouble, found from the post's latest departure as the form shows it.
+// The patrol's three kinds of trouble, found from its post's latest departure as the form shows it.
 fn should_be_flagged(running: Drill) -> Bool {
   (jeep, closings) = (copy running.patrol, copy running.forecast.closings)
   if jeep.duty is :stopped(_) { return true }
@@ -289,7 +290,7 @@ test "whatever the patrol is told, its trouble is flagged as it begins, and a ca
   set_time_limit(120s)
   var running = drill.replay(:numbered(seed), [], 150), rng = random.new(seed)
   while running.now < 480 {
-    order_at_random(edit running, edit rng)
+    order_patrol_at_random(edit running, edit rng)
     was_flagged = running.patrol_trouble() is not none
     running.tick()
     trouble = running.patrol_trouble()
@@ -308,7 +309,7 @@ test "whatever the patrol is told, its trouble is flagged as it begins, and a ca
 
 test "the patrol's trouble stops the clock if it had ended, but not while it goes on" {
   // It's flagged at 22:18, and is still in that trouble at the next round.
-  var running = sent(:silent_ridge, :west, at(22, 16))
+  var running = patrol_sent(:silent_ridge, :west, at(22, 16))
   trouble = Concern.patrol_in_trouble(:road_ahead(:iron_bridge))
   var seen: List<Concern> = [trouble], stops = List<Text>()
   while running.now < at(22, 24) {

@@ -1,12 +1,9 @@
+import ./playing { trip_of }
 import ./routes
 
 // Orders the next full load from a village.
-pub fn fetch_order(drill: Drill, bus: Bus, village: Village, shelter: Shelter) -> Order {
+fn fetch_order(drill: Drill, bus: Bus, village: Village, shelter: Shelter) -> Order {
   :fetch(bus, village, shelter, drill.register.next_load(village, bus.seats).households)
-}
-
-fn trip_of(drill: Drill, bus: Bus) -> Trip {
-  copy drill.vehicle(bus).trip() else panic("it has no trip")
 }
 
 test "a bus that's sent warns the village, waits for it to gather, and brings its load in" {

@@ -1,18 +1,16 @@
 import random
-import ./boarding { advised_until, choices }
 import ./census
 import ./clock { Minute, dawn, time_text }
 import ./district { Shelter, Village }
 import ./orders { Refusal }
 import ./planner { Plan }
+import ./playing {
+  advised_through, advised_until, at, early_choices, leave_seats_empty, one_called_off, trip_of,
+}
 import ./register { Tally }
 import ./review
 import ./routes
 import ./schedule
-
-fn trip_of(running: Drill, bus: Bus) -> Trip {
-  copy running.vehicle(bus).trip() else panic("it has a trip")
-}
 
 fn outline(trip: Trip) -> Text {
   boards = trip.pickup?.boards else panic("it has a boarding time")
@@ -28,13 +26,10 @@ fn rescued(take running: Drill) -> (Int, Int) {
   (score.rescued, score.endangered)
 }
 
-// Night 119 at this many minutes past 23:00, if the advice has been followed.
-pub fn night_119(minute: Int) -> Drill { advised_until(:numbered(119), 300 + minute) }
-
 const full_bus = "32 Dolatenna Temple hall 23:36 23:58 00:12"
 
 test "on night 119, Bus 1 takes 26 more if it's filled up as it's about to board" {
-  var running = night_119(36)
+  var running = advised_until(:numbered(119), at(23, 36))
   expect more_on(running, :one) == 26 and running.register.room(:temple) == 40
   running.give(:fill_up(:one))
   expect outline(trip_of(running, :one)) == full_bus and running.register.room(:temple) == 14
@@ -46,7 +41,7 @@ test "on night 119, Bus 1 takes 26 more if it's filled up as it's about to board
 }
 
 test "those who are added to a boarding bus are traveling at once, even after it was to leave early" {
-  var running = night_119(40)
+  var running = advised_until(:numbered(119), at(23, 40))
   expect running.tally() == Tally { at_home: 96, traveling: 34, sheltered: 248 }
   running.give(:fill_up(:one))
   filled = Tally { at_home: 70, traveling: 60, sheltered: 248 }
@@ -66,25 +61,12 @@ test "those who are added to a boarding bus are traveling at once, even after it
 }
 
 test "a bus can't be filled up once its boarding is over, or if it has no trip" {
-  var running = night_119(42)
+  var running = advised_until(:numbered(119), at(23, 42))
   expect more_on(running, :one) == 26
   running.tick()
   expect running.give(:fill_up(:one)) fails Refusal.nobody_to_add
   expect rescued(running) == (230, 280)
   expect Bus.all.all(bus => offer(Drill(:long_rain), bus) is none)
-}
-
-// Bus 1 and Bus 2 share Ihalakele between them at dusk, and Bus 1 is then called off.
-pub fn one_called_off() -> Drill {
-  var running = Drill(:long_rain)
-  for (bus, people) in [(Bus.one, 29), (:two, 15)] {
-    running.give(orders.for_trip(offers.preview(running, bus, :ihalakele, :temple)))
-    expect trip_of(running, bus).load.people == people
-  }
-
-  expect Bus.all.all(bus => offer(running, bus) is none)
-  running.give(:call_off(:one))
-  running
 }
 
 test "a bus is filled up with those whom another has given up" {
@@ -102,14 +84,14 @@ test "the new households board last, though they're frail, and so are the first 
   running.run_until(51)
 
   // Households of 4, 5 and 6, then of 6, 3, 3 and 2 who each have someone frail, and then a couple.
-  expect choices(running, :two)
+  expect early_choices(running, :two)
     == [(4, 52), (9, 55), (15, 58), (21, 63), (24, 66), (27, 70), (29, 73)]
   running.give(:leave_early(:two, :temple, 3))
   expect running.register.load(:two) == first
 }
 
 test "a rerouted bus is filled up for its new shelter, as far as that has room" {
-  var running = night_119(40)
+  var running = advised_until(:numbered(119), at(23, 40))
   for shelter in [Shelter.school, :factory] {
     var trial = copy running
     room = trial.register.room(shelter)
@@ -126,7 +108,7 @@ test "a rerouted bus is filled up for its new shelter, as far as that has room" 
 // The households that a full bus has, and when it leaves and arrives.
 data Outcome { households: List<Int>, leaves: Minute, arrives: Minute }
 
-// A slow model of the ticket's words, which shares only the route search with the code.
+// A slow model of the rule in README.md, which shares only the route search with the code.
 fn modeled(running: Drill, bus: Bus) -> Outcome? {
   (vehicle, closings) = (copy running.vehicle(bus), copy running.forecast.closings)
   was = try vehicle.trip()
@@ -183,23 +165,6 @@ fn in_time(
 }
 
 fn people_in(households: [Int]) -> Int { households.sum(i => Int(census.households[i].people)) }
-
-// Sends each idle bus for just a few households, and now and then cuts one's boarding short.
-pub fn leave_seats_empty(edit running: Drill, edit rng: random.Rng) {
-  for bus in Bus.all {
-    (village, shelter) = (Village.all[rng.below(7)], Shelter.all[rng.below(3)])
-    few = running.register.next_load(village, 2 + rng.below(12)).households
-    order: orders.Order = if running.vehicle(bus).duty == :idle {
-      :fetch(bus, village, shelter, few)
-    } else if rng.below(4) == 0 {
-      :leave_early(bus, shelter, 1 + rng.below(4))
-    } else {
-      continue
-    }
-
-    running.give(order) catch _ { continue }
-  }
-}
 
 test "filling up does what the model and the offer say, and leaves nobody to add" {
   set_time_limit(120s)
@@ -269,15 +234,8 @@ test "under the advice, whose loads are cut close, filling up also does what the
   expect passed_over > 0
 }
 
-// The silent ridge at 22:30, once that minute's advice has been followed.
-pub fn ridge_cut_close() -> Drill {
-  var running = advised_until(:silent_ridge, 270)
-  planner.follow_advice(edit running)
-  running
-}
-
 test "a household that boards quickly is taken, when there's no time for a frail one ahead of it" {
-  var running = ridge_cut_close()
+  var running = advised_through(:silent_ridge, at(22, 30))
   running.give(:fill_up(:one))
   load = trip_of(running, :one).load
   expect load.people == 6

@@ -1,6 +1,7 @@
 import ./clock { time_text }
 import ./district { Road }
 import ./nights { Night, Seed }
+import ./playing { closing }
 import ./weather { Weather }
 
 // It's an hour after dusk, and 30 mm an hour has fallen on every gauge but the west one.
@@ -46,7 +47,7 @@ test "when every gauge is silent, the outlook stands in" {
 }
 
 test "a road that closes under a silent gauge brings its neighbors' times forward" {
-  closed = Closings { times: Map.of([55], minute => (Road.cutting, minute)) }
+  closed = closing([(:cutting, 55)])
   expect not after_an_hour([0, 0]).closings.times.has(:jak_grove)
 
   // The slope must have had 190 mm by minute 60, and 30 more take 48 minutes at 37 an hour.

@@ -1,16 +1,16 @@
+import ./playing { send, trip_of }
 import ./routes
 
 test "a load is cut down to the places that a shelter has left" {
   var running = Drill(:long_rain)
-  running.give(orders.for_trip(preview(running, :one, :kurinjimalai, :temple)))
-  running.give(orders.for_trip(preview(running, :two, :pinnagolla, :temple)))
-  running.give(orders.for_trip(preview(running, :three, :dolatenna, :temple)))
+  send(edit running, :one, :kurinjimalai, :temple)
+  send(edit running, :two, :pinnagolla, :temple)
+  send(edit running, :three, :dolatenna, :temple)
   running.run_until(200)
   room = running.register.room(:temple)
   expect room < 10
-  last = preview(running, :two, :nellimada, :temple)
-  expect 0 < last.load.people <= room
-  running.give(orders.for_trip(last))
+  send(edit running, :two, :nellimada, :temple)
+  expect 0 < trip_of(running, :two).load.people <= room
   expect preview(running, :one, :nellimada, :temple) fails Refusal.no_room
 }
 

@@ -3,16 +3,8 @@ import ./clock { time_text }
 import ./drill { Drill }
 import ./nights { Night, Seed }
 import ./offers
+import ./playing { at, closing, order_patrol_at_random, patrol_sent }
 import ./weather { Weather }
-
-// The minute of the night for a time of day.
-pub fn at(hour: Int, minute: Int) -> Minute { (hour - 18).floor_mod(24) * 60 + minute }
-
-pub fn sent(night: Night, gauge: Gauge, minute: Minute) -> Drill {
-  var running = drill.replay(night, [], minute)
-  running.give(:send_patrol(gauge))
-  running
-}
 
 fn patrol_log(running: Drill) -> List<Text> {
   running.journal.notes
@@ -21,7 +13,7 @@ fn patrol_log(running: Drill) -> List<Text> {
 }
 
 test "the patrol drives to its post, stays there, and comes back to the nearest shelter" {
-  var running = sent(:silent_ridge, :west, at(19, 20))
+  var running = patrol_sent(:silent_ridge, :west, at(19, 20))
   running.run_until(at(22, 20))
   running.give(:call_back_patrol)
   running.run_until(dawn)
@@ -36,7 +28,7 @@ test "the patrol drives to its post, stays there, and comes back to the nearest 
 }
 
 test "the patrol backs out of a road that closes under it, and a new route begins from there" {
-  var running = sent(:silent_ridge, :west, at(22, 0))
+  var running = patrol_sent(:silent_ridge, :west, at(22, 0))
   running.run_until(at(22, 18))
   expect running.patrol.duty == :stopped(:iron_bridge) and running.patrol.motion is :backing(_)
   running.give(:call_back_patrol)
@@ -52,7 +44,7 @@ test "the patrol backs out of a road that closes under it, and a new route begin
 
 test "the patrol finishes its road before it takes a new order" {
   // School hill takes 10 minutes each way.
-  var running = sent(:long_rain, :lower, 0)
+  var running = patrol_sent(:long_rain, :lower, 0)
   running.run_until(3)
   running.give(:call_back_patrol)
   running.run_until(30)
@@ -60,25 +52,25 @@ test "the patrol finishes its road before it takes a new order" {
 }
 
 test "sending is refused for no way there, then for no way back, and then for dawn" {
-  expect sent(:cloudburst, :estate, at(21, 40)).patrol.sent_to == :estate
-  expect sent(:cloudburst, :estate, at(21, 50)) fails Refusal.no_way_back
-  expect sent(:cloudburst, :estate, at(22, 0)) fails Refusal.no_way_there
-  expect sent(:long_rain, :lower, at(5, 40)).patrol.sent_to == :lower
-  expect sent(:long_rain, :lower, at(5, 41)) fails Refusal.reads_after_dawn
+  expect patrol_sent(:cloudburst, :estate, at(21, 40)).patrol.sent_to == :estate
+  expect patrol_sent(:cloudburst, :estate, at(21, 50)) fails Refusal.no_way_back
+  expect patrol_sent(:cloudburst, :estate, at(22, 0)) fails Refusal.no_way_there
+  expect patrol_sent(:long_rain, :lower, at(5, 40)).patrol.sent_to == :lower
+  expect patrol_sent(:long_rain, :lower, at(5, 41)) fails Refusal.reads_after_dawn
 
   // Where two reasons apply, it's the first that's given.
-  expect sent(:cloudburst, :estate, at(5, 55)) fails Refusal.no_way_there
-  shut = Closings { times: Map.of([Road.school_hill, :low_bridge, :cardamom], it => (it, dawn)) }
+  expect patrol_sent(:cloudburst, :estate, at(5, 55)) fails Refusal.no_way_there
+  shut = closing([(:school_hill, dawn), (:low_bridge, dawn), (:cardamom, dawn)])
   expect Patrol().posting(:lower, at(5, 41), shut) fails Refusal.no_way_back
 }
 
 test "the patrol is called back however late it would arrive, but not without a safe route" {
-  var late = sent(:long_rain, :lower, at(5, 40))
+  var late = patrol_sent(:long_rain, :lower, at(5, 40))
   late.run_until(at(5, 59))
   late.give(:call_back_patrol)
   expect late.patrol.duty is :following(route) and time_text(route.arrives) == "06:09"
 
-  var left = sent(:silent_ridge, :west, at(19, 20))
+  var left = patrol_sent(:silent_ridge, :west, at(19, 20))
   left.run_until(at(23, 30))
   expect left.give(:call_back_patrol) fails Refusal.patrol_stranded
 }
@@ -100,7 +92,7 @@ fn silent_since(running: Drill, gauge: Gauge) -> Text? {
 }
 
 test "a reading brings all that the gauge missed, and the gauge is silent again once it's left" {
-  var running = sent(:silent_ridge, :west, at(19, 20))
+  var running = patrol_sent(:silent_ridge, :west, at(19, 20))
   running.run_until(at(19, 59))
   expect silent_since(running, :west) == "19:10"
   running.tick()
@@ -128,11 +120,12 @@ fn visits_until(minute: Minute, take running: Drill) -> List<Text> {
 }
 
 test "the patrol reads in the minute that it arrives, and reads nothing as it drives through" {
-  expect visits_until(at(21, 20), sent(:silent_ridge, :west, at(20, 38)))
+  expect visits_until(at(21, 20), patrol_sent(:silent_ridge, :west, at(20, 38)))
     == ["West ridge 21:10", "West ridge 21:20"]
-  expect visits_until(at(21, 20), sent(:silent_ridge, :west, at(20, 39))) == ["West ridge 21:20"]
+  expect visits_until(at(21, 20), patrol_sent(:silent_ridge, :west, at(20, 39)))
+    == ["West ridge 21:20"]
 
-  var running = sent(:silent_ridge, :west, at(20, 37))
+  var running = patrol_sent(:silent_ridge, :west, at(20, 37))
   running.run_until(at(21, 0))
   expect (running.patrol.place, running.patrol.motion) == (Gauge.kalu.post, Motion.parked)
   expect silent_since(running, :kalu) == "20:20"
@@ -148,20 +141,12 @@ test "on night 109, the patrol's readings let a bus be sent to Pinnagolla" {
   expect latest(blind, :pinnagolla) == "21:09"
   expect offers.preview(blind, :two, :pinnagolla, :school) fails Refusal.no_safe_route
 
-  var running = sent(:numbered(109), :lower, at(19, 20))
+  var running = patrol_sent(:numbered(109), :lower, at(19, 20))
   running.run_until(at(21, 10))
   expect running.patrol.visits[0].minute == at(19, 30) and latest(running, :pinnagolla) == "23:04"
   trip = offers.preview(running, :two, :pinnagolla, :school)
   expect trip.load.people == 32 and trip.pickup?.boards == at(21, 50)
   expect (trip.delivery.departs, trip.delivery.arrives) == (at(22, 12), at(22, 33))
-}
-
-// Now and then, this sends the patrol somewhere or calls it back, whether or not that's wise.
-pub fn order_at_random(edit running: Drill, edit rng: random.Rng) {
-  if rng.below(25) != 0 { return }
-  gauge = Gauge.all.get(rng.below(Gauge.all.size + 1))
-  order: orders.Order = if gauge is some(it) { :send_patrol(it) } else { :call_back_patrol }
-  running.give(order) catch _ { return }
 }
 
 test "the console knows a gauge's rain just up to its last report or reading" (seed: Seed) {
@@ -171,7 +156,7 @@ test "the console knows a gauge's rain just up to its last report or reading" (s
   script = running.night.script()
   real = Weather(script)
   while not running.is_over() {
-    order_at_random(edit running, edit rng)
+    order_patrol_at_random(edit running, edit rng)
     running.tick()
     (now, jeep) = (running.now, copy running.patrol)
     if now % 10 != 0 { continue }

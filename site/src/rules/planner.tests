@@ -1,5 +1,6 @@
 import ./district { Shelter }
 import ./nights { Night, Seed }
+import ./playing { send }
 import ./register { Tally }
 import ./routes
 
@@ -96,10 +97,8 @@ fn make(edit running: Drill, move: Move) {
       return
     }
     :send(bus, village, shelter) => {
-      trip = offers.preview(running, bus, village, shelter) catch _ { return }
-      if running.is_over() { return }
-      running.give(orders.for_trip(trip))
-      expect running.vehicle(bus).trip() == trip
+      _ = offers.preview(running, bus, village, shelter) catch _ { return }
+      if not running.is_over() { send(edit running, bus, village, shelter) }
       return
     }
     :leave_early(shelter, choice) => {

@@ -1,7 +1,6 @@
 import ./nights
-import ./offers
-import ./orders
 import ./planner
+import ./playing { send, trip_of }
 
 fn at_dawn(take running: Drill) -> Review {
   running.run_until(clock.dawn)
@@ -39,8 +38,8 @@ test "a warning is too late from the minute that the village couldn't gather and
 
 test "people who were moved from a village that stayed open don't count as rescued" {
   var running = Drill(:long_rain)
-  trip = offers.preview(running, :one, :dolatenna, :temple)
-  running.give(orders.for_trip(trip))
+  send(edit running, :one, :dolatenna, :temple)
+  trip = trip_of(running, :one)
   found = at_dawn(running)
   expect finding_for(found, :dolatenna).verdict == :not_needed
   expect found.score().rescued == 0 and found.people(:sheltered) == trip.load.people

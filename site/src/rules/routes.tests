@@ -1,5 +1,7 @@
+import ./playing { closing }
+
 fn roads_to(place: Place, departs: Minute, closings: [(Road, Minute)]) -> List<Road>? {
-  found = quickest(:dolatenna, departs, Closings { times: Map.of(closings, pair => pair) })
+  found = quickest(:dolatenna, departs, closing(closings))
   (try found.get(place)).legs.map(leg => leg.road)
 }
 

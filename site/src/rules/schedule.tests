@@ -1,5 +1,4 @@
-import ./offers
-import ./orders
+import ./playing { send, trip_of }
 import ./vehicles { Activity }
 
 fn spans(running: Drill) -> List<(Activity, Int, Int)> {
@@ -15,7 +14,7 @@ const first_trip = [
 
 fn sent_at_dusk() -> Drill {
   var running = Drill(:long_rain)
-  running.give(orders.for_trip(offers.preview(running, :one, :ihalakele, :temple)))
+  send(edit running, :one, :ihalakele, :temple)
   running
 }
 
@@ -37,7 +36,7 @@ test "a reroute during boarding leaves no gap" {
 test "a bus that's sent out again as it arrives is shown unloading, and not still on the road" {
   var running = sent_at_dusk()
   running.run_until(114)
-  running.give(orders.for_trip(offers.preview(running, :one, :dolatenna, :temple)))
+  send(edit running, :one, :dolatenna, :temple)
   expect spans(running)[..6]
     == first_trip[..] + [(Activity.unloading, 114, 119), (:fetching, 119, 133)]
 }
@@ -51,8 +50,8 @@ test "whenever a bus is given an order, the timeline shows just what it then goe
     running.tick()
   }
 
-  trip = offers.preview(running, :one, :wetakeiya, :factory)
-  running.give(orders.for_trip(trip))
+  send(edit running, :one, :wetakeiya, :factory)
+  trip = trip_of(running, :one)
   shown = spans(running)
   running.run_until(trip.delivery.arrives)
   expect shown == spans(running)

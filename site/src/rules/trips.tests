@@ -1,4 +1,5 @@
 import ./district { Road }
+import ./playing { closing }
 
 const at_temple = Start { bus: :one, place: :temple, minute: 100 }
 
@@ -8,8 +9,6 @@ const errand = Errand {
   shelter: :temple,
   load: Load { people: 21, frail: 3 },
 }
-
-fn closing(times: [(Road, Minute)]) -> Closings { Closings { times: Map.of(times, pair => pair) } }
 
 fn fetched(wanted: Errand, closings: Closings) -> Trip { fetch(at_temple, wanted, closings) }
 

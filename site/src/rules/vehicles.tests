@@ -1,3 +1,4 @@
+import ./playing { closing }
 import ./register { Load }
 import ./trips { Errand }
 
@@ -7,7 +8,7 @@ fn drive(until: Minute, road_closes: Minute = 999) -> (Vehicle, List<(Minute, Re
   var vehicle = Vehicle(:one), reports = List<(Minute, Report)>()
   errand = Errand { village: :dolatenna, ready: 20, shelter: :temple, load: Load { people: 20 } }
   vehicle.assign(trips.fetch(vehicle.start(0), errand, Closings {}))
-  closed = Closings { times: Map.of([road_closes], minute => (Road.pilgrims, minute)) }
+  closed = closing([(:pilgrims, road_closes)])
   for now in 0..until {
     if vehicle.set_off(now, closed) is some(report) { reports.push((now, report)) }
     if vehicle.catch_up(now + 1, closed) is some(report) { reports.push((now + 1, report)) }

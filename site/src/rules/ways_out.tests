@@ -1,6 +1,5 @@
 import ./district { Gauge }
-
-fn closing(times: [(Road, Minute)]) -> Closings { Closings { times: Map.of(times, pair => pair) } }
+import ./playing { closing }
 
 test "a village's last way out is the better of its roads" {
   // School hill takes 10 minutes. The low bridge takes 11, and Cardamom lane leads back uphill.
