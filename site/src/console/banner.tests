@@ -80,7 +80,7 @@ test "a bus that's rerouted while the clock runs stops it again if the new route
 
 test "the clock stops for buses that are flagged again, after driving on out of their last trouble" {
   set_time_limit(120s)
-  tab = open_played(advised_until(:numbered(3268), 230))
+  tab = open_played(advised_until(:numbered(3268), at(21, 50)))
   expect clock_text(tab) == "21:50" and tab.count(css(".trouble")) == 2
   tab.click(each("Run", "Skip ahead"))
   wait(1m)
@@ -91,7 +91,7 @@ test "the clock stops for buses that are flagged again, after driving on out of 
 }
 
 test "skipping ahead doesn't run to dawn past a bus that's flagged again" {
-  tab = open_played(advised_until(:numbered(8574), 330))
+  tab = open_played(advised_until(:numbered(8574), at(23, 30)))
   expect clock_text(tab) == "23:30"
   tab.click("Skip ahead")
   expect clock_text(tab) == "23:40"
@@ -167,7 +167,7 @@ test "the running clock stops for it too, and the banner lets it go once the bus
 
 test "the clock doesn't stop for a bus with seats to fill if the plan clears its village" {
   var played = one_called_off()
-  played.run_until(45)
+  played.run_until(at(18, 45))
   tab = open_played(played)
   tab.click("Run")
   wait(1s + 50ms)
@@ -175,7 +175,7 @@ test "the clock doesn't stop for a bus with seats to fill if the plan clears its
 }
 
 test "the clock stops if an order that's given as it runs frees people for a bus that's about to board" {
-  tab = open_played(advised_until(:numbered(44), 410))
+  tab = open_played(advised_until(:numbered(44), at(0, 50)))
   expect not banner_text(tab).contains("could take")
 
   // Bus 1's new route leaves it time for fewer of Nellimada's households.

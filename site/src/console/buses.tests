@@ -79,7 +79,7 @@ fn spare_on(tab: BrowserTab, bus: Str) -> List<Text> {
 const low_bridge = "Low bridge may close before it's through"
 
 test "a bus that's filled up or called off is still said to be on a road that may close" {
-  tab = open_played(advised_until(:numbered(826), 170))
+  tab = open_played(advised_until(:numbered(826), at(20, 50)))
   expect clock_text(tab) == "20:50" and spare_on(tab, "one") == [low_bridge]
   expect offer_on(tab, "one")
     == ["Could take 4 more", "Would leave 21:42, arrive 22:15", low_bridge]
@@ -97,7 +97,7 @@ test "a bus that's filled up or called off is still said to be on a road that ma
 }
 
 test "a bus that's rerouted is still said to be on a road that may close, until it's off it" {
-  tab = open_played(advised_until(:numbered(558), 160))
+  tab = open_played(advised_until(:numbered(558), at(20, 40)))
   expect spare_on(tab, "three")
     == ["Seven bends may close before it's through", "Cardamom lane may close before it's through"]
   tab.click("Reroute Bus 3")
@@ -128,7 +128,8 @@ test "whatever a bus on a failing road is told, its card warns of that road and 
   set_time_limit(120s)
 
   // On all but the first of these nights, a road that's ahead of the bus is in a worse way still.
-  (seed, minute, bus) = each((826, 170, Bus.one), (558, 160, Bus.three), (457, 170, Bus.two))
+  (seed, minute, bus) =
+    each((826, at(20, 50), Bus.one), (558, at(20, 40), Bus.three), (457, at(20, 50), Bus.two))
   played = advised_until(:numbered(seed), minute)
   :driving(leg) = played.vehicle(bus).motion else panic("it's on a road")
   var outcomes: List<Drill> = [played]
@@ -163,7 +164,7 @@ test "when a forecast overtakes two buses, each is rerouted in turn" {
 }
 
 test "a bus whose next trip needs what another gives up waits for that one to be called off" {
-  tab = open_played(advised_until(:numbered(474), 290))
+  tab = open_played(advised_until(:numbered(474), at(22, 50)))
   expect tab.texts(css("[data-bus=one] .remark"))
     == ["Its next order depends on what another bus gives up, so settle that first."]
   tab.click(css("[aria-label^='Call off']"))
@@ -179,7 +180,7 @@ fn could_fetch(people: Int) -> Text {
 }
 
 test "a bus that's to be called off isn't said to have no way in and out if its form has one" {
-  tab = open_played(advised_until(:numbered(1064), 310))
+  tab = open_played(advised_until(:numbered(1064), at(23, 10)))
   expect clock_text(tab) == "23:10"
   expect tab.is_visible("Call off Bus 1") and tab.is_visible("Call off Bus 3")
   expect remark_on(tab, "one") == [no_way_in] and remark_on(tab, "three") == [could_fetch(2)]
@@ -346,7 +347,7 @@ test "a bus that has yet to set out is offered those whom another has given up" 
 
 test "the offer gives its roads if they aren't the ones that the bus is to take now" {
   // The low bridge wasn't safe when Bus 1 was sent, and is the quicker way in now that it is.
-  tab = open_played(advised_until(:numbered(1), 230))
+  tab = open_played(advised_until(:numbered(1), at(21, 50)))
   expect tab.texts(css("[data-bus=one] .filling .roads"))
     == ["In by Mill lane, Low bridge", "Out by School hill"]
   tab.click("Fill up Bus 1")

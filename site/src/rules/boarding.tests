@@ -2,7 +2,7 @@ import ./census
 import ./clock { time_text }
 import ./district { Bus, Village }
 import ./drill { Drill }
-import ./playing { advised_until, early_choices, send, trip_of }
+import ./playing { advised_until, at, early_choices, send, trip_of }
 import ./register { Tally }
 import ./schedule
 
@@ -16,9 +16,12 @@ fn about_to_board(bus: Bus, village: Village) -> Drill {
 }
 
 test "a bus can leave early only while it's boarding" {
-  // It boards from minute 50 to 79.
+  // It boards from 18:50 to 19:19.
   var running = about_to_board(:one, :ihalakele)
-  for (minute, is_boarding) in [(50, false), (51, true), (78, true), (79, false), (115, false)] {
+  for (minute, is_boarding) in [
+    (at(18, 50), false), (at(18, 51), true), (at(19, 18), true), (at(19, 19), false),
+    (at(19, 55), false),
+  ] {
     running.run_until(minute)
     expect early_choices(running, :one).is_empty() != is_boarding
   }
@@ -53,11 +56,11 @@ fn times_of(running: Drill, bus: Bus) -> List<Text> {
 }
 
 test "on night 191 at 22:30, Bus 2 has to keep five households, and can't wait for eight" {
-  var running = advised_until(:numbered(191), 270)
+  var running = advised_until(:numbered(191), at(22, 30))
   expect time_text(running.vehicle(:two).boarding_began) == "22:13"
   expect running.tally() == Tally { at_home: 129, traveling: 73, sheltered: 176 }
   expect running.give(:leave_early(:two, :school, 4)) fails Refusal.cannot_keep
-  expect early_choices(running, :two)[3] == (29, 274)
+  expect early_choices(running, :two)[3] == (29, at(22, 34))
   expect running.give(:leave_early(:two, :school, 8)) fails Refusal.no_safe_route
 
   var at_once = copy running
@@ -98,7 +101,7 @@ test "a bus that has been rerouted or cut short can leave earlier still, by the 
   running.run_until(leaves + 35)
   expect running.tally() == Tally { at_home: 378 - people, sheltered: people }
   expect schedule.settled(running, :one)[2..].map(it => (it.activity, it.from, it.until))
-    == [(vehicles.Activity.boarding, 50, leaves), (:carrying, leaves, leaves + 35)]
+    == [(vehicles.Activity.boarding, at(18, 50), leaves), (:carrying, leaves, leaves + 35)]
 }
 
 test "those who are left can be fetched by another bus, with no new warning to wait for" {
@@ -118,10 +121,10 @@ test "a shelter needs room only for those who are kept" {
     send(edit running, bus, village, :temple)
   }
 
-  running.run_until(100)
+  running.run_until(at(19, 40))
   send(edit running, :three, :pinnagolla, :temple)
   send(edit running, :two, :nellimada, :school)
-  running.run_until(131)
+  running.run_until(at(20, 11))
   room = running.register.room(:temple)
   offered = early_departures(running.vehicle(:two), running.now).map(it => it.load)
   expect offered.any(load => load.people <= room) and offered.any(load => load.people > room)

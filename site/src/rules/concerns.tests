@@ -40,7 +40,7 @@ test "a bus that comes to a halt with an order to be given is always a new conce
     var running = Drill(:numbered(seed)), before = List<Concern>(), moving = List<Bus>()
 
     // A late start puts the buses on the roads as they begin to close.
-    running.run_until(180)
+    running.run_until(at(21, 0))
     while not running.is_over() {
       if running.has_news() {
         plan = Plan(running)
@@ -71,19 +71,19 @@ test "a bus that comes to a halt with an order to be given is always a new conce
 
 test "a village that the plan can't clear is a concern only until it's cut off" {
   var running = Drill(:cloudburst)
-  running.run_until(190)
+  running.run_until(at(21, 10))
   expect now_open(running).has(:falling_short(:mihingala))
-  running.run_until(300)
+  running.run_until(at(23, 0))
   expect running.cut_off.has(:mihingala) and not now_open(running).has(:falling_short(:mihingala))
 }
 
 test "an empty bus with no safe way in and out is called off, and isn't said to have people aboard" {
   var running = Drill(:cloudburst)
-  running.run_until(150)
+  running.run_until(at(20, 30))
   send(edit running, :one, :mihingala, :temple)
 
   // By then even a small load couldn't board before Mihingala's last departure.
-  running.run_until(190)
+  running.run_until(at(21, 10))
   expect running.vehicle(:one).duty is :fetching(_)
   expect Plan(running).advice_for(:one) == orders.Order.call_off(:one)
   expect now_open(running)[0] == :in_trouble(:one)
@@ -126,7 +126,7 @@ test "a bus is said to have to leave early just when it does, and from the first
   var at_reports = 0, between_reports = 0
   for seed in 1..=30 {
     // This coordinator starts late, and then never changes a trip.
-    var running = drill.replay(:numbered(seed), [], 160 + seed % 4 * 20)
+    var running = drill.replay(:numbered(seed), [], at(20, 40) + seed % 4 * 20)
     for bus in Bus.all {
       village = Village.all[(seed + 2 * Int(bus)) % Village.all.size]
       _ = offers.preview(running, bus, village, :school) catch _ { continue }
@@ -134,7 +134,7 @@ test "a bus is said to have to leave early just when it does, and from the first
     }
 
     var before = List<Bus>()
-    while running.now < 320 {
+    while running.now < at(23, 20) {
       running.tick()
       ways = Bus.all.filter_map(bus => only_way(running, bus).map(way => (bus, way)))
       said = now_open(running).filter_map(it => match it {
@@ -158,8 +158,9 @@ test "a bus is said to have to leave early just when it does, and from the first
 
 test "a bus that could be filled up is no concern if the plan clears its village" {
   var running = one_called_off()
-  running.run_until(50)
-  expect filling.offer(running, :two)?.more == 16 and running.vehicle(:two).is_about_to_board(50)
+  running.run_until(at(18, 50))
+  expect filling.offer(running, :two)?.more == 16
+  expect running.vehicle(:two).is_about_to_board(running.now)
   expect not now_open(running).any(it => it is :can_fill_up(_, _, _))
 }
 
@@ -167,8 +168,8 @@ test "a bus is said to have seats to fill just as it's to board where the plan l
   set_time_limit(120s)
   var between_reports = 0, way_open = 0, cleared = 0
   for seed in 1..=6 {
-    var running = drill.replay(:numbered(seed), [], 100 + seed * 30), rng = random.new(seed)
-    while running.now < 400 {
+    var running = drill.replay(:numbered(seed), [], at(19, 40) + seed * 30), rng = random.new(seed)
+    while running.now < at(0, 40) {
       leave_seats_empty(edit running, edit rng)
       var next = copy running, expected = List<Concern>()
       next.tick()
@@ -288,8 +289,8 @@ test "whatever the patrol is told, its trouble is flagged as it begins, and a ca
   seed: nights.Seed,
 ) {
   set_time_limit(120s)
-  var running = drill.replay(:numbered(seed), [], 150), rng = random.new(seed)
-  while running.now < 480 {
+  var running = drill.replay(:numbered(seed), [], at(20, 30)), rng = random.new(seed)
+  while running.now < at(2, 0) {
     order_patrol_at_random(edit running, edit rng)
     was_flagged = running.patrol_trouble() is not none
     running.tick()

@@ -1,4 +1,4 @@
-import ./playing { trip_of }
+import ./playing { at, trip_of }
 import ./routes
 
 // Orders the next full load from a village.
@@ -11,9 +11,9 @@ test "a bus that's sent warns the village, waits for it to gather, and brings it
   drill.give(fetch_order(drill, :one, :dolatenna, :temple))
   trip = trip_of(drill, :one)
   people = trip.load.people
-  expect drill.warnings.get(:dolatenna) == 0 and trip.pickup?.boards == 35
+  expect drill.warnings.get(:dolatenna) == 0 and trip.pickup?.boards == at(18, 35)
 
-  drill.run_until(35)
+  drill.run_until(at(18, 35))
   expect drill.tally() == Tally { at_home: 378 }
   drill.run_until(trip.delivery.arrives - 1)
   expect drill.tally() == Tally { at_home: 378 - people, traveling: people }
@@ -25,9 +25,9 @@ test "an early warning saves the bus its wait" {
   var drill = Drill(:long_rain)
   drill.give(:warn(:dolatenna))
   expect drill.give(:warn(:dolatenna)) fails Refusal.already_warned
-  drill.run_until(30)
+  drill.run_until(at(18, 30))
   drill.give(fetch_order(drill, :one, :dolatenna, :temple))
-  expect trip_of(drill, :one).pickup?.boards == 44 and drill.warnings.get(:dolatenna) == 0
+  expect trip_of(drill, :one).pickup?.boards == at(18, 44) and drill.warnings.get(:dolatenna) == 0
 }
 
 test "two buses can't be sent for the same people, until the first is called off" {
@@ -44,7 +44,7 @@ test "a loaded bus can be diverted, but not called off or sent for others" {
   var drill = Drill(:long_rain)
   drill.give(fetch_order(drill, :one, :dolatenna, :temple))
   expect drill.give(:divert(:one, :school)) fails Refusal.no_riders
-  drill.run_until(40)
+  drill.run_until(at(18, 40))
   expect drill.give(:call_off(:one)) fails Refusal.no_errand
   expect drill.give(fetch_order(drill, :one, :mihingala, :temple)) fails Refusal.has_riders
 
@@ -57,17 +57,17 @@ test "a loaded bus can be diverted, but not called off or sent for others" {
 
 test "a village that's cut off is noted once, and no bus can be sent there" {
   var drill = Drill(:cloudburst)
-  drill.run_until(400)
+  drill.run_until(at(0, 40))
   expect drill.journal.notes.count(note => note.event == Event.cut_off(:mihingala, 48)) == 1
   expect drill.give(fetch_order(drill, :two, :mihingala, :school)) fails Refusal.no_safe_route
 }
 
 test "no bus is sent on a trip that ends after dawn, but a loaded one can be rerouted that late" {
   var drill = Drill(:long_rain)
-  drill.run_until(660)
+  drill.run_until(at(5, 0))
   expect drill.give(fetch_order(drill, :two, :nellimada, :school)) fails Refusal.after_dawn
   drill.give(:fetch(:two, :nellimada, :school, drill.register.next_load(:nellimada, 27).households))
-  drill.run_until(700)
+  drill.run_until(at(5, 40))
   drill.give(:divert(:two, :temple))
   expect clock.time_text(trip_of(drill, :two).delivery.arrives) == "06:18"
 }
@@ -83,13 +83,13 @@ test "the real weather is hidden until dawn, when the orders end" {
 
 test "two roads that close in the same minute are both reported in that minute" {
   var drill = Drill(:numbered(54))
-  drill.run_until(232)
+  drill.run_until(at(21, 52))
   expect not [Road.cutting, :bends].any(road => drill.forecast.closed.times.has(road))
   drill.tick()
   expect clock.time_text(drill.now) == "21:53" and drill.has_news()
   for road in [Road.cutting, :bends] {
-    expect drill.forecast.closed.times.get(road) == 233
-    expect drill.journal.notes.has(journal.Note { minute: 233, event: :closed(road) })
+    expect drill.forecast.closed.times.get(road) == at(21, 53)
+    expect drill.journal.notes.has(journal.Note { minute: at(21, 53), event: :closed(road) })
   }
 }
 
@@ -137,19 +137,19 @@ fn is_joined(village: Village, real: routes.Closings, minute: Minute) -> Bool {
 
 test "a loaded bus that's backing out begins its new route only once it has got back" {
   var drill = Drill(:numbered(6))
-  drill.run_until(175)
+  drill.run_until(at(20, 55))
   drill.give(fetch_order(drill, :one, :dolatenna, :temple))
 
   // The pilgrims' road closes 8 minutes after the bus has left Dolatenna by it.
-  drill.run_until(240)
-  expect drill.vehicle(:one).motion is :backing(leg) and leg.enters == 232
-  drill.run_until(243)
+  drill.run_until(at(22, 0))
+  expect drill.vehicle(:one).motion is :backing(leg) and leg.enters == at(21, 52)
+  drill.run_until(at(22, 3))
   drill.give(:divert(:one, :temple))
   route = trip_of(drill, :one).delivery
-  expect (route.from, route.departs) == (district.Place.dolatenna, 248)
+  expect (route.from, route.departs) == (district.Place.dolatenna, at(22, 8))
 
   // It's 15 minutes over the iron bridge, and 10 along the valley.
-  drill.run_until(272)
+  drill.run_until(at(22, 32))
   expect drill.tally().sheltered == 0
   drill.tick()
   expect drill.tally() == Tally { at_home: 378 - 32, sheltered: 32 }
@@ -170,7 +170,7 @@ test "a bus that's rerouted to the shelter that it's passing is free again when 
 test "there's news in every minute that changes the forecast or ends a bus's trip" {
   set_time_limit(120s)
   var stopped_short = 0
-  for sent_at in 100..200 by 10 {
+  for sent_at in at(19, 40)..at(21, 20) by 10 {
     var drill = Drill(:cloudburst)
     drill.run_until(sent_at)
     for (bus, village) in [
@@ -181,7 +181,7 @@ test "there's news in every minute that changes the forecast or ends a bus's tri
       drill.give(fetch_order(drill, bus, village, :school)) catch _ { continue }
     }
 
-    while drill.now < 400 {
+    while drill.now < at(0, 40) {
       before = situation(drill)
       drill.tick()
       expect drill.has_news() or situation(drill) == before
@@ -199,10 +199,10 @@ fn situation(drill: Drill) -> (routes.Closings, List<Bool>) {
 
 test "a replay that stops at a minute has that minute's orders, and no later ones" {
   given = [
-    Given { minute: 10, order: :warn(:dolatenna) },
-    Given { minute: 11, order: :warn(:nellimada) },
+    Given { minute: at(18, 10), order: :warn(:dolatenna) },
+    Given { minute: at(18, 11), order: :warn(:nellimada) },
   ]
-  for (until, count) in [(9, 0), (10, 1), (11, 2), (40, 2)] {
+  for (until, count) in [(at(18, 9), 0), (at(18, 10), 1), (at(18, 11), 2), (at(18, 40), 2)] {
     again = replay(:long_rain, given, until)
     expect again.now == until and again.orders == given[..count]
   }
@@ -213,14 +213,14 @@ test "the log says what was ordered, which gauges fell silent, and who was cut o
   drill.give(fetch_order(drill, :one, :wetakeiya, :temple))
   drill.give(:call_off(:one))
   drill.give(fetch_order(drill, :three, :wetakeiya, :factory))
-  drill.run_until(40)
+  drill.run_until(at(18, 40))
   drill.give(:divert(:three, :school))
   drill.run_until(dawn)
   lines = drill.journal.notes
     .filter(note => note.event is not :closed(_))
     .map(note => "{clock.time_text(note.minute)} {note.event.text()}")
 
-  // Bus 3 takes 24 of Wetakeiya's 46, and the Hulan gauge is down from minute 130 to 260.
+  // Bus 3 takes 24 of Wetakeiya's 46, and the Hulan gauge is down from 20:10 to 22:20.
   expect lines == [
     "18:00 Wetakeiya is warned to gather.",
     "18:00 Bus 1 is sent to take 31 from Wetakeiya to Temple hall.",

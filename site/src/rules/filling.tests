@@ -56,7 +56,7 @@ test "those who are added to a boarding bus are traveling at once, even after it
   running.give(:fill_up(:one))
   expect outline(trip_of(running, :one)) == full_bus and running.tally() == filled
   shown = schedule.settled(running, :one)
-  running.run_until(372)
+  running.run_until(at(0, 12))
   expect schedule.settled(running, :one) == shown and rescued(running) == (256, 280)
 }
 
@@ -81,11 +81,13 @@ test "the new households board last, though they're frail, and so are the first 
   var running = one_called_off()
   first = running.register.load(:two)
   running.give(:fill_up(:two))
-  running.run_until(51)
+  running.run_until(at(18, 51))
 
   // Households of 4, 5 and 6, then of 6, 3, 3 and 2 who each have someone frail, and then a couple.
-  expect early_choices(running, :two)
-    == [(4, 52), (9, 55), (15, 58), (21, 63), (24, 66), (27, 70), (29, 73)]
+  expect early_choices(running, :two) == [
+    (4, at(18, 52)), (9, at(18, 55)), (15, at(18, 58)), (21, at(19, 3)), (24, at(19, 6)),
+    (27, at(19, 10)), (29, at(19, 13)),
+  ]
   running.give(:leave_early(:two, :temple, 3))
   expect running.register.load(:two) == first
 }
@@ -170,7 +172,7 @@ test "filling up does what the model and the offer say, and leaves nobody to add
   set_time_limit(120s)
   var boarding = 0, short_of_time = 0, out_of_order = 0
   for seed in 1..=24 {
-    var running = drill.replay(:numbered(seed), [], 120 + seed * 20), rng = random.new(seed)
+    var running = drill.replay(:numbered(seed), [], at(20, 0) + seed * 20), rng = random.new(seed)
     while not running.is_over() {
       leave_seats_empty(edit running, edit rng)
       for bus in Bus.all {

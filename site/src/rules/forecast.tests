@@ -1,7 +1,7 @@
 import ./clock { time_text }
 import ./district { Road }
 import ./nights { Night, Seed }
-import ./playing { closing }
+import ./playing { at, closing }
 import ./weather { Weather }
 
 // It's an hour after dusk, and 30 mm an hour has fallen on every gauge but the west one.
@@ -65,10 +65,9 @@ test "by dawn, the forecast agrees with what happened on every gauge that report
 test "Low bridge is still forecast to close once Hulan Oya has fallen silent on night 242" {
   real = Weather(Night.numbered(242).script())
 
-  // These are the rounds of reports from 21:50 to 22:30.
-  for now in 230..=270 by 10 {
+  for now in at(21, 50)..=at(22, 30) by 10 {
     found = Forecast(real.reports(now))
-    expect found.reading(:hulan).is_silent == (now > 230)
+    expect found.reading(:hulan).is_silent == (now > at(21, 50))
     expect found.closings.times.get(:low_bridge).map(time_text) == "22:43"
   }
 
@@ -78,8 +77,7 @@ test "Low bridge is still forecast to close once Hulan Oya has fallen silent on 
 test "Wetakeiya's last departure isn't put off by the Tea estate's silence on night 69" {
   real = Weather(Night.numbered(69).script())
 
-  // These are the rounds of reports from 22:00 to 22:30.
-  expect [240, 250, 260, 270].map(
+  expect [at(22, 0), at(22, 10), at(22, 20), at(22, 30)].map(
     now => time_text(Forecast(real.reports(now)).way_out(:wetakeiya).latest)
   ) == ["23:08", "23:08", "23:08", "23:05"]
 }

@@ -1,4 +1,4 @@
-import ./playing { send, trip_of }
+import ./playing { at, send, trip_of }
 import ./routes
 
 test "a load is cut down to the places that a shelter has left" {
@@ -6,7 +6,7 @@ test "a load is cut down to the places that a shelter has left" {
   send(edit running, :one, :kurinjimalai, :temple)
   send(edit running, :two, :pinnagolla, :temple)
   send(edit running, :three, :dolatenna, :temple)
-  running.run_until(200)
+  running.run_until(at(21, 20))
   room = running.register.room(:temple)
   expect room < 10
   send(edit running, :two, :nellimada, :temple)
@@ -49,13 +49,13 @@ test "a load is cut down for dawn no more than it must be, and dawn is blamed on
   // At 04:20 its last departure is 05:45, which is too late to be in by dawn.
   var running = Drill(:numbered(19))
   running.give(:warn(:kurinjimalai))
-  running.run_until(620)
-  start = Start { bus: :one, place: :kurinjimalai, minute: each(650..=720) }
+  running.run_until(at(4, 20))
+  start = Start { bus: :one, place: :kurinjimalai, minute: each(at(4, 50)..=at(6, 0)) }
   safe = List
     .filled_by(33, space => running.register.next_load(:kurinjimalai, space))
     .filter(load => load.people > 0 and arrival(running, start, load) is not none)
   most = safe
-    .filter(load => arrival(running, start, load) is some(minute) and minute <= 720)
+    .filter(load => arrival(running, start, load) is some(minute) and minute <= at(6, 0))
     .map(load => load.people)
     .max()
 

@@ -44,10 +44,10 @@ test "the patrol backs out of a road that closes under it, and a new route begin
 
 test "the patrol finishes its road before it takes a new order" {
   // School hill takes 10 minutes each way.
-  var running = patrol_sent(:long_rain, :lower, 0)
-  running.run_until(3)
+  var running = patrol_sent(:long_rain, :lower, at(18, 0))
+  running.run_until(at(18, 3))
   running.give(:call_back_patrol)
-  running.run_until(30)
+  running.run_until(at(18, 30))
   expect patrol_log(running).last() == "18:20 The patrol reaches Central school."
 }
 

@@ -1,6 +1,6 @@
 import ./district { Shelter }
 import ./nights { Night, Seed }
-import ./playing { send }
+import ./playing { at, send }
 import ./register { Tally }
 import ./routes
 
@@ -47,7 +47,7 @@ test "the console alone gets everyone out in the long rain" {
 }
 
 test "at 04:20 on night 19, the plan has only trips that end by dawn" {
-  plan = Plan(drill.replay(:numbered(19), [], 620))
+  plan = Plan(drill.replay(:numbered(19), [], at(4, 20)))
   expect not plan.trips.is_empty() and plan.trips.all(trip => trip.delivery.arrives <= clock.dawn)
 }
 

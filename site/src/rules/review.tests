@@ -1,6 +1,6 @@
 import ./nights
 import ./planner
-import ./playing { send, trip_of }
+import ./playing { at, send, trip_of }
 
 fn at_dawn(take running: Drill) -> Review {
   running.run_until(clock.dawn)
@@ -30,8 +30,8 @@ test "a team that does nothing leaves four villages cut off in the long rain" {
 
 test "a warning is too late from the minute that the village couldn't gather and fill a bus" {
   load = Register(census.households).next_load(:wetakeiya, 32)
-  deadline = 500 - 35 - (load.people + 1) / 2 - 2 * load.frail
-  expect warned_at(deadline).way_out.latest == 500
+  deadline = at(2, 20) - 35 - (load.people + 1) / 2 - 2 * load.frail
+  expect warned_at(deadline).way_out.latest == at(2, 20)
   expect warned_at(deadline).verdict == :warned_in_time
   expect warned_at(deadline + 1).verdict == :warned_late(1)
 }
