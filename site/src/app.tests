@@ -1,5 +1,6 @@
 import test_tabs { css, role }
 import ./driving { head_count, open_console, open_ridge_patrolled, skip_to_dawn }
+import ./rules/playing { at }
 
 with test_tabs
 
@@ -26,7 +27,7 @@ test "the console and the review fit a phone" {
 
 test "the patrol's card, form and lane fit a phone" {
   set_time_limit(120s)
-  tab = open_ridge_patrolled(260)
+  tab = open_ridge_patrolled(at(22, 20))
   tab.resize(390, 800)
   expect tab.is_visible("Call back the patrol") and tab.is_visible(css(".lane.patrol"))
   expect not tab.overflows_horizontally(css("html, .banner, [data-patrol]"))

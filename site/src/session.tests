@@ -1,6 +1,7 @@
 import random
-import test_tabs { BrowserTab, css, open_blank_tab, open_tab, wait }
-import ./driving { clock_text, follow_until, head_count, open_console, open_saved }
+import test_tabs { BrowserTab, css, open_tab, wait }
+import ./driving { clock_text, follow_until, head_count, open_console, open_saved, save_at }
+import ./rules/clock { dawn }
 
 with test_tabs
 
@@ -84,7 +85,7 @@ test "if the clock is started in two tabs, it runs in just one, and the orders o
 test "a form that was open when another tab reached dawn doesn't come back in the next drill" {
   tab = open_console()
   tab.click("Give Bus 1 an order")
-  tab.store(:local, "drill", `{"now":720}`)
+  tab.store(:local, "drill", save_at(:long_rain, dawn))
   for button in ["Try this night again", "Try again"] { tab.click(button) }
   expect clock_text(tab) == "18:00" and tab.count(css("dialog")) == 0
 }
@@ -147,9 +148,17 @@ test "a save from before buses could be filled up opens as it did" {
     == ["Arrives 19:46", "Arrives 19:55", "Boards 18:45–19:05, arrives 19:41"]
 }
 
+test "a save may leave out its night, its time or its orders" {
+  (saved, title, time) = each(
+    (`{"night":{"numbered":14}}`, "Night 14", "18:00"),
+    (`{"night":"cloudburst","now":140}`, "Cloudburst", "20:20"),
+    (`{"now":720}`, "The long rain", "06:00"),
+  )
+  tab = open_saved(saved)
+  expect tab.is_visible("Drill: {title}") and clock_text(tab) == time
+}
+
 test "a save that can't be read gives a fresh briefing" {
-  tab = open_blank_tab()
-  tab.store(:local, "drill", "rain")
-  tab.visit("/")
+  tab = open_saved("rain")
   expect tab.is_visible("Begin the drill") and clock_text(tab) == "18:00"
 }

@@ -1,6 +1,7 @@
 import test_tabs { BrowserTab, css, role }
-import ../driving { open_console, open_saved, run_for }
+import ../driving { open_at, open_console, run_for }
 import ../rules/district { Road }
+import ../rules/playing { at }
 
 with test_tabs
 
@@ -17,7 +18,7 @@ test "the keyboard can find where a road is, and what closes it" {
 }
 
 test "a limit that's to be reached at exactly 06:00 is forecast to close its road then" {
-  tab = open_saved(`{"night":{"numbered":96}}`)
+  tab = open_at(:numbered(96), at(18, 0))
   tab.click(role(:tab, "Roads"))
   expect tab.texts(css(".roads-table [data-road=bends]")) == ["Forecast to close at 06:00"]
 }

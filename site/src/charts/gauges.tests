@@ -1,5 +1,6 @@
 import test_tabs { BrowserTab, css }
 import ../driving { open_console, open_ridge_patrolled, run_for }
+import ../rules/playing { at }
 
 with test_tabs
 
@@ -35,7 +36,7 @@ test "a silent gauge's chart tells what was reported from what's assumed" {
 }
 
 test "a gauge that's down isn't a guess while the patrol reads it, and is again once it has left" {
-  tab = open_ridge_patrolled(110)
+  tab = open_ridge_patrolled(at(19, 50))
   tab.click("Gauges")
   caption = css("[data-gauge=west] figcaption span")
   expect tab.texts(caption)[0].starts_with("≈") and tab.texts(caption)[1] == "silent since 19:10"

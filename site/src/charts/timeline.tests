@@ -1,5 +1,6 @@
 import test_tabs { BrowserTab, css }
 import ../driving { open_console, open_patrolled, open_ridge_patrolled, run_for }
+import ../rules/playing { at }
 
 with test_tabs
 
@@ -40,7 +41,7 @@ fn patrol_bars(tab: BrowserTab) -> List<Text> {
 }
 
 test "the patrol's lane has its drives, and its stay until it's called back" {
-  tab = open_ridge_patrolled(80)
+  tab = open_ridge_patrolled(at(19, 20))
   expect patrol_bars(tab) == ["Driving, 19:20–19:52", "At the post for West ridge, 19:52–06:00"]
   expect tab.texts(css(".lane.patrol .whence")) == ["West ridge"]
   run_for(tab, 180)
@@ -50,7 +51,7 @@ test "the patrol's lane has its drives, and its stay until it's called back" {
 }
 
 test "the patrol's lane and the log show where a road stopped it" {
-  tab = open_patrolled(`"silent_ridge"`, "west", 240, 270)
+  tab = open_patrolled(:silent_ridge, :west, at(22, 0), at(22, 30))
   expect patrol_bars(tab) == ["Driving, 22:00–22:18", "Stopped, 22:18–22:30"]
   tab.click("Log")
   expect tab.texts(css(".log .bad"))

@@ -1,7 +1,7 @@
-import test_tabs { css, open_blank_tab, role, wait }
+import test_tabs { css, role, wait }
 import ../driving {
-  banner_text, clock_text, follow_to, follow_until, follow_until_dawn, head_count, open_console,
-  open_played, open_saved, skip_to_dawn,
+  banner_text, clock_text, follow_to, follow_until, follow_until_dawn, head_count, open_at,
+  open_console, open_played, skip_to_dawn,
 }
 import ../rules/playing { advised_until, at, one_called_off }
 
@@ -40,9 +40,7 @@ test "skipping ahead stops where the clock would have" {
 }
 
 test "the clock stops as soon as a bus that finds its next road closed is free again" {
-  tab = open_blank_tab()
-  tab.store(:local, "drill", `{"night":"cloudburst","now":140}`)
-  tab.visit("/")
+  tab = open_at(:cloudburst, at(20, 20))
   tab.click("Send a bus to Kurinjimalai")
   tab.click("Give the order")
   while clock_text(tab) < "20:53" { tab.click("Skip ahead") }
@@ -52,9 +50,7 @@ test "the clock stops as soon as a bus that finds its next road closed is free a
 }
 
 test "the clock stops when a loaded bus is really stopped, though it was flagged before" {
-  tab = open_blank_tab()
-  tab.store(:local, "drill", `{"night":{"numbered":3},"now":140}`)
-  tab.visit("/")
+  tab = open_at(:numbered(3), at(20, 20))
   tab.click("Send a bus to Mihingala")
   tab.click("Give the order")
 
@@ -67,9 +63,7 @@ test "the clock stops when a loaded bus is really stopped, though it was flagged
 
 test "a bus that's rerouted while the clock runs stops it again if the new route fails too" {
   set_time_limit(120s)
-  tab = open_blank_tab()
-  tab.store(:local, "drill", `{"night":{"numbered":14}}`)
-  tab.visit("/")
+  tab = open_at(:numbered(14), at(18, 0))
   follow_until(tab, "safe route")
   expect clock_text(tab) == "21:50"
   tab.click("Run")
@@ -117,7 +111,7 @@ test "the clock stops for a bus whose only safe way is to leave early, which the
 }
 
 test "the clock stops as soon as a bus that was left on a failing trip begins to board" {
-  tab = open_saved(`{"night":{"numbered":5},"now":220}`)
+  tab = open_at(:numbered(5), at(21, 40))
   tab.click("Send a bus to Kurinjimalai")
   for choice in ["Temple hall", "Give the order"] { tab.click(choice) }
   while clock_text(tab) < "22:45" { tab.click("Skip ahead") }
@@ -127,7 +121,7 @@ test "the clock stops as soon as a bus that was left on a failing trip begins to
 
 test "a boarding bus whose village's last departure has passed still has no safe way" {
   set_time_limit(120s)
-  tab = open_saved(`{"night":{"numbered":1}}`)
+  tab = open_at(:numbered(1), at(18, 0))
   follow_to(tab, "01:50")
   expect tab.texts(css("li[data-village=nellimada] .latest")) == ["01:47"]
   expect banner_text(tab).contains("There's no safe way to a shelter for the people on Bus 3.")
@@ -146,7 +140,7 @@ const empty_seats = "Bus 1 could take 26 more from Dolatenna."
 
 test "the clock stops as a bus with seats to fill is to board, and the advice doesn't fill it" {
   set_time_limit(120s)
-  tab = open_saved(`{"night":{"numbered":119}}`)
+  tab = open_at(:numbered(119), at(18, 0))
   follow_until(tab, "26 more")
   expect clock_text(tab) == "23:36" and banner_text(tab) == empty_seats
   tab.press("a")

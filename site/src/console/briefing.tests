@@ -1,5 +1,6 @@
 import test_tabs { css, open_tab, role }
-import ../driving { clock_text, open_console, open_saved, run_for }
+import ../driving { clock_text, open_at, open_console, run_for }
+import ../rules/clock { dawn }
 
 with test_tabs
 
@@ -41,7 +42,7 @@ test "a new drill says that it ends the present one, which goes on if that's can
 }
 
 test "a new drill says that it replaces a finished night, which stays if that's canceled" {
-  tab = open_saved(`{"now":720}`)
+  tab = open_at(:long_rain, dawn)
   tab.click("New drill")
   expect tab.texts(css("dialog .remark"))
     == ["This replaces the finished night, and its review is lost."]

@@ -1,7 +1,7 @@
-import test_tabs { BrowserTab, css, open_blank_tab, role }
+import test_tabs { BrowserTab, css, role }
 import ../driving {
-  banner_text, clock_text, follow_until, head_count, open_console, open_patrolled, open_played,
-  open_ridge_patrolled, patrol_card, run_for, skip_to,
+  banner_text, clock_text, coverage, follow_until, head_count, open_at, open_console,
+  open_patrolled, open_played, open_ridge_patrolled, patrol_card, run_for, skip_to,
 }
 import ../rules/district { Shelter, Village }
 import ../rules/drill { Drill }
@@ -235,9 +235,7 @@ test "each time that a bus is to be called off, its card says just what its form
 }
 
 test "a bus with not one minute to spare is shown to be in trouble" {
-  tab = open_blank_tab()
-  tab.store(:local, "drill", `{"night":"cloudburst","now":131}`)
-  tab.visit("/")
+  tab = open_at(:cloudburst, at(20, 11))
   tab.click("Send a bus to Mihingala")
   tab.click("Give the order")
   run_for(tab, 28)
@@ -309,8 +307,7 @@ test "a boarding bus can be filled up, told to leave early and filled up again, 
 
 test "there's an offer if one more household would fit, and none once a bus has taken it" {
   tab = open_played(advised_through(:silent_ridge, at(22, 30)))
-  left = css("li[data-village=dolatenna] .coverage")
-  expect clock_text(tab) == "22:30" and tab.texts(left) == ["The plan leaves 48"]
+  expect clock_text(tab) == "22:30" and coverage(tab, "dolatenna") == ["The plan leaves 48"]
   for bus in ["one", "two"] {
     expect tab.texts(css("[data-bus={bus}] .who"))[0].starts_with("4 from Dolatenna")
     expect offer_on(tab, bus) == [
@@ -323,7 +320,7 @@ test "there's an offer if one more household would fit, and none once a bus has 
   tab.click("Fill up Bus 1")
   for _ in 0..2 {
     expect first_bus(tab)[1].starts_with("6 from Dolatenna")
-      and tab.texts(left) == ["The plan leaves 46"]
+      and coverage(tab, "dolatenna") == ["The plan leaves 46"]
     expect not tab.is_visible("Fill up Bus 1") and not tab.is_visible("Fill up Bus 2")
     tab.reload()
   }
@@ -356,7 +353,7 @@ test "the offer gives its roads if they aren't the ones that the bus is to take 
 
 test "the patrol's card follows it to its post, and back when the console advises that" {
   set_time_limit(120s)
-  tab = open_ridge_patrolled(90)
+  tab = open_ridge_patrolled(at(19, 30))
   expect patrol_card(tab) == [
     "On Iron bridge",
     "To Bo tree, to read West ridge",
@@ -386,7 +383,7 @@ test "the patrol's card follows it to its post, and back when the console advise
 }
 
 test "the clock stops when Iron bridge closes under the patrol, and the advice calls it back" {
-  tab = open_patrolled(`"silent_ridge"`, "west", 240, 240)
+  tab = open_patrolled(:silent_ridge, :west, at(22, 0), at(22, 0))
   skip_to(tab, "22:18")
   why = "The patrol is stopped by the closure of Iron bridge."
   expect banner_text(tab).starts_with(why)
@@ -397,14 +394,14 @@ test "the clock stops when Iron bridge closes under the patrol, and the advice c
 }
 
 test "a patrol that's stopped at a shelter has its card say so, and leaves the banner" {
-  tab = open_patrolled(`"silent_ridge"`, "kalu", 263, 300)
+  tab = open_patrolled(:silent_ridge, :kalu, at(22, 23), at(23, 0))
   expect patrol_card(tab)
     == ["Stopped at Temple hall", "The patrol is stopped by the closure of Pilgrims' road."]
   expect not banner_text(tab).contains("patrol") and tab.count(css(".trouble")) == 0
 }
 
 test "the clock stops when a stranded patrol gets a safe way, and when its gauge is back" {
-  stranded = open_patrolled(`{"numbered":4}`, "hulan", 60, 441)
+  stranded = open_patrolled(:numbered(4), :hulan, at(19, 0), at(1, 21))
   expect banner_text(stranded).starts_with("The patrol has no safe way to a shelter.")
   stranded.click("Skip ahead")
   way = "The patrol has a safe way to a shelter again."
@@ -412,7 +409,7 @@ test "the clock stops when a stranded patrol gets a safe way, and when its gauge
   expect patrol_card(stranded).last() == way
   stranded.close()
 
-  tab = open_patrolled(`"long_rain"`, "hulan", 130, 251)
+  tab = open_patrolled(:long_rain, :hulan, at(20, 10), at(22, 11))
   tab.click("Skip ahead")
   expect clock_text(tab) == "22:20" and banner_text(tab).contains("Hulan Oya is reporting again")
 }

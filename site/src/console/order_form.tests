@@ -1,7 +1,8 @@
 import test_tabs { BrowserTab, css, role, wait }
 import ../driving {
-  clock_text, follow_to, head_count, open_console, open_saved, run_for, skip_to_dawn,
+  clock_text, follow_to, head_count, look_back_to, open_at, open_console, run_for, skip_to_dawn,
 }
+import ../rules/playing { at }
 
 with test_tabs
 
@@ -105,7 +106,7 @@ test "at each stop, a village's button opens a form for that village, or none if
 }
 
 fn ask_for_nellimada(minute: Int) -> BrowserTab {
-  tab = open_saved("\{\"now\":{minute}}")
+  tab = open_at(:long_rain, minute)
   tab.click("Send a bus to Nellimada")
   for choice in ["Bus 2", "Central school"] { tab.click(role(:radio, choice)) }
   tab
@@ -113,7 +114,7 @@ fn ask_for_nellimada(minute: Int) -> BrowserTab {
 
 test "at 05:00 a bus is offered only those whom it can bring in by dawn" {
   set_time_limit(120s)
-  tab = ask_for_nellimada(660)
+  tab = ask_for_nellimada(at(5, 0))
   expect answer(tab)[..2]
     == ["27 from Nellimada to Central school", "Boards 05:30–05:50, arrives 06:00"]
   tab.click("Give the order")
@@ -122,7 +123,7 @@ test "at 05:00 a bus is offered only those whom it can bring in by dawn" {
 }
 
 test "at 05:20 the same trip is refused because of dawn" {
-  tab = ask_for_nellimada(680)
+  tab = ask_for_nellimada(at(5, 20))
   expect answer(tab) == ["That trip wouldn't reach the shelter by dawn, at 06:00."]
     and tab.is_disabled("Give the order")
 }
@@ -163,7 +164,7 @@ test "on Cloudburst at 22:10, Bus 1 can be told to leave with eight of its ten" 
 
 test "on night 191, an early departure is kept by a reload and by looking back" {
   set_time_limit(120s)
-  tab = open_saved(`{"night":{"numbered":191}}`)
+  tab = open_at(:numbered(191), at(18, 0))
   follow_to(tab, "22:30")
   tab.click("Give Bus 2 an order")
   expect kept_choices(tab)[..2] == ["19 people", "5 households · leaves 22:30"]
@@ -182,7 +183,7 @@ test "on night 191, an early departure is kept by a reload and by looking back" 
     == ["Boarding at Pinnagolla until 22:32", "Arrives 22:53", "Would leave 22:33, arrive 22:54"]
 
   skip_to_dawn(tab)
-  tab.type("Time of night", "271")
+  look_back_to(tab, at(22, 31))
   expect tab.texts(css(".scrubber dd")) == ["135", "67", "176"]
   expect tab.count(css(".lane.bus-two [data-tip='Boarding, 22:13–22:32']")) == 1
 }

@@ -1,5 +1,8 @@
 import test_tabs { BrowserTab, css, role }
-import ../driving { banner_text, clock_text, open_console, open_saved, patrol_card }
+import ../driving { banner_text, clock_text, open_at, open_console, patrol_card, save_at }
+import ../rules/clock { dawn }
+import ../rules/nights { Night }
+import ../rules/playing { at }
 
 with test_tabs
 
@@ -35,7 +38,7 @@ test "the banner for a silent gauge offers the form, which gives each gauge's ti
 }
 
 test "the banner's form begins with the gauge that has just fallen silent" {
-  tab = open_saved(`{"night":"silent_ridge","now":149}`)
+  tab = open_at(:silent_ridge, at(20, 29))
   tab.click("Skip ahead")
   expect banner_text(tab).contains("Kalu Dola is not reporting")
   tab.click("Send the patrol")
@@ -51,22 +54,22 @@ test "the banner still offers the form when a reload has made the silence just t
 }
 
 test "a patrol's form that was open when another tab reached dawn doesn't come back" {
-  tab = open_saved(`{"night":"silent_ridge","now":79}`)
+  tab = open_at(:silent_ridge, at(19, 19))
   for button in ["Skip ahead", "Send the patrol"] { tab.click(button) }
-  tab.store(:local, "drill", `{"now":720}`)
+  tab.store(:local, "drill", save_at(:long_rain, dawn))
   for button in ["Try this night again", "Try again"] { tab.click(button) }
   expect clock_text(tab) == "18:00" and tab.count(css("dialog")) == 0
 }
 
-fn ask_for(title: Str, night: Str, minute: Int) -> BrowserTab {
-  tab = open_saved("\{\"night\":\"{night}\",\"now\":{minute}}")
+fn ask_for(title: Str, night: Night, minute: Int) -> BrowserTab {
+  tab = open_at(night, minute)
   tab.click("Give the patrol an order")
   tab.click(role(:radio, title))
   tab
 }
 
 test "the patrol can be sent if its first reading is in the last minute that it could leave" {
-  tab = ask_for("Tea estate", "cloudburst", 220)
+  tab = ask_for("Tea estate", :cloudburst, at(21, 40))
   expect shown_for(tab, "Tea estate")[2..] == ["First reading 22:20", "Latest safe departure 22:20"]
   tab.click("Give the order")
   expect patrol_card(tab)[1] == "To Wetakeiya, to read Tea estate"
@@ -74,9 +77,9 @@ test "the patrol can be sent if its first reading is in the last minute that it 
 
 test "the form says why the patrol can't be sent" {
   (title, night, minute, reason) = each(
-    ("Tea estate", "cloudburst", 230, Refusal.no_way_back),
-    ("Tea estate", "cloudburst", 240, Refusal.no_way_there),
-    ("Lower slopes", "long_rain", 701, Refusal.reads_after_dawn),
+    ("Tea estate", Night.cloudburst, at(21, 50), Refusal.no_way_back),
+    ("Tea estate", Night.cloudburst, at(22, 0), Refusal.no_way_there),
+    ("Lower slopes", Night.long_rain, at(5, 41), Refusal.reads_after_dawn),
   )
   tab = ask_for(title, night, minute)
   expect tab.texts(css(".answer p")) == [reason.reason] and tab.is_disabled("Give the order")

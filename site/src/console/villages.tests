@@ -1,5 +1,8 @@
 import test_tabs { BrowserTab, css, role, wait }
-import ../driving { banner_text, follow_to, follow_until_dawn, open_console, open_saved, run_for }
+import ../driving {
+  banner_text, coverage, follow_to, follow_until_dawn, open_at, open_console, run_for, save_at,
+}
+import ../rules/playing { at }
 
 with test_tabs
 
@@ -30,7 +33,7 @@ test "a village says whether the plan clears it, and how many it would leave" {
   expect tab.texts(css(".coverage")) == List.filled(3, Text("The plan clears it"))
 
   // By 21:10 Mihingala has 6 minutes left, and hasn't even been warned.
-  tab.store(:local, "drill", `{"night":"cloudburst","now":190}`)
+  tab.store(:local, "drill", save_at(:cloudburst, at(21, 10)))
   tab.reload()
   expect tab.texts(css("li[data-village=mihingala] :is(.latest, .left, .coverage)"))
     == ["21:16", "in 6 min", "The plan leaves 48"]
@@ -38,8 +41,8 @@ test "a village says whether the plan clears it, and how many it would leave" {
 }
 
 test "a village isn't said to be cleared by trips that would end after dawn" {
-  // It's 04:20, and nobody has been warned.
-  tab = open_saved(`{"night":{"numbered":19},"now":620}`)
+  // Nobody has been warned.
+  tab = open_at(:numbered(19), at(4, 20))
   card = tab.texts(css("li[data-village=kurinjimalai] :is(.latest, .coverage)"))
   expect card[0] == "05:45" and card[1].starts_with("The plan leaves")
 }
@@ -95,13 +98,9 @@ fn booked_in(texts: [Text]) -> List<Int> {
   })
 }
 
-fn coverage(tab: BrowserTab, village: Str) -> List<Text> {
-  tab.texts(css("li[data-village={village}] .coverage"))
-}
-
 test "a village isn't given up if the buses that are to be called off can clear it" {
   set_time_limit(120s)
-  tab = open_saved(`{"night":{"numbered":179}}`)
+  tab = open_at(:numbered(179), at(18, 0))
   follow_to(tab, "00:20")
   expect ["Call off Bus 1", "Call off Bus 2", "Call off Bus 3"].all(it => tab.is_visible(it))
   expect coverage(tab, "wetakeiya") == ["The plan clears it"]

@@ -1,8 +1,10 @@
-import test_tabs { BrowserTab, css, open_blank_tab, open_tab, wait }
+import test_tabs { BrowserTab, css, open_tab, wait }
 import ../driving {
-  banner_text, clock_text, follow_until_dawn, open_console, open_patrolled, open_ridge_patrolled,
-  open_saved, skip_to, skip_to_dawn,
+  banner_text, clock_text, follow_until_dawn, look_back_to, open_at, open_console, open_patrolled,
+  open_ridge_patrolled, open_saved, skip_to, skip_to_dawn,
 }
+import ../rules/clock { dawn }
+import ../rules/playing { at }
 
 with test_tabs
 
@@ -57,9 +59,7 @@ test "the advice warns Dolatenna too late, behind its silent gauges" {
 
 test "the headline leaves out those who end the night on a bus" {
   set_time_limit(120s)
-  tab = open_blank_tab()
-  tab.store(:local, "drill", `{"night":{"numbered":4}}`)
-  tab.visit("/")
+  tab = open_at(:numbered(4), at(18, 0))
   follow_until_dawn(tab)
   expect tab.texts(css(".dawn h2"))
     == ["210 of the 270 people whose way out closed reached shelter."]
@@ -73,9 +73,7 @@ test headline {
 }
 
 test "the clock stops by itself at dawn, and a reload stays on the review" {
-  tab = open_blank_tab()
-  tab.store(:local, "drill", `{"now":715}`)
-  tab.visit("/")
+  tab = open_at(:long_rain, at(5, 55))
   tab.click("Run")
   wait(2s)
   expect clock_text(tab) == "06:00" and not tab.is_visible("Pause")
@@ -106,7 +104,7 @@ test "canceling a second try or a takeover leaves the review as it was" {
   tab.click("Try this night again")
   expect tab.has_text(css("dialog"), "its review is lost")
   tab.click("Cancel")
-  tab.type("Time of night", "180")
+  look_back_to(tab, at(21, 0))
   tab.click("Take over from here")
   expect tab.has_text(css("dialog"), "Take over from 21:00?")
   tab.click("Cancel")
@@ -122,8 +120,8 @@ test "canceling a second try or a takeover leaves the review as it was" {
 
 test "a question about the review goes if another tab begins a new drill" {
   set_time_limit(120s)
-  tab = open_saved(`{"now":720}`)
-  tab.type("Time of night", "180")
+  tab = open_at(:long_rain, dawn)
+  look_back_to(tab, at(21, 0))
   tab.click(each("Try this night again", "Take over from here"))
   other = open_tab("/")
   for button in ["New drill", "Begin the drill"] { other.click(button) }
@@ -134,16 +132,16 @@ fn patrol_night(tab: BrowserTab) -> List<Text> { tab.texts(css(".stranded, .patr
 
 test "the review follows the patrol, which a takeover can leave cut off at its post" {
   set_time_limit(240s)
-  tab = open_ridge_patrolled(260)
+  tab = open_ridge_patrolled(at(22, 20))
   tab.click("Call back the patrol")
   skip_to_dawn(tab)
   expect patrol_night(tab)
     == ["It read West ridge from 20:00 to 22:20.", "At dawn it was at Temple hall."]
   headline_before = tab.texts(css(".dawn h2, .outcomes dd"))
 
-  tab.type("Time of night", "190")
+  look_back_to(tab, at(21, 10))
   expect tab.texts(css(".deadline")).has("Dolatenna 01:19")
-  tab.type("Time of night", "250")
+  look_back_to(tab, at(22, 10))
   for button in ["Take over from here", "Take over"] { tab.click(button) }
   skip_to(tab, "22:30")
   no_way = "The patrol has no safe way to a shelter."
@@ -165,7 +163,7 @@ test "the review follows the patrol, which a takeover can leave cut off at its p
 }
 
 test "a patrol that's still driving at dawn isn't cut off" {
-  tab = open_patrolled(`"long_rain"`, "lower", 700, 715)
+  tab = open_patrolled(:long_rain, :lower, at(5, 40), at(5, 55))
   tab.click("Call back the patrol")
   skip_to_dawn(tab)
   expect patrol_night(tab) == [
@@ -184,13 +182,13 @@ test "a save from before the patrol opens as it did, with the patrol at Central 
 
 test "a way out that closes at exactly 06:00 isn't said to have stayed open" {
   set_time_limit(120s)
-  advised = open_saved(`{"night":{"numbered":82}}`)
+  advised = open_at(:numbered(82), at(18, 0))
   follow_until_dawn(advised)
   expect advised.texts(css(".dawn h2"))[0].starts_with("224 of the 280")
   expect finding(advised, "kurinjimalai")[2..] == ["04:26", "05:45", "Cleared in time"]
   advised.close()
 
-  idle = open_saved(`{"night":{"numbered":82},"now":720}`)
+  idle = open_at(:numbered(82), dawn)
   expect idle.texts(css(".dawn h2"))[0].starts_with("0 of the 280")
   expect finding(idle, "kurinjimalai").last() == "Never warned"
 }

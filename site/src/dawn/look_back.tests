@@ -1,6 +1,6 @@
 import test_tabs { css }
 import ../driving {
-  clock_text, follow_until_dawn, head_count, open_console, open_played, skip_to_dawn,
+  clock_text, follow_until_dawn, head_count, look_back_to, open_console, open_played, skip_to_dawn,
 }
 import ../rules/playing { advised_until, at }
 
@@ -13,7 +13,7 @@ test "the review goes back to any minute, and the drill can be taken up from the
   expect tab.is_disabled("Take over from here")
 
   // That's when Bus 2 brought in the first 15, and was sent out again.
-  tab.type("Time of night", "93")
+  look_back_to(tab, at(19, 33))
   expect tab.texts(css(".scrubber :is(.moment, dd)")) == ["19:33", "310", "53", "15"]
   for button in ["Take over from here", "Take over"] { tab.click(button) }
   expect clock_text(tab) == "19:33" and head_count(tab) == ["310", "53", "15"]
@@ -30,9 +30,9 @@ test "looking back keeps a bus that was filled up, and taking over from before i
   expect tab.texts(css(".dawn h2"))[0].starts_with("256 of the 280")
   expect tab.texts(css("tr:has([data-village=dolatenna]) .time"))[0] == "32 of 56"
 
-  tab.type("Time of night", "350")
+  look_back_to(tab, at(23, 50))
   expect tab.texts(css(".scrubber :is(.moment, dd)")) == ["23:50", "70", "32", "276"]
-  tab.type("Time of night", "339")
+  look_back_to(tab, at(23, 39))
   for button in ["Take over from here", "Take over"] { tab.click(button) }
   expect tab.texts(css("[data-bus=one] .who"))
     == ["6 from Dolatenna to Temple hall", "Could take 26 more"]

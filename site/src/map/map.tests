@@ -1,13 +1,13 @@
-import json
 import test_tabs { css }
-import ../driving { open_ridge_patrolled, open_saved, run_for }
+import ../driving { look_back_to, open_played, open_ridge_patrolled, run_for }
 import ../rules/planner
+import ../rules/playing { at }
 
 with test_tabs
 
 test "the map has the posts, the jeep, and the roads that it has yet to drive" {
   // At 19:43 it's over the iron bridge, and is passing Dolatenna.
-  tab = open_ridge_patrolled(80)
+  tab = open_ridge_patrolled(at(19, 20))
   expect tab.count(css(".post")) == 6 and tab.count(css(".route.patrol path")) == 3
   run_for(tab, 23)
   expect tab.attribute(css(".route.patrol path"), "data-road") == "jak_grove"
@@ -21,15 +21,14 @@ test "no bus or jeep covers a name or a figure as the browser draws them, on a d
   var played = Drill(:silent_ridge)
   played.give(:send_patrol(:west))
   planner.play_out(edit played)
-  tab = open_saved(
-    "\{\"night\":\"silent_ridge\",\"now\":720,\"orders\":{json.encode(played.orders)}}"
-  )
+  tab = open_played(played)
   for (width, height) in [(1440, 1000), (390, 800)] {
     tab.resize(width, height)
 
-    // The vehicles leave their depots, pass junctions and villages, board and come back.
+    // The vehicles leave their depots, pass junctions and villages, board and come back. These
+    // are minutes since dusk.
     for minute in [0, 1, 8, 10, 14, 20, 23, 25, 32, 35, 42, 55, 79, 80, 93, 114, 150, 190] {
-      tab.type("Time of night", "{minute}")
+      look_back_to(tab, minute)
       boxes = tab.bounding_boxes(css(".map text:not(.nudge text)"))
       marks = tab.bounding_boxes(css(".map .nudge"))
       expect boxes.size >= 2 * (7 + 3) + 6 and marks.size == 4
@@ -51,7 +50,7 @@ test "no bus or jeep covers a name or a figure as the browser draws them, on a d
 
 test "the zoom buttons cover nothing on the map, whatever the window" {
   set_time_limit(120s)
-  tab = open_ridge_patrolled(each(80, 260))
+  tab = open_ridge_patrolled(each(at(19, 20), at(22, 20)))
   for (width, height) in [
     (1280, 800), (390, 800), (320, 640), (768, 1024), (1100, 1100), (1920, 1080),
   ] {
@@ -65,7 +64,7 @@ test "the zoom buttons cover nothing on the map, whatever the window" {
 
 test "a jeep that's posted at Bo tree is drawn beside it, and off Kalu ford" {
   set_time_limit(120s)
-  tab = open_ridge_patrolled(260)
+  tab = open_ridge_patrolled(at(22, 20))
   for (width, height) in [(1280, 800), (390, 800)] {
     tab.resize(width, height)
     jeep = tab.bounding_box(css(".jeep .nudge"))
