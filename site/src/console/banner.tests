@@ -1,7 +1,7 @@
 import test_tabs { css, role, wait }
 import ../driving {
-  banner_text, clock_text, follow_to, follow_until, follow_until_dawn, head_count, open_at,
-  open_console, open_played, skip_to_dawn,
+  banner_text, clock_text, coverage, follow_to, follow_until, follow_until_dawn, head_count,
+  open_at, open_console, open_played, skip_to_dawn,
 }
 import ../rules/playing { advised_until, at, one_called_off }
 
@@ -159,6 +159,18 @@ test "the running clock stops for it too, and the banner lets it go once the bus
   expect banner_text(tab).starts_with("23:36 Bus 1 is filled up")
 }
 
+test "filling up the bus that the clock stopped for can clear its village" {
+  set_time_limit(120s)
+  tab = open_at(:numbered(168), at(18, 0))
+  follow_to(tab, "23:58")
+  expect banner_text(tab) == "Bus 3 could take 3 more from Nellimada."
+  expect coverage(tab, "nellimada") == ["The plan leaves 3"]
+  tab.click("Fill up Bus 3")
+  trip = tab.texts(css("[data-bus=three] > .itinerary p"))
+  expect trip[0].starts_with("9 from Nellimada") and trip[1] == "Boards 23:58–00:03, arrives 00:13"
+  expect coverage(tab, "nellimada") == ["The plan clears it"]
+}
+
 test "the clock doesn't stop for a bus with seats to fill if the plan clears its village" {
   var played = one_called_off()
   played.run_until(at(18, 45))
@@ -180,6 +192,29 @@ test "the clock stops if an order that's given as it runs frees people for a bus
   tab.click("Run")
   wait(200ms)
   expect clock_text(tab) == "00:51"
+}
+
+test "with Stop for decisions off, the banner tells of those people and the clock runs on" {
+  set_time_limit(120s)
+  tab = open_at(:numbered(44), at(18, 0))
+  follow_to(tab, "00:50")
+  for button in ["Stop for decisions", "Run", "Reroute Bus 1"] { tab.click(button) }
+  expect banner_text(tab).ends_with("Bus 3 could take 11 more from Nellimada.")
+  wait(1s + 50ms)
+  expect clock_text(tab) == "00:56" and tab.is_visible("Pause")
+}
+
+test "a shortfall or a silence is in the banner only while the clock is stopped for it" {
+  set_time_limit(120s)
+  tab = open_console(night: "Cloudburst")
+  follow_to(tab, "21:10")
+  tab.click("Follow the advice")
+  expect banner_text(tab)
+    == "The plan can't get everyone out of Pinnagolla and Dolatenna. Tea estate is not reporting, so the times there are guesses."
+  tab.reload()
+  expect banner_text(tab) == "21:10 Bus 3 is sent to take 24 from Pinnagolla to Central school."
+  expect coverage(tab, "pinnagolla") == ["The plan leaves 18"]
+  expect coverage(tab, "dolatenna") == ["The plan leaves 13"]
 }
 
 test "the clock can be told not to stop" {

@@ -259,6 +259,23 @@ test "a loaded bus that's left on a failing route is stopped, and its riders sti
   expect head_count(tab) == ["349", "29", "0"] and tab.texts(css(".room"))[0] == "61 of 90 free"
 }
 
+test "a loaded bus's card says so when a road that's ahead of it has really closed" {
+  tab = open_at(:silent_ridge, at(21, 0))
+  for button in ["Send a bus to Ihalakele", "Give the order"] { tab.click(button) }
+  expect first_bus(tab)[1] == "29 from Ihalakele to Temple hall"
+  run_for(tab, at(22, 14) - at(21, 0))
+  expect spare_on(tab, "one") == ["43 min to spare on Ihalakele cutting"]
+
+  run_for(tab, 1)
+  expect clock_text(tab) == "22:15" and spare_on(tab, "one") == ["Ihalakele cutting has closed"]
+  expect remark_on(tab, "one")
+    == ["There's no other route to propose. It will drive on until a road stops it."]
+  expect tab.texts(css("li[data-village=ihalakele] .latest")) == ["Cut off"]
+  tab.click(role(:tab, "Roads"))
+  expect tab.texts(css(".roads-table [data-road=cutting]")) == ["Closed at 22:15"]
+  expect tab.texts(css(".roads-table [data-road=high_street]")) == ["It never closes"]
+}
+
 fn offer_on(tab: BrowserTab, bus: Str) -> List<Text> {
   tab.texts(css("[data-bus={bus}] .filling p"))
 }
@@ -380,6 +397,16 @@ test "the patrol's card follows it to its post, and back when the console advise
   expect patrol_card(tab) == ["Standing by at Temple hall"]
     and not tab.is_visible("Call back the patrol")
   expect tab.texts(css(".room"))[0] == "90 of 90 free" and head_count(tab) == ["378", "0", "0"]
+}
+
+test "the patrol is warned of the road that it's on, but isn't flagged for it" {
+  tab = open_patrolled(:cloudburst, :west, at(21, 10), at(21, 19))
+  warning = "Iron bridge may close before it's through"
+  expect patrol_card(tab)[0] == "On Iron bridge" and tab.count(css("[data-patrol] .news")) == 0
+  run_for(tab, 1)
+  expect patrol_card(tab)[0] == "On Iron bridge"
+    and tab.texts(css("[data-patrol] .news")) == [warning]
+  expect tab.count(css(".trouble[data-patrol]")) == 0
 }
 
 test "the clock stops when Iron bridge closes under the patrol, and the advice calls it back" {

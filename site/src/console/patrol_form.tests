@@ -1,5 +1,7 @@
 import test_tabs { BrowserTab, css, role }
-import ../driving { banner_text, clock_text, open_at, open_console, patrol_card, save_at }
+import ../driving {
+  banner_text, clock_text, open_at, open_console, open_ridge_patrolled, patrol_card, save_at,
+}
 import ../rules/clock { dawn }
 import ../rules/nights { Night }
 import ../rules/playing { at }
@@ -59,6 +61,23 @@ test "a patrol's form that was open when another tab reached dawn doesn't come b
   tab.store(:local, "drill", save_at(:long_rain, dawn))
   for button in ["Try this night again", "Try again"] { tab.click(button) }
   expect clock_text(tab) == "18:00" and tab.count(css("dialog")) == 0
+}
+
+test "the pencil opens the form on a silent gauge, or else on the one that the patrol was sent to" {
+  (now, title, state) = each(
+    (at(20, 0), "West ridge", "Down, but read by the patrol"),
+    (at(20, 30), "Kalu Dola", "Silent since 20:20"),
+  )
+  tab = open_ridge_patrolled(now)
+  tab.click("Give the patrol an order")
+  expect tab.is_checked(role(:radio, title)) and shown_for(tab, title)[0] == state
+}
+
+test "a patrol that's cut off at its post has no safe route to another" {
+  tab = open_ridge_patrolled(at(22, 50))
+  expect patrol_card(tab).has("Bo tree is cut off")
+  tab.click("Give the patrol an order")
+  expect shown_for(tab, "High peak")[1] == "No safe route to Hairpin"
 }
 
 fn ask_for(title: Str, night: Night, minute: Int) -> BrowserTab {

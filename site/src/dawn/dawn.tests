@@ -1,7 +1,7 @@
 import test_tabs { BrowserTab, css, open_tab, wait }
 import ../driving {
   banner_text, clock_text, follow_until_dawn, look_back_to, open_at, open_console, open_patrolled,
-  open_ridge_patrolled, open_saved, skip_to, skip_to_dawn,
+  open_ridge_patrolled, open_saved, patrol_card, run_for, skip_to, skip_to_dawn,
 }
 import ../rules/clock { dawn }
 import ../rules/playing { at }
@@ -160,6 +160,23 @@ test "the review follows the patrol, which a takeover can leave cut off at its p
     "At dawn it was cut off at Bo tree.",
   ]
   expect tab.texts(css(".dawn h2, .outcomes dd")) == headline_before
+}
+
+test "a patrol that's called back too late is stopped on the way, and reads the gauge there" {
+  set_time_limit(120s)
+  tab = open_ridge_patrolled(at(22, 27))
+  tab.click("Call back the patrol")
+  run_for(tab, 23)
+  expect clock_text(tab) == "22:50"
+    and patrol_card(tab) == [
+      "Backing out of Pilgrims' road",
+      "The patrol has no safe way to a shelter, and a closed road has stopped it.",
+    ]
+  skip_to_dawn(tab)
+  expect patrol_night(tab)[1..] == [
+    "It read West ridge from 20:00 to 22:20, then Kalu Dola from 23:10 to 06:00.",
+    "At dawn it was cut off at Dolatenna.",
+  ]
 }
 
 test "a patrol that's still driving at dawn isn't cut off" {

@@ -243,3 +243,16 @@ test "a household that boards quickly is taken, when there's no time for a frail
   expect load.people == 6
     and load.households.last().map(i => census.households[i].name) == "D. Weerasinghe"
 }
+
+test "the usual choice is repeated before any household is tried by itself" {
+  var running = advised_until(:numbered(451), at(22, 40))
+  was = trip_of(running, :two)
+  expect (was.load.people, was.village) == (20, Village.nellimada) and more_on(running, :two) == 6
+  running.give(:fill_up(:two))
+  trip = trip_of(running, :two)
+  expect (trip.delivery.departs, trip.delivery.arrives) == (at(23, 22), at(23, 32))
+
+  // N. Cassim's household isn't among them.
+  expect trip.load.households[was.load.households.size..].map(i => census.households[i].name)
+    == ["D. Gunawardena", "P. Selvaraj", "G. Azeez"]
+}
