@@ -8,6 +8,7 @@ import ./rules/drill { Drill }
 import ./rules/nights { Night }
 import ./rules/orders { Given, Order }
 import ./rules/planner { Plan }
+import ./rules/stops { Lookout }
 
 pub table Speed | title: Str | minutes_a_second: Int {
   slow          | "Slow"     | 2
@@ -27,9 +28,9 @@ pub var is_running = false
 pub var speed = Speed.normal
 pub var stops_for_concerns = true
 
-// The concerns that the coordinator has had the chance to see, and those that last stopped the
-// clock.
-var seen: List<Concern> = []
+var lookout = Lookout([])
+
+// The concerns that last stopped the clock.
 pub var stopped_for: List<Concern> = []
 
 pub live plan = Plan(@current)
@@ -84,18 +85,14 @@ task run_clock {
 
   loop {
     await sleep(1s / @speed.minutes_a_second)
-    pass_minute(@stops_for_concerns)
+    stops = @lookout.pass_minute(edit @current)
+    if @stops_for_concerns { @stopped_for = stops }
     if @current.has_news() { save() }
     if @current.is_over() or not @stopped_for.is_empty() { pause() }
   }
 }
 
-fn pass_minute(may_stop: Bool) {
-  fresh = concerns.pass_minute(edit @current, edit @seen)
-  if may_stop { @stopped_for = fresh }
-}
-
-fn acknowledge() { (@seen, @stopped_for) = (@open_concerns, []) }
+fn acknowledge() { (@lookout, @stopped_for) = (Lookout(@open_concerns), []) }
 
 pub fn toggle_clock() {
   if @is_running or @current.is_over() { return pause() }
@@ -111,7 +108,10 @@ pub fn pause() {
 // Jumps to the next new concern, or to dawn if there isn't one.
 pub fn skip_ahead() {
   acknowledge()
-  while @stopped_for.is_empty() and not @current.is_over() { pass_minute(true) }
+  while @stopped_for.is_empty() and not @current.is_over() {
+    @stopped_for = @lookout.pass_minute(edit @current)
+  }
+
   pause()
 }
 
@@ -130,14 +130,8 @@ pub fn follow_advice() {
 
 fn note_orders() {
   save()
-
-  // A concern that an order has dealt with is news again if it comes back.
-  still_open = @open_concerns
-  @seen.retain(concern => still_open.has(concern))
-
-  // An order can leave seats to fill on a bus that boards in this very minute, and by the next the
-  // concern would be gone.
+  stops = @lookout.after_order(@open_concerns)
   if not (@is_running and @stops_for_concerns) { return }
-  @stopped_for = still_open.filter(it => it is :can_fill_up(_, _, _) and not @seen.has(it))
-  if not @stopped_for.is_empty() { pause() }
+  @stopped_for = stops
+  if not stops.is_empty() { pause() }
 }

@@ -8,10 +8,7 @@ import ./patrol_form
 
 pub view Banner() {
   live pressing = session.open_concerns.filter(
-    it => it.is_about_orders()
-      or it is :can_leave_early(_, _, _) | :can_fill_up(_, _, _)
-      or (it is :patrol_in_trouble(_) and session.current.is_patrol_at_risk())
-      or session.stopped_for.has(it)
+    it => it.awaits_order(session.current) or session.stopped_for.has(it)
   )
 
   <div

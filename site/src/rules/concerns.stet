@@ -1,4 +1,5 @@
-// The things that call for the coordinator's attention. The clock stops when there's a new one.
+// The things that call for the coordinator's attention. stops.stet says when the clock stops for
+// one.
 import ./clock { Minute, time_text }
 import ./district { Bus, Gauge, Village }
 import ./drill { Drill }
@@ -43,10 +44,6 @@ pub fn concerns(drill: Drill, plan: Plan) -> List<Concern> {
           if vehicle.duty is :stuck(_) { :stopped(vehicle.bus) } else { :in_trouble(vehicle.bus) }
         )
     }
-  }
-
-  claim every bus: Bus {
-    if planner.needs_new_route(drill, drill.fleet[Int(bus)]) { has_trouble_of(result, bus) }
   }
 
   claim if drill.patrol_trouble() is some(trouble) { result.has(:patrol_in_trouble(trouble)) }
@@ -109,7 +106,8 @@ pub fn of_patrol(drill: Drill) -> List<Concern> {
   found
 }
 
-fn trouble_of(drill: Drill, vehicle: Vehicle, plan: Plan) -> Concern {
+// What to tell the coordinator of a bus that's flagged.
+pub fn trouble_of(drill: Drill, vehicle: Vehicle, plan: Plan) -> Concern {
   bus = vehicle.bus
   if vehicle.riders() is not none and plan.next_trip(bus) is none {
     early = offers.largest_early_trip(drill, bus) else return :no_way_on(bus)
@@ -119,7 +117,7 @@ fn trouble_of(drill: Drill, vehicle: Vehicle, plan: Plan) -> Concern {
   if vehicle.duty is :stuck(_) { :stopped(bus) } else { :in_trouble(bus) }
 }
 
-fn seats_to_fill(drill: Drill, vehicle: Vehicle, plan: Plan) -> Concern? {
+pub fn seats_to_fill(drill: Drill, vehicle: Vehicle, plan: Plan) -> Concern? {
   claim if result is some(concern) { concern is :can_fill_up(bus, _, _) and bus == vehicle.bus }
 
   if not vehicle.is_about_to_board(drill.now) { return none }
@@ -128,75 +126,11 @@ fn seats_to_fill(drill: Drill, vehicle: Vehicle, plan: Plan) -> Concern? {
   :can_fill_up(vehicle.bus, trip.village, more)
 }
 
-// Whether to look for new concerns this minute. A bus's boarding is no news, unless it could be
-// filled up first or now has to leave early, which can't wait for the next round of reports.
-pub fn are_due(drill: Drill) -> Bool {
-  drill.has_news()
-    or drill.fleet.any(
-      vehicle => vehicle.is_about_to_board(drill.now)
-        and seats_to_fill(drill, vehicle, Plan(drill)) is not none
-    )
-    or drill.fleet.any(
-      vehicle => vehicle.boarding_began + 1 == drill.now
-        and planner.is_in_trouble(drill, vehicle)
-        and trouble_of(drill, vehicle, Plan(drill)).is_early_way_for(vehicle.bus)
-    )
+pub fn has_trouble_of(among: [Concern], bus: Bus) -> Bool {
+  among.any(it => it.troubled_bus() == bus)
 }
 
-// Lets a minute pass, and returns the new concerns, for which the clock stops. `seen` has those
-// that the coordinator has had the chance to see.
-pub fn pass_minute(edit drill: Drill, edit seen: List<Concern>) -> List<Concern> {
-  // Whatever was seen before, there's one for each bus that's flagged and wasn't a minute ago.
-  claim every bus: Bus {
-    if planner.needs_new_route(drill, drill.fleet[Int(bus)])
-        and not planner.needs_new_route(old drill, (old drill).fleet[Int(bus)]) {
-      result.any(it => it.troubled_bus() == bus)
-    }
-  }
-
-  forget_ended(drill, edit seen)
-  drill.tick()
-  take_note(drill, edit seen)
-}
-
-// A trouble can end between rounds, as a bus or the patrol turns onto the road that had it flagged.
-// It's news again if it comes back.
-fn forget_ended(drill: Drill, edit seen: List<Concern>) {
-  claim every bus: Bus {
-    planner.needs_new_route(drill, drill.fleet[Int(bus)]) or not has_trouble_of(seen, bus)
-  }
-
-  if drill.patrol_trouble() is none { seen.retain(it => it is not :patrol_in_trouble(_)) }
-  seen.retain(it => match it.troubled_bus() {
-    some(bus) => planner.is_in_trouble(drill, drill.vehicle(bus))
-    none => true
-  })
-}
-
-// Returns the concerns that haven't been seen, if it's time to look for any.
-fn take_note(drill: Drill, edit seen: List<Concern>) -> List<Concern> {
-  claim every bus: Bus {
-    if planner.needs_new_route(drill, drill.fleet[Int(bus)]) and not has_trouble_of(old seen, bus) {
-      has_trouble_of(result, bus)
-    }
-  }
-
-  is_newly_flagged =
-    drill.fleet.any(it => planner.is_in_trouble(drill, it) and not has_trouble_of(seen, it.bus))
-  if not (is_newly_flagged or are_due(drill)) { return [] }
-  open = concerns(drill, Plan(drill))
-  fresh = open.filter(concern => not seen.has(concern))
-  prove every bus: Bus {
-    if has_trouble_of(open, bus) and not has_trouble_of(seen, bus) { has_trouble_of(fresh, bus) }
-  }
-
-  seen = open
-  fresh
-}
-
-fn has_trouble_of(among: [Concern], bus: Bus) -> Bool { among.any(it => it.troubled_bus() == bus) }
-
-fn Concern.troubled_bus(self) -> Bus? {
+pub fn Concern.troubled_bus(self) -> Bus? {
   match self {
     :in_trouble(bus) | :stopped(bus) | :can_leave_early(bus, _, _) | :no_way_on(bus) => bus
     else => none
@@ -207,9 +141,15 @@ pub fn Concern.is_early_way_for(self, bus: Bus) -> Bool {
   self is :can_leave_early(boarding, _, _) and boarding == bus
 }
 
-// Whether the console has an order to propose for it.
-pub fn Concern.is_about_orders(self) -> Bool {
-  self is :in_trouble(_) | :stopped(_) | :bus_free(_) | :warning_due(_)
+// Whether it calls for an order for as long as it's open. The others are news, to be told once.
+pub fn Concern.awaits_order(self, drill: Drill) -> Bool {
+  match self {
+    :in_trouble(_) | :stopped(_) | :bus_free(_) | :warning_due(_) => true
+    :can_leave_early(_, _, _) | :can_fill_up(_, _, _) => true
+    :patrol_in_trouble(_) => drill.is_patrol_at_risk()
+    :no_way_on(_) | :falling_short(_) | :gauge_silent(_) => false
+    :patrol_has_way(_) | :gauge_back(_) => false
+  }
 }
 
 pub fn Concern.is_grave(self) -> Bool {

@@ -2,13 +2,14 @@
 import random
 import ./boarding
 import ./clock { Minute }
+import ./concerns { Concern }
 import ./district { Bus, Gauge, Road, Shelter, Village }
 import ./drill { Drill }
 import ./filling
 import ./nights { Night }
 import ./offers
 import ./orders { Order }
-import ./planner
+import ./planner { Plan }
 import ./routes { Closings }
 import ./trips { Trip }
 
@@ -29,6 +30,8 @@ pub fn send(edit running: Drill, bus: Bus, village: Village, shelter: Shelter) {
 pub fn trip_of(running: Drill, bus: Bus) -> Trip {
   copy running.vehicle(bus).trip() else panic("it has a trip")
 }
+
+pub fn now_open(running: Drill) -> List<Concern> { concerns.concerns(running, Plan(running)) }
 
 // The people and the minute of each way that a bus could leave early.
 pub fn early_choices(running: Drill, bus: Bus) -> List<(Int, Minute)> {
