@@ -185,14 +185,14 @@ view PatrolTimes(jeep: Patrol) {
   if jeep.post_gauge() is some(gauge) {
     <p class="remark time">{wording.way_back_text(session.current, gauge)}</p>
   }
-  if jeep.failing_road(session.current.forecast.closings) is some(road) {
-    <p class="remark news">"{road.title} may close before it's through"</p>
+  if jeep.travel.failing_road(session.current.forecast.closings) is some(margin) {
+    <p class="remark news">{wording.margin_text(session.current, margin)}</p>
   }
 }
 
 fn patrol_status(jeep: Patrol) -> Text {
-  place = jeep.place.title
-  match jeep.motion {
+  place = jeep.travel.place.title
+  match jeep.travel.motion {
     :backing(leg) => "Backing out of {leg.road.title}"
     :driving(leg) => "On {leg.road.title}"
     :parked => match jeep.duty {

@@ -131,7 +131,7 @@ test "whatever a bus on a failing road is told, its card warns of that road and 
   (seed, minute, bus) =
     each((826, at(20, 50), Bus.one), (558, at(20, 40), Bus.three), (457, at(20, 50), Bus.two))
   played = advised_until(:numbered(seed), minute)
-  :driving(leg) = played.vehicle(bus).motion else panic("it's on a road")
+  :driving(leg) = played.vehicle(bus).travel.motion else panic("it's on a road")
   var outcomes: List<Drill> = [played]
   for order in orders_for(played, bus) {
     var told = copy played

@@ -1,11 +1,12 @@
 // A trip in words: who goes where, when, and with how much time to spare.
-import ../rules/clock { Minute, span_text, time_text }
+import ../rules/clock { Minute, time_text }
 import ../rules/district { Bus, Gauge }
 import ../rules/drill { Drill }
 import ../rules/filling { Filling }
 import ../rules/patrol
 import ../rules/routes { Route }
 import ../rules/trips { Trip }
+import ./wording
 
 pub view Itinerary(drill: Drill, trip: Trip, shows_roads: Bool = false) {
   <div class="itinerary">
@@ -70,20 +71,14 @@ view Roads(label: Str, route: Route) {
 const tight_minutes = 30
 
 pub view Spare(drill: Drill, bus: Bus, trip: read Trip?) {
-  for margin in drill.vehicle(bus).margins(trip, drill.now, drill.forecast.closings)
+  for margin in drill.vehicle(bus).time_to_spare(trip, drill.now, drill.forecast.closings)
       key margin.road {
     <p
       class="spare"
       class.tight={margin.minutes < tight_minutes}
       class.failing={margin.minutes <= 0}
     >
-      if margin.minutes > 0 {
-        "{span_text(margin.minutes)} to spare on {margin.road.title}"
-      } else if drill.forecast.closed.times.has(margin.road) {
-        "{margin.road.title} has closed"
-      } else {
-        "{margin.road.title} may close before it's through"
-      }
+      {wording.margin_text(drill, margin)}
     </p>
   }
 }

@@ -180,7 +180,7 @@ view KeptChoice() {
     <Choice
       group="kept"
       title="All {riders.load.people}"
-      details={["leaves {time_text(@vehicle.free_at)}"]}
+      details={["leaves {time_text(@vehicle.travel.free_at)}"]}
       is_chosen={@early is none}
       on.choose={@kept = none}
     />

@@ -1,8 +1,9 @@
 // Phrases that more than one panel uses.
-import ../rules/clock { Minute, dawn, time_text }
+import ../rules/clock { Minute, dawn, span_text, time_text }
 import ../rules/district { Gauge, Road, Threat }
 import ../rules/drill { Drill }
 import ../rules/risk
+import ../rules/routes { Margin }
 import ../rules/vehicles { Vehicle }
 import ../rules/ways_out { WayOut }
 
@@ -37,28 +38,39 @@ pub fn closing_text(drill: Drill, road: Road) -> Text {
   }
 }
 
+pub fn margin_text(drill: Drill, margin: Margin) -> Text {
+  road = margin.road.title
+  if margin.minutes > 0 { return "{span_text(margin.minutes)} to spare on {road}" }
+  if drill.forecast.closed.times.has(margin.road) { return "{road} has closed" }
+  "{road} may close before it's through"
+}
+
 pub fn limit_text(threat: Threat) -> Text {
   "{threat.limit} {threat.gauge.ground.unit} at {threat.gauge.title}"
 }
 
 pub fn status_text(vehicle: Vehicle, now: Minute) -> Text {
-  if vehicle.motion is :backing(leg) { return "Backing out of {leg.road.title}" }
-  place = vehicle.place.title
+  if vehicle.travel.motion is :backing(leg) { return "Backing out of {leg.road.title}" }
+  place = vehicle.travel.place.title
   match vehicle.activity(now) {
-    :idle => if vehicle.motion == :parked {
+    :idle => if vehicle.travel.motion == :parked {
       "Standing by at {place}"
     } else {
       "Pulling in at {place}"
     }
     :fetching => "Empty, " + position_text(vehicle)
     :waiting => "Waiting for {place} to gather"
-    :boarding => "Boarding at {place} until {time_text(vehicle.free_at)}"
+    :boarding => "Boarding at {place} until {time_text(vehicle.travel.free_at)}"
     :carrying => "Loaded, " + position_text(vehicle)
-    :unloading => "Unloading at {place} until {time_text(vehicle.free_at)}"
+    :unloading => "Unloading at {place} until {time_text(vehicle.travel.free_at)}"
     :stuck => "Stopped at {place} with {vehicle.riders()?.load.people else 0} aboard"
   }
 }
 
 fn position_text(vehicle: Vehicle) -> Text {
-  if vehicle.motion is :driving(leg) { "on {leg.road.title}" } else { "at {vehicle.place.title}" }
+  if vehicle.travel.motion is :driving(leg) {
+    "on {leg.road.title}"
+  } else {
+    "at {vehicle.travel.place.title}"
+  }
 }

@@ -45,9 +45,9 @@ fn readings_text(watches: [Watch]) -> Text {
 }
 
 fn whereabouts(patrol: Patrol) -> Text {
-  match patrol.motion {
-    :parked => "at {patrol.place.title}"
-    :driving(leg) | :backing(leg) => "on {leg.road.title}, heading for {patrol.place.title}"
+  match patrol.travel.motion {
+    :parked => "at {patrol.travel.place.title}"
+    :driving(leg) | :backing(leg) => "on {leg.road.title}, heading for {patrol.travel.place.title}"
   }
 }
 

@@ -1,9 +1,10 @@
 // The buses and the patrol on the map, and the routes that they're taking or might take.
 import ../rules/clock { Minute }
-import ../rules/district { Bus, Place, Road }
+import ../rules/district { Bus, Road }
 import ../rules/drill { Drill }
 import ../rules/patrol { Patrol }
 import ../rules/routes { Leg, Route }
+import ../rules/travel { Travel }
 import ../rules/trips { Trip }
 import ../rules/vehicles { Vehicle }
 import ./geometry { Point }
@@ -40,20 +41,19 @@ fn roads_ahead(legs: [Leg], now: Minute) -> List<Road> {
 }
 
 // One that's at a place parks beside it, unless it's only driving through.
-fn position(on_road: (Road, Int)?, place: Place, is_passing: Bool) -> Position {
-  if on_road is some((road, driven)) {
+fn position(travel: Travel, now: Minute, is_passing: Bool) -> Position {
+  if travel.on_road(now) is some((road, driven)) {
     return Position { spot: geometry.along(road, F64(driven) / F64(road.minutes)) }
   }
 
+  place = travel.place
   if is_passing { Position { spot: geometry.at(place) } } else { spacing.parked_at(place) }
 }
 
 pub view Vehicles(drill: Drill) {
   (jeep, now) = (drill.patrol, drill.now)
-  buses = drill.fleet.map(
-    it => position(it.on_road(now), it.place, it.activity(now) is :fetching | :carrying)
-  )
-  jeep_position = position(jeep.on_road(now), jeep.place, jeep.standing_at() is none)
+  buses = drill.fleet.map(it => position(it.travel, now, it.activity(now) is :fetching | :carrying))
+  jeep_position = position(jeep.travel, now, jeep.standing_at() is none)
   nudges = spacing.nudges_for(buses + [jeep_position], drill.forecast.closings.times.keys())
 
   for i, vehicle in drill.fleet key vehicle.bus {

@@ -24,8 +24,8 @@ pub spec fn is_fair_cut(
   leaves: Minute,
 ) -> Bool {
   vehicle.duty is :carrying(was)
-    and vehicle.motion == :parked
-    and now < vehicle.free_at
+    and vehicle.travel.motion == :parked
+    and now < vehicle.travel.free_at
     and 1 <= kept < was.load.households.size
     and load.households == was.load.households[..kept]
     and (every count in kept + 1..=was.load.households.size {

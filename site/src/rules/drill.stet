@@ -157,12 +157,11 @@ pub spec fn can_make(drill: Drill, bus: Bus, trip: Trip) -> Bool {
 spec fn is_same_moment(before: Drill, after: Drill, retimed: Bus?) -> Bool {
   after.now == before.now
     and identical(after.forecast, before.forecast)
-    and (after.patrol.place, after.patrol.free_at, after.patrol.motion)
-      == (before.patrol.place, before.patrol.free_at, before.patrol.motion)
+    and after.patrol.travel == before.patrol.travel
     and every bus: Bus {
-      (was, vehicle) = (before.fleet[Int(bus)], after.fleet[Int(bus)])
-      (vehicle.place, vehicle.motion) == (was.place, was.motion)
-        and (vehicle.free_at == was.free_at or retimed == bus)
+      (was, now) = (before.fleet[Int(bus)].travel, after.fleet[Int(bus)].travel)
+      (now.place, now.motion) == (was.place, was.motion)
+        and (now.free_at == was.free_at or retimed == bus)
     }
 }
 
@@ -171,7 +170,7 @@ spec fn is_same_moment(before: Drill, after: Drill, retimed: Bus?) -> Bool {
 spec fn is_early_trip(drill: Drill, bus: Bus, kept: Int, trip: Trip) -> Bool {
   vehicle = drill.fleet[Int(bus)]
   trips.is_safe(trip, drill.forecast.closings)
-    and (trip.bus, trip.delivery.from) == (bus, vehicle.place)
+    and (trip.bus, trip.delivery.from) == (bus, vehicle.travel.place)
     and trip.pickup is none
     and boarding.is_fair_cut(vehicle, drill.now, kept, trip.load, trip.delivery.departs)
 }
@@ -387,7 +386,7 @@ pub fn Drill.early_trip(self, bus: Bus, shelter: Shelter, kept: Int) -> Trip {
   var lightened = copy @register
   lightened.leave_behind(bus, load.households)
   if not lightened.can_divert(bus, shelter) { fail Refusal.no_room }
-  start = Start { bus, place: vehicle.place, minute: leaves }
+  start = Start { bus, place: vehicle.travel.place, minute: leaves }
   riders.diverted(load, start, shelter, @forecast.closings) else fail Refusal.no_safe_route
 }
 
@@ -479,14 +478,14 @@ pub fn Drill.tick(edit self) {
   // No bus is left driving on along a road that has really closed.
   claim if old @now < dawn {
     every bus: Bus {
-      if @fleet[Int(bus)].motion is :driving(leg) {
+      if @fleet[Int(bus)].travel.motion is :driving(leg) {
         weather.closed_by(@weather, leg.road, @now) is none
       }
     }
   }
 
   // Nor is the patrol.
-  claim if old @now < dawn and @patrol.motion is :driving(leg) {
+  claim if old @now < dawn and @patrol.travel.motion is :driving(leg) {
     weather.closed_by(@weather, leg.road, @now) is none
   }
 
@@ -497,7 +496,7 @@ pub fn Drill.tick(edit self) {
   @advance_clock()
   for bus in Bus.all { @catch_up(bus) }
   prove every bus: Bus {
-    if @fleet[Int(bus)].motion is :driving(leg) { @forecast.closed.is_open(leg.road, @now) }
+    if @fleet[Int(bus)].travel.motion is :driving(leg) { @forecast.closed.is_open(leg.road, @now) }
   }
 
   if @patrol.look_for_way(@now, @forecast.closings) is some(event) { @journal.note(@now, event) }
@@ -517,7 +516,10 @@ fn Drill.set_off(edit self, bus: Bus) {
 fn Drill.catch_up(edit self, bus: Bus) {
   claim @now == old @now and identical(@forecast, old @forecast)
   claim identical(@patrol, old @patrol) and identical(@weather, old @weather)
-  claim if @fleet[Int(bus)].motion is :driving(leg) { @forecast.closed.is_open(leg.road, @now) }
+  claim if @fleet[Int(bus)].travel.motion is :driving(leg) {
+    @forecast.closed.is_open(leg.road, @now)
+  }
+
   claim every other: Bus { other == bus or @fleet[Int(other)] == old @fleet[Int(other)] }
 
   if @fleet[Int(bus)].catch_up(@now, @forecast.closed) is some(report) {
@@ -544,7 +546,9 @@ fn hear(edit books: Register, edit log: Journal, bus: Bus, report: Report, now: 
 fn Drill.advance_clock(edit self) {
   proved require every bus: Bus { vehicles.is_on_course(@fleet[Int(bus)], @now + 1) }
   proved require patrol.is_on_course(@patrol, @now + 1)
-  claim if @patrol.motion is :driving(leg) { weather.closed_by(@weather, leg.road, @now) is none }
+  claim if @patrol.travel.motion is :driving(leg) {
+    weather.closed_by(@weather, leg.road, @now) is none
+  }
 
   @now += 1
   closures = Road.all.filter(road => @weather.closings.times.get(road) == @now)

@@ -142,7 +142,7 @@ test "a loaded bus that's backing out begins its new route only once it has got 
 
   // The pilgrims' road closes 8 minutes after the bus has left Dolatenna by it.
   drill.run_until(at(22, 0))
-  expect drill.vehicle(:one).motion is :backing(leg) and leg.enters == at(21, 52)
+  expect drill.vehicle(:one).travel.motion is :backing(leg) and leg.enters == at(21, 52)
   drill.run_until(at(22, 3))
   drill.give(:divert(:one, :temple))
   route = trip_of(drill, :one).delivery

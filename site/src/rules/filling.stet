@@ -28,9 +28,9 @@ pub spec fn is_fair(drill: Drill, bus: Bus, trip: Trip) -> Bool {
       vehicles.is_next_for(trip, vehicle, drill.now)
         and pickup.boards >= drill.ready_at(was.village)
     } else {
-      vehicle.motion == :parked
-        and drill.now < vehicle.free_at <= trip.delivery.departs
-        and (trip.delivery.from, pickup.boards) == (vehicle.place, vehicle.boarding_began)
+      vehicle.travel.motion == :parked
+        and drill.now < vehicle.travel.free_at <= trip.delivery.departs
+        and (trip.delivery.from, pickup.boards) == (vehicle.travel.place, vehicle.boarding_began)
     }
 }
 
@@ -41,7 +41,11 @@ spec fn adds_one(drill: Drill, bus: Bus, trip: Trip) -> Bool {
     and vehicle.duty is :fetching(was) | :carrying(was)
     and trip.load.households.size == was.load.households.size + 1
     and if vehicle.duty is :carrying(_) {
-      trips.begins_at(trip, Start { bus, place: vehicle.place, minute: vehicle.boarding_began })
+      trips.begins_at(trip, Start {
+        bus,
+        place: vehicle.travel.place,
+        minute: vehicle.boarding_began,
+      })
     }
 }
 

@@ -116,10 +116,10 @@ fn modeled(running: Drill, bus: Bus) -> Outcome? {
   was = try vehicle.trip()
   var boards = vehicle.boarding_began
   if vehicle.duty is :fetching(_) {
-    sets_out = max(vehicle.free_at, running.now)
-    way_in = try routes.between(vehicle.place, was.village.place, sets_out, closings)
+    sets_out = max(vehicle.travel.free_at, running.now)
+    way_in = try routes.between(vehicle.travel.place, was.village.place, sets_out, closings)
     boards = max(way_in.arrives, (try running.warnings.get(was.village)) + was.village.gathering)
-  } else if vehicle.motion != :parked or running.now >= vehicle.free_at {
+  } else if vehicle.travel.motion != :parked or running.now >= vehicle.travel.free_at {
     return none
   }
 

@@ -5,7 +5,7 @@ import ./ground { step_minutes }
 import ./journal { Event }
 import ./orders { Refusal }
 import ./routes { Closings, Route }
-import ./vehicles { Motion }
+import ./travel { Travel }
 import ./ways_out
 import ./weather { Visit }
 
@@ -21,10 +21,7 @@ pub type Trouble =
   | no_way(is_stopped: Bool)
 
 pub type Patrol {
-  // It finishes the road that it's on before it does anything else. These say where and when.
-  pub readonly place: Place = :school,
-  pub readonly free_at: Minute = 0,
-  pub readonly motion: Motion = :parked,
+  pub readonly travel: Travel = Travel(:school),
   pub readonly duty: Duty = :idle,
   // The gauge of its latest order, unless that was to come back.
   pub readonly sent_to: Gauge? = none,
@@ -32,22 +29,19 @@ pub type Patrol {
   // It has been without a safe way, and the coordinator is yet to be told that it has one.
   was_stranded: Bool = false,
 }
-  claim if @motion is :driving(leg) { @place == leg.to and @free_at == leg.leaves }
-  claim if @motion is :backing(leg) { @place == leg.from }
   claim every method except [read_gauge] { @visits == old @visits }
 
 // A route begins where the patrol will next be free, and in the first minute that it is.
 pub spec fn is_next_for(route: Route, patrol: Patrol, now: Minute) -> Bool {
-  route.from == patrol.place
-    and route.departs == if patrol.free_at > now { patrol.free_at } else { now }
+  route.from == patrol.travel.place and route.departs == travel.first_free(patrol.travel, now)
 }
 
 // When the patrol is next free, it'll be just where its route has it for that minute.
 pub spec fn is_on_course(patrol: Patrol, now: Minute) -> Bool {
-  minute = if patrol.free_at > now { patrol.free_at } else { now }
+  minute = travel.first_free(patrol.travel, now)
   if patrol.duty is :following(route) {
-    routes.sets_out(route, patrol.place, minute)
-      or (patrol.place == route.to and route.arrives <= minute)
+    routes.sets_out(route, patrol.travel.place, minute)
+      or (patrol.travel.place == route.to and route.arrives <= minute)
   }
 }
 
@@ -75,7 +69,7 @@ pub spec fn is_safely_sent(patrol: Patrol, gauge: Gauge, now: Minute, closings: 
 
 pub spec fn is_safely_called_back(patrol: Patrol, now: Minute, closings: Closings) -> Bool {
   patrol.sent_to is none and any route: Route {
-    is_put_on(route, patrol, now) and ways_out.is_escape(route, patrol.place, closings)
+    is_put_on(route, patrol, now) and ways_out.is_escape(route, patrol.travel.place, closings)
   }
 }
 
@@ -104,7 +98,7 @@ pub fn Patrol.new() -> Patrol { Patrol {} }
 
 // Where it's standing, if it isn't on a road or driving through.
 pub fn Patrol.standing_at(self) -> Place? {
-  if @motion == :parked and @duty is not :following(_) { @place } else { none }
+  if @travel.motion == :parked and @duty is not :following(_) { @travel.place } else { none }
 }
 
 // The gauge whose post it's standing at, which needn't be the one that it was sent to.
@@ -116,8 +110,6 @@ pub fn Patrol.gauge_at_hand(self) -> Gauge? {
 pub fn Patrol.post_gauge(self) -> Gauge? {
   if @duty is :following(_) { @sent_to } else { @gauge_at_hand() }
 }
-
-pub fn Patrol.on_road(self, now: Minute) -> (Road, Int)? { @motion.on_road(@free_at, now) }
 
 pub fn Patrol.is_at_shelter(self) -> Bool { Shelter.all.any(it => @standing_at() == it.place) }
 
@@ -134,7 +126,7 @@ pub fn Patrol.next_reading(self, now: Minute) -> Minute {
 
 // The quickest safe route to a gauge's post, whether or not there's a way back.
 pub fn Patrol.way_to(self, gauge: Gauge, now: Minute, closings: Closings) -> Route? {
-  routes.between(@place, gauge.post, max(@free_at, now), closings)
+  routes.between(@travel.place, gauge.post, @travel.next_free(now), closings)
 }
 
 // The route that it would be put on, if it were sent to this gauge.
@@ -153,16 +145,16 @@ pub fn Patrol.posting(self, gauge: Gauge, now: Minute, closings: Closings) -> Ro
 // The route that it would be put on, if it were called back.
 pub fn Patrol.way_back(self, now: Minute, closings: Closings) -> Route? {
   claim if result is some(route) {
-    is_next_for(route, self, now) and ways_out.is_escape(route, @place, closings)
+    is_next_for(route, self, now) and ways_out.is_escape(route, @travel.place, closings)
   }
 
-  ways_out.escape(@place, max(@free_at, now), closings)
+  ways_out.escape(@travel.place, @travel.next_free(now), closings)
 }
 
 pub fn Patrol.assign(edit self, route: Route, gauge: Gauge?, now: Minute) {
   proved require is_next_for(route, self, now)
   claim is_on_course(self, now) and is_put_on(route, self, now) and @sent_to == gauge
-  claim (@place, @free_at, @motion) == old (@place, @free_at, @motion)
+  claim @travel == old @travel
 
   @sent_to = gauge
   @duty = if route.arrives > now { :following(route) } else { :idle }
@@ -172,50 +164,35 @@ pub fn Patrol.assign(edit self, route: Route, gauge: Gauge?, now: Minute) {
 pub fn Patrol.set_off(edit self, now: Minute, closed: Closings) -> Event? {
   proved require is_on_course(self, now)
   claim is_on_course(self, now) and is_on_course(self, now + 1)
-
-  // It turns only onto a road that's open, and that begins where it is.
-  claim if @motion != old @motion {
-    @motion is :driving(leg)
-      and closed.is_open(leg.road, now)
-      and (leg.from, leg.enters) == (old @place, now)
-      and old @free_at <= now
-  }
+  claim travel.turns_safely(old @travel, @travel, now, closed)
 
   :following(route) = copy @duty else return none
-  if now < @free_at { return none }
+  if @travel.is_busy(now) { return none }
   leg = try route.legs.first_where(it => it.enters == now)
   proof routes.goes_on(route)
-  if not closed.is_open(leg.road, now) {
-    @duty = :stopped(leg.road)
-    return :patrol_blocked(leg.road)
-  }
-
-  (@motion, @place, @free_at) = (:driving(leg), leg.to, leg.leaves)
-  none
+  if @travel.turn_onto(leg, closed) { return none }
+  @duty = :stopped(leg.road)
+  :patrol_blocked(leg.road)
 }
 
-// Ends whatever is over by this minute. If its road closes under it, it goes back the way it came.
+// Ends whatever is over by this minute. If its road closes under it, it gives up its route.
 pub fn Patrol.catch_up(edit self, now: Minute, closed: Closings) -> Event? {
   proved require is_on_course(self, now)
   claim is_on_course(self, now)
-  claim if @motion is :driving(leg) { closed.is_open(leg.road, now) }
-
-  // Backing out takes as long as driving in did.
-  claim if old @motion is :driving(leg) and not closed.is_open(leg.road, now) {
-    @motion == :backing(leg) and @free_at - now == now - leg.enters and @duty == :stopped(leg.road)
+  claim travel.heeds_closures(old @travel, @travel, now, closed)
+  claim if old @travel.motion is :driving(leg) and not closed.is_open(leg.road, now) {
+    @duty == :stopped(leg.road)
   }
 
-  if @motion is :driving(leg) and not closed.is_open(leg.road, now) {
-    (@motion, @place, @free_at) = (:backing(leg), leg.from, now + (now - leg.enters))
-    @duty = :stopped(leg.road)
-    return :patrol_blocked(leg.road)
+  if @travel.catch_up(now, closed) is some(road) {
+    @duty = :stopped(road)
+    return :patrol_blocked(road)
   }
 
-  if now < @free_at { return none }
-  @motion = :parked
+  if @travel.is_busy(now) { return none }
   if not (@duty is :following(route) and route.arrives <= now) { return none }
   @duty = :idle
-  :patrol_arrived(@place)
+  :patrol_arrived(@travel.place)
 }
 
 // Takes a reading, if this minute has a round of reports. Only the first of a stay is an event.
@@ -223,14 +200,14 @@ pub fn Patrol.read_gauge(edit self, now: Minute) -> Event? {
   claim identical(self, Patrol { ..old self, visits: @visits })
 
   // It reads a gauge just when it's standing at that gauge's post for a round.
-  spec is_reading = now % 10 == 0 and old (@motion == :parked and @duty is not :following(_))
+  spec is_reading = now % 10 == 0 and old (@travel.motion == :parked and @duty is not :following(_))
   claim every gauge: Gauge {
-    if is_reading and gauge.post == @place {
+    if is_reading and gauge.post == @travel.place {
       @visits == old @visits + [Visit { gauge, minute: now }]
     }
   }
 
-  claim (is_reading and any gauge: Gauge { gauge.post == @place }) or @visits == old @visits
+  claim (is_reading and any gauge: Gauge { gauge.post == @travel.place }) or @visits == old @visits
 
   if now % step_minutes != 0 { return none }
   gauge = try @gauge_at_hand()
@@ -239,16 +216,11 @@ pub fn Patrol.read_gauge(edit self, now: Minute) -> Event? {
   if is_first { :patrol_reads(gauge) } else { none }
 }
 
-// The road that it's on, if that's forecast to close before it's through.
-pub fn Patrol.failing_road(self, closings: Closings) -> Road? {
-  :driving(leg) = @motion else return none
-  if closings.is_open(leg.road, leg.leaves) { none } else { leg.road }
-}
-
 pub fn Patrol.trouble(self, now: Minute, closings: Closings) -> Trouble? {
   claim (result is none) == is_untroubled(self, now, closings)
   claim if result is some(trouble) {
-    (trouble is :no_way(_)) == not ways_out.has_escape(@place, max(@free_at, now), closings)
+    (trouble is :no_way(_))
+      == not ways_out.has_escape(@travel.place, travel.first_free(@travel, now), closings)
   }
 
   found = try @setback(now, closings)
@@ -278,7 +250,7 @@ pub fn Patrol.look_for_way(edit self, now: Minute, closings: Closings) -> Event?
     @was_stranded = false
   } else if @way_back(now, closings) is none {
     @was_stranded = true
-  } else if @was_stranded and @failing_road(closings) is none {
+  } else if @was_stranded and @travel.failing_road(closings) is none {
     @was_stranded = false
     return :patrol_has_way
   }

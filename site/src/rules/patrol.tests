@@ -30,10 +30,11 @@ test "the patrol drives to its post, stays there, and comes back to the nearest 
 test "the patrol backs out of a road that closes under it, and a new route begins from there" {
   var running = patrol_sent(:silent_ridge, :west, at(22, 0))
   running.run_until(at(22, 18))
-  expect running.patrol.duty == :stopped(:iron_bridge) and running.patrol.motion is :backing(_)
+  expect running.patrol.duty == :stopped(:iron_bridge)
+    and running.patrol.travel.motion is :backing(_)
   running.give(:call_back_patrol)
   running.run_until(at(22, 28))
-  expect running.patrol.place == :bazaar and running.patrol.motion == :parked
+  expect running.patrol.travel.place == :bazaar and running.patrol.travel.motion == :parked
   running.run_until(dawn)
   expect patrol_log(running)[1..] == [
     "22:18 The patrol is stopped by the closure of Iron bridge.",
@@ -127,7 +128,8 @@ test "the patrol reads in the minute that it arrives, and reads nothing as it dr
 
   var running = patrol_sent(:silent_ridge, :west, at(20, 37))
   running.run_until(at(21, 0))
-  expect (running.patrol.place, running.patrol.motion) == (Gauge.kalu.post, Motion.parked)
+  expect (running.patrol.travel.place, running.patrol.travel.motion)
+    == (Gauge.kalu.post, travel.Motion.parked)
   expect silent_since(running, :kalu) == "20:20"
 
   // That round is over, so being told to stop there doesn't bring it back.
@@ -162,7 +164,9 @@ test "the console knows a gauge's rain just up to its last report or reading" (s
     if now % 10 != 0 { continue }
     for gauge in Gauge.all {
       is_down = script.outages.any(it => it.gauge == gauge and it.from <= now < it.until)
-      is_there = jeep.place == gauge.post and jeep.free_at <= now and jeep.duty is not :following(_)
+      is_there = jeep.travel.place == gauge.post
+        and jeep.travel.free_at <= now
+        and jeep.duty is not :following(_)
       if is_there or not is_down { last_heard[gauge] = now }
       reading = running.forecast.reading(gauge)
       expect reading.last_report == last_heard[gauge]

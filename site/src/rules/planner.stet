@@ -115,7 +115,7 @@ pub fn is_in_trouble(drill: Drill, vehicle: Vehicle) -> Bool {
   claim result == needs_new_route(drill, vehicle)
 
   trip = vehicle.trip() else return vehicle.duty != :idle
-  trip.margin(drill.now, drill.forecast.closings) is some(margin) and margin.minutes <= 0
+  trip.margin_ahead(drill.now, drill.forecast.closings) is some(margin) and margin.minutes <= 0
 }
 
 // A trip is held to the same rule after it's been ordered as when it was proposed.

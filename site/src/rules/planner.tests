@@ -229,7 +229,7 @@ fn check_against_register(running: Drill, vehicle: Vehicle) {
     expect running.register.entries[position].standing == expected
   }
 
-  expect vehicle.motion is not :driving(leg)
+  expect vehicle.travel.motion is not :driving(leg)
     or running.forecast.closed.is_open(leg.road, running.now)
 }
 

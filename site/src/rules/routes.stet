@@ -75,10 +75,11 @@ pub spec fn beats_closing(leg: Leg, closings: Closings) -> Bool {
   if closings.times.get(leg.road) is some(closes) { leg.enters < closes and leg.leaves < closes }
 }
 
-pub fn Route.is_safe(self, closings: Closings) -> Bool {
-  claim result == beats_closings(self, closings)
+// How long before a road closes a vehicle is off it. It's safe only if that's more than 0.
+pub data Margin { road: Road, minutes: Int }
 
-  @legs.all(leg => closings.is_open(leg.road, leg.leaves))
+pub fn Leg.margin(self, closings: Closings) -> Margin? {
+  closings.times.get(@road).map(closes => Margin { road: @road, minutes: closes - @leaves })
 }
 
 fn Route.then(self, road: Road, to: Place) -> Route {

@@ -3,7 +3,7 @@ import ./clock { Minute, dawn }
 import ./district { Bus, Place, Shelter, Village }
 import ./orders { Refusal }
 import ./register { Load }
-import ./routes { Closings, Route }
+import ./routes { Closings, Margin, Route }
 
 pub const unloading_minutes = 5
 
@@ -131,16 +131,8 @@ pub fn Trip.end(self) -> Start {
   Start { bus: @bus, place: @shelter.place, minute: @delivery.arrives + unloading_minutes }
 }
 
-// The road that the bus gets off with the least time to spare, which may be none at all.
-pub data Margin { road: district.Road, minutes: Int }
-
-pub fn margin_on(leg: routes.Leg, closings: Closings) -> Margin? {
-  closings.times.get(leg.road)
-    .map(closes => Margin { road: leg.road, minutes: closes - leg.leaves })
-}
-
-// This looks only at the roads that the bus enters at `since` or later.
-pub fn Trip.margin(self, since: Minute, closings: Closings) -> Margin? {
+// The tightest of the roads that the bus has yet to enter at `since`. This is what flags a bus.
+pub fn Trip.margin_ahead(self, since: Minute, closings: Closings) -> Margin? {
   claim is_safe_from(self, since, closings) == if result is some(margin) { margin.minutes > 0 }
   claim every leg in @legs() {
     if leg.enters >= since and closings.times.get(leg.road) is some(closes) {
@@ -150,6 +142,6 @@ pub fn Trip.margin(self, since: Minute, closings: Closings) -> Margin? {
 
   @legs()
     .filter(leg => leg.enters >= since)
-    .filter_map(leg => margin_on(leg, closings))
+    .filter_map(leg => leg.margin(closings))
     .min_by(margin => margin.minutes)
 }

@@ -46,7 +46,7 @@ test "a trip may end at dawn, but not a minute later" {
 test "the margin is the tightest of the roads that are still ahead" {
   trip = fetched(errand, closing([(:pilgrims, 140)]))
   later = closing([(:pilgrims, 120), (:iron_bridge, 160)])
-  expect trip.margin(100, later) == Margin { road: :pilgrims, minutes: 6 }
-  expect trip.margin(101, later) == Margin { road: :iron_bridge, minutes: 14 }
-  expect trip.margin(132, later) is none
+  expect trip.margin_ahead(100, later) == Margin { road: :pilgrims, minutes: 6 }
+  expect trip.margin_ahead(101, later) == Margin { road: :iron_bridge, minutes: 14 }
+  expect trip.margin_ahead(132, later) is none
 }

@@ -1,12 +1,12 @@
 // How a bus carries out its trip, minute by minute, on the roads as they really are.
 import ./clock { Minute }
-import ./district { Bus, Place, Road }
-import ./routes { Closings, Leg }
-import ./trips { Margin, Start, Trip }
+import ./district { Bus, Road }
+import ./routes { Closings, Leg, Margin }
+import ./travel { Travel }
+import ./trips { Start, Trip }
 
 // A bus is stuck when a closed road has stopped it with people aboard.
 pub type Duty = idle | fetching(Trip) | carrying(Trip) | stuck(Trip)
-pub type Motion = parked | driving(Leg) | backing(Leg)
 
 pub type Activity = idle | fetching | waiting | boarding | carrying | unloading | stuck
 
@@ -15,40 +15,34 @@ pub type Report = boarding | arrived(Trip) | blocked(Road)
 
 pub type Vehicle {
   pub readonly bus: Bus,
-  // A bus finishes the road that it's on, or the boarding that it has begun, before it does
-  // anything else. These say where and when that will be. Only boarding can be cut short, or
-  // made longer.
-  pub readonly place: Place,
-  pub readonly free_at: Minute = 0,
-  pub readonly motion: Motion = :parked,
+  // Its stops are to board and to unload. Only boarding can be cut short, or made longer.
+  pub readonly travel: Travel,
   pub readonly duty: Duty = :idle,
   // When its latest load began to board. A reroute's trip doesn't say.
   pub readonly boarding_began: Minute = 0,
 }
-  claim if @motion is :driving(leg) { @place == leg.to and @free_at == leg.leaves }
-  claim if @motion is :backing(leg) { @place == leg.from }
   claim if @duty is :fetching(trip) { trip.pickup is not none }
   claim every method except [set_off] { @boarding_began == old @boarding_began }
 
 // A trip begins where the bus will next be free, and in the first minute that it is.
 pub spec fn is_next_for(trip: Trip, vehicle: Vehicle, now: Minute) -> Bool {
-  minute = if vehicle.free_at > now { vehicle.free_at } else { now }
-  trips.begins_at(trip, Start { bus: vehicle.bus, place: vehicle.place, minute })
+  minute = travel.first_free(vehicle.travel, now)
+  trips.begins_at(trip, Start { bus: vehicle.bus, place: vehicle.travel.place, minute })
 }
 
 // When the bus is next free, it'll be just where its trip has it for that minute.
 pub spec fn is_on_course(vehicle: Vehicle, now: Minute) -> Bool {
-  minute = if vehicle.free_at > now { vehicle.free_at } else { now }
+  minute = travel.first_free(vehicle.travel, now)
   match vehicle.duty {
     :idle | :stuck(_) => true
     :fetching(trip) => trip.pickup is some(pickup)
       and pickup.boards < trip.delivery.departs
-      and (routes.sets_out(pickup.approach, vehicle.place, minute)
-        or (vehicle.place == trip.village.place
+      and (routes.sets_out(pickup.approach, vehicle.travel.place, minute)
+        or (vehicle.travel.place == trip.village.place
           and pickup.approach.arrives <= minute <= pickup.boards))
     :carrying(trip) => (if trip.pickup is some(pickup) { pickup.boards < trip.delivery.departs })
-      and (routes.sets_out(trip.delivery, vehicle.place, minute)
-        or (vehicle.place == trip.shelter.place and trip.delivery.arrives <= minute))
+      and (routes.sets_out(trip.delivery, vehicle.travel.place, minute)
+        or (vehicle.travel.place == trip.shelter.place and trip.delivery.arrives <= minute))
   }
 }
 
@@ -56,18 +50,18 @@ pub spec fn is_on_course(vehicle: Vehicle, now: Minute) -> Bool {
 // that load takes.
 pub spec fn is_held_to_board(vehicle: Vehicle, now: Minute) -> Bool {
   if vehicle.duty is :carrying(trip) | :stuck(trip)
-      and vehicle.motion == :parked
-      and now < vehicle.free_at {
-    vehicle.place == trip.village.place
-      and 2 * (vehicle.free_at - vehicle.boarding_began)
+      and vehicle.travel.motion == :parked
+      and now < vehicle.travel.free_at {
+    vehicle.travel.place == trip.village.place
+      and 2 * (vehicle.travel.free_at - vehicle.boarding_began)
         <= trip.load.people + 4 * trip.load.frail + 1
   }
 }
 
-pub fn Vehicle.new(bus: Bus) -> Vehicle { Vehicle { bus, place: bus.depot } }
+pub fn Vehicle.new(bus: Bus) -> Vehicle { Vehicle { bus, travel: Travel(bus.depot) } }
 
 pub fn Vehicle.start(self, now: Minute) -> Start {
-  Start { bus: @bus, place: @place, minute: max(@free_at, now) }
+  Start { bus: @bus, place: @travel.place, minute: @travel.next_free(now) }
 }
 
 pub fn Vehicle.is_about_to_board(self, now: Minute) -> Bool {
@@ -79,7 +73,7 @@ pub fn Vehicle.is_about_to_board(self, now: Minute) -> Bool {
 pub fn Vehicle.filling_start(self, now: Minute) -> Start? {
   if @duty is :fetching(_) { return @start(now) }
   if @activity(now) != :boarding { return none }
-  Start { bus: @bus, place: @place, minute: @boarding_began }
+  Start { bus: @bus, place: @travel.place, minute: @boarding_began }
 }
 
 // The trip that it's still following.
@@ -100,15 +94,22 @@ pub fn Vehicle.riders(self) -> read Trip? {
 
 // The tightest of this trip's roads and the one that the bus has to finish first. If that one may
 // close under it, it's given in any case, though it's too late to choose another.
-pub fn Vehicle.margins(self, trip: read Trip?, now: Minute, closings: Closings) -> List<Margin> {
+pub fn Vehicle.time_to_spare(
+  self,
+  trip: read Trip?,
+  now: Minute,
+  closings: Closings,
+) -> List<Margin> {
   // Whatever the trip, the road that it's driving on is named if that may close under it.
-  claim if @motion is :driving(leg) and not routes.beats_closing(leg, closings) {
+  claim if @travel.motion is :driving(leg) and not routes.beats_closing(leg, closings) {
     result.any(it => it.road == leg.road and it.minutes <= 0)
   }
 
   // It's never given more time than it has, on that road or on any that's ahead.
   claim every said in result {
-    if said.minutes > 0 and @motion is :driving(leg) { has_to_spare(leg, said.minutes, closings) }
+    if said.minutes > 0 and @travel.motion is :driving(leg) {
+      has_to_spare(leg, said.minutes, closings)
+    }
   }
 
   claim every said in result {
@@ -119,14 +120,14 @@ pub fn Vehicle.margins(self, trip: read Trip?, now: Minute, closings: Closings) 
     }
   }
 
-  here = if @motion is :driving(leg) { trips.margin_on(leg, closings) } else { none }
   var found = List<Margin>()
   if trip is some(shown) {
-    both = [here, shown.margin(now, closings)].filter_map(it => it)
+    both =
+      [@travel.margin_underfoot(closings), shown.margin_ahead(now, closings)].filter_map(it => it)
     if both.min_by(it => it.minutes) is some(tightest) { found.push(tightest) }
   }
 
-  if here is some(own) and own.minutes <= 0 and found.first()?.road != own.road {
+  if @travel.failing_road(closings) is some(own) and found.first()?.road != own.road {
     found.insert(0, own)
   }
 
@@ -152,30 +153,35 @@ pub fn Vehicle.assign(edit self, take trip: Trip) {
 
 // Ends its boarding in the minute that this trip sets out.
 pub fn Vehicle.leave_early(edit self, take trip: Trip) {
-  proved require @motion == :parked and trip.pickup is none
-  claim (@bus, @place, @motion) == old (@bus, @place, @motion)
-  claim @duty == :carrying(old trip) and @free_at == (old trip).delivery.departs
+  proved require @travel.motion == :parked and trip.pickup is none
+  claim (@bus, @travel.place, @travel.motion) == old (@bus, @travel.place, @travel.motion)
+  claim @duty == :carrying(old trip) and @travel.free_at == (old trip).delivery.departs
   claim every now: Minute {
-    if (old trip).delivery.from == @place and now <= @free_at { is_on_course(self, now) }
+    if (old trip).delivery.from == @travel.place and now <= @travel.free_at {
+      is_on_course(self, now)
+    }
   }
 
   proof routes.goes_on(trip.delivery)
-  @free_at = trip.delivery.departs
+  @travel.park_until(trip.delivery.departs)
   @assign(trip)
 }
 
 // Goes on boarding until this trip sets out.
 pub fn Vehicle.board_more(edit self, take trip: Trip) {
-  proved require @motion == :parked
-  claim (@bus, @place, @motion) == old (@bus, @place, @motion)
-  claim @duty == :carrying(old trip) and @free_at == (old trip).delivery.departs
+  proved require @travel.motion == :parked
+  claim (@bus, @travel.place, @travel.motion) == old (@bus, @travel.place, @travel.motion)
+  claim @duty == :carrying(old trip) and @travel.free_at == (old trip).delivery.departs
   claim every now: Minute {
-    if (old trip).delivery.from == @place and now <= @free_at and (old trip).load.people > 0 {
+    if (old trip).delivery.from == @travel.place
+        and now <= @travel.free_at
+        and (old trip).load.people > 0 {
       is_on_course(self, now)
     }
   }
 
-  (@free_at, @duty) = (trip.delivery.departs, :carrying(trip))
+  @travel.park_until(trip.delivery.departs)
+  @duty = :carrying(trip)
 }
 
 // Gives up the trip. Anyone who's aboard stays aboard.
@@ -186,32 +192,30 @@ pub fn Vehicle.stop(edit self) {
 // Begins whatever the trip has for this minute.
 pub fn Vehicle.set_off(edit self, now: Minute, closed: Closings) -> Report? {
   // Whatever was forecast or ordered, a driver never turns onto a road that has closed.
-  claim if @motion != old @motion and result != :boarding {
-    @motion is :driving(leg) and closed.is_open(leg.road, now)
+  claim result == :boarding or travel.turns_safely(old @travel, @travel, now, closed)
+  claim if result == :boarding {
+    @travel.motion == :parked and @travel.place == old @travel.place
   }
 
-  claim if result == :boarding { @motion == :parked and @place == old @place }
   claim @boarding_began == if result == :boarding { now } else { old @boarding_began }
 
-  // A bus turns only onto a road that begins where it is, and people board only at their village.
+  // It keeps to its trip, and people board only at their village.
   proved require is_on_course(self, now)
   claim is_on_course(self, now) and is_on_course(self, now + 1)
-  claim if @motion != old @motion and @motion is :driving(leg) {
-    leg.from == old @place and leg.enters == now and old @free_at <= now
+  claim if result == :boarding {
+    @duty is :carrying(trip) and @travel.place == trip.village.place
   }
 
-  claim if result == :boarding { @duty is :carrying(trip) and @place == trip.village.place }
-
   trip = copy try @trip()
-  if now < @free_at { return none }
+  if @travel.is_busy(now) { return none }
   if @duty is :fetching(_) and trip.pickup?.boards == now {
-    (@motion, @boarding_began, @free_at) = (:parked, now, trip.delivery.departs)
-    @duty = :carrying(trip)
+    @travel.park_until(trip.delivery.departs)
+    (@duty, @boarding_began) = (:carrying(trip), now)
     return :boarding
   }
 
   leg = try trip.legs().first_where(it => it.enters == now)
-  prove leg.from == @place
+  prove leg.from == @travel.place
   proof routes.goes_on(trip.delivery)
   prove if trip.pickup is some(pickup) and @duty is :fetching(_) {
     routes.sets_out(pickup.approach, leg.to, leg.leaves)
@@ -220,49 +224,42 @@ pub fn Vehicle.set_off(edit self, now: Minute, closed: Closings) -> Report? {
     if trip.pickup is some(pickup) { routes.goes_on(pickup.approach) }
   }
 
-  if not closed.is_open(leg.road, now) {
-    @stop()
-    return :blocked(leg.road)
-  }
-
-  (@motion, @place, @free_at) = (:driving(leg), leg.to, leg.leaves)
-  none
+  if @travel.turn_onto(leg, closed) { return none }
+  @stop()
+  :blocked(leg.road)
 }
 
-// Ends whatever is over by this minute. A bus whose road closes under it goes back the way it came.
+// Ends whatever is over by this minute. A bus whose road closes under it gives up its trip.
 pub fn Vehicle.catch_up(edit self, now: Minute, closed: Closings) -> Report? {
   proved require is_on_course(self, now)
   claim is_on_course(self, now)
-  claim if @motion is :driving(leg) { closed.is_open(leg.road, now) }
+  claim travel.heeds_closures(old @travel, @travel, now, closed)
+  claim if old @travel.motion is :driving(leg) and not closed.is_open(leg.road, now) {
+    @trip() is none
+  }
 
   // Nobody is set down before the bus is at their shelter, and it's then free when its trip said.
   claim if result is some(:arrived(trip)) {
     trip.delivery.arrives <= now
-      and (@place, @free_at)
+      and (@travel.place, @travel.free_at)
         == (trip.shelter.place, trip.delivery.arrives + trips.unloading_minutes)
   }
 
-  // Backing out takes as long as driving in did.
-  claim if old @motion is :driving(leg) and not closed.is_open(leg.road, now) {
-    @motion == :backing(leg) and @free_at - now == now - leg.enters and @trip() is none
-  }
-
-  if @motion is :driving(leg) and not closed.is_open(leg.road, now) {
-    (@motion, @place, @free_at) = (:backing(leg), leg.from, now + (now - leg.enters))
+  if @travel.catch_up(now, closed) is some(road) {
     @stop()
-    return :blocked(leg.road)
+    return :blocked(road)
   }
 
-  if now < @free_at { return none }
-  @motion = :parked
+  if @travel.is_busy(now) { return none }
   :carrying(trip) = copy @duty else return none
   if now < trip.delivery.arrives { return none }
-  (@duty, @free_at) = (:idle, trip.end().minute)
+  @travel.park_until(trip.end().minute)
+  @duty = :idle
   :arrived(trip)
 }
 
 pub fn Vehicle.activity(self, now: Minute) -> Activity {
-  is_busy_here = @motion == :parked and now < @free_at
+  is_busy_here = @travel.motion == :parked and @travel.is_busy(now)
   match @duty {
     :stuck(_) => :stuck
     :carrying(_) => if is_busy_here { :boarding } else { :carrying }
@@ -275,17 +272,3 @@ pub fn Vehicle.activity(self, now: Minute) -> Activity {
     :idle => :idle
   }
 }
-
-// The road that a bus or the patrol is on, and how many minutes' drive it is from that road's
-// start.
-pub fn Motion.on_road(self, free_at: Minute, now: Minute) -> (Road, Int)? {
-  (leg, driven) = match self {
-    :parked => return none
-    :driving(leg) => (leg, now - leg.enters)
-    :backing(leg) => (leg, free_at - now)
-  }
-
-  (leg.road, if leg.from == leg.road.start { driven } else { leg.road.minutes - driven })
-}
-
-pub fn Vehicle.on_road(self, now: Minute) -> (Road, Int)? { @motion.on_road(@free_at, now) }

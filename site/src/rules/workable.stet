@@ -23,7 +23,7 @@ pub spec fn next_free(drill: Drill, earlier: [Trip], bus: Bus) -> (Place, Int) {
     return ending(trip)
   }
 
-  (vehicle.place, max(vehicle.free_at, drill.now))
+  (vehicle.travel.place, max(vehicle.travel.free_at, drill.now))
 }
 
 pub spec fn ending(trip: Trip) -> (Place, Int) {
