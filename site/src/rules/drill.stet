@@ -414,7 +414,7 @@ fn Drill.leave_early(edit self, bus: Bus, shelter: Shelter, kept: Int) {
   }
 
   @journal.note(@now, :cut_short(bus, trip.village, shelter, trip.load.people, left))
-  @fleet[Int(bus)].leave_early(trip)
+  @fleet[Int(bus)].board_for(trip)
 }
 
 fn Drill.fill_up(edit self, bus: Bus) {
@@ -431,7 +431,7 @@ fn Drill.fill_up(edit self, bus: Bus) {
     @fleet[Int(bus)].assign(trip)
   } else {
     @register.board(bus)
-    @fleet[Int(bus)].board_more(trip)
+    @fleet[Int(bus)].board_for(trip)
   }
 
   prove agrees(@register, bus, @fleet[Int(bus)].duty)

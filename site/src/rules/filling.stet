@@ -3,7 +3,8 @@ import ./census
 import ./district { Bus }
 import ./drill { Drill, has_true_load }
 import ./offers
-import ./register
+import ./register { Load, Register }
+import ./routes { Closings }
 import ./trips { Errand, Start, Trip }
 import ./vehicles
 
@@ -69,51 +70,82 @@ pub fn offer(drill: Drill, bus: Bus) -> Filling? {
 
   // Once boarding has begun, the village has gathered.
   ready = if vehicle.riders() is none { drill.ready_at(was.village) } else { start.minute }
-  var errand = Errand { village: was.village, ready, shelter: was.shelter, load: was.load }
-
-  // A load that was cut down to beat a closing may leave time for another household or two.
-  var found: Filling? = none
-  loop {
-    invariant register.extends(errand.load, was.load, drill.register.entries, was.village)
-      and errand.load.people >= was.load.people
-    invariant if found is some(it) {
-      is_fair(drill, bus, it.trip) and it.more == it.trip.load.people - was.load.people
-    }
-
-    invariant found is not none or errand.load == was.load
-
-    trip = offers.with_more(drill.register, start, errand, space, drill.forecast.closings) catch _ {
-      break
-    }
-
-    errand.load = trip.load
-    found = Filling { more: trip.load.people - was.load.people, trip }
+  var search = Search {
+    books: drill.register,
+    closings: drill.forecast.closings,
+    start,
+    errand: Errand { village: was.village, ready, shelter: was.shelter, load: was.load },
+    space,
   }
 
-  // There may still be time for a household that's behind one that would board too slowly.
-  for position in 0..drill.register.entries.size {
-    invariant register.extends(errand.load, was.load, drill.register.entries, was.village)
-      and errand.load.people >= was.load.people
-    invariant if found is some(it) {
-      is_fair(drill, bus, it.trip) and it.more == it.trip.load.people - was.load.people
-    }
+  search.fill()
+  trip = try search.fullest
+  Filling { more: trip.load.people - was.load.people, trip }
+}
 
-    invariant if found is none {
-      errand.load == was.load and every other: Trip {
-        if adds_one(drill, bus, other) {
-          other.load.households[was.load.households.size] >= position
-        }
+// The search for a fuller trip. `errand` has the bus's present load, and there's `space` for that
+// many people in all.
+type Search {
+  books: read Register,
+  closings: read Closings,
+  start: Start,
+  errand: Errand,
+  space: Int,
+  fullest: Trip? = none,
+}
+  claim if @fullest is some(trip) {
+    offers.is_with_more(trip, @books, @start, @errand, @closings) and trip.load.people <= @space
+  }
+  claim every method { identical(self, Search { ..old self, fullest: @fullest }) }
+
+// The usual choice comes first, and is repeated, since a load that was cut down to beat a closing
+// may leave time for a household or two. Each that's left is then tried by itself, since it may be
+// behind one that would board too slowly.
+fn Search.fill(edit self) {
+  claim every other: Trip {
+    if is_one_fuller(self, other) { @fullest is not none }
+  }
+
+  while @add_usual_choice() {}
+
+  for position in 0..@books.entries.size {
+    invariant @fullest is not none or every other: Trip {
+      if is_one_fuller(self, other) {
+        other.load.households[@errand.load.households.size] >= position
       }
     }
 
-    load = drill.register.one_more(errand.load, position, was.village, space) else continue
-    trip = trips.fetch(start, Errand { ..errand, load }, drill.forecast.closings) catch _ {
-      continue
-    }
-
-    errand.load = trip.load
-    found = Filling { more: trip.load.people - was.load.people, trip }
+    @add_household(position)
   }
+}
 
-  found
+// A trip that the search may choose, with one household behind the bus's present load.
+spec fn is_one_fuller(search: Search, trip: Trip) -> Bool {
+  Search { books, closings, start, errand, space, .. } = search
+  offers.is_with_more(trip, books, start, errand, closings)
+    and trip.load.people <= space
+    and trip.load.households.size == errand.load.households.size + 1
+    and register.adds_up(errand.load, books.entries.map(it => it.household))
+}
+
+// Adds as many as would be chosen for any load, and returns whether that was anyone.
+fn Search.add_usual_choice(edit self) -> Bool {
+  errand = Errand { ..@errand, load: @load() }
+  @fullest = offers.with_more(@books, @start, errand, @space, @closings) catch _ { return false }
+  true
+}
+
+// Adds this household, if it's waiting and there's space and time for it.
+fn Search.add_household(edit self, position: Int) {
+  require 0 <= position < @books.entries.size
+
+  if not @books.can_join(@load(), position, @errand.village, @space) { return }
+  var errand = Errand { ..@errand, load: @load() }
+  errand.load.add(position, @books.entries[position].household)
+  @fullest = trips.fetch(@start, errand, @closings) catch _ { return }
+}
+
+// The load so far.
+fn Search.load(self) -> read Load {
+  if @fullest is some(trip) { trip.load } else { @errand.load }
 }

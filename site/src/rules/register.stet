@@ -127,7 +127,11 @@ pub spec fn has_just(entries: [Entry], bus: Bus, households: [Int], standing: St
   }
 }
 
-fn Load.add(edit self, position: Int, household: Household) {
+// Puts a household behind the others.
+pub fn Load.add(edit self, position: Int, household: Household) {
+  claim @households == old @households + [position]
+  claim (@people, @frail) == (old @people + household.people, old @frail + household.frail)
+
   @households.push(position)
   @people += household.people
   @frail += household.frail
@@ -173,39 +177,21 @@ pub fn Register.next_load(self, village: Village, space: Int, behind: Load = Loa
 
   var load = behind
   for position, entry in @entries {
-    if entry.can_book(village, space - load.people) and not load.households.has(position) {
-      load.add(position, entry.household)
-    }
+    if @can_join(load, position, village, space) { load.add(position, entry.household) }
   }
 
   load
 }
 
-// A load with one more household behind it, if that one is waiting in the village and there's space
-// for this many people in all.
-pub fn Register.one_more(self, load: Load, position: Int, village: Village, space: Int) -> Load? {
+// Whether a household could go behind a load, if there's space for this many people in all.
+pub fn Register.can_join(self, load: Load, position: Int, village: Village, space: Int) -> Bool {
   require 0 <= position < @entries.size
-
-  spec household = @entries[position].household
-  claim (result is not none)
+  claim result
     == (is_waiting(@entries[position], village)
       and not load.households.has(position)
-      and load.people + household.people <= space)
-  claim if result is some(found) {
-    extends(found, load, @entries, village)
-      and found.households == load.households + [position]
-      and (found.people, found.frail)
-        == (load.people + household.people, load.frail + household.frail)
-  }
+      and load.people + @entries[position].household.people <= space)
 
-  entry = @entries[position]
-  if not entry.can_book(village, space - load.people) or load.households.has(position) {
-    return none
-  }
-
-  var fuller = load
-  fuller.add(position, entry.household)
-  fuller
+  @entries[position].can_book(village, space - load.people) and not load.households.has(position)
 }
 
 // A load begins with all of another, in its order, and the rest are waiting in the village.

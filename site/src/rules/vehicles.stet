@@ -151,35 +151,20 @@ pub fn Vehicle.assign(edit self, take trip: Trip) {
   @duty = if trip.pickup is none { :carrying(trip) } else { :fetching(trip) }
 }
 
-// Ends its boarding in the minute that this trip sets out.
-pub fn Vehicle.leave_early(edit self, take trip: Trip) {
-  proved require @travel.motion == :parked and trip.pickup is none
-  claim (@bus, @travel.place, @travel.motion) == old (@bus, @travel.place, @travel.motion)
-  claim @duty == :carrying(old trip) and @travel.free_at == (old trip).delivery.departs
-  claim every now: Minute {
-    if (old trip).delivery.from == @travel.place and now <= @travel.free_at {
-      is_on_course(self, now)
-    }
-  }
-
-  proof routes.goes_on(trip.delivery)
-  @travel.park_until(trip.delivery.departs)
-  @assign(trip)
-}
-
-// Goes on boarding until this trip sets out.
-pub fn Vehicle.board_more(edit self, take trip: Trip) {
+// Has a boarding bus go on boarding until this trip sets out, whether that's sooner or later.
+pub fn Vehicle.board_for(edit self, take trip: Trip) {
   proved require @travel.motion == :parked
   claim (@bus, @travel.place, @travel.motion) == old (@bus, @travel.place, @travel.motion)
   claim @duty == :carrying(old trip) and @travel.free_at == (old trip).delivery.departs
   claim every now: Minute {
     if (old trip).delivery.from == @travel.place
         and now <= @travel.free_at
-        and (old trip).load.people > 0 {
+        and ((old trip).pickup is none or (old trip).load.people > 0) {
       is_on_course(self, now)
     }
   }
 
+  proof routes.goes_on(trip.delivery)
   @travel.park_until(trip.delivery.departs)
   @duty = :carrying(trip)
 }
