@@ -23,25 +23,34 @@ pub data Plan {
   advice: List<Order>,
 }
 
+// What a draft of the plan has made of a bus.
+type Status =
+  | unplanned
+  // These two are in trouble, and have no other way. The first is empty, and the second is loaded.
+  | to_call_off
+  | stranded
+  // Its trips so far are done, and it could begin another here.
+  | free(Start)
+
 type Draft {
   drill: read Drill,
   trips: List<Trip> = [],
   register: Register,
-  starts: Map<Bus, Start> = Map(),
+  statuses: List<Status> = Bus.all.map(_ => Status.unplanned),
 }
   claim every trip in @trips { trips.is_safe(trip, @drill.forecast.closings) }
   claim workable.follow_on(@drill, @trips)
-  claim every trip in @trips { @starts.has(trip.bus) }
-  claim every bus, start in @starts {
-    start.bus == bus and (start.place, start.minute) == workable.next_free(@drill, @trips, bus)
-  }
+  claim @statuses.size == Bus.all.size
+    and every bus: Bus { is_true_of(@statuses[Int(bus)], @drill, @trips, bus) }
+  claim every trip in @trips { is_free(@statuses, trip.bus) }
   claim register.lists(@register.entries, census.households)
-  // A bus that has a start has been emptied, and the others are as they are in the drill.
+  // A bus that's free has been emptied, and the others are as they are in the drill.
   claim every bus: Bus {
-    agrees(@register, bus, if @starts.has(bus) { :idle } else { @drill.fleet[Int(bus)].duty })
-  }
-  claim every bus, _ in @starts {
-    not needs_new_route(@drill, @drill.fleet[Int(bus)]) or workable.is_given_up(@drill, @trips, bus)
+    agrees(
+      @register,
+      bus,
+      if is_free(@statuses, bus) { :idle } else { @drill.fleet[Int(bus)].duty },
+    )
   }
   claim every trip in @trips { workable.is_delivered(trip, @register.entries) }
   claim workable.are_apart(@trips)
@@ -49,12 +58,12 @@ type Draft {
   claim every shelter: Shelter {
     register.people_inside(@register.entries, shelter)
       == register.people_inside(@drill.register.entries, shelter)
-        + Bus.all.sum(bus => seen_through(@drill, @starts, bus, shelter))
+        + Bus.all.sum(bus => seen_through(@drill, @statuses, bus, shelter))
         + @trips.sum(trip => workable.people_for(trip, shelter))
   }
 
-// Clears the villages in the order that their ways out close, giving each load to whichever bus
-// could begin boarding it first. A village whose way out stays open is left at home.
+// The plan is made in three passes. It sees each bus's present trip through or reroutes it, then
+// calls off the empty buses that have no other way, and then gives out new trips.
 pub fn Plan.new(drill: Drill) -> Plan {
   claim every trip in result.trips { trips.is_safe(trip, drill.forecast.closings) }
   claim workable.follow_on(drill, result.trips) and workable.are_apart(result.trips)
@@ -67,33 +76,9 @@ pub fn Plan.new(drill: Drill) -> Plan {
   claim every order in result.advice { not is_for_coordinator(order) }
 
   var draft = Draft { drill, register: drill.register }
-  for at, vehicle in drill.fleet {
-    invariant every bus: Bus { Int(bus) < at or not draft.starts.has(bus) }
-    invariant every bus: Bus {
-      Int(bus) >= at or draft.starts.has(bus) or needs_new_route(drill, drill.fleet[Int(bus)])
-    }
-
-    draft.finish_present_trip(vehicle)
-  }
-
-  // An empty bus that has no other way is called off. That comes after all the reroutes, so that
-  // none of them has to wait for it.
-  var called_off = List<Bus>()
-  for at, bus in Bus.all {
-    invariant every other: Bus { Int(other) >= at or is_settled(draft, other) }
-
-    if draft.starts.has(bus) or drill.vehicle(bus).duty is not :fetching(_) { continue }
-    draft.call_off(bus)
-    called_off.push(bus)
-  }
-
-  for way in drill.forecast.ranking {
-    invariant every bus: Bus { is_settled(draft, bus) }
-
-    if way.stays_open() or way.latest < drill.ready_at(way.village) { continue }
-    while draft.next_trip(way.village) is some(trip) { draft.add(trip) }
-  }
-
+  draft.finish_present_trips()
+  called_off = draft.call_off_buses()
+  draft.clear_villages()
   prove every shelter: Shelter { workable.fit(drill, draft.trips, shelter) } by {
     draft_fits(draft, shelter)
   }
@@ -129,32 +114,47 @@ pub spec fn needs_new_route(drill: Drill, vehicle: Vehicle) -> Bool {
   }
 }
 
-// A bus in trouble that has no other way is left as it is, with no start.
-fn Draft.finish_present_trip(edit self, vehicle: Vehicle) {
-  proved require identical(vehicle, @drill.fleet[Int(vehicle.bus)]) and not @starts.has(vehicle.bus)
+fn Draft.finish_present_trips(edit self) {
+  proved require every bus: Bus { @statuses[Int(bus)] == :unplanned }
   claim identical(@drill, old @drill)
-  claim every bus: Bus {
-    bus == vehicle.bus or @starts.has(bus) == (old @starts).has(bus)
-  }
+  claim every bus: Bus { @statuses[Int(bus)] != :unplanned }
 
-  claim @starts.has(vehicle.bus) or needs_new_route(@drill, vehicle)
+  for at, bus in Bus.all {
+    invariant identical(@drill, old @drill)
+    invariant every other: Bus { (@statuses[Int(other)] == :unplanned) == (Int(other) >= at) }
+
+    @finish_present_trip(@drill.vehicle(bus))
+  }
+}
+
+fn Draft.finish_present_trip(edit self, vehicle: Vehicle) {
+  proved require identical(vehicle, @drill.fleet[Int(vehicle.bus)])
+  proved require @statuses[Int(vehicle.bus)] == :unplanned
+  claim identical(@drill, old @drill)
+  claim changes_only(old @statuses, @statuses, vehicle.bus)
+  claim @statuses[Int(vehicle.bus)] != :unplanned
 
   if is_in_trouble(@drill, vehicle) {
-    if @other_way(vehicle) is some(trip) { @add(trip) }
+    if @other_way(vehicle) is some(trip) {
+      @add(trip)
+    } else {
+      @statuses[Int(vehicle.bus)] = if vehicle.riders() is none { :to_call_off } else { :stranded }
+    }
   } else if vehicle.trip() is some(trip) {
-    finish(edit @register, edit @starts, trip)
+    finish(edit @register, edit @statuses, trip)
     prove every shelter: Shelter {
-      Bus.all.sum(bus => seen_through(@drill, @starts, bus, shelter))
-        == Bus.all.sum(bus => seen_through(@drill, old @starts, bus, shelter))
+      Bus.all.sum(bus => seen_through(@drill, @statuses, bus, shelter))
+        == Bus.all.sum(bus => seen_through(@drill, old @statuses, bus, shelter))
           + workable.people_for(trip, shelter)
     }
   } else {
-    @starts[vehicle.bus] = vehicle.start(@drill.now)
+    @statuses[Int(vehicle.bus)] = :free(vehicle.start(@drill.now))
   }
 }
 
 fn Draft.other_way(self, vehicle: Vehicle) -> Trip? {
-  proved require identical(vehicle, @drill.fleet[Int(vehicle.bus)]) and not @starts.has(vehicle.bus)
+  proved require identical(vehicle, @drill.fleet[Int(vehicle.bus)])
+  proved require @statuses[Int(vehicle.bus)] == :unplanned
   proved require needs_new_route(@drill, vehicle)
   claim if result is some(trip) { trip.bus == vehicle.bus and can_add(self, trip) }
 
@@ -173,17 +173,51 @@ fn Draft.other_way(self, vehicle: Vehicle) -> Trip? {
   })
 }
 
-// Releases the bus's bookings, and has it start from where and when it's next free.
-fn Draft.call_off(edit self, bus: Bus) {
-  proved require needs_new_route(@drill, @drill.fleet[Int(bus)]) and not @starts.has(bus)
-  proved require @drill.fleet[Int(bus)].duty is :fetching(_)
+// This comes after all the reroutes, so that none of them has to wait for a call-off.
+fn Draft.call_off_buses(edit self) -> List<Bus> {
+  proved require every bus: Bus { @statuses[Int(bus)] != :unplanned }
   claim identical(@drill, old @drill)
-  claim every other: Bus {
-    @starts.has(other) == (other == bus or (old @starts).has(other))
+  claim every bus: Bus { is_settled(@statuses, bus) }
+
+  var called_off = List<Bus>()
+  for at, bus in Bus.all {
+    invariant identical(@drill, old @drill)
+    invariant every other: Bus {
+      is_settled(@statuses, other) or (Int(other) >= at and @statuses[Int(other)] == :to_call_off)
+    }
+
+    if @statuses[Int(bus)] != :to_call_off { continue }
+    @call_off(bus)
+    called_off.push(bus)
   }
 
+  called_off
+}
+
+// Releases the bus's bookings, and has it start from where and when it's next free.
+fn Draft.call_off(edit self, bus: Bus) {
+  proved require @statuses[Int(bus)] == :to_call_off
+  claim identical(@drill, old @drill)
+  claim changes_only(old @statuses, @statuses, bus) and is_free(@statuses, bus)
+
   @register.release(bus)
-  @starts[bus] = @drill.vehicle(bus).start(@drill.now)
+  @statuses[Int(bus)] = :free(@drill.vehicle(bus).start(@drill.now))
+}
+
+// Takes the villages in the order that their ways out close, giving each load to whichever bus
+// could begin boarding it first. A village whose way out stays open is left at home.
+fn Draft.clear_villages(edit self) {
+  proved require every bus: Bus { is_settled(@statuses, bus) }
+  claim identical(@drill, old @drill)
+  claim every bus: Bus { is_settled(@statuses, bus) }
+
+  for way in @drill.forecast.ranking {
+    invariant identical(@drill, old @drill)
+    invariant every bus: Bus { is_settled(@statuses, bus) }
+
+    if way.stays_open() or way.latest < @drill.ready_at(way.village) { continue }
+    while @next_trip(way.village) is some(trip) { @add(trip) }
+  }
 }
 
 fn Draft.next_trip(self, village: Village) -> Trip? {
@@ -191,7 +225,7 @@ fn Draft.next_trip(self, village: Village) -> Trip? {
 
   var best: Trip? = none
   for bus in Bus.all {
-    start = @starts.get(bus) else continue
+    :free(start) = @statuses[Int(bus)] else continue
     trip = offers.best_shelter(
       shelter => offers.largest_trip(@drill, @register, start, village, shelter)
     ) else continue
@@ -215,9 +249,8 @@ fn promptness(trip: Trip) -> (Minute, Int) {
 fn Draft.add(edit self, take trip: Trip) {
   proved require can_add(self, trip)
   claim identical(@drill, old @drill)
-  claim every bus: Bus {
-    @starts.has(bus) == (bus == (old trip).bus or (old @starts).has(bus))
-  }
+  claim changes_only(old @statuses, @statuses, (old trip).bus)
+    and is_free(@statuses, (old trip).bus)
 
   if trip.pickup is none {
     @register.divert(trip.bus, trip.shelter)
@@ -241,21 +274,22 @@ fn Draft.add(edit self, take trip: Trip) {
       or agrees(
         @register,
         other,
-        if @starts.has(other) { :idle } else { @drill.fleet[Int(other)].duty },
+        if is_free(@statuses, other) { :idle } else { @drill.fleet[Int(other)].duty },
       )
   }
 
   prove register.has_same_inside(old @register.entries, @register.entries)
-  finish(edit @register, edit @starts, trip)
+  finish(edit @register, edit @statuses, trip)
   prove every bus: Bus {
     every shelter: Shelter {
-      seen_through(@drill, @starts, bus, shelter) == seen_through(@drill, old @starts, bus, shelter)
+      seen_through(@drill, @statuses, bus, shelter)
+        == seen_through(@drill, old @statuses, bus, shelter)
     }
   }
 
   prove every shelter: Shelter {
-    Bus.all.sum(bus => seen_through(@drill, @starts, bus, shelter))
-      == Bus.all.sum(bus => seen_through(@drill, old @starts, bus, shelter))
+    Bus.all.sum(bus => seen_through(@drill, @statuses, bus, shelter))
+      == Bus.all.sum(bus => seen_through(@drill, old @statuses, bus, shelter))
   }
 
   proof workable.adding(@drill, @trips, trip)
@@ -263,15 +297,13 @@ fn Draft.add(edit self, take trip: Trip) {
 }
 
 // Carries out a trip whose people are already booked on its bus, or aboard.
-fn finish(edit books: Register, edit starts: Map<Bus, Start>, trip: Trip) {
+fn finish(edit books: Register, edit statuses: List<Status>, trip: Trip) {
   proved require register.lists(books.entries, census.households)
   proved require agrees(books, trip.bus, :fetching(trip))
     or agrees(books, trip.bus, :carrying(trip))
   claim register.lists(books.entries, census.households)
-  claim every bus: Bus {
-    starts.get(bus) == if bus == trip.bus { trip.end() } else { (old starts).get(bus) }
-  }
-
+  claim changes_only(old statuses, statuses, trip.bus)
+  claim statuses[Int(trip.bus)] == :free(trip.end())
   claim agrees(books, trip.bus, :idle)
   claim every other: Bus {
     every duty: vehicles.Duty {
@@ -308,7 +340,7 @@ fn finish(edit books: Register, edit starts: Map<Bus, Start>, trip: Trip) {
   }
 
   books.unload(trip.bus, trip.delivery.arrives)
-  starts[trip.bus] = trip.end()
+  statuses[Int(trip.bus)] = :free(trip.end())
 }
 
 fn advise(drill: Drill, planned: [Trip], called_off: [Bus]) -> List<Order> {
