@@ -108,6 +108,11 @@ pub fn of_patrol(drill: Drill) -> List<Concern> {
 
 // What to tell the coordinator of a bus that's flagged.
 pub fn trouble_of(drill: Drill, vehicle: Vehicle, plan: Plan) -> Concern {
+  claim result == :no_way_on(vehicle.bus)
+    or result.is_early_way_for(vehicle.bus)
+    or result
+      == if vehicle.duty is :stuck(_) { :stopped(vehicle.bus) } else { :in_trouble(vehicle.bus) }
+
   bus = vehicle.bus
   if vehicle.riders() is not none and plan.next_trip(bus) is none {
     early = offers.largest_early_trip(drill, bus) else return :no_way_on(bus)

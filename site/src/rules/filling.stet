@@ -78,6 +78,10 @@ pub fn offer(drill: Drill, bus: Bus) -> Filling? {
     space,
   }
 
+  prove every other: Trip {
+    if adds_one(drill, bus, other) { is_one_fuller(search, other) }
+  }
+
   search.fill()
   trip = try search.fullest
   Filling { more: trip.load.people - was.load.people, trip }
@@ -102,6 +106,7 @@ type Search {
 // may leave time for a household or two. Each that's left is then tried by itself, since it may be
 // behind one that would board too slowly.
 fn Search.fill(edit self) {
+  proved require register.adds_up(@errand.load, @books.entries.map(it => it.household))
   claim every other: Trip {
     if is_one_fuller(self, other) { @fullest is not none }
   }
@@ -119,13 +124,17 @@ fn Search.fill(edit self) {
   }
 }
 
-// A trip that the search may choose, with one household behind the bus's present load.
+// A safe trip for the errand that has one waiting household behind its load, and fits the space.
 spec fn is_one_fuller(search: Search, trip: Trip) -> Bool {
-  Search { books, closings, start, errand, space, .. } = search
-  offers.is_with_more(trip, books, start, errand, closings)
-    and trip.load.people <= space
+  errand = search.errand
+  trips.is_safe(trip, search.closings)
+    and trips.begins_at(trip, search.start)
+    and (trip.village, trip.shelter) == (errand.village, errand.shelter)
+    and register.extends(trip.load, errand.load, search.books.entries, errand.village)
     and trip.load.households.size == errand.load.households.size + 1
-    and register.adds_up(errand.load, books.entries.map(it => it.household))
+    and trip.load.people <= search.space
+    and trip.pickup is some(pickup)
+    and pickup.boards >= errand.ready
 }
 
 // Adds as many as would be chosen for any load, and returns whether that was anyone.

@@ -298,7 +298,7 @@ fn Draft.add(edit self, take trip: Trip) {
 
 // Carries out a trip whose people are already booked on its bus, or aboard.
 fn finish(edit books: Register, edit statuses: List<Status>, trip: Trip) {
-  proved require register.lists(books.entries, census.households)
+  proved require register.lists(books.entries, census.households) and statuses.size == Bus.all.size
   proved require agrees(books, trip.bus, :fetching(trip))
     or agrees(books, trip.bus, :carrying(trip))
   claim register.lists(books.entries, census.households)

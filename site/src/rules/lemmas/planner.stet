@@ -22,7 +22,7 @@ spec fn is_settled(statuses: [Status], bus: Bus) -> Bool {
 }
 
 spec fn changes_only(before: [Status], after: [Status], bus: Bus) -> Bool {
-  after.size == before.size
+  after.size == before.size == Bus.all.size
     and every other: Bus { other == bus or after[Int(other)] == before[Int(other)] }
 }
 
