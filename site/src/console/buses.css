@@ -1,24 +1,3 @@
-ul { display: grid; gap: 6px; margin: 0; padding: 0; list-style: none }
-li { display: grid; gap: 8px; margin: 0; padding: 10px; border: 1px solid transparent; border-radius: 6px; background: var(--tile) }
-li.trouble { border-color: var(--urgent) }
-
-li > header { display: flex; align-items: center; gap: 9px }
-li > header > div { flex: 1; min-width: 0 }
-h3 { margin: 0; font-size: 1rem; line-height: 1.2 }
-h3 small { font-size: 0.86rem; font-weight: 400; color: var(--muted-foreground) }
-.doing, .remark { margin: 0; font-size: 0.86rem; line-height: 1.3; color: var(--muted-foreground) }
-
-.plate {
-  display: grid;
-  place-items: center;
-  width: 30px;
-  height: 26px;
-  border-radius: 6px;
-  background: var(--bus);
-  color: #0b1419;
-  font-weight: 700;
-}
-
 .proposal {
   display: grid;
   gap: 6px;
@@ -31,10 +10,3 @@ h3 small { font-size: 0.86rem; font-weight: 400; color: var(--muted-foreground) 
 /* This isn't advice, so it doesn't look like a proposal. */
 .filling { display: flex; align-items: center; justify-content: space-between; gap: 8px; padding-top: 8px; border-top: 1px solid var(--line) }
 .filling button { flex: none }
-
-.accept { min-width: 6em; border-color: var(--bus); background: color-mix(in srgb, var(--bus) 18%, transparent); color: var(--bus) }
-.accept:hover { background: color-mix(in srgb, var(--bus) 30%, transparent) }
-
-.patrol { gap: 4px }
-.news { color: var(--foreground) }
-.recall { justify-self: start; margin-top: 4px }

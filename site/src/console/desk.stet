@@ -2,8 +2,9 @@
 import ../charts/details { MapAndDetails }
 import ../session
 import ./banner { Banner }
-import ./buses { Buses, PatrolCard }
+import ./buses { Buses }
 import ./order_form
+import ./patrol_card { PatrolCard }
 import ./patrol_form
 import ./shelters { Shelters }
 import ./villages { Villages }
