@@ -28,8 +28,8 @@ form :global(legend) { margin-bottom: 4px; padding: 0; font-size: 0.86rem; color
 .choice span { display: grid; line-height: 1.3 }
 .choice small { font-weight: 400; color: var(--muted-foreground) }
 
-form :global(.answer) { min-height: 9.5em; padding: 10px 12px; border-radius: 6px; background: var(--night) }
-form :global(.answer p) { margin: 0 }
-form :global(.refusal) { color: var(--urgent) }
+form .answer { min-height: 9.5em; padding: 10px 12px; border-radius: 6px; background: var(--night) }
+form .answer :global(p) { margin: 0 }
+form .refusal { color: var(--urgent) }
 
-form :global(footer) { display: flex; flex-wrap: wrap; justify-content: end; gap: 8px; margin: 0 }
+form footer { display: flex; flex-wrap: wrap; justify-content: end; gap: 8px; margin: 0 }

@@ -7,11 +7,12 @@ import ../rules/offers
 import ../rules/orders { Order, Refusal }
 import ../rules/trips { Trip }
 import ../session
-import ./form_parts { Choice, OrderDialog }
+import ./form_parts { Answer, Choice, OrderDialog }
 import ./itinerary { Itinerary }
 import ./wording
 
-var is_open = false
+live form = form_parts.opening()
+
 var bus = Bus.one
 var village = Village.ihalakele
 var shelter = Shelter.temple
@@ -26,17 +27,12 @@ live departures = boarding.early_departures(@vehicle, session.current.now)
 // This lapses if another tab runs the clock on until the choice is gone.
 live early = @departures.first_where(it => it.load.households.size == @kept)
 
-type Answer = possible(Trip) | refused(Refusal)
-
 fn trip_to(wanted: Shelter) -> Trip fails Refusal {
   departure = @early else return offers.preview(session.current, @bus, @village, wanted)
   session.current.early_trip(@bus, wanted, departure.load.households.size)
 }
 
-fn answer_for(wanted: Shelter) -> Answer {
-  trip = trip_to(wanted) catch refusal { return :refused(refusal) }
-  :possible(trip)
-}
+fn answer_for(wanted: Shelter) -> Answer<Trip> { form_parts.answer_of(() => trip_to(wanted)) }
 
 fn order_for(trip: Trip) -> Order {
   if @early is none { return orders.for_trip(trip) }
@@ -67,18 +63,10 @@ pub fn open_for_village(chosen: Village) {
   open(freest.bus, chosen)
 }
 
-// The clock stops, so that the trip doesn't change while it's being read.
 fn open(first_bus: Bus, first_village: Village) {
-  session.pause()
-  (@bus, @village, @kept, @is_open) = (first_bus, first_village, none, true)
+  @form.open()
+  (@bus, @village, @kept) = (first_bus, first_village, none)
   suggest_shelter()
-}
-
-// Another tab can finish the night while the form is open here.
-task close_at_dawn {
-  run while session.current.is_over()
-
-  @is_open = false
 }
 
 fn suggest_shelter() {
@@ -86,18 +74,13 @@ fn suggest_shelter() {
   @shelter = best?.shelter else @vehicle.riders()?.shelter else @shelter
 }
 
-fn give(order: Order) {
-  session.give(order)
-  @is_open = false
-}
-
 pub view OrderForm() {
-  if @is_open {
-    answer = answer_for(@shelter)
+  if @form.is_open {
     <OrderDialog
+      form={@form}
       label="Give an order"
-      on.submit={if answer is :possible(trip) { give(order_for(trip)) }}
-      on.close={@is_open = false}
+      answer={answer_for(@shelter)}
+      on.submit={@form.give(order_for(value))}
     >
       <h2>
         if @is_loaded { "Reroute {@bus.title()}" } else { "Send {@bus.title()}" }
@@ -106,21 +89,14 @@ pub view OrderForm() {
       if not @is_loaded { <VillageChoice/> }
       if not @departures.is_empty() { <KeptChoice/> }
       <ShelterChoice/>
-      <div class="answer" role="status">
-        match answer {
-          :possible(trip) => <Consequences trip={trip}/>
-          :refused(refusal) => <p class="refusal">{refusal.reason}</p>
-        }
-      </div>
-      <footer>
+      view outcome(trip) { <Consequences trip={trip}/> }
+      view actions() {
         if @vehicle.duty is :fetching(_) {
-          <button type="button" class="call-off" on.click={give(:call_off(@bus))}>
+          <button type="button" class="call-off" on.click={@form.give(:call_off(@bus))}>
             "Call off its trip"
           </button>
         }
-        <button type="button" on.click={@is_open = false}>"Cancel"</button>
-        <button class="primary" disabled={answer is :refused(_)}>"Give the order"</button>
-      </footer>
+      }
     </OrderDialog>
   }
 }
@@ -134,6 +110,7 @@ view BusChoice() {
         title={it.bus.title()}
         details={[wording.status_text(it, session.current.now)]}
         is_chosen={it.bus == @bus}
+        takes_focus
         on.choose={
           (@bus, @kept) = (it.bus, none)
           suggest_shelter()

@@ -2,33 +2,25 @@
 import ../rules/clock { time_text }
 import ../rules/district { Gauge }
 import ../rules/forecast { Reading }
-import ../rules/orders { Refusal }
 import ../rules/patrol
 import ../rules/routes { Route }
 import ../session
-import ./form_parts { Choice, OrderDialog }
+import ./form_parts { Answer, Choice, OrderDialog }
 import ./itinerary { Journey }
 import ./wording
 
-var is_open = false
+live form = form_parts.opening()
+
 var gauge = Gauge.west
 
-type Answer = possible(Route) | refused(Refusal)
-
-fn answer_for(wanted: Gauge) -> Answer {
-  route = session.current.patrol.posting(
-    wanted, session.current.now, session.current.forecast.closings,
-  ) catch refusal {
-    return :refused(refusal)
-  }
-
-  :possible(route)
+fn answer_for(wanted: Gauge) -> Answer<Route> {
+  drill = session.current
+  form_parts.answer_of(() => drill.patrol.posting(wanted, drill.now, drill.forecast.closings))
 }
 
-// The clock stops, so that the times don't change while they're being read.
 pub fn open(first: Gauge) {
-  session.pause()
-  (@gauge, @is_open) = (first, true)
+  @form.open()
+  @gauge = first
 }
 
 // The form begins with a gauge that's silent, or else the one that the patrol was sent to.
@@ -37,22 +29,14 @@ pub fn open_for_patrol() {
   open(silent else session.current.patrol.sent_to else @gauge)
 }
 
-// Another tab can finish the night while the form is open here.
-task close_at_dawn {
-  run while session.current.is_over()
-
-  @is_open = false
-}
-
-fn send() {
-  session.give(:send_patrol(@gauge))
-  @is_open = false
-}
-
 pub view PatrolForm() {
-  if @is_open {
-    answer = answer_for(@gauge)
-    <OrderDialog label="Send the patrol" on.submit={send()} on.close={@is_open = false}>
+  if @form.is_open {
+    <OrderDialog
+      form={@form}
+      label="Send the patrol"
+      answer={answer_for(@gauge)}
+      on.submit={@form.give(:send_patrol(@gauge))}
+    >
       <h2>"Send the patrol"</h2>
       <fieldset class="posts">
         <legend>"Gauge"</legend>
@@ -62,20 +46,14 @@ pub view PatrolForm() {
             title={reading.gauge.title}
             details={details_of(reading)}
             is_chosen={reading.gauge == @gauge}
+            takes_focus
             on.choose={@gauge = reading.gauge}
           />
         }
       </fieldset>
-      <div class="answer" role="status">
-        match answer {
-          :possible(route) => <Journey route={route} gauge={@gauge} now={session.current.now}/>
-          :refused(refusal) => <p class="refusal">{refusal.reason}</p>
-        }
-      </div>
-      <footer>
-        <button type="button" on.click={@is_open = false}>"Cancel"</button>
-        <button class="primary" disabled={answer is :refused(_)}>"Give the order"</button>
-      </footer>
+      view outcome(route) {
+        <Journey route={route} gauge={@gauge} now={session.current.now}/>
+      }
     </OrderDialog>
   }
 }

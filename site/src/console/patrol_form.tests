@@ -5,6 +5,7 @@ import ../driving {
 import ../rules/clock { dawn }
 import ../rules/nights { Night }
 import ../rules/playing { at }
+import ../rules/orders { Refusal }
 
 with test_tabs
 
