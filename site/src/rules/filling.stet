@@ -148,9 +148,10 @@ fn Search.add_usual_choice(edit self) -> Bool {
 fn Search.add_household(edit self, position: Int) {
   require 0 <= position < @books.entries.size
 
-  if not @books.can_join(@load(), position, @errand.village, @space) { return }
+  entry = @books.entries[position]
+  if not entry.can_join(@load(), position, @errand.village, @space) { return }
   var errand = Errand { ..@errand, load: @load() }
-  errand.load.add(position, @books.entries[position].household)
+  errand.load.add(position, entry.household)
   @fullest = trips.fetch(@start, errand, @closings) catch _ { return }
 }
 

@@ -177,21 +177,27 @@ pub fn Register.next_load(self, village: Village, space: Int, behind: Load = Loa
 
   var load = behind
   for position, entry in @entries {
-    if @can_join(load, position, village, space) { load.add(position, entry.household) }
+    if entry.can_join(load, position, village, space) { load.add(position, entry.household) }
   }
 
   load
 }
 
-// Whether a household could go behind a load, if there's space for this many people in all.
-pub fn Register.can_join(self, load: Load, position: Int, village: Village, space: Int) -> Bool {
-  require 0 <= position < @entries.size
+// Whether this household, at its position in the register, could go behind a load that has space
+// for this many people in all. It's inline, since each plan asks it thousands of times.
+pub inline fn Entry.can_join(
+  self,
+  load: Load,
+  position: Int,
+  village: Village,
+  space: Int,
+) -> Bool {
   claim result
-    == (is_waiting(@entries[position], village)
+    == (is_waiting(self, village)
       and not load.households.has(position)
-      and load.people + @entries[position].household.people <= space)
+      and load.people + @household.people <= space)
 
-  @entries[position].can_book(village, space - load.people) and not load.households.has(position)
+  @can_book(village, space - load.people) and not load.households.has(position)
 }
 
 // A load begins with all of another, in its order, and the rest are waiting in the village.
