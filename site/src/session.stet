@@ -4,6 +4,7 @@ import storage
 import widgets/toasts
 import ./rules/clock { Minute, time_text }
 import ./rules/concerns { Concern }
+import ./rules/district { Bus }
 import ./rules/drill { Drill }
 import ./rules/nights { Night }
 import ./rules/orders { Given, Order }
@@ -35,6 +36,11 @@ pub var stopped_for: List<Concern> = []
 
 pub live plan = Plan(@current)
 pub live open_concerns = concerns.concerns(@current, @plan)
+
+// The concern about a bus, if it's flagged.
+pub fn trouble_of(bus: Bus) -> Concern? {
+  @open_concerns.first_where(it => it.troubled_bus() == bus)
+}
 
 // A saved order can be refused if the rules have changed since. The drill then goes on from there.
 fn restore(saved: Saved) -> Drill {

@@ -2,9 +2,8 @@
 import ../rules/concerns
 import ../rules/district { Bus }
 import ../rules/filling
-import ../rules/next_steps
+import ../rules/next_steps { NextStep }
 import ../rules/orders
-import ../rules/planner
 import ../rules/vehicles { Vehicle }
 import ../session
 import ./cards { Card, CardButton, Cards, Heading, Remark }
@@ -20,9 +19,10 @@ pub view Buses() {
 
 view BusCard(vehicle: Vehicle) {
   live bus = vehicle.bus
-  live is_in_trouble = planner.is_in_trouble(session.current, vehicle)
+  live trouble = session.trouble_of(@bus)
+  live step = next_steps.for_bus(session.current, session.plan, @bus, @trouble)
 
-  <Card class="bus-{@bus.name}" data-bus={@bus.name} is_in_trouble={@is_in_trouble}>
+  <Card class="bus-{@bus.name}" data-bus={@bus.name} is_in_trouble={@trouble is not none}>
     <Heading
       plate="{@bus.number}"
       title={@bus.title()}
@@ -37,13 +37,13 @@ view BusCard(vehicle: Vehicle) {
     } else {
       <Spare drill={session.current} bus={@bus} trip={none}/>
     }
-    <NextStep bus={@bus}/>
+    <Prompt bus={@bus} step={@step}/>
     <FillUp bus={@bus}/>
   </Card>
 }
 
-view NextStep(bus: Bus) {
-  match next_steps.for_bus(session.current, session.plan, bus) {
+view Prompt(bus: Bus, step: NextStep) {
+  match step {
     :carry_on => {}
     :take_trip(trip, is_reroute) => {
       verb = if is_reroute { "Reroute" } else { "Send" }

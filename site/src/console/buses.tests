@@ -7,6 +7,8 @@ import ../rules/district { Shelter, Village }
 import ../rules/drill { Drill }
 import ../rules/nights
 import ../rules/offers
+import ../rules/orders { Order }
+import ../rules/planner
 import ../rules/playing { advised_through, advised_until, at, one_called_off }
 
 with test_tabs
@@ -110,8 +112,8 @@ test "a bus that's rerouted is still said to be on a road that may close, until 
 }
 
 // Each order that a bus would accept, from its card or its form.
-fn orders_for(played: Drill, bus: Bus) -> List<orders.Order> {
-  var found: List<orders.Order> = [:call_off(bus), :fill_up(bus)]
+fn orders_for(played: Drill, bus: Bus) -> List<Order> {
+  var found: List<Order> = [:call_off(bus), :fill_up(bus)]
   for village in Village.all {
     trip = offers.best_shelter(it => offers.preview(played, bus, village, it)) else continue
     if not found.has(orders.for_trip(trip)) { found.push(orders.for_trip(trip)) }

@@ -21,21 +21,20 @@ pub type NextStep =
   | drive_on
   | stay_stopped
 
-pub fn for_bus(drill: Drill, plan: Plan, bus: Bus) -> NextStep {
+// `trouble` is the concern about a bus that's flagged, so its card and the banner always agree.
+pub fn for_bus(drill: Drill, plan: Plan, bus: Bus, trouble: Concern?) -> NextStep {
   vehicle = drill.vehicle(bus)
-  is_in_trouble = planner.is_in_trouble(drill, vehicle)
-  if vehicle.duty != :idle and not is_in_trouble { return :carry_on }
+  if vehicle.duty != :idle and trouble is none { return :carry_on }
 
   advice = plan.advice_for(bus)
   if advice is some(:call_off(_)) { return :call_off(most_to_fetch(drill, bus)) }
   if plan.next_trip(bus) is some(trip) {
-    if advice is not none { return :take_trip(trip, is_in_trouble) }
+    if advice is not none { return :take_trip(trip, trouble is not none) }
     return if plan.advice.any(it => it is :call_off(_)) { :await_call_off } else { :await_reroute }
   }
 
-  if not is_in_trouble { return :stand_by }
-  trouble = concerns.trouble_of(drill, vehicle, plan)
-  if trouble.is_early_way_for(bus) { return :leave_early(trouble) }
+  concern = trouble else return :stand_by
+  if concern.is_early_way_for(bus) { return :leave_early(concern) }
   if vehicle.duty is :stuck(_) { :stay_stopped } else { :drive_on }
 }
 
