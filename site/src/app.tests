@@ -1,8 +1,29 @@
-import test_tabs { css, role }
-import ./driving { head_count, open_console, open_ridge_patrolled, skip_to_dawn }
+import test_tabs { css, open_tab, role }
+import ./driving {
+  banner_text, clock_text, follow_until_dawn, head_count, open_console, open_ridge_patrolled,
+  skip_to_dawn,
+}
 import ./rules/playing { at }
 
 with test_tabs
+
+test "the example in README.md runs as shown" {
+  set_time_limit(120s)
+  tab = open_tab("/")
+  expect tab.is_checked(role(:radio, "The long rain"))
+  tab.click("Begin the drill")
+  expect clock_text(tab) == "18:00"
+  expect tab.texts(css(".villages :is(h3, .latest)"))[..2] == ["Ihalakele", "02:52"]
+  expect tab.texts(css("[data-bus=one] .proposal .who")) == ["29 from Ihalakele to Temple hall"]
+
+  tab.click("Follow the advice")
+  expect tab.count(css(".gathering")) == 2 and tab.count(css("[data-bus] > .itinerary")) == 3
+  tab.click("Skip ahead")
+  expect clock_text(tab) == "19:30" and banner_text(tab) == "It's time to warn Kurinjimalai."
+  follow_until_dawn(tab)
+  expect clock_text(tab) == "06:00"
+  expect tab.texts(css(".dawn h2")) == ["All 210 people whose way out closed reached shelter."]
+}
 
 test "the map shows who's at home, and when each threatened road is forecast to close" {
   tab = open_console()
