@@ -3,7 +3,8 @@
 // - after a minute in which it's time to look, for any such concern;
 // - after an order, for a bus that could be filled up.
 //
-// A concern that has ended is forgotten, so that it's new again if it comes back.
+// A concern that has ended is forgotten, so that it's new again if it comes back. That happens at
+// each look and after each order, and for a trouble in every minute.
 import ./concerns { Concern, has_trouble_of }
 import ./district { Bus }
 import ./drill { Drill }
