@@ -169,7 +169,6 @@ pub fn Patrol.set_off(edit self, now: Minute, closed: Closings) -> Event? {
   :following(route) = copy @duty else return none
   if @travel.is_busy(now) { return none }
   leg = try route.legs.first_where(it => it.enters == now)
-  proof routes.goes_on(route)
   if @travel.turn_onto(leg, closed) { return none }
   @duty = :stopped(leg.road)
   :patrol_blocked(leg.road)

@@ -164,7 +164,6 @@ pub fn Vehicle.board_for(edit self, take trip: Trip) {
     }
   }
 
-  proof routes.goes_on(trip.delivery)
   @travel.park_until(trip.delivery.departs)
   @duty = :carrying(trip)
 }

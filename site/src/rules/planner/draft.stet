@@ -46,7 +46,6 @@ fn Draft.finish_present_trips(edit self) {
   claim every bus: Bus { @statuses[Int(bus)] != :unplanned }
 
   for at, bus in Bus.all {
-    invariant identical(@drill, old @drill)
     invariant every other: Bus { (@statuses[Int(other)] == :unplanned) == (Int(other) >= at) }
 
     @finish_present_trip(@drill.vehicle(bus))
@@ -107,7 +106,6 @@ fn Draft.call_off_buses(edit self) -> List<Bus> {
 
   var called_off = List<Bus>()
   for at, bus in Bus.all {
-    invariant identical(@drill, old @drill)
     invariant every other: Bus {
       is_settled(@statuses, other) or (Int(other) >= at and @statuses[Int(other)] == :to_call_off)
     }
@@ -138,7 +136,6 @@ fn Draft.clear_villages(edit self) {
   claim every bus: Bus { is_settled(@statuses, bus) }
 
   for way in @drill.forecast.ranking {
-    invariant identical(@drill, old @drill)
     invariant every bus: Bus { is_settled(@statuses, bus) }
 
     if way.stays_open() or way.latest < @drill.ready_at(way.village) { continue }
